@@ -1,0 +1,68 @@
+// Reads and writes numbers of bytes.
+
+// Ten terabytes is far beyond any stick, and keeps a whole library's total within an Int.
+pub type ByteCount = Int where 0 <= it <= 10_000_000_000_000
+
+// A lone letter is a power of 1,024, since that's what `du -h` means by it.
+table unit_bytes(unit: Str) -> Int? {
+  "b" or "bytes" => 1
+  "kb"           => 1_000
+  "mb"           => 1_000_000
+  "gb"           => 1_000_000_000
+  "tb"           => 1_000_000_000_000
+  "k" or "kib"   => 1 << 10
+  "m" or "mib"   => 1 << 20
+  "g" or "gib"   => 1 << 30
+  "t" or "tib"   => 1 << 40
+  else           => none
+}
+
+const number_characters = ascii_set("0123456789.,")
+
+// Reads a size such as "4096", "1.234.567", "7,5 GB" or "12K".
+pub fn parse(text: Str) -> ByteCount? {
+  trimmed = text.trim()
+  number_end = trimmed.bytes.skip(0, number_characters)
+  number = trimmed[..number_end]
+  unit = trimmed[number_end..].trim().lower_ascii()
+  scale = if unit.is_empty() { 1 } else { try unit_bytes(unit) }
+  ByteCount.of(try if scale == 1 { parse_grouped(number) } else { parse_scaled(number, scale) })
+}
+
+// Reads a whole number, whose thousands may be set apart by commas or by points.
+fn parse_grouped(number: Str) -> Int? {
+  if number.parse_digits(10) is some(plain) { return plain }
+  groups = number.split(if number.has(',') { ',' } else { '.' }).list()
+  if not 1 <= groups[0].size <= 3 or groups[1..].any(group => group.size != 3) { return none }
+  groups.join("").parse_digits(10)
+}
+
+// Reads a number with a decimal point or comma, and multiplies it by `scale`.
+fn parse_scaled(number: Str, scale: Int) -> Int? {
+  (whole, decimals) = number.cut(if number.has(',') { ',' } else { '.' })
+  whole_bytes = try (try whole.parse_digits(10)).checked_mul(scale)
+  digits = decimals else return whole_bytes
+
+  // "1,250 MB" is a thousand times larger in English than in Spanish, so it isn't guessed at.
+  if digits.size > 6 or (digits.size == 3 and whole != "0") { return none }
+  whole_bytes.checked_add((try digits.parse_digits(10)) * scale / 10.pow(digits.size))
+}
+
+// Writes a size to three figures, in the powers of 1,000 that sticks are sold by.
+pub fn show(bytes: Int) -> Text {
+  if bytes < 1000 { return "{bytes} B" }
+  var amount = F64(bytes) / 1000.0
+  for unit in ["kB", "MB", "GB"] {
+    if amount < 999.5 { return "{three_figures(amount)} {unit}" }
+    amount /= 1000.0
+  }
+
+  "{three_figures(amount)} TB"
+}
+
+fn three_figures(amount: F64) -> Text {
+  if amount >= 99.95 { return amount.to_fixed(0) }
+  var digits = amount.to_fixed(if amount >= 9.995 { 1 } else { 2 })
+  while digits.ends_with("0") { digits.truncate(digits.size - 1) }
+  digits.strip_suffix(".") else digits
+}
