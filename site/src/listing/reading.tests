@@ -1,0 +1,80 @@
+fn files_in(text: Str) -> List<Text> {
+  reading = read_listing(text)
+  expect reading.problems == []
+  reading.files.map((path, version) => "{path}={version.size}")
+}
+
+test "find's columns give a size, a date and a path" {
+  files = read_listing("12\t1767225600.5\t./go/a tour.pdf\r\n").files
+  expect files.keys() == ["go/a tour.pdf"]
+  expect files.values() == [Version { size: 12, modified: "1767225600.5" }]
+}
+
+test "a listing may be typed by hand" {
+  expect files_in("1.5 GB a/b c.iso\n\n  20kB  d\n500 K and R.pdf\n7 MB")
+    == ["a/b c.iso=1500000000", "d=20000", "K and R.pdf=500", "MB=7"]
+  expect files_in("a\\b.pdf 3 MB\nc d.pdf 4kB\ne.pdf\t5")
+    == ["a/b.pdf=3000000", "c d.pdf=4000", "e.pdf=5"]
+}
+
+test "the totals that du gives for folders aren't files" {
+  expect files_in("5\t./a/x\n9\t./a\n2\t./ab\n4\tempty/\n11\t.") == ["a/x=5", "ab=2"]
+  expect files_in("5\t/srv/docs/a/x\n5\t/srv/docs/a\n5\t/srv/docs") == ["a/x=5"]
+}
+
+test "absolute paths lose the folder that they share, and relative ones keep it" {
+  expect files_in("1 /srv/docs/go/a\n2 /srv/docs/gopher/b") == ["go/a=1", "gopher/b=2"]
+  expect files_in("1 /srv/docs/a") == ["a=1"]
+  expect files_in("1 /a\n2 /b") == ["a=1", "b=2"]
+  expect files_in("1 docs/a\n2 docs/b") == ["docs/a=1", "docs/b=2"]
+}
+
+test "dir /s is read in English" {
+  text = [
+    ` Volume in drive D is DATA`,
+    ` Directory of D:\`,
+    `01/05/2027  09:15 AM    <DIR>          Go`,
+    `               0 File(s)              0 bytes`,
+    ` Directory of D:\Go`,
+    `01/05/2027  09:16 PM         1,234,567 2 File(s) tour.pdf`,
+    `     Total Files Listed:`,
+    `               2 Dir(s)  9,000,000 bytes free`,
+  ].join("\r\n")
+  expect files_in(text) == ["Go/2 File(s) tour.pdf=1234567"]
+  expect read_listing(text).files.values()[0].modified == "01/05/2027 09:16PM"
+}
+
+test "dir /s is read in Spanish" {
+  text = [
+    ` El volumen de la unidad C no tiene etiqueta.`,
+    ` El número de serie del volumen es: 1A2B-3C4D`,
+    ` Directorio de C:\Mis manuales`,
+    `05/01/2027  21:15    <DIR>          ..`,
+    `05/01/2027  21:15             2.048 LÉEME.txt`,
+    `               1 archivos          2.048 bytes`,
+    ` Directorio de C:\Mis manuales\Redes`,
+    `05/01/2027  09:16 p. m.     1.234.567 guía.pdf`,
+    `     Total de archivos en la lista:`,
+    `               2 dirs  9.000.000 bytes libres`,
+  ].join("\r\n")
+  expect files_in(text) == ["LÉEME.txt=2048", "Redes/guía.pdf=1234567"]
+}
+
+test "each line that can't be used is reported" {
+  reading = read_listing("1 a\n2 ../secrets\ntotal 48\n3 a\n1 a\n99")
+  expect reading.files.keys() == ["a"]
+  expect reading.problems.map(problem => "{problem.line_number} {problem.fault.name}")
+    == ["2 unsafe_path", "3 unreadable", "4 repeated", "6 unreadable"]
+}
+
+test "no text makes more files and problems than it has lines" (text: Text, is_dir: Bool) {
+  reading = read_listing(if is_dir { "Directory of C:\\\n1 2:3 {text}" } else { text })
+  expect reading.files.size + reading.problems.size <= max(1, text.lines().size)
+}
+
+test "a saved listing may be UTF-8 or UTF-16" {
+  expect decode("1 ñ".bytes) == "1 ñ"
+  expect decode(['1', 0, ' ', 0, 0xf1, 0]) == "1 ñ"
+  expect files_in(decode([0xff, 0xfe, '1', 0, ' ', 0, 0xf1, 0]) else "") == ["ñ=1"]
+  expect decode(['1', ' ', 0xa4]) is none
+}
