@@ -1,0 +1,63 @@
+// The library with its marks worked out for each entry.
+//
+// Both kinds of mark come down to one idea: a *bound* entry goes on every stick that its folder is
+// on. A folder's index is bound to it, and so is everything inside an index or a whole folder.
+import ./library { Library, root }
+import ./marks { Marks }
+
+pub type Role = free | bound | skipped
+
+pub type Outline {
+  pub readonly library: Frozen<Library>,
+  pub readonly marks: Marks,
+  pub readonly roles: List<Role>,
+}
+  claim @roles.size == @library.entries.size and @roles[root] == :free
+  claim every at in 1..@roles.size {
+    @roles[at] == role_of(@library.value, @marks, at, @roles[@library.entries[at].parent])
+  }
+
+pub fn Outline.new(library: Frozen<Library>, marks: Marks) -> Outline {
+  claim identical(result.library, library) and identical(result.marks, marks)
+
+  var roles: List<Role> = [:free]
+  for at in 1..library.entries.size {
+    roles.push(role_of(library.value, marks, at, roles[library.entries[at].parent]))
+  }
+
+  Outline { library, marks, roles }
+}
+
+fn role_of(library: Library, marks: Marks, at: Size, folder_role: Role) -> Role {
+  entry = library.entries[at]
+  folder = library.entries[entry.parent].path
+  if folder_role == :skipped or marks.skipped.has(entry.path) { return :skipped }
+  if folder_role == :bound or marks.whole.has(folder) { return :bound }
+  if marks.is_index(folder, entry.name()) { :bound } else { :free }
+}
+
+pub fn Outline.size(self) -> Size { @library.entries.size }
+
+pub fn Outline.parent(self, at: Size) -> Size { @library.entries[at].parent }
+
+pub fn Outline.is_chosen(self, at: Size) -> Bool { @roles[at] != :skipped }
+
+pub fn Outline.is_chosen_file(self, at: Size) -> Bool {
+  @is_chosen(at) and @library.entries[at].is_file()
+}
+
+pub fn Outline.is_marked_whole(self, at: Size) -> Bool {
+  @marks.whole.has(@library.entries[at].path)
+}
+
+// Whether an entry is named as part of the index of the folder that it's directly in.
+pub fn Outline.is_index(self, at: Size) -> Bool {
+  at != root and @marks.is_index(@library.entries[@parent(at)].path, @library.entries[at].name())
+}
+
+// The nearest entry, at or above this one, that isn't bound. This one goes wherever that does.
+pub fn Outline.anchor(self, entry: Size) -> Size {
+  var at = entry
+  while @roles[at] == :bound { at = @parent(at) }
+  at
+}
