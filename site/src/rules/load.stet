@@ -1,0 +1,152 @@
+// What one stick is to hold. A Load can only be made and added to here, so its claims hold
+// whatever the planner tries.
+import ./outline { Outline }
+import ./stick { Stick }
+
+pub type Load {
+  pub readonly outline: Frozen<Outline>,
+  pub readonly stick: Stick,
+  pub readonly held: Set<Size>,
+  pub readonly used: Int,
+}
+  // The stick isn't filled past its capacity, counting everything that's on it.
+  claim @used == @held.keys().sum(at => space_at(@outline.value, @stick, at))
+  claim @used <= @stick.capacity
+  claim every at in @held { is_allowed(@outline.value, @stick, at) }
+  // An entry has its folder with it, and a folder has all that's bound to it.
+  claim every at in @held { @held.has(@outline.parent(at)) }
+  claim every at in 0..@outline.size() {
+    if @outline.roles[at] == :bound and @held.has(@outline.parent(at)) { @held.has(at) }
+  }
+
+pub fn Load.new(outline: Frozen<Outline>, stick: Stick) -> Load {
+  Load { outline, stick, held: Set(), used: 0 }
+}
+
+pub fn Load.holds(self, at: Size) -> Bool { @held.has(at) }
+
+pub fn Load.room(self) -> Int { @stick.capacity - @used }
+
+fn is_allowed(outline: Outline, stick: Stick, at: Size) -> Bool {
+  at < outline.size()
+    and outline.is_chosen(at)
+    and stick.objection_to(outline.library.entries[at]) is none
+}
+
+fn space_at(outline: Outline, stick: Stick, at: Size) -> Int {
+  stick.space_for(outline.library.entries.get(at) else return 0)
+}
+
+// Adds these entries and all that has to go with them, or else adds nothing and returns false.
+pub fn Load.add(edit self, wanted: [Size]) -> Bool {
+  claim if result {
+    every at in wanted { @holds(at) }
+  } else {
+    identical(self, old self)
+  }
+
+  missing = @missing_for(wanted) else return false
+  space = missing.keys().sum(at => space_at(@outline.value, @stick, at))
+  if space > @room() { return false }
+  add_new(edit @held, missing)
+  @used += space
+  true
+}
+
+// This is `add_all`, with a claim that lets the prover follow a sum through it.
+fn add_new(edit held: Set<Size>, added: Set<Size>) {
+  proved require every at in added { not held.has(at) }
+  claim held.keys() == (old held).keys() + added.keys()
+  claim every at: Size { held.has(at) == ((old held).has(at) or added.has(at)) }
+
+  keys = added.keys()
+  for done, at in keys {
+    invariant held.keys() == (old held).keys() + keys[..done]
+
+    held.add(at)
+  }
+}
+
+// Finds what the stick lacks in order to hold `wanted`, or none if some of that isn't allowed.
+fn Load.missing_for(self, wanted: [Size]) -> Set<Size>? {
+  claim if result is some(found) { @can_take(found) and @covers(wanted, found, []) }
+
+  var missing = Set<Size>(), waiting: List<Size> = wanted
+  while waiting.pop() is some(at) {
+    invariant @can_take(missing) and @covers(wanted, missing, waiting)
+
+    if @held.has(at) or missing.has(at) { continue }
+    if not is_allowed(@outline.value, @stick, at) { return none }
+    missing.add(at)
+    waiting.push(@outline.parent(at))
+    waiting.extend(@outline.library.children[at].filter(child => @outline.roles[child] == :bound))
+  }
+
+  missing
+}
+
+spec fn Load.can_take(self, missing: Set<Size>) -> Bool {
+  every at in missing { is_allowed(@outline.value, @stick, at) and not @held.has(at) }
+}
+
+// All that's wanted, and all that has to go with what's missing, is accounted for somewhere.
+spec fn Load.covers(self, wanted: [Size], missing: Set<Size>, waiting: [Size]) -> Bool {
+  (every at in wanted { @is_known(at, missing, waiting) })
+    and (every at in missing { @is_known(@outline.parent(at), missing, waiting) })
+    and every at in 0..@outline.size() {
+      if @outline.roles[at] == :bound and missing.has(@outline.parent(at)) {
+        @is_known(at, missing, waiting)
+      }
+    }
+}
+
+spec fn Load.is_known(self, at: Size, missing: Set<Size>, waiting: [Size]) -> Bool {
+  @held.has(at) or missing.has(at) or waiting.has(at)
+}
+
+// If any part of a whole folder is on a stick, then so is all that's chosen in that folder.
+pub proof fn whole_folder_is_never_split(load: Load, folder: Size, one: Size, other: Size) {
+  require folder < load.outline.size() and other < load.outline.size()
+  require load.outline.is_marked_whole(folder) and load.outline.is_chosen(other)
+  require load.outline.library.is_within(one, folder)
+    and load.outline.library.is_within(other, folder)
+  claim if load.holds(one) { load.holds(other) }
+
+  holds_folders_above(load, one, folder)
+  holds_bound_contents(load, other, folder)
+}
+
+// If any piece of a folder is on a stick, then so is all that's chosen of that folder's index.
+pub proof fn index_goes_with_every_piece(load: Load, index: Size, part: Size, piece: Size) {
+  require index < load.outline.size() and part < load.outline.size()
+  require load.outline.is_index(index) and load.outline.is_chosen(index)
+  require load.outline.library.is_within(part, index) and load.outline.is_chosen(part)
+  require load.outline.library.is_within(piece, load.outline.parent(index))
+  claim if load.holds(piece) { load.holds(part) }
+
+  holds_folders_above(load, piece, load.outline.parent(index))
+  holds_bound_contents(load, part, index)
+}
+
+proof fn holds_folders_above(load: Load, entry: Size, folder: Size) {
+  require load.outline.library.is_within(entry, folder)
+  claim if load.holds(entry) { load.holds(folder) }
+  decreases entry
+
+  if entry != folder {
+    holds_folders_above(load, load.outline.parent(entry), folder)
+  }
+}
+
+proof fn holds_bound_contents(load: Load, entry: Size, folder: Size) {
+  require folder < load.outline.size() and entry < load.outline.size()
+  require load.outline.is_marked_whole(folder) or load.outline.roles[folder] == :bound
+  require load.outline.library.is_within(entry, folder) and load.outline.is_chosen(entry)
+  claim entry == folder or load.outline.roles[entry] == :bound
+  claim if load.holds(folder) { load.holds(entry) }
+  decreases entry
+
+  if entry != folder {
+    holds_bound_contents(load, load.outline.parent(entry), folder)
+  }
+}

@@ -1,0 +1,52 @@
+// A memory stick, and the room that things take up on it.
+import json { Json }
+import ../sizes { ByteCount }
+import ./library { Entry }
+
+pub table Format | label: Str    | summary: Str {
+  fat32          | "FAT32"       | "How most sticks up to 32 GB come. It can't hold a file of 4.3 GB (4 GiB) or more."
+  exfat          | "exFAT"       | "How larger sticks come. Even a tiny file takes up 32 KiB or more."
+  ntfs           | "NTFS"        | "Usual on external disks. Files are rounded up to 4 KiB."
+  exact          | "Exact sizes" | "Files count just as they're listed, with nothing added for the file system."
+}
+
+pub Format is Json
+
+pub data Stick { key id: Size, name: Text, capacity: ByteCount, format: Format }
+pub Stick is Json
+
+const gibibyte = 1 << 30
+
+// The block size that Windows picks when it formats a stick of this capacity.
+fn Stick.block_size(self) -> Int {
+  claim result > 0
+
+  match @format {
+    :fat32 if @capacity <= 8 * gibibyte => 4096
+    :fat32 if @capacity <= 16 * gibibyte => 8192
+    :fat32 if @capacity <= 32 * gibibyte => 16_384
+    :fat32 => 32_768
+    :exfat if @capacity <= 32 * gibibyte => 32_768
+    :exfat => 131_072
+    :ntfs => 4096
+    :exact => 1
+  }
+}
+
+// Documentation is often thousands of tiny pages, so rounding each up to a block adds a great deal.
+pub fn Stick.space_for(self, entry: Entry) -> Int {
+  claim result >= if entry.is_file() { entry.size } else { 0 }
+
+  if @format == :exact and not entry.is_file() { return 0 }
+  block = @block_size()
+  entry.size.ceil_div(block) * block
+}
+
+pub type Objection = over_fat32_limit | awkward_name
+
+// Why this stick couldn't take an entry, however much room it had.
+pub fn Stick.objection_to(self, entry: Entry) -> Objection? {
+  if @format != :exact and not entry.has_portable_name { return :awkward_name }
+  if @format == :fat32 and entry.size >= 4 * gibibyte { return :over_fat32_limit }
+  none
+}
