@@ -23,6 +23,15 @@ pub fn Load.new(outline: Frozen<Outline>, stick: Stick) -> Load {
   Load { outline, stick, held: Set(), used: 0 }
 }
 
+// Starts with an empty stick, and adds each of these entries that it can.
+pub fn Load.filled(outline: Frozen<Outline>, stick: Stick, wanted: [Size]) -> Load {
+  claim identical(result.outline, outline) and result.stick == stick
+
+  var load = Load(outline, stick)
+  for at in wanted { _ = load.add([at]) }
+  load
+}
+
 pub fn Load.holds(self, at: Size) -> Bool { @held.has(at) }
 
 pub fn Load.room(self) -> Int { @stick.capacity - @used }

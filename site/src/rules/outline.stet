@@ -61,3 +61,12 @@ pub fn Outline.anchor(self, entry: Size) -> Size {
   while @roles[at] == :bound { at = @parent(at) }
   at
 }
+
+pub fn Outline.positions_where(self, is_wanted: fn(Size) -> Bool) -> List<Size> {
+  var found = List<Size>()
+  for at in 0..@size() {
+    if is_wanted(at) { found.push(at) }
+  }
+
+  found
+}

@@ -1,0 +1,55 @@
+// The finished division of the library, from which everything on the page is drawn.
+import ./job { Job, Obstacle }
+import ./load { Load }
+import ./outline { Outline }
+
+// `space` counts all that has to go with the file.
+pub type Reason = no_sticks | too_large(space: Int) | refused(Obstacle) | no_room(space: Int)
+
+pub type Plan {
+  pub readonly outline: Frozen<Outline>,
+  pub readonly loads: List<Load>,
+  pub readonly left_out: Map<Size, Reason>,
+}
+  claim every load in @loads { identical(load.outline, @outline) }
+  // Every chosen file is either on a stick or left out with a reason, and never both.
+  claim every at in 0..@outline.size() {
+    @left_out.has(at) == (@outline.is_chosen_file(at) and not any load in @loads { load.holds(at) })
+  }
+
+// Carries out as much of a proposal as the rules allow. That has a list of entries for each stick.
+pub fn Plan.new(job: Job, proposal: [List<Size>]) -> Plan {
+  claim identical(result.outline, job.outline) and result.loads.size == job.sticks.size
+  claim every at in 0..job.sticks.size { result.loads[at].stick == job.sticks[at] }
+
+  var loads = List<Load>()
+  for at, stick in job.sticks { loads.push(Load.filled(job.outline, stick, proposal[at])) }
+
+  var left_out = Map<Size, Reason>()
+  for at in 0..job.outline.size() {
+    if job.outline.is_chosen_file(at) and not loads.any(load => load.holds(at)) {
+      left_out[at] = reason_for(job, job.outline.anchor(at))
+    }
+  }
+
+  Plan { outline: job.outline, loads, left_out }
+}
+
+fn reason_for(job: Job, anchor: Size) -> Reason {
+  needs = job.all_sticks().map(stick => job.alone_on(stick, anchor))
+  largest = job.all_sticks().max_by(stick => job.sticks[stick].capacity) else return :no_sticks
+  fitting = job.all_sticks().filter(stick => needs[stick].space <= job.sticks[stick].capacity)
+  best = fitting.map(stick => needs[stick]).min_by(need => (need.obstacle is not none, need.space))
+    else return :too_large(needs[largest].space)
+  if best.obstacle is some(obstacle) { :refused(obstacle) } else { :no_room(best.space) }
+}
+
+// The loads that have an entry, or any part of it.
+pub fn Plan.holders(self, at: Size) -> List<Size> {
+  List.filled_by(@loads.size, stick => Size(stick)).filter(stick => @loads[stick].holds(at))
+}
+
+// Whether a folder is divided among sticks. An index folder is only repeated on them.
+pub fn Plan.is_cut(self, at: Size) -> Bool {
+  @outline.roles[at] == :free and @loads.count(load => load.holds(at)) > 1
+}

@@ -1,0 +1,30 @@
+import ./fixtures { files_on, marked, position, sticks }
+import ./stick { Stick }
+
+fn reason(plan: Plan, path: Str) -> Reason? { plan.left_out.get(position(plan.outline, path)) }
+
+test "a proposal that would overfill a stick is cut short, and the rest is left out" {
+  outline = marked(
+    "1 index, 5 a, 5 b, 10 c, 6 w/x, 6 w/y, 3 old",
+    whole: ["w"],
+    indexed: [""],
+    skipped: ["old"],
+  )
+  proposal = ["a", "b", "old"].map(path => position(outline, path))
+  plan = Plan(Job(outline, sticks([10])), [proposal])
+  expect files_on(plan.loads[0]) == "a index"
+  expect reason(plan, each("a", "index", "old")) is none
+  expect reason(plan, "b") == :no_room(6)
+  expect reason(plan, "c") == :too_large(11)
+  expect reason(plan, "w/x") == :too_large(13)
+}
+
+test "a file is blamed on FAT32 only if no other stick could take it" {
+  outline = marked("5 GB w/disc.iso, 1 w/notes", whole: ["w"])
+  fat32 = Stick { id: 0, name: "A", capacity: 8_000_000_000, format: :fat32 }
+  other = Stick { ..fat32, id: 1, format: :exact }
+  obstacle = Obstacle { entry: position(outline, "w/disc.iso"), objection: :over_fat32_limit }
+  expect reason(Plan(Job(outline, [fat32]), [[]]), "w/notes") == :refused(obstacle)
+  expect reason(Plan(Job(outline, [fat32, other]), [[], []]), "w/notes") == :no_room(5_000_000_001)
+  expect reason(Plan(Job(outline, []), []), "w/notes") == :no_sticks
+}
