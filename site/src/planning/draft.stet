@@ -1,0 +1,81 @@
+// A proposal that's being worked on. It follows only free entries, which makes it quick to build.
+// Nothing here is trusted: a Plan takes from it only what the rules allow.
+import ../rules/job { Job }
+import ../rules/library { root }
+
+pub type Draft {
+  // This goes by stick, and then by entry.
+  held: List<List<Bool>>,
+  pub readonly rooms: List<Int>,
+  pub readonly proposal: List<List<Size>>,
+}
+
+pub fn Draft.new(job: Job) -> Draft {
+  Draft {
+    held: job.sticks.map(_ => List.filled(job.outline.size(), false)),
+    rooms: job.sticks.map(stick => Int(stick.capacity)),
+    proposal: job.sticks.map(_ => List<Size>()),
+  }
+}
+
+pub fn Draft.holds(self, stick: Size, at: Size) -> Bool { @held[stick][at] }
+
+pub fn Draft.holder_count(self, at: Size) -> Int { @held.count(entries => entries[at]) }
+
+pub fn Draft.is_placed(self, at: Size) -> Bool { @holder_count(at) > 0 }
+
+// The room that a stick needs for the folders above an entry, with their indexes.
+pub fn Draft.cost_above(self, job: Job, stick: Size, entry: Size) -> Int {
+  var cost = 0, at = entry
+  while at != root and not @holds(stick, job.outline.parent(at)) {
+    at = job.outline.parent(at)
+    cost += job.cost(stick, at)
+  }
+
+  cost
+}
+
+// How deep the nearest folder is that a stick shares with an entry.
+pub fn Draft.closeness(self, job: Job, stick: Size, entry: Size) -> Int {
+  var at = entry
+  while at != root and not @holds(stick, at) { at = job.outline.parent(at) }
+  job.outline.library.entries[at].depth
+}
+
+// Puts an entry's bundle on a stick, with those of the folders above it, if there's room.
+pub fn Draft.put(edit self, job: Job, stick: Size, entry: Size) -> ignorable Bool {
+  if @holds(stick, entry) { return true }
+  cost = job.cost(stick, entry) + @cost_above(job, stick, entry)
+  if cost > @rooms[stick] { return false }
+
+  @rooms[stick] -= cost
+  @proposal[stick].push(entry)
+  var at = entry
+  while not @holds(stick, at) {
+    @held[stick][at] = true
+    at = job.outline.parent(at)
+  }
+
+  true
+}
+
+// The bytes that are left out, and then the number of bundles, since a file may be empty.
+pub fn Draft.left_out(self, job: Job) -> (Int, Int) {
+  missing = (job.units + job.indexed_folders).filter(at => not @is_placed(at))
+  (missing.sum(at => job.bytes[at]), missing.size)
+}
+
+// The number of folders that are cut, and then the number of parts that they're in. A deep cut
+// counts for more than a high one, since it cuts every folder above it too.
+pub fn Draft.cuts(self, job: Job) -> (Int, Int) {
+  var folders = 0, parts = 0
+  for at in 0..job.outline.size() {
+    holders = @holder_count(at)
+    if holders > 1 {
+      folders += 1
+      parts += holders
+    }
+  }
+
+  (folders, parts)
+}
