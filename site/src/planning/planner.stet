@@ -3,9 +3,11 @@ import ../rules/job { Job }
 import ../rules/plan { Plan }
 import ./draft { Draft }
 import ./pouring { Strategy, pour, strategies }
+import ./search { perfect_draft }
 
 pub fn make_plan(job: Job) -> Plan {
-  drafts = strategies.map(strategy => pack(job, strategy))
+  var drafts = strategies.map(strategy => pack(job, strategy))
+  if perfect_draft(job) is some(draft) { drafts.push(draft) }
   best = drafts.min_by(draft => (draft.left_out(job), draft.cuts(job))) else panic("no strategies")
   Plan(job, best.proposal)
 }

@@ -1,5 +1,6 @@
-import ../rules/fixtures { files_on, marked, sticks }
+import ../rules/fixtures { files_on, marked, position, sticks }
 import ../rules/outline { Outline }
+import ./scenes { Scene, folders, prefix }
 
 fn divide(outline: Frozen<Outline>, capacities: [Int]) -> List<Text> {
   make_plan(Job(outline, sticks(capacities))).loads.map(files_on)
@@ -33,4 +34,58 @@ test "a repeated index takes room on each stick" {
 test "there may be no sticks, or no files" {
   expect divide(marked("1 a"), []) == []
   expect divide(marked(""), [5]) == [""]
+}
+
+test "a tight fit that needs no cut below the top is found" {
+  outline = marked("25 a/x, 20 a/y, 24 b/x, 20 b/y, 35 c/x, 30 d/x, 26 e/x, 10 f/x, 10 f/y")
+  expect divide(outline, [100, 100]) == ["a/x a/y c/x f/x f/y", "b/x b/y d/x e/x"]
+}
+
+// This goes by paths alone, so it also checks the tree that the proofs take as given.
+test "every plan keeps the rules, as read from its paths" (scene: Scene) {
+  (files, job) = (scene.listing(), scene.job())
+  (marks, plan) = (job.outline.marks, make_plan(job))
+  chosen =
+    files.keys().filter(path => not marks.skipped.any(folder => path.starts_with(prefix(folder))))
+  carried = plan.loads.map(load => files_on(load).words().list().map(path => Text(path)))
+
+  for stick, paths in carried {
+    expect paths.sum(path => files[path].size) <= job.sticks[stick].capacity
+    expect paths.all(path => chosen.has(path))
+    for folder in folders.filter(folder => paths.any(path => path.starts_with(prefix(folder)))) {
+      for path in chosen.filter(path => not paths.has(path)) {
+        expect not (marks.whole.has(folder) and path.starts_with(prefix(folder)))
+        expect not (marks.indexes.has(folder) and path.starts_with("{prefix(folder)}index"))
+      }
+    }
+  }
+
+  for path in chosen {
+    copies = carried.count(paths => paths.has(path))
+    expect plan.left_out.has(position(job.outline, path)) == (copies == 0)
+    expect copies <= 1
+      or marks.indexes.any((folder, _) => path.starts_with("{prefix(folder)}index"))
+  }
+}
+
+test "no stick has room for anything that's left out" (scene: Scene) {
+  plan = make_plan(scene.job())
+  for at, _ in plan.left_out {
+    for load in plan.loads {
+      var tried = copy load
+      expect not tried.add([at])
+    }
+  }
+}
+
+test "folders that can fill the sticks exactly aren't cut" (shares: [(u8, u8); 8]) {
+  var capacities = [0, 0, 0], lines = List<Text>()
+  for folder, (size, stick) in shares {
+    capacities[stick % 3] += Int(size) + 1
+    lines.push("{size} f{folder}/x, 1 f{folder}/y")
+  }
+
+  plan = make_plan(Job(marked(lines.join(", ")), sticks(capacities)))
+  expect plan.left_out.is_empty()
+  expect plan.outline.positions_where(at => at > 0 and plan.is_cut(at)) == []
 }

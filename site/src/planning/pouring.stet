@@ -31,7 +31,10 @@ pub fn pour(edit draft: Draft, job: Job, units: [Size], sticks: [Size], strategy
   var queue = Heap.of([Turn { rank: 0, weight: 0, branch: root }], comes_first)
   while queue.pop(comes_first) is some(Turn { branch, .. }) {
     if waiting.best_stick(job, draft, branch, strategy.fit) is some(stick) {
-      waiting.put_branch(edit draft, job, stick, branch)
+      for at in job.outline.library.branch(branch, at => waiting.has_any[at]) {
+        draft.put(job, stick, at)
+      }
+
       continue
     }
 
@@ -88,14 +91,6 @@ fn Waiting.best_stick(self, job: Job, draft: Draft, branch: Size, fit: Fit) -> S
   }
 
   choices.min().map(choice => choice.2)
-}
-
-fn Waiting.put_branch(self, edit draft: Draft, job: Job, stick: Size, branch: Size) {
-  var remaining: List<Size> = [branch]
-  while remaining.pop() is some(at) {
-    draft.put(job, stick, at)
-    remaining.extend(@children(job, at))
-  }
 }
 
 data Turn { rank: Int, weight: Int, branch: Size }

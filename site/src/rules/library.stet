@@ -97,6 +97,17 @@ pub fn Library.folders_above(self, entry: Size) -> List<Size> {
   folders
 }
 
+// An entry and what's inside it, going only into what's wanted.
+pub fn Library.branch(self, top: Size, is_wanted: fn(Size) -> Bool) -> List<Size> {
+  var found: List<Size> = [top], next = 0
+  while next < found.size {
+    found.extend(@children[found[next]].filter(child => is_wanted(child)))
+    next += 1
+  }
+
+  found
+}
+
 // Gives each entry the sum of `amount` over itself and all that's inside it.
 pub fn Library.totals(self, amount: fn(Size) -> Int) -> List<Int> {
   var totals = List.filled_by(@entries.size, at => amount(at))

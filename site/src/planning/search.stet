@@ -1,0 +1,89 @@
+// Looks for a perfect plan, which cuts only the folders that are too large for every stick. Pouring
+// never takes a choice back, so it can miss one when the fit is tight.
+import ../rules/job { Job }
+import ../rules/library { root }
+import ./draft { Draft }
+
+// This is bin packing, so the search has to give up at some point.
+const max_pieces = 200
+const max_tries = 50_000
+
+type Piece {
+  // The bundles in the piece, and the folders above it.
+  contents: List<Size>,
+  above: List<Size>,
+  // The room that the contents need on each stick.
+  costs: List<Int>,
+}
+
+type Search {
+  rooms: List<Int>,
+  // The folders that each stick has already made room for.
+  folders: List<Set<Size>>,
+  // The stick for each piece that's been placed so far.
+  choices: List<Size> = [],
+  tries: Int = 0,
+}
+
+pub fn perfect_draft(job: Job) -> Draft? {
+  pieces = try largest_pieces(job)
+  var draft = Draft(job)
+  var search = Search { rooms: draft.rooms, folders: job.sticks.map(_ => Set<Size>()) }
+  if not search.place(job, pieces) { return none }
+  for number, piece in pieces {
+    for at in piece.contents { draft.put(job, search.choices[number], at) }
+  }
+
+  draft
+}
+
+// Finds the highest branches that each fit some empty stick, largest first.
+fn largest_pieces(job: Job) -> List<Piece>? {
+  library = job.outline.library
+  units = Set.of(job.units)
+  is_used = library.totals(at => if units.has(at) { 1 } else { 0 }).map(count => count > 0)
+  costs = job.all_sticks()
+    .map(stick => library.totals(at => if is_used[at] { job.cost(stick, at) } else { 0 }))
+  empty = Draft(job)
+
+  var pieces = List<Piece>(), branches: List<Size> = if is_used[root] { [root] } else { [] }
+  while branches.pop() is some(at) {
+    fits = job.all_sticks()
+      .any(stick => costs[stick][at] + empty.cost_above(job, stick, at) <= empty.rooms[stick])
+    if not fits {
+      branches.extend(library.children[at].filter(child => is_used[child]))
+      continue
+    }
+
+    if pieces.size == max_pieces { return none }
+    pieces.push(Piece {
+      contents: library.branch(at, inside => is_used[inside]),
+      above: library.folders_above(at),
+      costs: costs.map(on_stick => on_stick[at]),
+    })
+  }
+
+  pieces.sorted_by(piece => (-(piece.costs.min() else 0), piece.contents[0]))
+}
+
+fn Search.place(edit self, job: Job, pieces: [Piece]) -> Bool {
+  piece = pieces.first() else return true
+  for stick in job.all_sticks().sorted_by(stick => -@rooms[stick]) {
+    @tries += 1
+    if @tries > max_tries { return false }
+    new_folders = piece.above.filter(folder => not @folders[stick].has(folder))
+    cost = piece.costs[stick] + new_folders.sum(folder => job.cost(stick, folder))
+    if cost > @rooms[stick] { continue }
+
+    @rooms[stick] -= cost
+    @folders[stick].extend(new_folders)
+    @choices.push(stick)
+    if @place(job, pieces[1..]) { return true }
+
+    @rooms[stick] += cost
+    for folder in new_folders { @folders[stick].swap_remove(folder) }
+    _ = @choices.pop()
+  }
+
+  false
+}
