@@ -22,6 +22,8 @@ pub fn Draft.holds(self, stick: Size, at: Size) -> Bool { @held[stick][at] }
 
 pub fn Draft.holder_count(self, at: Size) -> Int { @held.count(entries => entries[at]) }
 
+pub fn Draft.first_holder(self, at: Size) -> Size? { @held.find_where(entries => entries[at]) }
+
 pub fn Draft.is_placed(self, at: Size) -> Bool { @holder_count(at) > 0 }
 
 // The room that a stick needs for the folders above an entry, with their indexes.

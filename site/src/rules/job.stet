@@ -75,3 +75,10 @@ pub fn Job.alone_on(self, stick: Size, entry: Size) -> Bundle {
 }
 
 pub fn Job.all_sticks(self) -> List<Size> { List.filled_by(@sticks.size, stick => stick) }
+
+pub fn Job.fits_some_stick(self, at: Size) -> Bool {
+  @all_sticks().any(stick => {
+    need = @alone_on(stick, at)
+    need.obstacle is none and need.space <= @sticks[stick].capacity
+  })
+}

@@ -1,0 +1,72 @@
+import ../rules/changes { changes_for, record_of }
+import ../rules/fixtures { files, marked, sticks }
+import ../rules/outline { Outline }
+import ./planner { Priority, make_plan }
+import ./scenes { Scene }
+
+// Gives each stick's changes, as in "-deleted +copied".
+fn update(
+  held: [Text],
+  outline: Frozen<Outline>,
+  capacities: [Int],
+  priority: Priority = :least_copying,
+) -> List<Text> {
+  var record: Record = Map()
+  for id, text in held { record[id] = files(text) }
+  plan = make_plan(Job(outline, sticks(capacities)), record, priority)
+  changes_for(plan, record).map(changes => {
+    deleted = changes.to_delete.map((path, _) => "-{path}")
+    (deleted + changes.to_copy.map((path, _) => "+{path}").sorted()).join(" ")
+  })
+}
+
+test "a new file joins its folder, though another stick has more room" {
+  outline = marked("4 a/x, 1 a/new, 4 b/x, 1 b/new")
+  expect update(["4 a/x, 1 a/old", "4 b/x"], outline, [5, 50]) == ["-a/old +a/new", "+b/new"]
+}
+
+test "when a folder outgrows its stick, only the new file goes elsewhere, with the index" {
+  held: List<Text> = ["1 a/index, 8 a/x", "2 b/x"]
+  outline = marked("1 a/index, 8 a/x, 3 a/new, 2 b/x", indexed: ["a"])
+  expect update(held, outline, [10, 13]) == ["", "+a/index +a/new"]
+  expect update(held, outline, [10, 13], :fewest_cuts)
+    == ["-a/index -a/x +b/x", "-b/x +a/index +a/new +a/x"]
+}
+
+test "when a whole folder grows, a small neighbor moves out of its way" {
+  outline = marked("90 w/x, 2 w/new, 50 a/x, 47 a/y, 3 a/z", whole: ["w"])
+  expect update(["90 w/x, 50 a/x, 47 a/y, 3 a/z", ""], outline, [190, 100])
+    == ["-a/z +w/new", "+a/z"]
+}
+
+test "a folder that's newly marked whole gathers where most of it is" {
+  outline = marked("1 w/x, 1 w/y, 5 w/z", whole: ["w"])
+  expect update(["1 w/x, 1 w/y", "5 w/z"], outline, [20, 10]) == ["-w/x -w/y", "+w/x +w/y"]
+}
+
+test "a file is moved if that saves another from being left out" {
+  expect update(["3 a", "4 b"], marked("3 a, 4 b, 9 new"), [10, 10]) == ["-a +new", "+a"]
+}
+
+test "a file isn't dropped from its stick to make room for a larger newcomer" {
+  expect update(["6 a", "6 b"], marked("6 a, 6 b, 8 new"), [10, 10]) == ["", ""]
+}
+
+test "once a plan has been carried out, there's nothing more to do" (
+  before: Scene,
+  after: Scene,
+  priority: Priority,
+) {
+  job = Scene { ..before, files: before.files + after.files }.job()
+  record = record_of(make_plan(job, record_of(make_plan(before.job())), priority))
+  expect changes_for(make_plan(job, record), record).all(changes => changes.is_empty())
+}
+
+test "when files are only removed, nothing is copied" (scene: Scene) {
+  first = make_plan(scene.job())
+  if not first.left_out.is_empty() { return }
+  record = record_of(first)
+  smaller = Scene { ..scene, files: scene.files[scene.files.size / 2..] }
+  expect changes_for(make_plan(smaller.job(), record), record)
+    .all(changes => changes.to_copy.is_empty())
+}
