@@ -1,0 +1,64 @@
+// Everything that the page remembers, and the changes that can be made to it.
+import json { Json }
+import ./listing/listing { Listing }
+import ./planning/planner { Priority }
+import ./rules/changes { Record }
+import ./rules/marks { Marks }
+import ./rules/stick { Stick }
+
+pub data Setup {
+  sticks: List<Stick> = [],
+  marks: Marks = Marks {},
+  priority: Priority = :least_copying,
+  is_example: Bool = false,
+}
+
+pub Setup is Json
+
+// The large parts are frozen, so that the steps of Undo share them.
+pub data Project { setup: Setup, listing: Frozen<Listing>, record: Frozen<Record> }
+pub Project is Json { is_saved = true }
+
+pub fn Project.empty() -> Project {
+  Project { setup: Setup {}, listing: Frozen.of(Map()), record: Frozen.of(Map()) }
+}
+
+// A stick's id picks its color, so a new stick takes the lowest that's free.
+pub fn Setup.unused_id(self) -> Size {
+  var id: Size = 0
+  while @sticks.any(stick => stick.id == id) { id += 1 }
+  id
+}
+
+pub fn Project.save_stick(edit self, stick: Stick) {
+  match @setup.sticks.find_where(other => other.id == stick.id) {
+    some(at) => @setup.sticks[at] = stick
+    none => @setup.sticks.push(stick)
+  }
+}
+
+pub fn Project.remove_stick(edit self, id: Size) {
+  @setup.sticks.retain(stick => stick.id != id)
+  @forget_contents(id)
+}
+
+pub fn Project.forget_contents(edit self, id: Size) {
+  @record = Frozen.of(@record.filter((other, _) => other != id))
+}
+
+// Repacking is chosen for one round only, so next month things are left where they are again.
+pub fn Project.mark_as_copied(edit self, record: Record) {
+  @record = Frozen.of(record)
+  @setup.priority = :least_copying
+}
+
+// A listing that has nothing to do with the example is someone's own library. The example's marks
+// go then, and so does its record, which would ask them to delete files that they never had.
+pub fn Project.use_listing(edit self, listing: Listing) {
+  if @setup.is_example
+      and not listing.any((path, version) => @listing.get(path)?.size == version.size) {
+    self = Project { ..Project.empty(), setup: Setup { sticks: @setup.sticks } }
+  }
+
+  @listing = Frozen.of(listing)
+}

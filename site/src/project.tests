@@ -1,0 +1,28 @@
+import ./example
+import ./rules/fixtures { files }
+
+fn copied_example() -> Project {
+  var project = example.first_visit()
+  project.mark_as_copied(Map.of(project.setup.sticks, stick => (stick.id, files("1 a"))))
+  project
+}
+
+test "a removed stick takes its record along, so the next to have its id starts empty" {
+  var project = copied_example()
+  project.remove_stick(1)
+  expect project.setup.unused_id() == 1
+  expect project.record.keys() == [0, 2, 3]
+}
+
+test "a new listing keeps the marks and the record" {
+  var project = copied_example()
+  project.use_listing(example.next_month())
+  expect project == Project { ..copied_example(), listing: Frozen.of(example.next_month()) }
+}
+
+test "one's own listing keeps only the sticks of the example" {
+  var project = copied_example()
+  project.use_listing(files("5 index.html"))
+  expect project.setup == Setup { sticks: example.first_visit().setup.sticks }
+  expect project.record.is_empty()
+}
