@@ -66,3 +66,19 @@ fn three_figures(amount: F64) -> Text {
   while digits.ends_with("0") { digits.truncate(digits.size - 1) }
   digits.strip_suffix(".") else digits
 }
+
+// Writes a size so that it reads back as the very same number.
+pub fn show_exactly(bytes: ByteCount) -> Text {
+  if parse(show(bytes)) == bytes { show(bytes) } else { "{bytes.with_commas()} bytes" }
+}
+
+// Reads a stick's capacity. A bare number under a thousand is in gigabytes, as on a stick's label.
+pub fn parse_capacity(text: Str) -> ByteCount? {
+  bytes = if parse("{text} GB") is some(labeled) and labeled < 1_000_000_000_000 {
+    labeled
+  } else {
+    try parse(text)
+  }
+
+  if bytes > 0 { bytes } else { none }
+}

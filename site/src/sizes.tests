@@ -24,3 +24,12 @@ test "a size that's shown reads back to within half a percent" (bytes: ByteCount
   read_back = parse(show(bytes)) else panic("unreadable")
   expect (read_back - bytes).abs() * 200 <= bytes
 }
+
+test "a capacity needs no unit" {
+  expect parse_capacity(each("7,5", "7.5 GB", "7500000000", "7.500.000.000")) == 7_500_000_000
+  expect parse_capacity(each("0", "", "big")) is none
+}
+
+test "a capacity that's shown for editing reads back exactly" (bytes: ByteCount) {
+  expect bytes == 0 or parse_capacity(show_exactly(bytes)) == bytes
+}

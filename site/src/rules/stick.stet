@@ -50,3 +50,6 @@ pub fn Stick.objection_to(self, entry: Entry) -> Objection? {
   if @format == :fat32 and entry.size >= 4 * gibibyte { return :over_fat32_limit }
   none
 }
+
+// Which of the style sheet's colors a stick is drawn in.
+pub fn Stick.color(self) -> Int { @id % 10 }

@@ -1,0 +1,74 @@
+// The page's state: the saved project, its history, and all that follows from it.
+import json { Json }
+import storage
+import extra/undo { History }
+import ./example
+import ./listing/listing { Listing }
+import ./planning/planner { make_plan }
+import ./project { Project, Setup }
+import ./rules/changes { Record }
+import ./rules/job { Job }
+import ./rules/library { Library }
+import ./rules/outline { Outline }
+import ./rules/tally { Tally }
+
+// The project is saved in parts, so that ticking a box doesn't write out a huge listing again.
+type Part = setup(Setup) | listing(Frozen<Listing>) | record(Frozen<Record>)
+Part is Json
+
+var history = History<Project>.new(max_steps: 100)
+var first_visit = example.first_visit()
+
+live saved = storage.records<Part>("project", on.outside_change: @history.clear())
+
+pub live is_loading = @saved.is_loading
+pub live can_undo = @history.can_undo()
+pub live can_redo = @history.can_redo()
+
+pub live setup: Setup = if @saved.all.get("setup") is some(:setup(it)) {
+  it
+} else {
+  @first_visit.setup
+}
+
+pub live files: Frozen<Listing> = if @saved.all.get("listing") is some(:listing(it)) {
+  it
+} else {
+  @first_visit.listing
+}
+
+pub live record: Frozen<Record> = if @saved.all.get("record") is some(:record(it)) {
+  it
+} else {
+  @first_visit.record
+}
+
+pub live tree = Frozen.of(Library(@files.value))
+live current_job = Job(Frozen.of(Outline(@tree, @setup.marks)), @setup.sticks)
+pub live plan = make_plan(@current_job, @record.value, @setup.priority)
+pub live totals = Tally(@plan)
+
+pub fn current() -> Project { Project { setup: @setup, listing: @files, record: @record } }
+
+// Makes a change that Undo can take back.
+pub fn change(make_change: fn(edit Project)) {
+  var next = current()
+  @history.change(edit next, make_change)
+  save(next)
+}
+
+pub fn step_back() {
+  var next = current()
+  if @history.undo(edit next) { save(next) }
+}
+
+pub fn step_forward() {
+  var next = current()
+  if @history.redo(edit next) { save(next) }
+}
+
+fn save(next: Project) {
+  if next.setup != @setup { @saved.set("setup", :setup(next.setup)) }
+  if next.listing != @files { @saved.set("listing", :listing(next.listing)) }
+  if next.record != @record { @saved.set("record", :record(next.record)) }
+}

@@ -1,0 +1,49 @@
+import test_tabs { css, open_tab, role }
+
+with test_tabs
+
+test "a stick is added, kept over a reload, removed and brought back" {
+  tab = open_tab("/")
+  tab.click("Add a stick")
+  tab.type("Name", "Disk")
+  tab.type("Capacity", "500")
+  tab.type("Format", "NTFS")
+  expect tab.is_visible("That's 500,000,000,000 bytes.")
+  tab.click("Save")
+  tab.reload()
+  expect tab.texts(css(".drive .contents")) == ["Empty", "Empty", "Empty", "Empty", "Library"]
+
+  tab.click("Edit Disk")
+  expect tab.value("Capacity") == "500 GB"
+  tab.click("Remove")
+  expect tab.count(css(".drive")) == 4
+  tab.click("Undo")
+  expect tab.count(css(".drive")) == 5
+  tab.click("Redo")
+  expect tab.count(css(".drive")) == 4
+}
+
+test "a half-filled form says what it lacks, and changes nothing" {
+  tab = open_tab("/")
+  tab.click("Edit SanDisk")
+  tab.type("Capacity", "lots")
+  tab.click("Save")
+  expect tab.texts(css("dialog .alert")) == ["Enter a capacity such as 7.7 GB or 950 MB."]
+  tab.type("Name", "kingston ")
+  expect tab.texts(css("dialog .alert")) == ["Another stick has that name."]
+  tab.click("Cancel")
+  expect tab.is_disabled("Undo")
+  tab.click("Edit SanDisk")
+  expect tab.value("Capacity") == "7.7 GB"
+}
+
+test "two tabs share their changes, and neither can undo the other's" {
+  (first, second) = (open_tab("/"), open_tab("/"))
+  first.click("Edit Keyring")
+  second.click("Edit SanDisk")
+  first.click("Remove")
+  second.type("Name", "Red")
+  second.click("Save")
+  expect first.texts(css(".drive h2")) == ["Kingston", "Red", "Yoel’s"]
+  expect first.is_disabled("Undo")
+}

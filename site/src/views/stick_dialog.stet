@@ -1,0 +1,76 @@
+// The form for adding a stick, or changing one.
+import unicode
+import widgets/dialog { Dialog }
+import ../rules/stick { Format, Stick }
+import ../sizes { ByteCount }
+import ../state
+
+pub view StickDialog(id: Size, on.close) {
+  live existing: Stick? = state.setup.sticks.first_where(it => it.id == id)
+  var name: Text = @existing?.name else "Stick {id + 1}"
+  var typed_capacity = @existing.map(it => sizes.show_exactly(it.capacity)) else ""
+  var format: Format = @existing?.format else :fat32
+  var was_submitted = false
+
+  live capacity: ByteCount? = sizes.parse_capacity(@typed_capacity)
+  live problem = problem_with(id, @name, @capacity)
+
+  fn save() {
+    @was_submitted = true
+    if @problem is none and @capacity is some(capacity) {
+      saved = Stick { id, name: @name.trim(), capacity, format: @format }
+      state.change(project => project.save_stick(saved))
+      on.close()
+    }
+  }
+
+  fn remove() {
+    state.change(project => project.remove_stick(id))
+    on.close()
+  }
+
+  <Dialog aria-label="Stick" on.close={on.close()}>
+    <form on.submit={save()}>
+      <h2>
+        if @existing is none { "Add a stick" } else { "Edit this stick" }
+      </h2>
+      <label>"Name" <input value={edit @name} maxlength="40"/></label>
+      <label>
+        "Capacity"
+        <input aria-label="Capacity" value={edit @typed_capacity} placeholder="7.7 GB" autofocus/>
+        <small>
+          if @capacity is some(bytes) { <b>"That's {bytes.with_commas()} bytes."</b> " " }
+          "Give the room there is for the library, which is less than the label says. If Windows shows “7.2 GB”, type 7.2 GiB."
+        </small>
+      </label>
+      <label>
+        "Format"
+        <select aria-label="Format" value={edit @format}>
+          for choice in Format.all { <option value={choice.name}>{choice.label}</option> }
+        </select>
+        <small>{@format.summary}</small>
+      </label>
+      if @was_submitted and @problem is some(problem) {
+        <p class="alert danger" role="alert">{problem}</p>
+      }
+      <footer>
+        if @existing is not none {
+          <button type="button" class="ghost danger" on.click={remove()}>"Remove"</button>
+        }
+        <button type="button" on.click={on.close()}>"Cancel"</button>
+        <button class="primary">"Save"</button>
+      </footer>
+    </form>
+  </Dialog>
+}
+
+fn problem_with(id: Size, name: Str, capacity: ByteCount?) -> Text? {
+  if name.is_blank() { return "Give the stick a name." }
+  if state.setup.sticks.any(
+    other => other.id != id and unicode.equals_no_case(other.name, name.trim())
+  ) {
+    return "Another stick has that name."
+  }
+
+  if capacity is none { "Enter a capacity such as 7.7 GB or 950 MB." } else { none }
+}
