@@ -9,7 +9,6 @@
   --panel: light-dark(#fffdf9, #23201d);
   /* The sticks' colors are the same in light and dark, and so is the ink that's used on them. */
   --ink: #23201c;
-  --hatch: repeating-linear-gradient(135deg, light-dark(#0002, #fff3) 0 2px, transparent 2px 6px);
 }
 
 .color-0 { --stick: #56c2b8 }
@@ -23,10 +22,34 @@
 .color-8 { --stick: #c5a0ec }
 .color-9 { --stick: #aab8ae }
 
-body { background: var(--paper) }
+/* What's left out is gray and hatched. */
+.color--1 { --stick: #cfc9c0; --pattern: repeating-linear-gradient(135deg, #fff8 0 3px, #fff0 3px 7px) }
+
+html, body { background: var(--paper) }
 
 .page { max-width: 84rem; margin-inline: auto; padding: 1.25rem clamp(.75rem, 3vw, 2rem) 2rem }
 .page > main { display: grid; grid-template-columns: minmax(0, 1fr); gap: 1.1rem }
 
 .masthead { display: flex; flex-wrap: wrap; justify-content: space-between; align-items: center; gap: .75rem; margin-bottom: 1.1rem }
 .masthead h1 { font-size: clamp(1.5rem, 3vw, 2rem); line-height: 1.1 }
+
+.panel { border: 1px solid var(--border); border-radius: var(--radius); background: var(--panel) }
+
+.beside { display: grid; grid-template-columns: minmax(0, 1fr) 21rem; gap: 1rem }
+@media (max-width: 48rem) {
+  .beside { grid-template-columns: minmax(0, 1fr) }
+}
+
+/* A stick's name, in its color. */
+.place {
+  max-width: 9rem;
+  padding: .05rem .5rem;
+  overflow: hidden;
+  border-radius: 1rem;
+  color: var(--ink);
+  background: var(--pattern, none), var(--stick);
+  font-size: .72rem;
+  font-weight: 400;
+  text-overflow: ellipsis;
+  white-space: nowrap;
+}

@@ -1,6 +1,7 @@
 import icons { Icon }
 import widgets/tooltips { Tooltips }
 import ./state
+import ./views/outline_tab { OutlineTab }
 import ./views/shelf { Shelf }
 
 view Page() {
@@ -9,6 +10,7 @@ view Page() {
     if not state.is_loading {
       <main>
         <Shelf/>
+        <OutlineTab/>
       </main>
     }
     <Tooltips/>

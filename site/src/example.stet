@@ -61,6 +61,7 @@ pub fn this_month() -> Listing {
   add_series(edit files, "Courses/Networks/Wireless/lesson-#.mp4", 10, 1600)
   add_series(edit files, "Courses/Python from scratch/Part 1/lesson-#.mp4", 12, 1800)
   add_series(edit files, "Courses/Python from scratch/Part 2/lesson-#.mp4", 10, 1600)
+  add_series(edit files, "Courses/Web/lesson-#.mp4", 18, 2700)
   add_series(edit files, "Manuals/MDN/section-#.html", 30, 900)
   add_series(edit files, "Manuals/PostgreSQL/chapter-#.html", 20, 260)
   add_series(edit files, "Manuals/Python/chapter-#.html", 18, 310)

@@ -13,8 +13,8 @@ import ./rules/outline { Outline }
 import ./rules/tally { Tally }
 
 // The project is saved in parts, so that ticking a box doesn't write out a huge listing again.
-type Part = setup(Setup) | listing(Frozen<Listing>) | record(Frozen<Record>)
-Part is Json
+pub type Part = setup(Setup) | listing(Frozen<Listing>) | record(Frozen<Record>)
+pub Part is Json
 
 var history = History<Project>.new(max_steps: 100)
 var first_visit = example.first_visit()

@@ -21,7 +21,8 @@ pub fn make_plan(job: Job, record: Record = Map(), priority: Priority = :least_c
 
   if homes.are_none() or priority == :fewest_cuts { drafts.append(fresh_drafts(job)) }
 
-  var best = drafts.min_by(draft => score(draft, job, homes, priority)) else panic("no strategies")
+  var best =
+    copy drafts.min_by(draft => score(draft, job, homes, priority)) else panic("no strategies")
   for _ in 0..max_rescues {
     best = rescues(best, job).min_by(draft => score(draft, job, homes, priority)) else break
   }

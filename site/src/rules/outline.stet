@@ -70,3 +70,5 @@ pub fn Outline.positions_where(self, is_wanted: fn(Size) -> Bool) -> List<Size> 
 
   found
 }
+
+pub fn Outline.has_index(self, at: Size) -> Bool { @marks.indexes.has(@library.entries[at].path) }

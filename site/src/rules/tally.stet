@@ -1,6 +1,7 @@
 // The figures that the page shows for a plan.
 import ./library { root }
 import ./plan { Plan }
+import ./stick { Stick }
 
 // Each list has a total for every entry, which covers all that's inside it.
 pub data Tally {
@@ -57,3 +58,21 @@ pub fn Tally.carried_bytes(self) -> Int { @chosen_bytes[root] - @left_out_bytes[
 pub fn cut_count(plan: Plan) -> Int {
   plan.outline.positions_where(at => at != root and plan.is_cut(at)).size
 }
+
+// The part of a branch that's on one stick, or with no stick, the part that's left out.
+pub data Share { stick: Stick?, bytes: Int }
+
+pub fn Tally.shares(self, plan: Plan, at: Size) -> List<Share> {
+  var shares = plan.holders(at)
+    .map(it => Share { stick: plan.loads[it].stick, bytes: @bytes_by_stick[it][at] })
+  if @left_out_files[at] > 0 {
+    shares.push(Share { stick: none, bytes: @left_out_bytes[at] })
+  }
+
+  shares
+}
+
+pub fn Share.name(self) -> Text { @stick?.name else "Left out" }
+
+// The ending of the class that colors this share.
+pub fn Share.color(self) -> Int { @stick?.color() else -1 }

@@ -40,7 +40,7 @@ header button::after { content: ""; position: absolute; inset: 0 }
 .figures { display: flex; flex-wrap: wrap; justify-content: space-between; gap: 0 .5rem; margin: 0; font-size: .75rem }
 .contents { grid-column: 2; margin: .4rem 0 0; font-size: .78rem; line-height: 1.3; color: var(--muted-foreground); overflow-wrap: anywhere }
 
-.add { height: 5.4rem; flex-direction: column; border: 2px dashed var(--border); border-radius: 1rem; background: none; box-shadow: none }
+.add { height: 5.4rem; flex-direction: column; border: 2px dashed light-dark(#0003, #fff3); border-radius: 1rem; background: none; box-shadow: none }
 
 @media (max-width: 40rem) {
   .drive { max-width: none; flex-basis: 100% }

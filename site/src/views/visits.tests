@@ -1,0 +1,29 @@
+// What the page tests share.
+import json
+import test_tabs { BrowserTab, css, open_tab }
+import ../project { Setup }
+import ../rules/fixtures { files, sticks }
+import ../state { Part }
+
+pub const small_library =
+  "10 go/index.html, 35 go/tour/one, 25 go/tour/two, 50 go/spec.pdf, 200 disc.iso"
+
+// With go's index on both sticks, the tour fits only on A, which leaves B for the spec.
+pub fn open_small() -> BrowserTab {
+  var setup = Setup { sticks: sticks([100, 60]) }
+  setup.marks.set_index("go", "index.*")
+  tab = open_tab("/")
+  tab.store_file("project/setup", json.encode(Part.setup(setup)).bytes)
+  tab.store_file(
+    "project/listing",
+    json.encode(Part.listing(Frozen.of(files(small_library)))).bytes,
+  )
+  tab.reload()
+  tab
+}
+
+pub fn row(path: Str) -> Text { css(".branch[data-path='{path}']") }
+
+pub fn places(tab: BrowserTab, path: Str) -> List<Text> {
+  tab.texts(css(".branch[data-path='{path}'] .place"))
+}

@@ -1,0 +1,35 @@
+// The sentences that explain a plan.
+import ./rules/plan { Plan, Reason }
+import ./sizes
+
+pub fn why_left_out(plan: Plan, file: Size, reason: Reason) -> Text {
+  entries = plan.outline.library.entries
+  match reason {
+    :no_sticks => "There are no sticks yet."
+    :too_large(space) => "{needs(plan, file, space)}, which is more than any stick holds."
+    :no_room(space) => {
+      most_room = plan.loads.map(load => load.room()).max() else 0
+      "{needs(plan, file, space)}, and no stick has more than {sizes.show(most_room)} free."
+    }
+    :refused(obstacle) => match obstacle.objection {
+      :over_fat32_limit => "{entries[obstacle.entry].name()} is over FAT32's limit of 4 GiB. It needs a large stick in exFAT or NTFS."
+      :awkward_name => "A stick can't store the name “{entries[obstacle.entry].name()}”. It has one of \" * : < > ? |, or differs from another only by case."
+    }
+  }
+}
+
+fn needs(plan: Plan, file: Size, space: Int) -> Text {
+  outline = plan.outline
+  anchor = outline.anchor(file)
+  folder = outline.library.entries[anchor].name()
+  subject = if anchor == file {
+    "It"
+  } else if outline.is_marked_whole(anchor) {
+    "“{folder}” is kept whole and"
+  } else {
+    "The index of “{folder}”"
+  }
+
+  has_index = outline.library.folders_above(anchor).any(at => outline.has_index(at))
+  "{subject} needs {sizes.show(space)}{if has_index { " with index files" } else { "" }}"
+}
