@@ -3,6 +3,7 @@ import ../rules/library { root }
 import ../state
 import ./branches { Branches, keep_open }
 import ./inspector { Inspector }
+import ./size_map { SizeMap }
 
 var chosen_path = ""
 
@@ -15,6 +16,7 @@ pub fn select(path: Str) {
 }
 
 pub view OutlineTab() {
+  <SizeMap selected={@selected} on.select={select(value)}/>
   <div class="beside">
     <Branches selected={state.tree.entries[@selected].path} on.select={select(value)}/>
     <Inspector at={@selected}/>

@@ -57,3 +57,16 @@ test "skipping a folder frees its room" {
   tab.click(row("go/tour/one"))
   expect tab.is_visible("This is inside a folder that's skipped.")
 }
+
+test "the map is drawn to scale, and a click on it selects a branch" {
+  tab = open_small()
+  whole = tab.bounding_box("Library, 320 B: A, B, Left out")
+  disc = tab.bounding_box("disc.iso, 200 B: Left out")
+  expect (disc.width / whole.width * 320.0).round() == 200.0
+  expect ((disc.x - whole.x) / whole.width * 320.0).round() == 120.0
+
+  tab.click("two, 25 B: A")
+  expect tab.texts(css(".inspector h2")) == ["two"]
+  expect tab.count(css(".tile.selected .color-0")) == 1
+  expect places(tab, "go/tour/two") == ["A"]
+}
