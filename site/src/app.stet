@@ -1,8 +1,11 @@
 import icons { Icon }
 import widgets/tooltips { Tooltips }
 import ./state
+import ./views/listing_dialog { ListingDialog }
 import ./views/outline_tab { OutlineTab }
 import ./views/shelf { Shelf }
+
+var is_pasting = false
 
 view Page() {
   <div class="page">
@@ -13,6 +16,7 @@ view Page() {
         <OutlineTab/>
       </main>
     }
+    if @is_pasting { <ListingDialog on.close={@is_pasting = false}/> }
     <Tooltips/>
   </div>
 }
@@ -41,6 +45,9 @@ view Masthead() {
         on.click={state.step_forward()}
       >
         <Icon name={icons.redo_2}/>
+      </button>
+      <button class="primary" on.click={@is_pasting = true}>
+        <Icon name={icons.clipboard_paste}/>"Paste a listing"
       </button>
     </div>
   </header>

@@ -1,0 +1,45 @@
+import test_tabs { css, open_tab }
+import ./visits { open_small, places }
+
+with test_tabs
+
+test "a pasted listing replaces the example, after its bad lines are pointed out" {
+  tab = open_tab("/")
+  tab.click("Paste a listing")
+  expect tab.is_disabled("Use this listing")
+  tab.type("Listing", "2 GB go/tour.mp4\noops\n500 MB notes.pdf")
+  expect tab.is_visible("Found 2 files, 2.5 GB in all.")
+  expect tab.texts(css(".problems li")) == ["Line 2 needs a size and a path."]
+  tab.click("Use the other lines")
+  tab.reload()
+  expect tab.texts(css(".branch .name")) == ["Library", "go", "notes.pdf"]
+  expect tab.count(css(".mark")) == 0
+}
+
+test "a new listing is compared with the last, and Cancel leaves that alone" {
+  tab = open_small()
+  tab.click("Paste a listing")
+  tab.type("Listing", "10 go/index.html\n51 go/spec.pdf\n1 a\n1 b")
+  expect tab.is_visible(
+    "Found 4 files, 63 B in all. Since the last listing: 2 new, 1 changed, 3 gone."
+  )
+  tab.type("Listing", "10 docs/go/index.html")
+  expect tab.has_text(css("dialog"), "check that it was made in the same folder")
+  tab.click("Cancel")
+  expect places(tab, "go") == ["A", "B"]
+}
+
+test "a dropped file is read if it's text" {
+  tab = open_small()
+  tab.click("two, 25 B: A")
+  tab.click("Paste a listing")
+  tab.add_file("old.txt", "text/plain", ['1', ' ', 0xa4])
+  tab.drop_files(css(".drop-zone"), ["old.txt"])
+  expect tab.has_text(css("dialog .alert"), "isn't UTF-8 or UTF-16")
+
+  tab.add_file("listing.txt", "text/plain", ['7', 0, ' ', 0, 0xf1, 0])
+  tab.drop_files(css(".drop-zone"), ["listing.txt"])
+  tab.click("Use this listing")
+  expect tab.texts(css(".branch .name")) == ["Library", "ñ"]
+  expect tab.texts(css(".inspector h2")) == ["Library"]
+}
