@@ -53,3 +53,8 @@ html, body { background: var(--paper) }
   text-overflow: ellipsis;
   white-space: nowrap;
 }
+
+.tab-bar { display: flex; flex-wrap: wrap-reverse; justify-content: space-between; align-items: center; gap: .25rem 1rem; box-shadow: inset 0 -1px var(--border) }
+.verdict { margin: 0; font-size: .85rem; color: var(--muted-foreground) }
+
+.wraps { white-space: normal; overflow-wrap: anywhere }

@@ -1,8 +1,9 @@
 import icons { Icon }
+import widgets/toasts { ToastList }
 import widgets/tooltips { Tooltips }
 import ./state
 import ./views/listing_dialog { ListingDialog }
-import ./views/outline_tab { OutlineTab }
+import ./views/sections { Sections }
 import ./views/shelf { Shelf }
 
 var is_pasting = false
@@ -13,10 +14,11 @@ view Page() {
     if not state.is_loading {
       <main>
         <Shelf/>
-        <OutlineTab/>
+        <Sections/>
       </main>
     }
     if @is_pasting { <ListingDialog on.close={@is_pasting = false}/> }
+    <ToastList/>
     <Tooltips/>
   </div>
 }

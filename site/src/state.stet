@@ -6,7 +6,7 @@ import ./example
 import ./listing/listing { Listing }
 import ./planning/planner { make_plan }
 import ./project { Project, Setup }
-import ./rules/changes { Record }
+import ./rules/changes { Record, changes_for }
 import ./rules/job { Job }
 import ./rules/library { Library }
 import ./rules/outline { Outline }
@@ -47,6 +47,7 @@ pub live tree = Frozen.of(Library(@files.value))
 live current_job = Job(Frozen.of(Outline(@tree, @setup.marks)), @setup.sticks)
 pub live plan = make_plan(@current_job, @record.value, @setup.priority)
 pub live totals = Tally(@plan)
+pub live to_do = changes_for(@plan, @record.value)
 
 pub fn current() -> Project { Project { setup: @setup, listing: @files, record: @record } }
 

@@ -1,5 +1,7 @@
 // The sentences that explain a plan.
+import ./rules/library { root }
 import ./rules/plan { Plan, Reason }
+import ./rules/tally { Tally, cut_count }
 import ./sizes
 
 pub fn why_left_out(plan: Plan, file: Size, reason: Reason) -> Text {
@@ -32,4 +34,12 @@ fn needs(plan: Plan, file: Size, space: Int) -> Text {
 
   has_index = outline.library.folders_above(anchor).any(at => outline.has_index(at))
   "{subject} needs {sizes.show(space)}{if has_index { " with index files" } else { "" }}"
+}
+
+pub fn verdict(plan: Plan, totals: Tally) -> Text {
+  carried =
+    "{sizes.show(totals.carried_bytes())} on {plan.holders(root).size.with_noun("stick", "sticks")}"
+  cuts = "{cut_count(plan).with_noun("folder", "folders")} cut"
+  if totals.repeated_bytes() == 0 { return "{carried} · {cuts}" }
+  "{carried} · {cuts} · {sizes.show(totals.repeated_bytes())} of repeated indexes"
 }

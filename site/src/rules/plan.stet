@@ -44,9 +44,11 @@ fn reason_for(job: Job, anchor: Size) -> Reason {
   if best.obstacle is some(obstacle) { :refused(obstacle) } else { :no_room(best.space) }
 }
 
-// The loads that have an entry, or any part of it.
+pub fn Plan.all_sticks(self) -> List<Size> { List.filled_by(@loads.size, stick => stick) }
+
+// The sticks that have an entry, or any part of it.
 pub fn Plan.holders(self, at: Size) -> List<Size> {
-  List.filled_by(@loads.size, stick => Size(stick)).filter(stick => @loads[stick].holds(at))
+  @all_sticks().filter(stick => @loads[stick].holds(at))
 }
 
 // Whether a folder is divided among sticks. An index folder is only repeated on them.

@@ -27,3 +27,5 @@ pub fn row(path: Str) -> Text { css(".branch[data-path='{path}']") }
 pub fn places(tab: BrowserTab, path: Str) -> List<Text> {
   tab.texts(css(".branch[data-path='{path}'] .place"))
 }
+
+pub fn table_cells(tab: BrowserTab) -> List<Text> { tab.texts(css("tbody :is(th, td)")) }

@@ -1,0 +1,69 @@
+// The lists that someone works from: what to do to each stick, and what's left out.
+import fields { Fields }
+import ./listing/listing { FilePath, Listing, total_size }
+import ./rules/changes { Changes, Record }
+import ./rules/plan { Plan }
+import ./sizes
+import ./wording
+
+pub table Action | label: Str {
+  delete         | "Delete"
+  copy_over      | "Copy"
+  leave_out      | "Leave out"
+}
+
+pub data Line { action: Action, path: Text, size: Int, why: Text }
+pub Line is Fields
+
+pub fn left_out(plan: Plan) -> List<Line> {
+  plan.left_out.map((at, reason) => {
+    entry = plan.outline.library.entries[at]
+    Line {
+      action: :leave_out,
+      path: entry.path,
+      size: entry.size,
+      why: wording.why_left_out(plan, at, reason),
+    }
+  })
+}
+
+// Deleting comes first, since that makes the room.
+pub fn to_do(plan: Plan, record: Record, stick: Size, changes: Changes) -> List<Line> {
+  deletions = lines_for(:delete, changes.to_delete, path => why_deleted(plan, path))
+  deletions + lines_for(:copy_over, changes.to_copy, path => why_copied(plan, record, stick, path))
+}
+
+fn lines_for(action: Action, files: Listing, why: fn(FilePath) -> Text) -> List<Line> {
+  lines = files.map((path, version) => Line { action, path, size: version.size, why: why(path) })
+  lines.sorted_by(line => line.path[..])
+}
+
+fn why_deleted(plan: Plan, path: FilePath) -> Text {
+  at = plan.outline.library.find(path) else return "Gone from the library"
+  if not plan.outline.library.entries[at].is_file() { return "Replaced by a folder" }
+  if not plan.outline.is_chosen(at) { return "Skipped" }
+  holder = plan.holders(at).first() else return "Left out"
+  "Belongs on {plan.loads[holder].stick.name}"
+}
+
+fn why_copied(plan: Plan, record: Record, stick: Size, path: FilePath) -> Text {
+  if record.get(plan.loads[stick].stick.id)?.has(path) == true { return "Changed" }
+  at = plan.outline.library.find(path) else panic("only listed files are copied")
+  if plan.holders(at).size > 1 { return "Index, repeated" }
+  source =
+    plan.loads.first_where(load => record.get(load.stick.id)?.has(path) == true) else return "New"
+  "Was on {source.stick.name}"
+}
+
+pub fn summary(changes: [Changes]) -> Text {
+  copied = changes.sum(it => it.to_copy.size)
+  deleted = changes.sum(it => it.to_delete.size)
+  if copied + deleted == 0 { return "Nothing to do" }
+  size = sizes.show(changes.sum(it => total_size(it.to_copy)))
+  "Copy {copied.with_commas()} ({size}), delete {deleted.with_commas()}"
+}
+
+// Tabs separate the columns, so a spreadsheet can open this too.
+pub fn as_text(lines: [Line]) -> Text {
+  lines.map(line => "{line.action.label}\t{line.path}\t{line.size}\t{line.why}\r\n").join("")
+}

@@ -1,0 +1,98 @@
+// What to copy to each stick and delete from it.
+import icons { Icon }
+import widgets/tabs
+import widgets/toasts
+import ../lists
+import ../planning/planner { Priority }
+import ../rules/changes { record_of }
+import ../state
+import ./line_table { LineTable }
+
+pub view ChangesTab() {
+  var chosen: Size = 0
+  live shown: Size = if @chosen < state.plan.loads.size { @chosen } else { 0 }
+
+  if state.plan.loads.is_empty() {
+    <div class="empty"><Icon name={icons.usb}/><p>"Add a stick to get its lists."</p></div>
+    return
+  }
+
+  <div class="stack">
+    <Overview/>
+    <div class="by-stick">
+      <tabs.Tabs
+        id="stick-lists"
+        class="sticks"
+        aria-label="Stick"
+        is_vertical
+        items={state.plan.all_sticks()}
+        selected={@shown}
+        on.select={@chosen = value}
+      >
+        view label(number) {
+          load = state.plan.loads.get(number) else return
+          <span class="place color-{load.stick.color()}">{load.stick.name}</span>
+          <small>" {lists.summary(state.to_do[number..=number])}"</small>
+        }
+      </tabs.Tabs>
+      <tabs.Panel id="stick-lists" class="lists">
+        <StickLists key={@shown} number={@shown}/>
+      </tabs.Panel>
+    </div>
+  </div>
+}
+
+view Overview() {
+  <div class="overview panel">
+    <hgroup>
+      <h2>{lists.summary(state.to_do)}</h2>
+      <p>
+        "Delete first, then copy. Once all the sticks are done, mark them as copied, and the next listing will start from there."
+      </p>
+    </hgroup>
+    if not state.record.is_empty() {
+      <div class="segmented" role="group" aria-label="What matters more">
+        for priority in Priority.all {
+          <button
+            aria-pressed={state.setup.priority == priority}
+            on.click={state.change(project => project.setup.priority = priority)}
+          >
+            if priority == :least_copying {
+              "Leave things in place"
+            } else {
+              "Repack for fewer cuts"
+            }
+          </button>
+        }
+      </div>
+    }
+    <button disabled={state.to_do.all(it => it.is_empty())} on.click={mark_as_copied()}>
+      <Icon name={icons.check}/>"Mark all as copied"
+    </button>
+  </div>
+}
+
+fn mark_as_copied() {
+  done = record_of(state.plan)
+  state.change(project => project.mark_as_copied(done))
+  toasts.show(
+    "Noted what's on each stick. Paste a new listing when the library changes.",
+    kind: :success,
+  )
+}
+
+view StickLists(number: Size) {
+  live lines = state.to_do.get(number)
+      .map(it => lists.to_do(state.plan, state.record.value, number, it))
+    else []
+
+  stick = state.plan.loads.get(number)?.stick else return
+
+  if @lines.is_empty() {
+    <div class="empty">
+      <Icon name={icons.circle_check}/><p>"{stick.name} can stay just as it is."</p>
+    </div>
+  } else {
+    <LineTable lines={@lines} title={stick.name} has_actions/>
+  }
+}

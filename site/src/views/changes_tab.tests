@@ -1,0 +1,49 @@
+import test_tabs { BrowserTab, css }
+import ./visits { open_small, small_library, table_cells }
+
+with test_tabs
+
+fn next_month(listing: Str) -> BrowserTab {
+  tab = open_small()
+  tab.click("Copy and delete 5")
+  tab.click("Mark all as copied")
+  expect tab.is_visible("A can stay just as it is.") and tab.is_disabled("Mark all as copied")
+  tab.reload()
+  tab.click("Copy and delete")
+  tab.click("Paste a listing")
+  tab.type("Listing", listing.replace(", ", "\n"))
+  tab.click("Use this listing")
+  tab
+}
+
+test "the first lists copy everything, with the index on each stick" {
+  tab = open_small()
+  tab.click("Copy and delete 5")
+  expect tab.texts(css(".overview h2")) == ["Copy 5 (130 B), delete 0"]
+  tab.click("B Copy 2 (60 B), delete 0")
+  tab.click("List")
+  expect tab.downloads().map(file => file.text())
+    == ["Copy\tgo/index.html\t10\tIndex, repeated\r\nCopy\tgo/spec.pdf\t50\tNew\r\n"]
+}
+
+test "next month's lists have only what changed" {
+  tab = next_month("10 go/index.html, 40 go/tour/one, 7 go/tour/three, 50 go/spec.pdf")
+  expect tab.texts(css(".sticks small")) == ["Copy 2 (47 B), delete 1", "Nothing to do"]
+  expect table_cells(tab) == [
+    "Delete", "go/tour/two", "25 B", "Gone from the library",
+    "Copy", "go/tour/one", "40 B", "Changed",
+    "Copy", "go/tour/three", "7 B", "New",
+  ]
+}
+
+test "repacking trades copying for fewer cuts, for one round" {
+  tab = next_month(small_library.replace("35 go/tour/one, ", ""))
+  expect tab.texts(css(".overview h2")) == ["Copy 0 (0 B), delete 1"]
+  tab.click("Repack for fewer cuts")
+  expect tab.texts(css(".verdict")) == ["85 B on 1 stick · 0 folders cut"]
+  expect table_cells(tab)[4..] == ["Copy", "go/spec.pdf", "50 B", "Was on B"]
+  tab.click("B Copy 0 (0 B), delete 2")
+  expect table_cells(tab)[4..] == ["Delete", "go/spec.pdf", "50 B", "Belongs on A"]
+  tab.click("Mark all as copied")
+  expect tab.attribute("Leave things in place", "aria-pressed") == "true"
+}

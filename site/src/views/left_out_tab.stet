@@ -1,0 +1,25 @@
+// The chosen files that are on no stick.
+import icons { Icon }
+import ../lists
+import ../rules/library { root }
+import ../sizes
+import ../state
+import ./line_table { LineTable }
+
+pub view LeftOutTab() {
+  live lines = lists.left_out(state.plan)
+
+  if @lines.is_empty() {
+    <div class="empty">
+      <Icon name={icons.circle_check}/><p>"Every chosen file has a stick."</p>
+    </div>
+  } else {
+    <div class="stack">
+      <p>
+        <b>"{sizes.show(state.totals.left_out_bytes[root])} is on no stick."</b>
+        " You could add a stick, skip a folder that matters less, or let a whole one be cut."
+      </p>
+      <LineTable lines={@lines} title="Left out" has_actions={false}/>
+    </div>
+  }
+}
