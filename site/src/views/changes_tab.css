@@ -21,3 +21,9 @@
   white-space: normal;
 }
 .sticks :global([aria-selected="true"]) { box-shadow: inset 0 0 0 2px var(--foreground) }
+
+.how { margin-top: .75rem; font-size: .8rem; line-height: 1.8; overflow-wrap: anywhere }
+
+@media (max-width: 48rem) {
+  .by-stick { grid-template-columns: minmax(0, 1fr) }
+}

@@ -1,10 +1,12 @@
 // What to copy to each stick and delete from it.
+import browser
 import icons { Icon }
 import widgets/tabs
 import widgets/toasts
 import ../lists
 import ../planning/planner { Priority }
 import ../rules/changes { record_of }
+import ../scripts { Shell, file_name, script }
 import ../state
 import ./line_table { LineTable }
 
@@ -93,6 +95,27 @@ view StickLists(number: Size) {
       <Icon name={icons.circle_check}/><p>"{stick.name} can stay just as it is."</p>
     </div>
   } else {
-    <LineTable lines={@lines} title={stick.name} has_actions/>
+    <LineTable lines={@lines} title={stick.name} has_actions>
+      <button on.click={download_script(:posix, number)}>
+        <Icon name={icons.terminal}/>"Linux script"
+      </button>
+      <button on.click={download_script(:powershell, number)}>
+        <Icon name={icons.terminal}/>"Windows script"
+      </button>
+    </LineTable>
+    <p class="how muted">
+      "A script does all of this for you. Run it in the library's folder, and name the stick's:"
+      <br/>
+      <code>"sh ~/Downloads/{file_name(:posix, stick)} /media/stick"</code>
+      <br/>
+      <code>
+        "powershell -ExecutionPolicy Bypass -File C:\\…\\{file_name(:powershell, stick)} E:\\"
+      </code>
+    </p>
   }
+}
+
+fn download_script(shell: Shell, number: Size) {
+  name = file_name(shell, state.plan.loads[number].stick)
+  Files.download(File([script(shell, state.to_do[number])], name))
 }

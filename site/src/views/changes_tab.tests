@@ -47,3 +47,20 @@ test "repacking trades copying for fewer cuts, for one round" {
   tab.click("Mark all as copied")
   expect tab.attribute("Leave things in place", "aria-pressed") == "true"
 }
+
+test "a script is for the stick whose lists are showing" {
+  tab = next_month(small_library.replace("spec.pdf", "spec2.pdf"))
+  tab.click("B Copy 1 (50 B), delete 1")
+  tab.click("Linux script")
+  tab.click("Windows script")
+  expect tab.downloads().map(file => file.name) == ["update2-b.sh", "update2-b.ps1"]
+  for file in tab.downloads() {
+    expect file.text().lines().filter(line => line.contains(" 'go")) == [
+      "need 'go/spec2.pdf'",
+      "drop 'go/spec.pdf'",
+      "drop 'go/spec2.pdf'",
+      "prune 'go'",
+      "put 'go/spec2.pdf'",
+    ]
+  }
+}

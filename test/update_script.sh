@@ -1,0 +1,35 @@
+#!/bin/bash
+# Lists real folders as the page suggests, and runs the Linux script that it writes for them.
+set -euo pipefail
+work=$(mktemp -d)
+trap 'rm -rf "$work"' EXIT
+library="$work/my library" stick="$work/the stick"
+
+write() { mkdir -p "$(dirname "$1")" && printf '%s' "$2" > "$1"; }
+listing() { (cd "$1" && find . -type f -printf '%s\t%T@\t%P\n'); }
+
+write "$library/-it's \$(touch oops) \`x\` \"*\"/guía.pdf" new
+write "$library/changed" longer
+write "$library/was a folder" file
+write "$library/was a file/inside" file
+write "$stick/changed" old
+write "$stick/was a folder/deep/inside" file
+write "$stick/was a file" file
+
+{ listing "$stick"; echo; listing "$library"; } | stet run test/helpers/write_script.stet > "$work/update.sh"
+
+# A file that the page never knew of has to survive.
+write "$stick/photos/mine.jpg" mine
+write "$library/photos/mine.jpg" mine
+
+# From the wrong folder, or aimed at the library itself, it refuses and changes nothing.
+if (cd "$work" && sh "$work/update.sh" "$stick"); then exit 1; fi
+if (cd "$library" && sh "$work/update.sh" .); then exit 1; fi
+test -f "$stick/was a file"
+test -f "$library/changed"
+
+# A second run, as after an interrupted one, does no harm.
+for _ in 1 2; do
+  (cd "$library" && sh "$work/update.sh" "$stick")
+  diff -r "$library" "$stick"
+done
