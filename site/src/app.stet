@@ -5,6 +5,7 @@ import ./state
 import ./views/listing_dialog { ListingDialog }
 import ./views/sections { Sections }
 import ./views/shelf { Shelf }
+import ./views/welcome { ExampleNote, FirstSteps }
 
 var is_pasting = false
 
@@ -13,8 +14,9 @@ view Page() {
     <Masthead/>
     if not state.is_loading {
       <main>
+        if state.setup.is_example { <ExampleNote/> }
         <Shelf/>
-        <Sections/>
+        if state.files.is_empty() { <FirstSteps on.paste={@is_pasting = true}/> } else { <Sections/> }
       </main>
     }
     if @is_pasting { <ListingDialog on.close={@is_pasting = false}/> }
