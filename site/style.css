@@ -54,7 +54,9 @@ html, body { background: var(--paper) }
   white-space: nowrap;
 }
 
-.tab-bar { display: flex; flex-wrap: wrap-reverse; justify-content: space-between; align-items: center; gap: .25rem 1rem; box-shadow: inset 0 -1px var(--border) }
+.tab-bar { display: flex; flex-wrap: wrap-reverse; justify-content: space-between; align-items: center; gap: .25rem 1rem; margin-bottom: 1rem; box-shadow: inset 0 -1px var(--border) }
 .verdict { margin: 0; font-size: .85rem; color: var(--muted-foreground) }
 
+.sheet { --row-background: var(--panel); padding: 1rem 1.25rem }
+.sheet .badge { margin: 0 }
 .wraps { white-space: normal; overflow-wrap: anywhere }

@@ -16,7 +16,11 @@ view Page() {
       <main>
         if state.setup.is_example { <ExampleNote/> }
         <Shelf/>
-        if state.files.is_empty() { <FirstSteps on.paste={@is_pasting = true}/> } else { <Sections/> }
+        if state.files.is_empty() {
+          <FirstSteps on.paste={@is_pasting = true}/>
+        } else {
+          <Sections/>
+        }
       </main>
     }
     if @is_pasting { <ListingDialog on.close={@is_pasting = false}/> }

@@ -14,25 +14,27 @@ pub view LineTable(lines: List<Line>, title: Str, has_actions: Bool, children: v
   ].filter(it => has_actions or it.field != "action")
   live table = data_table.table(lines, line => line.path, @columns)
 
-  <DataTable table={@table} label={title} class="panel">
-    view cell(line, field) {
-      match field {
-        "action" => <span
-          class="badge"
-          class.danger={line.action == :delete}
-          class.success={line.action == :copy_over}
-        >
-          {line.action.label}
-        </span>
-        "size" => "{sizes.show(line.size)}"
-        else => "{@table.cell_text(line, field)}"
+  <div class="sheet panel">
+    <DataTable table={@table} label={title}>
+      view cell(line, field) {
+        match field {
+          "action" => <span
+            class="badge"
+            class.danger={line.action == :delete}
+            class.success={line.action == :copy_over}
+          >
+            {line.action.label}
+          </span>
+          "size" => "{sizes.show(line.size)}"
+          else => "{@table.cell_text(line, field)}"
+        }
       }
-    }
-    view buttons() {
-      <button on.click={Files.download(File([lists.as_text(lines)], "{title}.txt"))}>
-        <Icon name={icons.download}/>"List"
-      </button>
-      children()
-    }
-  </DataTable>
+      view buttons() {
+        <button on.click={Files.download(File([lists.as_text(lines)], "{title}.txt"))}>
+          <Icon name={icons.download}/>"List"
+        </button>
+        children()
+      }
+    </DataTable>
+  </div>
 }

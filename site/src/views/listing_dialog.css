@@ -3,6 +3,6 @@
 .stack { --code-min-height: 11rem; --code-max-height: 11rem; padding: 0 }
 
 .commands { --code-min-height: 0; display: flex; flex-wrap: wrap; gap: .6rem }
-.commands > :global(*) { flex: 1 1 auto; min-width: 0; margin: 0 }
+.commands > :global(*) { flex: 1 1 20rem; min-width: 0; margin: 0 }
 
 .problems { display: block; margin: 0; list-style: none }
