@@ -1,7 +1,9 @@
 import icons { Icon }
+import widgets/dialog { ConfirmDialog }
 import widgets/toasts { ToastList }
 import widgets/tooltips { Tooltips }
 import ./state
+import ./views/backup_menu { BackupMenu }
 import ./views/listing_dialog { ListingDialog }
 import ./views/sections { Sections }
 import ./views/shelf { Shelf }
@@ -11,8 +13,9 @@ var is_pasting = false
 
 view Page() {
   <div class="page">
-    <Masthead/>
+    // Until the saved project has loaded, a change would be made to the example.
     if not state.is_loading {
+      <Masthead/>
       <main>
         if state.setup.is_example { <ExampleNote/> }
         <Shelf/>
@@ -24,6 +27,7 @@ view Page() {
       </main>
     }
     if @is_pasting { <ListingDialog on.close={@is_pasting = false}/> }
+    <ConfirmDialog/>
     <ToastList/>
     <Tooltips/>
   </div>
@@ -54,6 +58,7 @@ view Masthead() {
       >
         <Icon name={icons.redo_2}/>
       </button>
+      <BackupMenu/>
       <button class="primary" on.click={@is_pasting = true}>
         <Icon name={icons.clipboard_paste}/>"Paste a listing"
       </button>

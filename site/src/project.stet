@@ -1,6 +1,6 @@
 // Everything that the page remembers, and the changes that can be made to it.
 import json { Json }
-import ./listing/listing { Listing }
+import ./listing/listing { Listing, folders_in }
 import ./planning/planner { Priority }
 import ./rules/changes { Record }
 import ./rules/marks { Marks }
@@ -21,6 +21,12 @@ pub Project is Json { is_saved = true }
 
 pub fn Project.empty() -> Project {
   Project { setup: Setup {}, listing: Frozen.of(Map()), record: Frozen.of(Map()) }
+}
+
+pub fn Project.from_backup(text: Str) -> Project? {
+  project = try json.try_decode<Project>(text)
+  folders = folders_in(project.listing.value)
+  if project.listing.any((path, _) => folders.has(path)) { none } else { project }
 }
 
 // A stick's id picks its color, so a new stick takes the lowest that's free.

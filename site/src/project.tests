@@ -26,3 +26,9 @@ test "one's own listing keeps only the sticks of the example" {
   expect project.setup == Setup { sticks: example.first_visit().setup.sticks }
   expect project.record.is_empty()
 }
+
+test "a backup with a path that leaves the library is refused" {
+  backup = json.encode(copied_example())
+  expect Project.from_backup(backup) == copied_example()
+  expect Project.from_backup(backup.replace(`"a"`, each(`"../a"`, `"/a"`, `"a\nb"`))) is none
+}

@@ -51,7 +51,7 @@ fn Reading.add(edit self, path: Str, version: Version) -> Fault? {
 }
 
 // Tools such as `du` list each folder like a file, which would count its contents twice.
-pub fn drop_folder_totals(edit files: Listing) {
+fn drop_folder_totals(edit files: Listing) {
   folders = folders_in(files)
   files.retain((path, _) => not folders.has(path))
 }
