@@ -49,6 +49,8 @@ pub live plan = make_plan(@current_job, @record.value, @setup.priority)
 pub live totals = Tally(@plan)
 pub live to_do = changes_for(@plan, @record.value)
 
+pub live is_up_to_date = @to_do.all(it => it.is_empty())
+
 pub fn current() -> Project { Project { setup: @setup, listing: @files, record: @record } }
 
 // Makes a change that Undo can take back.

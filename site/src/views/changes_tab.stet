@@ -68,7 +68,7 @@ view Overview() {
         }
       </div>
     }
-    <button disabled={state.to_do.all(it => it.is_empty())} on.click={mark_as_copied()}>
+    <button disabled={state.is_up_to_date} on.click={mark_as_copied()}>
       <Icon name={icons.check}/>"Mark all as copied"
     </button>
   </div>

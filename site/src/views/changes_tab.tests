@@ -64,3 +64,22 @@ test "a script is for the stick whose lists are showing" {
     ]
   }
 }
+
+test "a stick that was wiped is filled again, and the other is left alone" {
+  tab = next_month(small_library)
+  tab.click("Edit B")
+  tab.click("It has been wiped since it was last copied")
+  tab.click("Save")
+  expect tab.texts(css(".sticks small")) == ["Nothing to do", "Copy 2 (60 B), delete 0"]
+}
+
+test "there's a reminder to mark the lists as copied before pasting again" {
+  tab = open_small()
+  tab.click("Paste a listing")
+  expect tab.count(css(".reminder")) == 1
+  tab.click("Cancel")
+  tab.click("Copy and delete 5")
+  tab.click("Mark all as copied")
+  tab.click("Paste a listing")
+  expect tab.count(css(".reminder")) == 0
+}

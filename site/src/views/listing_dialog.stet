@@ -44,6 +44,11 @@ pub view ListingDialog(on.close) {
           "Give each file a line, with its size and then its path. Or run one of these in the library's folder, and open the listing.txt that it leaves beside that folder."
         </p>
       </hgroup>
+      if not state.setup.is_example and not state.is_up_to_date {
+        <p class="alert reminder">
+          "Your current lists aren't marked as copied. If you did carry them out, mark that first, or those files will be copied again."
+        </p>
+      }
       <div class="commands">
         <Code title="Linux" language="sh" text={find_command} line_numbers={false} wrap/>
         <Code title="Windows" text={dir_command} line_numbers={false} wrap/>

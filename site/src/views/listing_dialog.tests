@@ -35,7 +35,7 @@ test "a dropped file is read if it's text" {
   tab.click("Paste a listing")
   tab.add_file("old.txt", "text/plain", ['1', ' ', 0xa4])
   tab.drop_files(css(".drop-zone"), ["old.txt"])
-  expect tab.has_text(css("dialog .alert"), "isn't UTF-8 or UTF-16")
+  expect tab.has_text(css("dialog .alert.danger"), "isn't UTF-8 or UTF-16")
 
   tab.add_file("listing.txt", "text/plain", ['7', 0, ' ', 0, 0xf1, 0])
   tab.drop_files(css(".drop-zone"), ["listing.txt"])

@@ -10,6 +10,7 @@ pub view StickDialog(id: Size, on.close) {
   var name: Text = @existing?.name else "Stick {id + 1}"
   var typed_capacity = @existing.map(it => sizes.show_exactly(it.capacity)) else ""
   var format: Format = @existing?.format else :fat32
+  var was_wiped = false
   var was_submitted = false
 
   live capacity: ByteCount? = sizes.parse_capacity(@typed_capacity)
@@ -19,7 +20,12 @@ pub view StickDialog(id: Size, on.close) {
     @was_submitted = true
     if @problem is none and @capacity is some(capacity) {
       saved = Stick { id, name: @name.trim(), capacity, format: @format }
-      state.change(project => project.save_stick(saved))
+      forgets = @was_wiped
+      state.change(project => {
+        project.save_stick(saved)
+        if forgets { project.forget_contents(id) }
+      })
+
       on.close()
     }
   }
@@ -50,6 +56,12 @@ pub view StickDialog(id: Size, on.close) {
         </select>
         <small>{@format.summary}</small>
       </label>
+      if state.record.has(id) {
+        <label>
+          <input type="checkbox" checked={edit @was_wiped}/>
+          "It has been wiped since it was last copied"
+        </label>
+      }
       if @was_submitted and @problem is some(problem) {
         <p class="alert danger" role="alert">{problem}</p>
       }
