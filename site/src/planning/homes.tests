@@ -70,3 +70,8 @@ test "when files are only removed, nothing is copied" (scene: Scene) {
   expect changes_for(make_plan(smaller.job(), record), record)
     .all(changes => changes.to_copy.is_empty())
 }
+
+test "full sticks aren't repacked just to carry one more byte" {
+  outline = marked("998 a, 998 b, 999 c")
+  expect update(["998 a", "998 b"], outline, [1000, 1000], priority: :fewest_cuts) == ["", ""]
+}

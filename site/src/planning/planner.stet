@@ -21,26 +21,39 @@ pub fn make_plan(job: Job, record: Record = Map(), priority: Priority = :least_c
 
   if homes.are_none() or priority == :fewest_cuts { drafts.append(fresh_drafts(job)) }
 
-  var best =
-    copy drafts.min_by(draft => score(draft, job, homes, priority)) else panic("no strategies")
+  var best = best_of(drafts, job, homes, priority) else panic("there are no strategies")
   for _ in 0..max_rescues {
-    best = rescues(best, job).min_by(draft => score(draft, job, homes, priority)) else break
+    best = best_of(rescues(best, job), job, homes, priority) else break
   }
 
   Plan(job, best.proposal)
 }
 
-// The lowest score is the best.
-fn score(draft: Draft, job: Job, homes: Homes, priority: Priority) -> List<Int> {
-  (bytes_left_out, bundles_left_out) = draft.left_out(job)
-  (cuts, parts) = draft.cuts(job)
-  copying = homes.bytes_to_copy(job, draft)
-  if priority == :least_copying and not homes.are_none() {
-    [bytes_left_out, bundles_left_out, copying, cuts, parts]
-  } else {
-    [bytes_left_out, bundles_left_out, cuts, parts, copying]
-  }
+// Carrying the most comes first, and the priority decides among the drafts that do.
+fn best_of(drafts: [Draft], job: Job, homes: Homes, priority: Priority) -> Draft? {
+  fullest = try drafts.min_by(draft => draft.left_out(job))
+  least = fullest.left_out(job)
+
+  // When the library overflows anyway, a few more bytes aren't worth any cuts or copying.
+  overflows = is_nearly_full(fullest, job) and least.0 > sliver(job)
+  allowed = if overflows { (least.0 + sliver(job), least.1) } else { least }
+  copying_comes_first = priority == :least_copying and not homes.are_none()
+
+  drafts.min_by(draft => {
+    copying = homes.bytes_to_copy(job, draft)
+    (
+      draft.left_out(job) > allowed,
+      if copying_comes_first { copying } else { 0 },
+      draft.cuts(job),
+      copying,
+    )
+  })
 }
+
+// Half a percent of what the sticks hold.
+fn sliver(job: Job) -> Int { job.sticks.sum(stick => stick.capacity) / 200 }
+
+fn is_nearly_full(draft: Draft, job: Job) -> Bool { draft.rooms.sum() < sliver(job) }
 
 fn fresh_drafts(job: Job) -> List<Draft> {
   no_homes: List<Size?> = List.filled(job.outline.size(), none)
@@ -84,10 +97,9 @@ const units_tried_per_rescue = 3
 
 // Finds ways to carry one more unit by moving others out of its way, without dropping any of them.
 fn rescues(draft: Draft, job: Job) -> List<Draft> {
-  room = draft.rooms.sum()
-  are_nearly_full = room * 200 < job.sticks.sum(stick => stick.capacity)
-  if are_nearly_full { return [] }
+  if is_nearly_full(draft, job) { return [] }
 
+  room = draft.rooms.sum()
   hopeful = job.units.filter(
     unit => not draft.is_placed(unit) and job.bytes[unit] <= room and job.fits_some_stick(unit)
   )
