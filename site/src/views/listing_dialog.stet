@@ -11,11 +11,12 @@ import ../state
 const find_command = `find . -type f -printf '%s\t%T@\t%P\n' > ../listing.txt`
 const dir_command = `cmd /u /c "dir /s /a /-c > ..\listing.txt"`
 const problems_named = 5
+const max_bytes_in_field = 200_000
 
 pub view ListingDialog(on.close) {
   var typed = ""
 
-  // A file's text stays out of the field, which would be slow to draw a huge one.
+  // A file or a huge paste stays out of the field, which would be slow to draw it.
   var opened: (Text, Text)? = none
   var is_file_unreadable = false
 
@@ -28,6 +29,12 @@ pub view ListingDialog(on.close) {
     text = if await Files.read_bytes(file) is some(bytes) { decode(bytes) } else { none }
     @is_file_unreadable = text is none
     @opened = text.map(it => (Files.name(file), it))
+  }
+
+  fn paste(pasted: TextEvent) {
+    if pasted.text.size <= max_bytes_in_field or not @typed.is_blank() { return }
+    pasted.prevent_default()
+    @opened = ("your long listing", pasted.text)
   }
 
   fn use_it() {
@@ -55,17 +62,18 @@ pub view ListingDialog(on.close) {
       </div>
       if @opened is some((name, _)) {
         <p class="row">
-          "Opened {name}." <button class="link" on.click={@opened = none}>"Paste instead"</button>
+          "Opened {name}." <button class="link" on.click={@opened = none}>"Use another"</button>
         </p>
       } else {
         <CodeField
           aria-label="Listing"
           value={edit @typed}
+          on.paste={paste(event)}
           autofocus
           placeholder="12 MB Manuals/Python/tutorial.pdf\n48213 Manuals/index.html"
         />
       }
-      if @is_file_unreadable {
+      if @is_file_unreadable and @opened is none {
         <p class="alert danger" role="alert">
           "That file isn't UTF-8 or UTF-16 text. Make it with one of the commands above."
         </p>

@@ -43,3 +43,16 @@ test "a dropped file is read if it's text" {
   expect tab.texts(css(".branch .name")) == ["Library", "ñ"]
   expect tab.texts(css(".inspector h2")) == ["Library"]
 }
+
+test "a huge paste is planned without being drawn in the field" {
+  set_time_limit(120s)
+  tab = open_tab("/")
+  tab.click("Paste a listing")
+  tab.paste("Listing", List.filled_by(20_000, n => "1 MB manual-{n % 40}/page-{n}.html").join("\n"))
+  expect tab.count(css("textarea")) == 0
+  expect tab.is_visible("Found 20,000 files, 20 GB in all.")
+  tab.click("Use this listing")
+
+  // The three larger sticks are each left with over 2 GB, which is more than the fourth holds.
+  expect tab.texts(css(".verdict")) == ["20 GB on 3 sticks · 0 folders cut"]
+}
