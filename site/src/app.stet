@@ -1,4 +1,5 @@
 import icons { Icon }
+import site
 import widgets/dialog { ConfirmDialog }
 import widgets/toasts { ToastList }
 import widgets/tooltips { Tooltips }
@@ -8,6 +9,9 @@ import ./views/listing_dialog { ListingDialog }
 import ./views/sections { Sections }
 import ./views/shelf { Shelf }
 import ./views/welcome { ExampleNote, FirstSteps }
+
+// After one visit the page opens with no connection, from whichever folder it's served in.
+const config = site.Config { base: "./", offline: site.Offline {} }
 
 var is_pasting = false
 
