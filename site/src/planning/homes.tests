@@ -75,3 +75,9 @@ test "full sticks aren't repacked just to carry one more byte" {
   outline = marked("998 a, 998 b, 999 c")
   expect update(["998 a", "998 b"], outline, [1000, 1000], priority: :fewest_cuts) == ["", ""]
 }
+
+test "repacking moves nothing unless fewer folders end up cut" {
+  outline = marked("1 a/x, 6 a/y, 6 a/z")
+  expect update(["1 a/x", "6 a/y", "6 a/z"], outline, [9, 9, 9], priority: :fewest_cuts)
+    == ["", "", ""]
+}

@@ -37,16 +37,17 @@ fn best_of(drafts: [Draft], job: Job, homes: Homes, priority: Priority) -> Draft
   // When the library overflows anyway, a few more bytes aren't worth any cuts or copying.
   overflows = is_nearly_full(fullest, job) and least.0 > sliver(job)
   allowed = if overflows { (least.0 + sliver(job), least.1) } else { least }
-  copying_comes_first = priority == :least_copying and not homes.are_none()
+  is_update = not homes.are_none()
 
   drafts.min_by(draft => {
+    carries_less = draft.left_out(job) > allowed
+    (cuts, parts) = draft.cuts(job)
     copying = homes.bytes_to_copy(job, draft)
-    (
-      draft.left_out(job) > allowed,
-      if copying_comes_first { copying } else { 0 },
-      draft.cuts(job),
-      copying,
-    )
+    if not is_update { return (carries_less, cuts, parts, copying) }
+    match priority {
+      :least_copying => (carries_less, copying, cuts, parts)
+      :fewest_cuts => (carries_less, cuts, copying, parts)
+    }
   })
 }
 
