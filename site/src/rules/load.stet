@@ -113,6 +113,21 @@ spec fn Load.is_known(self, at: Size, missing: Set<Size>, waiting: [Size]) -> Bo
   @held.has(at) or missing.has(at) or waiting.has(at)
 }
 
+// However blocks and folders are reckoned, the files' own sizes never add up to too much.
+pub proof fn listed_sizes_fit(load: Load) {
+  claim load.held.keys().sum(at => listed_size(load.outline.value, at)) <= load.stick.capacity
+
+  sum_le(
+    load.held.keys(),
+    at => listed_size(load.outline.value, at),
+    at => space_at(load.outline.value, load.stick, at),
+  )
+}
+
+spec fn listed_size(outline: Outline, at: Size) -> Int {
+  if outline.library.entries.get(at) is some(entry) and entry.is_file() { entry.size } else { 0 }
+}
+
 // If any part of a whole folder is on a stick, then so is all that's chosen in that folder.
 pub proof fn whole_folder_is_never_split(load: Load, folder: Size, one: Size, other: Size) {
   require folder < load.outline.size() and other < load.outline.size()

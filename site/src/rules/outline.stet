@@ -42,6 +42,15 @@ pub fn Outline.parent(self, at: Size) -> Size { @library.entries[at].parent }
 
 pub fn Outline.is_chosen(self, at: Size) -> Bool { @roles[at] != :skipped }
 
+// Nothing drops out of the plan unless it, or a folder above it, was skipped by the owner.
+pub proof fn only_marks_skip(outline: Outline, at: Size) {
+  require root < at < outline.size()
+  claim outline.is_chosen(root)
+  claim outline.is_chosen(at)
+    == (outline.is_chosen(outline.parent(at))
+      and not outline.marks.skipped.has(outline.library.entries[at].path))
+}
+
 pub fn Outline.is_chosen_file(self, at: Size) -> Bool {
   @is_chosen(at) and @library.entries[at].is_file()
 }
