@@ -116,12 +116,6 @@ spec fn Load.is_known(self, at: Size, missing: Set<Size>, waiting: [Size]) -> Bo
 // However blocks and folders are reckoned, the files' own sizes never add up to too much.
 pub proof fn listed_sizes_fit(load: Load) {
   claim load.held.keys().sum(at => listed_size(load.outline.value, at)) <= load.stick.capacity
-
-  sum_le(
-    load.held.keys(),
-    at => listed_size(load.outline.value, at),
-    at => space_at(load.outline.value, load.stick, at),
-  )
 }
 
 spec fn listed_size(outline: Outline, at: Size) -> Int {
