@@ -21,6 +21,11 @@ view Page() {
     if not state.is_loading {
       <Masthead/>
       <main>
+        if state.is_damaged {
+          <p class="alert danger">
+            "Some of what was saved can't be read, so don't rely on these lists. Open a backup, or start over."
+          </p>
+        }
         if state.setup.is_example { <ExampleNote/> }
         <Shelf/>
         if state.files.is_empty() {

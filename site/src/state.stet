@@ -22,6 +22,7 @@ var first_visit = example.first_visit()
 live saved = storage.records<Part>("project", on.outside_change: @history.clear())
 
 pub live is_loading = @saved.is_loading
+pub live is_damaged = not @saved.unreadable.is_empty()
 pub live can_undo = @history.can_undo()
 pub live can_redo = @history.can_redo()
 
@@ -60,6 +61,12 @@ pub fn change(make_change: fn(edit Project)) {
   save(next)
 }
 
+// Puts another project in this one's place, which also writes over any part that was damaged.
+pub fn switch_to(other: Project) {
+  @history.record(current())
+  save(other, rewrites_all: true)
+}
+
 pub fn step_back() {
   var next = current()
   if @history.undo(edit next) { save(next) }
@@ -70,8 +77,8 @@ pub fn step_forward() {
   if @history.redo(edit next) { save(next) }
 }
 
-fn save(next: Project) {
-  if next.setup != @setup { @saved.set("setup", :setup(next.setup)) }
-  if next.listing != @files { @saved.set("listing", :listing(next.listing)) }
-  if next.record != @record { @saved.set("record", :record(next.record)) }
+fn save(next: Project, rewrites_all: Bool = false) {
+  if next.setup != @setup or rewrites_all { @saved.set("setup", :setup(next.setup)) }
+  if next.listing != @files or rewrites_all { @saved.set("listing", :listing(next.listing)) }
+  if next.record != @record or rewrites_all { @saved.set("record", :record(next.record)) }
 }

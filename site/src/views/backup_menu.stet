@@ -42,7 +42,7 @@ action open_backup(files: List<File>) {
     return
   }
 
-  state.change(it => it = restored)
+  state.switch_to(restored)
   toasts.show("Opened the backup. Undo brings back what was here.", kind: :success)
 }
 

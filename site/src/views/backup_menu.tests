@@ -32,3 +32,14 @@ test "another kind of file changes nothing" {
   expect tab.has_text(css(".toasts"), "That isn't a backup from this page.")
   expect tab.is_disabled("Undo")
 }
+
+test "damage to what was saved is pointed out until a fresh start" {
+  tab = open_small()
+  tab.store_file("project/record", "junk".bytes)
+  tab.reload()
+  expect tab.has_text(css("main > .alert"), "can't be read")
+  tab.click("Backup")
+  tab.click("Start over")
+  tab.click("Forget it all")
+  expect tab.count(css("main > .alert")) == 0
+}

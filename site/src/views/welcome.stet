@@ -38,7 +38,7 @@ fn skip_a_month() {
 }
 
 pub fn start_over() {
-  state.change(project => project = Project.empty())
+  state.switch_to(Project.empty())
   sections.show(:outline)
 }
 
