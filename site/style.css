@@ -60,3 +60,6 @@ html, body { background: var(--paper) }
 .sheet { --row-background: var(--panel); padding: 1rem 1.25rem }
 .sheet .badge { margin: 0 }
 .wraps { white-space: normal; overflow-wrap: anywhere }
+
+/* On a phone a row is a card, in which long cells get a line each. */
+.wraps { grid-column: 1 / -1 }

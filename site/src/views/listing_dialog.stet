@@ -2,6 +2,7 @@
 import uploads { DropZone, FileButton }
 import extra/code_view { Code, CodeField }
 import widgets/dialog { AlertDialog }
+import widgets/toasts
 import ../listing/listing { Listing, total_size }
 import ../listing/reading { Problem, decode, read_listing }
 import ../rules/changes { Changes }
@@ -39,7 +40,12 @@ pub view ListingDialog(on.close) {
 
   fn use_it() {
     files = @found.files
+    was_example = state.setup.is_example
     state.change(project => project.use_listing(files))
+    if was_example {
+      toasts.show("The sticks are still the example's. Click each one to make it yours.")
+    }
+
     on.close()
   }
 

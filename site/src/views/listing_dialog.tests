@@ -11,6 +11,7 @@ test "a pasted listing replaces the example, after its bad lines are pointed out
   expect tab.is_visible("Found 2 files, 2.5 GB in all.")
   expect tab.texts(css(".problems li")) == ["Line 2 needs a size and a path."]
   tab.click("Use the other lines")
+  expect tab.has_text(css(".toasts"), "The sticks are still the example's.")
   tab.reload()
   expect tab.texts(css(".branch .name")) == ["Library", "go", "notes.pdf"]
   expect tab.count(css(".mark")) == 0

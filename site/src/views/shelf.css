@@ -42,6 +42,8 @@ header button::after { content: ""; position: absolute; inset: 0 }
 
 .add { height: 5.4rem; flex-direction: column; border: 2px dashed light-dark(#0003, #fff3); border-radius: 1rem; background: none; box-shadow: none }
 
+.add:only-child { flex: 1 }
+
 @media (max-width: 40rem) {
   .drive { max-width: none; flex-basis: 100% }
   .add { height: auto; width: 100%; flex-direction: row }
