@@ -83,3 +83,13 @@ test "there's a reminder to mark the lists as copied before pasting again" {
   tab.click("Paste a listing")
   expect tab.count(css(".reminder")) == 0
 }
+
+test "a deletion says whether the file was skipped or no longer fits" {
+  tab = next_month(small_library.replace("35 go/tour/one", "350 go/tour/one"))
+  tab.click("Outline")
+  tab.click("two, 25 B: A")
+  tab.click("Carry it on the sticks")
+  tab.click("Copy and delete 3")
+  expect table_cells(tab).chunks(4).map(cells => "{cells[1]}: {cells[3]}")
+    == ["go/index.html: Belongs on B", "go/tour/one: Left out", "go/tour/two: Skipped"]
+}

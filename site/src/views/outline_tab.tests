@@ -70,3 +70,10 @@ test "the map is drawn to scale, and a click on it selects a branch" {
   expect tab.count(css(".tile.selected .color-0")) == 1
   expect places(tab, "go/tour/two") == ["A"]
 }
+
+test "a cut folder's stripe is divided as its bytes are" {
+  tab = open_small()
+  on_a = tab.bounding_box(css(".tile[aria-label^='go,'] .color-0")).width
+  on_b = tab.bounding_box(css(".tile[aria-label^='go,'] .color-1")).width
+  expect (on_a / (on_a + on_b) * 130.0).round() == 70.0
+}

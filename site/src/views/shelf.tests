@@ -47,3 +47,11 @@ test "two tabs share their changes, and neither can undo the other's" {
   expect first.texts(css(".drive h2")) == ["Kingston", "Red", "Yoel’s"]
   expect first.is_disabled("Undo")
 }
+
+test "a stick names its largest pieces" {
+  tab = open_tab("/")
+  tab.click("Paste a listing")
+  tab.type("Listing", "3.9 GB a\n3.81 GB b\n3.95 GB c\n3.82 GB d\n3.8 GB e/x\n3.85 GB e/y\n3 GB f")
+  tab.click("Use this listing")
+  expect tab.texts(css(".drive .contents")) == ["c, a, d and 1 more", "e", "f", "Empty"]
+}
