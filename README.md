@@ -59,4 +59,4 @@ Opening offline and speed were checked by hand. With 50,000 files, a change took
 
 ## Stet's parts
 
-The page uses the starter's look, tree_view, data_table, code_view, undo, uploads, icons, dialog, tabs, menus, toasts and tooltips. It leaves out panes, because the side panel is a short form that moves under the outline on a phone, and there's nothing to resize.
+The page uses the starter's look, tree_view, data_table, code_view, undo, uploads, icons, dialog, tabs, menus, toasts and tooltips. It leaves out panes, because the side panel is a short form that moves under the outline on a phone, and there's nothing to resize. It leaves out diff_view, because the changes are lists of files to sort and search, and zoomable, because the outline already reaches what's too small for the map.
