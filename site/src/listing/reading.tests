@@ -10,6 +10,12 @@ test "find's columns give a size, a date and a path" {
   expect files.values() == [Version { size: 12, modified: "1767225600.5" }]
 }
 
+test "a unit is told from the start of a name" {
+  expect files_in("1250 MB a.mp4\n1,25 GB b.mp4\n1,250 c.txt\n500 K and R.pdf\n12\tMB notes.txt")
+    == ["a.mp4=1250000000", "b.mp4=1250000000", "c.txt=1250", "K and R.pdf=500", "MB notes.txt=12"]
+  expect files_in("1,250 M notes\n3.11\t2 MB\n12\t4K") == ["M notes=1250", "3.11=2000000", "4K=12"]
+}
+
 test "a listing may be typed by hand" {
   expect files_in("1.5 GB a/b c.iso\n\n  20kB  d\n500 K and R.pdf\n7 MB")
     == ["a/b c.iso=1500000000", "d=20000", "K and R.pdf=500", "MB=7"]
