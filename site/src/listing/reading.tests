@@ -4,6 +4,10 @@ fn files_in(text: Str) -> List<Text> {
   reading.files.map((path, version) => "{path}={version.size}")
 }
 
+fn reported_in(text: Str) -> List<Size> {
+  read_listing(text).problems.map(problem => problem.line_number)
+}
+
 test "find's columns give a size, a date and a path" {
   files = read_listing("12\t1767225600.5\t./go/a tour.pdf\r\n").files
   expect files.keys() == ["go/a tour.pdf"]
@@ -71,6 +75,18 @@ test "each line that can't be used is reported" {
   expect reading.files.keys() == ["a"]
   expect reading.problems.map(problem => "{problem.line_number} {problem.fault.name}")
     == ["2 unsafe_path", "3 unreadable", "4 repeated", "6 unreadable"]
+}
+
+test "the unit of a refused size doesn't become part of the path" {
+  text = "1,250 MB Cursos/go.mp4\n300 MB Cursos/c.mp4\n3,412 KB Libros/sql.pdf\n99 TB c.iso"
+  expect read_listing(text).files.keys() == ["Cursos/c.mp4"]
+  expect reported_in(text) == [1, 3, 4]
+}
+
+test "a refused size doesn't become a file's name" {
+  text = each("1,250 MB\t2024", "99999999999999\t5", "1,250MB part 2 MB", "1,250 MB")
+  expect read_listing(text).files.keys() == []
+  expect reported_in(text) == [1]
 }
 
 test "no text makes more files and problems than it has lines" (text: Text, is_dir: Bool) {
