@@ -30,3 +30,34 @@ test "no name confuses a listing from the page's commands" (size: sizes.ByteCoun
   expect_file("{size}\t1767225600.5000000000\t{name}", name, size)
   expect_file(" Directory of D:\\Docs\r\n01/05/2027  09:16 PM   {size} {name}", name, size)
 }
+
+// A line gives the size that was written in it, or else is reported and gives nothing.
+fn expect_size_or_report(line: Str, path: Str, size: Str) {
+  if sizes.parse(size) is some(bytes) {
+    expect_file(line, path, bytes)
+  } else {
+    expect_report(line)
+  }
+}
+
+fn expect_report(line: Str) {
+  found = read_listing(line)
+  expect found.files.keys() == []
+  expect found.problems.size == 1
+}
+
+test "a size is read as it was written or not at all" (whole: u16, words: Words) {
+  name = name_from(words)
+  for decimals in ["", ".5", ",25", ",250", ".250", ",250,000", ",250.5", "."] {
+    for unit in [" B", " bytes", " KB", " MB", "MB", " GiB", " TB", "K", "G"] {
+      size = "{whole}{decimals}{unit}"
+      for gap in [" ", "\t", "\t2027-01-08\t"] {
+        expect_size_or_report("{size}{gap}{name}", name, size)
+      }
+
+      for gap in [" ", "\t"] {
+        expect_size_or_report("a/{name}{gap}{size}", "a/{name}", size)
+      }
+    }
+  }
+}
