@@ -46,11 +46,18 @@ These are **only tested**:
 
 Opening offline and speed were checked by hand. With 50,000 files, a change took under a second, and a new listing or a reload took one to three.
 
+## How a listing is read
+
+The preview reports the lines that can't be used, and takes no file from them. You can still use the others.
+
+- kB, MB, GB and TB are powers of 1,000. KiB, MiB, GiB, TiB and a lone K, M, G or T are powers of 1,024.
+- `1,250 MB` is refused as unclear, since it means different things in English and Spanish. Write `1250 MB` or `1.25 GB`. A size over 10 TB is refused too. A refused size is reported, and is never read as a different size instead.
+- When a line without tabs has a number, a unit and then a path, the number and the unit are its size. There a lone K, M, G or T after a space is part of the name, as in `500 K and R.pdf`.
+
 ## Other things you'd notice
 
 - Files and folders are rounded up to the block size that Windows usually gives that format and capacity. That's an estimate, and it leaves out the file system's own tables, so give the free space and not the label. *Exact sizes* turns it off, with the next rule.
 - FAT32 takes no file of 4 GiB or more. No stick takes a name with one of `" * : < > ? |`, or the second of two names that differ only by case.
-- kB, MB and GB are powers of 1,000. KiB, MiB, GiB and a lone K, M or G are powers of 1,024. `1,250 MB` is refused, since it means different things in English and Spanish.
 - A file has changed if its size has, or if both listings give it a date and those are written differently. So going from `find` to `dir` recopies everything. A renamed file is deleted and copied again.
 - Absolute paths lose the folder that they all share. In a listing from `du -ab`, an empty folder passes for a file, which you'll need to skip.
 - With *Leave things in place*, a file moves only if its stick overflows, a mark calls for it, or that makes room for something that would be left out.

@@ -21,12 +21,35 @@ const number_characters = ascii_set("0123456789.,")
 
 // Reads a size such as "4096", "1.234.567", "7,5 GB" or "12K".
 pub fn parse(text: Str) -> ByteCount? {
-  trimmed = text.trim()
-  number_end = trimmed.bytes.skip(0, number_characters)
-  number = trimmed[..number_end]
-  unit = trimmed[number_end..].trim().lower_ascii()
+  (number, unit) = cut_unit(text)
   scale = if unit.is_empty() { 1 } else { try unit_bytes(unit) }
   ByteCount.of(try if scale == 1 { parse_grouped(number) } else { parse_scaled(number, scale) })
+}
+
+pub type Form = bare_number | with_unit | other
+
+// How text is written, which doesn't depend on whether `parse` accepts it.
+pub fn form_of(text: Str) -> Form {
+  (number, unit) = cut_unit(text)
+  if not number.bytes.any(byte => byte.is_digit()) { return :other }
+  if unit.is_empty() { return :bare_number }
+  if unit_bytes(unit) is none { :other } else { :with_unit }
+}
+
+// Whether a size with a unit is refused for its comma or point, as "1,250 MB" is.
+pub fn is_unclear(text: Str) -> Bool {
+  (number, _) = cut_unit(text)
+  has_mark = number.has(',') or number.has('.')
+  form_of(text) == :with_unit
+    and has_mark
+    and parse(text) is none
+    and parse_scaled(number, 1) is none
+}
+
+fn cut_unit(text: Str) -> (Str, Text) {
+  trimmed = text.trim()
+  number_end = trimmed.bytes.skip(0, number_characters)
+  (trimmed[..number_end], trimmed[number_end..].trim().lower_ascii())
 }
 
 // Reads a whole number, whose thousands may be set apart by commas or by points.

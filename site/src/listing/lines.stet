@@ -1,48 +1,76 @@
 // Makes sense of a single line of a pasted listing.
-import ../sizes
+import ../sizes { form_of }
+import ./faults { Fault }
 import ./listing { Version }
 
-pub type Line = file(path: Text, version: Version) | folder(path: Text) | filler | unreadable
+pub type Line = file(path: Text, version: Version) | folder(path: Text) | filler | faulty(Fault)
 
 // Reads a size and a path. With tabs between them, there may be a date in the middle.
+//
+// The form of the line settles which part is the size, and only then is that read. So a size that's
+// refused can't be tried again as part of a name.
 pub fn read_plain(line: Str) -> Line {
   if line.is_blank() { return :filler }
-  found = if line.trim().has('\t') { read_columns(line) } else { read_words(line.trim()) }
-  (path, version) = found else return :unreadable
-  if path == "." or path.ends_with("/") or path.ends_with("\\") { return :folder(path) }
-  :file(path, version)
+  if line.trim().has('\t') { read_columns(line) } else { read_words(line.trim()) }
 }
 
-fn read_columns(line: Str) -> (Text, Version)? {
+fn read_columns(line: Str) -> Line {
   match line.split('\t').list().filter(column => column != "") {
-    [size, modified, path] => (path, Version { size: try sizes.parse(size), modified })
-    [first, second] => sized(second, first) else sized(first, second)
-    else => none
+    [size, modified, path] => sized(path, size, modified: modified)
+    [size, path] if is_size_first(size, path) => sized(path, size)
+    [path, size] => sized(path, size)
+    else => :faulty(:unreadable)
   }
 }
 
-fn read_words(line: Str) -> (Text, Version)? {
+fn is_size_first(first: Str, second: Str) -> Bool {
+  match form_of(first) {
+    :with_unit => true
+    // Beside "2 MB", a number such as "3.11" is a name.
+    :bare_number => form_of(second) != :with_unit or sizes.parse(first) is not none
+    :other => false
+  }
+}
+
+fn read_words(line: Str) -> Line {
+  (size, path) = cut_size_first(line)
+  if form_of(size) == :with_unit or sizes.parse(size) is not none { return sized(path, size) }
+  (name, last_size) = cut_size_last(line) else return :faulty(:unreadable)
+  sized(name, last_size)
+}
+
+// Cuts off a line's first word, together with the second if that's its unit.
+fn cut_size_first(line: Str) -> (Text, Str) {
   (first, rest) = next_word(line)
   (second, after_unit) = next_word(rest)
+  both = "{first} {second}"
 
-  // A lone letter is more likely part of a name, as in "500 K and R.pdf".
-  may_be_unit = second.size > 1 or second == "B"
-  if may_be_unit and sized(after_unit, "{first} {second}") is some(found) { return found }
-  sized(rest, first) else read_size_last(line)
+  // A lone letter is more likely part of a name, as in "500 K and R.pdf". In "7 MB", nothing else
+  // could be the name.
+  is_name =
+    (second.size == 1 and second != "B") or (after_unit == "" and sizes.parse(both) is not none)
+  if form_of(both) == :with_unit and not is_name { (both, after_unit) } else { (first, rest) }
 }
 
 // Here the size needs its unit, or a line such as "total 48" would pass for a file.
-fn read_size_last(line: Str) -> (Text, Version)? {
-  if (try line.bytes.last()).is_digit() { return none }
+fn cut_size_last(line: Str) -> (Str, Text)? {
   (before, some(last)) = line.cut_last(' ') else return none
-  if sized(before.trim(), last) is some(found) { return found }
+  if form_of(last) == :with_unit { return (before.trim(), last) }
   (path, some(number)) = before.cut_last(' ') else return none
-  sized(path.trim(), "{number} {last}")
+  both = "{number} {last}"
+  if form_of(both) == :with_unit { (path.trim(), both) } else { none }
 }
 
-fn sized(path: Str, size: Str) -> (Text, Version)? {
-  if path.is_empty() { return none }
-  (path, Version { size: try sizes.parse(size) })
+fn sized(path: Str, size_text: Str, modified: Str = "") -> Line {
+  size = sizes.parse(size_text) else return :faulty(why_refused(size_text))
+  if path.is_empty() { return :faulty(:unreadable) }
+  if path == "." or path.ends_with("/") or path.ends_with("\\") { return :folder(path) }
+  :file(path, Version { size, modified })
+}
+
+fn why_refused(size: Str) -> Fault {
+  if sizes.is_unclear(size) { return :unclear_size }
+  if form_of(size) == :with_unit { :impossible_size } else { :unreadable }
 }
 
 // Returns the folder that a heading of Windows' `dir /s` names, in English or in Spanish.
@@ -61,14 +89,14 @@ pub fn read_dir(line: Str, folder: Str) -> Line {
   (time, after_time) = next_word(after_date)
   if not starts_with_digit(date) or not time.has(':') {
     is_filler = line.is_blank() or dir_filler.any(words => line.contains(words))
-    return if is_filler { :filler } else { :unreadable }
+    return if is_filler { :filler } else { :faulty(:unreadable) }
   }
 
   (half_of_day, after_clock) = cut_half_of_day(after_time)
   (size_text, name) = next_word(after_clock)
   if size_text is "<DIR>" | "<JUNCTION>" | "<SYMLINKD>" { return :filler }
-  size = sizes.parse(size_text) else return :unreadable
-  if name.is_empty() or folder.is_empty() { return :unreadable }
+  size = sizes.parse(size_text) else return :faulty(:unreadable)
+  if name.is_empty() or folder.is_empty() { return :faulty(:unreadable) }
   :file("{folder}/{name}", Version { size, modified: "{date} {time}{half_of_day}" })
 }
 

@@ -1,12 +1,7 @@
 // Turns pasted text into a listing, and says which lines it couldn't use.
+import ./faults { Fault }
 import ./lines
 import ./listing { FilePath, Listing, Version, folder_of, folders_in }
-
-pub table Fault | explanation: Str {
-  unreadable    | "needs a size and a path"
-  unsafe_path   | "has a path with “..” or a control character"
-  repeated      | "repeats a path with another size or date"
-}
 
 pub data Problem { key line_number: Size, fault: Fault }
 pub data Reading { files: Listing = Map(), problems: List<Problem> = [] }
@@ -26,7 +21,7 @@ pub fn read_listing(text: Str) -> Reading {
     } {
       :file(path, version) => found.push(FileLine { line_number, path: tidy(path), version })
       :folder(path) => folders.push(tidy(path))
-      :unreadable => reading.problems.push(Problem { line_number, fault: :unreadable })
+      :faulty(fault) => reading.problems.push(Problem { line_number, fault })
       :filler => {}
     }
   }

@@ -89,6 +89,17 @@ test "a refused size doesn't become a file's name" {
   expect reported_in(text) == [1]
 }
 
+test "a refused size is explained, wherever it is in the line" {
+  layout = each("# a.iso", "#\ta.iso", "#\t2027-01-08\ta.iso", "a.iso #", "a.iso\t#", "# a/", "#")
+  for size in ["1,250 MB", "1.250GB", "3,412,000 KB", "1,250.5 MB", "1,250M"] {
+    expect read_listing(layout.replace("#", size)).problems[0].fault == :unclear_size
+  }
+
+  for size in ["99 TB", "10.5 TB", "99999999999999999999 kB", "1.5 bytes"] {
+    expect read_listing(layout.replace("#", size)).problems[0].fault == :impossible_size
+  }
+}
+
 test "no text makes more files and problems than it has lines" (text: Text, is_dir: Bool) {
   reading = read_listing(if is_dir { "Directory of C:\\\n1 2:3 {text}" } else { text })
   expect reading.files.size + reading.problems.size <= max(1, text.lines().size)

@@ -17,6 +17,27 @@ test "a pasted listing replaces the example, after its bad lines are pointed out
   expect tab.count(css(".mark")) == 0
 }
 
+test "a line whose size is refused is explained, and gives no file" {
+  unclear = "has a size whose comma or point is unclear. Write thousands without one, as in 1250 MB, or give just two decimals, as in 1.25 GB."
+  tab = open_tab("/")
+  tab.click("Paste a listing")
+  tab.type("Listing", "3,412 KB Libros/sql.pdf\n1.250 GB\ta.iso\nb.iso 1,250 MB\n99 TB c.iso")
+  expect tab.texts(css(".problems li")) == [
+    "Line 1 {unclear}",
+    "Line 2 {unclear}",
+    "Line 3 {unclear}",
+    "Line 4 has a size that's over 10 TB, or isn't a whole number of bytes.",
+  ]
+  expect not tab.has_text(css("dialog"), "Found")
+  expect tab.is_disabled("Use the other lines")
+
+  tab.type("Listing", "1,250 MB Cursos/go.mp4\n300 MB Cursos/c.mp4")
+  expect tab.is_visible("Found 1 file, 300 MB in all.")
+  expect tab.texts(css(".problems li")) == ["Line 1 {unclear}"]
+  tab.click("Use the other lines")
+  expect tab.texts(css(".branch .name")) == ["Library", "Cursos"]
+}
+
 test "a new listing is compared with the last, and Cancel leaves that alone" {
   tab = open_small()
   tab.click("Paste a listing")
