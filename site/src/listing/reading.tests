@@ -100,6 +100,12 @@ test "a refused size is explained, wherever it is in the line" {
   }
 }
 
+test "a lesson's number doesn't become its size" {
+  text = "01 Intro.mp4 700 MB\n700 MB 02 Tipos.mp4\n03 Fin.mp4\t650 MB\nnotas.pdf 2 MB"
+  expect read_listing(text).files.keys() == ["02 Tipos.mp4", "03 Fin.mp4", "notas.pdf"]
+  expect reported_in(text) == [1]
+}
+
 test "no text makes more files and problems than it has lines" (text: Text, is_dir: Bool) {
   reading = read_listing(if is_dir { "Directory of C:\\\n1 2:3 {text}" } else { text })
   expect reading.files.size + reading.problems.size <= max(1, text.lines().size)
