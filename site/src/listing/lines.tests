@@ -61,3 +61,16 @@ test "a size is read as it was written or not at all" (whole: u16, words: Words)
     }
   }
 }
+
+test "a bare number and a last size need a tab to tell them apart" (whole: u16, words: Words) {
+  for number in ["{whole}", "0{whole}", "{whole}.", "{whole}.5", "{whole},250"] {
+    name = "{number} a/{name_from(words)}"
+    for size in [
+      "700 MB", "700MB", "700  MB", "1,5 GiB", "2G", "2 G", "9 bytes", "1,250 MB", "99 TB",
+    ] {
+      expect_report("{name} {size}")
+      expect_size_or_report("{name}\t{size}", name, size)
+      expect_size_or_report("{size}\t{name}", name, size)
+    }
+  }
+}
