@@ -53,6 +53,7 @@ The preview reports the lines that can't be used, and takes no file from them. Y
 - kB, MB, GB and TB are powers of 1,000. KiB, MiB, GiB, TiB and a lone K, M, G or T are powers of 1,024.
 - `1,250 MB` is refused as unclear, since it means different things in English and Spanish. Write `1250 MB` or `1.25 GB`. A size over 10 TB is refused too. A refused size is reported, and is never read as a different size instead.
 - When a line without tabs has a number, a unit and then a path, the number and the unit are its size. There a lone K, M, G or T after a space is part of the name, as in `500 K and R.pdf`.
+- A line without tabs that starts with a bare number and ends with a size that has a unit, such as `01 Intro.mp4 700 MB`, could mean either, and is reported. A tab between the size and the path settles it. If both sides of a tab could be the size, as in `2024⇥700 MB`, the first is.
 
 ## Other things you'd notice
 

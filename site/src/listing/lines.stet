@@ -34,9 +34,12 @@ fn is_size_first(first: Str, second: Str) -> Bool {
 
 fn read_words(line: Str) -> Line {
   (size, path) = cut_size_first(line)
-  if form_of(size) == :with_unit or sizes.parse(size) is not none { return sized(path, size) }
-  (name, last_size) = cut_size_last(line) else return :faulty(:unreadable)
-  sized(name, last_size)
+  if form_of(size) == :with_unit { return sized(path, size) }
+  (name, last_size) = cut_size_last(line) else return sized(path, size)
+  if form_of(size) != :bare_number { return sized(name, last_size) }
+
+  // A tab alone wouldn't mend an unclear size, so that's pointed out first.
+  :faulty(if sizes.is_unclear(last_size) { :unclear_size } else { :two_sizes })
 }
 
 // Cuts off a line's first word, together with the second if that's its unit.
@@ -56,7 +59,7 @@ fn cut_size_first(line: Str) -> (Text, Str) {
 fn cut_size_last(line: Str) -> (Str, Text)? {
   (before, some(last)) = line.cut_last(' ') else return none
   if form_of(last) == :with_unit { return (before.trim(), last) }
-  (path, some(number)) = before.cut_last(' ') else return none
+  (path, some(number)) = before.trim().cut_last(' ') else return none
   both = "{number} {last}"
   if form_of(both) == :with_unit { (path.trim(), both) } else { none }
 }

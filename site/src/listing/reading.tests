@@ -106,6 +106,11 @@ test "a lesson's number doesn't become its size" {
   expect reported_in(text) == [1]
 }
 
+test "an unclear size is called that after a lesson's number too" {
+  expect read_listing("01 a.mp4 1,250 MB\n02 b.mp4 1250 MB").problems.map(problem => problem.fault)
+    == [:unclear_size, :two_sizes]
+}
+
 test "no text makes more files and problems than it has lines" (text: Text, is_dir: Bool) {
   reading = read_listing(if is_dir { "Directory of C:\\\n1 2:3 {text}" } else { text })
   expect reading.files.size + reading.problems.size <= max(1, text.lines().size)

@@ -38,6 +38,19 @@ test "a line whose size is refused is explained, and gives no file" {
   expect tab.texts(css(".branch .name")) == ["Library", "Cursos"]
 }
 
+test "a line that could have either of two sizes asks for a tab" {
+  tab = open_tab("/")
+  tab.click("Paste a listing")
+  tab.type(
+    "Listing",
+    "01 Intro.mp4 700 MB\n700 MB 02 Tipos.mp4\n03 Fin.mp4\t650 MB\nnotas.pdf 2 MB",
+  )
+  expect tab.is_visible("Found 3 files, 1.35 GB in all.")
+  expect tab.texts(css(".problems li")) == [
+    "Line 1 starts with a number and ends with a size, so either could be its size. A tab between the size and the path settles it.",
+  ]
+}
+
 test "a new listing is compared with the last, and Cancel leaves that alone" {
   tab = open_small()
   tab.click("Paste a listing")
