@@ -74,6 +74,7 @@ pub view ListingDialog(on.close) {
         <CodeField
           aria-label="Listing"
           value={edit @typed}
+          indent="\t"
           on.paste={paste(event)}
           autofocus
           placeholder="12 MB Manuals/Python/tutorial.pdf\n48213 Manuals/index.html"

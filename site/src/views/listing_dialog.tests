@@ -51,6 +51,17 @@ test "a line that could have either of two sizes asks for a tab" {
   ]
 }
 
+test "the Tab key types the tab that settles a line" {
+  tab = open_tab("/")
+  tab.click("Paste a listing")
+  tab.type("Listing", "01 Intro.mp4 700 MB")
+  for _ in 0.."700 MB".size { tab.press_in("Listing", "left") }
+  tab.press("backspace")
+  tab.press("tab")
+  expect tab.value("Listing") == "01 Intro.mp4\t700 MB"
+  expect tab.is_visible("Found 1 file, 700 MB in all.")
+}
+
 test "a new listing is compared with the last, and Cancel leaves that alone" {
   tab = open_small()
   tab.click("Paste a listing")
