@@ -111,6 +111,10 @@ test "an unclear size is called that after a lesson's number too" {
     == [:unclear_size, :two_sizes]
 }
 
+test "a folder that's mostly unlisted is reported" {
+  expect reported_in("200M\t./Manuales/Go\n5.0G\t./Manuales\n5.0G\t.") == [2]
+}
+
 test "no text makes more files and problems than it has lines" (text: Text, is_dir: Bool) {
   reading = read_listing(if is_dir { "Directory of C:\\\n1 2:3 {text}" } else { text })
   expect reading.files.size + reading.problems.size <= max(1, text.lines().size)
