@@ -54,13 +54,20 @@ The preview reports the lines that can't be used, and takes no file from them. Y
 - `1,250 MB` is refused as unclear, since it means different things in English and Spanish. Write `1250 MB` or `1.25 GB`. A size over 10 TB is refused too. A refused size is reported, and is never read as a different size instead.
 - When a line without tabs has a number, a unit and then a path, the number and the unit are its size. There a lone K, M, G or T after a space is part of the name, as in `500 K and R.pdf`.
 - A line without tabs that starts with a bare number and ends with a size that has a unit, such as `01 Intro.mp4 700 MB`, could mean either, and is reported. A tab between the size and the path settles it. If both sides of a tab could be the size, as in `2024⇥700 MB`, the first is.
+- The size on a folder's line, the library's own too, is compared with the sum of what's listed directly inside it. A subfolder counts by its own line, or by its contents if it has none. If the folder is larger by more than a tenth of its own size, and also by more than 1 MB, its line is reported with how much is unaccounted for.
+
+These rules have limits, so the page's two commands are the safest way to make a listing:
+
+- A smaller shortfall isn't noticed.
+- A folder with nothing listed inside passes for a file, unless its path ends in a slash. That goes for the deepest folders from `du -h`, and for an empty one from `du -ab`, which you'll need to skip.
+- A bare number always means bytes, so plain `du -a`, which counts in blocks, won't do.
 
 ## Other things you'd notice
 
 - Files and folders are rounded up to the block size that Windows usually gives that format and capacity. That's an estimate, and it leaves out the file system's own tables, so give the free space and not the label. *Exact sizes* turns it off, with the next rule.
 - FAT32 takes no file of 4 GiB or more. No stick takes a name with one of `" * : < > ? |`, or the second of two names that differ only by case.
 - A file has changed if its size has, or if both listings give it a date and those are written differently. So going from `find` to `dir` recopies everything. A renamed file is deleted and copied again.
-- Absolute paths lose the folder that they all share. In a listing from `du -ab`, an empty folder passes for a file, which you'll need to skip.
+- Absolute paths lose the folder that they all share.
 - With *Leave things in place*, a file moves only if its stick overflows, a mark calls for it, or that makes room for something that would be left out.
 - Where the cuts come out the same, the free space is spread among the sticks, so that folders have room to grow.
 - The page knows what's on a stick only from *Mark all as copied*. A script deletes only the paths in its lists, and the folders that this empties.

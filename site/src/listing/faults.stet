@@ -1,10 +1,22 @@
-// What can be wrong with a line of a listing. Each explanation follows the words "Line 7".
+// What can be wrong with a line of a listing.
+import ../sizes
 
-pub table Fault | explanation: Str {
-  unreadable | "needs a size and a path"
-  unclear_size | "has a size whose comma or point is unclear. Write thousands without one, as in 1250 MB, or give just two decimals, as in 1.25 GB"
-  impossible_size | "has a size that's over 10 TB, or isn't a whole number of bytes"
-  two_sizes | "starts with a number and ends with a size, so either could be its size. A tab between the size and the path settles it"
-  unsafe_path | "has a path with “..” or a control character"
-  repeated | "repeats a path with another size or date"
+pub type Fault = unreadable | unclear_size | impossible_size | two_sizes | unsafe_path | repeated | unaccounted(folder: Text, bytes: Int)
+
+pub data Problem { key line_number: Size, fault: Fault }
+
+// This follows the words "Line 7".
+pub fn Fault.explanation(self) -> Text {
+  match self {
+    :unreadable => "needs a size and a path"
+    :unclear_size => "has a size whose comma or point is unclear. Write thousands without one, as in 1250 MB, or give just two decimals, as in 1.25 GB"
+    :impossible_size => "has a size that's over 10 TB, or isn't a whole number of bytes"
+    :two_sizes => "starts with a number and ends with a size, so either could be its size. A tab between the size and the path settles it"
+    :unsafe_path => "has a path with “..” or a control character"
+    :repeated => "repeats a path with another size or date"
+    :unaccounted(folder, bytes) => {
+      name = if folder == "" { "the library's own folder" } else { "“{folder}”" }
+      "leaves {sizes.show(bytes)} of {name} unaccounted for. To list every file, use one of the commands above"
+    }
+  }
 }

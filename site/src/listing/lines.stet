@@ -3,7 +3,11 @@ import ../sizes { form_of }
 import ./faults { Fault }
 import ./listing { Version }
 
-pub type Line = file(path: Text, version: Version) | folder(path: Text) | filler | faulty(Fault)
+pub type Line =
+  | file(path: Text, version: Version)
+  | folder(path: Text, version: Version?)
+  | filler
+  | faulty(Fault)
 
 // Reads a size and a path. With tabs between them, there may be a date in the middle.
 //
@@ -67,8 +71,9 @@ fn cut_size_last(line: Str) -> (Str, Text)? {
 fn sized(path: Str, size_text: Str, modified: Str = "") -> Line {
   size = sizes.parse(size_text) else return :faulty(why_refused(size_text))
   if path.is_empty() { return :faulty(:unreadable) }
-  if path == "." or path.ends_with("/") or path.ends_with("\\") { return :folder(path) }
-  :file(path, Version { size, modified })
+  version = Version { size, modified }
+  if path == "." or path.ends_with("/") or path.ends_with("\\") { return :folder(path, version) }
+  :file(path, version)
 }
 
 fn why_refused(size: Str) -> Fault {
@@ -87,7 +92,7 @@ const dir_filler: List<Text> = [
 
 // Reads a line of `dir /s` that comes under the heading for `folder`.
 pub fn read_dir(line: Str, folder: Str) -> Line {
-  if dir_heading(line) is some(path) { return :folder(path) }
+  if dir_heading(line) is some(path) { return :folder(path, none) }
   (date, after_date) = next_word(line.trim())
   (time, after_time) = next_word(after_date)
   if not starts_with_digit(date) or not time.has(':') {

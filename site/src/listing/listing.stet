@@ -36,15 +36,16 @@ pub fn name_of(path: Str) -> Str { path.cut_last('/').1 else path }
 // Every folder that has one of these files somewhere inside it, apart from the library's own.
 pub fn folders_in(files: Listing) -> Set<Text> {
   var folders = Set<Text>()
-  for path, _ in files {
-    var folder = folder_of(path)
-    while folder != "" and not folders.has(folder) {
-      folders.add(folder)
-      folder = folder_of(folder)
-    }
-  }
-
+  for path, _ in files { add_folders_above(edit folders, path) }
   folders
+}
+
+pub fn add_folders_above(edit folders: Set<Text>, path: Str) {
+  var folder = folder_of(path)
+  while folder != "" and not folders.has(folder) {
+    folders.add(folder)
+    folder = folder_of(folder)
+  }
 }
 
 pub fn total_size(files: Listing) -> Int { files.values().sum(version => version.size) }

@@ -1,17 +1,18 @@
 // Turns pasted text into a listing, and says which lines it couldn't use.
-import ./faults { Fault }
+import ./faults { Fault, Problem }
+import ./folder_sizes { FolderLine, shortfalls }
 import ./lines
-import ./listing { FilePath, Listing, Version, folder_of, folders_in }
+import ./listing { FilePath, Listing, Version, add_folders_above, folder_of, folders_in }
 
-pub data Problem { key line_number: Size, fault: Fault }
 pub data Reading { files: Listing = Map(), problems: List<Problem> = [] }
 
-data FileLine { line_number: Size, path: Text, version: Version }
+data SizedLine { line_number: Size, path: Text, version: Version }
 
 pub fn read_listing(text: Str) -> Reading {
   all_lines = (text.strip_prefix("\u{feff}") else text).lines()
   is_dir = all_lines.any(line => lines.dir_heading(line) is not none)
-  var reading = Reading {}, found = List<FileLine>(), folders = List<Text>()
+  var reading = Reading {}, found = List<SizedLine>(), folders = List<Text>()
+  var sized_folders = List<SizedLine>()
   for index, line in all_lines {
     line_number = index + 1
     match if is_dir {
@@ -19,36 +20,72 @@ pub fn read_listing(text: Str) -> Reading {
     } else {
       lines.read_plain(line)
     } {
-      :file(path, version) => found.push(FileLine { line_number, path: tidy(path), version })
-      :folder(path) => folders.push(tidy(path))
+      :file(path, version) => found.push(SizedLine { line_number, path: tidy(path), version })
+      :folder(path, stated) => {
+        folders.push(tidy(path))
+        if stated is some(version) {
+          sized_folders.push(SizedLine { line_number, path: tidy(path), version })
+        }
+      }
       :faulty(fault) => reading.problems.push(Problem { line_number, fault })
       :filler => {}
     }
   }
 
   top = shared_top(folders, found)
-  for file in found {
-    if file.path == top { continue }
-    fault = reading.add(file.path.strip_prefix("{top}/") else file.path, file.version) else continue
-    reading.problems.push(Problem { line_number: file.line_number, fault })
+  var accepted = List<SizedLine>()
+  for file in take found {
+    if file.path != top and reading.add(below(top, file.path), file.version) is some(fault) {
+      reading.problems.push(Problem { line_number: file.line_number, fault })
+    } else {
+      accepted.push(file)
+    }
   }
 
-  drop_folder_totals(edit reading.files)
+  totals = take_folder_totals(edit reading.files, top, accepted, sized_folders)
+  reading.problems.append(shortfalls(totals, reading.files))
   reading.problems.sort_by(problem => problem.line_number)
   reading
 }
 
 fn Reading.add(edit self, path: Str, version: Version) -> Fault? {
-  checked = FilePath.of(path.strip_prefix("/") else path) else return :unsafe_path
+  checked = FilePath.of(path) else return :unsafe_path
   if @files.get(checked) is some(earlier) and earlier != version { return :repeated }
   @files[checked] = version
   none
 }
 
-// Tools such as `du` list each folder like a file, which would count its contents twice.
-fn drop_folder_totals(edit files: Listing) {
-  folders = folders_in(files)
+// Tools such as `du` list each folder like a file, which would count its contents twice. This takes
+// those out of `files`, and returns them with the lines that were written as folders.
+fn take_folder_totals(
+  edit files: Listing,
+  top: Str,
+  as_files: [SizedLine],
+  as_folders: [SizedLine],
+) -> List<FolderLine> {
+  var folders = folders_in(files)
+  for line in as_folders { add_folders_above(edit folders, below(top, line.path)) }
   files.retain((path, _) => not folders.has(path))
+
+  totals =
+    as_files.filter(line => line.path == top or folders.has(below(top, line.path))) + as_folders
+  totals.filter(line => not is_from_find(line.version)).map(line => FolderLine {
+    line_number: line.line_number,
+    path: below(top, line.path),
+    size: line.version.size,
+  })
+}
+
+// The page's `find` command dates its lines in seconds. It lists no folders, though a backslash in
+// a name can make a file look like one.
+fn is_from_find(version: Version) -> Bool {
+  version.modified.has('.') and version.modified.to_float() is not none
+}
+
+// Writes a path as it goes from the library's own folder.
+fn below(top: Str, path: Str) -> Str {
+  if path == top { return "" }
+  path.strip_prefix("{top}/") else path
 }
 
 // Writes a path with single forward slashes, and without any "." in it.
@@ -59,7 +96,7 @@ fn tidy(path: Str) -> Text {
 }
 
 // Finds the library's own folder in a listing of absolute paths. Relative ones already start there.
-fn shared_top(folders: [Text], files: [FileLine]) -> Text {
+fn shared_top(folders: [Text], files: [SizedLine]) -> Text {
   paths = (folders + files.map(file => file.path)).filter(path => is_absolute(path))
   var top: Str = paths.first() else return ""
   for path in paths {

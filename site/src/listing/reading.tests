@@ -73,8 +73,8 @@ test "dir /s is read in Spanish" {
 test "each line that can't be used is reported" {
   reading = read_listing("1 a\n2 ../secrets\ntotal 48\n3 a\n1 a\n99")
   expect reading.files.keys() == ["a"]
-  expect reading.problems.map(problem => "{problem.line_number} {problem.fault.name}")
-    == ["2 unsafe_path", "3 unreadable", "4 repeated", "6 unreadable"]
+  expect reading.problems.map(problem => (problem.line_number, problem.fault))
+    == [(2, :unsafe_path), (3, :unreadable), (4, :repeated), (6, :unreadable)]
 }
 
 test "the unit of a refused size doesn't become part of the path" {
@@ -113,6 +113,34 @@ test "an unclear size is called that after a lesson's number too" {
 
 test "a folder that's mostly unlisted is reported" {
   expect reported_in("200M\t./Manuales/Go\n5.0G\t./Manuales\n5.0G\t.") == [2]
+}
+
+fn faults_in(text: Str) -> List<Fault> { read_listing(text).problems.map(problem => problem.fault) }
+
+test "a shortfall has to be over a tenth of the folder, and over 1 MB" {
+  expect files_in("90 MB\t./a.pdf\n100 MB\t.") == ["a.pdf=90000000"]
+  expect faults_in("89999999\t./a.pdf\n100 MB\t.") == [:unaccounted("", 10_000_001)]
+  expect files_in("5 a/x\n1000005 a") == ["a/x=5"]
+  expect faults_in("5 a/x\n1000006 a") == [:unaccounted("a", 1_000_001)]
+  expect files_in("1.0G\t./a/x.iso\n4.0K\t./a/y\n1.1G\t./a\n1.1G\t.")
+    == ["a/x.iso=1073741824", "a/y=4096"]
+  expect files_in("5\t./a/x\n4101\t./a\n8197\t.") == ["a/x=5"]
+}
+
+test "a folder with nothing listed inside passes for a file, unless it ends in a slash" {
+  expect files_in("5 GB a") == ["a=5000000000"]
+  expect faults_in(each("5 GB a/", "a\\ 5 GB")) == [:unaccounted("a", 5_000_000_000)]
+}
+
+test "a repeated line counts once, and is reported at most once" {
+  expect faults_in("5 MB a/x\n5 MB a/x\n5 MB a/\n5 MB a\n10 MB .") == [:unaccounted("", 5_000_000)]
+  expect faults_in("5 MB a/x\n5 MB a\n9 MB a") == [:repeated]
+}
+
+test "du's dated lines are checked, but find's are never a folder's total" {
+  expect faults_in("1 MB\t2027-01-08 09:15\t./a/b\n5 MB\t2027-01-08 09:15\t./a")
+    == [:unaccounted("a", 4_000_000)]
+  expect faults_in("1\t1767225600.5\ta\\b\n5000000\t1767225600.5\ta") == []
 }
 
 test "no text makes more files and problems than it has lines" (text: Text, is_dir: Bool) {

@@ -3,8 +3,9 @@ import uploads { DropZone, FileButton }
 import extra/code_view { Code, CodeField }
 import widgets/dialog { AlertDialog }
 import widgets/toasts
+import ../listing/faults { Problem }
 import ../listing/listing { Listing, total_size }
-import ../listing/reading { Problem, decode, read_listing }
+import ../listing/reading { decode, read_listing }
 import ../rules/changes { Changes }
 import ../sizes
 import ../state
@@ -118,7 +119,7 @@ fn summary_of(files: Listing) -> Text {
 view Problems(problems: [Problem]) {
   <ul class="alert warning problems">
     for problem in problems[..min(problems.size, problems_named)] {
-      <li>"Line {problem.line_number} {problem.fault.explanation}."</li>
+      <li>"Line {problem.line_number} {problem.fault.explanation()}."</li>
     }
     if problems.size > problems_named { <li>"In all, {problems.size} lines can't be used."</li> }
   </ul>

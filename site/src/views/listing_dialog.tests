@@ -62,6 +62,21 @@ test "the Tab key types the tab that settles a line" {
   expect tab.is_visible("Found 1 file, 700 MB in all.")
 }
 
+test "a folder that's larger than its contents is named, with what's unaccounted for" {
+  advice = "To list every file, use one of the commands above."
+  tab = open_tab("/")
+  tab.click("Paste a listing")
+  tab.type("Listing", "89 MB\t./a.pdf\n100 MB\t.")
+  expect tab.texts(css(".problems li"))
+    == ["Line 2 leaves 11 MB of the library's own folder unaccounted for. {advice}"]
+  tab.type("Listing", "200M\t./Manuales/Go\n5.0G\t./Manuales\n5.0G\t.")
+  expect tab.texts(css(".problems li"))
+    == ["Line 2 leaves 5.16 GB of “Manuales” unaccounted for. {advice}"]
+  expect tab.is_visible("Found 1 file, 210 MB in all.")
+  tab.click("Use the other lines")
+  expect tab.texts(css(".branch .name")) == ["Library", "Manuales"]
+}
+
 test "a new listing is compared with the last, and Cancel leaves that alone" {
   tab = open_small()
   tab.click("Paste a listing")
