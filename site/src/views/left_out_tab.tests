@@ -1,4 +1,4 @@
-import test_tabs { css }
+import test_tabs { BrowserTab, css, open_tab }
 import ./visits { open_small, row, table_cells }
 
 with test_tabs
@@ -28,4 +28,29 @@ test "a file that's skipped isn't left out" {
   expect tab.is_visible("Every chosen file has a stick.")
   expect tab.texts(css(".verdict"))
     == ["120 B on 2 sticks · 1 folder cut · 10 B of repeated indexes"]
+}
+
+fn use_listing(tab: BrowserTab, lines: [Text]) {
+  tab.click("Paste a listing")
+  tab.type("Listing", lines.join("\n"))
+  tab.click("Use this listing")
+}
+
+fn advice_in(tab: BrowserTab) -> Text { tab.texts(css(".stack:has(table) > p")).join("") }
+
+test "skipping isn't suggested for a name, or for FAT32's limit" {
+  tab = open_tab("/")
+  use_listing(tab, ["5 GB iso/debian.iso", "12 kB Man/File::Spec.html", "9 kB index.html"])
+  tab.click("Left out 2")
+  expect table_cells(tab) == [
+    "iso/debian.iso",
+    "5 GB",
+    "debian.iso is over FAT32's limit of 4 GiB. It needs a large stick in exFAT or NTFS.",
+    "Man/File::Spec.html",
+    "12 kB",
+    `A stick can't store the name “File::Spec.html”. It has one of " * : < > ? |, or differs from another only by case.`,
+  ]
+  advice = advice_in(tab)
+  expect advice.contains("renam") and advice.contains("another format")
+  expect not advice.contains("skip") and not advice.contains("cut")
 }
