@@ -54,3 +54,18 @@ test "skipping isn't suggested for a name, or for FAT32's limit" {
   expect advice.contains("renam") and advice.contains("another format")
   expect not advice.contains("skip") and not advice.contains("cut")
 }
+
+test "each remedy is suggested just when something is left out that it could help" {
+  set_time_limit(120s)
+  room: List<Text> = each([], ["16 GB huge.iso"], List.filled_by(5, n => "4 GB part-{n}.iso"))
+  names: List<Text> = each([], ["1 kB what?.html"])
+  over_limit: List<Text> = each([], ["9 GB disc.iso"])
+  tab = open_tab("/")
+  tab.click("Left out 1")
+  use_listing(tab, room + names + over_limit + ["1 kB index.html"])
+  advice = advice_in(tab)
+  expect advice.contains("skip a folder") == not room.is_empty()
+  expect advice.contains("be cut") == not room.is_empty()
+  expect advice.contains("renam") == not names.is_empty()
+  expect advice.contains("another format") == not over_limit.is_empty()
+}
