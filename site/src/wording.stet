@@ -36,6 +36,30 @@ fn needs(plan: Plan, file: Size, space: Int) -> Text {
   "{subject} needs {sizes.show(space)}{if has_index { " with index files" } else { "" }}"
 }
 
+// What could be done about the files that are left out.
+pub fn advice(plan: Plan) -> Text {
+  remedies = Set.of(plan.left_out.map((_, reason) => remedy_for(reason)))
+  Remedy.all.filter(remedy => remedies.has(remedy)).map(remedy => remedy.sentence).join(" ")
+}
+
+table Remedy   | sentence: Str {
+  add_stick    | "You could add a stick."
+  make_room    | "You could add a stick, skip a folder that matters less, or let a whole one be cut."
+  rename       | "Where a stick can't store a name, rename that file or folder."
+  other_format | "For what's over FAT32's limit, use a stick in another format, such as exFAT or NTFS."
+}
+
+fn remedy_for(reason: Reason) -> Remedy {
+  match reason {
+    :no_sticks => :add_stick
+    :too_large(_) | :no_room(_) => :make_room
+    :refused(obstacle) => match obstacle.objection {
+      :awkward_name => :rename
+      :over_fat32_limit => :other_format
+    }
+  }
+}
+
 pub fn verdict(plan: Plan, totals: Tally) -> Text {
   carried =
     "{sizes.show(totals.carried_bytes())} on {plan.holders(root).size.with_noun("stick", "sticks")}"

@@ -13,3 +13,7 @@ test "a reason names what's in the way" {
     `A stick can't store the name “a:b”. It has one of " * : < > ? |, or differs from another only by case.`,
   ]
 }
+
+test "with no sticks, only adding one can help" {
+  expect advice(make_plan(Job(marked("1 a/x, 2 b"), []))) == "You could add a stick."
+}

@@ -4,6 +4,7 @@ import ../lists
 import ../rules/library { root }
 import ../sizes
 import ../state
+import ../wording
 import ./line_table { LineTable }
 
 pub view LeftOutTab() {
@@ -17,7 +18,7 @@ pub view LeftOutTab() {
     <div class="stack">
       <p>
         <b>"{sizes.show(state.totals.left_out_bytes[root])} is on no stick."</b>
-        " You could add a stick, skip a folder that matters less, or let a whole one be cut."
+        " {wording.advice(state.plan)}"
       </p>
       <LineTable lines={@lines} title="Left out" has_actions={false}/>
     </div>
