@@ -36,8 +36,8 @@ The planner (site/src/planning) only proposes. The plan is then built by the cod
 
 These are **only tested**:
 
-- Reading a listing, building the tree from its paths, matching an index's names, comparing dates, and turning a plan back into paths.
-- That no stick has room for what's left out, and that the reason given is the right one.
+- Reading a listing, reporting its bad lines and its folders' shortfalls, building the tree from its paths, matching an index's names, comparing dates, and turning a plan back into paths.
+- That no stick has room for what's left out, and that the reason and the advice given are the right ones.
 - That cuts are high and copying is low, and that a plan which was carried out leaves nothing more to do. This is bin packing. The planner tries six orders and a bounded search, so it can miss the best plan.
 - Saving, Undo, backups and what the page shows.
 - The Linux script, which a test runs on real folders with awkward names.
@@ -52,7 +52,7 @@ The preview reports the lines that can't be used, and takes no file from them. Y
 
 - kB, MB, GB and TB are powers of 1,000. KiB, MiB, GiB, TiB and a lone K, M, G or T are powers of 1,024.
 - `1,250 MB` is refused as unclear, since it means different things in English and Spanish. Write `1250 MB` or `1.25 GB`. A size over 10 TB is refused too. A refused size is reported, and is never read as a different size instead.
-- When a line without tabs has a number, a unit and then a path, the number and the unit are its size. There a lone K, M, G or T after a space is part of the name, as in `500 K and R.pdf`.
+- When a line without tabs has a number, a unit and then a path, the number and the unit are its size. There a lone K, M, G or T after a space is part of the name, as in `500 K and R.pdf`. A name such as `4K demo.mp4` needs its size in front, or a tab.
 - A line without tabs that starts with a bare number and ends with a size that has a unit, such as `01 Intro.mp4 700 MB`, could mean either, and is reported. A tab between the size and the path settles it. If both sides of a tab could be the size, as in `2024⇥700 MB`, the first is.
 - The size on a folder's line, the library's own too, is compared with the sum of what's listed directly inside it. A subfolder counts by its own line, or by its contents if it has none. If the folder is larger by more than a tenth of its own size, and also by more than 1 MB, its line is reported with how much is unaccounted for.
 

@@ -23,7 +23,7 @@ pub fn read_listing(text: Str) -> Reading {
       :file(path, version) => found.push(SizedLine { line_number, path: tidy(path), version })
       :folder(path, stated) => {
         folders.push(tidy(path))
-        if stated is some(version) {
+        if stated is some(version) and not is_from_find(version) {
           sized_folders.push(SizedLine { line_number, path: tidy(path), version })
         }
       }
@@ -33,16 +33,16 @@ pub fn read_listing(text: Str) -> Reading {
   }
 
   top = shared_top(folders, found)
-  var accepted = List<SizedLine>()
+  var possible_totals = List<SizedLine>()
   for file in take found {
     if file.path != top and reading.add(below(top, file.path), file.version) is some(fault) {
       reading.problems.push(Problem { line_number: file.line_number, fault })
-    } else {
-      accepted.push(file)
+    } else if not is_dir and not is_from_find(file.version) {
+      possible_totals.push(file)
     }
   }
 
-  totals = take_folder_totals(edit reading.files, top, accepted, sized_folders)
+  totals = take_folder_totals(edit reading.files, top, possible_totals, sized_folders)
   reading.problems.append(shortfalls(totals, reading.files))
   reading.problems.sort_by(problem => problem.line_number)
   reading
@@ -69,7 +69,7 @@ fn take_folder_totals(
 
   totals =
     as_files.filter(line => line.path == top or folders.has(below(top, line.path))) + as_folders
-  totals.filter(line => not is_from_find(line.version)).map(line => FolderLine {
+  totals.map(line => FolderLine {
     line_number: line.line_number,
     path: below(top, line.path),
     size: line.version.size,

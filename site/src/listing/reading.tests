@@ -143,6 +143,19 @@ test "du's dated lines are checked, but find's are never a folder's total" {
   expect faults_in("1\t1767225600.5\ta\\b\n5000000\t1767225600.5\ta") == []
 }
 
+test "a file that only looks like a folder is read as ever from the page's commands" {
+  expect files_in("5000000\t1767225600.5\ta\n1\t1767225600.5\ta\\b\\") == ["a=5000000"]
+
+  // The first file's name starts with a space.
+  text = [
+    ` Directory of D:\Docs`,
+    `01/05/2027  09:16 PM  5000000  a`,
+    ` Directory of D:\Docs\a`,
+    `01/05/2027  09:16 PM        5 x`,
+  ].join("\r\n")
+  expect faults_in(text) == []
+}
+
 test "no text makes more files and problems than it has lines" (text: Text, is_dir: Bool) {
   reading = read_listing(if is_dir { "Directory of C:\\\n1 2:3 {text}" } else { text })
   expect reading.files.size + reading.problems.size <= max(1, text.lines().size)
