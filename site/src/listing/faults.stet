@@ -1,7 +1,14 @@
 // What can be wrong with a line of a listing.
 import ../sizes
 
-pub type Fault = unreadable | unclear_size | impossible_size | two_sizes | unsafe_path | repeated | unaccounted(folder: Text, bytes: Int)
+pub type Fault =
+  | unreadable
+  | unclear_size
+  | impossible_size
+  | two_sizes
+  | unsafe_path
+  | repeated
+  | unaccounted(folder: Text, bytes: Int)
 
 pub data Problem { key line_number: Size, fault: Fault }
 
