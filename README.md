@@ -48,7 +48,7 @@ Opening offline and speed were checked by hand. With 50,000 files, a change took
 
 ## How a listing is read
 
-The preview reports the lines that can't be used, and takes no file from them. You can still use the others.
+The preview explains the first five lines that can't be used, and counts them all. No file is taken from them. You can still use the others.
 
 - kB, MB, GB and TB are powers of 1,000. KiB, MiB, GiB, TiB and a lone K, M, G or T are powers of 1,024.
 - `1,250 MB` is refused as unclear, since it means different things in English and Spanish. Write `1250 MB` or `1.25 GB`. A size over 10 TB is refused too. A refused size is reported, and is never read as a different size instead.
