@@ -1,0 +1,98 @@
+// A slow reading of README.md's rules that goes by paths alone. It shares no code with the page, so
+// that a slip there can't change both.
+import unicode
+import ../rules/stick { Stick }
+import ./real_scenes { RealScene }
+
+pub data Model {
+  scene: RealScene,
+  // Every file and folder, with the library's own as "".
+  paths: List<Text>,
+}
+
+pub fn Model.new(scene: RealScene) -> Model {
+  Model { scene, paths: with_folders(scene.files.map((path, _) => Text(path))) }
+}
+
+// For "a/b", this is "", "a" and "a/b".
+fn lineage(path: Str) -> List<Text> {
+  names = path.split('/').list()
+  List.filled_by(if path == "" { 1 } else { names.size + 1 }, count => names[..count].join("/"))
+}
+
+fn with_folders(paths: [Text]) -> List<Text> { Set.of(paths.flat_map(path => lineage(path))).keys() }
+
+fn parent(path: Str) -> Str { path[..path.find_last('/') else 0] }
+
+fn name(path: Str) -> Str { path[(path.find_last('/') else -1) + 1..] }
+
+pub fn Model.is_file(self, path: Str) -> Bool { @scene.files.any((file, _) => file == path) }
+
+pub fn Model.is_chosen(self, path: Str) -> Bool {
+  not lineage(path).any(it => @scene.marks.skipped.has(it))
+}
+
+pub fn Model.chosen_files(self) -> List<Text> {
+  @paths.filter(path => @is_file(path) and @is_chosen(path))
+}
+
+fn Model.is_index(self, path: Str) -> Bool {
+  @scene.marks.indexes.has(parent(path)) and name(path).lower_ascii().starts_with("index")
+}
+
+pub fn Model.is_in_index(self, path: Str) -> Bool { lineage(path).any(it => @is_index(it)) }
+
+// The files and folders that have to be on any stick that has this file.
+pub fn Model.company(self, file: Str) -> List<Text> {
+  above = lineage(file)
+  @paths.filter(path => {
+    is_tied = lineage(path).any(
+      it => (above.has(it) and @scene.marks.whole.has(it))
+        or (above.has(parent(it)) and @is_index(it))
+    )
+    @is_chosen(path) and (above.has(path) or is_tied)
+  })
+}
+
+fn block_size(stick: Stick) -> Int {
+  gibibytes = stick.capacity.ceil_div(1 << 30)
+  match stick.format {
+    :fat32 => 4096 << [8, 16, 32].count(step => gibibytes > step)
+    :exfat => if gibibytes > 32 { 128 * 1024 } else { 32 * 1024 }
+    :ntfs => 4096
+    :exact => 1
+  }
+}
+
+// The room that these take on a stick, along with the folders that they're in.
+pub fn Model.space(self, stick: Stick, paths: [Text]) -> Int {
+  with_folders(paths).sum(path => {
+    size: Int = if @is_file(path) {
+      @scene.files[path].size
+    } else if stick.format == :exact {
+      0
+    } else {
+      inside = @paths.filter(it => it != "" and parent(it) == path)
+      64 + inside.sum(it => 96 + name(it).size / 13 * 32)
+    }
+
+    size.round_up(block_size(stick))
+  })
+}
+
+pub fn Model.refuses_name(self, stick: Stick, path: Str) -> Bool {
+  twins = @paths.filter(
+    it => parent(it) == parent(path) and unicode.lower(it) == unicode.lower(path)
+  )
+  is_second = twins.any(it => (@is_file(it), it[..]) < (@is_file(path), path))
+  stick.format != :exact and (is_second or name(path).bytes.any(byte => `"*:<>?|`.bytes.has(byte)))
+}
+
+pub fn Model.refuses_size(self, stick: Stick, path: Str) -> Bool {
+  stick.format == :fat32 and @is_file(path) and @scene.files[path].size > 4_294_967_295
+}
+
+pub fn Model.can_hold(self, stick: Stick, paths: [Text]) -> Bool {
+  @space(stick, paths) <= stick.capacity
+    and not with_folders(paths).any(it => @refuses_name(stick, it) or @refuses_size(stick, it))
+}

@@ -1,0 +1,81 @@
+// Draws libraries and sticks like real ones: any number of sticks in any mix of formats, sizes on
+// and around the formats' limits, dates, and names that a stick refuses.
+import random
+import ../listing/listing { Listing, Version }
+import ../rules/job { Job }
+import ../rules/library { Library }
+import ../rules/marks { Marks }
+import ../rules/outline { Outline }
+import ../rules/stick { Format, Stick }
+import ./scenes { prefix }
+
+const gibibyte = 1 << 30
+
+const folders: List<Text> = ["", "a", "ab", "b", "a/p", "a/q", "b/p", "a/p/r", "a/index_files"]
+const awkward_folders: List<Text> = ["A", "b/why?"]
+const names: List<Text> = ["index.html", "x", "y", "z.iso", "guía de redes y routers.pdf"]
+const awkward_names: List<Text> = ["INDEX.html", "X", "P", "a:b", "GUÍA de redes y routers.pdf"]
+
+pub data RealScene {
+  // With videos, FAT32's limit decides what fits. With small pages, rounding to blocks does.
+  has_videos: Bool,
+  files: Listing = Map(),
+  marks: Marks = Marks {},
+  sticks: List<Stick> = [],
+}
+
+pub fn RealScene.draw(edit rng: random.Rng) -> RealScene {
+  var scene = RealScene { has_videos: rng.below(2) == 0 }
+  for _ in 0..rng.below(30) { scene.write_file(edit rng) }
+  for _ in 0..rng.below(6) { scene.change_mark(edit rng) }
+  for _ in 0..rng.below(8) { scene.put_stick(edit rng) }
+  scene
+}
+
+pub fn RealScene.job(self) -> Job {
+  Job(Frozen.of(Outline(Frozen.of(Library(@files)), @marks)), @sticks)
+}
+
+fn pick<T: Copy>(edit rng: random.Rng, choices: [T]) -> T { choices[rng.below(choices.size)] }
+
+fn near(edit rng: random.Rng, size: Int) -> Int { max(0, size + rng.below(3) - 1) }
+
+fn RealScene.write_file(edit self, edit rng: random.Rng) {
+  oddity = rng.below(24)
+  folder = pick(edit rng, if oddity == 0 { awkward_folders } else { folders })
+  name = pick(edit rng, if oddity is 1 | 2 { awkward_names } else { names })
+  size = if @has_videos and rng.below(3) > 0 {
+    pick(edit rng, [1, 1, 2, 3, 4, 4, 5, 9]) * gibibyte
+  } else {
+    pick(edit rng, [0, 1, 1, 2, 3, 4, 8, 32]) * 4096
+  }
+
+  modified = pick(edit rng, ["", "May", "May", "June"])
+  @files["{prefix(folder)}{name}"] = Version { size: near(edit rng, size), modified }
+}
+
+fn RealScene.change_mark(edit self, edit rng: random.Rng) {
+  folder = pick(edit rng, folders)
+  match rng.below(5) {
+    0 | 1 => @marks.set_whole(folder, not @marks.whole.has(folder))
+    2 | 3 => @marks.set_index(folder, if @marks.indexes.has(folder) { none } else { "index*" })
+    else => {
+      path = pick(edit rng, folders[1..] + @files.map((file, _) => Text(file)))
+      @marks.set_chosen(path, @marks.skipped.has(path))
+    }
+  }
+}
+
+// Adds a stick, or changes one. The ids have gaps and are out of order, as they are after removals.
+fn RealScene.put_stick(edit self, edit rng: random.Rng) {
+  capacity = if @has_videos {
+    pick(edit rng, [2, 4, 5, 6, 8, 8, 10, 16, 32]) * gibibyte
+  } else {
+    pick(edit rng, [2, 6, 12, 16, 24, 32, 48, 64, 128]) * 4096
+  }
+
+  id: Size = rng.below(12)
+  format = pick(edit rng, [Format.fat32, :fat32, :exfat, :ntfs, :exact])
+  @sticks.retain(stick => stick.id != id)
+  @sticks.push(Stick { id, name: "Stick {id}", capacity: near(edit rng, capacity), format })
+}
