@@ -9,15 +9,19 @@ pub fn why_left_out(plan: Plan, file: Size, reason: Reason) -> Text {
   match reason {
     :no_sticks => "There are no sticks yet."
     :too_large(space) => "{needs(plan, file, space)}, which is more than any stick holds."
-    :no_room(space) => {
-      most_room = plan.loads.map(load => load.room()).max() else 0
-      "{needs(plan, file, space)}, and no stick has more than {sizes.show(most_room)} free."
-    }
+    :no_room(space) => "{needs(plan, file, space)}, and {shortage(plan, space)}."
     :refused(obstacle) => match obstacle.objection {
       :over_fat32_limit => "{entries[obstacle.entry].name()} is over FAT32's limit of 4 GiB. It needs a large stick in exFAT or NTFS."
       :awkward_name => "A stick can't store the name “{entries[obstacle.entry].name()}”. It has one of \" * : < > ? |, or differs from another only by case."
     }
   }
+}
+
+// Among mismatched sticks, the one with the most room may be one that can't use it for this file.
+fn shortage(plan: Plan, space: Int) -> Text {
+  most_room = plan.loads.map(load => load.room()).max() else 0
+  if most_room < space { return "no stick has more than {sizes.show(most_room)} free" }
+  "any stick with that much free either can't store it or has blocks that are too large"
 }
 
 fn needs(plan: Plan, file: Size, space: Int) -> Text {

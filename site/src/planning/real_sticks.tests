@@ -3,6 +3,8 @@ import random
 import ../lists
 import ../rules/load { Load }
 import ../rules/plan { Plan }
+import ../sizes
+import ../wording
 import ./model { Model }
 import ./planner { make_plan }
 import ./real_scenes { RealScene }
@@ -58,9 +60,24 @@ test "no stick could take a file that's left out, and the reason is true" (seed:
         if obstacle.objection == :awkward_name {
           expect large_enough.any(stick => model.refuses_name(stick, blamed))
         } else {
-          expect large_enough.any(stick => model.refuses_size(stick, blamed))
+          // The page advises another format, so that has to be all that's in the way.
+          expect large_enough != [] and large_enough.all(stick => model.refuses_size(stick, blamed))
+          expect not company.any(path => model.refuses_name(large_enough[0], path))
         }
       }
     }
+  }
+}
+
+test "a lack of room is never explained by a free space that would be enough" (seed: u64) {
+  (model, plan) = planned(seed)
+  rooms = plan.loads.map(load => load.stick.capacity - model.space(load.stick, paths_on(load)))
+  most_room = rooms.max() else return
+  for at, reason in plan.left_out {
+    :no_room(space) = reason else continue
+    why = wording.why_left_out(plan, at, reason)
+    expect why.contains("needs {sizes.show(space)}")
+    expect why.contains("no stick has more than {sizes.show(most_room)} free")
+      == (most_room < space)
   }
 }

@@ -7,6 +7,12 @@ pub data Obstacle { entry: Size, objection: Objection }
 // A free entry together with all that's bound to it, as one stick would take it.
 pub data Bundle { space: Int = 0, obstacle: Obstacle? = none }
 
+// A name counts before FAT32's limit, since a stick in another format wouldn't store it either.
+fn worse(one: Obstacle?, other: Obstacle?) -> Obstacle? {
+  if one?.objection == :awkward_name { return one }
+  if one is none or other?.objection == :awkward_name { other } else { one }
+}
+
 pub type Job {
   pub readonly outline: Frozen<Outline>,
   pub readonly sticks: List<Stick>,
@@ -50,7 +56,7 @@ fn bundles_on(stick: Stick, outline: Outline) -> List<Bundle> {
     edit bundle = bundles[outline.anchor(at)]
     bundle.space += stick.space_for(entry)
     if stick.objection_to(entry) is some(objection) {
-      bundle.obstacle = Obstacle { entry: at, objection }
+      bundle.obstacle = worse(Obstacle { entry: at, objection }, bundle.obstacle)
     }
   }
 
@@ -68,7 +74,7 @@ pub fn Job.alone_on(self, stick: Size, entry: Size) -> Bundle {
   var total = copy @bundles[stick][entry]
   for folder in @outline.library.folders_above(entry) {
     total.space += @bundles[stick][folder].space
-    if total.obstacle is none { total.obstacle = @bundles[stick][folder].obstacle }
+    total.obstacle = worse(total.obstacle, @bundles[stick][folder].obstacle)
   }
 
   total
