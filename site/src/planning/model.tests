@@ -54,6 +54,12 @@ pub fn Model.company(self, file: Str) -> List<Text> {
   })
 }
 
+// The number and the size of those of these files that are in a branch.
+pub fn Model.totals(self, files: [Text], branch: Str) -> (Int, Int) {
+  inside = files.filter(file => branch == "" or "{file}/".starts_with("{branch}/"))
+  (inside.size, inside.sum(file => @scene.files[file].size))
+}
+
 fn block_size(stick: Stick) -> Int {
   gibibytes = stick.capacity.ceil_div(1 << 30)
   match stick.format {

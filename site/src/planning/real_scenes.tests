@@ -15,6 +15,7 @@ const folders: List<Text> = ["", "a", "ab", "b", "a/p", "a/q", "b/p", "a/p/r", "
 const awkward_folders: List<Text> = ["A", "b/why?"]
 const names: List<Text> = ["index.html", "x", "y", "z.iso", "guía de redes y routers.pdf"]
 const awkward_names: List<Text> = ["INDEX.html", "X", "P", "a:b", "GUÍA de redes y routers.pdf"]
+const dates: List<Text> = ["", "May", "June", "July"]
 
 pub data RealScene {
   // With videos, FAT32's limit decides what fits. With small pages, rounding to blocks does.
@@ -30,6 +31,22 @@ pub fn RealScene.draw(edit rng: random.Rng) -> RealScene {
   for _ in 0..rng.below(6) { scene.change_mark(edit rng) }
   for _ in 0..rng.below(8) { scene.put_stick(edit rng) }
   scene
+}
+
+// Files come, go and are edited, and now and then a mark or a stick changes.
+pub fn RealScene.pass_month(edit self, edit rng: random.Rng) {
+  for path in @files.keys() {
+    match rng.below(10) {
+      0 => _ = @files.swap_remove(path)
+      1 => @files[path].modified = pick(edit rng, dates)
+      else => {}
+    }
+  }
+
+  for _ in 0..rng.below(6) { @write_file(edit rng) }
+  if rng.below(3) == 0 { @change_mark(edit rng) }
+  if rng.below(3) == 0 { @put_stick(edit rng) }
+  if rng.below(8) == 0 { _ = @sticks.pop() }
 }
 
 pub fn RealScene.job(self) -> Job {
@@ -50,7 +67,7 @@ fn RealScene.write_file(edit self, edit rng: random.Rng) {
     pick(edit rng, [0, 1, 1, 2, 3, 4, 8, 32]) * 4096
   }
 
-  modified = pick(edit rng, ["", "May", "May", "June"])
+  modified = pick(edit rng, dates)
   @files["{prefix(folder)}{name}"] = Version { size: near(edit rng, size), modified }
 }
 

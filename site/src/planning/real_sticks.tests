@@ -1,18 +1,28 @@
 // Plans for sticks in real formats are checked against the model.
 import random
-import ../lists
+import ../listing/listing { Listing }
+import ../lists { Line }
+import ../rules/changes { Record, changes_for, record_of }
 import ../rules/load { Load }
 import ../rules/plan { Plan }
+import ../rules/tally { Tally }
 import ../sizes
 import ../wording
 import ./model { Model }
-import ./planner { make_plan }
+import ./planner { Priority, make_plan }
 import ./real_scenes { RealScene }
 
+// This is a first plan, or one that starts from what earlier months left on the sticks.
 fn planned(seed: u64) -> (Model, Plan) {
   var rng = random.new(seed)
-  scene = RealScene.draw(edit rng)
-  (Model(scene), make_plan(scene.job()))
+  var scene = RealScene.draw(edit rng)
+  var plan = make_plan(scene.job())
+  for _ in 0..rng.below(3) {
+    scene.pass_month(edit rng)
+    plan = make_plan(scene.job(), record_of(plan), Priority.all[rng.below(2)])
+  }
+
+  (Model(scene), plan)
 }
 
 fn paths_on(load: Load) -> List<Text> {
@@ -79,5 +89,68 @@ test "a lack of room is never explained by a free space that would be enough" (s
     expect why.contains("needs {sizes.show(space)}")
     expect why.contains("no stick has more than {sizes.show(most_room)} free")
       == (most_room < space)
+  }
+}
+
+test "the figures for each branch are the sums of its files" (seed: u64) {
+  (model, plan) = planned(seed)
+  tally = Tally(plan)
+  chosen = model.chosen_files()
+  carried = plan.loads.map(load => paths_on(load).filter(path => model.is_file(path)))
+  left_out = chosen.filter(path => not carried.any(paths => paths.has(path)))
+  for at, entry in plan.outline.library.entries {
+    expect (tally.chosen_files[at], tally.chosen_bytes[at]) == model.totals(chosen, entry.path)
+    expect (tally.left_out_files[at], tally.left_out_bytes[at])
+      == model.totals(left_out, entry.path)
+    for stick, paths in carried {
+      expect tally.bytes_by_stick[stick][at] == model.totals(paths, entry.path).1
+    }
+  }
+}
+
+// Does what the lines say, in their order, and expects each of them to be needed.
+fn follow(lines: [Line], library: Listing, edit stick: Listing) {
+  expect lines.map(line => line.action == :copy_over).is_sorted()
+  for line in lines {
+    if line.action == :delete {
+      expect stick.swap_remove(line.path)?.size == line.size
+      expect lines.count(other => other.path == line.path) == 1
+      continue
+    }
+
+    fresh = library[line.path]
+    expect line.action == :copy_over and line.size == fresh.size
+    expect not (stick.get(line.path) is some(held) and is_current(held, fresh))
+    stick[line.path] = fresh
+  }
+}
+
+fn is_current(held: listing.Version, listed: listing.Version) -> Bool {
+  dates = Set.of([held.modified, listed.modified].filter(date => date != ""))
+  held.size == listed.size and dates.size <= 1
+}
+
+test "month after month, the lists leave on each stick just what's planned and recorded" (
+  seed: u64,
+) {
+  var rng = random.new(seed)
+  var scene = RealScene.draw(edit rng), record: Record = Map()
+  for _ in 0..4 {
+    plan = make_plan(scene.job(), record, Priority.all[rng.below(2)])
+    done = record_of(plan)
+    for number, changes in changes_for(plan, record) {
+      id = scene.sticks[number].id
+      var stick: Listing = copy (record.get(id) else Map())
+      follow(lists.to_do(plan, record, number, changes), scene.files, edit stick)
+
+      loaded = paths_on(plan.loads[number])
+      wanted = scene.files.filter((path, _) => loaded.has(path))
+      expect Set.of(stick.keys()) == Set.of(wanted.keys()) and done[id] == wanted
+      expect stick.all((path, held) => is_current(held, wanted[path]))
+    }
+
+    record = done
+    expect changes_for(make_plan(scene.job(), record), record).all(changes => changes.is_empty())
+    scene.pass_month(edit rng)
   }
 }
