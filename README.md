@@ -55,6 +55,7 @@ The preview explains the first five lines that can't be used, and counts them al
 - When a line without tabs has a number, a unit and then a path, the number and the unit are its size. There a lone K, M, G or T after a space is part of the name, as in `500 K and R.pdf`. A name such as `4K demo.mp4` needs its size in front, or a tab.
 - A line without tabs that starts with a bare number and ends with a size that has a unit, such as `01 Intro.mp4 700 MB`, could mean either, and is reported. A tab between the size and the path settles it. If both sides of a tab could be the size, as in `2024⇥700 MB`, the first is.
 - The size on a folder's line, the library's own too, is compared with the sum of what's listed directly inside it. A subfolder counts by its own line, or by its contents if it has none. If the folder is larger by more than a tenth of its own size, and also by more than 1 MB, its line is reported with how much is unaccounted for.
+- A name from `find` that has a backslash or a tab is reported. In other listings a backslash separates folders.
 
 These rules have limits, so the page's two commands are the safest way to make a listing:
 
@@ -62,13 +63,15 @@ These rules have limits, so the page's two commands are the safest way to make a
 - A folder with nothing listed inside passes for a file, unless its path ends in a slash. That goes for the deepest folders from `du -h`, and for an empty one from `du -ab`, which you'll need to skip.
 - A bare number always means bytes, so plain `du -a`, which counts in blocks, won't do.
 
+Even from `find`, a name with a line break in it is read only up to the break. A script that has to copy it stops before it changes anything.
+
 ## Other things you'd notice
 
 - Files and folders are rounded up to the block size that Windows usually gives that format and capacity. That's an estimate, and it leaves out the file system's own tables, so give the free space and not the label. *Exact sizes* turns it off, with the next rule.
 - FAT32 takes no file of 4 GiB or more. No stick takes a name with one of `" * : < > ? |`, or the second of two names that differ only by case.
 - *Left out* suggests skipping or cutting a folder only when something is left out for lack of room. It suggests renaming for a name that a stick can't store, and another format for FAT32's limit. With several reasons, it gives the advice for each, and with no sticks, it only suggests adding one.
 - A file has changed if its size has, or if both listings give it a date and those are written differently. So going from `find` to `dir` recopies everything. A renamed file is deleted and copied again.
-- Absolute paths lose the folder that they all share.
+- Absolute paths lose the folder that they all share. In a listing from `find`, `C:` is just a folder.
 - With *Leave things in place*, a file moves only if its stick overflows, a mark calls for it, or that makes room for something that would be left out.
 - Where the cuts come out the same, the free space is spread among the sticks, so that folders have room to grow.
 - The page knows what's on a stick only from *Mark all as copied*. A script deletes only the paths in its lists, and the folders that this empties.

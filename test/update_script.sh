@@ -6,7 +6,10 @@ trap 'rm -rf "$work"' EXIT
 library="$work/my library" stick="$work/the stick"
 
 write() { mkdir -p "$(dirname "$1")" && printf '%s' "$2" > "$1"; }
-listing() { (cd "$1" && find . -type f -printf '%s\t%T@\t%P\n'); }
+
+# The command is taken from the page, so that a change to it is tried here too.
+find_command=$(sed -n 's/^const find_command = `\(.*\)`$/\1/p' site/src/views/listing_dialog.stet)
+listing() { (cd "$1" && sh -c "${find_command:?}" && cat ../listing.txt); }
 
 write "$library/-it's \$(touch oops) \`x\` \"*\"/guía.pdf" new
 write "$library/changed" longer

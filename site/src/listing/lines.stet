@@ -15,7 +15,21 @@ pub type Line =
 // refused can't be tried again as part of a name.
 pub fn read_plain(line: Str) -> Line {
   if line.is_blank() { return :filler }
+  if has_unusable_name(line) { return :faulty(:unusable_name) }
   if line.trim().has('\t') { read_columns(line) } else { read_words(line.trim()) }
+}
+
+// `find` writes a date as seconds, with ten decimals.
+pub fn is_finds_date(date: Str) -> Bool {
+  date.cut('.').1?.size == 10 and date.to_float() is not none
+}
+
+// From `find`, a backslash or a tab is part of a name. Taken for a separator, it could turn one
+// file into another.
+fn has_unusable_name(line: Str) -> Bool {
+  (_, some(after_size)) = line.cut('\t') else return false
+  (date, some(path)) = after_size.cut('\t') else return false
+  (path.has('\\') or path.has('\t')) and is_finds_date(date)
 }
 
 fn read_columns(line: Str) -> Line {
@@ -101,7 +115,10 @@ pub fn read_dir(line: Str, folder: Str) -> Line {
   }
 
   (half_of_day, after_clock) = cut_half_of_day(after_time)
-  (size_text, name) = next_word(after_clock)
+
+  // One space follows the size, and any more are the start of the name.
+  (size_text, after_size) = after_clock.cut(' ')
+  name = after_size else ""
   if size_text is "<DIR>" | "<JUNCTION>" | "<SYMLINKD>" { return :filler }
   size = sizes.parse(size_text) else return :faulty(:unreadable)
   if name.is_empty() or folder.is_empty() { return :faulty(:unreadable) }

@@ -23,7 +23,7 @@ pub fn read_listing(text: Str) -> Reading {
       :file(path, version) => found.push(SizedLine { line_number, path: tidy(path), version })
       :folder(path, stated) => {
         folders.push(tidy(path))
-        if stated is some(version) and not is_from_find(version) {
+        if stated is some(version) and not is_dated_in_seconds(version) {
           sized_folders.push(SizedLine { line_number, path: tidy(path), version })
         }
       }
@@ -37,7 +37,7 @@ pub fn read_listing(text: Str) -> Reading {
   for file in take found {
     if file.path != top and reading.add(below(top, file.path), file.version) is some(fault) {
       reading.problems.push(Problem { line_number: file.line_number, fault })
-    } else if not is_dir and not is_from_find(file.version) {
+    } else if not is_dir and not is_dated_in_seconds(file.version) {
       possible_totals.push(file)
     }
   }
@@ -78,7 +78,7 @@ fn take_folder_totals(
 
 // The page's `find` command dates its lines in seconds. It lists no folders, though a backslash in
 // a name can make a file look like one.
-fn is_from_find(version: Version) -> Bool {
+fn is_dated_in_seconds(version: Version) -> Bool {
   version.modified.has('.') and version.modified.to_float() is not none
 }
 
@@ -97,7 +97,10 @@ fn tidy(path: Str) -> Text {
 
 // Finds the library's own folder in a listing of absolute paths. Relative ones already start there.
 fn shared_top(folders: [Text], files: [SizedLine]) -> Text {
-  paths = (folders + files.map(file => file.path)).filter(path => is_absolute(path))
+  paths = folders.filter(path => is_absolute(path))
+    + files
+      .filter(file => is_absolute(file.path, date: file.version.modified))
+      .map(file => file.path)
   var top: Str = paths.first() else return ""
   for path in paths {
     while top != "" and path != top and not path.starts_with("{top}/") { top = folder_of(top) }
@@ -107,9 +110,11 @@ fn shared_top(folders: [Text], files: [SizedLine]) -> Text {
   if is_one_file { folder_of(top) } else { top }
 }
 
-fn is_absolute(path: Str) -> Bool {
+// Where `find` runs, "C:" is a folder like any other.
+fn is_absolute(path: Str, date: Str = "") -> Bool {
   first = path.cut('/').0
-  path.starts_with("/") or (first.size == 2 and first.ends_with(":"))
+  path.starts_with("/")
+    or (first.size == 2 and first.ends_with(":") and not lines.is_finds_date(date))
 }
 
 // Decodes a saved listing. Windows writes UTF-16, with or without a byte-order mark.

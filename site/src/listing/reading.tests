@@ -156,6 +156,23 @@ test "a file that only looks like a folder is read as ever from the page's comma
   expect faults_in(text) == []
 }
 
+test "a folder that's named like a drive stays in find's paths" {
+  expect files_in("1\t1767225600.5000000000\tC:/a\n2\t1767225600.5000000000\tC:/b")
+    == ["C:/a=1", "C:/b=2"]
+}
+
+test "a name from dir keeps the space that it starts with" {
+  text = " Directory of D:\\\n01/05/2027  09:16 PM     5  a\n01/05/2027  09:16 PM     5 a"
+  expect files_in(text) == [" a=5", "a=5"]
+}
+
+test "a name from find with a backslash or a tab is reported, and costs no other file" {
+  name = each(`a\b`, `a\b\`, `\a`, `a\`, "\ta", "a\t", "a\tb")
+  found = read_listing("5\t1767225600.5000000000\ta\n5\t1767225600.5000000000\t{name}")
+  expect found.files.keys() == ["a"]
+  expect found.problems == [Problem { line_number: 2, fault: :unusable_name }]
+}
+
 test "no text makes more files and problems than it has lines" (text: Text, is_dir: Bool) {
   reading = read_listing(if is_dir { "Directory of C:\\\n1 2:3 {text}" } else { text })
   expect reading.files.size + reading.problems.size <= max(1, text.lines().size)
