@@ -1,6 +1,6 @@
 // Everything that the page remembers, and the changes that can be made to it.
 import json { Json }
-import ./listing/listing { Listing, folders_in }
+import ./listing/listing { Listing, folders_in, has_only_files }
 import ./planning/planner { Priority }
 import ./rules/changes { Record }
 import ./rules/marks { Marks }
@@ -24,6 +24,8 @@ pub fn Project.empty() -> Project {
 }
 
 pub fn Project.from_backup(text: Str) -> Project? {
+  claim if result is some(opened) { has_only_files(opened.listing.value) }
+
   project = try json.try_decode<Project>(text)
   folders = folders_in(project.listing.value)
   if project.listing.any((path, _) => folders.has(path)) { none } else { project }

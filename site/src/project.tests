@@ -32,3 +32,9 @@ test "a backup with a path that leaves the library is refused" {
   expect Project.from_backup(backup) == copied_example()
   expect Project.from_backup(backup.replace(`"a"`, each(`"../a"`, `"/a"`, `"a\nb"`))) is none
 }
+
+test "a backup that lists a folder as a file is refused" {
+  backup = json.encode(Project { ..Project.empty(), listing: Frozen.of(files("1 a/x, 2 b")) })
+  expect Project.from_backup(backup) is not none
+  expect Project.from_backup(backup.replace(`"b"`, `"a"`)) is none
+}

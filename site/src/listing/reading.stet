@@ -9,6 +9,8 @@ pub data Reading { files: Listing = Map(), problems: List<Problem> = [] }
 data SizedLine { line_number: Size, path: Text, version: Version }
 
 pub fn read_listing(text: Str) -> Reading {
+  claim listing.has_only_files(result.files)
+
   all_lines = (text.strip_prefix("\u{feff}") else text).lines()
   is_dir = all_lines.any(line => lines.dir_heading(line) is not none)
   var reading = Reading {}, found = List<SizedLine>(), folders = List<Text>()
@@ -63,6 +65,8 @@ fn take_folder_totals(
   as_files: [SizedLine],
   as_folders: [SizedLine],
 ) -> List<FolderLine> {
+  claim listing.has_only_files(files)
+
   var folders = folders_in(files)
   for line in as_folders { add_folders_above(edit folders, below(top, line.path)) }
   files.retain((path, _) => not folders.has(path))

@@ -20,7 +20,9 @@ fn lineage(path: Str) -> List<Text> {
   List.filled_by(if path == "" { 1 } else { names.size + 1 }, count => names[..count].join("/"))
 }
 
-fn with_folders(paths: [Text]) -> List<Text> { Set.of(paths.flat_map(path => lineage(path))).keys() }
+fn with_folders(paths: [Text]) -> List<Text> {
+  Set.of(paths.flat_map(path => lineage(path))).keys()
+}
 
 fn parent(path: Str) -> Str { path[..path.find_last('/') else 0] }
 
@@ -87,9 +89,8 @@ pub fn Model.space(self, stick: Stick, paths: [Text]) -> Int {
 }
 
 pub fn Model.refuses_name(self, stick: Stick, path: Str) -> Bool {
-  twins = @paths.filter(
-    it => parent(it) == parent(path) and unicode.lower(it) == unicode.lower(path)
-  )
+  twins =
+    @paths.filter(it => parent(it) == parent(path) and unicode.lower(it) == unicode.lower(path))
   is_second = twins.any(it => (@is_file(it), it[..]) < (@is_file(path), path))
   stick.format != :exact and (is_second or name(path).bytes.any(byte => `"*:<>?|`.bytes.has(byte)))
 }
