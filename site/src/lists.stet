@@ -16,6 +16,15 @@ pub data Line { action: Action, path: Text, size: Int, why: Text }
 pub Line is Fields
 
 pub fn left_out(plan: Plan) -> List<Line> {
+  // There's a line for each file that's left out, with its path and its size.
+  claim result.size == plan.left_out.size
+  claim every row, at in plan.left_out.keys() {
+    entry = plan.outline.library.entries[at]
+    result[row].action == :leave_out
+      and result[row].path == entry.path
+      and result[row].size == entry.size
+  }
+
   plan.left_out.map((at, reason) => {
     entry = plan.outline.library.entries[at]
     Line {
@@ -29,11 +38,28 @@ pub fn left_out(plan: Plan) -> List<Line> {
 
 // Deleting comes first, since that makes the room.
 pub fn to_do(plan: Plan, record: Record, stick: Size, changes: Changes) -> List<Line> {
+  claim result.size == changes.to_delete.size + changes.to_copy.size
+  claim are_lines_for(result[..changes.to_delete.size], :delete, changes.to_delete)
+  claim are_lines_for(result[changes.to_delete.size..], :copy_over, changes.to_copy)
+
   deletions = lines_for(:delete, changes.to_delete, path => why_deleted(plan, path))
   deletions + lines_for(:copy_over, changes.to_copy, path => why_copied(plan, record, stick, path))
 }
 
+// There's a line for each of these files, with its path and its size, and there are no others.
+spec fn are_lines_for(lines: [Line], action: Action, files: Listing) -> Bool {
+  lines.size == files.size
+    and (every path, _ in files {
+      any line in lines { line.path == path }
+    })
+    and every line in lines {
+      line.action == action and files.get(line.path)?.size == line.size
+    }
+}
+
 fn lines_for(action: Action, files: Listing, why: fn(FilePath) -> Text) -> List<Line> {
+  claim are_lines_for(result, action, files)
+
   lines = files.map((path, version) => Line { action, path, size: version.size, why: why(path) })
   lines.sorted_by(line => line.path[..])
 }

@@ -24,11 +24,21 @@ pub fn Project.empty() -> Project {
 }
 
 pub fn Project.from_backup(text: Str) -> Project? {
-  claim if result is some(opened) { has_only_files(opened.listing.value) }
+  claim if result is some(opened) {
+    has_only_files(opened.listing.value) and opened.setup.has_distinct_ids()
+  }
 
   project = try json.try_decode<Project>(text)
+  if not project.setup.has_distinct_ids() { return none }
   folders = folders_in(project.listing.value)
   if project.listing.any((path, _) => folders.has(path)) { none } else { project }
+}
+
+// Two sticks with one id would share a record, and be given each other's files to delete.
+fn Setup.has_distinct_ids(self) -> Bool {
+  claim result == @sticks.all_distinct(stick => stick.id)
+
+  Map.of(@sticks, stick => (stick.id, stick)).size == @sticks.size
 }
 
 // A stick's id picks its color, so a new stick takes the lowest that's free.
@@ -39,6 +49,8 @@ pub fn Setup.unused_id(self) -> Size {
 }
 
 pub fn Project.save_stick(edit self, stick: Stick) {
+  claim if old @setup.has_distinct_ids() { @setup.has_distinct_ids() }
+
   match @setup.sticks.find_where(other => other.id == stick.id) {
     some(at) => @setup.sticks[at] = stick
     none => @setup.sticks.push(stick)
@@ -46,6 +58,8 @@ pub fn Project.save_stick(edit self, stick: Stick) {
 }
 
 pub fn Project.remove_stick(edit self, id: Size) {
+  claim if old @setup.has_distinct_ids() { @setup.has_distinct_ids() }
+
   @setup.sticks.retain(stick => stick.id != id)
   @forget_contents(id)
 }
@@ -56,6 +70,8 @@ pub fn Project.forget_contents(edit self, id: Size) {
 
 // Repacking is chosen for one round only, so next month things are left where they are again.
 pub fn Project.mark_as_copied(edit self, record: Record) {
+  claim identical(@record.value, record)
+
   @record = Frozen.of(record)
   @setup.priority = :least_copying
 }

@@ -38,3 +38,9 @@ test "a backup that lists a folder as a file is refused" {
   expect Project.from_backup(backup) is not none
   expect Project.from_backup(backup.replace(`"b"`, `"a"`)) is none
 }
+
+test "a backup in which two sticks share an id is refused" {
+  var project = copied_example()
+  project.setup.sticks[3].id = 0
+  expect Project.from_backup(json.encode(project)) is none
+}

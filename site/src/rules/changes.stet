@@ -1,7 +1,7 @@
 // The copy and delete lists that take each stick from what it holds to what the plan gives it.
 import ../listing/listing { FilePath, Listing }
 import ../sizes { ByteCount }
-import ./load { Load }
+import ./load { Load, listed_size, listed_sizes_fit }
 import ./plan { Plan }
 
 // What's really on the sticks, by each one's id.
@@ -14,6 +14,8 @@ pub fn Changes.between(now: Listing, wanted: Listing) -> Changes {
   claim every path: FilePath {
     result.to_delete.has(path) == (now.has(path) and not wanted.has(path))
   }
+
+  claim every path, version in result.to_delete { now.get(path) == version }
 
   // Just the files that are missing or out of date are copied.
   claim every path, version in wanted {
@@ -41,21 +43,73 @@ spec fn Changes.size_afterward(self, now: Listing, path: FilePath) -> ByteCount?
 pub fn Changes.is_empty(self) -> Bool { @to_delete.is_empty() and @to_copy.is_empty() }
 
 fn contents_of(load: Load) -> Listing {
+  claim is_listing_of(result, load)
+
   var contents: Listing = Map()
-  for at in load.held {
+  held = load.held.keys()
+  for done, at in held {
+    invariant every path: Text {
+      is_done = load.outline.library.find(path) is some(it) and held[..done].has(it)
+      contents.get(path) == if is_done { load.version_of(path) } else { none }
+    }
+
+    invariant contents.values().sum(version => version.size)
+      == held[..done].sum(it => listed_size(load.outline.value, it))
+
     entry = load.outline.library.entries[at]
+    prove load.outline.library.find(entry.path) == at and not held[..done].has(at)
+    prove not contents.has(entry.path)
     if entry.version is some(version) { contents[entry.path] = version }
   }
 
+  proof listed_sizes_fit(load)
   contents
+}
+
+// These are just the load's files, with their sizes and dates, and they fit on its stick.
+spec fn is_listing_of(files: Listing, load: Load) -> Bool {
+  (every path: Text { files.get(path) == load.version_of(path) })
+    and files.values().sum(version => version.size) <= load.stick.capacity
 }
 
 // What the sticks will hold once a plan has been carried out.
 pub fn record_of(plan: Plan) -> Record {
+  claim every id, _ in result {
+    any load in plan.loads { load.stick.id == id }
+  }
+
+  claim if plan.loads.all_distinct(load => load.stick.id) {
+    every load in plan.loads {
+      result.get(load.stick.id) is some(files) and is_listing_of(files, load)
+    }
+  }
+
   Map.of(plan.loads, load => (load.stick.id, contents_of(load)))
 }
 
 // The changes for each of a plan's sticks, in their order.
 pub fn changes_for(plan: Plan, record: Record) -> List<Changes> {
-  plan.loads.map(load => Changes.between(record.get(load.stick.id) else Map(), contents_of(load)))
+  claim result.size == plan.loads.size
+  claim every at, load in plan.loads {
+    result[at].lead_to(load, record.get(load.stick.id) else Map())
+  }
+
+  plan.loads.map(load => changes_to(load, record.get(load.stick.id) else Map()))
+}
+
+fn changes_to(load: Load, now: Listing) -> Changes {
+  claim result.lead_to(load, now)
+
+  Changes.between(now, contents_of(load))
+}
+
+// Following these leaves just the load's files at their sizes, and nothing's done needlessly.
+spec fn Changes.lead_to(self, load: Load, now: Listing) -> Bool {
+  every path: FilePath {
+    wanted = load.version_of(path)
+    is_current = wanted is some(version) and now.get(path) is some(held) and held.matches(version)
+    @size_afterward(now, path) == wanted?.size
+      and @to_delete.get(path) == (if wanted is none { now.get(path) } else { none })
+      and @to_copy.get(path) == (if is_current { none } else { wanted })
+  }
 }

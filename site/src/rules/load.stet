@@ -1,5 +1,6 @@
 // What one stick is to hold. A Load can only be made and added to here, so its claims hold
 // whatever the planner tries.
+import ../listing/listing { Version }
 import ./outline { Outline }
 import ./stick { Stick }
 
@@ -33,6 +34,12 @@ pub fn Load.filled(outline: Frozen<Outline>, stick: Stick, wanted: [Size]) -> Lo
 }
 
 pub fn Load.holds(self, at: Size) -> Bool { @held.has(at) }
+
+// The size and date of the file at this path, if the stick is to hold one.
+pub spec fn Load.version_of(self, path: Str) -> Version? {
+  at = try @outline.library.find(path)
+  if @holds(at) { @outline.library.entries[at].version } else { none }
+}
 
 pub fn Load.room(self) -> Int { @stick.capacity - @used }
 
@@ -118,7 +125,7 @@ pub proof fn listed_sizes_fit(load: Load) {
   claim load.held.keys().sum(at => listed_size(load.outline.value, at)) <= load.stick.capacity
 }
 
-spec fn listed_size(outline: Outline, at: Size) -> Int {
+pub spec fn listed_size(outline: Outline, at: Size) -> Int {
   if outline.library.entries.get(at) is some(entry) and entry.is_file() { entry.size } else { 0 }
 }
 

@@ -12,6 +12,7 @@ pub type Plan {
   pub readonly left_out: Map<Size, Reason>,
 }
   claim every load in @loads { identical(load.outline, @outline) }
+  claim every at, _ in @left_out { at < @outline.size() }
   // Every chosen file is either on a stick or left out with a reason, and never both.
   claim every at in 0..@outline.size() {
     @left_out.has(at) == (@outline.is_chosen_file(at) and not any load in @loads { load.holds(at) })
