@@ -73,7 +73,7 @@ test "no stick has room for anything that's left out" (scene: Scene) {
   for at, _ in plan.left_out {
     for load in plan.loads {
       var tried = copy load
-      expect not tried.add([at])
+      expect not tried.add(at)
     }
   }
 }

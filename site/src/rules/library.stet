@@ -220,9 +220,20 @@ pub fn Library.totals(self, amount: fn(Size) -> Int) -> List<Int> {
 
 // Whether `entry` is `folder`, or is anywhere inside it.
 pub spec fn Library.is_within(self, entry: Int, folder: Int) -> Bool {
+  claim if result { folder <= entry }
   decreases max(entry, 0)
 
   entry == folder or (0 < entry < @entries.size and @is_within(@entries[entry].parent, folder))
+}
+
+pub proof fn within_is_transitive(library: Library, entry: Int, folder: Int, outer: Int) {
+  require library.is_within(entry, folder) and library.is_within(folder, outer)
+  claim library.is_within(entry, outer)
+  decreases max(entry, 0)
+
+  if entry != folder {
+    within_is_transitive(library, library.entries[entry].parent, folder, outer)
+  }
 }
 
 // The rules about marks speak of positions. This shows that they mean the same of paths.

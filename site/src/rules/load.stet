@@ -1,7 +1,7 @@
 // What one stick is to hold. A Load can only be made and added to here, so its claims hold
 // whatever the planner tries.
 import ../listing/listing { Version }
-import ./outline { Outline }
+import ./outline { Outline, folder_goes_too }
 import ./stick { Stick }
 
 pub type Load {
@@ -24,15 +24,6 @@ pub fn Load.new(outline: Frozen<Outline>, stick: Stick) -> Load {
   Load { outline, stick, held: Set(), used: 0 }
 }
 
-// Starts with an empty stick, and adds each of these entries that it can.
-pub fn Load.filled(outline: Frozen<Outline>, stick: Stick, wanted: [Size]) -> Load {
-  claim identical(result.outline, outline) and result.stick == stick
-
-  var load = Load(outline, stick)
-  for at in wanted { _ = load.add([at]) }
-  load
-}
-
 pub fn Load.holds(self, at: Size) -> Bool { @held.has(at) }
 
 // The size and date of the file at this path, if the stick is to hold one.
@@ -53,13 +44,17 @@ fn space_at(outline: Outline, stick: Stick, at: Size) -> Int {
   stick.space_for(outline.library.entries.get(at) else return 0)
 }
 
-// Adds these entries and all that has to go with them, or else adds nothing and returns false.
-pub fn Load.add(edit self, wanted: [Size]) -> Bool {
-  claim if result {
-    every at in wanted { @holds(at) }
-  } else {
-    identical(self, old self)
-  }
+pub spec fn Load.grew_from(self, earlier: Load) -> Bool {
+  identical(@outline, earlier.outline)
+    and identical(@stick, earlier.stick)
+    and every at in earlier.held { @holds(at) }
+}
+
+// Adds an entry and all that has to go with it, or else adds nothing and returns false.
+pub fn Load.add(edit self, wanted: Size) -> Bool {
+  claim if result { @holds(wanted) } else { identical(self, old self) }
+  claim @grew_from(old self)
+  claim every at in @held { (old self).holds(at) or @outline.goes_with(at, wanted) }
 
   missing = @missing_for(wanted) else return false
   space = missing.keys().sum(at => space_at(@outline.value, @stick, at))
@@ -84,15 +79,21 @@ fn add_new(edit held: Set<Size>, added: Set<Size>) {
 }
 
 // Finds what the stick lacks in order to hold `wanted`, or none if some of that isn't allowed.
-fn Load.missing_for(self, wanted: [Size]) -> Set<Size>? {
+fn Load.missing_for(self, wanted: Size) -> Set<Size>? {
   claim if result is some(found) { @can_take(found) and @covers(wanted, found, []) }
+  claim if result is some(found) {
+    every at in found { @outline.goes_with(at, wanted) }
+  }
 
-  var missing = Set<Size>(), waiting: List<Size> = wanted
+  var missing = Set<Size>(), waiting: List<Size> = [wanted]
   while waiting.pop() is some(at) {
     invariant @can_take(missing) and @covers(wanted, missing, waiting)
+    invariant every it in missing { @outline.goes_with(it, wanted) }
+    invariant every it in waiting { it == wanted or @outline.goes_with(it, wanted) }
 
     if @held.has(at) or missing.has(at) { continue }
     if not is_allowed(@outline.value, @stick, at) { return none }
+    proof folder_goes_too(@outline.value, at, wanted)
     missing.add(at)
     waiting.push(@outline.parent(at))
     waiting.extend(@outline.library.children[at].filter(child => @outline.roles[child] == :bound))
@@ -105,9 +106,9 @@ spec fn Load.can_take(self, missing: Set<Size>) -> Bool {
   every at in missing { is_allowed(@outline.value, @stick, at) and not @held.has(at) }
 }
 
-// All that's wanted, and all that has to go with what's missing, is accounted for somewhere.
-spec fn Load.covers(self, wanted: [Size], missing: Set<Size>, waiting: [Size]) -> Bool {
-  (every at in wanted { @is_known(at, missing, waiting) })
+// What's wanted, and all that has to go with what's missing, is accounted for somewhere.
+spec fn Load.covers(self, wanted: Size, missing: Set<Size>, waiting: [Size]) -> Bool {
+  @is_known(wanted, missing, waiting)
     and (every at in missing { @is_known(@outline.parent(at), missing, waiting) })
     and every at in 0..@outline.size() {
       if @outline.roles[at] == :bound and missing.has(@outline.parent(at)) {
@@ -151,6 +152,14 @@ pub proof fn index_goes_with_every_piece(load: Load, index: Size, part: Size, pi
 
   holds_folders_above(load, piece, load.outline.parent(index))
   holds_bound_contents(load, part, index)
+}
+
+pub proof fn held_with_anchor(load: Load, entry: Size) {
+  require entry < load.outline.size() and load.outline.is_chosen(entry)
+  claim load.holds(entry) == load.holds(load.outline.anchor_of(entry))
+  decreases entry
+
+  if load.outline.roles[entry] == :bound { held_with_anchor(load, load.outline.parent(entry)) }
 }
 
 proof fn holds_folders_above(load: Load, entry: Size, folder: Size) {

@@ -8,18 +8,18 @@ fn formatted(outline: Frozen<Outline>, format: Format, capacity: Int) -> Load {
 test "a piece brings the index of every folder above it, and that counts once" {
   outline = marked("1 index, 2 a/index, 4 a/x, 8 a/y, 1 a/z", indexed: ["", "a"])
   var load = Load(outline, sticks([15])[0])
-  expect load.add([position(outline, "a/x")])
+  expect load.add(position(outline, "a/x"))
   expect files_on(load) == "a/index a/x index" and load.used == 7
-  expect load.add([position(outline, "a/y")])
+  expect load.add(position(outline, "a/y"))
   expect load.room() == 0
-  expect not load.add([position(outline, "a/z")])
+  expect not load.add(position(outline, "a/z"))
 }
 
 test "one file of a whole folder brings the rest, or stays off" {
   outline = marked("4 a/x, 8 a/b/y, 9 a/old", whole: ["a"], skipped: ["a/old"])
   var small = Load(outline, sticks([11])[0]), large = Load(outline, sticks([12])[0])
-  expect not small.add([position(outline, "a/x")])
-  expect large.add([position(outline, "a/x")])
+  expect not small.add(position(outline, "a/x"))
+  expect large.add(position(outline, "a/x"))
   expect files_on(small) == "" and files_on(large) == "a/b/y a/x"
 }
 
@@ -34,14 +34,14 @@ test "files and folders take up whole blocks" {
     (Format.ntfs, 64, 5 * 4096),
   )
   var load = formatted(outline, format, gigabytes * 1_000_000_000)
-  expect load.add([0])
+  expect load.add(0)
   expect load.used == used
 }
 
 test "FAT32 takes no file of 4 GiB, and no name with a colon" {
   outline = marked("4294967295 under, 4 GiB over, 1 a:b")
   var fat32 = formatted(outline, :fat32, 1 << 35), exfat = formatted(outline, :exfat, 1 << 35)
-  expect fat32.add([position(outline, "under")])
-  expect not fat32.add([position(outline, each("over", "a:b"))])
-  expect exfat.add([position(outline, "over")])
+  expect fat32.add(position(outline, "under"))
+  expect not fat32.add(position(outline, each("over", "a:b")))
+  expect exfat.add(position(outline, "over"))
 }

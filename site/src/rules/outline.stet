@@ -2,7 +2,7 @@
 //
 // Both kinds of mark come down to one idea: a *bound* entry goes on every stick that its folder is
 // on. A folder's index is bound to it, and so is everything inside an index or a whole folder.
-import ./library { Library, root }
+import ./library { Library, root, within_is_transitive }
 import ./marks { Marks }
 
 pub type Role = free | bound | skipped
@@ -66,9 +66,67 @@ pub fn Outline.is_index(self, at: Size) -> Bool {
 
 // The nearest entry, at or above this one, that isn't bound. This one goes wherever that does.
 pub fn Outline.anchor(self, entry: Size) -> Size {
+  claim result == @anchor_of(entry)
+
   var at = entry
-  while @roles[at] == :bound { at = @parent(at) }
+  while @roles[at] == :bound {
+    invariant @anchor_of(at) == @anchor_of(entry)
+
+    at = @parent(at)
+  }
+
   at
+}
+
+pub spec fn Outline.anchor_of(self, at: Size) -> Size {
+  claim result <= at and @library.is_within(at, result)
+  claim if at < @size() {
+    @roles[result] != :bound and @is_chosen(result) == @is_chosen(at)
+  }
+
+  decreases at
+
+  if at < @size() and @roles[at] == :bound { @anchor_of(@parent(at)) } else { at }
+}
+
+// Whether `part` has to be on any stick that has `entry`. That's the entry and the folders above
+// it, with all that's bound to those.
+pub spec fn Outline.goes_with(self, part: Size, entry: Size) -> Bool {
+  part < @size() and @is_chosen(part) and @library.is_within(entry, @anchor_of(part))
+}
+
+// A file or a whole folder, which isn't part of an index or of another whole folder.
+pub fn Outline.is_indivisible(self, at: Size) -> Bool {
+  @roles[at] == :free and (@library.entries[at].is_file() or @is_marked_whole(at))
+}
+
+pub proof fn folder_goes_too(outline: Outline, part: Size, entry: Size) {
+  require outline.goes_with(part, entry)
+  claim outline.goes_with(outline.parent(part), entry)
+
+  if outline.roles[part] != :bound {
+    within_is_transitive(
+      outline.library.value,
+      entry,
+      part,
+      outline.anchor_of(outline.parent(part)),
+    )
+  }
+}
+
+pub proof fn brings_one_indivisible(outline: Outline, entry: Size) {
+  require entry < outline.size()
+  claim every part in 0..outline.size() {
+    if outline.is_chosen(entry)
+        and outline.goes_with(part, entry)
+        and outline.is_indivisible(part) {
+      part == outline.anchor_of(entry)
+    }
+  }
+
+  decreases entry
+
+  if entry != root { brings_one_indivisible(outline, outline.parent(entry)) }
 }
 
 pub fn Outline.positions_where(self, is_wanted: fn(Size) -> Bool) -> List<Size> {

@@ -1,6 +1,7 @@
 // The finished division of the library, from which everything on the page is drawn.
 import ./job { Job, Obstacle }
 import ./load { Load }
+import ./loading { Loading, are_apart }
 import ./outline { Outline }
 
 // `space` counts all that has to go with the file.
@@ -12,6 +13,7 @@ pub type Plan {
   pub readonly left_out: Map<Size, Reason>,
 }
   claim every load in @loads { identical(load.outline, @outline) }
+  claim are_apart(@outline.value, @loads)
   claim every at, _ in @left_out { at < @outline.size() }
   // Every chosen file is either on a stick or left out with a reason, and never both.
   claim every at in 0..@outline.size() {
@@ -23,17 +25,39 @@ pub fn Plan.new(job: Job, proposal: [List<Size>]) -> Plan {
   claim identical(result.outline, job.outline) and result.loads.size == job.sticks.size
   claim every at in 0..job.sticks.size { result.loads[at].stick == job.sticks[at] }
 
-  var loads = List<Load>()
-  for at, stick in job.sticks { loads.push(Load.filled(job.outline, stick, proposal[at])) }
+  var loading = Loading(job)
+  for stick in 0..job.sticks.size {
+    for entry in proposal[stick] { loading.place(stick, entry) }
+  }
 
   var left_out = Map<Size, Reason>()
   for at in 0..job.outline.size() {
-    if job.outline.is_chosen_file(at) and not loads.any(load => load.holds(at)) {
+    if job.outline.is_chosen_file(at) and not loading.carries(at) {
       left_out[at] = reason_for(job, job.outline.anchor(at))
     }
   }
 
-  Plan { outline: job.outline, loads, left_out }
+  Plan { outline: job.outline, loads: loading.loads, left_out }
+}
+
+// A file or a whole folder that's on two sticks is in some folder's index.
+pub proof fn only_indexes_are_repeated(plan: Plan, at: Size, one: Size, other: Size) {
+  require one < other < plan.loads.size and at < plan.outline.size()
+  require plan.loads[one].holds(at) and plan.loads[other].holds(at)
+  require plan.outline.library.entries[at].is_file()
+    or plan.outline.is_marked_whole(at)
+    or plan.outline.roles[at] == :bound
+  claim any index in 0..plan.outline.size() {
+    plan.outline.is_index(index) and plan.outline.library.is_within(at, index)
+  }
+
+  decreases at
+
+  prove plan.outline.roles[at] == :bound
+
+  if not plan.outline.is_index(at) {
+    only_indexes_are_repeated(plan, plan.outline.parent(at), one, other)
+  }
 }
 
 fn reason_for(job: Job, anchor: Size) -> Reason {

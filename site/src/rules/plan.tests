@@ -28,3 +28,10 @@ test "a file is blamed on FAT32 only if no other stick could take it" {
   expect reason(Plan(Job(outline, [fat32, other]), [[], []]), "w/notes") == :no_room(5_000_000_001)
   expect reason(Plan(Job(outline, []), []), "w/notes") == :no_sticks
 }
+
+test "of a proposal to put everything on both sticks, only the index is repeated" {
+  outline = marked("1 index, 1 a, 1 b, 1 w/x, 1 w/y", whole: ["w"], indexed: [""])
+  first = ["a", "w/x"].map(path => position(outline, path))
+  plan = Plan(Job(outline, sticks([9, 9])), [first, outline.positions_where(_ => true)])
+  expect plan.loads.map(files_on) == ["a index w/x w/y", "b index"]
+}
