@@ -1,22 +1,15 @@
 // An outline and the sticks to divide it among, with the room that each part would need on each.
+import ./bundle { Bundle, same_space, space_of, spaces_add }
+import ./library { root }
 import ./outline { Outline }
-import ./stick { Objection, Stick }
+import ./stick { Stick }
 
-pub data Obstacle { entry: Size, objection: Objection }
-
-// A free entry together with all that's bound to it, as one stick would take it.
-pub data Bundle { space: Int = 0, obstacle: Obstacle? = none }
-
-// A name counts before FAT32's limit, since a stick in another format wouldn't store it either.
-fn worse(one: Obstacle?, other: Obstacle?) -> Obstacle? {
-  if one?.objection == :awkward_name { return one }
-  if one is none or other?.objection == :awkward_name { other } else { one }
-}
+part proofs/job
 
 pub type Job {
   pub readonly outline: Frozen<Outline>,
   pub readonly sticks: List<Stick>,
-  // These go by stick, and then by entry.
+  // Each free entry with all that's bound to it. These go by stick, and then by entry.
   bundles: List<List<Bundle>>,
   // The listed size of the files in each free entry's bundle.
   pub readonly bytes: List<Int>,
@@ -25,6 +18,8 @@ pub type Job {
   // The other folders that have index files, deepest first.
   pub readonly indexed_folders: List<Size>,
 }
+  claim @bundles.size == @sticks.size
+  claim every at, stick in @sticks { are_bundles(@bundles[at], stick, @outline.value) }
 
 pub fn Job.new(outline: Frozen<Outline>, sticks: [Stick]) -> Job {
   claim identical(result.outline, outline) and result.sticks == sticks
@@ -49,15 +44,32 @@ pub fn Job.new(outline: Frozen<Outline>, sticks: [Stick]) -> Job {
   }
 }
 
+spec fn are_bundles(bundles: [Bundle], stick: Stick, outline: Outline) -> Bool {
+  bundles.size == outline.size() and every anchor, bundle in bundles {
+    bundle.sums_up(outline, stick, part => is_in_bundle(outline, part, anchor, outline.size()))
+  }
+}
+
+spec fn is_in_bundle(outline: Outline, part: Int, anchor: Int, end: Int) -> Bool {
+  0 <= part < min(end, outline.roles.size)
+    and outline.roles[part] != :skipped
+    and outline.anchor_of(part) == anchor
+}
+
 fn bundles_on(stick: Stick, outline: Outline) -> List<Bundle> {
+  claim are_bundles(result, stick, outline)
+
   var bundles = List.filled(outline.size(), Bundle {})
-  for at, entry in outline.library.entries {
-    if not outline.is_chosen(at) { continue }
-    edit bundle = bundles[outline.anchor(at)]
-    bundle.space += stick.space_for(entry)
-    if stick.objection_to(entry) is some(objection) {
-      bundle.obstacle = worse(Obstacle { entry: at, objection }, bundle.obstacle)
+  for at in 0..outline.size() {
+    invariant bundles.size == outline.size()
+    invariant every anchor, bundle in bundles {
+      bundle.sums_up(outline, stick, part => is_in_bundle(outline, part, anchor, at))
     }
+
+    proof bundles_grow(outline, stick, at)
+    if not outline.is_chosen(at) { continue }
+    anchor = outline.anchor(at)
+    bundles[anchor] = bundles[anchor].plus(Bundle(outline, stick, at))
   }
 
   bundles
@@ -71,13 +83,38 @@ pub fn Job.cost(self, stick: Size, at: Size) -> Int {
 
 // An entry's bundle together with those of the folders above it, as an empty stick would take it.
 pub fn Job.alone_on(self, stick: Size, entry: Size) -> Bundle {
-  var total = copy @bundles[stick][entry]
-  for folder in @outline.library.folders_above(entry) {
-    total.space += @bundles[stick][folder].space
-    total.obstacle = worse(total.obstacle, @bundles[stick][folder].obstacle)
-  }
+  claim result.sums_up(@outline.value, @sticks[stick], part => @outline.goes_with(part, entry))
 
-  total
+  @lacking_on(stick, entry, Set())
+}
+
+// Those of the same bundles that aren't held yet.
+pub fn Job.lacking_on(self, stick: Size, entry: Size, held: Set<Size>) -> Bundle {
+  require stick < @sticks.size and entry < @outline.size()
+  claim result.sums_up(@outline.value, @sticks[stick], part => @is_lacking(part, entry, held, 0))
+
+  var total = Bundle {}, at = entry
+  loop {
+    invariant at < @outline.size()
+    invariant has_climbed(@outline.value, entry, at)
+    invariant total.sums_up(
+      @outline.value,
+      @sticks[stick],
+      part => @is_lacking(part, entry, held, at + 1),
+    )
+
+    spec next = if at == root { 0 } else { @outline.parent(at) + 1 }
+    proof lacking_grows(self, @sticks[stick], entry, held, at, next)
+    if not held.has(at) { total = total.plus(@bundles[stick][at]) }
+    if at == root { return total }
+    at = @outline.parent(at)
+  }
+}
+
+// This leaves out the bundles that come before the position `from`.
+spec fn Job.is_lacking(self, part: Int, entry: Size, held: Set<Size>, from: Int) -> Bool {
+  if not @outline.goes_with(part, entry) { return false }
+  @outline.anchor_of(part) >= from and not held.has(@outline.anchor_of(part))
 }
 
 pub fn Job.all_sticks(self) -> List<Size> { List.filled_by(@sticks.size, stick => stick) }

@@ -40,7 +40,9 @@ fn is_allowed(outline: Outline, stick: Stick, at: Size) -> Bool {
     and stick.objection_to(outline.library.entries[at]) is none
 }
 
-fn space_at(outline: Outline, stick: Stick, at: Size) -> Int {
+pub fn space_at(outline: Outline, stick: Stick, at: Size) -> Int {
+  claim result >= 0
+
   stick.space_for(outline.library.entries.get(at) else return 0)
 }
 

@@ -80,19 +80,25 @@ pub fn Outline.anchor(self, entry: Size) -> Size {
 
 pub spec fn Outline.anchor_of(self, at: Size) -> Size {
   claim result <= at and @library.is_within(at, result)
-  claim if at < @size() {
-    @roles[result] != :bound and @is_chosen(result) == @is_chosen(at)
+  claim if at < @roles.size {
+    @roles[result] != :bound and (@roles[result] == :skipped) == (@roles[at] == :skipped)
   }
 
   decreases at
 
-  if at < @size() and @roles[at] == :bound { @anchor_of(@parent(at)) } else { at }
+  if at < @roles.size and @roles[at] == :bound {
+    @anchor_of(@library.entries[at].parent)
+  } else {
+    at
+  }
 }
 
 // Whether `part` has to be on any stick that has `entry`. That's the entry and the folders above
 // it, with all that's bound to those.
-pub spec fn Outline.goes_with(self, part: Size, entry: Size) -> Bool {
-  part < @size() and @is_chosen(part) and @library.is_within(entry, @anchor_of(part))
+pub spec fn Outline.goes_with(self, part: Int, entry: Size) -> Bool {
+  0 <= part < @roles.size
+    and @roles[part] != :skipped
+    and @library.is_within(entry, @anchor_of(part))
 }
 
 // A file or a whole folder, which isn't part of an index or of another whole folder.

@@ -1,5 +1,6 @@
 // The finished division of the library, from which everything on the page is drawn.
-import ./job { Job, Obstacle }
+import ./bundle { Obstacle }
+import ./job { Job }
 import ./load { Load }
 import ./loading { Loading, are_apart }
 import ./outline { Outline }

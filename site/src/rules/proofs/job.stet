@@ -1,0 +1,73 @@
+// How the sums in a Job change at each step of their loops.
+part of job
+
+proof fn bundles_grow(outline: Outline, stick: Stick, at: Size) {
+  require at < outline.size()
+  claim every anchor in 0..outline.size() {
+    space_of(outline, stick, part => is_in_bundle(outline, part, anchor, at + 1))
+      == space_of(outline, stick, part => is_in_bundle(outline, part, anchor, at))
+        + if is_in_bundle(outline, at, anchor, at + 1) {
+          space_of(outline, stick, part => part == at)
+        } else {
+          0
+        }
+  } by {
+    if is_in_bundle(outline, at, anchor, at + 1) {
+      spaces_add(
+        outline,
+        stick,
+        part => is_in_bundle(outline, part, anchor, at),
+        part => part == at,
+        part => is_in_bundle(outline, part, anchor, at + 1),
+      )
+    } else {
+      same_space(
+        outline,
+        stick,
+        part => is_in_bundle(outline, part, anchor, at),
+        part => is_in_bundle(outline, part, anchor, at + 1),
+      )
+    }
+  }
+}
+
+// A climb from `entry` has got to `at`, and all the other folders above the entry are still ahead.
+spec fn has_climbed(outline: Outline, entry: Size, at: Size) -> Bool {
+  every it in 0..=at {
+    outline.library.is_within(entry, it) == outline.library.is_within(at, it)
+  }
+}
+
+proof fn lacking_grows(job: Job, stick: Stick, entry: Size, held: Set<Size>, at: Size, next: Int) {
+  require at < job.outline.size() and has_climbed(job.outline.value, entry, at)
+
+  require next == if at == root { 0 } else { job.outline.parent(at) + 1 }
+
+  outline = job.outline.value
+  claim every it in next..at { not outline.library.is_within(entry, it) }
+  claim space_of(outline, stick, part => job.is_lacking(part, entry, held, next))
+    == space_of(outline, stick, part => job.is_lacking(part, entry, held, at + 1))
+      + if held.has(at) {
+        0
+      } else {
+        space_of(outline, stick, part => is_in_bundle(outline, part, at, outline.size()))
+      }
+
+  prove every it in next..at { not outline.library.is_within(entry, it) }
+  if held.has(at) {
+    same_space(
+      outline,
+      stick,
+      part => job.is_lacking(part, entry, held, at + 1),
+      part => job.is_lacking(part, entry, held, next),
+    )
+  } else {
+    spaces_add(
+      outline,
+      stick,
+      part => job.is_lacking(part, entry, held, at + 1),
+      part => is_in_bundle(outline, part, at, outline.size()),
+      part => job.is_lacking(part, entry, held, next),
+    )
+  }
+}
