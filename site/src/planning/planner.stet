@@ -13,6 +13,10 @@ pub type Priority = least_copying | fewest_cuts
 pub Priority is Json
 
 pub fn make_plan(job: Job, record: Record = Map(), priority: Priority = :least_copying) -> Plan {
+  Plan(job, best_draft(job, record, priority).proposal)
+}
+
+fn best_draft(job: Job, record: Record, priority: Priority) -> Draft {
   homes = Homes(job, record)
   var drafts = List<Draft>()
   if not homes.are_none() {
@@ -26,7 +30,7 @@ pub fn make_plan(job: Job, record: Record = Map(), priority: Priority = :least_c
     best = best_of(rescues(best, job), job, homes, priority) else break
   }
 
-  Plan(job, best.proposal)
+  best
 }
 
 // Carrying the most comes first, and the priority decides among the drafts that do.

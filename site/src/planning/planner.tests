@@ -1,5 +1,8 @@
+import random
+import ../rules/changes { record_of }
 import ../rules/fixtures { files_on, marked, position, sticks }
 import ../rules/outline { Outline }
+import ./real_scenes { RealScene }
 import ./scenes { Scene, folders, prefix }
 
 fn divide(outline: Frozen<Outline>, capacities: [Int]) -> List<Text> {
@@ -75,6 +78,28 @@ test "no stick has room for anything that's left out" (scene: Scene) {
       var tried = copy load
       expect not tried.add(at)
     }
+  }
+}
+
+// The rules would mend a bad proposal, and so hide a fault in the planner from the other tests.
+test "the rules add nothing to the planner's proposal, and take nothing from it" (
+  seed: u64,
+  priority: Priority,
+) {
+  var rng = random.new(seed)
+  var scene = RealScene.draw(edit rng), record: Record = Map()
+  for _ in 0..2 {
+    job = scene.job()
+    draft = best_draft(job, record, priority)
+    plan = Plan(job, draft.proposal)
+    free = job.outline.positions_where(at => job.outline.roles[at] == :free)
+    for stick, load in plan.loads {
+      expect free.filter(at => load.holds(at)) == free.filter(at => draft.holds(stick, at))
+      expect load.room() == draft.rooms[stick]
+    }
+
+    record = record_of(plan)
+    scene.pass_month(edit rng)
   }
 }
 

@@ -89,3 +89,40 @@ pub proof fn same_space(
   require every at in 0..outline.size() { one(at) == other(at) }
   claim space_of(outline, stick, one) == space_of(outline, stick, other)
 }
+
+pub proof fn less_space(
+  outline: Outline,
+  stick: Stick,
+  fewer: fn(Int) -> Bool,
+  more: fn(Int) -> Bool,
+) {
+  require every at in 0..outline.size() {
+    if fewer(at) { more(at) }
+  }
+
+  claim space_of(outline, stick, fewer) <= space_of(outline, stick, more)
+}
+
+pub proof fn space_of_list(outline: Outline, stick: Stick, parts: [Size]) {
+  require parts.all_distinct(at => at) and every at in parts { at < outline.size() }
+  claim parts.sum(at => space_at(outline, stick, at))
+    == space_of(outline, stick, at => is_among(at, parts))
+  decreases parts.size
+
+  if parts.last() is some(last) {
+    others = parts[..parts.size - 1]
+    space_of_list(outline, stick, others)
+    space_of_one(outline, stick, last)
+    spaces_add(
+      outline,
+      stick,
+      at => is_among(at, others),
+      at => at == last,
+      at => is_among(at, parts),
+    )
+  }
+}
+
+pub spec fn is_among(at: Int, parts: [Size]) -> Bool {
+  any part in parts { part == at }
+}

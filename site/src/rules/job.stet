@@ -1,6 +1,7 @@
 // An outline and the sticks to divide it among, with the room that each part would need on each.
-import ./bundle { Bundle, same_space, space_of, spaces_add }
+import ./bundle { Bundle, is_among, same_space, space_of, space_of_list, spaces_add }
 import ./library { root }
+import ./load { Load, held_with_anchor }
 import ./outline { Outline }
 import ./stick { Stick }
 
@@ -88,8 +89,20 @@ pub fn Job.alone_on(self, stick: Size, entry: Size) -> Bundle {
   @lacking_on(stick, entry, Set())
 }
 
-// Those of the same bundles that aren't held yet.
-pub fn Job.lacking_on(self, stick: Size, entry: Size, held: Set<Size>) -> Bundle {
+// This takes a step for each folder above the entry, however large their indexes are.
+pub fn Job.has_place_on(self, stick: Size, load: Load, entry: Size) -> Bool {
+  proved require stick < @sticks.size
+    and identical(load.stick, @sticks[stick])
+    and identical(load.outline, @outline)
+  claim if load.has_place_for(entry) { result }
+
+  lacking = @lacking_on(stick, entry, load.held)
+  proof lacking_is_the_rest(self, load, entry)
+  lacking.obstacle is none and lacking.space <= load.room()
+}
+
+// The bundles of an entry and of the folders above it, apart from those that are held already.
+fn Job.lacking_on(self, stick: Size, entry: Size, held: Set<Size>) -> Bundle {
   require stick < @sticks.size and entry < @outline.size()
   claim result.sums_up(@outline.value, @sticks[stick], part => @is_lacking(part, entry, held, 0))
 

@@ -1,8 +1,11 @@
 // What one stick is to hold. A Load can only be made and added to here, so its claims hold
 // whatever the planner tries.
 import ../listing/listing { Version }
+import ./bundle { is_among, less_space, space_of, space_of_list }
 import ./outline { Outline, folder_goes_too }
 import ./stick { Stick }
+
+part proofs/load
 
 pub type Load {
   pub readonly outline: Frozen<Outline>,
@@ -46,6 +49,23 @@ pub fn space_at(outline: Outline, stick: Stick, at: Size) -> Int {
   stick.space_for(outline.library.entries.get(at) else return 0)
 }
 
+// Whether a stick's format can store an entry and all that goes with it.
+pub spec fn accepts(outline: Outline, stick: Stick, entry: Size) -> Bool {
+  every part, it in outline.library.entries {
+    if outline.goes_with(part, entry) { stick.objection_to(it) is none }
+  }
+}
+
+// Whether the stick could store those too, and has room for them beside what it holds.
+pub spec fn Load.has_place_for(self, entry: Size) -> Bool {
+  accepts(@outline.value, @stick, entry)
+    and space_of(@outline.value, @stick, part => @would_hold(part, entry)) <= @stick.capacity
+}
+
+pub spec fn Load.would_hold(self, part: Int, entry: Size) -> Bool {
+  is_among(part, @held.keys()) or @outline.goes_with(part, entry)
+}
+
 pub spec fn Load.grew_from(self, earlier: Load) -> Bool {
   identical(@outline, earlier.outline)
     and identical(@stick, earlier.stick)
@@ -55,11 +75,13 @@ pub spec fn Load.grew_from(self, earlier: Load) -> Bool {
 // Adds an entry and all that has to go with it, or else adds nothing and returns false.
 pub fn Load.add(edit self, wanted: Size) -> Bool {
   claim if result { @holds(wanted) } else { identical(self, old self) }
+  claim if @outline.goes_with(wanted, wanted) and (old self).has_place_for(wanted) { result }
   claim @grew_from(old self)
   claim every at in @held { (old self).holds(at) or @outline.goes_with(at, wanted) }
 
   missing = @missing_for(wanted) else return false
   space = missing.keys().sum(at => space_at(@outline.value, @stick, at))
+  proof missing_parts_fit(self, wanted, missing)
   if space > @room() { return false }
   add_new(edit @held, missing)
   @used += space
@@ -85,6 +107,10 @@ fn Load.missing_for(self, wanted: Size) -> Set<Size>? {
   claim if result is some(found) { @can_take(found) and @covers(wanted, found, []) }
   claim if result is some(found) {
     every at in found { @outline.goes_with(at, wanted) }
+  }
+
+  claim if @outline.goes_with(wanted, wanted) and accepts(@outline.value, @stick, wanted) {
+    result is not none
   }
 
   var missing = Set<Size>(), waiting: List<Size> = [wanted]

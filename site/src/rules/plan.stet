@@ -20,8 +20,13 @@ pub type Plan {
   claim every at in 0..@outline.size() {
     @left_out.has(at) == (@outline.is_chosen_file(at) and not any load in @loads { load.holds(at) })
   }
+  // Nothing is left out that some stick has a place for.
+  claim every at, _ in @left_out {
+    every load in @loads { not load.has_place_for(at) }
+  }
 
-// Carries out as much of a proposal as the rules allow. That has a list of entries for each stick.
+// Carries out as much of a proposal as the rules allow, and then adds whatever else still fits. A
+// proposal has a list of entries for each stick.
 pub fn Plan.new(job: Job, proposal: [List<Size>]) -> Plan {
   claim identical(result.outline, job.outline) and result.loads.size == job.sticks.size
   claim every at in 0..job.sticks.size { result.loads[at].stick == job.sticks[at] }
@@ -31,8 +36,14 @@ pub fn Plan.new(job: Job, proposal: [List<Size>]) -> Plan {
     for entry in proposal[stick] { loading.place(stick, entry) }
   }
 
+  loading.place_the_rest(job)
+
   var left_out = Map<Size, Reason>()
   for at in 0..job.outline.size() {
+    invariant every it: Size {
+      left_out.has(it) == (it < at and job.outline.is_chosen_file(it) and not loading.carries(it))
+    }
+
     if job.outline.is_chosen_file(at) and not loading.carries(at) {
       left_out[at] = reason_for(job, job.outline.anchor(at))
     }

@@ -20,12 +20,13 @@ test "a proposal that would overfill a stick is cut short, and the rest is left 
 }
 
 test "a file is blamed on FAT32 only if no other stick could take it" {
-  outline = marked("5 GB w/disc.iso, 1 w/notes", whole: ["w"])
+  outline = marked("5 GB w/disc.iso, 1 w/notes, 7 GB other.iso", whole: ["w"])
   fat32 = Stick { id: 0, name: "A", capacity: 8_000_000_000, format: :fat32 }
   other = Stick { ..fat32, id: 1, format: :exact }
   obstacle = Obstacle { entry: position(outline, "w/disc.iso"), objection: :over_fat32_limit }
   expect reason(Plan(Job(outline, [fat32]), [[]]), "w/notes") == :refused(obstacle)
-  expect reason(Plan(Job(outline, [fat32, other]), [[], []]), "w/notes") == :no_room(5_000_000_001)
+  crowded = Plan(Job(outline, [fat32, other]), [[], [position(outline, "other.iso")]])
+  expect reason(crowded, "w/notes") == :no_room(5_000_000_001)
   expect reason(Plan(Job(outline, []), []), "w/notes") == :no_sticks
 }
 
@@ -34,4 +35,11 @@ test "of a proposal to put everything on both sticks, only the index is repeated
   first = ["a", "w/x"].map(path => position(outline, path))
   plan = Plan(Job(outline, sticks([9, 9])), [first, outline.positions_where(_ => true)])
   expect plan.loads.map(files_on) == ["a index w/x w/y", "b index"]
+}
+
+test "what fits is carried, even if the planner proposes nothing" {
+  outline = marked("1 index, 5 a, 5 b, 5 c, 3 w/x, 1 w/y", whole: ["w"], indexed: [""])
+  plan = Plan(Job(outline, sticks([10, 6])), [[], []])
+  expect plan.loads.map(files_on) == ["a index w/x w/y", "b index"]
+  expect plan.left_out.values() == [:no_room(6)]
 }

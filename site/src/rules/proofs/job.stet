@@ -71,3 +71,26 @@ proof fn lacking_grows(job: Job, stick: Stick, entry: Size, held: Set<Size>, at:
     )
   }
 }
+
+proof fn lacking_is_the_rest(job: Job, load: Load, entry: Size) {
+  require identical(load.outline, job.outline)
+
+  (outline, stick, held) = (job.outline.value, load.stick, load.held.keys())
+  claim space_of(outline, stick, part => load.would_hold(part, entry))
+    == load.used + space_of(outline, stick, part => job.is_lacking(part, entry, load.held, 0))
+
+  prove every at in 0..outline.size() {
+    if outline.is_chosen(at) { load.holds(at) == load.holds(outline.anchor_of(at)) }
+  } by {
+    held_with_anchor(load, at)
+  }
+
+  space_of_list(outline, stick, held)
+  spaces_add(
+    outline,
+    stick,
+    part => is_among(part, held),
+    part => job.is_lacking(part, entry, load.held, 0),
+    part => load.would_hold(part, entry),
+  )
+}
