@@ -13,6 +13,9 @@ pub type Priority = least_copying | fewest_cuts
 pub Priority is Json
 
 pub fn make_plan(job: Job, record: Record = Map(), priority: Priority = :least_copying) -> Plan {
+  claim identical(result.outline, job.outline)
+    and result.loads.map(load => load.stick) == job.sticks
+
   Plan(job, best_draft(job, record, priority).proposal)
 }
 

@@ -1,9 +1,10 @@
 // The finished division of the library, from which everything on the page is drawn.
-import ./bundle { Obstacle }
+import ./bundle { Obstacle, space_of }
 import ./job { Job }
-import ./load { Load }
+import ./load { Load, accepts }
 import ./loading { Loading, are_apart }
 import ./outline { Outline }
+import ./stick { Stick }
 
 // `space` counts all that has to go with the file.
 pub type Reason = no_sticks | too_large(space: Int) | refused(Obstacle) | no_room(space: Int)
@@ -24,6 +25,36 @@ pub type Plan {
   claim every at, _ in @left_out {
     every load in @loads { not load.has_place_for(at) }
   }
+  claim every at, reason in @left_out {
+    is_true(reason, @outline.value, @loads.map(load => load.stick), at)
+  }
+
+spec fn is_true(reason: Reason, outline: Outline, sticks: [Stick], file: Size) -> Bool {
+  match reason {
+    :no_sticks => sticks.is_empty()
+    // Even empty, every stick is too small.
+    :too_large(space) => (any stick in sticks { space == need(outline, stick, file) })
+      and every stick in sticks { stick.capacity < min(space, need(outline, stick, file)) }
+    // There are sticks that are large enough, and all of them refuse what's named, for that cause.
+    :refused(obstacle) => outline.goes_with(obstacle.entry, file)
+      and (any stick in sticks { need(outline, stick, file) <= stick.capacity })
+      and every stick in sticks {
+        stick.capacity < need(outline, stick, file)
+          or stick.objection_to(outline.library.entries[obstacle.entry]) == obstacle.objection
+      }
+    // Some stick would take it, if that were empty.
+    :no_room(space) => any stick in sticks {
+      accepts(outline, stick, file)
+        and space == need(outline, stick, file)
+        and space <= stick.capacity
+    }
+  }
+}
+
+// The room that a file needs on an empty stick.
+spec fn need(outline: Outline, stick: Stick, file: Size) -> Int {
+  space_of(outline, stick, part => outline.goes_with(part, file))
+}
 
 // Carries out as much of a proposal as the rules allow, and then adds whatever else still fits. A
 // proposal has a list of entries for each stick.
@@ -44,8 +75,10 @@ pub fn Plan.new(job: Job, proposal: [List<Size>]) -> Plan {
       left_out.has(it) == (it < at and job.outline.is_chosen_file(it) and not loading.carries(it))
     }
 
+    invariant every it, reason in left_out { is_true(reason, job.outline.value, job.sticks, it) }
+
     if job.outline.is_chosen_file(at) and not loading.carries(at) {
-      left_out[at] = reason_for(job, job.outline.anchor(at))
+      left_out[at] = reason_for(job, at)
     }
   }
 
@@ -72,8 +105,10 @@ pub proof fn only_indexes_are_repeated(plan: Plan, at: Size, one: Size, other: S
   }
 }
 
-fn reason_for(job: Job, anchor: Size) -> Reason {
-  needs = job.all_sticks().map(stick => job.alone_on(stick, anchor))
+fn reason_for(job: Job, file: Size) -> Reason {
+  claim is_true(result, job.outline.value, job.sticks, file)
+
+  needs = job.all_sticks().map(stick => job.alone_on(stick, file))
   largest = job.all_sticks().max_by(stick => job.sticks[stick].capacity) else return :no_sticks
   fitting = job.all_sticks().filter(stick => needs[stick].space <= job.sticks[stick].capacity)
   best = fitting.map(stick => needs[stick]).min_by(need => (need.obstacle is not none, need.space))
