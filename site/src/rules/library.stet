@@ -1,7 +1,7 @@
 // The library as a tree of folders and files.
 import unicode
 import ../listing/listing {
-  Listing, Version, folder_of, folders_in, is_folder_in, is_under, name_of,
+  Listing, Version, folder_of, folders_in, has_only_files, is_folder_in, is_under, name_of,
 }
 
 part proofs/library
@@ -66,6 +66,7 @@ pub fn Library.new(files: Listing) -> Library {
 
   // The tree has nothing else, but for the folders that those are in.
   claim every entry in result.entries { is_listed(entry, files) }
+  claim if has_only_files(files) { result.is_tree_of(files) }
 
   contents = contents_by_folder(files)
   size = table_size(contents.get("") else [])
@@ -99,6 +100,10 @@ pub fn Library.new(files: Listing) -> Library {
 
 pub spec fn Library.version_of(self, path: Str) -> Version? {
   @entries[try @positions.get(path)].version
+}
+
+pub spec fn Library.is_tree_of(self, files: Listing) -> Bool {
+  every path: Text { @version_of(path) == files.get(path) }
 }
 
 spec fn is_listed(entry: Entry, files: Listing) -> Bool {

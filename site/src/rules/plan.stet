@@ -1,10 +1,15 @@
 // The finished division of the library, from which everything on the page is drawn.
+import ../listing/listing { Listing, folder_of, is_under, name_of }
 import ./bundle { Obstacle, space_of }
 import ./job { Job }
-import ./load { Load, accepts }
+import ./library { Library, root }
+import ./load { Load, accepts, index_goes_with_every_piece, whole_folder_is_never_split }
 import ./loading { Loading, are_apart }
+import ./marks { Marks }
 import ./outline { Outline }
 import ./stick { Stick }
+
+part promises
 
 // `space` counts all that has to go with the file.
 pub type Reason = no_sticks | too_large(space: Int) | refused(Obstacle) | no_room(space: Int)
