@@ -16,11 +16,10 @@ pub fn Bundle.new(outline: Outline, stick: Stick, at: Size) -> Bundle {
   Bundle { space: stick.space_for(entry), obstacle }
 }
 
-pub fn Bundle.plus(self, other: Bundle) -> Bundle {
-  is_worse = weight(other.obstacle?.objection) > weight(@obstacle?.objection)
-  Bundle {
-    space: @space + other.space,
-    obstacle: if is_worse { other.obstacle } else { @obstacle },
+pub fn Bundle.add(edit self, other: Bundle) {
+  @space += other.space
+  if other.obstacle is some(it) and weight(it.objection) > weight(@obstacle?.objection) {
+    @obstacle = it
   }
 }
 

@@ -70,7 +70,7 @@ fn bundles_on(stick: Stick, outline: Outline) -> List<Bundle> {
     proof bundles_grow(outline, stick, at)
     if not outline.is_chosen(at) { continue }
     anchor = outline.anchor(at)
-    bundles[anchor] = bundles[anchor].plus(Bundle(outline, stick, at))
+    bundles[anchor].add(Bundle(outline, stick, at))
   }
 
   bundles
@@ -82,11 +82,13 @@ pub fn Job.cost(self, stick: Size, at: Size) -> Int {
   if bundle.obstacle is none { bundle.space } else { @sticks[stick].capacity + 1 }
 }
 
+const nothing_held = Set<Size>()
+
 // An entry's bundle together with those of the folders above it, as an empty stick would take it.
 pub fn Job.alone_on(self, stick: Size, entry: Size) -> Bundle {
   claim result.sums_up(@outline.value, @sticks[stick], part => @outline.goes_with(part, entry))
 
-  @lacking_on(stick, entry, Set())
+  @lacking_on(stick, entry, nothing_held)
 }
 
 // This takes a step for each folder above the entry, however large their indexes are.
@@ -118,7 +120,7 @@ fn Job.lacking_on(self, stick: Size, entry: Size, held: Set<Size>) -> Bundle {
 
     spec next = if at == root { 0 } else { @outline.parent(at) + 1 }
     proof lacking_grows(self, @sticks[stick], entry, held, at, next)
-    if not held.has(at) { total = total.plus(@bundles[stick][at]) }
+    if not held.has(at) { total.add(@bundles[stick][at]) }
     if at == root { return total }
     at = @outline.parent(at)
   }

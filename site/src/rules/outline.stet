@@ -120,6 +120,17 @@ pub proof fn folder_goes_too(outline: Outline, part: Size, entry: Size) {
   }
 }
 
+pub proof fn anchor_has_same_company(outline: Outline, entry: Size) {
+  require entry < outline.size()
+  claim every part in 0..outline.size() {
+    outline.goes_with(part, entry) == outline.goes_with(part, outline.anchor_of(entry))
+  }
+
+  decreases entry
+
+  if outline.roles[entry] == :bound { anchor_has_same_company(outline, outline.parent(entry)) }
+}
+
 pub proof fn brings_one_indivisible(outline: Outline, entry: Size) {
   require entry < outline.size()
   claim every part in 0..outline.size() {

@@ -1,12 +1,12 @@
 // The finished division of the library, from which everything on the page is drawn.
 import ../listing/listing { Listing, folder_of, is_under, name_of }
-import ./bundle { Obstacle, space_of }
+import ./bundle { Obstacle, same_space, space_of }
 import ./job { Job }
 import ./library { Library, root }
 import ./load { Load, accepts, index_goes_with_every_piece, whole_folder_is_never_split }
 import ./loading { Loading, are_apart }
 import ./marks { Marks }
-import ./outline { Outline }
+import ./outline { Outline, anchor_has_same_company }
 import ./stick { Stick }
 
 part promises
@@ -74,16 +74,22 @@ pub fn Plan.new(job: Job, proposal: [List<Size>]) -> Plan {
 
   loading.place_the_rest(job)
 
-  var left_out = Map<Size, Reason>()
+  // The files of a whole folder share one reason, which is worked out once.
+  var left_out = Map<Size, Reason>(), by_anchor = Map<Size, Reason>()
   for at in 0..job.outline.size() {
     invariant every it: Size {
       left_out.has(it) == (it < at and job.outline.is_chosen_file(it) and not loading.carries(it))
     }
 
     invariant every it, reason in left_out { is_true(reason, job.outline.value, job.sticks, it) }
+    invariant every it, reason in by_anchor { is_true(reason, job.outline.value, job.sticks, it) }
 
     if job.outline.is_chosen_file(at) and not loading.carries(at) {
-      left_out[at] = reason_for(job, at)
+      anchor = job.outline.anchor(at)
+      reason = by_anchor.get(anchor) else reason_for(job, anchor)
+      proof anchors_reason_holds(reason, job.outline.value, job.sticks, at, anchor)
+      if anchor != at { by_anchor[anchor] = reason }
+      left_out[at] = reason
     }
   }
 
@@ -110,15 +116,38 @@ pub proof fn only_indexes_are_repeated(plan: Plan, at: Size, one: Size, other: S
   }
 }
 
-fn reason_for(job: Job, file: Size) -> Reason {
-  claim is_true(result, job.outline.value, job.sticks, file)
+fn reason_for(job: Job, anchor: Size) -> Reason {
+  claim is_true(result, job.outline.value, job.sticks, anchor)
 
-  needs = job.all_sticks().map(stick => job.alone_on(stick, file))
-  largest = job.all_sticks().max_by(stick => job.sticks[stick].capacity) else return :no_sticks
-  fitting = job.all_sticks().filter(stick => needs[stick].space <= job.sticks[stick].capacity)
+  sticks = job.all_sticks()
+  needs = sticks.map(stick => job.alone_on(stick, anchor))
+  largest = sticks.max_by(stick => job.sticks[stick].capacity) else return :no_sticks
+  fitting = sticks.filter(stick => needs[stick].space <= job.sticks[stick].capacity)
   best = fitting.map(stick => needs[stick]).min_by(need => (need.obstacle is not none, need.space))
     else return :too_large(needs[largest].space)
   if best.obstacle is some(obstacle) { :refused(obstacle) } else { :no_room(best.space) }
+}
+
+proof fn anchors_reason_holds(
+  reason: Reason,
+  outline: Outline,
+  sticks: [Stick],
+  file: Size,
+  anchor: Size,
+) {
+  require file < outline.size() and anchor == outline.anchor_of(file)
+  require is_true(reason, outline, sticks, anchor)
+  claim is_true(reason, outline, sticks, file)
+
+  anchor_has_same_company(outline, file)
+  prove every stick in sticks { need(outline, stick, file) == need(outline, stick, anchor) } by {
+    same_space(
+      outline,
+      stick,
+      part => outline.goes_with(part, file),
+      part => outline.goes_with(part, anchor),
+    )
+  }
 }
 
 pub fn Plan.all_sticks(self) -> List<Size> { List.filled_by(@loads.size, stick => stick) }
