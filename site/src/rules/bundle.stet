@@ -112,13 +112,6 @@ pub proof fn space_of_list(outline: Outline, stick: Stick, parts: [Size]) {
     others = parts[..parts.size - 1]
     space_of_list(outline, stick, others)
     space_of_one(outline, stick, last)
-    spaces_add(
-      outline,
-      stick,
-      at => is_among(at, others),
-      at => at == last,
-      at => is_among(at, parts),
-    )
   }
 }
 

@@ -79,8 +79,6 @@ pub fn Library.new(files: Listing) -> Library {
 
   var folder: Size = root
   while folder < library.entries.size {
-    invariant folder <= library.entries.size
-    invariant every entry in library.entries { is_listed(entry, files) }
     invariant every at in 0..folder { library.has_contents(library.entries[at].path, files) }
 
     library.add_contents(folder, files, contents)
@@ -92,7 +90,6 @@ pub fn Library.new(files: Listing) -> Library {
   } by {
     reaches(library, files, path)
     prove path != ""
-    prove is_listed(library.entries[library.positions[path]], files)
   }
 
   library
@@ -152,9 +149,9 @@ fn Library.add_contents(edit self, parent: Size, files: Listing, contents: Conte
   }
 
   for done, (_, name, path) in in_order {
-    invariant @keeps(old self) and every entry in @entries { is_listed(entry, files) }
     invariant every it in in_order[..done] { @positions.has(it.2) }
 
+    // A path comes twice if it's listed as a file and is a folder too.
     if @positions.has(path) { continue }
     prove path != "" and is_path_in(files, path)
     prove contents.has(path) == is_folder_in(files, path)
@@ -162,9 +159,7 @@ fn Library.add_contents(edit self, parent: Size, files: Listing, contents: Conte
     size = version?.size else table_size(contents.get(path) else [])
     has_portable_name = name.bytes.find_in(forbidden_characters) is none and not taken.has(name)
     taken.add(name)
-    entry = Entry { path, parent, depth, version, size, has_portable_name }
-    prove is_listed(entry, files)
-    @add(entry)
+    @add(Entry { path, parent, depth, version, size, has_portable_name })
   }
 }
 
@@ -229,16 +224,6 @@ pub spec fn Library.is_within(self, entry: Int, folder: Int) -> Bool {
   decreases max(entry, 0)
 
   entry == folder or (0 < entry < @entries.size and @is_within(@entries[entry].parent, folder))
-}
-
-pub proof fn within_is_transitive(library: Library, entry: Int, folder: Int, outer: Int) {
-  require library.is_within(entry, folder) and library.is_within(folder, outer)
-  claim library.is_within(entry, outer)
-  decreases max(entry, 0)
-
-  if entry != folder {
-    within_is_transitive(library, library.entries[entry].parent, folder, outer)
-  }
 }
 
 // The rules about marks speak of positions. This shows that they mean the same of paths.

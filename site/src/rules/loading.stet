@@ -1,5 +1,5 @@
 // The sticks while they're being filled. A Load keeps the rules for one stick, and this keeps the
-// rule between them.
+// rules between them.
 import ./job { Job }
 import ./load { Load, held_with_anchor, no_new_places }
 import ./outline { Outline, brings_one_indivisible }
@@ -49,13 +49,9 @@ pub fn Loading.place(edit self, stick: Size, entry: Size) {
 
   if entry >= @outline.size() { return }
   anchor = @outline.anchor(entry)
-  prove if @outline.is_chosen(entry) {
-    every load in @loads { load.holds(entry) == load.holds(anchor) }
-  } by {
-    prove every load in @loads { load.holds(entry) == load.holds(anchor) } by {
-      held_with_anchor(load, entry)
-    }
-  }
+  prove every load in @loads {
+    if @outline.is_chosen(entry) { load.holds(entry) == load.holds(anchor) }
+  } by { held_with_anchor(load, entry) }
 
   if @outline.is_indivisible(anchor) and @carries(anchor) { return }
   proof brings_one_indivisible(@outline.value, entry)

@@ -2,7 +2,7 @@
 //
 // Both kinds of mark come down to one idea: a *bound* entry goes on every stick that its folder is
 // on. A folder's index is bound to it, and so is everything inside an index or a whole folder.
-import ./library { Library, root, within_is_transitive }
+import ./library { Library, root }
 import ./marks { Marks }
 
 pub type Role = free | bound | skipped
@@ -69,12 +69,7 @@ pub fn Outline.anchor(self, entry: Size) -> Size {
   claim result == @anchor_of(entry)
 
   var at = entry
-  while @roles[at] == :bound {
-    invariant @anchor_of(at) == @anchor_of(entry)
-
-    at = @parent(at)
-  }
-
+  while @roles[at] == :bound { at = @parent(at) }
   at
 }
 
@@ -109,15 +104,6 @@ pub fn Outline.is_indivisible(self, at: Size) -> Bool {
 pub proof fn folder_goes_too(outline: Outline, part: Size, entry: Size) {
   require outline.goes_with(part, entry)
   claim outline.goes_with(outline.parent(part), entry)
-
-  if outline.roles[part] != :bound {
-    within_is_transitive(
-      outline.library.value,
-      entry,
-      part,
-      outline.anchor_of(outline.parent(part)),
-    )
-  }
 }
 
 pub proof fn anchor_has_same_company(outline: Outline, entry: Size) {
@@ -131,6 +117,7 @@ pub proof fn anchor_has_same_company(outline: Outline, entry: Size) {
   if outline.roles[entry] == :bound { anchor_has_same_company(outline, outline.parent(entry)) }
 }
 
+// Beside an entry's own anchor, only folders that may be cut go with it, and their indexes.
 pub proof fn brings_one_indivisible(outline: Outline, entry: Size) {
   require entry < outline.size()
   claim every part in 0..outline.size() {

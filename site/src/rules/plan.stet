@@ -140,14 +140,7 @@ proof fn anchors_reason_holds(
   claim is_true(reason, outline, sticks, file)
 
   anchor_has_same_company(outline, file)
-  prove every stick in sticks { need(outline, stick, file) == need(outline, stick, anchor) } by {
-    same_space(
-      outline,
-      stick,
-      part => outline.goes_with(part, file),
-      part => outline.goes_with(part, anchor),
-    )
-  }
+  prove every stick in sticks { need(outline, stick, file) == need(outline, stick, anchor) }
 }
 
 pub fn Plan.all_sticks(self) -> List<Size> { List.filled_by(@loads.size, stick => stick) }

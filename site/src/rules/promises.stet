@@ -52,7 +52,7 @@ pub proof fn whole_folders_stay_together(
   prove library.version_of(other) is not none
   if library.find(one) is some(first) and library.find(other) is some(second) {
     branch_is_in_tree(library, first, folder)
-    branch_is_in_tree(library, second, folder)
+    branch_is_in_tree(library, second, folder)  // So both files are under the one entry.
     chosen_goes_by_path(load.outline.value, second)
     if library.find(folder) is some(top) { whole_folder_is_never_split(load, top, first, second) }
   }

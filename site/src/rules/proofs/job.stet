@@ -11,23 +11,6 @@ proof fn bundles_grow(outline: Outline, stick: Stick, at: Size) {
         } else {
           0
         }
-  } by {
-    if is_in_bundle(outline, at, anchor, at + 1) {
-      spaces_add(
-        outline,
-        stick,
-        part => is_in_bundle(outline, part, anchor, at),
-        part => part == at,
-        part => is_in_bundle(outline, part, anchor, at + 1),
-      )
-    } else {
-      same_space(
-        outline,
-        stick,
-        part => is_in_bundle(outline, part, anchor, at),
-        part => is_in_bundle(outline, part, anchor, at + 1),
-      )
-    }
   }
 }
 
@@ -53,7 +36,6 @@ proof fn lacking_grows(job: Job, stick: Stick, entry: Size, held: Set<Size>, at:
         space_of(outline, stick, part => is_in_bundle(outline, part, at, outline.size()))
       }
 
-  prove every it in next..at { not outline.library.is_within(entry, it) }
   if held.has(at) {
     same_space(
       outline,
