@@ -44,6 +44,11 @@ test "a folder that's newly marked whole gathers where most of it is" {
   expect update(["1 w/x, 1 w/y", "5 w/z"], outline, [20, 10]) == ["-w/x -w/y", "+w/x +w/y"]
 }
 
+test "a copy with an old date doesn't count toward where a folder gathers" {
+  outline = marked("2\tMay\tw/x, 5\tJune\tw/y", whole: ["w"])
+  expect update(["2\tMay\tw/x", "5\tMay\tw/y"], outline, [10, 10]) == ["+w/y", "-w/y"]
+}
+
 test "a file is moved if that saves another from being left out" {
   expect update(["3 a", "4 b"], marked("3 a, 4 b, 9 new"), [10, 10]) == ["-a +new", "+a"]
 }

@@ -44,7 +44,7 @@ test "a tight fit that needs no cut below the top is found" {
   expect divide(outline, [100, 100]) == ["a/x a/y c/x f/x f/y", "b/x b/y d/x e/x"]
 }
 
-// This goes by paths alone, so it also checks the tree that the proofs take as given.
+// This goes by paths alone, so it would notice a mistake in what the claims say.
 test "every plan keeps the rules, as read from its paths" (scene: Scene) {
   (files, job) = (scene.listing(), scene.job())
   (marks, plan) = (job.outline.marks, make_plan(job))

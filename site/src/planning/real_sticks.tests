@@ -98,6 +98,9 @@ test "the figures for each branch are the sums of its files" (seed: u64) {
   chosen = model.chosen_files()
   carried = plan.loads.map(load => paths_on(load).filter(path => model.is_file(path)))
   left_out = chosen.filter(path => not carried.any(paths => paths.has(path)))
+  copies = carried.flat_map(paths => paths)
+  expect tally.carried_bytes() == model.totals(Set.of(copies).keys(), "").1
+  expect tally.carried_bytes() + tally.repeated_bytes() == model.totals(copies, "").1
   for at, entry in plan.outline.library.entries {
     expect (tally.chosen_files[at], tally.chosen_bytes[at]) == model.totals(chosen, entry.path)
     expect (tally.left_out_files[at], tally.left_out_bytes[at])

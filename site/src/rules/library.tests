@@ -18,4 +18,11 @@ test "a name that Windows forbids, or can't tell from its neighbor's, is noticed
   expect awkward.map(entry => entry.path) == ["readme", "man/File::Spec.3"]
 }
 
+test "of the marks on a keyboard, just seven are refused in a name" {
+  marks = `!"#$%&'()*+,-.:;<=>?@[]^_{|}~ `.bytes
+  refused =
+    marks.filter(mark => not Library(files("1\ta{Char(mark)}b")).entries[1].has_portable_name)
+  expect refused.utf8_lossy() == `"*:<>?|`
+}
+
 expect Library(Map()).entries.size == 1

@@ -38,6 +38,14 @@ test "files and folders take up whole blocks" {
   expect load.used == used
 }
 
+test "a folder with many names, or long ones, takes a second block" {
+  (count, length, blocks) = each((42, 12, 1), (43, 12, 2), (31, 13, 1), (32, 13, 2))
+  names = List.filled_by(count, number => "0\t{number.zero_pad(length)}")
+  var load = formatted(marked(names.join(", "), whole: [""]), :fat32, 1 << 30)
+  expect load.add(0)
+  expect load.used == blocks * 4096
+}
+
 test "FAT32 takes no file of 4 GiB, and no name with a colon" {
   outline = marked("4294967295 under, 4 GiB over, 1 a:b")
   var fat32 = formatted(outline, :fat32, 1 << 35), exfat = formatted(outline, :exfat, 1 << 35)
