@@ -182,6 +182,15 @@ pub proof fn index_goes_with_every_piece(load: Load, index: Size, part: Size, pi
   holds_bound_contents(load, part, index)
 }
 
+// The room that a file is said to need counts nothing that a stick could do without.
+pub proof fn all_that_goes_with_it_is_needed(load: Load, entry: Size, part: Size) {
+  require load.holds(entry) and load.outline.goes_with(part, entry)
+  claim load.holds(part)
+
+  holds_folders_above(load, entry, load.outline.anchor_of(part))
+  held_with_anchor(load, part)
+}
+
 pub proof fn held_with_anchor(load: Load, entry: Size) {
   require entry < load.outline.size() and load.outline.is_chosen(entry)
   claim load.holds(entry) == load.holds(load.outline.anchor_of(entry))
