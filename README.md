@@ -26,25 +26,44 @@ The brief is silent on these, so here's what was decided.
 
 ## The rules
 
-The planner (site/src/planning) only proposes. The plan is then built by the code in site/src/rules, where these are **proved** for every tree, set of marks and proposal:
+The planner (site/src/planning) only proposes. The code in site/src/rules carries out as much of that as the rules allow, and then adds whatever else still fits. These are **proved** for every listing, set of marks, set of sticks and proposal:
 
+- Each file that was read from the listing is in the tree once, with its size and date, under its own folder. The tree has nothing else but those folders.
 - No stick is filled past its capacity, counting each index file that's repeated on it.
 - A folder marked whole is never split. A stick that has any of it has all that's chosen in it.
 - A stick that has any piece of a folder has all that's chosen of that folder's index.
+- No file is on two sticks, unless it's part of an index.
 - Every chosen file is either on a stick or left out with a reason, and never both. A file is chosen unless you skipped it or a folder above it, and nothing skipped is on a stick.
-- Given what a stick holds and what it should hold, the lists delete just the unwanted files, and copy just those that are missing or changed. That leaves the wanted files, at their planned sizes.
+- A file is left out only if no stick could store it, with all that has to go with it, in the room that's left there.
+- The reason is true: there are no sticks, or each is too small even when empty, or each that's large enough refuses the file or folder that's named, or one would take it if it were empty.
+- A stick's lists delete just the recorded files that the plan doesn't give it, and copy just the planned files that are missing or changed. That leaves the planned paths, at their listed sizes. Those lists and *Left out* have one line for each of their files, with its path and size.
+- The record for *Mark all as copied* has just each stick's planned paths, sizes and dates.
+
+site/src/rules/promises.stet states the rules about marks and chosen files in terms of paths alone.
+
+**Where the proofs stop:**
+
+- They take as given how much room a format needs for a file or a folder, what it refuses, which names match an index, and when two dates differ. Of those, it's only proved that a file counts for at least its listed size, and that a new size is a change.
+- They need a listing in which no path is both a file and a folder, and sticks whose ids differ. It's proved that the reader gives such a listing, and that saving or removing a stick keeps the ids apart. What the browser has stored is trusted to be what the page wrote.
+- They end at the functions that the page calls. That it passes each one the right values, and draws its answer, is only tested.
+- They don't say that a plan is the best one. Another arrangement might carry a file that's left out.
+- They don't rule out a panic, or a wait without end.
+
+These are **checked at run time**: a path from a listing, a backup or the browser's storage is refused if it would lead out of the library. A backup is also refused if it lists a folder as a file, or gives two sticks one id.
 
 These are **only tested**:
 
-- Reading a listing, reporting its bad lines and its folders' shortfalls, building the tree from its paths, matching an index's names, comparing dates, and turning a plan back into paths.
-- That no stick has room for what's left out, and that the reason and the advice given are the right ones.
+- Reading a listing, and reporting its bad lines and its folders' shortfalls. Generated libraries of many folders are written as `find` and `dir /s` would write them, and every file has to come back.
+- Rounding to blocks, FAT32's limit, refused names, dates, and the figures for each branch. Generated plans, for any mix of formats and over several months, are compared with a slow model that goes by paths.
+- Matching an index's names.
+- The wording of each reason and of the advice, and that a name is blamed before FAT32's limit.
 - That cuts are high and copying is low, and that a plan which was carried out leaves nothing more to do. This is bin packing. The planner tries six orders and a bounded search, so it can miss the best plan.
 - Saving, Undo, backups and what the page shows.
-- The Linux script, which a test runs on real folders with awkward names.
+- The Linux script, which a test runs on real folders with awkward names, listed by the page's own `find` command.
 
-**The Windows script and the Windows listing command have never been run,** since there was no Windows to try them on. Tests check the script's steps and quoting, and read hand-written samples of `dir /s`.
+**The Windows script and the Windows listing command have never been run,** since there was no Windows to try them on. Tests check the script's steps and quoting, and read hand-written and generated imitations of `dir /s`.
 
-Opening offline and speed were checked by hand. With 50,000 files, a change took under a second, and a new listing or a reload took one to three.
+Opening offline and speed were checked by hand. With 50,000 files, a change took under a second, and a new listing or a reload took one to three. A plan took about four seconds when most of those files had no room and a tenth of them were an index.
 
 ## How a listing is read
 
@@ -69,7 +88,7 @@ Even from `find`, a name with a line break in it is read only up to the break. A
 
 - Files and folders are rounded up to the block size that Windows usually gives that format and capacity. That's an estimate, and it leaves out the file system's own tables, so give the free space and not the label. *Exact sizes* turns it off, with the next rule.
 - FAT32 takes no file of 4 GiB or more. No stick takes a name with one of `" * : < > ? |`, or the second of two names that differ only by case.
-- *Left out* suggests skipping or cutting a folder only when something is left out for lack of room. It suggests renaming for a name that a stick can't store, and another format for FAT32's limit. With several reasons, it gives the advice for each, and with no sticks, it only suggests adding one.
+- *Left out* suggests skipping or cutting a folder only when something is left out for lack of room. It suggests renaming for a name that a stick can't store, and another format for FAT32's limit. A file that's held back by both a name and that limit is blamed on the name, since another format wouldn't help. With several reasons, it gives the advice for each, and with no sticks, it only suggests adding one.
 - A file has changed if its size has, or if both listings give it a date and those are written differently. So going from `find` to `dir` recopies everything. A renamed file is deleted and copied again.
 - Absolute paths lose the folder that they all share. In a listing from `find`, `C:` is just a folder.
 - With *Leave things in place*, a file moves only if its stick overflows, a mark calls for it, or that makes room for something that would be left out.
