@@ -51,7 +51,9 @@ pub fn Loading.place(edit self, stick: Size, entry: Size) {
   anchor = @outline.anchor(entry)
   prove every load in @loads {
     if @outline.is_chosen(entry) { load.holds(entry) == load.holds(anchor) }
-  } by { held_with_anchor(load, entry) }
+  } by {
+    held_with_anchor(load, entry)
+  }
 
   if @outline.is_indivisible(anchor) and @carries(anchor) { return }
   proof brings_one_indivisible(@outline.value, entry)
