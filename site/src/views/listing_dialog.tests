@@ -117,3 +117,15 @@ test "a huge paste is planned without being drawn in the field" {
   // The three larger sticks are each left with over 2 GB, which is more than the fourth holds.
   expect tab.texts(css(".verdict")) == ["20 GB on 3 sticks · 0 folders cut"]
 }
+
+test "a listing is typed and used with the keyboard alone" {
+  tab = open_small()
+  tab.press_in("Paste a listing", "enter")
+  tab.type("Listing", "5 mine")
+  tab.press("escape")
+  expect tab.count(css("dialog")) == 1
+  for _ in 0..3 { tab.press("tab") }
+  expect tab.is_focused("Use this listing")
+  tab.press("enter")
+  expect tab.texts(css(".branch .name")) == ["Library", "mine"]
+}
