@@ -72,14 +72,17 @@ pub view ListingDialog(on.close) {
           "Opened {name}." <button class="link" on.click={@opened = none}>"Use another"</button>
         </p>
       } else {
+        // Escape is the keyboard's way out of the field, so here it mustn't close the dialog.
         <CodeField
           aria-label="Listing"
           value={edit @typed}
           indent="\t"
+          on.keydown.escape={event.prevent_default()}
           on.paste={paste(event)}
           autofocus
           placeholder="12 MB Manuals/Python/tutorial.pdf\n48213 Manuals/index.html"
         />
+        <small class="muted">"Tab types a tab here. To move on, press Escape and then Tab."</small>
       }
       if @is_file_unreadable and @opened is none {
         <p class="alert danger" role="alert">

@@ -129,3 +129,10 @@ test "a listing is typed and used with the keyboard alone" {
   tab.press("enter")
   expect tab.texts(css(".branch .name")) == ["Library", "mine"]
 }
+
+test "outside the field, Escape closes the dialog" {
+  tab = open_small()
+  tab.click("Paste a listing")
+  for key in ["escape", "tab", "escape"] { tab.press(key) }
+  expect tab.count(css("dialog")) == 0
+}
