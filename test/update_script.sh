@@ -36,3 +36,8 @@ for _ in 1 2; do
   (cd "$library" && sh "$work/update.sh" "$stick")
   diff -r "$library" "$stick"
 done
+
+# A script that only takes a file off the stick has nothing to copy, and still has to refuse.
+{ listing "$library"; echo; listing "$library" | grep -v changed; } | stet run test/helpers/write_script.stet > "$work/update.sh"
+if (cd "$work" && sh "$work/update.sh" "$library"); then exit 1; fi
+test -f "$library/changed"
