@@ -41,3 +41,32 @@ done
 { listing "$library"; echo; listing "$library" | grep -v changed; } | stet run test/helpers/write_script.stet > "$work/update.sh"
 if (cd "$work" && sh "$work/update.sh" "$library"); then exit 1; fi
 test -f "$library/changed"
+
+# Whatever mix of changes a script has, and wherever it's run, it leaves the library alone.
+for mix in {,gone}\ {,moved}\ {,changed}\ {,new}\ {,elsewhere}; do
+  rm -rf "$library" "$stick" "$work/original"
+  for name in kept $mix; do
+    case $name in kept | gone | moved | changed) write "$stick/a/$name" old ;; esac
+    case $name in
+      kept | moved) mkdir -p "$library/a" && cp -p "$stick/a/$name" "$library/a" ;;
+      changed | new | elsewhere) write "$library/a/$name" fresh ;;
+    esac
+  done
+
+  cp -a "$library" "$work/original"
+  { listing "$stick"; echo; listing "$library" | grep -Ev 'moved|elsewhere'; } | stet run test/helpers/write_script.stet > "$work/update.sh"
+
+  # Names can't tell the library from a stick that has every one of its files. See README.md.
+  folders=("$work" "$library")
+  case $mix in *new* | *elsewhere*) folders+=("$stick") ;; esac
+  for folder in "${folders[@]}"; do
+    if (cd "$folder" && sh "$work/update.sh" "$library" 2> /dev/null); then
+      echo "With '$mix', it ran in ${folder##*/}." && exit 1
+    fi
+  done
+
+  (cd "$library" && sh "$work/update.sh" "$stick" > /dev/null)
+  diff -r "$work/original" "$library"
+  rm -f "$library/a/moved" "$library/a/elsewhere"
+  diff -r "$library" "$stick"
+done
