@@ -94,6 +94,7 @@ Even from `find`, a name with a line break in it is read only up to the break. A
 - With *Leave things in place*, a file moves only if its stick overflows, a mark calls for it, or that makes room for something that would be left out.
 - Where the cuts come out the same, the free space is spread among the sticks, so that folders have room to grow.
 - The page knows what's on a stick only from *Mark all as copied*. A script deletes only the paths in its lists, and the folders that this empties.
+- A script changes nothing unless the folder that it's run in has all that it's to copy, and a listed file that the stick lacks, if there is one. So it notices when you swap the two folders, unless the stick already has a file at every listed path. It can't tell one stick from another.
 
 ## Stet's parts
 

@@ -11,6 +11,12 @@ write() { mkdir -p "$(dirname "$1")" && printf '%s' "$2" > "$1"; }
 find_command=$(sed -n 's/^const find_command = `\(.*\)`$/\1/p' site/src/views/listing_dialog.stet)
 listing() { (cd "$1" && sh -c "${find_command:?}" && cat ../listing.txt); }
 
+# Takes the listings of what the stick holds, and of what it's to hold.
+write_script() {
+  printf '%s\n\n%s\n\n%s\n' "$1" "$2" "$(listing "$library")" |
+    stet run test/helpers/write_script.stet > "$work/update.sh"
+}
+
 write "$library/-it's \$(touch oops) \`x\` \"*\"/guía.pdf" new
 write "$library/changed" longer
 write "$library/was a folder" file
@@ -19,7 +25,7 @@ write "$stick/changed" old
 write "$stick/was a folder/deep/inside" file
 write "$stick/was a file" file
 
-{ listing "$stick"; echo; listing "$library"; } | stet run test/helpers/write_script.stet > "$work/update.sh"
+write_script "$(listing "$stick")" "$(listing "$library")"
 
 # A file that the page never knew of has to survive.
 write "$stick/photos/mine.jpg" mine
@@ -38,7 +44,7 @@ for _ in 1 2; do
 done
 
 # A script that only takes a file off the stick has nothing to copy, and still has to refuse.
-{ listing "$library"; echo; listing "$library" | grep -v changed; } | stet run test/helpers/write_script.stet > "$work/update.sh"
+write_script "$(listing "$library")" "$(listing "$library" | grep -v changed)"
 if (cd "$work" && sh "$work/update.sh" "$library"); then exit 1; fi
 test -f "$library/changed"
 
@@ -54,7 +60,7 @@ for mix in {,gone}\ {,moved}\ {,changed}\ {,new}\ {,elsewhere}; do
   done
 
   cp -a "$library" "$work/original"
-  { listing "$stick"; echo; listing "$library" | grep -Ev 'moved|elsewhere'; } | stet run test/helpers/write_script.stet > "$work/update.sh"
+  write_script "$(listing "$stick")" "$(listing "$library" | grep -Ev 'moved|elsewhere')"
 
   # Names can't tell the library from a stick that has every one of its files. See README.md.
   folders=("$work" "$library")

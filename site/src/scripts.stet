@@ -1,6 +1,6 @@
 // Scripts that carry out one stick's lists. Each is run in the library's folder, and is given the
-// stick's. It checks that all it will copy is there, before it deletes anything.
-import ./listing/listing { Listing, folders_in }
+// stick's. Before it deletes anything, it checks that it's in the library, with all that it will copy.
+import ./listing/listing { FilePath, Listing, folders_in }
 import ./rules/changes { Changes }
 import ./rules/stick { Stick }
 
@@ -12,8 +12,11 @@ pub table Shell | extension: Str {
 const posix_start: Str = embed "scripts/start.sh"
 const powershell_start: Str = embed "scripts/start.ps1"
 
-pub fn script(shell: Shell, changes: Changes) -> Text {
+// `held` is what the stick has now.
+pub fn script(shell: Shell, changes: Changes, library: Listing, held: Listing) -> Text {
   copied = sorted_paths(changes.to_copy)
+  var needed = Set.of(copied)
+  if landmark(changes, library, held) is some(path) { needed.add(path) }
 
   // Without a byte-order mark, Windows would misread the accents in the paths.
   start = if shell == :posix { Text(posix_start) } else { "\u{feff}{powershell_start}" }
@@ -21,12 +24,18 @@ pub fn script(shell: Shell, changes: Changes) -> Text {
   // Old versions of changed files are deleted first too, or the stick could overflow halfway.
   [
     start,
-    calls(shell, "need", copied),
+    calls(shell, "need", needed.keys()),
     calls(shell, "drop", sorted_paths(changes.to_delete) + copied),
     calls(shell, "prune", folders_in(changes.to_delete).keys().sorted().reversed()),
     calls(shell, "put", copied),
     "echo 'The stick is up to date.'\n",
   ].join("\n")
+}
+
+// A file that tells the library's folder from any other, or a script could delete the originals.
+// The best is one that the stick has neither before the script is run nor after.
+fn landmark(changes: Changes, library: Listing, held: Listing) -> FilePath? {
+  library.keys().min_by(path => (held.has(path), changes.to_copy.has(path)))
 }
 
 fn sorted_paths(files: Listing) -> List<Text> { files.map((path, _) => Text(path)).sorted() }

@@ -116,6 +116,8 @@ view StickLists(number: Size) {
 }
 
 fn download_script(shell: Shell, number: Size) {
-  name = file_name(shell, state.plan.loads[number].stick)
-  Files.download(File([script(shell, state.to_do[number])], name))
+  stick = state.plan.loads[number].stick
+  held = state.record.get(stick.id) else Map()
+  text = script(shell, state.to_do[number], state.files.value, held)
+  Files.download(File([text], file_name(shell, stick)))
 }

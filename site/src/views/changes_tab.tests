@@ -57,6 +57,7 @@ test "a script is for the stick whose lists are showing" {
   for file in tab.downloads() {
     expect file.text().lines().filter(line => line.contains(" 'go")) == [
       "need 'go/spec2.pdf'",
+      "need 'go/tour/one'",
       "drop 'go/spec.pdf'",
       "drop 'go/spec2.pdf'",
       "prune 'go'",
