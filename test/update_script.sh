@@ -76,3 +76,12 @@ for mix in {,gone}\ {,moved}\ {,changed}\ {,new}\ {,elsewhere}; do
   rm -f "$library/a/moved" "$library/a/elsewhere"
   diff -r "$library" "$stick"
 done
+
+# A colleague's Thumbs.db keeps a folder from being removed, where a file of that name is to go.
+rm -rf "$library" "$stick"
+write "$library/guide" file
+write "$stick/guide/page" old
+write_script "$(listing "$stick")" "$(listing "$library")"
+write "$stick/guide/Thumbs.db" theirs
+if (cd "$library" && sh "$work/update.sh" "$stick"); then exit 1; fi
+test "$(ls "$stick/guide")" = Thumbs.db
