@@ -85,3 +85,16 @@ write_script "$(listing "$stick")" "$(listing "$library")"
 write "$stick/guide/Thumbs.db" theirs
 if (cd "$library" && sh "$work/update.sh" "$stick"); then exit 1; fi
 test "$(ls "$stick/guide")" = Thumbs.db
+
+# Wherever an unknown file is, it survives, and a script succeeds just when its own file is in place.
+rm -rf "$library"
+write "$library/a/b/c" ours
+write_script "" "$(listing "$library")"
+for unknown in a a/b {.,a,a/b,a/b/c,a/b/c/c}/x; do
+  rm -rf "$stick"
+  write "$stick/$unknown" theirs
+  succeeded=$(cd "$library" && sh "$work/update.sh" "$stick" &> /dev/null && echo yes || echo no)
+  in_place=$(cmp -s "$library/a/b/c" "$stick/a/b/c" 2> /dev/null && echo yes || echo no)
+  [ "$succeeded" = "$in_place" ] || { echo "With $unknown, succeeded: $succeeded." && exit 1; }
+  test "$(cat "$stick/$unknown")" = theirs
+done
