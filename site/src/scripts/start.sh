@@ -11,4 +11,7 @@ stick=$(CDPATH= cd -- "$1" && pwd -P)
 need() { [ -f "./$1" ] || stop "Nothing was changed, since this folder has no file $1"; }
 drop() { [ ! -f "$stick/$1" ] || rm -f "$stick/$1"; }
 prune() { rmdir "$stick/$1" 2>/dev/null || true; }
-put() { mkdir -p "$(dirname "$stick/$1")" && cp "./$1" "$stick/$1"; }
+put() {
+  [ ! -d "$stick/$1" ] || stop "The folder $1 on the stick is in a file's way. Move it, and run this again."
+  mkdir -p "$(dirname "$stick/$1")" && cp "./$1" "$stick/$1"
+}
