@@ -44,3 +44,10 @@ test "a backup in which two sticks share an id is refused" {
   project.setup.sticks[3].id = 0
   expect Project.from_backup(json.encode(project)) is none
 }
+
+test "one's own listing ends the example, though it has a file like one of the example's" {
+  var project = copied_example()
+  project.use_listing(files("3 kB LÉEME.txt, 5 MB Manuals/Python/tutorial.pdf"))
+  expect project.setup == Setup { sticks: example.first_visit().setup.sticks }
+  expect project.record.is_empty()
+}
