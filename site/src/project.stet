@@ -79,6 +79,10 @@ pub fn Project.mark_as_copied(edit self, record: Record) {
 // A listing that has nothing to do with the example is someone's own library. The example's marks
 // go then, and so does its record, which would ask them to delete files that they never had.
 pub fn Project.use_listing(edit self, listing: Listing) {
+  claim identical(@listing.value, listing) and not @setup.is_example
+  claim identical(@setup.sticks, old @setup.sticks)
+  claim old @setup.is_example or (identical(@setup, old @setup) and identical(@record, old @record))
+
   if @setup.is_example
       and not listing.any((path, version) => @listing.get(path)?.size == version.size) {
     self = Project { ..Project.empty(), setup: Setup { sticks: @setup.sticks } }
