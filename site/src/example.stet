@@ -77,6 +77,8 @@ pub fn next_month() -> Listing {
   files
 }
 
+pub fn is_either_month(files: Listing) -> Bool { files == this_month() or files == next_month() }
+
 // Adds numbered files of uneven sizes, which come to about this many megabytes.
 fn add_series(edit files: Listing, pattern: Str, count: Int, megabytes: Int) {
   for number in 1..=count {

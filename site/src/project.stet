@@ -1,5 +1,6 @@
 // Everything that the page remembers, and the changes that can be made to it.
 import json { Json }
+import ./example
 import ./listing/listing { Listing, folders_in, has_only_files }
 import ./planning/planner { Priority }
 import ./rules/changes { Record }
@@ -76,17 +77,18 @@ pub fn Project.mark_as_copied(edit self, record: Record) {
   @setup.priority = :least_copying
 }
 
-// A listing that has nothing to do with the example is someone's own library. The example's marks
-// go then, and so does its record, which would ask them to delete files that they never had.
+// Takes someone's own listing. If it replaces the example's, the example's marks go, and so does
+// its record, which would ask them to delete files that they never had.
 pub fn Project.use_listing(edit self, listing: Listing) {
   claim identical(@listing.value, listing) and not @setup.is_example
   claim identical(@setup.sticks, old @setup.sticks)
   claim old @setup.is_example or (identical(@setup, old @setup) and identical(@record, old @record))
 
-  if @setup.is_example
-      and not listing.any((path, version) => @listing.get(path)?.size == version.size) {
+  // A saved project may be called the example, and yet have its owner's listing and marks.
+  if @setup.is_example and example.is_either_month(@listing.value) {
     self = Project { ..Project.empty(), setup: Setup { sticks: @setup.sticks } }
   }
 
+  @setup.is_example = false
   @listing = Frozen.of(listing)
 }

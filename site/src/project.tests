@@ -15,9 +15,11 @@ test "a removed stick takes its record along, so the next to have its id starts 
 }
 
 test "a new listing keeps the marks and the record" {
-  var project = copied_example()
-  project.use_listing(example.next_month())
-  expect project == Project { ..copied_example(), listing: Frozen.of(example.next_month()) }
+  var project = Project { ..copied_example(), listing: Frozen.of(files("1 a")) }
+  project.setup.is_example = each(false, true)
+  project.use_listing(files("2 b"))
+  setup = Setup { ..copied_example().setup, is_example: false }
+  expect project == Project { ..copied_example(), setup, listing: Frozen.of(files("2 b")) }
 }
 
 test "one's own listing keeps only the sticks of the example" {

@@ -31,7 +31,7 @@ fn skip_a_month() {
   done = record_of(state.plan)
   state.change(project => {
     project.mark_as_copied(done)
-    project.use_listing(example.next_month())
+    project.listing = Frozen.of(example.next_month())
   })
 
   sections.show(:changes)

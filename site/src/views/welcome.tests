@@ -21,3 +21,14 @@ test "someone who starts with a listing is told to add a stick" {
   tab.click("Copy and delete")
   expect tab.is_visible("Add a stick to get its lists.")
 }
+
+test "after the example's next month, one's own listing has nothing to delete" {
+  tab = open_tab("/")
+  tab.click("See next month")
+  tab.reload()
+  tab.click("Paste a listing")
+  tab.type("Listing", "5 a")
+  tab.click("Use this listing")
+  tab.click("Copy and delete 1")
+  expect tab.texts(css(".overview h2")) == ["Copy 1 (5 B), delete 0"]
+}
