@@ -1,4 +1,4 @@
-import test_tabs { css, open_tab, role }
+import test_tabs { BrowserTab, css, open_tab, role }
 
 with test_tabs
 
@@ -54,4 +54,19 @@ test "a stick names its largest pieces" {
   tab.type("Listing", "3.9 GB a\n3.81 GB b\n3.95 GB c\n3.82 GB d\n3.8 GB e/x\n3.85 GB e/y\n3 GB f")
   tab.click("Use this listing")
   expect tab.texts(css(".drive .contents")) == ["c, a, d and 1 more", "e", "f", "Empty"]
+}
+
+test "two tabs that add a stick at once keep both" {
+  (first, second) = (open_tab("/"), open_tab("/"))
+  first.click("Add a stick")
+  second.click("Add a stick")
+  save_as(first, "Red")
+  save_as(second, "Blue")
+  expect first.texts(css(".drive h2"))[4..] == ["Red", "Blue"]
+}
+
+fn save_as(tab: BrowserTab, name: Str) {
+  tab.type("Name", name)
+  tab.type("Capacity", "4")
+  tab.click("Save")
 }
