@@ -44,12 +44,16 @@ fn Setup.has_distinct_ids(self) -> Bool {
 
 // A stick's id picks its color, so a new stick takes the lowest that's free.
 pub fn Setup.unused_id(self) -> Size {
+  claim every stick in @sticks { stick.id != result }
+
   var id: Size = 0
   while @sticks.any(stick => stick.id == id) { id += 1 }
   id
 }
 
 pub fn Project.save_stick(edit self, stick: Stick) {
+  claim @setup.sticks.has(stick) and identical(@record, old @record)
+  claim every other in old @setup.sticks { other.id == stick.id or @setup.sticks.has(other) }
   claim if old @setup.has_distinct_ids() { @setup.has_distinct_ids() }
 
   match @setup.sticks.find_where(other => other.id == stick.id) {
@@ -59,6 +63,8 @@ pub fn Project.save_stick(edit self, stick: Stick) {
 }
 
 pub fn Project.remove_stick(edit self, id: Size) {
+  claim every stick in old @setup.sticks { @setup.sticks.has(stick) == (stick.id != id) }
+  claim every other: Size { @record.has(other) == (other != id and (old @record).has(other)) }
   claim if old @setup.has_distinct_ids() { @setup.has_distinct_ids() }
 
   @setup.sticks.retain(stick => stick.id != id)

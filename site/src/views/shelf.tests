@@ -70,3 +70,18 @@ fn save_as(tab: BrowserTab, name: Str) {
   tab.type("Capacity", "4")
   tab.click("Save")
 }
+
+test "whatever form is open, it leaves alone a stick that another tab adds" {
+  (first, second) = (open_tab("/"), open_tab("/"))
+  first.click(each("Add a stick", "Edit Keyring", "Edit SanDisk"))
+  if each(false, true) {
+    second.click("Edit Keyring")
+    second.click("Remove")
+  }
+
+  second.click("Add a stick")
+  save_as(second, "Blue")
+  save_as(first, "Red")
+  names = first.texts(css(".drive h2"))
+  expect names.has("Red") and names.has("Blue")
+}
