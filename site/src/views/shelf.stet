@@ -9,6 +9,7 @@ const pieces_named = 3
 
 pub view Shelf() {
   var edited: Size? = none
+  var is_adding = false
 
   <section class="shelf" aria-label="Sticks">
     for number, load in state.plan.loads key load.stick.id {
@@ -19,11 +20,14 @@ pub view Shelf() {
         on.edit={@edited = load.stick.id}
       />
     }
-    <button class="add" on.click={@edited = state.setup.unused_id()}>
+    <button class="add" on.click={@is_adding = true}>
       <Icon name={icons.plus}/>"Add a stick"
     </button>
   </section>
-  if @edited is some(id) { <StickDialog id={id} on.close={@edited = none}/> }
+  if @edited is some(id) { <StickDialog edited={id} on.close={@edited = none}/> }
+  if @is_adding {
+    <StickDialog edited={none} on.close={@is_adding = false}/>
+  }
 }
 
 view Drive(stick: Stick, used: Int, contents: Str, on.edit) {

@@ -5,25 +5,36 @@ import ../rules/stick { Format, Stick }
 import ../sizes { ByteCount }
 import ../state
 
-pub view StickDialog(id: Size, on.close) {
-  live existing: Stick? = state.setup.sticks.first_where(it => it.id == id)
-  var name: Text = @existing?.name else "Stick {id + 1}"
+// With no `edited`, the form is for a new stick.
+pub view StickDialog(edited: Size?, on.close) {
+  var was_removed = false
+  live existing: Stick? = state.setup.sticks.first_where(it => it.id == edited and not @was_removed)
+  live id: Size = @existing?.id else state.setup.unused_id()
+
+  // If another tab removes the stick, its id may go to a different one.
+  task notice_removal {
+    run while @existing is none
+
+    @was_removed = true
+  }
+
+  var name: Text = @existing?.name else "Stick {@id + 1}"
   var typed_capacity = @existing.map(it => sizes.show_exactly(it.capacity)) else ""
   var format: Format = @existing?.format else :fat32
   var was_wiped = false
   var was_submitted = false
 
   live capacity: ByteCount? = sizes.parse_capacity(@typed_capacity)
-  live problem = problem_with(id, @name, @capacity)
+  live problem = problem_with(@id, @name, @capacity)
 
   fn save() {
     @was_submitted = true
     if @problem is none and @capacity is some(capacity) {
-      saved = Stick { id, name: @name.trim(), capacity, format: @format }
+      saved = Stick { id: @id, name: @name.trim(), capacity, format: @format }
       forgets = @was_wiped
       state.change(project => {
         project.save_stick(saved)
-        if forgets { project.forget_contents(id) }
+        if forgets { project.forget_contents(saved.id) }
       })
 
       on.close()
@@ -31,7 +42,8 @@ pub view StickDialog(id: Size, on.close) {
   }
 
   fn remove() {
-    state.change(project => project.remove_stick(id))
+    removed = @id
+    state.change(project => project.remove_stick(removed))
     on.close()
   }
 
@@ -56,7 +68,7 @@ pub view StickDialog(id: Size, on.close) {
         </select>
         <small>{@format.summary}</small>
       </label>
-      if state.record.has(id) {
+      if state.record.has(@id) {
         <label>
           <input type="checkbox" checked={edit @was_wiped}/>
           "It has been wiped since it was last copied"
