@@ -94,3 +94,13 @@ test "a deletion says whether the file was skipped or no longer fits" {
   expect table_cells(tab).chunks(4).map(cells => "{cells[1]}: {cells[3]}")
     == ["go/index.html: Belongs on B", "go/tour/one: Left out", "go/tour/two: Skipped"]
 }
+
+test "a repack that had nothing to do doesn't repack next month" {
+  tab = next_month(small_library)
+  tab.click("Repack for fewer cuts")
+  expect tab.is_disabled("Mark all as copied")
+  tab.click("Paste a listing")
+  tab.type("Listing", small_library.replace("35 go/tour/one, ", "").replace(", ", "\n"))
+  tab.click("Use this listing")
+  expect tab.texts(css(".overview h2")) == ["Copy 0 (0 B), delete 1"]
+}
