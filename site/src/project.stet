@@ -64,7 +64,10 @@ pub fn Project.save_stick(edit self, stick: Stick) {
 
 pub fn Project.remove_stick(edit self, id: Size) {
   claim every stick in old @setup.sticks { @setup.sticks.has(stick) == (stick.id != id) }
-  claim every other: Size { @record.has(other) == (other != id and (old @record).has(other)) }
+  claim every other: Size {
+    @record.has(other) == (other != id and (old @record).has(other))
+  }
+
   claim if old @setup.has_distinct_ids() { @setup.has_distinct_ids() }
 
   @setup.sticks.retain(stick => stick.id != id)
@@ -88,7 +91,9 @@ pub fn Project.mark_as_copied(edit self, record: Record) {
 pub fn Project.use_listing(edit self, listing: Listing) {
   claim identical(@listing.value, listing) and not @setup.is_example
   claim identical(@setup.sticks, old @setup.sticks)
-  claim old @setup.is_example or (identical(@setup, old @setup) and identical(@record, old @record))
+  claim @setup.priority == :least_copying
+  claim old @setup.is_example
+    or (identical(@setup.marks, old @setup.marks) and identical(@record, old @record))
 
   // A saved project may be called the example, and yet have its owner's listing and marks.
   if @setup.is_example and example.is_either_month(@listing.value) {
