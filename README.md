@@ -22,7 +22,7 @@ The brief is silent on these, so here's what was decided.
 - **What's an index?** The files and folders directly inside a marked folder that match its list of names, such as `index.*, thumbnails`.
 - **What if a whole folder fits no stick?** All of it is left out, with the reason.
 - **What goes when there isn't room for everything?** The page carries as many bytes as it can find room for. It doesn't know what matters most, so skip what doesn't.
-- **Fewer cuts, or less copying?** Less copying. *Repack for fewer cuts* reverses that for one round.
+- **Fewer cuts, or less copying?** Less copying. *Repack for fewer cuts* reverses that until you mark the lists as copied, or use a new listing.
 
 ## The rules
 

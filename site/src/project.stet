@@ -101,5 +101,6 @@ pub fn Project.use_listing(edit self, listing: Listing) {
   }
 
   @setup.is_example = false
+  @setup.priority = :least_copying
   @listing = Frozen.of(listing)
 }
