@@ -104,3 +104,13 @@ test "a repack that had nothing to do doesn't repack next month" {
   tab.click("Use this listing")
   expect tab.texts(css(".overview h2")) == ["Copy 0 (0 B), delete 1"]
 }
+
+test "a file whose date changes is copied, though its first listing had no dates" {
+  tab = next_month(small_library.replace("35 go", "35\tMay\tgo"))
+  expect tab.is_disabled("Mark all as copied")
+  tab.click("Paste a listing")
+  tab.paste("Listing", small_library.replace("35 go", "35\tJune\tgo").replace(", ", "\n"))
+  expect tab.has_text(css("dialog"), "0 new, 1 changed, 0 gone")
+  tab.click("Use this listing")
+  expect table_cells(tab) == ["Copy", "go/tour/one", "35 B", "Changed"]
+}
