@@ -1,4 +1,5 @@
 import ./example
+import ./rules/changes { Changes }
 import ./rules/fixtures { files }
 
 fn copied_example() -> Project {
@@ -52,4 +53,27 @@ test "one's own listing ends the example, though it has a file like one of the e
   project.use_listing(files("3 kB LÉEME.txt, 5 MB Manuals/Python/tutorial.pdf"))
   expect project.setup == Setup { sticks: example.first_visit().setup.sticks }
   expect project.record.is_empty()
+}
+
+fn changes_to_first_stick(project: Project) -> Changes {
+  Changes.between(project.record.get(0) else Map(), project.listing.value)
+}
+
+test "a file is copied if it changed since the last listing, and not if it's listed as before" {
+  var project = Project.empty(), before = (0, Text(""))
+  for _ in 0..4 {
+    (size, date) = (each(1, 2), Text(each("", "May", "June")))
+    project.use_listing(files("{size}\t{date}\ta"))
+    is_copied = not changes_to_first_stick(project).is_empty()
+    is_redated = date != before.1 and date != "" and before.1 != ""
+    if size != before.0 or is_redated { expect is_copied }
+    if (size, date) == before { expect not is_copied }
+
+    // The button is disabled when there's nothing to do.
+    if is_copied {
+      project.mark_as_copied(Map.of([0], id => (id, project.listing.value)))
+    }
+
+    before = (size, date)
+  }
 }
