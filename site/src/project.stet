@@ -3,7 +3,7 @@ import json { Json }
 import ./example
 import ./listing/listing { Listing, folders_in, has_only_files }
 import ./planning/planner { Priority }
-import ./rules/changes { Record }
+import ./rules/changes { Record, has_same_files, with_dates }
 import ./rules/marks { Marks }
 import ./rules/stick { Stick }
 
@@ -93,14 +93,18 @@ pub fn Project.use_listing(edit self, listing: Listing) {
   claim identical(@setup.sticks, old @setup.sticks)
   claim @setup.priority == :least_copying
   claim old @setup.is_example
-    or (identical(@setup.marks, old @setup.marks) and identical(@record, old @record))
+    or (identical(@setup.marks, old @setup.marks)
+      and has_same_files(@record.value, old @record.value))
 
   // A saved project may be called the example, and yet have its owner's listing and marks.
   if @setup.is_example and example.is_either_month(@listing.value) {
     self = Project { ..Project.empty(), setup: Setup { sticks: @setup.sticks } }
   }
 
-  @setup.is_example = false
+  // The last round may have had nothing to do, and so was never marked as copied.
   @setup.priority = :least_copying
+  @record = Frozen.of(with_dates(@record.value, @listing.value))
+
+  @setup.is_example = false
   @listing = Frozen.of(listing)
 }

@@ -87,6 +87,42 @@ pub fn record_of(plan: Plan) -> Record {
   Map.of(plan.loads, load => (load.stick.id, contents_of(load)))
 }
 
+// Gives each copy that has no date the date that it's listed with, so that a later one is noticed.
+pub fn with_dates(record: Record, listed: Listing) -> Record {
+  claim has_same_files(result, record)
+
+  var dated = copy record
+  for id, held in record {
+    invariant has_same_files(dated, record)
+
+    dated[id] = dated_copies(held, listed)
+  }
+
+  dated
+}
+
+// The two have the same paths on each stick, at the same sizes.
+pub spec fn has_same_files(one: Record, other: Record) -> Bool {
+  every id: Size {
+    every path: FilePath { one.get(id)?.get(path)?.size == other.get(id)?.get(path)?.size }
+  }
+}
+
+fn dated_copies(held: Listing, listed: Listing) -> Listing {
+  claim every path: FilePath { result.get(path)?.size == held.get(path)?.size }
+
+  var dated = copy held
+  for path, version in held {
+    invariant every it: FilePath { dated.get(it)?.size == held.get(it)?.size }
+
+    if version.modified == "" and listed.get(path) is some(current) and version.matches(current) {
+      dated[path] = current
+    }
+  }
+
+  dated
+}
+
 // The changes for each of a plan's sticks, in their order.
 pub fn changes_for(plan: Plan, record: Record) -> List<Changes> {
   claim result.size == plan.loads.size
