@@ -1,0 +1,20 @@
+#!/bin/bash
+# Lists real files that have odd names with the page's `find` command, and opens that listing.
+set -euo pipefail
+export LC_ALL=C
+work=$(mktemp -d)
+trap 'rm -rf "$work"' EXIT
+library="$work/library"
+find_command=$(sed -n 's/^const find_command = `\(.*\)`$/\1/p' site/src/views/listing_dialog.stet)
+
+# Makes a library of files with these names, and prints what the page reads.
+read_back() {
+  rm -rf "$library" && mkdir "$library"
+  (cd "$library" && touch "${@/#/./}" && sh -c "${find_command:?}")
+  stet run test/helpers/open_listing.stet < "$work/listing.txt"
+}
+
+# The first is how a Mac names a folder's icon, and the last is "guía" in Latin-1.
+for name in $'Icon\r' $'notes\n7 more' $'gu\xeda'; do
+  test "$(read_back plain "$name")" = $'./plain\nreported'
+done
