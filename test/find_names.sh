@@ -18,3 +18,16 @@ read_back() {
 for name in $'Icon\r' $'notes\n7 more' $'gu\xeda'; do
   test "$(read_back plain "$name")" = $'./plain\nreported'
 done
+
+# Whichever byte a name has, and wherever, the file comes back under its own name or is reported.
+for code in {1..46} {48..255}; do
+  printf -v byte "\\x$(printf %x "$code")"
+  names=("${byte}start" "mid${byte}dle" "end$byte")
+  if ((code < 32 || code == 92 || code > 127)); then
+    expected=$'reported\nreported\nreported'
+  else
+    expected=$(printf './%s\n' "${names[@]}" | sort)
+  fi
+
+  [ "$(read_back "${names[@]}" | sort)" = "$expected" ] || { echo "Byte $code is misread." && exit 1; }
+done
