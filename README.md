@@ -74,7 +74,7 @@ The preview explains the first five lines that can't be used, and counts them al
 - When a line without tabs has a number, a unit and then a path, the number and the unit are its size. There a lone K, M, G or T after a space is part of the name, as in `500 K and R.pdf`. A name such as `4K demo.mp4` needs its size in front, or a tab.
 - A line without tabs that starts with a bare number and ends with a size that has a unit, such as `01 Intro.mp4 700 MB`, could mean either, and is reported. A tab between the size and the path settles it. If both sides of a tab could be the size, as in `2024⇥700 MB`, the first is.
 - The size on a folder's line, the library's own too, is compared with the sum of what's listed directly inside it. A subfolder counts by its own line, or by its contents if it has none. If the folder is larger by more than a tenth of its own size, and also by more than 1 MB, its line is reported with how much is unaccounted for.
-- A name from `find` that has a backslash or a tab is reported. In other listings a backslash separates folders.
+- A name from the page's `find` command is reported if it has a backslash, a tab, a line break or another control character, or if it isn't in UTF-8. In other listings a backslash separates folders.
 
 These rules have limits, so the page's two commands are the safest way to make a listing:
 
@@ -82,7 +82,7 @@ These rules have limits, so the page's two commands are the safest way to make a
 - A folder with nothing listed inside passes for a file, unless its path ends in a slash. That goes for the deepest folders from `du -h`, and for an empty one from `du -ab`, which you'll need to skip.
 - A bare number always means bytes, so plain `du -a`, which counts in blocks, won't do.
 
-Even from `find`, a name with a line break in it is read only up to the break. A script that has to copy it stops before it changes anything.
+Open that command's file, and don't paste it, if a name may not be in UTF-8. An editor changes such a name, and a script that has to copy it then stops before it changes anything.
 
 ## Other things you'd notice
 

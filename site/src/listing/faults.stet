@@ -22,7 +22,7 @@ pub fn Fault.explanation(self) -> Text {
     :two_sizes => "starts with a number and ends with a size, so either could be its size. A tab between the size and the path settles it"
     :unsafe_path => "has a path with “..” or a control character"
     :unusable_name =>
-      "has a backslash or a tab in a name, which a stick can't store. Rename that file or folder"
+      "has a name that a stick can't store, with a backslash, a tab, a line break or an unreadable letter. Rename that file or folder"
     :repeated => "repeats a path with another size or date"
     :unaccounted(folder, bytes) => {
       name = if folder == "" { "the library's own folder" } else { "“{folder}”" }

@@ -25,11 +25,11 @@ pub fn is_finds_date(date: Str) -> Bool {
 }
 
 // From `find`, a backslash or a tab is part of a name. Taken for a separator, it could turn one
-// file into another.
-fn has_unusable_name(line: Str) -> Bool {
+// file into another. No stick can store the other control characters either.
+pub fn has_unusable_name(line: Str) -> Bool {
   (_, some(after_size)) = line.cut('\t') else return false
   (date, some(path)) = after_size.cut('\t') else return false
-  (path.has('\\') or path.has('\t')) and is_finds_date(date)
+  path.bytes.any(byte => byte < ' ' or byte == '\\') and is_finds_date(date)
 }
 
 fn read_columns(line: Str) -> Line {

@@ -127,5 +127,20 @@ pub fn decode(bytes: [u8]) -> Text? {
     return Text.from_utf16(bytes.chunks(2).filter_map(pair => pair.le16(0)))
   }
 
-  Text(try bytes.utf8())
+  if bytes.utf8() is some(text) { return Text(text) }
+
+  // A name from `find` may be in an old encoding. A control character in place of what can't be
+  // decoded has that line reported, and the others can still be used.
+  var decoded = List<Text>()
+  for line in bytes.split('\n') {
+    if line.utf8() is some(text) {
+      decoded.push(text)
+    } else {
+      marked = line.utf8_lossy().replace("\u{fffd}", "\u{1a}")
+      if not lines.has_unusable_name(marked) { return none }
+      decoded.push(marked)
+    }
+  }
+
+  decoded.join("\n")
 }
