@@ -184,3 +184,8 @@ test "a saved listing may be UTF-8 or UTF-16" {
   expect files_in(decode([0xff, 0xfe, '1', 0, ' ', 0, 0xf1, 0]) else "") == ["ñ=1"]
   expect decode(['1', ' ', 0xa4]) is none
 }
+
+test "a name that starts like one of dir's headings is a file" {
+  expect files_in("Directorio de empresas.pdf 3 MB\nVolume 2.pdf 1 MB")
+    == ["Directorio de empresas.pdf=3000000", "Volume 2.pdf=1000000"]
+}
