@@ -1,4 +1,4 @@
-// Lines are drawn from the pieces that are easiest to take for a size.
+// Lines are drawn from the pieces that are easiest to take for a size, or for a part of `dir /s`.
 import ./reading { read_listing }
 
 table Word | text: Str {
@@ -13,6 +13,9 @@ table Word | text: Str {
   size     | "700 MB"
   unclear  | "1,250 MB"
   huge     | "99 TB"
+  english  | "Directory of"
+  spanish  | "Directorio de"
+  volume   | "Volume"
 }
 
 type Words = List<Word> where 1 <= it.size <= 3
@@ -73,4 +76,9 @@ test "a bare number and a last size need a tab to tell them apart" (whole: u16, 
       expect_size_or_report("{size}\t{name}", name, size)
     }
   }
+}
+
+test "no name at the start of a line changes how the others are read" (words: Words) {
+  name = "{name_from(words)} x"
+  expect read_listing("1 a\n{name}\t3 MB\nb 2 MB").files.keys() == ["a", name, "b"]
 }
