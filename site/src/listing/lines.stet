@@ -97,7 +97,11 @@ fn why_refused(size: Str) -> Fault {
 
 // Returns the folder that a heading of Windows' `dir /s` names, in English or in Spanish.
 pub fn dir_heading(line: Str) -> Str? {
-  line.trim().strip_prefix("Directory of ") else line.trim().strip_prefix("Directorio de ")
+  words = line.trim()
+  path = try (words.strip_prefix("Directory of ") else words.strip_prefix("Directorio de "))
+
+  // It starts at a drive or a server, as a file called "Directory of firms.pdf" doesn't.
+  if path.bytes is [_, ':', '\\', ..] | ['\\', '\\', ..] { path } else { none }
 }
 
 const dir_filler: List<Text> = [
