@@ -189,3 +189,7 @@ test "a name that starts like one of dir's headings is a file" {
   expect files_in("Directorio de empresas.pdf 3 MB\nVolume 2.pdf 1 MB")
     == ["Directorio de empresas.pdf=3000000", "Volume 2.pdf=1000000"]
 }
+
+test "a tab that's typed after a space doesn't put that space in the name" {
+  expect files_in("01 Intro.mp4 \t700 MB") == ["01 Intro.mp4=700000000"]
+}
