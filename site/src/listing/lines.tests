@@ -82,3 +82,12 @@ test "no name at the start of a line changes how the others are read" (words: Wo
   name = "{name_from(words)} x"
   expect read_listing("1 a\n{name}\t3 MB\nb 2 MB").files.keys() == ["a", name, "b"]
 }
+
+test "any run of spaces and tabs can stand between a path and its size" (
+  words: Words,
+  gap: List<Bool>,
+) {
+  name = "a/{name_from(words)}"
+  blanks = gap.map(is_tab => if is_tab { "\t" } else { " " }).join("")
+  expect_file("{name}{each(" ", "\t")}{blanks}7 MB", name, 7_000_000)
+}
