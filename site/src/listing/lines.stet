@@ -33,10 +33,14 @@ pub fn has_unusable_name(line: Str) -> Bool {
 }
 
 fn read_columns(line: Str) -> Line {
-  match line.split('\t').list().filter(column => column != "") {
+  columns = line.split('\t').list()
+
+  // Spaces between tabs are only padding, though `find` may list a name that has nothing else.
+  is_from_find = columns is [_, date, _] and is_finds_date(date)
+  match columns.filter(column => is_from_find or not column.is_blank()) {
     [size, modified, path] => sized(path, size, modified: modified)
     [size, path] if is_size_first(size, path) => sized(path, size)
-    [path, size] => sized(path, size)
+    [path, size] => sized(path.trim(), size)
     else => :faulty(:unreadable)
   }
 }
