@@ -33,3 +33,7 @@ test "a capacity needs no unit" {
 test "a capacity that's shown for editing reads back exactly" (bytes: ByteCount) {
   expect bytes == 0 or parse_capacity(show_exactly(bytes)) == bytes
 }
+
+test "a capacity with three decimals isn't taken for bytes" {
+  expect parse_capacity("7.450") is none
+}
