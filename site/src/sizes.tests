@@ -37,3 +37,11 @@ test "a capacity that's shown for editing reads back exactly" (bytes: ByteCount)
 test "a capacity with three decimals isn't taken for bytes" {
   expect parse_capacity("7.450") is none
 }
+
+test "a capacity with decimals means the same with GB after it" (whole: u16, decimals: u32) {
+  mark = each(".", ",")
+  for length in 1..=7 {
+    text = "{1 + whole % 999}{mark}{Int(decimals).zero_pad(7)[..length]}"
+    expect parse_capacity(text) == parse_capacity("{text} GB")
+  }
+}
