@@ -97,6 +97,9 @@ pub fn show_exactly(bytes: ByteCount) -> Text {
 
 // Reads a stick's capacity. A bare number under a thousand is in gigabytes, as on a stick's label.
 pub fn parse_capacity(text: Str) -> ByteCount? {
+  // "7.450" could be gigabytes or bytes, so it isn't guessed at.
+  if is_unclear("{text} GB") and text.bytes.count(byte => byte is '.' | ',') == 1 { return none }
+
   bytes = if parse("{text} GB") is some(labeled) and labeled < 1_000_000_000_000 {
     labeled
   } else {
