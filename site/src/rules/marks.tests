@@ -31,3 +31,10 @@ test "any of an index's names will do, in either case, but only in its own folde
 
   expect not marks.is_index("a", each("index", "my index.html", "thumbnails2"))
 }
+
+test "an accent matches whether it's written as one character or as two" {
+  var marks = Marks {}
+  marks.set_index("", each("índice*", "i\u{301}ndice*"))
+  expect marks.is_index("", each("Índice.html", "I\u{301}ndice.html"))
+  expect not marks.is_index("", "indice.html")
+}
