@@ -28,9 +28,12 @@ pub fn Marks.set_index(edit self, path: Str, patterns: Text?) {
 // Whether something that's directly in `folder` is part of its index.
 pub fn Marks.is_index(self, folder: Str, name: Str) -> Bool {
   patterns = @indexes.get(folder) else return false
-  lowered = unicode.lower(name)
-  unicode.lower(patterns).split(',').list().any(pattern => matches(pattern.trim(), lowered))
+  key = as_compared(name)
+  as_compared(patterns).split(',').list().any(pattern => matches(pattern.trim(), key))
 }
+
+// An accented letter may be written as one character or as two.
+fn as_compared(text: Str) -> Text { unicode.nfc(unicode.lower(text)) }
 
 // In a pattern, a star stands for any run of characters.
 fn matches(pattern: Str, name: Str) -> Bool {
