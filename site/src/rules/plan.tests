@@ -43,3 +43,10 @@ test "what fits is carried, even if the planner proposes nothing" {
   expect plan.loads.map(files_on) == ["a index w/x w/y", "b index"]
   expect plan.left_out.values() == [:no_room(6)]
 }
+
+test "of two names that differ only by case, skipping either lets the other go" {
+  (skipped, carried) = each(("Man", "man/y"), ("man", "Man/x"))
+  outline = marked("1 Man/x, 1 man/y", skipped: [skipped])
+  fat32 = Stick { id: 0, name: "A", capacity: 1_000_000, format: :fat32 }
+  expect Plan(Job(outline, [fat32]), [[]]).loads.map(files_on) == [carried]
+}
