@@ -91,7 +91,7 @@ pub fn Model.space(self, stick: Stick, paths: [Text]) -> Int {
 pub fn Model.refuses_name(self, stick: Stick, path: Str) -> Bool {
   twins =
     @paths.filter(it => parent(it) == parent(path) and unicode.lower(it) == unicode.lower(path))
-  is_second = twins.any(it => (@is_file(it), it[..]) < (@is_file(path), path))
+  is_second = twins.any(it => @is_chosen(it) and (@is_file(it), it[..]) < (@is_file(path), path))
   stick.format != :exact and (is_second or name(path).bytes.any(byte => `"*:<>?|`.bytes.has(byte)))
 }
 
