@@ -11,7 +11,7 @@ pub fn Bundle.new(outline: Outline, stick: Stick, at: Size) -> Bundle {
   claim result.sums_up(outline, stick, part => part == at)
 
   entry = outline.library.entries[at]
-  obstacle = stick.objection_to(entry).map(objection => Obstacle { entry: at, objection })
+  obstacle = stick.objection_to(outline, at).map(objection => Obstacle { entry: at, objection })
   proof space_of_one(outline, stick, at)
   Bundle { space: stick.space_for(entry), obstacle }
 }
@@ -36,13 +36,13 @@ pub spec fn Bundle.sums_up(self, outline: Outline, stick: Stick, is_part: fn(Int
   @space == space_of(outline, stick, is_part)
     and (every at in 0..entries.size {
       if is_part(at) {
-        weight(stick.objection_to(entries[at])) <= weight(@obstacle?.objection)
+        weight(stick.objection_to(outline, at)) <= weight(@obstacle?.objection)
       }
     })
     and if @obstacle is some(it) {
       it.entry < entries.size
         and is_part(it.entry)
-        and stick.objection_to(entries[it.entry]) == it.objection
+        and stick.objection_to(outline, it.entry) == it.objection
     }
 }
 

@@ -14,8 +14,6 @@ pub data Entry {
   version: Version?,
   // A folder's size is that of its table of names, and leaves out what's in it.
   size: Size,
-  // Whether Windows' file systems can store the name beside those of its neighbors.
-  has_portable_name: Bool,
 }
 
 pub fn Entry.is_file(self) -> Bool { @version is not none }
@@ -70,7 +68,7 @@ pub fn Library.new(files: Listing) -> Library {
 
   contents = contents_by_folder(files)
   size = table_size(contents.get("") else [])
-  top = Entry { path: "", parent: root, depth: 0, version: none, size, has_portable_name: true }
+  top = Entry { path: "", parent: root, depth: 0, version: none, size }
   var library = Library {
     entries: [top],
     children: [[]],
@@ -139,7 +137,6 @@ fn Library.add_contents(edit self, parent: Size, files: Listing, contents: Conte
 
   paths = contents.get(@entries[parent].path) else return
   depth = @entries[parent].depth + 1
-  var taken = Set<Text>()
 
   // Folders come before files, and each kind is in the order of its names.
   in_order = paths.map(it => (not contents.has(it), unicode.lower(name_of(it)), it)).sorted()
@@ -148,7 +145,7 @@ fn Library.add_contents(edit self, parent: Size, files: Listing, contents: Conte
     any sorted in in_order { sorted.2 == it }
   }
 
-  for done, (_, name, path) in in_order {
+  for done, (_, _, path) in in_order {
     invariant every it in in_order[..done] { @positions.has(it.2) }
 
     // A path comes twice if it's listed as a file and is a folder too.
@@ -157,13 +154,9 @@ fn Library.add_contents(edit self, parent: Size, files: Listing, contents: Conte
     prove contents.has(path) == is_folder_in(files, path)
     version: Version? = if contents.has(path) { none } else { files.get(path) }
     size = version?.size else table_size(contents.get(path) else [])
-    has_portable_name = name.bytes.find_in(forbidden_characters) is none and not taken.has(name)
-    taken.add(name)
-    @add(Entry { path, parent, depth, version, size, has_portable_name })
+    @add(Entry { path, parent, depth, version, size })
   }
 }
-
-const forbidden_characters = ascii_set(`"*:<>?|`)
 
 fn Library.add(edit self, take entry: Entry) {
   proved require entry.parent < @entries.size and not @positions.has(entry.path)

@@ -40,7 +40,7 @@ pub fn Load.room(self) -> Int { @stick.capacity - @used }
 fn is_allowed(outline: Outline, stick: Stick, at: Size) -> Bool {
   at < outline.size()
     and outline.is_chosen(at)
-    and stick.objection_to(outline.library.entries[at]) is none
+    and stick.objection_to(outline, at) is none
 }
 
 pub fn space_at(outline: Outline, stick: Stick, at: Size) -> Int {
@@ -51,8 +51,8 @@ pub fn space_at(outline: Outline, stick: Stick, at: Size) -> Int {
 
 // Whether a stick's format can store an entry and all that goes with it.
 pub spec fn accepts(outline: Outline, stick: Stick, entry: Size) -> Bool {
-  every part, it in outline.library.entries {
-    if outline.goes_with(part, entry) { stick.objection_to(it) is none }
+  every part in 0..outline.size() {
+    if outline.goes_with(part, entry) { stick.objection_to(outline, part) is none }
   }
 }
 

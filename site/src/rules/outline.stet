@@ -2,6 +2,7 @@
 //
 // Both kinds of mark come down to one idea: a *bound* entry goes on every stick that its folder is
 // on. A folder's index is bound to it, and so is everything inside an index or a whole folder.
+import unicode
 import ./library { Library, root }
 import ./marks { Marks }
 
@@ -11,6 +12,8 @@ pub type Outline {
   pub readonly library: Frozen<Library>,
   pub readonly marks: Marks,
   pub readonly roles: List<Role>,
+  // The chosen entries whose names Windows' file systems can't store beside their neighbors'.
+  pub readonly awkward_names: Set<Size>,
 }
   claim @roles.size == @library.entries.size and @roles[root] == :free
   claim every at in 1..@roles.size {
@@ -25,7 +28,24 @@ pub fn Outline.new(library: Frozen<Library>, marks: Marks) -> Outline {
     roles.push(role_of(library.value, marks, at, roles[library.entries[at].parent]))
   }
 
-  Outline { library, marks, roles }
+  Outline { library, marks, roles, awkward_names: find_awkward_names(library.value, roles) }
+}
+
+const forbidden_characters = ascii_set(`"*:<>?|`)
+
+fn find_awkward_names(library: Library, roles: [Role]) -> Set<Size> {
+  var awkward = Set<Size>()
+  for neighbors in library.children {
+    var taken = Set<Text>()
+    for at in neighbors {
+      if roles[at] == :skipped { continue }
+      name = unicode.lower(library.entries[at].name())
+      if name.bytes.find_in(forbidden_characters) is not none or taken.has(name) { awkward.add(at) }
+      taken.add(name)
+    }
+  }
+
+  awkward
 }
 
 fn role_of(library: Library, marks: Marks, at: Size, folder_role: Role) -> Role {

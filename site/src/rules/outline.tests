@@ -17,3 +17,15 @@ test "an index is the files and folders directly inside that match, in either ca
     marked("1 a/INDEX.html, 1 a/index_files/s.css, 1 a/b/index.html, 1 index.html", indexed: ["a"])
   expect paths_with(outline, :bound) == ["a/INDEX.html", "a/index_files", "a/index_files/s.css"]
 }
+
+test "a name that Windows forbids, or can't tell from its neighbor's, is noticed" {
+  outline = marked("1 README, 1 readme, 1 man/File::Spec.3, 1 man/readme")
+  expect outline.awkward_names.keys().map(at => outline.library.entries[at].path)
+    == ["readme", "man/File::Spec.3"]
+}
+
+test "of the marks on a keyboard, just seven are refused in a name" {
+  signs = `!"#$%&'()*+,-.:;<=>?@[]^_{|}~ `.bytes
+  refused = signs.filter(sign => marked("1\ta{Char(sign)}b").awkward_names.has(1))
+  expect refused.utf8_lossy() == `"*:<>?|`
+}

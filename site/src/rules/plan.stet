@@ -45,7 +45,7 @@ spec fn is_true(reason: Reason, outline: Outline, sticks: [Stick], file: Size) -
       and (any stick in sticks { need(outline, stick, file) <= stick.capacity })
       and every stick in sticks {
         stick.capacity < need(outline, stick, file)
-          or stick.objection_to(outline.library.entries[obstacle.entry]) == obstacle.objection
+          or stick.objection_to(outline, obstacle.entry) == obstacle.objection
       }
     // Some stick would take it, if that were empty.
     :no_room(space) => any stick in sticks {

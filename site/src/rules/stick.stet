@@ -2,6 +2,7 @@
 import json { Json }
 import ../sizes { ByteCount }
 import ./library { Entry }
+import ./outline { Outline }
 
 pub table Format | label: Str    | summary: Str {
   fat32          | "FAT32"       | "How most sticks up to 32 GB come. It can't hold a file of 4.3 GB (4 GiB) or more."
@@ -45,9 +46,9 @@ pub fn Stick.space_for(self, entry: Entry) -> Int {
 pub type Objection = over_fat32_limit | awkward_name
 
 // Why this stick couldn't take an entry, however much room it had.
-pub fn Stick.objection_to(self, entry: Entry) -> Objection? {
-  if @format != :exact and not entry.has_portable_name { return :awkward_name }
-  if @format == :fat32 and entry.size >= 4 * gibibyte { return :over_fat32_limit }
+pub fn Stick.objection_to(self, outline: Outline, at: Size) -> Objection? {
+  if @format != :exact and outline.awkward_names.has(at) { return :awkward_name }
+  if @format == :fat32 and outline.library.entries[at].size >= 4 * gibibyte { return :over_fat32_limit }
   none
 }
 
