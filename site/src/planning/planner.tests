@@ -13,6 +13,11 @@ test "a library that fits one stick isn't cut" {
   expect divide(marked("3 a/x, 4 b/y"), [5, 7]) == ["", "a/x b/y"]
 }
 
+test "a file that fits no stick doesn't get the rest cut" {
+  expect divide(marked("4 a/x, 3 a/y, 99 a/huge, 4 b/x, 2 b/y"), [13, 10])
+    == ["a/x a/y b/x b/y", ""]
+}
+
 test "the cut is made between the top folders, even though that leaves room unused" {
   expect divide(marked("4 a/x, 4 a/y, 1 b/x, 4 b/y"), [10, 5]) == ["a/x a/y", "b/x b/y"]
 }
