@@ -1,4 +1,5 @@
 import random
+import ../listing/listing { Version }
 import ../rules/changes { record_of }
 import ../rules/fixtures { files_on, marked, position, sticks }
 import ../rules/outline { Outline }
@@ -118,4 +119,26 @@ test "folders that can fill the sticks exactly aren't cut" (shares: [(u8, u8); 8
   plan = make_plan(Job(marked(lines.join(", ")), sticks(capacities)))
   expect plan.left_out.is_empty()
   expect plan.outline.positions_where(at => at > 0 and plan.is_cut(at)) == []
+}
+
+test "a file that fits no stick is planned for as if it were skipped" (
+  seed: u64,
+  priority: Priority,
+) {
+  var rng = random.new(seed)
+  var scene = RealScene.draw(edit rng), record: Record = Map()
+  if rng.below(2) == 0 {
+    record = record_of(make_plan(scene.job()))
+    scene.pass_month(edit rng)
+  }
+
+  path = "{prefix(folders[rng.below(folders.size)])}huge"
+  scene.files[path] = Version { size: 1 << 40 }
+  job = scene.job()
+
+  // In a whole folder or an index, it holds back what has to go with it.
+  if job.outline.roles[position(job.outline, path)] == :bound { return }
+  scene.marks.set_chosen(path, false)
+  expect record_of(make_plan(job, record, priority))
+    == record_of(make_plan(scene.job(), record, priority))
 }
