@@ -108,9 +108,7 @@ fn rescues(draft: Draft, job: Job) -> List<Draft> {
   if is_nearly_full(draft, job) { return [] }
 
   room = draft.rooms.sum()
-  hopeful = job.units.filter(
-    unit => not draft.is_placed(unit) and job.bytes[unit] <= room and job.fits_some_stick(unit)
-  )
+  hopeful = job.units.filter(unit => not draft.is_placed(unit) and job.bytes[unit] <= room)
   for rank, unit in hopeful.sorted_by(unit => -job.bytes[unit]) {
     if rank == units_tried_per_rescue { break }
     found = job.all_sticks().filter_map(stick => rescue(draft, job, unit, stick))

@@ -33,16 +33,16 @@ pub fn Job.new(outline: Frozen<Outline>, sticks: [Stick]) -> Job {
     has_files[anchor] = true
   }
 
-  bundles_within = outline.library.totals(at => if has_files[at] { 1 } else { 0 })
-  anchors = outline.positions_where(at => has_files[at])
-  Job {
-    outline,
-    sticks,
-    bundles: sticks.map(stick => bundles_on(stick, outline.value)),
-    bytes,
-    units: anchors.filter(at => bundles_within[at] == 1),
-    indexed_folders: anchors.filter(at => bundles_within[at] > 1).reversed(),
-  }
+  bundles = sticks.map(stick => bundles_on(stick, outline.value))
+  var job = Job { outline, sticks, bundles, bytes, units: [], indexed_folders: [] }
+
+  // What fits no stick is set aside, or no folder above it would seem to fit either.
+  can_go = List.filled_by(outline.size(), at => has_files[at] and job.fits_some_stick(at))
+  bundles_within = outline.library.totals(at => if can_go[at] { 1 } else { 0 })
+  anchors = outline.positions_where(at => can_go[at])
+  job.units = anchors.filter(at => bundles_within[at] == 1)
+  job.indexed_folders = anchors.filter(at => bundles_within[at] > 1).reversed()
+  job
 }
 
 spec fn are_bundles(bundles: [Bundle], stick: Stick, outline: Outline) -> Bool {
@@ -134,7 +134,7 @@ spec fn Job.is_lacking(self, part: Int, entry: Size, held: Set<Size>, from: Int)
 
 pub fn Job.all_sticks(self) -> List<Size> { List.filled_by(@sticks.size, stick => stick) }
 
-pub fn Job.fits_some_stick(self, at: Size) -> Bool {
+fn Job.fits_some_stick(self, at: Size) -> Bool {
   @all_sticks().any(stick => {
     need = @alone_on(stick, at)
     need.obstacle is none and need.space <= @sticks[stick].capacity
