@@ -24,12 +24,21 @@ The brief is silent on these, so here's what was decided.
 - **What goes when there isn't room for everything?** The page carries as many bytes as it can find room for. It doesn't know what matters most, so skip what doesn't.
 - **Fewer cuts, or less copying?** Less copying. *Repack for fewer cuts* reverses that until you mark the lists as copied, or use a new listing.
 
+These can do harm as they stand, and need the owner's answer. The first two should have it before a release.
+
+- **Should the form also ask for the size on a stick's label?** The block size is worked out from the room that you give, so a real stick can overflow if you give only part of it. With 7 GB of a 32 GB stick in FAT32, 50,000 small pages count for 211 MB, and would take 826 MB. Nor is NTFS's record of about 1 KiB for each file counted. Until then, leave a margin.
+- **Should the page point out a mark whose folder has gone?** Marks go by path, so a whole folder that's renamed can be split, and a skipped one is carried. That also happens when the folder that absolute paths share changes from one month to the next. The preview warns only if no path is the same.
+- **Should more be refused?** The page accepts names that end in a dot or a space, names such as `aux.c`, and any number of files in one folder. Windows has trouble with those names, and a FAT32 folder holds only some 20,000 long ones. A script could then stop partway.
+- **Should a listing's unusable lines stay in view?** Only the preview reports them. Their files aren't in *Left out*, and a whole folder goes without them.
+- **Is any new date a change?** It is now, so going from `find` to `dir` recopies everything. So may daylight saving time, if it shifts the times that `dir` prints. Ignoring such dates would miss an edit that keeps a file's size.
+- **How long may a plan take?** The planner moves things aside for at most twelve files or whole folders. A thirteenth is left out for lack of room, and turns up in the lists once you've marked them as copied. A higher limit would slow such plans.
+
 ## The rules
 
 The planner (site/src/planning) only proposes. The code in site/src/rules carries out as much of that as the rules allow, and then adds whatever else still fits. These are **proved** for every listing, set of marks, set of sticks and proposal:
 
 - Each file that was read from the listing is in the tree once, with its size and date, under its own folder. The tree has nothing else but those folders.
-- No stick is filled past its capacity, counting each index file that's repeated on it.
+- No stick is filled past the capacity that you gave, by the page's estimate of each file's room, counting each index file that's repeated on it.
 - A folder marked whole is never split. A stick that has any of it has all that's chosen in it.
 - A stick that has any piece of a folder has all that's chosen of that folder's index.
 - No file is on two sticks, unless it's part of an index.
@@ -38,6 +47,7 @@ The planner (site/src/planning) only proposes. The code in site/src/rules carrie
 - The reason is true: there are no sticks, or each is too small even when empty, or each that's large enough refuses the file or folder that's named, or one would take it if it were empty.
 - A stick's lists delete just the recorded files that the plan doesn't give it, and copy just the planned files that are missing or changed. That leaves the planned paths, at their listed sizes. Those lists and *Left out* have one line for each of their files, with its path and size.
 - The record for *Mark all as copied* has just each stick's planned paths, sizes and dates.
+- Using a listing ends the example and any repack, and keeps your sticks. Outside the example, it also keeps your marks, and the paths and sizes that are recorded for each stick.
 
 site/src/rules/promises.stet states the rules about marks and chosen files in terms of paths alone.
 
@@ -53,7 +63,7 @@ These are **checked at run time**: a path from a listing, a backup or the browse
 
 These are **only tested**:
 
-- Reading a listing, and reporting its bad lines and its folders' shortfalls. Generated libraries of many folders are written as `find` and `dir /s` would write them, and every file has to come back.
+- Reading a listing, and reporting its bad lines and its folders' shortfalls. Generated libraries of many folders are written as `find` and `dir /s` would write them, and every file has to come back. The page's `find` command is also run on real names with every byte in them.
 - Rounding to blocks, FAT32's limit, refused names, dates, and the figures for each branch. Generated plans, for any mix of formats and over several months, are compared with a slow model that goes by paths.
 - Matching an index's names.
 - The wording of each reason and of the advice, and that a name is blamed before FAT32's limit.
@@ -87,6 +97,7 @@ Open that command's file, and don't paste it, if a name may not be in UTF-8. An 
 ## Other things you'd notice
 
 - Files and folders are rounded up to the block size that Windows usually gives that format and capacity. That's an estimate, and it leaves out the file system's own tables, so give the free space and not the label. *Exact sizes* turns it off, with the next rule.
+- A capacity with no unit is in gigabytes if it's under 1,000, and otherwise in bytes. `7.450` could be either, and is refused.
 - FAT32 takes no file of 4 GiB or more. No stick takes a name with one of `" * : < > ? |`, or the second of two chosen names that differ only by case.
 - *Left out* suggests skipping or cutting a folder only when something is left out for lack of room. It suggests renaming for a name that a stick can't store, and another format for FAT32's limit. A file that's held back by both a name and that limit is blamed on the name, since another format wouldn't help. With several reasons, it gives the advice for each, and with no sticks, it only suggests adding one.
 - A file has changed if its size has, or if both listings give it a date and those are written differently. A copy that was recorded without a date takes the next one that it's listed with. Going from `find` to `dir` recopies everything. A renamed file is deleted and copied again.
