@@ -1,5 +1,6 @@
 // Scripts that carry out one stick's lists. Each is run in the library's folder, and is given the
-// stick's. Before it deletes anything, it checks that it's in the library, with all that it will copy.
+// stick's. Before it deletes anything, it checks that it's in the library, with all that it will
+// copy.
 import ./listing/listing { FilePath, Listing, folders_in }
 import ./rules/changes { Changes }
 import ./rules/stick { Stick }

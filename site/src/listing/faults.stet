@@ -21,8 +21,7 @@ pub fn Fault.explanation(self) -> Text {
     :impossible_size => "has a size that's over 10 TB, or isn't a whole number of bytes"
     :two_sizes => "starts with a number and ends with a size, so either could be its size. A tab between the size and the path settles it"
     :unsafe_path => "has a path with “..” or a control character"
-    :unusable_name =>
-      "has a name that a stick can't store, with a backslash, a tab, a line break or an unreadable letter. Rename that file or folder"
+    :unusable_name => "has a name that a stick can't store, with a backslash, a tab, a line break or an unreadable letter. Rename that file or folder"
     :repeated => "repeats a path with another size or date"
     :unaccounted(folder, bytes) => {
       name = if folder == "" { "the library's own folder" } else { "“{folder}”" }

@@ -104,7 +104,9 @@ pub fn with_dates(record: Record, listed: Listing) -> Record {
 // The two have the same paths on each stick, at the same sizes.
 pub spec fn has_same_files(one: Record, other: Record) -> Bool {
   every id: Size {
-    every path: FilePath { one.get(id)?.get(path)?.size == other.get(id)?.get(path)?.size }
+    every path: FilePath {
+      one.get(id)?.get(path)?.size == other.get(id)?.get(path)?.size
+    }
   }
 }
 

@@ -38,9 +38,7 @@ pub spec fn Load.version_of(self, path: Str) -> Version? {
 pub fn Load.room(self) -> Int { @stick.capacity - @used }
 
 fn is_allowed(outline: Outline, stick: Stick, at: Size) -> Bool {
-  at < outline.size()
-    and outline.is_chosen(at)
-    and stick.objection_to(outline, at) is none
+  at < outline.size() and outline.is_chosen(at) and stick.objection_to(outline, at) is none
 }
 
 pub fn space_at(outline: Outline, stick: Stick, at: Size) -> Int {

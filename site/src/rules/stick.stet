@@ -48,7 +48,10 @@ pub type Objection = over_fat32_limit | awkward_name
 // Why this stick couldn't take an entry, however much room it had.
 pub fn Stick.objection_to(self, outline: Outline, at: Size) -> Objection? {
   if @format != :exact and outline.awkward_names.has(at) { return :awkward_name }
-  if @format == :fat32 and outline.library.entries[at].size >= 4 * gibibyte { return :over_fat32_limit }
+  if @format == :fat32 and outline.library.entries[at].size >= 4 * gibibyte {
+    return :over_fat32_limit
+  }
+
   none
 }
 

@@ -11,7 +11,9 @@ import ../sizes
 import ../state
 
 // `tr` turns a line break in a name into a tab, for which that file is then reported.
-const find_command = `find . -type f -printf '%s\t%T@\t%P\0' | tr '\r\n\0' '\t\t\n' > ../listing.txt`
+const find_command =
+  `find . -type f -printf '%s\t%T@\t%P\0' | tr '\r\n\0' '\t\t\n' > ../listing.txt`
+
 const dir_command = `cmd /u /c "dir /s /a /-c > ..\listing.txt"`
 const problems_named = 5
 const max_bytes_in_field = 200_000
