@@ -5,7 +5,7 @@ export LC_ALL=C
 work=$(mktemp -d)
 trap 'rm -rf "$work"' EXIT
 library="$work/library"
-find_command=$(sed -n 's/^const find_command = `\(.*\)`$/\1/p' site/src/views/listing_dialog.stet)
+find_command=$(cat site/src/scripts/list.sh)
 
 # Makes a library of files with these names, and prints what the page reads.
 read_back() {

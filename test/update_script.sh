@@ -8,7 +8,7 @@ library="$work/my library" stick="$work/the stick"
 write() { mkdir -p "$(dirname "$1")" && printf '%s' "$2" > "$1"; }
 
 # The command is taken from the page, so that a change to it is tried here too.
-find_command=$(sed -n 's/^const find_command = `\(.*\)`$/\1/p' site/src/views/listing_dialog.stet)
+find_command=$(cat site/src/scripts/list.sh)
 listing() { (cd "$1" && sh -c "${find_command:?}" && cat ../listing.txt); }
 
 # Takes the listings of what the stick holds, and of what it's to hold.

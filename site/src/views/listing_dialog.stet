@@ -11,8 +11,7 @@ import ../sizes
 import ../state
 
 // `tr` turns a line break in a name into a tab, for which that file is then reported.
-const find_command =
-  `find . -type f -printf '%s\t%T@\t%P\0' | tr '\r\n\0' '\t\t\n' > ../listing.txt`
+const find_command: Str = embed "../scripts/list.sh"
 
 const dir_command = `cmd /u /c "dir /s /a /-c > ..\listing.txt"`
 const problems_named = 5
@@ -67,7 +66,7 @@ pub view ListingDialog(on.close) {
         </p>
       }
       <div class="commands">
-        <Code title="Linux" language="sh" text={find_command} line_numbers={false} wrap/>
+        <Code title="Linux" language="sh" text={find_command.trim()} line_numbers={false} wrap/>
         <Code title="Windows" text={dir_command} line_numbers={false} wrap/>
       </div>
       if @opened is some((name, _)) {
