@@ -85,3 +85,48 @@ test "whatever form is open, it leaves alone a stick that another tab adds" {
   names = first.texts(css(".drive h2"))
   expect names.has("Red") and names.has("Blue")
 }
+
+test "the size on a stick's label picks its blocks, and its capacity still limits the load" {
+  set_time_limit(120s)
+  tab = open_tab("/")
+  tab.click("Start my own")
+  tab.click("Paste a listing")
+  tab.paste("Listing", List.filled_by(1000, n => "2000 p{n}.html").join("\n"))
+  tab.click("Use this listing")
+  tab.click("Add a stick")
+  tab.type("Capacity", "10 MB")
+  tab.click("Save")
+  expect tab.texts(css(".figures b")) == ["4.19 MB of 10 MB"] and tab.is_visible("Left out")
+
+  tab.click("Edit Stick 1")
+  tab.type("Size on the label", "32")
+  tab.click("Save")
+  tab.reload()
+  expect tab.texts(css(".figures b")) == ["9.99 MB of 10 MB"] and tab.is_visible("Left out 396")
+
+  tab.click("Edit Stick 1")
+  expect tab.value("Size on the label") == "32 GB"
+  tab.type("Format", "NTFS")
+  tab.click("Save")
+  expect tab.texts(css(".figures b")) == ["5.22 MB of 10 MB"] and tab.is_visible("Left out")
+}
+
+test "a label may be left blank, with a warning, but can't be unclear or under the capacity" {
+  tab = open_tab("/")
+  tab.click("Add a stick")
+  tab.type("Capacity", "10 MB")
+  expect tab.has_text(css("dialog"), "can undercount")
+  tab.type("Size on the label", "5 MB")
+  tab.click("Save")
+  expect tab.texts(css("dialog .alert")) == ["The size on the label can't be under the capacity."]
+  tab.type("Size on the label", "7.450")
+  expect tab.texts(css("dialog .alert"))
+    == ["Enter a size on the label such as 32 GB, or leave it blank."]
+  tab.click("Save")
+  expect tab.count(css(".drive")) == 4
+
+  tab.type("Size on the label", "10 MB")
+  expect not tab.has_text(css("dialog"), "can undercount")
+  tab.click("Save")
+  expect tab.count(css(".drive")) == 5
+}
