@@ -63,7 +63,7 @@ pub fn Model.totals(self, files: [Text], branch: Str) -> (Int, Int) {
 }
 
 fn block_size(stick: Stick) -> Int {
-  gibibytes = stick.capacity.ceil_div(1 << 30)
+  gibibytes = (stick.label else stick.capacity).ceil_div(1 << 30)
   match stick.format {
     :fat32 => 4096 << [8, 16, 32].count(step => gibibytes > step)
     :exfat => if gibibytes > 32 { 128 * 1024 } else { 32 * 1024 }
@@ -84,7 +84,7 @@ pub fn Model.space(self, stick: Stick, paths: [Text]) -> Int {
       64 + inside.sum(it => 96 + name(it).size / 13 * 32)
     }
 
-    size.round_up(block_size(stick))
+    size.round_up(block_size(stick)) + if stick.format == :ntfs { 1024 } else { 0 }
   })
 }
 

@@ -7,6 +7,7 @@ import ../rules/library { Library }
 import ../rules/marks { Marks }
 import ../rules/outline { Outline }
 import ../rules/stick { Format, Stick }
+import ../sizes { ByteCount }
 import ./scenes { prefix }
 
 const gibibyte = 1 << 30
@@ -85,14 +86,17 @@ fn RealScene.change_mark(edit self, edit rng: random.Rng) {
 
 // Adds a stick, or changes one. The ids have gaps and are out of order, as they are after removals.
 fn RealScene.put_stick(edit self, edit rng: random.Rng) {
-  capacity = if @has_videos {
+  room = if @has_videos {
     pick(edit rng, [2, 4, 5, 6, 8, 8, 10, 16, 32]) * gibibyte
   } else {
     pick(edit rng, [2, 6, 12, 16, 24, 32, 48, 64, 128]) * 4096
   }
 
+  capacity = near(edit rng, room)
+  printed = max(capacity, near(edit rng, pick(edit rng, [0, 8, 16, 32, 64]) * gibibyte))
+  label: ByteCount? = if rng.below(2) == 0 { printed } else { none }
   id: Size = rng.below(12)
   format = pick(edit rng, [Format.fat32, :fat32, :exfat, :ntfs, :exact])
   @sticks.retain(stick => stick.id != id)
-  @sticks.push(Stick { id, name: "Stick {id}", capacity: near(edit rng, capacity), format })
+  @sticks.push(Stick { id, name: "Stick {id}", capacity, format, label })
 }

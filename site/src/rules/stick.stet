@@ -13,7 +13,16 @@ pub table Format | label: Str    | summary: Str {
 
 pub Format is Json
 
-pub data Stick { key id: Size, name: Text, capacity: ByteCount, format: Format }
+pub data Stick {
+  key id: Size,
+  name: Text,
+  // The room that the library may use.
+  capacity: ByteCount,
+  format: Format,
+  // The size of the whole stick, as it's printed on it.
+  label: ByteCount? = none,
+} where (label else capacity) >= capacity, "must have a label that's at least its capacity"
+
 pub Stick is Json
 
 const gibibyte = 1 << 30
@@ -41,6 +50,12 @@ pub fn Stick.space_for(self, entry: Entry) -> Int {
   if @format == :exact and not entry.is_file() { return 0 }
   block = @block_size()
   entry.size.ceil_div(block) * block
+}
+
+// A file takes as much of a stick, however little of that stick is given to the library.
+pub proof fn room_ignores_capacity(stick: Stick, capacity: ByteCount, entry: Entry) {
+  require stick.label is some(label) and capacity <= label
+  claim Stick { ..stick, capacity }.space_for(entry) == stick.space_for(entry)
 }
 
 pub type Objection = over_fat32_limit | awkward_name
