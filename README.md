@@ -2,7 +2,7 @@
 
 A page that divides an offline library among mismatched memory sticks. It cuts the folder tree as high up as it can, colors each branch by its stick, and next month tells you the little that has to be copied and deleted. It has no server, and after one visit it opens without a connection.
 
-1. **Add your sticks,** each with its capacity and format.
+1. **Add your sticks,** each with its capacity, the size on its label and its format.
 2. **Paste a listing,** or open one. The page gives you the command for Linux (`find`) and for Windows (`dir /s`, in English or Spanish). Lines such as `12 MB Manuals/go.pdf` work too.
 3. **Mark folders** in the outline: keep one whole, send its index with every piece, or skip it.
 4. **Follow the copy and delete lists,** by hand or with a stick's script, and then press *Mark all as copied*.
@@ -26,7 +26,6 @@ The brief is silent on these, so here's what was decided.
 
 These can do harm as they stand, and need the owner's answer. The first two should have it before a release.
 
-- **Should the form also ask for the size on a stick's label?** The block size is worked out from the room that you give, so a real stick can overflow if you give only part of it. With 7 GB of a 32 GB stick in FAT32, 50,000 small pages count for 211 MB, and would take 826 MB. Nor is NTFS's record of about 1 KiB for each file counted. Until then, leave a margin.
 - **Should the page point out a mark whose folder has gone?** Marks go by path, so a whole folder that's renamed can be split, and a skipped one is carried. That also happens when the folder that absolute paths share changes from one month to the next. The preview warns only if no path is the same.
 - **Should more be refused?** The page accepts names that end in a dot or a space, names such as `aux.c`, and any number of files in one folder. Windows has trouble with those names, and a FAT32 folder holds only some 20,000 long ones. A script could then stop partway.
 - **Should a listing's unusable lines stay in view?** Only the preview reports them. Their files aren't in *Left out*, and a whole folder goes without them.
@@ -53,18 +52,18 @@ site/src/rules/promises.stet states the rules about marks and chosen files in te
 
 **Where the proofs stop:**
 
-- They take as given how much room a format needs for a file or a folder, what it refuses, which names match an index, and when two dates differ. Of those, it's only proved that a file counts for at least its listed size, and that a new size is a change.
+- They take as given how much room a format needs for a file or a folder, what it refuses, which names match an index, and when two dates differ. Of those, it's only proved that a file counts for at least its listed size, that the capacity doesn't change that count on a stick with a label, and that a new size is a change.
 - They need a listing in which no path is both a file and a folder, and sticks whose ids differ. It's proved that the reader gives such a listing, and that saving or removing a stick keeps the ids apart. What the browser has stored is trusted to be what the page wrote.
 - They end at the functions that the page calls. That it passes each one the right values, and draws its answer, is only tested.
 - They don't say that a plan is the best one. Another arrangement might carry a file that's left out.
 - They don't rule out a panic, or a wait without end.
 
-These are **checked at run time**: a path from a listing, a backup or the browser's storage is refused if it would lead out of the library. A backup is also refused if it lists a folder as a file, or gives two sticks one id.
+These are **checked at run time**: a path from a listing, a backup or the browser's storage is refused if it would lead out of the library. A backup is also refused if it lists a folder as a file, gives two sticks one id, or has a label that's under its stick's capacity.
 
 These are **only tested**:
 
 - Reading a listing, and reporting its bad lines and its folders' shortfalls. Generated libraries of many folders are written as `find` and `dir /s` would write them, and every file has to come back. The page's `find` command is also run on real names with every byte in them.
-- Rounding to blocks, FAT32's limit, refused names, dates, and the figures for each branch. Generated plans, for any mix of formats and over several months, are compared with a slow model that goes by paths.
+- Rounding to blocks, NTFS's records, FAT32's limit, refused names, dates, and the figures for each branch. Generated plans, for any mix of formats and over several months, are compared with a slow model that goes by paths.
 - Matching an index's names.
 - The wording of each reason and of the advice, and that a name is blamed before FAT32's limit.
 - That cuts are high and copying is low, and that a plan which was carried out leaves nothing more to do. This is bin packing. The planner tries six orders and a bounded search, so it can miss the best plan.
@@ -96,8 +95,8 @@ Open that command's file, and don't paste it, if a name may not be in UTF-8. An 
 
 ## Other things you'd notice
 
-- Files and folders are rounded up to the block size that Windows usually gives that format and capacity. That's an estimate, and it leaves out the file system's own tables, so give the free space and not the label. *Exact sizes* turns it off, with the next rule.
-- A capacity with no unit is in gigabytes if it's under 1,000, and otherwise in bytes. `7.450` could be either, and is refused.
+- Files and folders are rounded up to the block size that Windows usually gives a stick of that format, with that size on its label. With no label the capacity picks the block size, which can undercount, and the form says so. On NTFS each file and folder, the library's own too, counts for 1 KiB more. That's an estimate, and it leaves out the file system's other tables, so give the free space as the capacity. *Exact sizes* turns it off, and refuses nothing.
+- A capacity with no unit is in gigabytes if it's under 1,000, and otherwise in bytes. `7.450` could be either, and is refused. A label is read in the same way, and is refused if it's under the capacity.
 - FAT32 takes no file of 4 GiB or more. No stick takes a name with one of `" * : < > ? |`, or the second of two chosen names that differ only by case.
 - *Left out* suggests skipping or cutting a folder only when something is left out for lack of room. It suggests renaming for a name that a stick can't store, and another format for FAT32's limit. A file that's held back by both a name and that limit is blamed on the name, since another format wouldn't help. With several reasons, it gives the advice for each, and with no sticks, it only suggests adding one.
 - A file has changed if its size has, or if both listings give it a date and those are written differently. A copy that was recorded without a date takes the next one that it's listed with. Going from `find` to `dir` recopies everything. A renamed file is deleted and copied again.

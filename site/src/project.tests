@@ -48,6 +48,14 @@ test "a backup in which two sticks share an id is refused" {
   expect Project.from_backup(json.encode(project)) is none
 }
 
+test "a backup keeps a stick's label, and is refused if that's under the capacity" {
+  var project = copied_example()
+  project.setup.sticks[0].label = 16_000_000_000
+  backup = json.encode(project)
+  expect Project.from_backup(backup) == project
+  expect Project.from_backup(backup.replace("16000000000", "15499999999")) is none
+}
+
 test "one's own listing ends the example, though it has a file like one of the example's" {
   var project = copied_example()
   project.use_listing(files("3 kB LÉEME.txt, 5 MB Manuals/Python/tutorial.pdf"))

@@ -21,7 +21,11 @@ pub fn why_left_out(plan: Plan, file: Size, reason: Reason) -> Text {
 fn shortage(plan: Plan, space: Int) -> Text {
   most_room = plan.loads.map(load => load.room()).max() else 0
   if most_room < space { return "no stick has more than {sizes.show(most_room)} free" }
-  "any stick with that much free either can't store it or has blocks that are too large"
+
+  // NTFS may have the same blocks as another stick, and still need more for its records.
+  has_ntfs = plan.loads.any(load => load.stick.format == :ntfs and load.room() >= space)
+  cause = if has_ntfs { "would need more room for it" } else { "has blocks that are too large" }
+  "any stick with that much free either can't store it or {cause}"
 }
 
 fn needs(plan: Plan, file: Size, space: Int) -> Text {

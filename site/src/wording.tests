@@ -30,6 +30,14 @@ test "the free space on a stick that can't take a file isn't given as too little
   ]
 }
 
+test "NTFS's records aren't blamed on its blocks" {
+  fat32 = Stick { id: 0, name: "A", capacity: 8192, format: :fat32 }
+  plan = make_plan(Job(marked("1 a, 1 b"), [fat32, Stick { ..fat32, id: 1, format: :ntfs }]))
+  expect lists.left_out(plan).map(line => line.why) == [
+    "It needs 8.19 kB, and any stick with that much free either can't store it or would need more room for it.",
+  ]
+}
+
 test "another format isn't suggested when a name is in the way too" {
   outline = marked(each("1 w/a:b, 5 GB w/disc.iso", "5 GB why?/disc.iso"), whole: ["w"])
   expect advice(make_plan(Job(outline, two_formats)))

@@ -3,10 +3,13 @@ import random
 import ../listing/listing { Listing }
 import ../lists { Line }
 import ../rules/changes { Record, changes_for, record_of }
+import ../rules/fixtures { marked }
+import ../rules/job { Job }
 import ../rules/load { Load }
-import ../rules/plan { Plan }
+import ../rules/plan { Plan, Reason }
+import ../rules/stick { Format, Stick }
 import ../rules/tally { Tally }
-import ../sizes
+import ../sizes { ByteCount }
 import ../wording
 import ./model { Model }
 import ./planner { Priority, make_plan }
@@ -156,4 +159,18 @@ test "month after month, the lists leave on each stick just what's planned and r
     expect changes_for(make_plan(scene.job(), record), record).all(changes => changes.is_empty())
     scene.pass_month(edit rng)
   }
+}
+
+fn on_ten_megabytes(format: Format, label: ByteCount?) -> (Int, List<Reason>) {
+  pages = marked(List.filled_by(1000, n => "2000 p{n}.html").join(", "))
+  plan = make_plan(Job(pages, [Stick { id: 0, name: "A", capacity: 10_000_000, format, label }]))
+  (plan.loads[0].used, plan.left_out.values())
+}
+
+test "a thousand small pages take the blocks of the label, and NTFS's records" {
+  expect on_ten_megabytes(:fat32, none) == (4_194_304, [])
+  expect on_ten_megabytes(:fat32, 32_000_000_000)
+    == (9_994_240, List.filled(396, Reason.no_room(114_688)))
+  expect on_ten_megabytes(:ntfs, none) == (5_219_328, [])
+  expect on_ten_megabytes(:ntfs, 32_000_000_000) == (5_219_328, [])
 }

@@ -31,7 +31,7 @@ test "files and folders take up whole blocks" {
     (Format.fat32, 32, 4 * 16_384),
     (Format.exfat, 32, 4 * 32_768),
     (Format.exfat, 64, 4 * 131_072),
-    (Format.ntfs, 64, 5 * 4096),
+    (Format.ntfs, 64, 5 * 4096 + 4 * 1024),
   )
   var load = formatted(outline, format, gigabytes * 1_000_000_000)
   expect load.add(0)

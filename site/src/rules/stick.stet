@@ -7,7 +7,7 @@ import ./outline { Outline }
 pub table Format | label: Str    | summary: Str {
   fat32          | "FAT32"       | "How most sticks up to 32 GB come. It can't hold a file of 4.3 GB (4 GiB) or more."
   exfat          | "exFAT"       | "How larger sticks come. Even a tiny file takes up 32 KiB or more."
-  ntfs           | "NTFS"        | "Usual on external disks. Files are rounded up to 4 KiB."
+  ntfs           | "NTFS"        | "Usual on external disks. Files are rounded up to 4 KiB, and each takes 1 KiB more."
   exact          | "Exact sizes" | "Files count just as they're listed, with nothing added for the file system."
 }
 
@@ -27,16 +27,20 @@ pub Stick is Json
 
 const gibibyte = 1 << 30
 
-// The block size that Windows picks when it formats a stick of this capacity.
+// NTFS keeps a record of this size for each file and folder.
+const ntfs_record = 1024
+
+// The block size that Windows picks when it formats a stick of this size.
 fn Stick.block_size(self) -> Int {
   claim result > 0
 
+  size = @label else @capacity
   match @format {
-    :fat32 if @capacity <= 8 * gibibyte => 4096
-    :fat32 if @capacity <= 16 * gibibyte => 8192
-    :fat32 if @capacity <= 32 * gibibyte => 16_384
+    :fat32 if size <= 8 * gibibyte => 4096
+    :fat32 if size <= 16 * gibibyte => 8192
+    :fat32 if size <= 32 * gibibyte => 16_384
     :fat32 => 32_768
-    :exfat if @capacity <= 32 * gibibyte => 32_768
+    :exfat if size <= 32 * gibibyte => 32_768
     :exfat => 131_072
     :ntfs => 4096
     :exact => 1
@@ -49,7 +53,7 @@ pub fn Stick.space_for(self, entry: Entry) -> Int {
 
   if @format == :exact and not entry.is_file() { return 0 }
   block = @block_size()
-  entry.size.ceil_div(block) * block
+  entry.size.ceil_div(block) * block + if @format == :ntfs { ntfs_record } else { 0 }
 }
 
 // A file takes as much of a stick, however little of that stick is given to the library.

@@ -20,17 +20,19 @@ pub view StickDialog(edited: Size?, on.close) {
 
   var name: Text = @existing?.name else "Stick {@id + 1}"
   var typed_capacity = @existing.map(it => sizes.show_exactly(it.capacity)) else ""
+  var typed_label = @existing?.label.map(size => sizes.show_exactly(size)) else ""
   var format: Format = @existing?.format else :fat32
   var was_wiped = false
   var was_submitted = false
 
   live capacity: ByteCount? = sizes.parse_capacity(@typed_capacity)
-  live problem = problem_with(@id, @name, @capacity)
+  live label: ByteCount? = sizes.parse_capacity(@typed_label)
+  live problem = problem_with(@id, @name, @capacity, @typed_label)
 
   fn save() {
     @was_submitted = true
     if @problem is none and @capacity is some(capacity) {
-      saved = Stick { id: @id, name: @name.trim(), capacity, format: @format }
+      saved = Stick { id: @id, name: @name.trim(), capacity, format: @format, label: @label }
       forgets = @was_wiped
       state.change(project => {
         project.save_stick(saved)
@@ -62,6 +64,19 @@ pub view StickDialog(edited: Size?, on.close) {
         </small>
       </label>
       <label>
+        "Size on the label"
+        <input aria-label="Size on the label" value={edit @typed_label} placeholder="8 GB"/>
+        <small>
+          if @label is some(bytes) {
+            <b>"That's {bytes.with_commas()} bytes."</b>
+            " It picks the size of the stick's blocks."
+          } else {
+            <b class="warning">"Without this, the page can undercount the room that files take."</b>
+            " A larger FAT32 or exFAT stick has larger blocks, and the capacity is all there is to go by."
+          }
+        </small>
+      </label>
+      <label>
         "Format"
         <select aria-label="Format" value={edit @format}>
           for choice in Format.all { <option value={choice.name}>{choice.label}</option> }
@@ -88,7 +103,7 @@ pub view StickDialog(edited: Size?, on.close) {
   </Dialog>
 }
 
-fn problem_with(id: Size, name: Str, capacity: ByteCount?) -> Text? {
+fn problem_with(id: Size, name: Str, capacity: ByteCount?, typed_label: Str) -> Text? {
   if name.is_blank() { return "Give the stick a name." }
   if state.setup.sticks.any(
     other => other.id != id and unicode.equals_no_case(other.name, name.trim())
@@ -96,5 +111,9 @@ fn problem_with(id: Size, name: Str, capacity: ByteCount?) -> Text? {
     return "Another stick has that name."
   }
 
-  if capacity is none { "Enter a capacity such as 7.7 GB or 950 MB." } else { none }
+  room = capacity else return "Enter a capacity such as 7.7 GB or 950 MB."
+  if typed_label.is_blank() { return none }
+  label = sizes.parse_capacity(typed_label)
+    else return "Enter a size on the label such as 32 GB, or leave it blank."
+  if label < room { "The size on the label can't be under the capacity." } else { none }
 }
