@@ -12,11 +12,15 @@ pub const small_library =
 pub fn open_small() -> BrowserTab {
   var setup = Setup { sticks: sticks([100, 60]) }
   setup.marks.set_index("go", "index.*")
+  open_with(setup, small_library)
+}
+
+pub fn open_with(setup: Setup, listing: Str) -> BrowserTab {
   tab = open_tab("/")
   tab.store_file("project/setup", json.encode(Part.setup(setup)).bytes)
   tab.store_file(
     "project/listing",
-    json.encode(Part.listing(Frozen.of(files(small_library)))).bytes,
+    json.encode(Part.listing(Frozen.of(files(listing)))).bytes,
   )
   tab.reload()
   tab
@@ -29,3 +33,8 @@ pub fn places(tab: BrowserTab, path: Str) -> List<Text> {
 }
 
 pub fn table_cells(tab: BrowserTab) -> List<Text> { tab.texts(css("tbody :is(th, td)")) }
+
+pub fn type_listing(tab: BrowserTab, listing: Str) {
+  tab.click("Paste a listing")
+  tab.type("Listing", listing.replace(", ", "\n"))
+}
