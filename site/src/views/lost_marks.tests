@@ -43,3 +43,44 @@ test "a renamed folder's marks are shown until they're forgotten, or it returns"
   tab.click("Undo")
   expect shown(tab) == both[..1]
 }
+
+// What a marked path may be in the next listing, in the order that they're shown.
+table Fate    | path: Str     | is_listed: Bool | is_folder: Bool {
+  top         | ""            | true            | true
+  other_case  | "DEEP"        | false           | false
+  start       | "dee"         | false           | false
+  high_folder | "deep"        | true            | true
+  low_folder  | "deep/er"     | true            | true
+  gone_inside | "deep/gone"   | false           | false
+  moved       | "er"          | false           | false
+  file        | "file"        | true            | false
+  under_file  | "file/inside" | false           | false
+}
+
+test "whatever becomes of its path, each kind of mark is shown just if it's lost" {
+  var setup = Setup {}, lost = List<Text>()
+  for fate in Fate.all {
+    setup.marks.set_whole(fate.path, true)
+    setup.marks.set_index(fate.path, "index.*")
+    setup.marks.set_chosen(fate.path, fate == :top)
+    if not fate.is_folder {
+      lost.extend(["whole mark on “{fate.path}”", "index mark on “{fate.path}”"])
+    }
+
+    if not fate.is_listed { lost.push("skip mark on “{fate.path}”") }
+  }
+
+  // Some of them are lost already, and that doesn't keep them out of the preview.
+  tab = open_with(setup, "1 DEEP/x, 1 dee/x, 1 deep/gone/x, 1 file/inside/x")
+  type_listing(tab, "1 deep/er/x, 1 file")
+  expect previewed(tab) == lost
+  tab.click("Use this listing")
+  expect shown(tab) == lost
+
+  // Forgetting one leaves the other kinds on that path, and that kind on the other paths.
+  for mark in ["whole mark on “DEEP”", "index mark on “dee”", "skip mark on “er”"] {
+    tab.click("Forget the {mark}")
+    lost.retain(other => other != mark)
+    expect shown(tab) == lost
+  }
+}
