@@ -26,7 +26,6 @@ The brief is silent on these, so here's what was decided.
 
 These can do harm as they stand, and need the owner's answer. The first two should have it before a release.
 
-- **Should the page point out a mark whose folder has gone?** Marks go by path, so a whole folder that's renamed can be split, and a skipped one is carried. That also happens when the folder that absolute paths share changes from one month to the next. The preview warns only if no path is the same.
 - **Should more be refused?** The page accepts names that end in a dot or a space, names such as `aux.c`, and any number of files in one folder. Windows has trouble with those names, and a FAT32 folder holds only some 20,000 long ones. A script could then stop partway.
 - **Should a listing's unusable lines stay in view?** Only the preview reports them. Their files aren't in *Left out*, and a whole folder goes without them.
 - **Is any new date a change?** It is now, so going from `find` to `dir` recopies everything. So may daylight saving time, if it shifts the times that `dir` prints. Ignoring such dates would miss an edit that keeps a file's size.
@@ -47,6 +46,7 @@ The planner (site/src/planning) only proposes. The code in site/src/rules carrie
 - A stick's lists delete just the recorded files that the plan doesn't give it, and copy just the planned files that are missing or changed. That leaves the planned paths, at their listed sizes. Those lists and *Left out* have one line for each of their files, with its path and size.
 - The record for *Mark all as copied* has just each stick's planned paths, sizes and dates.
 - Using a listing ends the example and any repack, and keeps your sticks. Outside the example, it also keeps your marks, and the paths and sizes that are recorded for each stick.
+- The lost marks are just those whose path the listing lacks, and the whole and index marks whose path is a file. Forgetting one removes no other mark.
 
 site/src/rules/promises.stet states the rules about marks and chosen files in terms of paths alone.
 
@@ -100,6 +100,7 @@ Open that command's file, and don't paste it, if a name may not be in UTF-8. An 
 - FAT32 takes no file of 4 GiB or more. No stick takes a name with one of `" * : < > ? |`, or the second of two chosen names that differ only by case.
 - *Left out* suggests skipping or cutting a folder only when something is left out for lack of room. It suggests renaming for a name that a stick can't store, and another format for FAT32's limit. A file that's held back by both a name and that limit is blamed on the name, since another format wouldn't help. With several reasons, it gives the advice for each, and with no sticks, it only suggests adding one.
 - A file has changed if its size has, or if both listings give it a date and those are written differently. A copy that was recorded without a date takes the next one that it's listed with. Going from `find` to `dir` recopies everything. A renamed file is deleted and copied again.
+- Marks go by path, so a rename loses them, and the page doesn't guess the new name. The preview names each mark that would be lost under the new listing, even one that's lost already. They're then shown above the tabs, each until its path returns or you forget it, which Undo takes back. The example's marks go silently when your own listing replaces it.
 - Absolute paths lose the folder that they all share. In a listing from `find`, `C:` is just a folder.
 - With *Leave things in place*, a file moves only if its stick overflows, a mark calls for it, or that makes room for something that would be left out.
 - Where the cuts come out the same, the free space is spread among the sticks, so that folders have room to grow.

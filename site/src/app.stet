@@ -6,6 +6,7 @@ import widgets/tooltips { Tooltips }
 import ./state
 import ./views/backup_menu { BackupMenu }
 import ./views/listing_dialog { ListingDialog }
+import ./views/lost_marks { LostMarks }
 import ./views/sections { Sections }
 import ./views/shelf { Shelf }
 import ./views/welcome { ExampleNote, FirstSteps }
@@ -28,6 +29,7 @@ view Page() {
         }
         if state.setup.is_example { <ExampleNote/> }
         <Shelf/>
+        <LostMarks/>
         if state.files.is_empty() {
           <FirstSteps on.paste={@is_pasting = true}/>
         } else {

@@ -4,7 +4,7 @@ import ./example
 import ./listing/listing { Listing, folders_in, has_only_files }
 import ./planning/planner { Priority }
 import ./rules/changes { Record, has_same_files, with_dates }
-import ./rules/marks { Marks }
+import ./rules/marks { Mark, Marks }
 import ./rules/stick { Stick }
 
 pub data Setup {
@@ -86,6 +86,16 @@ pub fn Project.mark_as_copied(edit self, record: Record) {
   @setup.priority = :least_copying
 }
 
+// A saved project may be called the example, and yet have its owner's listing and marks.
+fn Project.is_the_example(self) -> Bool {
+  @setup.is_example and example.is_either_month(@listing.value)
+}
+
+// The marks that would be lost once this listing was used. The example's aren't anyone's to lose.
+pub fn Project.marks_lost_by(self, listing: Listing) -> List<Mark> {
+  if @is_the_example() { [] } else { @setup.marks.lost_in(listing) }
+}
+
 // Takes someone's own listing. If it replaces the example's, the example's marks go, and so does
 // its record, which would ask them to delete files that they never had.
 pub fn Project.use_listing(edit self, listing: Listing) {
@@ -96,8 +106,7 @@ pub fn Project.use_listing(edit self, listing: Listing) {
     or (identical(@setup.marks, old @setup.marks)
       and has_same_files(@record.value, old @record.value))
 
-  // A saved project may be called the example, and yet have its owner's listing and marks.
-  if @setup.is_example and example.is_either_month(@listing.value) {
+  if @is_the_example() {
     self = Project { ..Project.empty(), setup: Setup { sticks: @setup.sticks } }
   }
 

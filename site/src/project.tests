@@ -23,6 +23,16 @@ test "a new listing keeps the marks and the record" {
   expect project == Project { ..copied_example(), setup, listing: Frozen.of(files("2 b")) }
 }
 
+test "the preview names the marks that are lost once the listing is used" {
+  var project = copied_example()
+  project.setup.is_example = each(false, true)
+  if each(false, true) { project.listing = Frozen.of(files("1 a")) }
+  next = files("2 Manuals/MDN/x, 2 Courses")
+  previewed = project.marks_lost_by(next)
+  project.use_listing(next)
+  expect previewed == project.setup.marks.lost_in(next)
+}
+
 test "one's own listing keeps only the sticks of the example" {
   var project = copied_example()
   project.use_listing(files("5 index.html"))

@@ -49,6 +49,7 @@ live current_job = Job(Frozen.of(Outline(@tree, @setup.marks)), @setup.sticks)
 pub live plan = make_plan(@current_job, @record.value, @setup.priority)
 pub live totals = Tally(@plan)
 pub live to_do = changes_for(@plan, @record.value)
+pub live lost_marks = @setup.marks.lost_in(@files.value)
 
 pub live is_up_to_date = @to_do.all(it => it.is_empty())
 

@@ -1,6 +1,7 @@
 // What the owner has asked of particular folders. Marks go by path, so they outlast a new listing.
 import json { Json }
 import unicode
+import ../listing/listing { Listing, folders_in, is_folder_in }
 
 pub data Marks {
   skipped: Set<Text> = Set(),
@@ -23,6 +24,55 @@ pub fn Marks.set_whole(edit self, path: Str, is_whole: Bool) {
 
 pub fn Marks.set_index(edit self, path: Str, patterns: Text?) {
   if patterns is some(names) { @indexes[path] = names } else { _ = @indexes.swap_remove(path) }
+}
+
+pub type Kind = whole | index | skip
+pub data Mark { path: Text, kind: Kind }
+
+pub spec fn Marks.has(self, mark: Mark) -> Bool {
+  match mark.kind {
+    :whole => @whole.has(mark.path)
+    :index => @indexes.has(mark.path)
+    :skip => @skipped.has(mark.path)
+  }
+}
+
+pub fn Marks.forget(edit self, mark: Mark) {
+  claim every other: Mark { @has(other) == (other != mark and (old self).has(other)) }
+
+  match mark.kind {
+    :whole => @set_whole(mark.path, false)
+    :index => @set_index(mark.path, none)
+    :skip => @set_chosen(mark.path, true)
+  }
+}
+
+// The marks that have nothing to apply to in this listing, in the order of their paths.
+pub fn Marks.lost_in(self, files: Listing) -> List<Mark> {
+  claim every mark: Mark {
+    result.has(mark) == (@has(mark) and not applies(mark, files))
+  }
+
+  folders = folders_in(files)
+  lost = @all().filter(mark => {
+    is_folder = mark.path == "" or folders.has(mark.path)
+    not is_folder and not (mark.kind == :skip and files.has(mark.path))
+  })
+
+  lost.sorted_by(mark => mark.path[..])
+}
+
+fn Marks.all(self) -> List<Mark> {
+  claim every mark: Mark { result.has(mark) == @has(mark) }
+
+  @whole.keys().map(path => Mark { path, kind: :whole })
+    + @indexes.keys().map(path => Mark { path, kind: :index })
+    + @skipped.keys().map(path => Mark { path, kind: :skip })
+}
+
+// Any mark can be on a folder, but a file can only be skipped.
+spec fn applies(mark: Mark, files: Listing) -> Bool {
+  mark.path == "" or is_folder_in(files, mark.path) or (mark.kind == :skip and files.has(mark.path))
 }
 
 // Whether something that's directly in `folder` is part of its index.

@@ -1,3 +1,5 @@
+import ./fixtures { files }
+
 fn slowly_matches(pattern: Str, name: Str) -> Bool {
   if pattern == "" { return name == "" }
   if pattern[0] == '*' {
@@ -37,4 +39,10 @@ test "an accent matches whether it's written as one character or as two" {
   marks.set_index("", each("índice*", "i\u{301}ndice*"))
   expect marks.is_index("", each("Índice.html", "I\u{301}ndice.html"))
   expect not marks.is_index("", "indice.html")
+}
+
+test "a mark from a backup is lost if it isn't on a path at all" {
+  path = Text(each("../a", "/a", "a/", "a\\b"))
+  marks = Marks { skipped: Set.of([path, ""]) }
+  expect marks.lost_in(files("1 a/b")) == [Mark { path, kind: :skip }]
 }

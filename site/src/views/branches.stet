@@ -69,8 +69,11 @@ view Branch(at: Size) {
       }
     />
     <span class="name">{entry.name()}</span>
-    if outline.is_marked_whole(at) { <span class="mark"><Icon name={icons.lock}/>"whole"</span> }
-    if outline.has_index(at) {
+    // On a file, these two marks are lost.
+    if outline.is_marked_whole(at) and not entry.is_file() {
+      <span class="mark"><Icon name={icons.lock}/>"whole"</span>
+    }
+    if outline.has_index(at) and not entry.is_file() {
       <span class="mark"><Icon name={icons.bookmark}/>"indexed"</span>
     }
     if outline.is_index(at) {

@@ -9,6 +9,7 @@ import ../listing/reading { decode, read_listing }
 import ../rules/changes { Changes }
 import ../sizes
 import ../state
+import ./lost_marks { MarkList }
 
 // `tr` turns a line break in a name into a tab, for which that file is then reported.
 const find_command: Str = embed "../scripts/list.sh"
@@ -25,6 +26,7 @@ pub view ListingDialog(on.close) {
   var is_file_unreadable = false
 
   live found = read_listing(if @opened is some((_, text)) { text } else { @typed })
+  live lost = if @found.files.is_empty() { [] } else { state.current().marks_lost_by(@found.files) }
 
   action open(files: List<File>) {
     restart if running
@@ -92,6 +94,11 @@ pub view ListingDialog(on.close) {
         </p>
       }
       if not @found.files.is_empty() { <p role="status">{summary_of(@found.files)}</p> }
+      if not @lost.is_empty() {
+        <MarkList marks={@lost} can_forget={false}>
+          "With this listing, {@lost.size.with_noun("mark", "marks")} would be lost:"
+        </MarkList>
+      }
       if not @found.problems.is_empty() { <Problems problems={@found.problems}/> }
       <div class="row">
         <FileButton multiple={false} on.files={open(value)}>"Open a file"</FileButton>

@@ -11,6 +11,10 @@ fn previewed(tab: BrowserTab) -> List<Text> { tab.texts(css("dialog .lost-marks 
 
 fn shown(tab: BrowserTab) -> List<Text> { tab.texts(css("main .lost-marks li span")) }
 
+fn badges(tab: BrowserTab, path: Str) -> List<Text> {
+  tab.texts(css(".branch[data-path='{path}'] .mark"))
+}
+
 test "a renamed folder's marks are shown until they're forgotten, or it returns" {
   set_time_limit(120s)
   var setup = Setup { sticks: sticks([2_000_000_000]) }
@@ -39,7 +43,7 @@ test "a renamed folder's marks are shown until they're forgotten, or it returns"
   expect previewed(tab) == []
   tab.click("Use this listing")
   expect tab.count(css(".lost-marks")) == 0
-  expect tab.texts(css("{row("Go")} .mark")) == ["whole"]
+  expect badges(tab, "Go") == ["whole"]
   tab.click("Undo")
   expect shown(tab) == both[..1]
 }
@@ -76,6 +80,8 @@ test "whatever becomes of its path, each kind of mark is shown just if it's lost
   expect previewed(tab) == lost
   tab.click("Use this listing")
   expect shown(tab) == lost
+  expect badges(tab, "deep") == ["whole", "indexed"]
+  expect tab.is_visible(row("file")) and badges(tab, "file") == []
 
   // Forgetting one leaves the other kinds on that path, and that kind on the other paths.
   for mark in ["whole mark on “DEEP”", "index mark on “dee”", "skip mark on “er”"] {
@@ -83,4 +89,12 @@ test "whatever becomes of its path, each kind of mark is shown just if it's lost
     lost.retain(other => other != mark)
     expect shown(tab) == lost
   }
+}
+
+test "the example's marks go silently" {
+  tab = open_tab("/")
+  type_listing(tab, "1 a")
+  expect tab.is_visible("Found 1 file, 1 B in all.") and previewed(tab) == []
+  tab.click("Use this listing")
+  expect tab.count(css(".lost-marks")) == 0
 }

@@ -18,10 +18,7 @@ pub fn open_small() -> BrowserTab {
 pub fn open_with(setup: Setup, listing: Str) -> BrowserTab {
   tab = open_tab("/")
   tab.store_file("project/setup", json.encode(Part.setup(setup)).bytes)
-  tab.store_file(
-    "project/listing",
-    json.encode(Part.listing(Frozen.of(files(listing)))).bytes,
-  )
+  tab.store_file("project/listing", json.encode(Part.listing(Frozen.of(files(listing)))).bytes)
   tab.reload()
   tab
 }
