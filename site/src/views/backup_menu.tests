@@ -1,13 +1,7 @@
-import test_tabs { BrowserTab, css }
-import ./visits { open_small, places }
+import test_tabs { css }
+import ./visits { open_small, places, restore }
 
 with test_tabs
-
-fn restore(tab: BrowserTab, text: Str) {
-  tab.add_file("backup.json", "application/json", text.bytes)
-  tab.click("Backup")
-  tab.type(css("input[type=file]"), "backup.json")
-}
 
 test "a backup brings back the sticks, the marks and what was copied" {
   tab = open_small()

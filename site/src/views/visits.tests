@@ -35,3 +35,9 @@ pub fn type_listing(tab: BrowserTab, listing: Str) {
   tab.click("Paste a listing")
   tab.type("Listing", listing.replace(", ", "\n"))
 }
+
+pub fn restore(tab: BrowserTab, text: Str) {
+  tab.add_file("backup.json", "application/json", text.bytes)
+  tab.click("Backup")
+  tab.type(css("input[type=file]"), "backup.json")
+}
