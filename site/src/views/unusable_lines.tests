@@ -47,3 +47,66 @@ test "a line that can't be used stays under Left out until the next listing" {
   tab.click("Undo")
   expect_second_line(tab)
 }
+
+// There's a line with each of the faults, and more of them than the preview explains.
+const mixed_lines: List<Text> = [
+  "5 MB a",
+  "<b>oops</b>",
+  "",
+  "99 TB b",
+  "9 MB folder/",
+  "01 Intro.mp4 700 MB",
+  "2 ../secrets",
+  "500 c",
+  "5\t1767225600.5000000000\tback\\slash",
+  "6 MB a",
+  "1.250 GB d",
+]
+
+// The start of an explanation is enough to tell which it is.
+fn expect_every_fault(tab: BrowserTab) {
+  tab.click("Left out 9")
+  expect tab.is_visible("8 lines of the listing can't be used.")
+  expect tab.texts(css(".unusable tbody :is(th, td)"))
+      .chunks(3)
+      .map(cells => "{cells[0]}|{cells[1].replace("\t", " ")}|{cells[2].first_bytes(17)}")
+    == [
+      "2|<b>oops</b>|It needs a size a",
+      "4|99 TB b|It has a size tha",
+      "5|9 MB folder/|It leaves 9 MB of",
+      "6|01 Intro.mp4 700 MB|It starts with a ",
+      "7|2 ../secrets|It has a path wit",
+      "9|5 1767225600.5000000000 back\\slash|It has a name tha",
+      "10|6 MB a|It repeats a path",
+      "11|1.250 GB d|It has a size who",
+    ]
+  expect tab.is_visible("5 MB is on no stick.") and table_cells(tab).size == 8 * 3 + 3
+}
+
+test "every kind of unusable line is kept apart from the files, through every other change" {
+  set_time_limit(180s)
+  tab = open_with(Setup { sticks: sticks([1000]) }, "5 MB a, 500 c")
+
+  // The files stay the same, so the lines are all that this changes.
+  tab.click("Paste a listing")
+  tab.paste("Listing", mixed_lines.join("\n"))
+  tab.click("Use the other lines")
+  expect_every_fault(tab)
+  tab.click("Undo")
+  expect tab.is_visible("Left out 1")
+  tab.click("Redo")
+  expect_every_fault(tab)
+
+  for steps in [
+    "Outline, Keep it whole, Keep it whole",
+    "Edit A, Save",
+    "Paste a listing, Cancel",
+  ] {
+    for step in steps.split_text(", ") { tab.click(step) }
+    expect_every_fault(tab)
+  }
+
+  through_backup(tab)
+  expect_every_fault(tab)
+  expect_every_fault(open_tab("/"))
+}
