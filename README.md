@@ -27,7 +27,6 @@ The brief is silent on these, so here's what was decided.
 These can do harm as they stand, and need the owner's answer. The first two should have it before a release.
 
 - **Should more be refused?** The page accepts names that end in a dot or a space, names such as `aux.c`, and any number of files in one folder. Windows has trouble with those names, and a FAT32 folder holds only some 20,000 long ones. A script could then stop partway.
-- **Should a listing's unusable lines stay in view?** Only the preview reports them. Their files aren't in *Left out*, and a whole folder goes without them.
 - **Is any new date a change?** It is now, so going from `find` to `dir` recopies everything. So may daylight saving time, if it shifts the times that `dir` prints. Ignoring such dates would miss an edit that keeps a file's size.
 - **How long may a plan take?** The planner moves things aside for at most twelve files or whole folders. A thirteenth is left out for lack of room, and turns up in the lists once you've marked them as copied. A higher limit would slow such plans.
 
@@ -45,7 +44,7 @@ The planner (site/src/planning) only proposes. The code in site/src/rules carrie
 - The reason is true: there are no sticks, or each is too small even when empty, or each that's large enough refuses the file or folder that's named, or one would take it if it were empty.
 - A stick's lists delete just the recorded files that the plan doesn't give it, and copy just the planned files that are missing or changed. That leaves the planned paths, at their listed sizes. Those lists and *Left out* have one line for each of their files, with its path and size.
 - The record for *Mark all as copied* has just each stick's planned paths, sizes and dates.
-- Using a listing ends the example and any repack, and keeps your sticks. Outside the example, it also keeps your marks, and the paths and sizes that are recorded for each stick.
+- Using a listing ends the example and any repack, and keeps your sticks. Its reported lines replace the last listing's, and *Mark all as copied* leaves them alone. Outside the example, it also keeps your marks, and the paths and sizes that are recorded for each stick.
 - The lost marks are just those whose path the listing lacks, and the whole and index marks whose path is a file. Forgetting one removes no other mark.
 
 site/src/rules/promises.stet states the rules about marks and chosen files in terms of paths alone.
@@ -76,7 +75,7 @@ Opening offline and speed were checked by hand. With 50,000 files, a change took
 
 ## How a listing is read
 
-The preview explains the first five lines that can't be used, and counts them all. No file is taken from them. You can still use the others.
+The preview explains the first five lines that can't be used, and counts them all. No file is taken from them. You can still use the others. *Left out* then has every reported line, with its number, text and explanation, until the next listing is used. They're counted and listed apart from the files, and the number on the tab is the sum of both. They're saved and backed up with the listing, and follow Undo.
 
 - kB, MB, GB and TB are powers of 1,000. KiB, MiB, GiB, TiB and a lone K, M, G or T are powers of 1,024.
 - `1,250 MB` is refused as unclear, since it means different things in English and Spanish. Write `1250 MB` or `1.25 GB`. A size over 10 TB is refused too. A refused size is reported, and is never read as a different size instead.

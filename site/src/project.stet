@@ -1,6 +1,7 @@
 // Everything that the page remembers, and the changes that can be made to it.
 import json { Json }
 import ./example
+import ./listing/faults { Problem }
 import ./listing/listing { Listing, folders_in, has_only_files }
 import ./planning/planner { Priority }
 import ./rules/changes { Record, has_same_files, with_dates }
@@ -17,7 +18,14 @@ pub data Setup {
 pub Setup is Json
 
 // The large parts are frozen, so that the steps of Undo share them.
-pub data Project { setup: Setup, listing: Frozen<Listing>, record: Frozen<Record> }
+pub data Project {
+  setup: Setup,
+  listing: Frozen<Listing>,
+  record: Frozen<Record>,
+  // The lines that were reported when the listing was read.
+  unusable: Frozen<List<Problem>> = Frozen.of([]),
+}
+
 pub Project is Json { is_saved = true }
 
 pub fn Project.empty() -> Project {
@@ -80,7 +88,7 @@ pub fn Project.forget_contents(edit self, id: Size) {
 
 // Repacking is chosen for one round only, so next month things are left where they are again.
 pub fn Project.mark_as_copied(edit self, record: Record) {
-  claim identical(@record.value, record)
+  claim identical(@record.value, record) and identical(@unusable, old @unusable)
 
   @record = Frozen.of(record)
   @setup.priority = :least_copying
@@ -98,8 +106,9 @@ pub fn Project.marks_lost_by(self, listing: Listing) -> List<Mark> {
 
 // Takes someone's own listing. If it replaces the example's, the example's marks go, and so does
 // its record, which would ask them to delete files that they never had.
-pub fn Project.use_listing(edit self, listing: Listing) {
+pub fn Project.use_listing(edit self, listing: Listing, unusable: List<Problem>) {
   claim identical(@listing.value, listing) and not @setup.is_example
+  claim @unusable.value == unusable
   claim identical(@setup.sticks, old @setup.sticks)
   claim @setup.priority == :least_copying
   claim old @setup.is_example
@@ -116,4 +125,5 @@ pub fn Project.use_listing(edit self, listing: Listing) {
 
   @setup.is_example = false
   @listing = Frozen.of(listing)
+  @unusable = Frozen.of(unusable)
 }

@@ -3,6 +3,7 @@ import json { Json }
 import storage
 import extra/undo { History }
 import ./example
+import ./listing/faults { Problem }
 import ./listing/listing { Listing }
 import ./planning/planner { make_plan }
 import ./project { Project, Setup }
@@ -13,7 +14,12 @@ import ./rules/outline { Outline }
 import ./rules/tally { Tally }
 
 // The project is saved in parts, so that ticking a box doesn't write out a huge listing again.
-pub type Part = setup(Setup) | listing(Frozen<Listing>) | record(Frozen<Record>)
+pub type Part =
+  | setup(Setup)
+  | listing(Frozen<Listing>)
+  | record(Frozen<Record>)
+  | unusable(Frozen<List<Problem>>)
+
 pub Part is Json
 
 var history = History<Project>.new(max_steps: 100)
@@ -44,6 +50,12 @@ pub live record: Frozen<Record> = if @saved.all.get("record") is some(:record(it
   @first_visit.record
 }
 
+pub live unusable: Frozen<List<Problem>> = if @saved.all.get("unusable") is some(:unusable(it)) {
+  it
+} else {
+  @first_visit.unusable
+}
+
 pub live tree = Frozen.of(Library(@files.value))
 live current_job = Job(Frozen.of(Outline(@tree, @setup.marks)), @setup.sticks)
 pub live plan = make_plan(@current_job, @record.value, @setup.priority)
@@ -53,7 +65,9 @@ pub live lost_marks = @setup.marks.lost_in(@files.value)
 
 pub live is_up_to_date = @to_do.all(it => it.is_empty())
 
-pub fn current() -> Project { Project { setup: @setup, listing: @files, record: @record } }
+pub fn current() -> Project {
+  Project { setup: @setup, listing: @files, record: @record, unusable: @unusable }
+}
 
 // Makes a change that Undo can take back.
 pub fn change(make_change: fn(edit Project)) {
@@ -82,4 +96,5 @@ fn save(next: Project, rewrites_all: Bool = false) {
   if next.setup != @setup or rewrites_all { @saved.set("setup", :setup(next.setup)) }
   if next.listing != @files or rewrites_all { @saved.set("listing", :listing(next.listing)) }
   if next.record != @record or rewrites_all { @saved.set("record", :record(next.record)) }
+  if next.unusable != @unusable or rewrites_all { @saved.set("unusable", :unusable(next.unusable)) }
 }

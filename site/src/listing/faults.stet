@@ -1,4 +1,5 @@
 // What can be wrong with a line of a listing.
+import json { Json }
 import ../sizes
 
 pub type Fault =
@@ -11,10 +12,14 @@ pub type Fault =
   | repeated
   | unaccounted(folder: Text, bytes: Int)
 
-pub data Problem { key line_number: Size, fault: Fault }
+pub Fault is Json
+
+// `text` is the line just as it was written.
+pub data Problem { key line_number: Size, fault: Fault, text: Text = "" }
+pub Problem is Json
 
 // This follows the words "Line 7".
-pub fn Fault.explanation(self) -> Text {
+pub fn Fault.explanation(self, commands_are: Str = "above") -> Text {
   match self {
     :unreadable => "needs a size and a path"
     :unclear_size => "has a size whose comma or point is unclear. Write thousands without one, as in 1250 MB, or give just two decimals, as in 1.25 GB"
@@ -25,7 +30,7 @@ pub fn Fault.explanation(self) -> Text {
     :repeated => "repeats a path with another size or date"
     :unaccounted(folder, bytes) => {
       name = if folder == "" { "the library's own folder" } else { "“{folder}”" }
-      "leaves {sizes.show(bytes)} of {name} unaccounted for. To list every file, use one of the commands above"
+      "leaves {sizes.show(bytes)} of {name} unaccounted for. To list every file, use one of the commands {commands_are}"
     }
   }
 }

@@ -47,6 +47,7 @@ pub fn read_listing(text: Str) -> Reading {
   totals = take_folder_totals(edit reading.files, top, possible_totals, sized_folders)
   reading.problems.append(shortfalls(totals, reading.files))
   reading.problems.sort_by(problem => problem.line_number)
+  for edit problem in reading.problems { problem.text = all_lines[problem.line_number - 1] }
   reading
 }
 

@@ -168,9 +168,10 @@ test "a name from dir keeps the space that it starts with" {
 
 test "a name from find with a backslash or a tab is reported, and costs no other file" {
   name = each(`a\b`, `a\b\`, `\a`, `a\`, "\ta", "a\t", "a\tb")
-  found = read_listing("5\t1767225600.5000000000\ta\n5\t1767225600.5000000000\t{name}")
+  text = "5\t1767225600.5000000000\t{name}"
+  found = read_listing("5\t1767225600.5000000000\ta\n{text}")
   expect found.files.keys() == ["a"]
-  expect found.problems == [Problem { line_number: 2, fault: :unusable_name }]
+  expect found.problems == [Problem { line_number: 2, fault: :unusable_name, text }]
 }
 
 test "no text makes more files and problems than it has lines" (text: Text, is_dir: Bool) {

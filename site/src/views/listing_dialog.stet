@@ -44,9 +44,9 @@ pub view ListingDialog(on.close) {
   }
 
   fn use_it() {
-    files = @found.files
+    reading = @found
     was_example = state.setup.is_example
-    state.change(project => project.use_listing(files))
+    state.change(project => project.use_listing(reading.files, reading.problems))
     if was_example {
       toasts.show("The sticks are still the example's. Click each one to make it yours.")
     }

@@ -51,6 +51,6 @@ fn count_in(section: Section) -> Int {
   match section {
     :outline => 0
     :changes => state.to_do.sum(it => it.to_copy.size + it.to_delete.size)
-    :left_out => state.plan.left_out.size
+    :left_out => state.plan.left_out.size + state.unusable.size
   }
 }
