@@ -72,6 +72,11 @@ fn block_size(stick: Stick) -> Int {
   }
 }
 
+fn Model.table_size(self, folder: Str) -> Int {
+  inside = @paths.filter(it => it != "" and parent(it) == folder)
+  64 + inside.sum(it => 96 + name(it).size / 13 * 32)
+}
+
 // The room that these take on a stick, along with the folders that they're in.
 pub fn Model.space(self, stick: Stick, paths: [Text]) -> Int {
   with_folders(paths).sum(path => {
@@ -80,8 +85,7 @@ pub fn Model.space(self, stick: Stick, paths: [Text]) -> Int {
     } else if stick.format == :exact {
       0
     } else {
-      inside = @paths.filter(it => it != "" and parent(it) == path)
-      64 + inside.sum(it => 96 + name(it).size / 13 * 32)
+      @table_size(path)
     }
 
     size.round_up(block_size(stick)) + if stick.format == :ntfs { 1024 } else { 0 }
@@ -92,11 +96,21 @@ pub fn Model.refuses_name(self, stick: Stick, path: Str) -> Bool {
   twins =
     @paths.filter(it => parent(it) == parent(path) and unicode.lower(it) == unicode.lower(path))
   is_second = twins.any(it => @is_chosen(it) and (@is_file(it), it[..]) < (@is_file(path), path))
-  stick.format != :exact and (is_second or name(path).bytes.any(byte => `"*:<>?|`.bytes.has(byte)))
+  stick.format != :exact and (is_second or is_forbidden(name(path)))
+}
+
+const devices: List<Text> = ["CON", "PRN", "AUX", "NUL"]
+  + ["COM", "LPT"].flat_map(port => List.filled_by(9, n => "{port}{n + 1}"))
+
+pub fn is_forbidden(name: Str) -> Bool {
+  name.bytes.any(byte => `"*:<>?|`.bytes.has(byte))
+    or name.bytes.last() is some('.' | ' ')
+    or devices.any(device => "{name.first_bytes(5).upper_ascii()}.".starts_with("{device}."))
 }
 
 pub fn Model.refuses_size(self, stick: Stick, path: Str) -> Bool {
-  stick.format == :fat32 and @is_file(path) and @scene.files[path].size > 4_294_967_295
+  if stick.format != :fat32 { return false }
+  if @is_file(path) { @scene.files[path].size > 4_294_967_295 } else { @table_size(path) > 2_097_152 }
 }
 
 pub fn Model.can_hold(self, stick: Stick, paths: [Text]) -> Bool {

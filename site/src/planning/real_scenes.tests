@@ -1,5 +1,5 @@
 // Draws libraries and sticks like real ones: any number of sticks in any mix of formats, sizes on
-// and around the formats' limits, dates, and names that a stick refuses.
+// and around the formats' limits, dates, and names and folders that a stick refuses.
 import random
 import ../listing/listing { Listing, Version }
 import ../rules/job { Job }
@@ -13,9 +13,9 @@ import ./scenes { prefix }
 const gibibyte = 1 << 30
 
 const folders: List<Text> = ["", "a", "ab", "b", "a/p", "a/q", "b/p", "a/p/r", "a/index_files"]
-const awkward_folders: List<Text> = ["A", "b/why?"]
+const awkward_folders: List<Text> = ["A", "b/why?", "a/Lpt9", "b "]
 const names: List<Text> = ["index.html", "x", "y", "z.iso", "guía de redes y routers.pdf"]
-const awkward_names: List<Text> = ["INDEX.html", "X", "P", "a:b", "GUÍA de redes y routers.pdf"]
+const awkward_names: List<Text> = ["INDEX.html", "X", "P", "a:b", "aux.c", "y.", "GUÍA de redes y routers.pdf"]
 const dates: List<Text> = ["", "May", "June", "July"]
 
 pub data RealScene {
@@ -29,6 +29,7 @@ pub data RealScene {
 pub fn RealScene.draw(edit rng: random.Rng) -> RealScene {
   var scene = RealScene { has_videos: rng.below(2) == 0 }
   for _ in 0..rng.below(30) { scene.write_file(edit rng) }
+  if scene.has_videos and rng.below(6) == 0 { scene.crowd_folder(edit rng) }
   for _ in 0..rng.below(6) { scene.change_mark(edit rng) }
   for _ in 0..rng.below(8) { scene.put_stick(edit rng) }
   scene
@@ -70,6 +71,12 @@ fn RealScene.write_file(edit self, edit rng: random.Rng) {
 
   modified = pick(edit rng, dates)
   @files["{prefix(folder)}{name}"] = Version { size: near(edit rng, size), modified }
+}
+
+// One long name stands in for thousands, and leaves FAT32's table room for only a few more.
+fn RealScene.crowd_folder(edit self, edit rng: random.Rng) {
+  name = "n".repeat(13 * (65_531 - rng.below(8)))
+  @files["{prefix(pick(edit rng, folders))}{name}"] = Version { size: 1 }
 }
 
 fn RealScene.change_mark(edit self, edit rng: random.Rng) {

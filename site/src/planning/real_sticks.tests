@@ -11,7 +11,7 @@ import ../rules/stick { Format, Stick }
 import ../rules/tally { Tally }
 import ../sizes { ByteCount }
 import ../wording
-import ./model { Model }
+import ./model { Model, is_forbidden }
 import ./planner { Priority, make_plan }
 import ./real_scenes { RealScene }
 
@@ -173,4 +173,23 @@ test "a thousand small pages take the blocks of the label, and NTFS's records" {
     == (9_994_240, List.filled(396, Reason.no_room(114_688)))
   expect on_ten_megabytes(:ntfs, none) == (5_219_328, [])
   expect on_ten_megabytes(:ntfs, 32_000_000_000) == (5_219_328, [])
+}
+
+test "a name is refused just if the model forbids it, as a file's or as a folder's" {
+  var names = List<Text>()
+  for stem in ["con", "PRN", "Aux", "nUl", "com", "LPT", "co", "aux ", " aux", "x.aux", ""] {
+    for number in ["", "0", "1", "5", "9", "10", "x"] {
+      for ending in ["", ".c", ".tar.gz", "..c", ".c.", ".c ", " .c", "...", " "] {
+        names.push("{stem}{number}{ending}")
+      }
+    }
+  }
+
+  stick = Stick { id: 0, name: "A", capacity: 1_000_000, format: each(:fat32, :exfat, :ntfs) }
+  for name in names.filter(name => name != "") {
+    for path in [name, "{name}/x"] {
+      plan = make_plan(Job(marked("1\t1767225600.5000000000\t{path}"), [stick]))
+      expect (path, plan.left_out.size) == (path, if is_forbidden(name) { 1 } else { 0 })
+    }
+  }
 }
