@@ -26,7 +26,6 @@ The brief is silent on these, so here's what was decided.
 
 These can do harm as they stand, and need the owner's answer. The first two should have it before a release.
 
-- **Should more be refused?** The page accepts names that end in a dot or a space, names such as `aux.c`, and any number of files in one folder. Windows has trouble with those names, and a FAT32 folder holds only some 20,000 long ones. A script could then stop partway.
 - **Is any new date a change?** It is now, so going from `find` to `dir` recopies everything. So may daylight saving time, if it shifts the times that `dir` prints. Ignoring such dates would miss an edit that keeps a file's size.
 - **How long may a plan take?** The planner moves things aside for at most twelve files or whole folders. A thirteenth is left out for lack of room, and turns up in the lists once you've marked them as copied. A higher limit would slow such plans.
 
@@ -36,6 +35,7 @@ The planner (site/src/planning) only proposes. The code in site/src/rules carrie
 
 - Each file that was read from the listing is in the tree once, with its size and date, under its own folder. The tree has nothing else but those folders.
 - No stick is filled past the capacity that you gave, by the page's estimate of each file's room, counting each index file that's repeated on it.
+- No stick has anything that it refuses, or anything from under a folder that it refuses. So FAT32 has no file of 4 GiB, and nothing from under a folder whose table of names is estimated at over 2 MiB.
 - A folder marked whole is never split. A stick that has any of it has all that's chosen in it.
 - A stick that has any piece of a folder has all that's chosen of that folder's index.
 - No file is on two sticks, unless it's part of an index.
@@ -51,7 +51,7 @@ site/src/rules/promises.stet states the rules about marks and chosen files in te
 
 **Where the proofs stop:**
 
-- They take as given how much room a format needs for a file or a folder, what it refuses, which names match an index, and when two dates differ. Of those, it's only proved that a file counts for at least its listed size, that the capacity doesn't change that count on a stick with a label, and that a new size is a change.
+- They take as given how much room a format needs for a file or a folder, which names it refuses, which names match an index, and when two dates differ. Of those, it's only proved that a file counts for at least its listed size, that the capacity doesn't change that count on a stick with a label, and that a new size is a change.
 - They need a listing in which no path is both a file and a folder, and sticks whose ids differ. It's proved that the reader gives such a listing, and that saving or removing a stick keeps the ids apart. What the browser has stored is trusted to be what the page wrote.
 - They end at the functions that the page calls. That it passes each one the right values, and draws its answer, is only tested.
 - They don't say that a plan is the best one. Another arrangement might carry a file that's left out.
@@ -62,9 +62,9 @@ These are **checked at run time**: a path from a listing, a backup or the browse
 These are **only tested**:
 
 - Reading a listing, and reporting its bad lines and its folders' shortfalls. Generated libraries of many folders are written as `find` and `dir /s` would write them, and every file has to come back. The page's `find` command is also run on real names with every byte in them.
-- Rounding to blocks, NTFS's records, FAT32's limit, refused names, dates, and the figures for each branch. Generated plans, for any mix of formats and over several months, are compared with a slow model that goes by paths.
+- Rounding to blocks, NTFS's records, FAT32's tables of names, refused names, dates, and the figures for each branch. Generated plans, for any mix of formats and over several months, are compared with a slow model that goes by paths.
 - Matching an index's names.
-- The wording of each reason and of the advice, and that a name is blamed before FAT32's limit.
+- The wording of each reason and of the advice, and that a name is blamed before FAT32's limits.
 - That cuts are high and copying is low, and that a plan which was carried out leaves nothing more to do. This is bin packing. The planner tries six orders and a bounded search, so it can miss the best plan.
 - Saving, Undo, backups and what the page shows.
 - The Linux script, which a test runs on real folders with awkward names, listed by the page's own `find` command.
@@ -96,8 +96,9 @@ Open that command's file, and don't paste it, if a name may not be in UTF-8. An 
 
 - Files and folders are rounded up to the block size that Windows usually gives a stick of that format, with that size on its label. With no label the capacity picks the block size, which can undercount, and the form says so. On NTFS each file and folder, the library's own too, counts for 1 KiB more. That's an estimate, and it leaves out the file system's other tables, so give the free space as the capacity. *Exact sizes* turns it off, and refuses nothing.
 - A capacity with no unit is in gigabytes if it's under 1,000, and otherwise in bytes. `7.450` could be either, and is refused. A label is read in the same way, and is refused if it's under the capacity.
-- FAT32 takes no file of 4 GiB or more. No stick takes a name with one of `" * : < > ? |`, or the second of two chosen names that differ only by case.
-- *Left out* suggests skipping or cutting a folder only when something is left out for lack of room. It suggests renaming for a name that a stick can't store, and another format for FAT32's limit. A file that's held back by both a name and that limit is blamed on the name, since another format wouldn't help. With several reasons, it gives the advice for each, and with no sticks, it only suggests adding one.
+- FAT32 takes no file of 4 GiB or more, and nothing from under a folder whose table of names is over 2 MiB, which may be the library's own. The table is estimated at 64 bytes, and for each name 96 more, plus 32 for each full 13 bytes of its length. That counts every listed name in the folder, so skipping some doesn't help.
+- No stick takes a file or folder whose name has one of `" * : < > ? |`, ends in a dot or a space, or has CON, PRN, AUX, NUL, COM1 to COM9 or LPT1 to LPT9, in any case, as its part before the first dot. Nor does it take the second of two chosen names that differ only by case.
+- *Left out* suggests skipping or cutting a folder only when something is left out for lack of room. It suggests renaming for a name that a stick can't store, and another format for FAT32's limits. A file that's held back by both a name and such a limit is blamed on the name, since another format wouldn't help. A crowded folder is blamed before a file's size. With several reasons, it gives the advice for each, and with no sticks, it only suggests adding one.
 - A file has changed if its size has, or if both listings give it a date and those are written differently. A copy that was recorded without a date takes the next one that it's listed with. Going from `find` to `dir` recopies everything. A renamed file is deleted and copied again.
 - Marks go by path, so a rename loses them, and the page doesn't guess the new name. The preview names each mark that would be lost under the new listing, even one that's lost already. They're then shown above the tabs, each until its path returns or you forget it, which Undo takes back. The example's marks go silently when your own listing replaces it.
 - Absolute paths lose the folder that they all share. In a listing from `find`, `C:` is just a folder.

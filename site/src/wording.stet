@@ -1,5 +1,6 @@
 // The sentences that explain a plan.
 import ./rules/library { root }
+import ./rules/names { flaw_in }
 import ./rules/plan { Plan, Reason }
 import ./rules/tally { Tally, cut_count }
 import ./sizes
@@ -12,9 +13,23 @@ pub fn why_left_out(plan: Plan, file: Size, reason: Reason) -> Text {
     :no_room(space) => "{needs(plan, file, space)}, and {shortage(plan, space)}."
     :refused(obstacle) => match obstacle.objection {
       :over_fat32_limit => "{entries[obstacle.entry].name()} is over FAT32's limit of 4 GiB. It needs a large stick in exFAT or NTFS."
-      :awkward_name => "A stick can't store the name “{entries[obstacle.entry].name()}”. It has one of \" * : < > ? |, or differs from another only by case."
+      :crowded_folder => "The folder “{entries[obstacle.entry].name()}” has more names than FAT32 can hold. It needs a stick in exFAT or NTFS."
+      :awkward_name => why_awkward(entries[obstacle.entry].name())
     }
   }
+}
+
+// A name with no flaw of its own is refused for its neighbor's sake.
+fn why_awkward(name: Str) -> Text {
+  why: Text = match flaw_in(name) {
+    none | some(:forbidden_character) =>
+      `It has one of " * : < > ? |, or differs from another only by case.`
+    some(:ends_in_dot) => "It ends in a dot."
+    some(:ends_in_space) => "It ends in a space."
+    some(:device(stem)) => "Windows keeps “{stem}” for a device."
+  }
+
+  "A stick can't store the name “{name}”. {why}"
 }
 
 // Among mismatched sticks, the one with the most room may be one that can't use it for this file.
@@ -63,7 +78,7 @@ fn remedy_for(reason: Reason) -> Remedy {
     :too_large(_) | :no_room(_) => :make_room
     :refused(obstacle) => match obstacle.objection {
       :awkward_name => :rename
-      :over_fat32_limit => :other_format
+      :over_fat32_limit | :crowded_folder => :other_format
     }
   }
 }

@@ -86,3 +86,15 @@ test "FAT32 takes nothing from a folder whose table of names is over 2 MiB" {
   expect advice(plan).contains("exFAT or NTFS") and not advice(plan).contains("skip")
   expect make_plan(Job(crowded, [fat32, seven_gigabytes(:exfat, id: 1)])).left_out.is_empty()
 }
+
+test "in a crowded folder a refused name is blamed first, and then the folder" {
+  filler = "n".repeat(900_000)
+  (prefix, folder) = each(("", "Library"), ("docs/api/", "api"))
+  outline = marked("1 {prefix}{filler}, 1 {prefix}aux, 5 GB {prefix}a.iso, 1 {prefix}sub/x")
+  whys = Map.of(
+    lists.left_out(make_plan(Job(outline, [seven_gigabytes(:fat32)]))),
+    line => (line.path, line.why),
+  )
+  expect whys["{prefix}aux"].starts_with("A stick can't store the name “aux”.")
+  expect whys[prefix + each("a.iso", "sub/x")].starts_with("The folder “{folder}” has more names")
+}

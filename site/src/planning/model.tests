@@ -110,7 +110,11 @@ pub fn is_forbidden(name: Str) -> Bool {
 
 pub fn Model.refuses_size(self, stick: Stick, path: Str) -> Bool {
   if stick.format != :fat32 { return false }
-  if @is_file(path) { @scene.files[path].size > 4_294_967_295 } else { @table_size(path) > 2_097_152 }
+  if @is_file(path) {
+    @scene.files[path].size > 4_294_967_295
+  } else {
+    @table_size(path) > 2_097_152
+  }
 }
 
 pub fn Model.can_hold(self, stick: Stick, paths: [Text]) -> Bool {

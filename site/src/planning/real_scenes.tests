@@ -15,7 +15,17 @@ const gibibyte = 1 << 30
 const folders: List<Text> = ["", "a", "ab", "b", "a/p", "a/q", "b/p", "a/p/r", "a/index_files"]
 const awkward_folders: List<Text> = ["A", "b/why?", "a/Lpt9", "b "]
 const names: List<Text> = ["index.html", "x", "y", "z.iso", "guía de redes y routers.pdf"]
-const awkward_names: List<Text> = ["INDEX.html", "X", "P", "a:b", "aux.c", "y.", "GUÍA de redes y routers.pdf"]
+
+const awkward_names: List<Text> = [
+  "INDEX.html",
+  "X",
+  "P",
+  "a:b",
+  "aux.c",
+  "y.",
+  "GUÍA de redes y routers.pdf",
+]
+
 const dates: List<Text> = ["", "May", "June", "July"]
 
 pub data RealScene {

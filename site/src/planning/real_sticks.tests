@@ -75,6 +75,7 @@ test "no stick could take a file that's left out, and the reason is true" (seed:
         } else {
           // The page advises another format, so that has to be all that's in the way.
           expect large_enough != [] and large_enough.all(stick => model.refuses_size(stick, blamed))
+          expect (obstacle.objection == :over_fat32_limit) == model.is_file(blamed)
           expect not company.any(path => model.refuses_name(large_enough[0], path))
         }
       }

@@ -23,11 +23,12 @@ pub fn Bundle.add(edit self, other: Bundle) {
   }
 }
 
-// A name counts before FAT32's limit, since a stick in another format wouldn't store it either.
+// A name counts before FAT32's limits, since a stick in another format wouldn't store it either.
 table weight(objection: Objection?) -> Int {
   none                    => 0
   some(:over_fat32_limit) => 1
-  some(:awkward_name)     => 2
+  some(:crowded_folder)   => 2
+  some(:awkward_name)     => 3
 }
 
 // The space is that of all the parts, and the obstacle is the worst that any of them meets.

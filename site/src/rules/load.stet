@@ -156,6 +156,18 @@ pub spec fn listed_size(outline: Outline, at: Size) -> Int {
   if outline.library.entries.get(at) is some(entry) and entry.is_file() { entry.size } else { 0 }
 }
 
+// A stick has nothing that it refuses, and nothing from under a folder that it refuses.
+pub proof fn nothing_refused_is_held(load: Load, entry: Size, branch: Size) {
+  require load.holds(entry) and load.outline.library.is_within(entry, branch)
+  claim load.stick.objection_to(load.outline.value, branch) is none
+  claim if load.stick.format == :fat32 {
+    top = load.outline.library.entries[branch]
+    top.size <= if top.is_file() { 4_294_967_295 } else { 2_097_152 }
+  }
+
+  holds_folders_above(load, entry, branch)
+}
+
 // If any part of a whole folder is on a stick, then so is all that's chosen in that folder.
 pub proof fn whole_folder_is_never_split(load: Load, folder: Size, one: Size, other: Size) {
   require folder < load.outline.size() and other < load.outline.size()

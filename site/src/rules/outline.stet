@@ -5,6 +5,7 @@
 import unicode
 import ./library { Library, root }
 import ./marks { Marks }
+import ./names { flaw_in }
 
 pub type Role = free | bound | skipped
 
@@ -31,8 +32,6 @@ pub fn Outline.new(library: Frozen<Library>, marks: Marks) -> Outline {
   Outline { library, marks, roles, awkward_names: find_awkward_names(library.value, roles) }
 }
 
-const forbidden_characters = ascii_set(`"*:<>?|`)
-
 fn find_awkward_names(library: Library, roles: [Role]) -> Set<Size> {
   var awkward = Set<Size>()
   for neighbors in library.children {
@@ -40,7 +39,7 @@ fn find_awkward_names(library: Library, roles: [Role]) -> Set<Size> {
     for at in neighbors {
       if roles[at] == :skipped { continue }
       name = unicode.lower(library.entries[at].name())
-      if name.bytes.find_in(forbidden_characters) is not none or taken.has(name) { awkward.add(at) }
+      if flaw_in(name) is not none or taken.has(name) { awkward.add(at) }
       taken.add(name)
     }
   }

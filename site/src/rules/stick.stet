@@ -26,6 +26,7 @@ pub data Stick {
 pub Stick is Json
 
 const gibibyte = 1 << 30
+const largest_fat32_table = 2 << 20
 
 // NTFS keeps a record of this size for each file and folder.
 const ntfs_record = 1024
@@ -62,16 +63,15 @@ pub proof fn room_ignores_capacity(stick: Stick, capacity: ByteCount, entry: Ent
   claim Stick { ..stick, capacity }.space_for(entry) == stick.space_for(entry)
 }
 
-pub type Objection = over_fat32_limit | awkward_name
+pub type Objection = over_fat32_limit | crowded_folder | awkward_name
 
 // Why this stick couldn't take an entry, however much room it had.
 pub fn Stick.objection_to(self, outline: Outline, at: Size) -> Objection? {
   if @format != :exact and outline.awkward_names.has(at) { return :awkward_name }
-  if @format == :fat32 and outline.library.entries[at].size >= 4 * gibibyte {
-    return :over_fat32_limit
-  }
-
-  none
+  if @format != :fat32 { return none }
+  entry = outline.library.entries[at]
+  if not entry.is_file() and entry.size > largest_fat32_table { return :crowded_folder }
+  if entry.size >= 4 * gibibyte { :over_fat32_limit } else { none }
 }
 
 // Which of the style sheet's colors a stick is drawn in.
