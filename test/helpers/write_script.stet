@@ -8,6 +8,6 @@ import ../../site/src/scripts { script }
 fn main() {
   input = io.read_stdin().utf8_lossy()
   listings = input.split_text("\n\n").list().map(text => read_listing(text).files)
-  [held, wanted, library] = listings else { panic("there have to be three listings") }
+  [held, wanted, library, ..] = listings else { panic("there have to be three listings") }
   Console.print(script(:posix, Changes.between(held, wanted), library, held))
 }
