@@ -71,3 +71,62 @@ asks "$library" "$other"
 said "lacks a," && ! said "can't show which" || fail "It didn't give the doubt"
 goes_on "$library" "$stick"
 test -f "$stick/c"
+
+# Makes a library and a stick with a file of each of these kinds, and the script for them. A file
+# that's moved or elsewhere is listed, and isn't for this stick.
+make_mix() {
+  start_over
+  local held=() wanted=() listed=() IFS=,
+  for kind; do
+    case $kind in kept | gone | moved | changed) write "$stick/$kind" old && held+=(" 3 $kind") ;; esac
+    case $kind in
+      kept | moved) write "$library/$kind" old && listed+=(" 3 $kind") ;;
+      changed | new | elsewhere) write "$library/$kind" fresh && listed+=(" 5 $kind") ;;
+    esac
+
+    case $kind in kept | changed | new) wanted+=("${listed[-1]}") ;; esac
+  done
+
+  write_script "${held[*]}" "${wanted[*]}" "${listed[*]}"
+}
+
+for mix in {,gone}\ {,moved}\ {,changed}\ {,new}\ {,elsewhere}; do
+  make_mix kept $mix
+  rm -rf "$work/at first" && cp -a "$stick" "$work/at first"
+
+  # However far an earlier run got, a swap changes nothing.
+  for last in $(grep -nE "^(drop|put) " "$work/update.sh" | cut -d: -f1); do
+    head -n "$last" "$work/update.sh" > "$work/cut short.sh"
+    (cd "$library" && echo yes | sh "$work/cut short.sh" "$stick" &> /dev/null)
+    stops "$stick" "$library"
+  done
+
+  # Nor does it once someone has copied all of the library to the stick.
+  cp "$library"/* "$stick"
+  asks "$stick" "$library"
+  asks "$library" "$stick"
+
+  # The right way round, it asks just if the files leave a doubt, the first time and the second.
+  rm -rf "$stick" && mv "$work/at first" "$stick"
+  stops "$stick" "$library"
+  case $mix in *new* | *elsewhere*) goes_on "$library" "$stick" ;; *) asks "$library" "$stick" ;; esac
+  run "$library" "$stick" yes
+  case $mix in *moved*new* | *elsewhere*) goes_on "$library" "$stick" ;; *) asks "$library" "$stick" ;; esac
+done
+
+# An original that was deleted since the listing doesn't make the library pass for the stick.
+make_mix kept changed moved
+rm "$library/moved"
+asks "$stick" "$library"
+
+# Of all that the stick could lack, only the largest file that it alone keeps unchanged is a doubt.
+own="1 small, 2 it's largest" shared="5 index, 5 to be shared, 5 was shared"
+write_script "$own, $shared, 7 changed, 7 moved" "$own, $shared, 8 changed, 9 new" \
+  "$own, $shared, 8 changed, 7 moved, 9 new" "5 index, 5 was shared" "5 index, 5 to be shared"
+files=(small "it's largest" index "to be shared" "was shared" changed moved)
+for lacking in "${files[@]}"; do
+  start_over
+  for file in "${files[@]}" new; do write "$library/$file" text; done
+  cp "$library"/* "$stick" && rm "$stick/new" "$stick/$lacking"
+  if [ "$lacking" = "it's largest" ]; then asks "$library" "$stick"; else goes_on "$library" "$stick"; fi
+done
