@@ -67,7 +67,7 @@ These are **only tested**:
 - The wording of each reason and of the advice, and that a name is blamed before FAT32's limits.
 - That cuts are high and copying is low, and that a plan which was carried out leaves nothing more to do. This is bin packing. The planner tries six orders and a bounded search, so it can miss the best plan.
 - Saving, Undo, backups and what the page shows.
-- The Linux script, which a test runs on real folders with awkward names, listed by the page's own `find` command.
+- The Linux script, which a test runs on real folders with awkward names, listed by the page's own `find` command. Another swaps the folders at every step of a run, and gives it the wrong stick.
 
 **The Windows script and the Windows listing command have never been run,** since there was no Windows to try them on. Tests check the script's steps and quoting, and read hand-written and generated imitations of `dir /s`.
 
@@ -105,7 +105,15 @@ Open that command's file, and don't paste it, if a name may not be in UTF-8. An 
 - With *Leave things in place*, a file moves only if its stick overflows, a mark calls for it, or that makes room for something that would be left out.
 - Where the cuts come out the same, the free space is spread among the sticks, so that folders have room to grow.
 - The page knows what's on a stick only from *Mark all as copied*. A script deletes only the paths in its lists, and the folders that this empties.
-- A script changes nothing unless the folder that it's run in has all that it's to copy, and a listed file that the stick lacks, if there is one. So it notices when you swap the two folders, unless the stick already has a file at every listed path. It can't tell one stick from another.
+
+## When a script asks
+
+A script changes nothing unless the folder that it's run in has all that it's to copy, and a listed file that the stick lacks, if there is one. It then asks before changing anything if it has either of these doubts:
+
+- **The files can't show which folder is the library.** They show it when the folder that it's run in has a listed file that the given one lacks. The script looks at the files that it adds or deletes, and at one that's never on this stick. So it asks on a second run too, if the first left the stick with all of those. It always asks if the stick is recorded with every listed path.
+- **It may be the wrong stick,** since the given folder lacks the largest file that this stick alone is keeping unchanged. A stick with no such file, such as a new one, can't be told from another.
+
+It gives the doubt, names the stick and both folders, and says which would change. Only `yes`, in lower case, goes on. Anything else, or no input, fails and changes nothing. These checks go by paths, and don't read the files.
 
 ## Stet's parts
 

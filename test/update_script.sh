@@ -1,6 +1,7 @@
 #!/bin/bash
 # Lists real folders as the page suggests, and runs the Linux script that it writes for them.
 set -euo pipefail
+exec < /dev/null  # A script that asks gets no answer, unless it's given one.
 work=$(mktemp -d)
 trap 'rm -rf "$work"' EXIT
 library="$work/my library" stick="$work/the stick"
@@ -38,8 +39,8 @@ test -f "$stick/was a file"
 test -f "$library/changed"
 
 # A second run, as after an interrupted one, does no harm.
-for _ in 1 2; do
-  (cd "$library" && sh "$work/update.sh" "$stick")
+for answer in "" yes; do
+  (cd "$library" && sh "$work/update.sh" "$stick" <<< "$answer")
   diff -r "$library" "$stick"
 done
 
@@ -62,16 +63,15 @@ for mix in {,gone}\ {,moved}\ {,changed}\ {,new}\ {,elsewhere}; do
   cp -a "$library" "$work/original"
   write_script "$(listing "$stick")" "$(listing "$library" | grep -Ev 'moved|elsewhere')"
 
-  # Names can't tell the library from a stick that has every one of its files. See README.md.
-  folders=("$work" "$library")
-  case $mix in *new* | *elsewhere*) folders+=("$stick") ;; esac
-  for folder in "${folders[@]}"; do
-    if (cd "$folder" && sh "$work/update.sh" "$library" 2> /dev/null); then
+  # It asks only if the stick has every listed path, and otherwise not even a yes gets past it.
+  case $mix in *new* | *elsewhere*) when_wrong=yes when_right= ;; *) when_wrong=no when_right=yes ;; esac
+  for folder in "$work" "$library" "$stick"; do
+    if (cd "$folder" && sh "$work/update.sh" "$library" 2> /dev/null <<< "$when_wrong"); then
       echo "With '$mix', it ran in ${folder##*/}." && exit 1
     fi
   done
 
-  (cd "$library" && sh "$work/update.sh" "$stick" > /dev/null)
+  (cd "$library" && sh "$work/update.sh" "$stick" &> /dev/null <<< "$when_right")
   diff -r "$work/original" "$library"
   rm -f "$library/a/moved" "$library/a/elsewhere"
   diff -r "$library" "$stick"

@@ -1,8 +1,8 @@
 // Scripts that carry out one stick's lists. Each is run in the library's folder, and is given the
 // stick's. Before it deletes anything, it checks that it's in the library, with all that it will
-// copy.
+// copy, and asks if either folder could be the wrong one.
 import ./listing/listing { FilePath, Listing, folders_in }
-import ./rules/changes { Changes }
+import ./rules/changes { Changes, Record }
 import ./rules/stick { Stick }
 
 pub table Shell | extension: Str {
@@ -13,11 +13,24 @@ pub table Shell | extension: Str {
 const posix_start: Str = embed "scripts/start.sh"
 const powershell_start: Str = embed "scripts/start.ps1"
 
-// `held` is what the stick has now.
-pub fn script(shell: Shell, changes: Changes, library: Listing, held: Listing) -> Text {
+// `to_do` has the changes for each of the sticks, and `number` picks one of them.
+pub fn script(
+  shell: Shell,
+  number: Size,
+  sticks: [Stick],
+  to_do: [Changes],
+  library: Listing,
+  record: Record,
+) -> Text {
+  (stick, changes) = (sticks[number], to_do[number])
+  held = record.get(stick.id) else Map()
   copied = sorted_paths(changes.to_copy)
   var needed = Set.of(copied)
   if landmark(changes, library, held) is some(path) { needed.add(path) }
+  own = largest_own_file(changes, held, path => {
+    record.any((id, files) => id != stick.id and files.has(path))
+      or to_do.any(any_stick => any_stick.to_copy.has(path))
+  })
 
   // Without a byte-order mark, Windows would misread the accents in the paths.
   start = if shell == :posix { Text(posix_start) } else { "\u{feff}{powershell_start}" }
@@ -26,6 +39,9 @@ pub fn script(shell: Shell, changes: Changes, library: Listing, held: Listing) -
   [
     start,
     calls(shell, "need", needed.keys()),
+    calls(shell, "clue", sorted_paths(clues(changes, library, held))),
+    if own is some(path) { calls(shell, "own", [path]) } else { "" },
+    calls(shell, "ask_if_in_doubt", [stick.name]),
     calls(shell, "drop", sorted_paths(changes.to_delete) + copied),
     calls(shell, "prune", folders_in(changes.to_delete).keys().sorted().reversed()),
     calls(shell, "put", copied),
@@ -37,6 +53,37 @@ pub fn script(shell: Shell, changes: Changes, library: Listing, held: Listing) -
 // The best is one that the stick has neither before the script is run nor after.
 fn landmark(changes: Changes, library: Listing, held: Listing) -> FilePath? {
   library.keys().min_by(path => (held.has(path), changes.to_copy.has(path)))
+}
+
+// Listed files that the stick lacks before the script is run, or after. If the folder that it's run
+// in has one that the other lacks, that shows which is the library.
+fn clues(changes: Changes, library: Listing, held: Listing) -> Listing {
+  // The library has them all, so a script that's aimed at it is always in doubt.
+  claim every path, _ in result { library.has(path) }
+
+  // A stick with every listed path looks just like the library. If the other folder then lacks
+  // one, that may only be because the original has been deleted since.
+  mark = landmark(changes, library, held) else return Map()
+  if held.has(mark) { return Map() }
+
+  library.filter((path, _) => {
+    is_new = changes.to_copy.has(path) and not held.has(path)
+    path == mark or is_new or changes.to_delete.has(path)
+  })
+}
+
+// The file that tells this stick from the others, before the script is run and after.
+fn largest_own_file(
+  changes: Changes,
+  held: Listing,
+  is_elsewhere: fn(FilePath) -> Bool,
+) -> FilePath? {
+  own = held.keys().filter(path => {
+    is_kept = not changes.to_delete.has(path) and not changes.to_copy.has(path)
+    is_kept and not is_elsewhere(path)
+  })
+
+  own.max_by(path => held[path].size)
 }
 
 fn sorted_paths(files: Listing) -> List<Text> { files.map((path, _) => Text(path)).sorted() }

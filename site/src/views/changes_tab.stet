@@ -104,7 +104,7 @@ view StickLists(number: Size) {
       </button>
     </LineTable>
     <p class="how muted">
-      "A script does all of this for you. Run it in the library's folder, and name the stick's:"
+      "A script does all of this for you, and asks first if a folder could be the wrong one. Run it in the library's folder, and name the stick's:"
       <br/>
       <code>"sh ~/Downloads/{file_name(:posix, stick)} /media/stick"</code>
       <br/>
@@ -116,8 +116,7 @@ view StickLists(number: Size) {
 }
 
 fn download_script(shell: Shell, number: Size) {
-  stick = state.plan.loads[number].stick
-  held = state.record.get(stick.id) else Map()
-  text = script(shell, state.to_do[number], state.files.value, held)
-  Files.download(File([text], file_name(shell, stick)))
+  sticks = state.plan.loads.map(load => load.stick)
+  text = script(shell, number, sticks, state.to_do, state.files.value, state.record.value)
+  Files.download(File([text], file_name(shell, sticks[number])))
 }

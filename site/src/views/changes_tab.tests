@@ -55,15 +55,37 @@ test "a script is for the stick whose lists are showing" {
   tab.click("Windows script")
   expect tab.downloads().map(file => file.name) == ["update2-b.sh", "update2-b.ps1"]
   for file in tab.downloads() {
-    expect file.text().lines().filter(line => line.contains(" 'go")) == [
+    expect file.text().lines().filter(line => line.contains(" 'go") or line.ends_with(" 'B'")) == [
       "need 'go/spec2.pdf'",
       "need 'go/tour/one'",
+      "clue 'go/spec2.pdf'",
+      "clue 'go/tour/one'",
+      "ask_if_in_doubt 'B'",
       "drop 'go/spec.pdf'",
       "drop 'go/spec2.pdf'",
       "prune 'go'",
       "put 'go/spec2.pdf'",
     ]
   }
+}
+
+test "both scripts look for the stick's own file, and name it as it's written" {
+  tab = next_month("{small_library}, 5 new")
+  tab.click("Edit A")
+  tab.type("Name", "Yoel's $(x)")
+  tab.click("Save")
+  tab.click("Linux script")
+  tab.click("Windows script")
+  checks = tab.downloads().map(
+    file => file.text()
+      .lines()
+      .filter(line => line.cut(' ').0 is "own" | "ask_if_in_doubt")
+      .join("; ")
+  )
+  expect checks == [
+    `own 'go/tour/one'; ask_if_in_doubt 'Yoel'\''s $(x)'`,
+    `own 'go/tour/one'; ask_if_in_doubt 'Yoel''s $(x)'`,
+  ]
 }
 
 test "a stick that was wiped is filled again, and the other is left alone" {
