@@ -24,10 +24,10 @@ The brief is silent on these, so here's what was decided.
 - **What goes when there isn't room for everything?** The page carries as many bytes as it can find room for. It doesn't know what matters most, so skip what doesn't.
 - **Fewer cuts, or less copying?** Less copying. *Repack for fewer cuts* reverses that until you mark the lists as copied, or use a new listing.
 
-These can do harm as they stand, and need the owner's answer. The first two should have it before a release.
+These come from the latest ticket, whose words could be read in two ways.
 
-- **Is any new date a change?** It is now, so going from `find` to `dir` recopies everything. So may daylight saving time, if it shifts the times that `dir` prints. Ignoring such dates would miss an edit that keeps a file's size.
-- **How long may a plan take?** The planner moves things aside for at most twelve files or whole folders. A thirteenth is left out for lack of room, and turns up in the lists once you've marked them as copied. A higher limit would slow such plans.
+- **Which file does a stick keep "alone"?** One that no other stick is recorded with, or is to be given. Any other couldn't tell two sticks apart.
+- **Can a file that's being deleted show which folder is the library?** Not by itself, so the script asks. If the stick had every listed path, a folder that lacks one may be the stick after a run, or the library after you deleted an original.
 
 ## The rules
 
@@ -66,10 +66,10 @@ These are **only tested**:
 - Matching an index's names.
 - The wording of each reason and of the advice, and that a name is blamed before FAT32's limits.
 - That cuts are high and copying is low, and that a plan which was carried out leaves nothing more to do. This is bin packing. The planner tries six orders and a bounded search, so it can miss the best plan.
-- Saving, Undo, backups and what the page shows.
+- Saving, Undo, backups and what the page shows, including lost marks and unusable lines. A project and a backup from the first version are opened too.
 - The Linux script, which a test runs on real folders with awkward names, listed by the page's own `find` command. Another swaps the folders at every step of a run, and gives it the wrong stick.
 
-**The Windows script and the Windows listing command have never been run,** since there was no Windows to try them on. Tests check the script's steps and quoting, and read hand-written and generated imitations of `dir /s`.
+**The Windows script and the Windows listing command have never been run,** since there was no Windows to try them on. That includes the script's question. Tests check its steps and quoting, and read hand-written and generated imitations of `dir /s`.
 
 Opening offline and speed were checked by hand. With 50,000 files, a change took under a second, and a new listing or a reload took one to three. A plan took about four seconds when most of those files had no room and a tenth of them were an index.
 
@@ -83,6 +83,7 @@ The preview explains the first five lines that can't be used, and counts them al
 - A line without tabs that starts with a bare number and ends with a size that has a unit, such as `01 Intro.mp4 700 MB`, could mean either, and is reported. A tab between the size and the path settles it. If both sides of a tab could be the size, as in `2024⇥700 MB`, the first is.
 - The size on a folder's line, the library's own too, is compared with the sum of what's listed directly inside it. A subfolder counts by its own line, or by its contents if it has none. If the folder is larger by more than a tenth of its own size, and also by more than 1 MB, its line is reported with how much is unaccounted for.
 - A name from the page's `find` command is reported if it has a backslash, a tab, a line break or another control character, or if it isn't in UTF-8. In other listings a backslash separates folders.
+- Otherwise a name from that command is taken just as it's written. A name from `dir /s` is all that follows the one space after its size, so it keeps any spaces at its start, and loses any at its end.
 
 These rules have limits, so the page's two commands are the safest way to make a listing:
 
@@ -99,10 +100,11 @@ Open that command's file, and don't paste it, if a name may not be in UTF-8. An 
 - FAT32 takes no file of 4 GiB or more, and nothing from under a folder whose table of names is over 2 MiB, which may be the library's own. The table is estimated at 64 bytes, and for each name 96 more, plus 32 for each full 13 bytes of its length. That counts every listed name in the folder, so skipping some doesn't help.
 - No stick takes a file or folder whose name has one of `" * : < > ? |`, ends in a dot or a space, or has CON, PRN, AUX, NUL, COM1 to COM9 or LPT1 to LPT9, in any case, as its part before the first dot. Nor does it take the second of two chosen names that differ only by case.
 - *Left out* suggests skipping or cutting a folder only when something is left out for lack of room. It suggests renaming for a name that a stick can't store, and another format for FAT32's limits. A file that's held back by both a name and such a limit is blamed on the name, since another format wouldn't help. A crowded folder is blamed before a file's size. With several reasons, it gives the advice for each, and with no sticks, it only suggests adding one.
-- A file has changed if its size has, or if both listings give it a date and those are written differently. A copy that was recorded without a date takes the next one that it's listed with. Going from `find` to `dir` recopies everything. A renamed file is deleted and copied again.
+- A file has changed if its size has, or if both listings give it a date and those are written differently. Any new date is a change, even one that only daylight saving time has shifted. A copy that was recorded without a date takes the next one that it's listed with. Going from `find` to `dir` recopies everything. A renamed file is deleted and copied again.
 - Marks go by path, so a rename loses them, and the page doesn't guess the new name. The preview names each mark that would be lost under the new listing, even one that's lost already. They're then shown above the tabs, each until its path returns or you forget it, which Undo takes back. The example's marks go silently when your own listing replaces it.
 - Absolute paths lose the folder that they all share. In a listing from `find`, `C:` is just a folder.
 - With *Leave things in place*, a file moves only if its stick overflows, a mark calls for it, or that makes room for something that would be left out.
+- Room is made in that way for at most twelve new files or whole folders. A thirteenth is left out for lack of room, and turns up in the lists once you've marked them as copied.
 - Where the cuts come out the same, the free space is spread among the sticks, so that folders have room to grow.
 - The page knows what's on a stick only from *Mark all as copied*. A script deletes only the paths in its lists, and the folders that this empties.
 
