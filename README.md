@@ -24,7 +24,7 @@ The brief is silent on these, so here's what was decided.
 - **What goes when there isn't room for everything?** The page carries as many bytes as it can find room for. It doesn't know what matters most, so skip what doesn't.
 - **Fewer cuts, or less copying?** Less copying. *Repack for fewer cuts* reverses that until you mark the lists as copied, or use a new listing.
 
-These come from the latest ticket, whose words could be read in two ways.
+The owner's rules for when a script asks could be read in two ways, and were read like this.
 
 - **Which file does a stick keep "alone"?** One that no other stick is recorded with, or is to be given. Any other couldn't tell two sticks apart.
 - **Can a file that's being deleted show which folder is the library?** Not by itself, so the script asks. If the stick had every listed path, a folder that lacks one may be the stick after a run, or the library after you deleted an original.
@@ -44,7 +44,7 @@ The planner (site/src/planning) only proposes. The code in site/src/rules carrie
 - The reason is true: there are no sticks, or each is too small even when empty, or each that's large enough refuses the file or folder that's named, or one would take it if it were empty.
 - A stick's lists delete just the recorded files that the plan doesn't give it, and copy just the planned files that are missing or changed. That leaves the planned paths, at their listed sizes. Those lists and *Left out* have one line for each of their files, with its path and size.
 - The record for *Mark all as copied* has just each stick's planned paths, sizes and dates.
-- Using a listing ends the example and any repack, and keeps your sticks. Its reported lines replace the last listing's, and *Mark all as copied* leaves them alone. Outside the example, it also keeps your marks, and the paths and sizes that are recorded for each stick.
+- Using a listing ends the example and any repack, and keeps your sticks. Outside the example, it also keeps your marks, and the paths and sizes that are recorded for each stick. Its reported lines replace the last listing's, and *Mark all as copied* leaves them alone.
 - The lost marks are just those whose path the listing lacks, and the whole and index marks whose path is a file. Forgetting one removes no other mark.
 
 site/src/rules/promises.stet states the rules about marks and chosen files in terms of paths alone.
@@ -69,7 +69,7 @@ These are **only tested**:
 - Saving, Undo, backups and what the page shows, including lost marks and unusable lines. A project and a backup from the first version are opened too.
 - The Linux script, which a test runs on real folders with awkward names, listed by the page's own `find` command. Another swaps the folders at every step of a run, and gives it the wrong stick.
 
-**The Windows script and the Windows listing command have never been run,** since there was no Windows to try them on. That includes the script's question. Tests check its steps and quoting, and read hand-written and generated imitations of `dir /s`.
+**The Windows script and the Windows listing command have never been run,** since there was no Windows to try them on. That includes the question that the script asks. Tests check the script's steps and quoting, and read hand-written and generated imitations of `dir /s`.
 
 Opening offline and speed were checked by hand. With 50,000 files, a change took under a second, and a new listing or a reload took one to three. A plan took about four seconds when most of those files had no room and a tenth of them were an index.
 
@@ -119,4 +119,4 @@ It gives the doubt, names the stick and both folders, and says which would chang
 
 ## Stet's parts
 
-The page uses the starter's look, tree_view, data_table, code_view, undo, uploads, icons, dialog, tabs, menus, toasts and tooltips. It leaves out panes, because the side panel is a short form that moves under the outline on a phone, and there's nothing to resize. It leaves out diff_view, because the changes are lists of files to sort and search, and zoomable, because the outline already reaches what's too small for the map.
+The page uses the starter's look, tree_view, data_table, code_view, undo, uploads, icons, dialog, tabs, menus, toasts and tooltips. It leaves out panes, because the side panel is a short form that moves under the outline on a phone, and there's nothing to resize. It leaves out diff_view, because the changes are lists of files to sort and search, and zoomable, because the outline already reaches what's too small for the map. The lost marks are a plain list in a warning, and not a data_table, since each is one phrase and a button.
