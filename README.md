@@ -5,8 +5,9 @@ A page that divides an offline library among mismatched memory sticks. It cuts t
 1. **Add your sticks,** each with its capacity, the size on its label and its format.
 2. **Paste a listing,** or open one. The page gives you the command for Linux (`find`) and for Windows (`dir /s`, in English or Spanish). Lines such as `12 MB Manuals/go.pdf` work too.
 3. **Mark folders** in the outline: keep one whole, send its index with every piece, or skip it.
-4. **Follow the copy and delete lists,** by hand or with a stick's script, and then press *Mark all as copied*.
-5. **Next month,** paste the new listing.
+4. **Follow the copy and delete lists,** by hand or with a stick's script, and then press its *Mark as copied*, or *Mark all as copied*.
+5. **Mark a stick away** when you lend it. When it returns, mark it back and *Check* it.
+6. **Next month,** paste the new listing.
 
 Everything is kept in your browser, and *Backup* saves it to a file. The page is written in Stet, whose pages are experimental. It has been tried only in Chromium.
 
@@ -22,12 +23,14 @@ The brief is silent on these, so here's what was decided.
 - **What's an index?** The files and folders directly inside a marked folder that match its list of names, such as `index.*, thumbnails`.
 - **What if a whole folder fits no stick?** All of it is left out, with the reason.
 - **What goes when there isn't room for everything?** The page carries as many bytes as it can find room for. It doesn't know what matters most, so skip what doesn't.
-- **Fewer cuts, or less copying?** Less copying. *Repack for fewer cuts* reverses that until you mark the lists as copied, or use a new listing.
+- **Fewer cuts, or less copying?** Less copying. *Repack for fewer cuts* reverses that until every stick at hand is done, or you use a new listing.
 
-The owner's rules for when a script asks could be read in two ways, and were read like this.
+The rules for marking, lending and checking a stick leave these open.
 
-- **Which file does a stick keep "alone"?** One that no other stick is recorded with, or is to be given. Any other couldn't tell two sticks apart.
-- **Can a file that's being deleted show which folder is the library?** Not by itself, so the script asks. If the stick had every listed path, a folder that lacks one may be the stick after a run, or the library after you deleted an original.
+- **Does a stranger's folder clash with a library folder that differs only by case?** No, since no file is in another's way. But the stick keeps the stranger's spelling, so the next check takes the copies in that folder for strangers.
+- **Is a folder that has both strangers and copies counted once?** It's counted for each, which errs on the safe side.
+- **Does marking the last stick plan again?** Only if that would give no stick anything to do, since marking one stick never changes another's lists. Otherwise *Mark all as copied* stays enabled, and does it.
+- **Which index is "repeated", and so needn't stay at hand?** One that an away stick is recorded with too, or that's on a stick at hand as well. The only copy of an index stays at hand like any other file.
 
 ## The rules
 
@@ -93,6 +96,27 @@ These rules have limits, so the page's two commands are the safest way to make a
 
 Open that command's file, and don't paste it, if a name may not be in UTF-8. An editor changes such a name, and a script that has to copy it then stops before it changes anything.
 
+## Marking, lending and checking a stick
+
+All of this follows Undo, and is saved and backed up. In a project from before, every stick is at hand.
+
+*Mark as copied* records one stick alone. The plan and the other sticks' lists stay exactly as they were, until you change the listing, a mark, the choice of repacking, or anything about a stick but its name. The page then plans again from what's recorded.
+
+**A stick that's away** is still planned for, but its lists wait. It offers no script, and can't be marked as copied, checked or wiped. *Mark all as copied* passes over it, and the counts of what's to do leave it out.
+
+- A file that's recorded on a stick at hand is sent to wait only if no stick at hand has a place for it, with all that must go with it. Repeated indexes are exempt.
+- Otherwise, what an away stick holds stays there as with *Leave things in place*, even in a repack.
+- New material goes to a stick at hand with room, unless waiting cuts fewer folders, the library's own aside.
+
+**A check** takes a listing of the library's folder on the stick, and replaces that stick's record. It's refused if any line can't be used. An empty file says that the folder is empty.
+
+- The copies' dates are ignored. A recorded file of the recorded size keeps its record, even an outdated one.
+- Any other file whose path is recorded there, or is a file's in the library, is a copy. It's current only if it has the library's size.
+- The rest are **strangers**: other people's files. A stranger stays one, even if the library gains its path, until a check no longer finds it or the stick is wiped. Those that were found under the example go when your own listing replaces it.
+- **A check can't see a change that keeps the size, and it takes a colleague's file at a library path for a copy,** which a list may then delete or overwrite.
+
+Strangers and their folders count against the capacity, in the stick's blocks. If they fill the stick, it's given nothing, not even an empty file. A stick refuses a file that would clash with a stranger: the same path, a file against a folder, or, except with *Exact sizes*, a path that differs only by case. No list or script deletes or overwrites a stranger.
+
 ## Other things you'd notice
 
 - Files and folders are rounded up to the block size that Windows usually gives a stick of that format, with that size on its label. With no label the capacity picks the block size, which can undercount, and the form says so. On NTFS each file and folder, the library's own too, counts for 1 KiB more. That's an estimate, and it leaves out the file system's other tables, so give the free space as the capacity. *Exact sizes* turns it off, and refuses nothing.
@@ -106,14 +130,14 @@ Open that command's file, and don't paste it, if a name may not be in UTF-8. An 
 - With *Leave things in place*, a file moves only if its stick overflows, a mark calls for it, or that makes room for something that would be left out.
 - Room is made in that way for at most twelve new files or whole folders. A thirteenth is left out for lack of room, and turns up in the lists once you've marked them as copied.
 - Where the cuts come out the same, the free space is spread among the sticks, so that folders have room to grow.
-- The page knows what's on a stick only from *Mark all as copied*. A script deletes only the paths in its lists, and the folders that this empties.
+- The page knows what's on a stick only from marking it as copied, and from checking it. A script deletes only the paths in its lists, and the folders that this empties.
 
 ## When a script asks
 
 A script changes nothing unless the folder that it's run in has all that it's to copy, and a listed file that the stick lacks, if there is one. It then asks before changing anything if it has either of these doubts:
 
-- **The files can't show which folder is the library.** They show it when the folder that it's run in has a listed file that the given one lacks. The script looks at the files that it adds or deletes, and at one that's never on this stick. So it asks on a second run too, if the first left the stick with all of those. It always asks if the stick is recorded with every listed path.
-- **It may be the wrong stick,** since the given folder lacks the largest file that this stick alone is keeping unchanged. A stick with no such file, such as a new one, can't be told from another.
+- **The files can't show which folder is the library.** They show it when the folder that it's run in has a listed file that the given one lacks. The script looks at the files that it adds or deletes, and at one that's never on this stick. So it asks on a second run too, if the first left the stick with all of those. It always asks if the stick is recorded with every listed path, since a folder that lacks one may be the stick after a run, or the library after you deleted an original. So a file that's being deleted can't show it by itself.
+- **It may be the wrong stick,** since the given folder lacks the largest file that this stick alone is keeping unchanged. A file is kept alone if no other stick is recorded with it, or is to be given it. A stick with no such file, such as a new one, can't be told from another.
 
 It gives the doubt, names the stick and both folders, and says which would change. Only `yes`, in lower case, goes on. Anything else, or no input, fails and changes nothing. These checks go by paths, and don't read the files.
 
