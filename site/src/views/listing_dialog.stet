@@ -55,51 +55,55 @@ pub view ListingDialog(on.close) {
   }
 
   <AlertDialog class="listing" aria-label="New listing" on.close={on.close()}>
-    <DropZone class="stack" on.files={open(value)}>
-      <hgroup>
-        <h2>"Paste a listing"</h2>
-        <p>
-          "Give each file a line, with its size and then its path. Or run one of these in the library's folder, and open the listing.txt that it leaves beside that folder."
-        </p>
-      </hgroup>
-      if not state.setup.is_example and not state.is_up_to_date {
-        <p class="alert reminder">
-          "Your current lists aren't marked as copied. If you did carry them out, mark that first, or those files will be copied again."
-        </p>
-      }
-      <div class="commands">
-        <Code title="Linux" language="sh" text={find_command.trim()} line_numbers={false} wrap/>
-        <Code title="Windows" text={dir_command} line_numbers={false} wrap/>
+    <DropZone class="frame" on.files={open(value)}>
+      <div class="stack body">
+        <hgroup>
+          <h2>"Paste a listing"</h2>
+          <p>
+            "Give each file a line, with its size and then its path. Or run one of these in the library's folder, and open the listing.txt that it leaves beside that folder."
+          </p>
+        </hgroup>
+        if not state.setup.is_example and not state.is_up_to_date {
+          <p class="alert reminder">
+            "Your current lists aren't marked as copied. If you did carry them out, mark that first, or those files will be copied again."
+          </p>
+        }
+        <div class="commands">
+          <Code title="Linux" language="sh" text={find_command.trim()} line_numbers={false} wrap/>
+          <Code title="Windows" text={dir_command} line_numbers={false} wrap/>
+        </div>
+        if @opened is some((name, _)) {
+          <p class="row">
+            "Opened {name}." <button class="link" on.click={@opened = none}>"Use another"</button>
+          </p>
+        } else {
+          // Escape is the keyboard's way out of the field, so here it mustn't close the dialog.
+          <CodeField
+            aria-label="Listing"
+            value={edit @typed}
+            indent="\t"
+            on.keydown.escape={event.prevent_default()}
+            on.paste={paste(event)}
+            autofocus
+            placeholder="12 MB Manuals/Python/tutorial.pdf\n48213 Manuals/index.html"
+          />
+          <small class="muted">
+            "Tab types a tab here. To move on, press Escape and then Tab."
+          </small>
+        }
+        if @is_file_unreadable and @opened is none {
+          <p class="alert danger" role="alert">
+            "That file isn't UTF-8 or UTF-16 text. Make it with one of the commands above."
+          </p>
+        }
+        if not @found.files.is_empty() { <p role="status">{summary_of(@found.files)}</p> }
+        if not @lost.is_empty() {
+          <MarkList marks={@lost} can_forget={false}>
+            "With this listing, {@lost.size.with_noun("mark", "marks")} would be lost:"
+          </MarkList>
+        }
+        if not @found.problems.is_empty() { <Problems problems={@found.problems}/> }
       </div>
-      if @opened is some((name, _)) {
-        <p class="row">
-          "Opened {name}." <button class="link" on.click={@opened = none}>"Use another"</button>
-        </p>
-      } else {
-        // Escape is the keyboard's way out of the field, so here it mustn't close the dialog.
-        <CodeField
-          aria-label="Listing"
-          value={edit @typed}
-          indent="\t"
-          on.keydown.escape={event.prevent_default()}
-          on.paste={paste(event)}
-          autofocus
-          placeholder="12 MB Manuals/Python/tutorial.pdf\n48213 Manuals/index.html"
-        />
-        <small class="muted">"Tab types a tab here. To move on, press Escape and then Tab."</small>
-      }
-      if @is_file_unreadable and @opened is none {
-        <p class="alert danger" role="alert">
-          "That file isn't UTF-8 or UTF-16 text. Make it with one of the commands above."
-        </p>
-      }
-      if not @found.files.is_empty() { <p role="status">{summary_of(@found.files)}</p> }
-      if not @lost.is_empty() {
-        <MarkList marks={@lost} can_forget={false}>
-          "With this listing, {@lost.size.with_noun("mark", "marks")} would be lost:"
-        </MarkList>
-      }
-      if not @found.problems.is_empty() { <Problems problems={@found.problems}/> }
       <div class="row">
         <FileButton multiple={false} on.files={open(value)}>"Open a file"</FileButton>
         <button class="end" on.click={on.close()}>"Cancel"</button>

@@ -136,3 +136,16 @@ test "outside the field, Escape closes the dialog" {
   for key in ["escape", "tab", "escape"] { tab.press(key) }
   expect tab.count(css("dialog")) == 0
 }
+
+test "the dialog's buttons stay in view, however many warnings there are" {
+  (width, height) = each((1280, 800), (360, 640))
+  tab = open_small()
+  tab.resize(width, height)
+  tab.click("Paste a listing")
+  tab.type("Listing", "5 mine{"\noops".repeat(6)}")
+  expect tab.count(css("dialog .alert")) == 3
+  for button in ["Cancel", "Use the other lines"] {
+    box = tab.bounding_box(button)
+    expect box.y >= 0.0 and box.y + box.height <= F64(height)
+  }
+}
