@@ -36,7 +36,7 @@ pub fn left_out(plan: Plan) -> List<Line> {
   })
 }
 
-// Deleting comes first, since that makes the room.
+// Deleting comes first, since that makes the room. `record` is the one that the plan started from.
 pub fn to_do(plan: Plan, record: Record, stick: Size, changes: Changes) -> List<Line> {
   claim result.size == changes.to_delete.size + changes.to_copy.size
   claim are_lines_for(result[..changes.to_delete.size], :delete, changes.to_delete)

@@ -3,8 +3,9 @@ import json { Json }
 import ./example
 import ./listing/faults { Problem }
 import ./listing/listing { Listing, folders_in, has_only_files }
-import ./planning/planner { Priority }
-import ./rules/changes { Record, has_same_files, with_dates }
+import ./planning/planner { Priority, make_plan }
+import ./rules/changes { Changes, Record, has_same_files, record_of, with_dates }
+import ./rules/job { Job }
 import ./rules/marks { Mark, Marks }
 import ./rules/stick { Stick }
 
@@ -17,6 +18,24 @@ pub data Setup {
 
 pub Setup is Json
 
+// What a plan starts from, beside the listing, the marks and the sticks.
+pub data Basis { record: Frozen<Record>, priority: Priority }
+pub Basis is Json
+
+// A plan that some sticks have been marked for. Planning from the new record could move things, so
+// the old basis stands for as long as the setup does.
+pub data Round { basis: Basis, setup: Setup }
+pub Round is Json
+
+pub fn Setup.basis(self, record: Frozen<Record>, round: Round?) -> Basis {
+  if round is some(it) and it.setup == @without_names() { return it.basis }
+  Basis { record, priority: @priority }
+}
+
+fn Setup.without_names(self) -> Setup {
+  Setup { ..self, sticks: @sticks.map(stick => Stick { ..stick, name: "" }) }
+}
+
 // The large parts are frozen, so that the steps of Undo share them.
 pub data Project {
   setup: Setup,
@@ -24,6 +43,7 @@ pub data Project {
   record: Frozen<Record>,
   // The lines that were reported when the listing was read.
   unusable: Frozen<List<Problem>> = Frozen.of([]),
+  round: Round? = none,
 }
 
 pub Project is Json { is_saved = true }
@@ -84,7 +104,10 @@ pub fn Project.remove_stick(edit self, id: Size) {
 
 pub fn Project.forget_contents(edit self, id: Size) {
   @record = Frozen.of(@record.filter((other, _) => other != id))
+  @round = none
 }
+
+pub fn Project.basis(self) -> Basis { @setup.basis(@record, @round) }
 
 // Repacking is chosen for one round only, so next month things are left where they are again.
 pub fn Project.mark_as_copied(edit self, record: Record) {
@@ -92,6 +115,31 @@ pub fn Project.mark_as_copied(edit self, record: Record) {
 
   @record = Frozen.of(record)
   @setup.priority = :least_copying
+  @round = none
+}
+
+// `planned` is the record of the plan that's showing, and `job` is what that was made for.
+pub fn Project.mark_one_as_copied(edit self, id: Size, planned: Record, job: Job) {
+  claim every other: Size {
+    other == id or @record.get(other) == (old @record).get(other)
+  }
+
+  claim if planned.has(id) { @record.get(id) == planned.get(id) }
+
+  files = planned.get(id) else return
+  basis = @basis()
+  @record.edit_value(record => record[id] = files)
+  @round = none
+  if @setup.sticks.all(stick => @is_done(stick, planned)) {
+    @setup.priority = :least_copying
+    if record_of(make_plan(job, @record.value)) == planned { return }
+  }
+
+  @round = Round { basis, setup: @setup.without_names() }
+}
+
+fn Project.is_done(self, stick: Stick, planned: Record) -> Bool {
+  Changes.between(@record.get(stick.id) else Map(), planned.get(stick.id) else Map()).is_empty()
 }
 
 // A saved project may be called the example, and yet have its owner's listing and marks.
@@ -110,7 +158,7 @@ pub fn Project.use_listing(edit self, listing: Listing, unusable: List<Problem>)
   claim identical(@listing.value, listing) and not @setup.is_example
   claim @unusable.value == unusable
   claim identical(@setup.sticks, old @setup.sticks)
-  claim @setup.priority == :least_copying
+  claim @setup.priority == :least_copying and @round is none
   claim old @setup.is_example
     or (identical(@setup.marks, old @setup.marks)
       and has_same_files(@record.value, old @record.value))
@@ -123,6 +171,7 @@ pub fn Project.use_listing(edit self, listing: Listing, unusable: List<Problem>)
   @setup.priority = :least_copying
   @record = Frozen.of(with_dates(@record.value, @listing.value))
 
+  @round = none
   @setup.is_example = false
   @listing = Frozen.of(listing)
   @unusable = Frozen.of(unusable)

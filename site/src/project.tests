@@ -1,6 +1,12 @@
+import random
 import ./example
-import ./rules/changes { Changes }
-import ./rules/fixtures { files }
+import ./lists { Line }
+import ./planning/real_scenes { RealScene }
+import ./rules/changes { Changes, changes_for }
+import ./rules/fixtures { files, sticks }
+import ./rules/library { Library }
+import ./rules/outline { Outline }
+import ./rules/plan { Plan }
 
 fn copied_example() -> Project {
   var project = example.first_visit()
@@ -94,4 +100,85 @@ test "a file is copied if it changed since the last listing, and not if it's lis
 
     before = (size, date)
   }
+}
+
+fn job_of(project: Project) -> Job {
+  outline = Outline(Frozen.of(Library(project.listing.value)), project.setup.marks)
+  Job(Frozen.of(outline), project.setup.sticks)
+}
+
+fn plan_of(project: Project) -> Plan {
+  make_plan(job_of(project), project.basis().record.value, project.basis().priority)
+}
+
+fn lists_in(project: Project) -> List<List<Line>> {
+  plan = plan_of(project)
+  changes = changes_for(plan, project.record.value)
+  plan.all_sticks().map(at => lists.to_do(plan, project.basis().record.value, at, changes[at]))
+}
+
+// Marks the sticks at these positions in turn, with a reload after each, and expects nothing else
+// to change.
+fn mark_in_order(edit project: Project, order: [Size]) {
+  planned = record_of(plan_of(project))
+  var expected = lists_in(project)
+  for number in order {
+    project.mark_one_as_copied(project.setup.sticks[number].id, planned, job_of(project))
+    project = Project.from_backup(json.encode(project)) else panic("a backup was refused")
+    expected[number] = []
+    expect lists_in(project) == expected and record_of(plan_of(project)) == planned
+  }
+}
+
+test "in any order, marking the example's sticks after a repack is like marking them all" {
+  set_time_limit(120s)
+  var project = example.first_visit()
+  project.mark_as_copied(record_of(plan_of(project)))
+  project.listing = Frozen.of(example.next_month())
+  project.setup.priority = :fewest_cuts
+  var together = copy project
+  together.mark_as_copied(record_of(plan_of(project)))
+
+  var waiting: List<Size> = [0, 1, 2, 3]
+  order = [each(0..4), each(0..3), each(0..2), 0].map(pick => waiting.remove(pick))
+  mark_in_order(edit project, order)
+  expect project == together
+}
+
+test "marking a stick changes no other's lists, in any plan and any order" (
+  seed: u64,
+  priority: Priority,
+) {
+  var rng = random.new(seed)
+  var scene = RealScene.draw(edit rng)
+  record = record_of(make_plan(scene.job()))
+  scene.pass_month(edit rng)
+  var project = Project {
+    setup: Setup { sticks: scene.sticks, marks: scene.marks, priority },
+    listing: Frozen.of(scene.files),
+    record: Frozen.of(record),
+  }
+
+  var order = scene.job().all_sticks()
+  rng.shuffle(edit order)
+  mark_in_order(edit project, order)
+  expect order.is_empty() or project.setup.priority == :least_copying
+}
+
+test "a thirteenth newcomer doesn't turn up in a list until all the sticks are marked together" {
+  var project = Project.empty()
+  for id in 0..26 {
+    project.save_stick(Stick { id, name: "{id}", capacity: 10, format: :exact })
+  }
+
+  held = List.filled_by(26, id => "3 old{id}")
+  project.use_listing(files((held + List.filled_by(13, n => "9 new{n}")).join(", ")), [])
+  project.record = Frozen.of(Map.of(project.setup.sticks, it => (it.id, files(held[it.id]))))
+  expect plan_of(project).left_out.size == 1
+
+  (planned, job) = (record_of(plan_of(project)), job_of(project))
+  for id in 0..26 { project.mark_one_as_copied(id, planned, job) }
+  expect lists_in(project).all(lines => lines.is_empty())
+  project.mark_as_copied(planned)
+  expect plan_of(project).left_out.is_empty()
 }

@@ -6,8 +6,8 @@ import ./example
 import ./listing/faults { Problem }
 import ./listing/listing { Listing }
 import ./planning/planner { make_plan }
-import ./project { Project, Setup }
-import ./rules/changes { Record, changes_for }
+import ./project { Project, Round, Setup }
+import ./rules/changes { Record, changes_for, record_of }
 import ./rules/job { Job }
 import ./rules/library { Library }
 import ./rules/outline { Outline }
@@ -19,6 +19,7 @@ pub type Part =
   | listing(Frozen<Listing>)
   | record(Frozen<Record>)
   | unusable(Frozen<List<Problem>>)
+  | round(Round?)
 
 pub Part is Json
 
@@ -56,17 +57,23 @@ pub live unusable: Frozen<List<Problem>> = if @saved.all.get("unusable") is some
   @first_visit.unusable
 }
 
+live round: Round? = if @saved.all.get("round") is some(:round(it)) { it } else { none }
+
+pub live basis = @setup.basis(@record, @round)
 pub live tree = Frozen.of(Library(@files.value))
 live current_job = Job(Frozen.of(Outline(@tree, @setup.marks)), @setup.sticks)
-pub live plan = make_plan(@current_job, @record.value, @setup.priority)
+pub live plan = make_plan(@current_job, @basis.record.value, @basis.priority)
 pub live totals = Tally(@plan)
 pub live to_do = changes_for(@plan, @record.value)
 pub live lost_marks = @setup.marks.lost_in(@files.value)
 
 pub live is_up_to_date = @to_do.all(it => it.is_empty())
 
+// The last stick was marked by itself, and the plan was kept since a new one would differ.
+pub live can_plan_again = @is_up_to_date and @basis.record != @record
+
 pub fn current() -> Project {
-  Project { setup: @setup, listing: @files, record: @record, unusable: @unusable }
+  Project { setup: @setup, listing: @files, record: @record, unusable: @unusable, round: @round }
 }
 
 // Makes a change that Undo can take back.
@@ -74,6 +81,11 @@ pub fn change(make_change: fn(edit Project)) {
   var next = current()
   @history.change(edit next, make_change)
   save(next)
+}
+
+pub fn mark_one_as_copied(id: Size) {
+  (planned, job) = (record_of(@plan), @current_job)
+  change(project => project.mark_one_as_copied(id, planned, job))
 }
 
 // Puts another project in this one's place, which also writes over any part that was damaged.
@@ -97,4 +109,5 @@ fn save(next: Project, rewrites_all: Bool = false) {
   if next.listing != @files or rewrites_all { @saved.set("listing", :listing(next.listing)) }
   if next.record != @record or rewrites_all { @saved.set("record", :record(next.record)) }
   if next.unusable != @unusable or rewrites_all { @saved.set("unusable", :unusable(next.unusable)) }
+  if next.round != @round or rewrites_all { @saved.set("round", :round(next.round)) }
 }

@@ -49,7 +49,11 @@ view Overview() {
     <hgroup>
       <h2>{lists.summary(state.to_do)}</h2>
       <p>
-        "Delete first, then copy. Once all the sticks are done, mark them as copied, and the next listing will start from there."
+        if state.can_plan_again {
+          "Every stick is done. Mark all as copied to plan again, which may find room for more."
+        } else {
+          "Delete first, then copy. Mark each stick as copied once it's done, and the next listing will start from there."
+        }
       </p>
     </hgroup>
     if not state.record.is_empty() {
@@ -68,7 +72,7 @@ view Overview() {
         }
       </div>
     }
-    <button disabled={state.is_up_to_date} on.click={mark_as_copied()}>
+    <button disabled={state.is_up_to_date and not state.can_plan_again} on.click={mark_as_copied()}>
       <Icon name={icons.check}/>"Mark all as copied"
     </button>
   </div>
@@ -85,7 +89,7 @@ fn mark_as_copied() {
 
 view StickLists(number: Size) {
   live lines = state.to_do.get(number)
-      .map(it => lists.to_do(state.plan, state.record.value, number, it))
+      .map(it => lists.to_do(state.plan, state.basis.record.value, number, it))
     else []
 
   stick = state.plan.loads.get(number)?.stick else return
@@ -101,6 +105,9 @@ view StickLists(number: Size) {
       </button>
       <button on.click={download_script(:powershell, number)}>
         <Icon name={icons.terminal}/>"Windows script"
+      </button>
+      <button on.click={state.mark_one_as_copied(stick.id)}>
+        <Icon name={icons.check}/>"Mark as copied"
       </button>
     </LineTable>
     <p class="how muted">

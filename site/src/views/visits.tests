@@ -1,7 +1,7 @@
 // What the page tests share.
 import json
 import test_tabs { BrowserTab, css, open_tab }
-import ../project { Setup }
+import ../project { Project, Setup }
 import ../rules/fixtures { files, sticks }
 import ../state { Part }
 
@@ -21,6 +21,32 @@ pub fn open_with(setup: Setup, listing: Str) -> BrowserTab {
   tab.store_file("project/listing", json.encode(Part.listing(Frozen.of(files(listing)))).bytes)
   tab.reload()
   tab
+}
+
+// Opens a project in which each stick is recorded with the files that `held` has for it.
+pub fn open_recorded(setup: Setup, held: [Text], listing: Str) -> BrowserTab {
+  tab = open_with(setup, listing)
+  record = Map.of(setup.sticks, stick => (stick.id, files(held[stick.id])))
+  tab.store_file("project/record", json.encode(Part.record(Frozen.of(record))).bytes)
+  tab.reload()
+  tab
+}
+
+pub fn show_lists(tab: BrowserTab, stick: Str) {
+  tab.click(css("#sections [role=tab]:nth-child(2)"))
+  tab.click(css(".sticks .place", text: stick))
+}
+
+// Gives a stick's lists, as in "Copy go/a: New".
+pub fn lists_of(tab: BrowserTab, stick: Str) -> List<Text> {
+  show_lists(tab, stick)
+  table_cells(tab).chunks(4).map(cells => "{cells[0]} {cells[1]}: {cells[3]}")
+}
+
+pub fn backup_of(tab: BrowserTab) -> Text {
+  tab.click("Backup")
+  tab.click("Save a backup")
+  tab.downloads().last()?.text() else panic("nothing was saved")
 }
 
 pub fn row(path: Str) -> Text { css(".branch[data-path='{path}']") }
