@@ -69,7 +69,8 @@ fn why_deleted(plan: Plan, path: FilePath) -> Text {
   if not plan.outline.library.entries[at].is_file() { return "Replaced by a folder" }
   if not plan.outline.is_chosen(at) { return "Skipped" }
   holder = plan.holders(at).first() else return "Left out"
-  "Belongs on {plan.loads[holder].stick.name}"
+  stick = plan.loads[holder].stick
+  "Belongs on {stick.name}{if stick.is_away { ", which is away" } else { "" }}"
 }
 
 fn why_copied(plan: Plan, record: Record, stick: Size, path: FilePath) -> Text {
@@ -87,6 +88,14 @@ pub fn summary(changes: [Changes]) -> Text {
   if copied + deleted == 0 { return "Nothing to do" }
   size = sizes.show(changes.sum(it => total_size(it.to_copy)))
   "Copy {copied.with_commas()} ({size}), delete {deleted.with_commas()}"
+}
+
+pub fn waiting(changes: Changes) -> Text {
+  if changes.is_empty() { return "Nothing is waiting." }
+  files = changes.to_copy.size.with_noun("file", "files")
+  copies = "Waiting: {files} ({sizes.show(total_size(changes.to_copy))}) to copy"
+  if changes.to_delete.is_empty() { return "{copies}." }
+  "{copies}, {changes.to_delete.size.with_commas()} to delete."
 }
 
 // Tabs separate the columns, so a spreadsheet can open this too.

@@ -102,40 +102,77 @@ pub fn Project.remove_stick(edit self, id: Size) {
   @forget_contents(id)
 }
 
-pub fn Project.forget_contents(edit self, id: Size) {
+fn Project.forget_contents(edit self, id: Size) {
   @record = Frozen.of(@record.filter((other, _) => other != id))
   @round = none
 }
 
 pub fn Project.basis(self) -> Basis { @setup.basis(@record, @round) }
 
-// Repacking is chosen for one round only, so next month things are left where they are again.
-pub fn Project.mark_as_copied(edit self, record: Record) {
-  claim identical(@record.value, record) and identical(@unusable, old @unusable)
+pub fn Setup.is_at_hand(self, id: Size) -> Bool {
+  not @sticks.any(it => it.id == id and it.is_away)
+}
+
+// Here and below, `planned` is the record of the plan that's showing.
+pub fn Project.set_away(edit self, id: Size, is_away: Bool, planned: Record) {
+  claim identical(@record, old @record)
+  claim @setup.sticks.map(stick => stick.id) == old @setup.sticks.map(stick => stick.id)
+
+  at = @setup.sticks.find_where(stick => stick.id == id) else return
+  @setup.sticks[at].is_away = is_away
+  if is_away { @end_repack_if_done(planned) }
+}
+
+pub fn Project.wipe(edit self, id: Size) {
+  claim if not old @setup.is_at_hand(id) { identical(self, old self) } else { not @record.has(id) }
+
+  if @setup.is_at_hand(id) { @forget_contents(id) }
+}
+
+// Records every stick that's at hand.
+pub fn Project.mark_as_copied(edit self, planned: Record) {
+  claim every id: Size {
+    @record.get(id) == if @setup.is_at_hand(id) { planned.get(id) } else { (old @record).get(id) }
+  }
+
+  claim identical(@unusable, old @unusable)
+
+  basis = @basis()
+  var record = planned.filter((id, _) => @setup.is_at_hand(id))
+  for id, files in @record.value {
+    if not @setup.is_at_hand(id) { record[id] = files }
+  }
 
   @record = Frozen.of(record)
   @setup.priority = :least_copying
-  @round = none
+  is_waiting = @setup.sticks.any(stick => stick.is_away and not @is_done(stick, planned))
+  @round = if is_waiting { Round { basis, setup: @setup.without_names() } } else { none }
 }
 
-// `planned` is the record of the plan that's showing, and `job` is what that was made for.
+// `job` is what the plan was made for.
 pub fn Project.mark_one_as_copied(edit self, id: Size, planned: Record, job: Job) {
   claim every other: Size {
     other == id or @record.get(other) == (old @record).get(other)
   }
 
-  claim if planned.has(id) { @record.get(id) == planned.get(id) }
+  claim if not old @setup.is_at_hand(id) { identical(self, old self) }
+  claim if old @setup.is_at_hand(id) and planned.has(id) { @record.get(id) == planned.get(id) }
 
+  if not @setup.is_at_hand(id) { return }
   files = planned.get(id) else return
   basis = @basis()
   @record.edit_value(record => record[id] = files)
-  @round = none
-  if @setup.sticks.all(stick => @is_done(stick, planned)) {
-    @setup.priority = :least_copying
-    if record_of(make_plan(job, @record.value)) == planned { return }
-  }
+  @end_repack_if_done(planned)
+  is_over = @setup.sticks.all(stick => @is_done(stick, planned))
+    and record_of(make_plan(job, @record.value)) == planned
+  @round = if is_over { none } else { Round { basis, setup: @setup.without_names() } }
+}
 
-  @round = Round { basis, setup: @setup.without_names() }
+// Repacking is chosen for one round only, so next month things are left where they are again.
+fn Project.end_repack_if_done(edit self, planned: Record) {
+  if @setup.sticks.all(stick => stick.is_away or @is_done(stick, planned)) {
+    @setup.priority = :least_copying
+  }
 }
 
 fn Project.is_done(self, stick: Stick, planned: Record) -> Bool {

@@ -67,10 +67,12 @@ pub live totals = Tally(@plan)
 pub live to_do = changes_for(@plan, @record.value)
 pub live lost_marks = @setup.marks.lost_in(@files.value)
 
-pub live is_up_to_date = @to_do.all(it => it.is_empty())
+// The lists of a stick that's away have to wait.
+pub live to_do_now = @current_job.sticks_at_hand().map(stick => @to_do[stick])
+pub live is_up_to_date = @to_do_now.all(it => it.is_empty())
 
 // The last stick was marked by itself, and the plan was kept since a new one would differ.
-pub live can_plan_again = @is_up_to_date and @basis.record != @record
+pub live can_plan_again = @to_do.all(it => it.is_empty()) and @basis.record != @record
 
 pub fn current() -> Project {
   Project { setup: @setup, listing: @files, record: @record, unusable: @unusable, round: @round }
@@ -86,6 +88,11 @@ pub fn change(make_change: fn(edit Project)) {
 pub fn mark_one_as_copied(id: Size) {
   (planned, job) = (record_of(@plan), @current_job)
   change(project => project.mark_one_as_copied(id, planned, job))
+}
+
+pub fn set_away(id: Size, is_away: Bool) {
+  planned = record_of(@plan)
+  change(project => project.set_away(id, is_away, planned))
 }
 
 // Puts another project in this one's place, which also writes over any part that was damaged.

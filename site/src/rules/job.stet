@@ -134,6 +134,10 @@ spec fn Job.is_lacking(self, part: Int, entry: Size, held: Set<Size>, from: Int)
 
 pub fn Job.all_sticks(self) -> List<Size> { List.filled_by(@sticks.size, stick => stick) }
 
+pub fn Job.sticks_at_hand(self) -> List<Size> {
+  @all_sticks().filter(stick => not @sticks[stick].is_away)
+}
+
 fn Job.fits_some_stick(self, at: Size) -> Bool {
   @all_sticks().any(stick => {
     need = @alone_on(stick, at)

@@ -21,6 +21,8 @@ pub data Stick {
   format: Format,
   // The size of the whole stick, as it's printed on it.
   label: ByteCount? = none,
+  // It's lent out, so its lists have to wait.
+  is_away: Bool = false,
 } where (label else capacity) >= capacity, "must have a label that's at least its capacity"
 
 pub Stick is Json

@@ -60,6 +60,7 @@ test "what the first version saved still opens, from a backup or from the browse
 
   expect tab.count(css("main > .alert")) == 0
   expect tab.texts(css(".drive :is(h2, b)")) == ["Red", "12.3 kB of 7 GB"]
+  expect tab.is_visible("Mark Red away")
   expect tab.texts(css(".mark")) == ["whole", "indexed"]
   expect tab.texts(css(".branch.skipped .name")) == ["old"]
   tab.click("Copy and delete")

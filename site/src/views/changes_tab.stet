@@ -34,7 +34,11 @@ pub view ChangesTab() {
         view label(number) {
           load = state.plan.loads.get(number) else return
           <span class="place color-{load.stick.color()}">{load.stick.name}</span>
-          <small>" {lists.summary(state.to_do[number..=number])}"</small>
+          if load.stick.is_away {
+            <small>" Away. {lists.waiting(state.to_do[number])}"</small>
+          } else {
+            <small>" {lists.summary(state.to_do[number..=number])}"</small>
+          }
         }
       </tabs.Tabs>
       <tabs.Panel id="stick-lists" class="lists">
@@ -47,7 +51,7 @@ pub view ChangesTab() {
 view Overview() {
   <div class="overview panel">
     <hgroup>
-      <h2>{lists.summary(state.to_do)}</h2>
+      <h2>{lists.summary(state.to_do_now)}</h2>
       <p>
         if state.can_plan_again {
           "Every stick is done. Mark all as copied to plan again, which may find room for more."
@@ -82,7 +86,7 @@ fn mark_as_copied() {
   done = record_of(state.plan)
   state.change(project => project.mark_as_copied(done))
   toasts.show(
-    "Noted what's on each stick. Paste a new listing when the library changes.",
+    "Noted what's on each stick at hand. Paste a new listing when the library changes.",
     kind: :success,
   )
 }
@@ -98,6 +102,10 @@ view StickLists(number: Size) {
     <div class="empty">
       <Icon name={icons.circle_check}/><p>"{stick.name} can stay just as it is."</p>
     </div>
+  } else if stick.is_away {
+    <LineTable lines={@lines} title={stick.name} has_actions>
+      <span class="badge warning">"These wait until {stick.name} is back"</span>
+    </LineTable>
   } else {
     <LineTable lines={@lines} title={stick.name} has_actions>
       <button on.click={download_script(:posix, number)}>

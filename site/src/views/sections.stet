@@ -50,7 +50,7 @@ pub view Sections() {
 fn count_in(section: Section) -> Int {
   match section {
     :outline => 0
-    :changes => state.to_do.sum(it => it.to_copy.size + it.to_delete.size)
+    :changes => state.to_do_now.sum(it => it.to_copy.size + it.to_delete.size)
     :left_out => state.plan.left_out.size + state.unusable.size
   }
 }

@@ -38,7 +38,12 @@ header button::after { content: ""; position: absolute; inset: 0 }
 .gauge span { display: block; height: 100%; border-radius: inherit; background: var(--ink); transition: width .3s }
 
 .figures { display: flex; flex-wrap: wrap; justify-content: space-between; gap: 0 .5rem; margin: 0; font-size: .75rem }
-.contents { grid-column: 2; margin: .4rem 0 0; font-size: .78rem; line-height: 1.3; color: var(--muted-foreground); overflow-wrap: anywhere }
+.contents, .note { grid-column: 2; margin: .4rem 0 0; font-size: .78rem; line-height: 1.3; color: var(--muted-foreground); overflow-wrap: anywhere }
+.note { color: inherit }
+.drive .row { --gap: .4rem; grid-column: 2; margin-top: .45rem }
+
+.away .plug { opacity: .4 }
+.away .case { background: repeating-linear-gradient(135deg, #fff7 0 .5rem, #fff4 .5rem 1rem), var(--stick) }
 
 .add { height: 5.4rem; flex-direction: column; border: 2px dashed light-dark(#0003, #fff3); border-radius: 1rem; background: none; box-shadow: none }
 

@@ -1,5 +1,7 @@
 // The row of sticks, each showing how full it is and what it carries.
 import icons { Icon }
+import ../lists
+import ../rules/changes { Changes }
 import ../rules/stick { Stick }
 import ../sizes
 import ../state
@@ -17,6 +19,7 @@ pub view Shelf() {
         stick={load.stick}
         used={load.used}
         contents={contents_of(number)}
+        changes={state.to_do[number]}
         on.edit={@edited = load.stick.id}
       />
     }
@@ -30,8 +33,10 @@ pub view Shelf() {
   }
 }
 
-view Drive(stick: Stick, used: Int, contents: Str, on.edit) {
-  <article class="drive color-{stick.color()}">
+view Drive(stick: Stick, used: Int, contents: Str, changes: Changes, on.edit) {
+  whereabouts = if stick.is_away { "back" } else { "away" }
+
+  <article class="drive color-{stick.color()}" class.away={stick.is_away}>
     <span class="plug"></span>
     <div class="case">
       <header>
@@ -48,6 +53,16 @@ view Drive(stick: Stick, used: Int, contents: Str, on.edit) {
       </p>
     </div>
     <p class="contents">{contents}</p>
+    if stick.is_away { <p class="note waiting"><b>"Away."</b> " {lists.waiting(changes)}"</p> }
+    <div class="row">
+      <button
+        class="small"
+        aria-label="Mark {stick.name} {whereabouts}"
+        on.click={state.set_away(stick.id, not stick.is_away)}
+      >
+        "Mark {whereabouts}"
+      </button>
+    </div>
   </article>
 }
 

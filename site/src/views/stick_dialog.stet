@@ -25,6 +25,7 @@ pub view StickDialog(edited: Size?, on.close) {
   var was_wiped = false
   var was_submitted = false
 
+  live is_away = @existing?.is_away else false
   live capacity: ByteCount? = sizes.parse_capacity(@typed_capacity)
   live label: ByteCount? = sizes.parse_capacity(@typed_label)
   live problem = problem_with(@id, @name, @capacity, @typed_label)
@@ -32,11 +33,11 @@ pub view StickDialog(edited: Size?, on.close) {
   fn save() {
     @was_submitted = true
     if @problem is none and @capacity is some(capacity) {
-      saved = Stick { id: @id, name: @name.trim(), capacity, format: @format, label: @label }
+      saved = Stick { id: @id, name: @name.trim(), capacity, format: @format, label: @label, is_away: @is_away }
       forgets = @was_wiped
       state.change(project => {
         project.save_stick(saved)
-        if forgets { project.forget_contents(saved.id) }
+        if forgets { project.wipe(saved.id) }
       })
 
       on.close()
@@ -83,7 +84,7 @@ pub view StickDialog(edited: Size?, on.close) {
         </select>
         <small>{@format.summary}</small>
       </label>
-      if state.record.has(@id) {
+      if state.record.has(@id) and not @is_away {
         <label>
           <input type="checkbox" checked={edit @was_wiped}/>
           "It has been wiped since it was last copied"

@@ -31,6 +31,7 @@ fn skip_a_month() {
   done = record_of(state.plan)
   state.change(project => {
     project.mark_as_copied(done)
+    project.round = none
     project.listing = Frozen.of(example.next_month())
   })
 
