@@ -159,7 +159,7 @@ test "marking a stick changes no other's lists, in any plan and any order" (
     record: Frozen.of(record),
   }
 
-  var order = scene.job().all_sticks()
+  var order = scene.job().sticks_at_hand()
   rng.shuffle(edit order)
   mark_in_order(edit project, order)
   expect order.is_empty() or project.setup.priority == :least_copying

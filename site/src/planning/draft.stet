@@ -26,6 +26,16 @@ pub fn Draft.first_holder(self, at: Size) -> Size? { @held.find_where(entries =>
 
 pub fn Draft.is_placed(self, at: Size) -> Bool { @holder_count(at) > 0 }
 
+pub fn Draft.is_at_hand(self, job: Job, at: Size) -> Bool {
+  for stick, entries in @held {
+    if entries[at] and not job.sticks[stick].is_away { return true }
+  }
+
+  false
+}
+
+pub fn Draft.unplaced(self, units: [Size]) -> List<Size> { units.filter(unit => not @is_placed(unit)) }
+
 // The room that a stick needs for the folders above an entry, with their indexes.
 pub fn Draft.cost_above(self, job: Job, stick: Size, entry: Size) -> Int {
   var cost = 0, at = entry
@@ -59,6 +69,16 @@ pub fn Draft.put(edit self, job: Job, stick: Size, entry: Size) -> ignorable Boo
   }
 
   true
+}
+
+// Takes off a stick what another has been given since, and the folders that this empties.
+pub fn Draft.give_up_repeats(edit self, job: Job, stick: Size) {
+  had = replace(edit @held[stick], List.filled(job.outline.size(), false))
+  @rooms[stick] = job.sticks[stick].capacity
+  @proposal[stick].clear()
+  for at in job.units + job.indexed_folders {
+    if had[at] and not @is_placed(at) { @put(job, stick, at) }
+  }
 }
 
 // The bytes that are left out, and then the number of bundles, since a file may be empty.

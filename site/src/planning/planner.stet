@@ -1,11 +1,13 @@
 // Tries several ways of dividing the library, and keeps the best.
 import json { Json }
+import ../rules/at_hand { files_to_keep_at_hand }
 import ../rules/changes { Record }
 import ../rules/job { Job }
 import ../rules/plan { Plan }
 import ./draft { Draft }
 import ./homes { Homes }
-import ./pouring { Strategy, pour, strategies }
+import ./lending { Lending, left_in_place, start }
+import ./pouring { Strategy, keep, pour, strategies }
 import ./search { perfect_draft }
 
 // What matters more when the sticks already hold something.
@@ -16,28 +18,69 @@ pub fn make_plan(job: Job, record: Record = Map(), priority: Priority = :least_c
   claim identical(result.outline, job.outline)
     and result.loads.map(load => load.stick) == job.sticks
 
-  Plan(job, best_draft(job, record, priority).proposal)
+  to_keep = files_to_keep_at_hand(job, record)
+  Plan(job, best_draft(job, record, to_keep, priority).proposal, to_keep: to_keep)
 }
 
-fn best_draft(job: Job, record: Record, priority: Priority) -> Draft {
-  homes = Homes(job, record)
+fn best_draft(job: Job, record: Record, to_keep: [Size], priority: Priority) -> Draft {
+  (homes, lending) = (Homes(job, record), Lending(job, to_keep))
+  drafts = if job.has_away() {
+    drafts_with_some_away(job, homes, lending, priority)
+  } else {
+    drafts_with_all_at_hand(job, homes, priority)
+  }
+
+  var best = best_of(drafts, job, homes, lending, priority) else panic("there are no strategies")
+  for _ in 0..max_rescues {
+    best = best_of(rescues(best, job), job, homes, lending, priority) else break
+  }
+
+  best
+}
+
+fn drafts_with_all_at_hand(job: Job, homes: Homes, priority: Priority) -> List<Draft> {
   var drafts = List<Draft>()
   if not homes.are_none() {
     drafts.append(strategies.map(strategy => pack(Draft(job), job, homes.sticks, strategy)))
   }
 
   if homes.are_none() or priority == :fewest_cuts { drafts.append(fresh_drafts(job)) }
-
-  var best = best_of(drafts, job, homes, priority) else panic("there are no strategies")
-  for _ in 0..max_rescues {
-    best = best_of(rescues(best, job), job, homes, priority) else break
-  }
-
-  best
+  drafts
 }
 
-// Carrying the most comes first, and the priority decides among the drafts that do.
-fn best_of(drafts: [Draft], job: Job, homes: Homes, priority: Priority) -> Draft? {
+// Only the sticks at hand are repacked.
+fn drafts_with_some_away(
+  job: Job,
+  homes: Homes,
+  lending: Lending,
+  priority: Priority,
+) -> List<Draft> {
+  var drafts = if homes.are_none() { fresh_drafts(job) } else { List<Draft>() }
+  offer = lending.staying(job)
+  for strategy in strategies {
+    var beginnings: List<Draft> = [left_in_place(job, homes, strategy)]
+    if priority == :fewest_cuts and not homes.are_none() { beginnings.push(Draft(job)) }
+    for draft in take beginnings {
+      drafts.push(pack(start(draft, job, homes, offer, strategy), job, homes.sticks, strategy))
+    }
+  }
+
+  drafts
+}
+
+// Carrying the most comes first, then leaving things at hand or away as they are, and then the
+// priority.
+fn best_of(
+  take drafts: List<Draft>,
+  job: Job,
+  homes: Homes,
+  lending: Lending,
+  priority: Priority,
+) -> Draft? {
+  if job.has_away() {
+    for edit draft in drafts { lending.recall(edit draft, job, homes) }
+  }
+
   fullest = try drafts.min_by(draft => draft.left_out(job))
   least = fullest.left_out(job)
 
@@ -50,10 +93,11 @@ fn best_of(drafts: [Draft], job: Job, homes: Homes, priority: Priority) -> Draft
     carries_less = draft.left_out(job) > allowed
     (cuts, parts) = draft.cuts(job)
     copying = homes.bytes_to_copy(job, draft)
-    if not is_update { return (carries_less, cuts, parts, copying) }
+    displaced = lending.displaced(job, homes, draft)
+    if not is_update { return (carries_less, displaced, cuts, parts, copying) }
     match priority {
-      :least_copying => (carries_less, copying, cuts, parts)
-      :fewest_cuts => (carries_less, cuts, copying, parts)
+      :least_copying => (carries_less, displaced, copying, cuts, parts)
+      :fewest_cuts => (carries_less, displaced, cuts, copying, parts)
     }
   })
 }
@@ -72,18 +116,8 @@ fn fresh_drafts(job: Job) -> List<Draft> {
 
 // Each stick first keeps all that it can of what it has, and then the rest is poured in.
 fn pack(take draft: Draft, job: Job, homes: [Size?], strategy: Strategy) -> Draft {
-  for stick in job.all_sticks() {
-    residents = job.units.filter(unit => homes[unit] == stick and not draft.is_placed(unit))
-    pour(edit draft, job, residents, [stick], strategy)
-  }
-
-  pour(
-    edit draft,
-    job,
-    job.units.filter(unit => not draft.is_placed(unit)),
-    job.all_sticks(),
-    strategy,
-  )
+  keep(edit draft, job, homes, job.all_sticks(), strategy)
+  pour(edit draft, job, draft.unplaced(job.units), job.all_sticks(), strategy)
 
   // An index is still worth carrying when nothing else in its folder found room.
   for folder in job.indexed_folders {

@@ -96,8 +96,9 @@ test "the rules add nothing to the planner's proposal, and take nothing from it"
   var scene = RealScene.draw(edit rng), record: Record = Map()
   for _ in 0..2 {
     job = scene.job()
-    draft = best_draft(job, record, priority)
-    plan = Plan(job, draft.proposal)
+    to_keep = files_to_keep_at_hand(job, record)
+    draft = best_draft(job, record, to_keep, priority)
+    plan = Plan(job, draft.proposal, to_keep: to_keep)
     free = job.outline.positions_where(at => job.outline.roles[at] == :free)
     for stick, load in plan.loads {
       expect free.filter(at => load.holds(at)) == free.filter(at => draft.holds(stick, at))

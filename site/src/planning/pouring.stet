@@ -25,6 +25,14 @@ type Waiting {
   costs: List<(Size, List<Int>)>,
 }
 
+// Each of these sticks keeps all that it can of the units whose home it is.
+pub fn keep(edit draft: Draft, job: Job, homes: [Size?], sticks: [Size], strategy: Strategy) {
+  for stick in sticks {
+    residents = job.units.filter(unit => homes[unit] == stick and not draft.is_placed(unit))
+    pour(edit draft, job, residents, [stick], strategy)
+  }
+}
+
 pub fn pour(edit draft: Draft, job: Job, units: [Size], sticks: [Size], strategy: Strategy) {
   if units.is_empty() { return }
   waiting = Waiting(job, draft, units, sticks)

@@ -59,6 +59,11 @@ pub fn RealScene.pass_month(edit self, edit rng: random.Rng) {
   if rng.below(3) == 0 { @change_mark(edit rng) }
   if rng.below(3) == 0 { @put_stick(edit rng) }
   if rng.below(8) == 0 { _ = @sticks.pop() }
+  if rng.below(2) == 0 { @lend(edit rng) }
+}
+
+pub fn RealScene.lend(edit self, edit rng: random.Rng) {
+  for edit stick in @sticks { stick.is_away = rng.below(3) == 0 }
 }
 
 pub fn RealScene.job(self) -> Job {

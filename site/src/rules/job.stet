@@ -138,6 +138,10 @@ pub fn Job.sticks_at_hand(self) -> List<Size> {
   @all_sticks().filter(stick => not @sticks[stick].is_away)
 }
 
+pub fn Job.sticks_away(self) -> List<Size> { @all_sticks().filter(stick => @sticks[stick].is_away) }
+
+pub fn Job.has_away(self) -> Bool { @sticks.any(stick => stick.is_away) }
+
 fn Job.fits_some_stick(self, at: Size) -> Bool {
   @all_sticks().any(stick => {
     need = @alone_on(stick, at)

@@ -62,13 +62,24 @@ spec fn need(outline: Outline, stick: Stick, file: Size) -> Int {
 }
 
 // Carries out as much of a proposal as the rules allow, and then adds whatever else still fits. A
-// proposal has a list of entries for each stick.
-pub fn Plan.new(job: Job, proposal: [List<Size>]) -> Plan {
+// proposal has a list of entries for each stick. The files in `to_keep` are offered to the sticks at
+// hand before any other is given anything.
+pub fn Plan.new(job: Job, proposal: [List<Size>], to_keep: [Size] = []) -> Plan {
   claim identical(result.outline, job.outline) and result.loads.size == job.sticks.size
   claim every at in 0..job.sticks.size { result.loads[at].stick == job.sticks[at] }
 
   var loading = Loading(job)
-  for stick in 0..job.sticks.size {
+  for stick in job.sticks_at_hand() {
+    for entry in proposal[stick] { loading.place(stick, entry) }
+  }
+
+  for file in to_keep {
+    for stick in job.sticks_at_hand() {
+      if not loading.carries(file) and job.has_place_on(stick, loading.loads[stick], file) { loading.place(stick, file) }
+    }
+  }
+
+  for stick in job.sticks_away() {
     for entry in proposal[stick] { loading.place(stick, entry) }
   }
 

@@ -1,0 +1,24 @@
+// Which files mustn't be sent to wait for a stick that's away, so long as there's a place at hand.
+import ./changes { Record }
+import ./job { Job }
+import ./outline { Outline }
+import ./stick { Stick }
+
+// An index that an away stick has too is only a repeat, and goes where its folder's pieces do.
+pub fn belongs_at_hand(outline: Outline, sticks: [Stick], record: Record, at: Size) -> Bool {
+  path = outline.library.entries[at].path
+  outline.is_chosen_file(at)
+    and sticks.any(stick => not stick.is_away and record.get(stick.id)?.has(path) == true)
+    and (outline.is_indivisible(outline.anchor(at))
+      or not sticks.any(stick => stick.is_away and record.get(stick.id)?.has(path) == true))
+}
+
+pub fn files_to_keep_at_hand(job: Job, record: Record) -> List<Size> {
+  claim every at in result { at < job.outline.size() and job.outline.is_chosen_file(at) }
+  claim every at in 0..job.outline.size() {
+    result.has(at) == (job.has_away() and belongs_at_hand(job.outline.value, job.sticks, record, at))
+  }
+
+  if not job.has_away() { return [] }
+  job.outline.positions_where(at => belongs_at_hand(job.outline.value, job.sticks, record, at))
+}
