@@ -38,11 +38,11 @@ fn has_more(up_to_date: [List<Int>], anchor: Size, stick: Size, best: Size?) -> 
 
 pub fn Homes.are_none(self) -> Bool { @sticks.all(home => home is none) }
 
-pub fn Homes.bytes_to_copy(self, job: Job, draft: Draft) -> Int {
+pub fn Homes.bytes_to_copy(self, job: Job, draft: Draft, bundles: [Size]) -> Int {
   var total = 0
   for stick, present in @up_to_date {
-    for at, bytes in job.bytes {
-      if draft.holds(stick, at) { total += bytes - present[at] }
+    for at in bundles {
+      if draft.holds(stick, at) { total += job.bytes[at] - present[at] }
     }
   }
 

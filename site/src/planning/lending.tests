@@ -64,6 +64,30 @@ test "the rules keep a file at hand, even if the planner proposes to send it awa
   expect Plan(job, [both, []], to_keep: both).loads.map(files_on) == ["b", "a"]
 }
 
+test "new material goes to a stick at hand, though that cuts the library's own folder" {
+  outline = marked("45 Go/a, 20 Go/b, 30 Rust/a, 5 loose")
+  expect divide(["40 Go/a", ""], outline, [200, 100], each(Priority.all))
+    == ["Go/a Go/b", "Rust/a loose"]
+  expect divide([], outline, [200, 70, 30]) == ["", "Go/a Go/b loose", "Rust/a"]
+}
+
+test "a new folder waits if it would be cut at hand, but not for a folder that's cut already" {
+  expect divide([], marked("60 new/a, 60 new/b"), [200, 70, 70]) == ["new/a new/b", "", ""]
+  outline = marked("10 Go/a, 10 Go/b, 5 Go/new")
+  expect divide(["10 Go/a", "10 Go/b", ""], outline, [200, 10, 5]) == ["Go/a", "Go/b", "Go/new"]
+}
+
+test "a new folder isn't cut at hand just to save copying an index" {
+  outline = marked("1 index, 5 b, 5 c, 60 new/a, 60 new/b", indexed: [""])
+  expect divide(["", "1 index, 5 b", "1 index, 5 c"], outline, [200, 70, 70])
+    == ["index new/a new/b", "b index", "c index"]
+}
+
+test "a tight fit at hand is found, so that nothing waits" {
+  outline = marked("25 a/x, 20 a/y, 24 b/x, 20 b/y, 35 c/x, 30 d/x, 26 e/x, 10 f/x, 10 f/y")
+  expect divide([], outline, [500, 100, 100])[0] == ""
+}
+
 // A month with some sticks away. Each list has a stick's files, before and in the plan.
 data Month { model: Model, before: List<List<Text>>, after: List<List<Text>> }
 
@@ -132,5 +156,40 @@ test "an away stick keeps what it alone holds, if that fits and no room had to b
     // Room is only ever made for something that the stick didn't have.
     has_newcomer = it.after[stick].any(file => not company.has(file))
     if fits and not has_newcomer { expect own.all(file => it.after[stick].has(file)) }
+  }
+}
+
+fn is_inside(file: Str, branch: Str) -> Bool { "{file}/".starts_with("{branch}/") }
+
+// The number of folders that have files on several sticks, apart from the library's own. A folder
+// in an index is only repeated.
+fn Month.cuts(self, loads: [List<Text>]) -> Int {
+  @model.paths.count(folder => {
+    holders = loads.count(paths => paths.any(file => is_inside(file, folder)))
+    holders > 1 and not @model.is_in_index(folder)
+  })
+}
+
+test "no branch's new files wait if a stick at hand could take them without another cut" (
+  seed: u64,
+  priority: Priority,
+) {
+  it = month(seed, priority)
+  for away in it.sticks(true) {
+    for branch in it.model.paths.filter(path => path != "" and not it.model.is_in_index(path)) {
+      waiting = it.after[away].filter(file => is_inside(file, branch))
+      company =
+        waiting.flat_map(file => it.model.company(file)).filter(path => it.model.is_file(path))
+      is_new = not waiting.any(file => it.before[away].has(file))
+      is_whole = company.all(file => waiting.has(file) or it.model.is_in_index(file))
+      if waiting.is_empty() or not is_new or not is_whole { continue }
+
+      for stick in it.sticks(false).filter(stick => it.has_place(stick, waiting)) {
+        var moved = copy it.after
+        moved[away].retain(file => not is_inside(file, branch))
+        moved[stick].extend(company)
+        expect it.cuts(moved) > it.cuts(it.after)
+      }
+    }
   }
 }

@@ -6,7 +6,7 @@ import ../rules/job { Job }
 import ../rules/plan { Plan }
 import ./draft { Draft }
 import ./homes { Homes }
-import ./lending { Lending, left_in_place, start }
+import ./lending { Lending, bytes_away, left_in_place, start }
 import ./pouring { Strategy, keep, pour, strategies }
 import ./search { perfect_draft }
 
@@ -56,12 +56,23 @@ fn drafts_with_some_away(
   priority: Priority,
 ) -> List<Draft> {
   var drafts = if homes.are_none() { fresh_drafts(job) } else { List<Draft>() }
-  offer = lending.staying(job)
+  (staying, with_new) = (lending.staying(job), lending.staying_and_new(job, homes))
+  offers: List<List<Size>> = if with_new == staying { [staying] } else { [staying, with_new] }
   for strategy in strategies {
     var beginnings: List<Draft> = [left_in_place(job, homes, strategy)]
     if priority == :fewest_cuts and not homes.are_none() { beginnings.push(Draft(job)) }
-    for draft in take beginnings {
-      drafts.push(pack(start(draft, job, homes, offer, strategy), job, homes.sticks, strategy))
+    for draft in beginnings {
+      for offer in offers {
+        drafts.push(pack(start(draft, job, homes, offer, strategy), job, homes.sticks, strategy))
+      }
+    }
+  }
+
+  if homes.are_none() or priority == :fewest_cuts {
+    if perfect_draft(job, with_new, job.sticks_at_hand()) is some(draft) {
+      drafts.push(
+        pack(start(draft, job, homes, [], strategies[0]), job, homes.sticks, strategies[0])
+      )
     }
   }
 
@@ -78,7 +89,12 @@ fn best_of(
   priority: Priority,
 ) -> Draft? {
   if job.has_away() {
-    for edit draft in drafts { lending.recall(edit draft, job, homes) }
+    for edit draft in drafts {
+      // What's recalled may leave room for something that had none.
+      while lending.recall(edit draft, job, homes) and draft.left_out(job).1 > 0 {
+        draft = pack(draft, job, homes.sticks, strategies[0])
+      }
+    }
   }
 
   fullest = try drafts.min_by(draft => draft.left_out(job))
@@ -92,12 +108,19 @@ fn best_of(
   drafts.min_by(draft => {
     carries_less = draft.left_out(job) > allowed
     (cuts, parts) = draft.cuts(job)
-    copying = homes.bytes_to_copy(job, draft)
-    displaced = lending.displaced(job, homes, draft)
-    if not is_update { return (carries_less, displaced, cuts, parts, copying) }
+    copying = homes.bytes_to_copy(job, draft, job.units)
+    indexes = homes.bytes_to_copy(job, draft, job.indexed_folders)
+
+    // Whether something waits goes by the cuts, and not by the indexes that it would bring along.
+    (major, minor) = if job.has_away() { (copying, indexes) } else { (copying + indexes, 0) }
+    (displaced, away) = (lending.displaced(job, homes, draft), bytes_away(job, draft))
+    if not is_update {
+      return (carries_less, displaced, cuts, away, parts, major, minor)
+    }
+
     match priority {
-      :least_copying => (carries_less, displaced, copying, cuts, parts)
-      :fewest_cuts => (carries_less, displaced, cuts, copying, parts)
+      :least_copying => (carries_less, displaced, major, cuts, away, minor, parts)
+      :fewest_cuts => (carries_less, displaced, cuts, major, away, minor, parts)
     }
   })
 }
@@ -110,7 +133,7 @@ fn is_nearly_full(draft: Draft, job: Job) -> Bool { draft.rooms.sum() < sliver(j
 fn fresh_drafts(job: Job) -> List<Draft> {
   no_homes: List<Size?> = List.filled(job.outline.size(), none)
   var drafts = strategies.map(strategy => pack(Draft(job), job, no_homes, strategy))
-  if perfect_draft(job) is some(draft) { drafts.push(draft) }
+  if perfect_draft(job, job.units, job.all_sticks()) is some(draft) { drafts.push(draft) }
   drafts
 }
 

@@ -17,6 +17,8 @@ type Piece {
 }
 
 type Search {
+  // The sticks that may be used.
+  sticks: List<Size>,
   rooms: List<Int>,
   // The folders that each stick has already made room for.
   folders: List<Set<Size>>,
@@ -25,10 +27,10 @@ type Search {
   tries: Int = 0,
 }
 
-pub fn perfect_draft(job: Job) -> Draft? {
-  pieces = try largest_pieces(job)
+pub fn perfect_draft(job: Job, units: [Size], sticks: [Size]) -> Draft? {
+  pieces = try largest_pieces(job, Set.of(units), sticks)
   var draft = Draft(job)
-  var search = Search { rooms: draft.rooms, folders: job.sticks.map(_ => Set<Size>()) }
+  var search = Search { sticks, rooms: draft.rooms, folders: job.sticks.map(_ => Set<Size>()) }
   if not search.place(job, pieces) { return none }
   for number, piece in pieces {
     for at in piece.contents { draft.put(job, search.choices[number], at) }
@@ -38,9 +40,8 @@ pub fn perfect_draft(job: Job) -> Draft? {
 }
 
 // Finds the highest branches that each fit some empty stick, largest first.
-fn largest_pieces(job: Job) -> List<Piece>? {
+fn largest_pieces(job: Job, units: Set<Size>, sticks: [Size]) -> List<Piece>? {
   library = job.outline.library
-  units = Set.of(job.units)
   is_used = library.totals(at => if units.has(at) { 1 } else { 0 }).map(count => count > 0)
   costs = job.all_sticks()
     .map(stick => library.totals(at => if is_used[at] { job.cost(stick, at) } else { 0 }))
@@ -48,7 +49,7 @@ fn largest_pieces(job: Job) -> List<Piece>? {
 
   var pieces = List<Piece>(), branches: List<Size> = if is_used[root] { [root] } else { [] }
   while branches.pop() is some(at) {
-    fits = job.all_sticks()
+    fits = sticks
       .any(stick => costs[stick][at] + empty.cost_above(job, stick, at) <= empty.rooms[stick])
     if not fits {
       branches.extend(library.children[at].filter(child => is_used[child]))
@@ -68,7 +69,7 @@ fn largest_pieces(job: Job) -> List<Piece>? {
 
 fn Search.place(edit self, job: Job, pieces: [Piece]) -> Bool {
   piece = pieces.first() else return true
-  for stick in job.all_sticks().sorted_by(stick => -@rooms[stick]) {
+  for stick in @sticks.sorted_by(stick => -@rooms[stick]) {
     @tries += 1
     if @tries > max_tries { return false }
     new_folders = piece.above.filter(folder => not @folders[stick].has(folder))

@@ -2,7 +2,7 @@
 import test_tabs { BrowserTab, css, open_tab }
 import ../project { Project, Setup }
 import ../rules/fixtures { files, sticks }
-import ./visits { backup_of, lists_of, open_recorded, restore, show_lists, type_listing }
+import ./visits { backup_of, lists_of, open_recorded, restore, row, show_lists, type_listing }
 
 with test_tabs
 
@@ -11,7 +11,7 @@ fn lent_out() -> BrowserTab {
   tab = open_recorded(setup, ["40 Go/a", "40 Py/a"], "40 Go/a, 40 Py/a")
   tab.click("Mark A away")
   expect tab.texts(css(".waiting")) == ["Away. Nothing is waiting."]
-  type_listing(tab, "45 Go/a, 20 Go/b, 40 Py/a, 30 Py/b")
+  type_listing(tab, "45 Go/a, 20 Go/b, 40 Py/a, 30 Rust/a")
   tab.click("Use this listing")
   tab
 }
@@ -19,7 +19,7 @@ fn lent_out() -> BrowserTab {
 test "an away stick's lists wait, and aren't counted or marked" {
   tab = lent_out()
   expect tab.texts(css(".waiting")) == ["Away. Waiting: 2 files (65 B) to copy."]
-  expect lists_of(tab, "B") == ["Copy Py/b: New"]
+  expect lists_of(tab, "B") == ["Copy Rust/a: New"]
   expect tab.is_visible("Linux script") and tab.is_visible("Mark as copied")
   expect lists_of(tab, "A") == ["Copy Go/a: Changed", "Copy Go/b: New"]
   expect not ["Linux script", "Windows script", "Mark as copied"].any(it => tab.is_visible(it))
@@ -55,7 +55,8 @@ test "a stick isn't wiped if another tab has just marked it away" {
   first.click("It has been wiped since it was last copied")
   second.click("Mark B away")
   first.click("Save")
-  expect lists_of(first, "B") == ["Copy Py/b: New"] and first.is_visible("Mark B back")
+  expect first.is_visible("Mark B back")
+  expect Project.from_backup(backup_of(first))?.record.get(1) == files("40 Py/a")
 }
 
 test "a repack ends when the last stick that isn't done goes away" {
@@ -66,4 +67,21 @@ test "a repack ends when the last stick that isn't done goes away" {
   tab.click("Mark B away")
   expect tab.attribute("Leave things in place", "aria-pressed") == "true"
   expect tab.texts(css(".waiting")) == ["Away. Waiting: 0 files (0 B) to copy, 1 to delete."]
+}
+
+test "a folder that's marked whole gathers at hand, or else waits" {
+  setup = Setup { sticks: sticks([100, 100]) }
+  tab = open_recorded(setup, ["50 Go/a", "20 Go/b"], "50 Go/a, 20 Go/b")
+  tab.click("Mark A away")
+  tab.click(row("Go"))
+  tab.click("Keep it whole")
+  expect lists_of(tab, "B") == ["Copy Go/a: Was on A"]
+  expect lists_of(tab, "A") == ["Delete Go/a: Belongs on B"] and tab.is_visible("Copy and delete 1")
+
+  tab.click("Edit B")
+  tab.type("Capacity", "60 B")
+  tab.click("Save")
+  expect lists_of(tab, "B") == ["Delete Go/b: Belongs on A, which is away"]
+  tab.click(each("Mark as copied", "Mark all as copied"))
+  expect lists_of(tab, "A") == ["Copy Go/b: Was on B"] and tab.is_visible("Left out")
 }
