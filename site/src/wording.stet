@@ -15,8 +15,18 @@ pub fn why_left_out(plan: Plan, file: Size, reason: Reason) -> Text {
       :over_fat32_limit => "{entries[obstacle.entry].name()} is over FAT32's limit of 4 GiB. It needs a large stick in exFAT or NTFS."
       :crowded_folder => "The folder “{entries[obstacle.entry].name()}” has more names than FAT32 can hold. It needs a stick in exFAT or NTFS."
       :awkward_name => why_awkward(entries[obstacle.entry].name())
+      :clash(id, stranger) => "On {name_of_stick(plan, id)}, “{entries[obstacle.entry].path}” would clash with the stranger “{stranger}”.{no_other(plan)}"
+      :filled_by_strangers(id) => "Strangers fill {name_of_stick(plan, id)}.{no_other(plan)}"
     }
   }
+}
+
+fn name_of_stick(plan: Plan, id: Size) -> Text {
+  plan.loads.first_where(load => load.stick.id == id)?.stick.name else panic("no stick has that id")
+}
+
+fn no_other(plan: Plan) -> Str {
+  if plan.loads.size > 1 { " No other stick has a place for it." } else { "" }
 }
 
 // A name with no flaw of its own is refused for its neighbor's sake.
@@ -70,6 +80,7 @@ table Remedy   | sentence: Str {
   make_room    | "You could add a stick, skip a folder that matters less, or let a whole one be cut."
   rename       | "Where a stick can't store a name, rename that file or folder."
   other_format | "For what's over FAT32's limit, use a stick in another format, such as exFAT or NTFS."
+  clear        | "Where strangers are in the way, move them off the stick and check it again, or use another stick."
 }
 
 fn remedy_for(reason: Reason) -> Remedy {
@@ -79,6 +90,7 @@ fn remedy_for(reason: Reason) -> Remedy {
     :refused(obstacle) => match obstacle.objection {
       :awkward_name => :rename
       :over_fat32_limit | :crowded_folder => :other_format
+      :clash(_, _) | :filled_by_strangers(_) => :clear
     }
   }
 }

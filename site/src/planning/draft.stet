@@ -13,7 +13,7 @@ pub type Draft {
 pub fn Draft.new(job: Job) -> Draft {
   Draft {
     held: job.sticks.map(_ => List.filled(job.outline.size(), false)),
-    rooms: job.sticks.map(stick => Int(stick.capacity)),
+    rooms: job.sticks.map(stick => stick.room()),
     proposal: job.sticks.map(_ => List<Size>()),
   }
 }
@@ -74,7 +74,7 @@ pub fn Draft.put(edit self, job: Job, stick: Size, entry: Size) -> ignorable Boo
 // Takes off a stick what another has been given since, and the folders that this empties.
 pub fn Draft.give_up_repeats(edit self, job: Job, stick: Size) {
   had = replace(edit @held[stick], List.filled(job.outline.size(), false))
-  @rooms[stick] = job.sticks[stick].capacity
+  @rooms[stick] = job.sticks[stick].room()
   @proposal[stick].clear()
   for at in job.units + job.indexed_folders {
     if had[at] and not @is_placed(at) { @put(job, stick, at) }

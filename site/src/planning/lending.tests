@@ -97,6 +97,14 @@ fn month(seed: u64, priority: Priority) -> Month {
   if rng.below(5) > 0 { record = record_of(make_plan(scene.job())) }
   scene.pass_month(edit rng)
   scene.lend(edit rng)
+
+  // A month's growth alone would seldom push anything off the sticks at hand.
+  if rng.below(2) == 0 {
+    for edit stick in scene.sticks {
+      if not stick.is_away { stick.capacity /= 2 }
+    }
+  }
+
   planned = record_of(make_plan(scene.job(), record, priority))
   Month {
     model: Model(scene),

@@ -117,7 +117,37 @@ pub fn Model.refuses_size(self, stick: Stick, path: Str) -> Bool {
   }
 }
 
+fn Model.strangers(self, stick: Stick) -> Model {
+  Model(RealScene { has_videos: false, files: @scene.strangers.get(stick.id) else Map() })
+}
+
+fn Model.strangers_space(self, stick: Stick) -> Int {
+  strangers = @strangers(stick)
+  strangers.space(stick, strangers.paths)
+}
+
+pub fn Model.room(self, stick: Stick) -> Int { max(0, stick.capacity - @strangers_space(stick)) }
+
+pub fn Model.is_filled(self, stick: Stick) -> Bool {
+  not @strangers(stick).paths.is_empty() and @room(stick) == 0
+}
+
+// The strangers that a file or a folder would clash with.
+pub fn Model.clashes(self, stick: Stick, path: Str) -> List<Text> {
+  @strangers(stick).chosen_files().filter(stranger => {
+    (ours, theirs): (Text, Text) = if stick.format == :exact { (path, stranger) } else { (unicode.lower(path), unicode.lower(stranger)) }
+    ours == theirs or (@is_file(path) and theirs.starts_with("{ours}/"))
+  })
+}
+
 pub fn Model.can_hold(self, stick: Stick, paths: [Text]) -> Bool {
+  paths.is_empty() or (@could_hold_if_wiped(stick, paths)
+    and @space(stick, paths) <= @room(stick)
+    and not @is_filled(stick)
+    and with_folders(paths).all(it => @clashes(stick, it).is_empty()))
+}
+
+pub fn Model.could_hold_if_wiped(self, stick: Stick, paths: [Text]) -> Bool {
   @space(stick, paths) <= stick.capacity
     and not with_folders(paths).any(it => @refuses_name(stick, it) or @refuses_size(stick, it))
 }

@@ -126,7 +126,7 @@ fn best_of(
 }
 
 // Half a percent of what the sticks hold.
-fn sliver(job: Job) -> Int { job.sticks.sum(stick => stick.capacity) / 200 }
+fn sliver(job: Job) -> Int { job.sticks.sum(stick => stick.room()) / 200 }
 
 fn is_nearly_full(draft: Draft, job: Job) -> Bool { draft.rooms.sum() < sliver(job) }
 

@@ -2,6 +2,7 @@
 // and around the formats' limits, dates, and names and folders that a stick refuses.
 import random
 import ../listing/listing { Listing, Version }
+import ../rules/changes { Record }
 import ../rules/job { Job }
 import ../rules/library { Library }
 import ../rules/marks { Marks }
@@ -34,6 +35,7 @@ pub data RealScene {
   files: Listing = Map(),
   marks: Marks = Marks {},
   sticks: List<Stick> = [],
+  strangers: Record = Map(),
 }
 
 pub fn RealScene.draw(edit rng: random.Rng) -> RealScene {
@@ -42,6 +44,7 @@ pub fn RealScene.draw(edit rng: random.Rng) -> RealScene {
   if scene.has_videos and rng.below(6) == 0 { scene.crowd_folder(edit rng) }
   for _ in 0..rng.below(6) { scene.change_mark(edit rng) }
   for _ in 0..rng.below(8) { scene.put_stick(edit rng) }
+  for _ in 0..rng.below(3) { scene.leave_strangers(edit rng) }
   scene
 }
 
@@ -59,6 +62,7 @@ pub fn RealScene.pass_month(edit self, edit rng: random.Rng) {
   if rng.below(3) == 0 { @change_mark(edit rng) }
   if rng.below(3) == 0 { @put_stick(edit rng) }
   if rng.below(8) == 0 { _ = @sticks.pop() }
+  if rng.below(4) == 0 { @leave_strangers(edit rng) }
   if rng.below(2) == 0 { @lend(edit rng) }
 }
 
@@ -67,7 +71,23 @@ pub fn RealScene.lend(edit self, edit rng: random.Rng) {
 }
 
 pub fn RealScene.job(self) -> Job {
-  Job(Frozen.of(Outline(Frozen.of(Library(@files)), @marks)), @sticks)
+  sticks = @sticks.map(stick => stick.with_strangers(@strangers.get(stick.id) else Map()))
+  Job(Frozen.of(Outline(Frozen.of(Library(@files)), @marks)), sticks)
+}
+
+// These have the library's own kinds of name, so they often clash with it.
+pub fn RealScene.draw_strangers(self, edit rng: random.Rng) -> Listing {
+  var other = RealScene { has_videos: @has_videos }
+  for _ in 0..rng.below(4) { other.write_file(edit rng) }
+  odd: List<Text> = ["fotos/x.jpg", "ab", "AB", "b/x/mine", "b/Y/mine", "A/mine", "a/P"]
+  if rng.below(2) == 0 { other.files[pick(edit rng, odd)] = Version { size: rng.below(3) } }
+  other.files.filter((path, _) => not other.files.any((inner, _) => inner.starts_with("{path}/")))
+}
+
+fn RealScene.leave_strangers(edit self, edit rng: random.Rng) {
+  if @sticks.is_empty() { return }
+  id = pick(edit rng, @sticks).id
+  @strangers[id] = @draw_strangers(edit rng)
 }
 
 fn pick<T: Copy>(edit rng: random.Rng, choices: [T]) -> T { choices[rng.below(choices.size)] }

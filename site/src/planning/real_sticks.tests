@@ -2,6 +2,7 @@
 import random
 import ../listing/listing { Listing }
 import ../lists { Line }
+import ../rules/bundle { Obstacle }
 import ../rules/changes { Record, changes_for, record_of }
 import ../rules/fixtures { marked }
 import ../rules/job { Job }
@@ -59,14 +60,27 @@ test "no stick could take a file that's left out, and the reason is true" (seed:
     expect not plan.loads.any(load => model.can_hold(load.stick, paths_on(load) + company))
 
     large_enough = sticks.filter(stick => model.space(stick, company) <= stick.capacity)
-    able = sticks.filter(stick => model.can_hold(stick, company))
+    able = sticks.filter(stick => model.could_hold_if_wiped(stick, company))
+    clashing = able.filter(stick => company.any(path => model.clashes(stick, path) != []))
+    expect (reason is :refused(Obstacle { objection: :clash(_, _), .. })) == (clashing != [])
     match reason {
       :no_sticks => expect sticks == []
       :too_large(space) => {
         expect large_enough == [] and sticks.all(stick => space > stick.capacity)
         expect sticks.any(stick => space == model.space(stick, company))
       }
-      :no_room(space) => expect able.map(stick => model.space(stick, company)).min() == space
+      :no_room(space) => {
+        usable = able.filter(stick => not model.is_filled(stick))
+        expect usable.map(stick => model.space(stick, company)).min() == space
+      }
+      :refused(Obstacle { entry, objection: :clash(id, stranger) }) => {
+        blamed = entries[entry].path
+        expect company.has(blamed)
+        expect clashing.any(stick => stick.id == id and model.clashes(stick, blamed).has(stranger))
+      }
+      :refused(Obstacle { objection: :filled_by_strangers(id), .. }) => {
+        expect able.any(stick => stick.id == id) and able.all(stick => model.is_filled(stick))
+      }
       :refused(obstacle) => {
         blamed = entries[obstacle.entry].path
         expect able == [] and company.has(blamed)
@@ -85,7 +99,7 @@ test "no stick could take a file that's left out, and the reason is true" (seed:
 
 test "a lack of room is never explained by a free space that would be enough" (seed: u64) {
   (model, plan) = planned(seed)
-  rooms = plan.loads.map(load => load.stick.capacity - model.space(load.stick, paths_on(load)))
+  rooms = plan.loads.map(load => model.room(load.stick) - model.space(load.stick, paths_on(load)))
   most_room = rooms.max() else return
   for at, reason in plan.left_out {
     :no_room(space) = reason else continue
@@ -159,6 +173,9 @@ test "month after month, the lists leave on each stick just what's planned and r
     record = done
     expect changes_for(make_plan(scene.job(), record), record).all(changes => changes.is_empty())
     scene.pass_month(edit rng)
+
+    // Lists can only be followed for a stick that's at hand.
+    for edit stick in scene.sticks { stick.is_away = false }
   }
 }
 

@@ -69,7 +69,7 @@ fn contents_of(load: Load) -> Listing {
 // These are just the load's files, with their sizes and dates, and they fit on its stick.
 spec fn is_listing_of(files: Listing, load: Load) -> Bool {
   (every path: Text { files.get(path) == load.version_of(path) })
-    and files.values().sum(version => version.size) <= load.stick.capacity
+    and files.values().sum(version => version.size) <= load.stick.room()
 }
 
 // What the sticks will hold once a plan has been carried out.

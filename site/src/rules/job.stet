@@ -145,6 +145,6 @@ pub fn Job.has_away(self) -> Bool { @sticks.any(stick => stick.is_away) }
 fn Job.fits_some_stick(self, at: Size) -> Bool {
   @all_sticks().any(stick => {
     need = @alone_on(stick, at)
-    need.obstacle is none and need.space <= @sticks[stick].capacity
+    need.obstacle is none and need.space <= @sticks[stick].room()
   })
 }

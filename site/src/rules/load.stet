@@ -13,9 +13,9 @@ pub type Load {
   pub readonly held: Set<Size>,
   pub readonly used: Int,
 }
-  // The stick isn't filled past its capacity, counting everything that's on it.
+  // The stick isn't filled past what strangers leave of its capacity, counting all that it's given.
   claim @used == @held.keys().sum(at => space_at(@outline.value, @stick, at))
-  claim @used <= @stick.capacity
+  claim @used <= @stick.room() <= @stick.capacity
   claim every at in @held { is_allowed(@outline.value, @stick, at) }
   // An entry has its folder with it, and a folder has all that's bound to it.
   claim every at in @held { @held.has(@outline.parent(at)) }
@@ -35,7 +35,7 @@ pub spec fn Load.version_of(self, path: Str) -> Version? {
   if @holds(at) { @outline.library.entries[at].version } else { none }
 }
 
-pub fn Load.room(self) -> Int { @stick.capacity - @used }
+pub fn Load.room(self) -> Int { @stick.room() - @used }
 
 fn is_allowed(outline: Outline, stick: Stick, at: Size) -> Bool {
   at < outline.size() and outline.is_chosen(at) and stick.objection_to(outline, at) is none
@@ -57,7 +57,7 @@ pub spec fn accepts(outline: Outline, stick: Stick, entry: Size) -> Bool {
 // Whether the stick could store those too, and has room for them beside what it holds.
 pub spec fn Load.has_place_for(self, entry: Size) -> Bool {
   accepts(@outline.value, @stick, entry)
-    and space_of(@outline.value, @stick, part => @would_hold(part, entry)) <= @stick.capacity
+    and space_of(@outline.value, @stick, part => @would_hold(part, entry)) <= @stick.room()
 }
 
 pub spec fn Load.would_hold(self, part: Int, entry: Size) -> Bool {
@@ -149,7 +149,7 @@ spec fn Load.is_known(self, at: Size, missing: Set<Size>, waiting: [Size]) -> Bo
 
 // However blocks and folders are reckoned, the files' own sizes never add up to too much.
 pub proof fn listed_sizes_fit(load: Load) {
-  claim load.held.keys().sum(at => listed_size(load.outline.value, at)) <= load.stick.capacity
+  claim load.held.keys().sum(at => listed_size(load.outline.value, at)) <= load.stick.room()
 }
 
 pub spec fn listed_size(outline: Outline, at: Size) -> Int {

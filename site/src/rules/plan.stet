@@ -7,7 +7,7 @@ import ./load { Load, accepts, index_goes_with_every_piece, whole_folder_is_neve
 import ./loading { Loading, are_apart }
 import ./marks { Marks }
 import ./outline { Outline, anchor_has_same_company }
-import ./stick { Stick }
+import ./stick { Objection, Stick }
 
 part promises
 
@@ -40,6 +40,12 @@ spec fn is_true(reason: Reason, outline: Outline, sticks: [Stick], file: Size) -
     // Even empty, every stick is too small.
     :too_large(space) => (any stick in sticks { space == need(outline, stick, file) })
       and every stick in sticks { stick.capacity < min(space, need(outline, stick, file)) }
+    // A stick that's large enough is kept from taking it by strangers.
+    :refused(obstacle) if obstacle.objection is :clash(_, _) | :filled_by_strangers(_) =>
+      outline.goes_with(obstacle.entry, file) and any stick in sticks {
+        need(outline, stick, file) <= stick.capacity
+          and stick.objection_to(outline, obstacle.entry) == obstacle.objection
+      }
     // There are sticks that are large enough, and all of them refuse what's named, for that cause.
     :refused(obstacle) => outline.goes_with(obstacle.entry, file)
       and (any stick in sticks { need(outline, stick, file) <= stick.capacity })
@@ -134,9 +140,18 @@ fn reason_for(job: Job, anchor: Size) -> Reason {
   needs = sticks.map(stick => job.alone_on(stick, anchor))
   largest = sticks.max_by(stick => job.sticks[stick].capacity) else return :no_sticks
   fitting = sticks.filter(stick => needs[stick].space <= job.sticks[stick].capacity)
-  best = fitting.map(stick => needs[stick]).min_by(need => (need.obstacle is not none, need.space))
+  best = fitting.map(stick => needs[stick]).min_by(need => (blame_order(need.obstacle?.objection), need.space))
     else return :too_large(needs[largest].space)
   if best.obstacle is some(obstacle) { :refused(obstacle) } else { :no_room(best.space) }
+}
+
+// Which stick's answer is given as the reason. A clash is always named, and a format is blamed only
+// if nothing else is in the way on any stick.
+table blame_order(objection: Objection?) -> Int {
+  some(:clash(_, _)) => 0
+  none => 1
+  some(:filled_by_strangers(_)) => 2
+  else => 3
 }
 
 proof fn anchors_reason_holds(

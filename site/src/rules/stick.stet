@@ -1,8 +1,10 @@
 // A memory stick, and the room that things take up on it.
 import json { Json }
+import ../listing/listing { FilePath, Listing }
 import ../sizes { ByteCount }
 import ./library { Entry }
 import ./outline { Outline }
+import ./strangers { Strangers, no_strangers }
 
 pub table Format | label: Str    | summary: Str {
   fat32          | "FAT32"       | "How most sticks up to 32 GB come. It can't hold a file of 4.3 GB (4 GiB) or more."
@@ -23,9 +25,22 @@ pub data Stick {
   label: ByteCount? = none,
   // It's lent out, so its lists have to wait.
   is_away: Bool = false,
+  // There may be many, so a project saves them apart, and only a plan's sticks have them here.
+  strangers: Frozen<Strangers> = no_strangers,
 } where (label else capacity) >= capacity, "must have a label that's at least its capacity"
 
-pub Stick is Json
+pub Stick is Json { skip strangers }
+
+pub fn Stick.with_strangers(self, files: Listing) -> Stick {
+  Stick { ..self, strangers: Frozen.of(Strangers(files, self)) }
+}
+
+// What the strangers leave of the capacity.
+pub fn Stick.room(self) -> Int { max(0, @capacity - @strangers.space) }
+
+pub fn Stick.is_filled_by_strangers(self) -> Bool {
+  not @strangers.files.is_empty() and @strangers.space >= @capacity
+}
 
 const gibibyte = 1 << 30
 const largest_fat32_table = 2 << 20
@@ -54,9 +69,14 @@ fn Stick.block_size(self) -> Int {
 pub fn Stick.space_for(self, entry: Entry) -> Int {
   claim result >= if entry.is_file() { entry.size } else { 0 }
 
-  if @format == :exact and not entry.is_file() { return 0 }
+  if @format == :exact and not entry.is_file() { 0 } else { @space_for_size(entry.size) }
+}
+
+pub fn Stick.space_for_size(self, size: Size) -> Int {
+  claim result >= size
+
   block = @block_size()
-  entry.size.ceil_div(block) * block + if @format == :ntfs { ntfs_record } else { 0 }
+  size.ceil_div(block) * block + if @format == :ntfs { ntfs_record } else { 0 }
 }
 
 // A file takes as much of a stick, however little of that stick is given to the library.
@@ -65,15 +85,25 @@ pub proof fn room_ignores_capacity(stick: Stick, capacity: ByteCount, entry: Ent
   claim Stick { ..stick, capacity }.space_for(entry) == stick.space_for(entry)
 }
 
-pub type Objection = over_fat32_limit | crowded_folder | awkward_name
+// The last two are one stick's own, and give its id.
+pub type Objection =
+  | over_fat32_limit
+  | crowded_folder
+  | awkward_name
+  | clash(stick: Size, stranger: FilePath)
+  | filled_by_strangers(stick: Size)
 
 // Why this stick couldn't take an entry, however much room it had.
 pub fn Stick.objection_to(self, outline: Outline, at: Size) -> Objection? {
   if @format != :exact and outline.awkward_names.has(at) { return :awkward_name }
-  if @format != :fat32 { return none }
   entry = outline.library.entries[at]
-  if not entry.is_file() and entry.size > largest_fat32_table { return :crowded_folder }
-  if entry.size >= 4 * gibibyte { :over_fat32_limit } else { none }
+  if @format == :fat32 {
+    if not entry.is_file() and entry.size > largest_fat32_table { return :crowded_folder }
+    if entry.size >= 4 * gibibyte { return :over_fat32_limit }
+  }
+
+  if @strangers.in_the_way_of(entry) is some(stranger) { return :clash(@id, stranger) }
+  if @is_filled_by_strangers() { :filled_by_strangers(@id) } else { none }
 }
 
 // Which of the style sheet's colors a stick is drawn in.
