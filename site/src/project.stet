@@ -2,9 +2,10 @@
 import json { Json }
 import ./example
 import ./listing/faults { Problem }
-import ./listing/listing { Listing, folders_in, has_only_files }
+import ./listing/listing { FilePath, Listing, folders_in, has_only_files }
 import ./planning/planner { Priority, make_plan }
 import ./rules/changes { Changes, Record, has_same_files, record_of, with_dates }
+import ./rules/check { Check }
 import ./rules/job { Job }
 import ./rules/marks { Mark, Marks }
 import ./rules/stick { Stick }
@@ -44,6 +45,8 @@ pub data Project {
   // The lines that were reported when the listing was read.
   unusable: Frozen<List<Problem>> = Frozen.of([]),
   round: Round? = none,
+  // Other people's files on each stick. None of them is in that stick's record.
+  strangers: Frozen<Record> = Frozen.of(Map()),
 }
 
 pub Project is Json { is_saved = true }
@@ -54,11 +57,13 @@ pub fn Project.empty() -> Project {
 
 pub fn Project.from_backup(text: Str) -> Project? {
   claim if result is some(opened) {
-    has_only_files(opened.listing.value) and opened.setup.has_distinct_ids()
+    has_only_files(opened.listing.value)
+      and opened.setup.has_distinct_ids()
+      and opened.records_no_stranger()
   }
 
   project = try json.try_decode<Project>(text)
-  if not project.setup.has_distinct_ids() { return none }
+  if not project.setup.has_distinct_ids() or not project.records_no_stranger() { return none }
   folders = folders_in(project.listing.value)
   if project.listing.any((path, _) => folders.has(path)) { none } else { project }
 }
@@ -68,6 +73,15 @@ fn Setup.has_distinct_ids(self) -> Bool {
   claim result == @sticks.all_distinct(stick => stick.id)
 
   Map.of(@sticks, stick => (stick.id, stick)).size == @sticks.size
+}
+
+// A list deletes only what's recorded, so this is what keeps it from deleting a stranger.
+fn Project.records_no_stranger(self) -> Bool {
+  @strangers.all((id, files) => files.all((path, _) => @record.get(id)?.has(path) != true))
+}
+
+pub fn with_strangers(sticks: [Stick], strangers: Record) -> List<Stick> {
+  sticks.map(stick => stick.with_strangers(strangers.get(stick.id) else Map()))
 }
 
 // A stick's id picks its color, so a new stick takes the lowest that's free.
@@ -94,6 +108,7 @@ pub fn Project.remove_stick(edit self, id: Size) {
   claim every stick in old @setup.sticks { @setup.sticks.has(stick) == (stick.id != id) }
   claim every other: Size {
     @record.has(other) == (other != id and (old @record).has(other))
+      and @strangers.has(other) == (other != id and (old @strangers).has(other))
   }
 
   claim if old @setup.has_distinct_ids() { @setup.has_distinct_ids() }
@@ -104,6 +119,7 @@ pub fn Project.remove_stick(edit self, id: Size) {
 
 fn Project.forget_contents(edit self, id: Size) {
   @record = Frozen.of(@record.filter((other, _) => other != id))
+  @strangers = Frozen.of(@strangers.filter((other, _) => other != id))
   @round = none
 }
 
@@ -124,9 +140,40 @@ pub fn Project.set_away(edit self, id: Size, is_away: Bool, planned: Record) {
 }
 
 pub fn Project.wipe(edit self, id: Size) {
-  claim if not old @setup.is_at_hand(id) { identical(self, old self) } else { not @record.has(id) }
+  claim if not old @setup.is_at_hand(id) {
+    identical(self, old self)
+  } else {
+    not @record.has(id) and not @strangers.has(id)
+  }
 
   if @setup.is_at_hand(id) { @forget_contents(id) }
+}
+
+pub fn Project.known_on(self, id: Size) -> Check {
+  Check { copies: @record.get(id) else Map(), strangers: @strangers.get(id) else Map() }
+}
+
+// Replaces a stick's record with what a listing of it found.
+pub fn Project.use_check(edit self, id: Size, found: Listing, planned: Record) {
+  claim every other: Size {
+    other == id or @known_on(other) == (old self).known_on(other)
+  }
+
+  claim if old @setup.sticks.any(stick => stick.id == id and not stick.is_away) {
+    every path: FilePath {
+      @known_on(id).sorts(path, found.get(path)?.size, (old self).known_on(id), @listing.value)
+    }
+  } else {
+    identical(self, old self)
+  }
+
+  if not @setup.sticks.any(stick => stick.id == id and not stick.is_away) { return }
+  check = Check(found, @known_on(id), @listing.value)
+  if check == @known_on(id) { return }
+  @record.edit_value(record => record[id] = check.copies)
+  @strangers.edit_value(strangers => strangers[id] = check.strangers)
+  @round = none
+  @end_repack_if_done(planned)
 }
 
 // Records every stick that's at hand.
@@ -135,7 +182,7 @@ pub fn Project.mark_as_copied(edit self, planned: Record) {
     @record.get(id) == if @setup.is_at_hand(id) { planned.get(id) } else { (old @record).get(id) }
   }
 
-  claim identical(@unusable, old @unusable)
+  claim identical(@unusable, old @unusable) and identical(@strangers, old @strangers)
 
   basis = @basis()
   var record = planned.filter((id, _) => @setup.is_at_hand(id))
@@ -155,6 +202,7 @@ pub fn Project.mark_one_as_copied(edit self, id: Size, planned: Record, job: Job
     other == id or @record.get(other) == (old @record).get(other)
   }
 
+  claim identical(@strangers, old @strangers)
   claim if not old @setup.is_at_hand(id) { identical(self, old self) }
   claim if old @setup.is_at_hand(id) and planned.has(id) { @record.get(id) == planned.get(id) }
 
@@ -190,7 +238,8 @@ pub fn Project.marks_lost_by(self, listing: Listing) -> List<Mark> {
 }
 
 // Takes someone's own listing. If it replaces the example's, the example's marks go, and so does
-// its record, which would ask them to delete files that they never had.
+// its record, which would ask them to delete files that they never had. So do its strangers,
+// which were only strangers to the example.
 pub fn Project.use_listing(edit self, listing: Listing, unusable: List<Problem>) {
   claim identical(@listing.value, listing) and not @setup.is_example
   claim @unusable.value == unusable
@@ -198,7 +247,8 @@ pub fn Project.use_listing(edit self, listing: Listing, unusable: List<Problem>)
   claim @setup.priority == :least_copying and @round is none
   claim old @setup.is_example
     or (identical(@setup.marks, old @setup.marks)
-      and has_same_files(@record.value, old @record.value))
+      and has_same_files(@record.value, old @record.value)
+      and identical(@strangers, old @strangers))
 
   if @is_the_example() {
     self = Project { ..Project.empty(), setup: Setup { sticks: @setup.sticks } }

@@ -1,6 +1,8 @@
 import random
 import ./example
+import ./listing/listing { Version }
 import ./lists { Line }
+import ./planning/model { Model }
 import ./planning/real_scenes { RealScene }
 import ./rules/changes { Changes, changes_for }
 import ./rules/fixtures { files, sticks }
@@ -104,7 +106,7 @@ test "a file is copied if it changed since the last listing, and not if it's lis
 
 fn job_of(project: Project) -> Job {
   outline = Outline(Frozen.of(Library(project.listing.value)), project.setup.marks)
-  Job(Frozen.of(outline), project.setup.sticks)
+  Job(Frozen.of(outline), with_strangers(project.setup.sticks, project.strangers.value))
 }
 
 fn plan_of(project: Project) -> Plan {
@@ -181,4 +183,98 @@ test "a thirteenth newcomer doesn't turn up in a list until all the sticks are m
   expect lists_in(project).all(lines => lines.is_empty())
   project.mark_as_copied(planned)
   expect plan_of(project).left_out.is_empty()
+}
+
+test "strangers go with a wipe, a removal or the example, and a backup can't record one" {
+  var project = copied_example()
+  project.use_check(1, files("1 a, 2 theirs"), Map())
+  backup = json.encode(project)
+  expect Project.from_backup(backup) == project and project.strangers.value[1] == files("2 theirs")
+  expect Project.from_backup(backup.replace(`"theirs"`, `"a"`)) is none
+  match each(0..3) {
+    0 => project.wipe(1)
+    1 => project.remove_stick(1)
+    else => project.use_listing(files("2 theirs"), [])
+  }
+
+  expect project.strangers.is_empty()
+}
+
+// What's really on a stick. The colleague's files are those that weren't at the library's paths
+// when they were left there.
+data Real { ours: Listing = Map(), theirs: Listing = Map() }
+
+fn Real.meddle(edit self, project: Project, scene: RealScene, edit rng: random.Rng) {
+  @ours.retain((_, _) => rng.below(4) > 0)
+  @theirs.retain((_, _) => rng.below(4) > 0)
+  for path in @ours.keys() {
+    if rng.below(6) == 0 { @ours[path].size /= 2 }
+  }
+
+  for path, version in scene.draw_strangers(edit rng) {
+    is_taken = (@ours.keys() + @theirs.keys()).any(
+      it => "{it}/".starts_with("{path}/") or path.starts_with("{it}/")
+    )
+    is_known = project.listing.has(path) or project.record.any((_, files) => files.has(path))
+    if not is_taken and not is_known { @theirs[path] = version }
+  }
+}
+
+fn sizes_in(files: Listing) -> Listing {
+  Map.of(files.keys(), path => (path, Version { size: files[path].size }))
+}
+
+test "as sticks go out and come back, no list touches a stranger or overfills a stick" (seed: u64) {
+  set_time_limit(120s)
+  var rng = random.new(seed)
+  var scene = RealScene.draw(edit rng)
+  if scene.sticks.is_empty() { return }
+  var project = Project {
+    ..Project.empty(),
+    setup: Setup { sticks: scene.sticks, marks: scene.marks },
+  }
+
+  project.use_listing(scene.files, [])
+  var reals = scene.sticks.map(_ => Real {})
+  for _ in 0..8 {
+    number = rng.below(reals.size)
+    (stick, planned, before) = (project.setup.sticks[number], record_of(plan_of(project)), project)
+    edit real = reals[number]
+    match rng.below(4) {
+      0 => {
+        scene.pass_month(edit rng)
+        project.use_listing(scene.files, [])
+        continue
+      }
+      1 | 2 if not stick.is_away => {
+        for line in lists_in(project)[number] {
+          expect not real.theirs.has(line.path)
+          if line.action == :delete {
+            real.ours.swap_remove(line.path)
+          } else {
+            real.ours[line.path] = scene.files[line.path]
+          }
+        }
+
+        strangers = Map.of([stick.id], id => (id, real.theirs))
+        model = Model(RealScene { ..scene, strangers })
+        expect model.can_hold(stick, real.ours.map((path, _) => Text(path)))
+        project.mark_one_as_copied(stick.id, planned, job_of(project))
+      }
+      _ if not stick.is_away => project.set_away(stick.id, true, planned)
+      else => {
+        real.meddle(project, scene, edit rng)
+        project.set_away(stick.id, false, planned)
+        var found = sizes_in(real.ours)
+        for path, version in real.theirs { found[path] = version }
+        project.use_check(stick.id, found, record_of(plan_of(project)))
+      }
+    }
+
+    known = project.known_on(stick.id)
+    expect sizes_in(known.copies) == sizes_in(real.ours)
+      and known.strangers == sizes_in(real.theirs)
+    others = project.setup.sticks.filter(other => other.id != stick.id)
+    expect others.all(other => project.known_on(other.id) == before.known_on(other.id))
+  }
 }

@@ -6,7 +6,7 @@ import ./example
 import ./listing/faults { Problem }
 import ./listing/listing { Listing }
 import ./planning/planner { make_plan }
-import ./project { Project, Round, Setup }
+import ./project { Project, Round, Setup, with_strangers }
 import ./rules/changes { Record, changes_for, record_of }
 import ./rules/job { Job }
 import ./rules/library { Library }
@@ -20,6 +20,7 @@ pub type Part =
   | record(Frozen<Record>)
   | unusable(Frozen<List<Problem>>)
   | round(Round?)
+  | strangers(Frozen<Record>)
 
 pub Part is Json
 
@@ -57,11 +58,22 @@ pub live unusable: Frozen<List<Problem>> = if @saved.all.get("unusable") is some
   @first_visit.unusable
 }
 
+live strangers: Frozen<Record> = if @saved.all.get("strangers") is some(:strangers(it)) {
+  it
+} else {
+  @first_visit.strangers
+}
+
 live round: Round? = if @saved.all.get("round") is some(:round(it)) { it } else { none }
 
 pub live basis = @setup.basis(@record, @round)
 pub live tree = Frozen.of(Library(@files.value))
-live current_job = Job(Frozen.of(Outline(@tree, @setup.marks)), @setup.sticks)
+
+// These are apart from the rest of the setup, so that ticking a box doesn't go over the strangers.
+live saved_sticks = @setup.sticks
+live sticks = with_strangers(@saved_sticks, @strangers.value)
+
+live current_job = Job(Frozen.of(Outline(@tree, @setup.marks)), @sticks)
 pub live plan = make_plan(@current_job, @basis.record.value, @basis.priority)
 pub live totals = Tally(@plan)
 pub live to_do = changes_for(@plan, @record.value)
@@ -75,7 +87,7 @@ pub live is_up_to_date = @to_do_now.all(it => it.is_empty())
 pub live can_plan_again = @to_do.all(it => it.is_empty()) and @basis.record != @record
 
 pub fn current() -> Project {
-  Project { setup: @setup, listing: @files, record: @record, unusable: @unusable, round: @round }
+  Project { setup: @setup, listing: @files, record: @record, unusable: @unusable, round: @round, strangers: @strangers }
 }
 
 // Makes a change that Undo can take back.
@@ -93,6 +105,11 @@ pub fn mark_one_as_copied(id: Size) {
 pub fn set_away(id: Size, is_away: Bool) {
   planned = record_of(@plan)
   change(project => project.set_away(id, is_away, planned))
+}
+
+pub fn use_check(id: Size, found: Listing) {
+  planned = record_of(@plan)
+  change(project => project.use_check(id, found, planned))
 }
 
 // Puts another project in this one's place, which also writes over any part that was damaged.
@@ -117,4 +134,5 @@ fn save(next: Project, rewrites_all: Bool = false) {
   if next.record != @record or rewrites_all { @saved.set("record", :record(next.record)) }
   if next.unusable != @unusable or rewrites_all { @saved.set("unusable", :unusable(next.unusable)) }
   if next.round != @round or rewrites_all { @saved.set("round", :round(next.round)) }
+  if next.strangers != @strangers or rewrites_all { @saved.set("strangers", :strangers(next.strangers)) }
 }
