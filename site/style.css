@@ -40,6 +40,9 @@ html, body { background: var(--paper) }
   .beside { grid-template-columns: minmax(0, 1fr) }
 }
 
+/* At the bottom, a toast could cover a tall dialog's buttons. */
+:root:has(:modal) .toasts { --toasts-inset: 1rem 1rem auto auto }
+
 /* A stick's name, in its color. */
 .place {
   max-width: 9rem;

@@ -4,7 +4,7 @@
 /* Only the body scrolls, so the buttons under it are always in view. */
 .listing[open], .frame { display: flex; flex-direction: column }
 .frame { gap: 1rem; min-height: 0; padding: 0 }
-.body { --code-min-height: 11rem; --code-max-height: 11rem; margin: -.25rem; padding: .25rem; overflow-y: auto }
+.body { --code-min-height: 11rem; --code-max-height: 11rem; margin: -.25rem; padding: .25rem; overflow: hidden auto }
 .body > :global(*) { flex: none }
 
 .commands { --code-min-height: 0; display: flex; flex-wrap: wrap; gap: .6rem }

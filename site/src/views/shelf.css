@@ -34,8 +34,9 @@ small { color: inherit; font-size: .7rem; white-space: nowrap }
 header button { margin-inline-start: auto; color: inherit; width: auto }
 header button::after { content: ""; position: absolute; inset: 0 }
 
-.gauge { height: .7rem; padding: 2px; border-radius: 1rem; background: #fff9 }
+.gauge { display: flex; height: .7rem; padding: 2px; border-radius: 1rem; background: #fff9 }
 .gauge span { display: block; height: 100%; border-radius: inherit; background: var(--ink); transition: width .3s }
+.gauge .theirs { background: repeating-linear-gradient(135deg, var(--ink) 0 1.5px, #fff0 1.5px 4px) }
 
 .figures { display: flex; flex-wrap: wrap; justify-content: space-between; gap: 0 .5rem; margin: 0; font-size: .75rem }
 .contents, .note { grid-column: 2; margin: .4rem 0 0; font-size: .78rem; line-height: 1.3; color: var(--muted-foreground); overflow-wrap: anywhere }

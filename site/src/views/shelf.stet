@@ -5,6 +5,7 @@ import ../rules/changes { Changes }
 import ../rules/stick { Stick }
 import ../sizes
 import ../state
+import ./check_dialog { CheckDialog, StrangersDialog }
 import ./stick_dialog { StickDialog }
 
 const pieces_named = 3
@@ -34,6 +35,17 @@ pub view Shelf() {
 }
 
 view Drive(stick: Stick, used: Int, contents: Str, changes: Changes, on.edit) {
+  var is_checking = false
+  var is_listing_strangers = false
+
+  // Another tab may mark the stick away while it's being checked.
+  task stop_checking {
+    run while stick.is_away
+
+    @is_checking = false
+  }
+
+  strangers = stick.strangers
   whereabouts = if stick.is_away { "back" } else { "away" }
 
   <article class="drive color-{stick.color()}" class.away={stick.is_away}>
@@ -46,14 +58,25 @@ view Drive(stick: Stick, used: Int, contents: Str, changes: Changes, on.edit) {
           <Icon name={icons.pencil}/>
         </button>
       </header>
-      <div class="gauge"><span style.width="{used * 100 / max(1, stick.capacity)}%"></span></div>
+      <div class="gauge">
+        <span style.width="{percent_of(stick, used)}%"></span>
+        <span
+          class="theirs"
+          style.width="{percent_of(stick, stick.capacity - stick.room())}%"
+        ></span>
+      </div>
       <p class="figures">
-        <b>"{sizes.show(used)} of {sizes.show(stick.capacity)}"</b>
-        <span>"{sizes.show(stick.capacity - used)} free"</span>
+        <b>"{sizes.show(used + strangers.space)} of {sizes.show(stick.capacity)}"</b>
+        <span>"{sizes.show(stick.room() - used)} free"</span>
       </p>
     </div>
     <p class="contents">{contents}</p>
-    if stick.is_away { <p class="note waiting"><b>"Away."</b> " {lists.waiting(changes)}"</p> }
+    if stick.is_away {
+      <p class="note waiting"><b>"Away."</b> " {lists.waiting(changes)}"</p>
+    }
+    if stick.is_filled_by_strangers() {
+      <p class="note filled"><b>"Strangers fill {stick.name}, so it's given nothing."</b></p>
+    }
     <div class="row">
       <button
         class="small"
@@ -62,14 +85,37 @@ view Drive(stick: Stick, used: Int, contents: Str, changes: Changes, on.edit) {
       >
         "Mark {whereabouts}"
       </button>
+      <button
+        class="small"
+        aria-label="Check {stick.name}"
+        disabled={stick.is_away}
+        on.click={@is_checking = true}
+      >
+        "Check"
+      </button>
+      if not strangers.files.is_empty() {
+        <button class="link small" on.click={@is_listing_strangers = true}>
+          "{strangers.files.size.with_noun("stranger", "strangers")} ({sizes.show(strangers.space)})"
+        </button>
+      }
     </div>
   </article>
+  if @is_checking {
+    <CheckDialog stick={stick} on.close={@is_checking = false}/>
+  }
+  if @is_listing_strangers {
+    <StrangersDialog stick={stick} on.close={@is_listing_strangers = false}/>
+  }
 }
+
+fn percent_of(stick: Stick, space: Int) -> Int { space * 100 / max(1, stick.capacity) }
 
 fn contents_of(number: Size) -> Text {
   pieces = state.totals.pieces_on(state.plan, number)
   if pieces.is_empty() {
-    return if state.plan.loads[number].held.is_empty() { "Empty" } else { "Index files" }
+    load = state.plan.loads[number]
+    if not load.held.is_empty() { return "Index files" }
+    return if load.stick.strangers.files.is_empty() { "Empty" } else { "Only strangers" }
   }
 
   names = pieces[..min(pieces.size, pieces_named)]
