@@ -1,6 +1,7 @@
 // Scripts that carry out one stick's lists. Each is run in the library's folder, and is given the
 // stick's. Before it deletes anything, it checks that it's in the library, with all that it will
 // copy, and asks if either folder could be the wrong one.
+import unicode
 import ./listing/listing { FilePath, Listing, folders_in }
 import ./rules/changes { Changes, Record }
 import ./rules/stick { Stick }
@@ -25,11 +26,16 @@ pub fn script(
   (stick, changes) = (sticks[number], to_do[number])
   held = record.get(stick.id) else Map()
   copied = sorted_paths(changes.to_copy)
+  dropped = sorted_paths(changes.to_delete) + copied
+
+  // To a script, a stranger at a listed path looks like a copy.
+  present = library.filter((path, _) => held.has(path) or stick.strangers.at(path) is not none)
   var needed = Set.of(copied)
-  if landmark(changes, library, held) is some(path) { needed.add(path) }
+  if landmark(changes, library, present) is some(path) { needed.add(path) }
   own = largest_own_file(changes, held, path => {
     record.any((id, files) => id != stick.id and files.has(path))
       or to_do.any(any_stick => any_stick.to_copy.has(path))
+      or sticks.any(any_stick => any_stick.strangers.at(path) is not none)
   })
 
   // Without a byte-order mark, Windows would misread the accents in the paths.
@@ -39,10 +45,11 @@ pub fn script(
   [
     start,
     calls(shell, "need", needed.keys()),
-    calls(shell, "clue", sorted_paths(clues(changes, library, held))),
+    calls(shell, "clue", sorted_paths(clues(changes, library, present))),
     if own is some(path) { calls(shell, "own", [path]) } else { "" },
+    spare_calls(shell, dropped, stick.strangers.files),
     calls(shell, "ask_if_in_doubt", [stick.name]),
-    calls(shell, "drop", sorted_paths(changes.to_delete) + copied),
+    calls(shell, "drop", dropped),
     calls(shell, "prune", folders_in(changes.to_delete).keys().sorted().reversed()),
     calls(shell, "put", copied),
     "echo 'The stick is up to date.'\n",
@@ -84,6 +91,20 @@ fn largest_own_file(
   })
 
   own.max_by(path => held[path].size)
+}
+
+// With exact sizes a plan tells names apart by their case, though the real stick may not.
+fn spare_calls(shell: Shell, dropped: [Text], strangers: Listing) -> Text {
+  if strangers.is_empty() { return "" }
+  var alike = Map<Text, List<Text>>()
+  for path, _ in strangers { alike.get_or_insert(unicode.lower(path), []).push(path) }
+  dropped
+    .flat_map(
+      path => (alike.get(unicode.lower(path)) else []).map(
+        stranger => "spare {quoted(shell, path)} {quoted(shell, stranger)}\n"
+      )
+    )
+    .join("")
 }
 
 fn sorted_paths(files: Listing) -> List<Text> { files.map((path, _) => Text(path)).sorted() }

@@ -64,6 +64,10 @@ pub fn as_compared(path: Str, ignores_case: Bool) -> Text {
   if ignores_case { unicode.lower(path) } else { path }
 }
 
+pub fn Strangers.at(self, path: Str) -> FilePath? {
+  if @files.is_empty() { none } else { @by_path.get(as_compared(path, @ignores_case)) }
+}
+
 // A stranger that a file or a folder would clash with. Two folders can share a path.
 pub fn Strangers.in_the_way_of(self, entry: Entry) -> FilePath? {
   if @files.is_empty() { return none }

@@ -9,6 +9,9 @@ if ($Stick -eq $Library) { throw "Run this in the library's folder, and give it 
 function need($Path) {
   if (-not [IO.File]::Exists("$Library/$Path")) { throw "Nothing was changed, since this folder has no file $Path" }
 }
+function spare($Path, $Stranger) {
+  if ([IO.File]::Exists("$Stick/$Stranger")) { throw "Nothing was changed, since this stick takes $Path for the stranger $Stranger. Give the page its real format." }
+}
 
 # The library has every listed file, so a folder that lacks one isn't the library.
 $IsClear = $false

@@ -10,6 +10,10 @@ stick=$(CDPATH= cd -- "$1" && pwd -P)
 [ "$stick" != "$(pwd -P)" ] || stop "Run this in the library's folder, and give it the stick's."
 
 need() { [ -f "./$1" ] || stop "Nothing was changed, since this folder has no file $1"; }
+spare() {
+  [ ! "$stick/$1" -ef "$stick/$2" ] ||
+    stop "Nothing was changed, since this stick takes $1 for the stranger $2. Give the page its real format."
+}
 
 # The library has every listed file, so a folder that lacks one isn't the library.
 is_clear= missing=

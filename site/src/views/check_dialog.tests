@@ -3,7 +3,7 @@ import ../project { Setup }
 import ../rules/fixtures { sticks }
 import ../rules/stick { Stick }
 import ./visits {
-  backup_of, lists_of, open_recorded, open_with, restore, table_cells, type_listing,
+  backup_of, lists_of, open_recorded, open_with, restore, show_lists, table_cells, type_listing,
 }
 
 with test_tabs
@@ -149,4 +149,17 @@ test "a stick can't be checked once another tab has marked it away" {
   preview(first, "A", "10 a")
   second.click("Mark A away")
   expect first.count(css("dialog")) == 0 and first.is_disabled("Check A")
+}
+
+test "a script names a stranger only to spare it, before it changes anything" {
+  tab = whole_library()
+  check(tab, "A", "10 a, 5 b, 25 fotos/x.jpg, 1 C")
+  show_lists(tab, "A")
+  tab.click("Linux script")
+  tab.click("Windows script")
+  for file in tab.downloads() {
+    steps =
+      file.text().lines().filter(line => line.cut(' ').0 is "spare" | "drop" | "prune" | "put")
+    expect steps == ["spare 'c' 'C'", "drop 'b'", "drop 'c'", "put 'b'", "put 'c'"]
+  }
 }
