@@ -10,20 +10,27 @@ pub data Finding { kind: Kind, path: Text, size: Int, what: Text }
 pub Finding is Fields
 
 pub fn findings(before: Check, after: Check, library: Listing) -> List<Finding> {
-  missing = before.copies.filter((path, _) => not after.copies.has(path))
+  missing = before.copies
+    .filter((path, _) => not after.copies.has(path))
     .map((path, held) => Finding { kind: :missing, path, size: held.size, what: "Missing" })
   resized = after.copies.keys().filter_map(path => {
     size = after.copies[path].size
     expected = try (before.copies.get(path) else library.get(path))
     if size == expected.size { return none }
-    Finding { kind: :resized, path, size, what: "Different size (expected {sizes.show_exactly(expected.size)})" }
+    Finding {
+      kind: :resized,
+      path,
+      size,
+      what: "Different size (expected {sizes.show_exactly(expected.size)})",
+    }
   })
 
   (missing + resized + strangers_in(after.strangers)).sorted_by(it => (Int(it.kind), it.path[..]))
 }
 
 pub fn strangers_in(files: Listing) -> List<Finding> {
-  files.map((path, version) => Finding { kind: :stranger, path, size: version.size, what: "Stranger" })
+  files
+    .map((path, version) => Finding { kind: :stranger, path, size: version.size, what: "Stranger" })
     .sorted_by(it => it.path[..])
 }
 

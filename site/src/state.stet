@@ -87,7 +87,14 @@ pub live is_up_to_date = @to_do_now.all(it => it.is_empty())
 pub live can_plan_again = @to_do.all(it => it.is_empty()) and @basis.record != @record
 
 pub fn current() -> Project {
-  Project { setup: @setup, listing: @files, record: @record, unusable: @unusable, round: @round, strangers: @strangers }
+  Project {
+    setup: @setup,
+    listing: @files,
+    record: @record,
+    unusable: @unusable,
+    round: @round,
+    strangers: @strangers,
+  }
 }
 
 // Makes a change that Undo can take back.
@@ -134,5 +141,7 @@ fn save(next: Project, rewrites_all: Bool = false) {
   if next.record != @record or rewrites_all { @saved.set("record", :record(next.record)) }
   if next.unusable != @unusable or rewrites_all { @saved.set("unusable", :unusable(next.unusable)) }
   if next.round != @round or rewrites_all { @saved.set("round", :round(next.round)) }
-  if next.strangers != @strangers or rewrites_all { @saved.set("strangers", :strangers(next.strangers)) }
+  if next.strangers != @strangers or rewrites_all {
+    @saved.set("strangers", :strangers(next.strangers))
+  }
 }

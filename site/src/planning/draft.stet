@@ -34,7 +34,9 @@ pub fn Draft.is_at_hand(self, job: Job, at: Size) -> Bool {
   false
 }
 
-pub fn Draft.unplaced(self, units: [Size]) -> List<Size> { units.filter(unit => not @is_placed(unit)) }
+pub fn Draft.unplaced(self, units: [Size]) -> List<Size> {
+  units.filter(unit => not @is_placed(unit))
+}
 
 // The room that a stick needs for the folders above an entry, with their indexes.
 pub fn Draft.cost_above(self, job: Job, stick: Size, entry: Size) -> Int {

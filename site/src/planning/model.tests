@@ -135,16 +135,22 @@ pub fn Model.is_filled(self, stick: Stick) -> Bool {
 // The strangers that a file or a folder would clash with.
 pub fn Model.clashes(self, stick: Stick, path: Str) -> List<Text> {
   @strangers(stick).chosen_files().filter(stranger => {
-    (ours, theirs): (Text, Text) = if stick.format == :exact { (path, stranger) } else { (unicode.lower(path), unicode.lower(stranger)) }
+    (ours, theirs): (Text, Text) = if stick.format == :exact {
+      (path, stranger)
+    } else {
+      (unicode.lower(path), unicode.lower(stranger))
+    }
+
     ours == theirs or (@is_file(path) and theirs.starts_with("{ours}/"))
   })
 }
 
 pub fn Model.can_hold(self, stick: Stick, paths: [Text]) -> Bool {
-  paths.is_empty() or (@could_hold_if_wiped(stick, paths)
-    and @space(stick, paths) <= @room(stick)
-    and not @is_filled(stick)
-    and with_folders(paths).all(it => @clashes(stick, it).is_empty()))
+  paths.is_empty()
+    or (@could_hold_if_wiped(stick, paths)
+      and @space(stick, paths) <= @room(stick)
+      and not @is_filled(stick)
+      and with_folders(paths).all(it => @clashes(stick, it).is_empty()))
 }
 
 pub fn Model.could_hold_if_wiped(self, stick: Stick, paths: [Text]) -> Bool {

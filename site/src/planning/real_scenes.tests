@@ -80,7 +80,10 @@ pub fn RealScene.draw_strangers(self, edit rng: random.Rng) -> Listing {
   var other = RealScene { has_videos: @has_videos }
   for _ in 0..rng.below(4) { other.write_file(edit rng) }
   odd: List<Text> = ["fotos/x.jpg", "ab", "AB", "b/x/mine", "b/Y/mine", "A/mine", "a/P"]
-  if rng.below(2) == 0 { other.files[pick(edit rng, odd)] = Version { size: rng.below(3) } }
+  if rng.below(2) == 0 {
+    other.files[pick(edit rng, odd)] = Version { size: rng.below(3) }
+  }
+
   other.files.filter((path, _) => not other.files.any((inner, _) => inner.starts_with("{path}/")))
 }
 

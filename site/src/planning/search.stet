@@ -49,8 +49,8 @@ fn largest_pieces(job: Job, units: Set<Size>, sticks: [Size]) -> List<Piece>? {
 
   var pieces = List<Piece>(), branches: List<Size> = if is_used[root] { [root] } else { [] }
   while branches.pop() is some(at) {
-    fits = sticks
-      .any(stick => costs[stick][at] + empty.cost_above(job, stick, at) <= empty.rooms[stick])
+    fits =
+      sticks.any(stick => costs[stick][at] + empty.cost_above(job, stick, at) <= empty.rooms[stick])
     if not fits {
       branches.extend(library.children[at].filter(child => is_used[child]))
       continue

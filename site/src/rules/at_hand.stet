@@ -16,7 +16,8 @@ pub fn belongs_at_hand(outline: Outline, sticks: [Stick], record: Record, at: Si
 pub fn files_to_keep_at_hand(job: Job, record: Record) -> List<Size> {
   claim every at in result { at < job.outline.size() and job.outline.is_chosen_file(at) }
   claim every at in 0..job.outline.size() {
-    result.has(at) == (job.has_away() and belongs_at_hand(job.outline.value, job.sticks, record, at))
+    result.has(at)
+      == (job.has_away() and belongs_at_hand(job.outline.value, job.sticks, record, at))
   }
 
   if not job.has_away() { return [] }

@@ -26,12 +26,12 @@ pub fn Bundle.add(edit self, other: Bundle) {
 // A name counts before FAT32's limits, since a stick in another format wouldn't store it either.
 // Strangers count last, since clearing them off helps only if nothing else is in the way.
 table weight(objection: Objection?) -> Int {
-  none                    => 0
+  none                          => 0
   some(:filled_by_strangers(_)) => 1
-  some(:clash(_, _)) => 2
-  some(:over_fat32_limit) => 3
-  some(:crowded_folder)   => 4
-  some(:awkward_name)     => 5
+  some(:clash(_, _))            => 2
+  some(:over_fat32_limit)       => 3
+  some(:crowded_folder)         => 4
+  some(:awkward_name)           => 5
 }
 
 // The space is that of all the parts, and the obstacle is the worst that any of them meets.

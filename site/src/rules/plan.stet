@@ -41,11 +41,14 @@ spec fn is_true(reason: Reason, outline: Outline, sticks: [Stick], file: Size) -
     :too_large(space) => (any stick in sticks { space == need(outline, stick, file) })
       and every stick in sticks { stick.capacity < min(space, need(outline, stick, file)) }
     // A stick that's large enough is kept from taking it by strangers.
-    :refused(obstacle) if obstacle.objection is :clash(_, _) | :filled_by_strangers(_) =>
-      outline.goes_with(obstacle.entry, file) and any stick in sticks {
-        need(outline, stick, file) <= stick.capacity
-          and stick.objection_to(outline, obstacle.entry) == obstacle.objection
-      }
+    :refused(obstacle)
+      if obstacle.objection is :clash(_, _) | :filled_by_strangers(_) => outline.goes_with(
+        obstacle.entry, file,
+      )
+        and any stick in sticks {
+          need(outline, stick, file) <= stick.capacity
+            and stick.objection_to(outline, obstacle.entry) == obstacle.objection
+        }
     // There are sticks that are large enough, and all of them refuse what's named, for that cause.
     :refused(obstacle) => outline.goes_with(obstacle.entry, file)
       and (any stick in sticks { need(outline, stick, file) <= stick.capacity })
@@ -68,8 +71,8 @@ spec fn need(outline: Outline, stick: Stick, file: Size) -> Int {
 }
 
 // Carries out as much of a proposal as the rules allow, and then adds whatever else still fits. A
-// proposal has a list of entries for each stick. The files in `to_keep` are offered to the sticks at
-// hand before any other is given anything.
+// proposal has a list of entries for each stick. The files in `to_keep` are offered to the sticks
+// at hand before any other is given anything.
 pub fn Plan.new(job: Job, proposal: [List<Size>], to_keep: [Size] = []) -> Plan {
   claim identical(result.outline, job.outline) and result.loads.size == job.sticks.size
   claim every at in 0..job.sticks.size { result.loads[at].stick == job.sticks[at] }
@@ -81,7 +84,9 @@ pub fn Plan.new(job: Job, proposal: [List<Size>], to_keep: [Size] = []) -> Plan 
 
   for file in to_keep {
     for stick in job.sticks_at_hand() {
-      if not loading.carries(file) and job.has_place_on(stick, loading.loads[stick], file) { loading.place(stick, file) }
+      if not loading.carries(file) and job.has_place_on(stick, loading.loads[stick], file) {
+        loading.place(stick, file)
+      }
     }
   }
 
@@ -140,7 +145,9 @@ fn reason_for(job: Job, anchor: Size) -> Reason {
   needs = sticks.map(stick => job.alone_on(stick, anchor))
   largest = sticks.max_by(stick => job.sticks[stick].capacity) else return :no_sticks
   fitting = sticks.filter(stick => needs[stick].space <= job.sticks[stick].capacity)
-  best = fitting.map(stick => needs[stick]).min_by(need => (blame_order(need.obstacle?.objection), need.space))
+  best = fitting
+      .map(stick => needs[stick])
+      .min_by(need => (blame_order(need.obstacle?.objection), need.space))
     else return :too_large(needs[largest].space)
   if best.obstacle is some(obstacle) { :refused(obstacle) } else { :no_room(best.space) }
 }
@@ -148,10 +155,10 @@ fn reason_for(job: Job, anchor: Size) -> Reason {
 // Which stick's answer is given as the reason. A clash is always named, and a format is blamed only
 // if nothing else is in the way on any stick.
 table blame_order(objection: Objection?) -> Int {
-  some(:clash(_, _)) => 0
-  none => 1
+  some(:clash(_, _))            => 0
+  none                          => 1
   some(:filled_by_strangers(_)) => 2
-  else => 3
+  else                          => 3
 }
 
 proof fn anchors_reason_holds(

@@ -80,7 +80,9 @@ pub view ListingForm(
           </p>
         }
         preview(@found)
-        if @found is some(found) and not found.problems.is_empty() { <Problems problems={found.problems}/> }
+        if @found is some(found) and not found.problems.is_empty() {
+          <Problems problems={found.problems}/>
+        }
       </div>
       <div class="row">
         <FileButton multiple={false} on.files={open(value)}>"Open a file"</FileButton>

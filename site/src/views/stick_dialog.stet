@@ -33,7 +33,15 @@ pub view StickDialog(edited: Size?, on.close) {
   fn save() {
     @was_submitted = true
     if @problem is none and @capacity is some(capacity) {
-      saved = Stick { id: @id, name: @name.trim(), capacity, format: @format, label: @label, is_away: @is_away }
+      saved = Stick {
+        id: @id,
+        name: @name.trim(),
+        capacity,
+        format: @format,
+        label: @label,
+        is_away: @is_away,
+      }
+
       forgets = @was_wiped
       state.change(project => {
         project.save_stick(saved)
