@@ -204,6 +204,11 @@ pub fn Project.mark_one_as_copied(edit self, id: Size, planned: Record, job: Job
 
   claim identical(@strangers, old @strangers)
   claim if not old @setup.is_at_hand(id) { identical(self, old self) }
+
+  // What the plan is made from stays, unless no stick has anything left to do.
+  claim identical(@setup.sticks, old @setup.sticks) and identical(@setup.marks, old @setup.marks)
+  claim identical(@listing, old @listing)
+  claim @basis() == old @basis() or every stick in @setup.sticks { @is_done(stick, planned) }
   claim if old @setup.is_at_hand(id) and planned.has(id) { @record.get(id) == planned.get(id) }
 
   if not @setup.is_at_hand(id) { return }

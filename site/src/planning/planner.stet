@@ -1,8 +1,9 @@
 // Tries several ways of dividing the library, and keeps the best.
 import json { Json }
-import ../rules/at_hand { files_to_keep_at_hand }
+import ../rules/at_hand { belongs_at_hand, files_to_keep_at_hand }
 import ../rules/changes { Record }
 import ../rules/job { Job }
+import ../rules/loading { is_kept_at_hand }
 import ../rules/plan { Plan }
 import ./draft { Draft }
 import ./homes { Homes }
@@ -17,6 +18,13 @@ pub Priority is Json
 pub fn make_plan(job: Job, record: Record = Map(), priority: Priority = :least_copying) -> Plan {
   claim identical(result.outline, job.outline)
     and result.loads.map(load => load.stick) == job.sticks
+
+  // A file that's recorded at hand goes to an away stick instead only if there's no place at hand.
+  claim every at in 0..job.outline.size() {
+    if job.has_away() and belongs_at_hand(job.outline.value, job.sticks, record, at) {
+      is_kept_at_hand(result.loads, at)
+    }
+  }
 
   to_keep = files_to_keep_at_hand(job, record)
   Plan(job, best_draft(job, record, to_keep, priority).proposal, to_keep: to_keep)

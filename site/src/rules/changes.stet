@@ -132,6 +132,14 @@ pub fn changes_for(plan: Plan, record: Record) -> List<Changes> {
     result[at].lead_to(load, record.get(load.stick.id) else Map())
   }
 
+  // Nothing is copied over a stranger, and none is deleted unless the record has it as a copy.
+  claim every at, load in plan.loads {
+    every path, _ in load.stick.strangers.files {
+      not result[at].to_copy.has(path)
+        and (not result[at].to_delete.has(path) or record.get(load.stick.id)?.has(path) == true)
+    }
+  }
+
   plan.loads.map(load => changes_to(load, record.get(load.stick.id) else Map()))
 }
 

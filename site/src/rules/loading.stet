@@ -43,6 +43,7 @@ pub spec fn Loading.grew_from(self, earlier: Loading) -> Bool {
 pub fn Loading.place(edit self, stick: Size, entry: Size) {
   require stick < @loads.size
   claim @grew_from(old self)
+  claim every other, load in @loads { other == stick or identical(load, (old @loads)[other]) }
   claim if @outline.goes_with(entry, entry) and old @loads[stick].has_place_for(entry) {
     @carries(entry)
   }
@@ -60,6 +61,44 @@ pub fn Loading.place(edit self, stick: Size, entry: Size) {
   _ = @loads[stick].add(entry)
 }
 
+// Places what's proposed for the sticks that are away, or for those that aren't.
+pub fn Loading.follow(edit self, proposal: [List<Size>], is_away: Bool) {
+  claim @grew_from(old self)
+  claim if not is_away and old @has_nothing_away() { @has_nothing_away() }
+
+  for stick in 0..@loads.size {
+    if @loads[stick].stick.is_away != is_away { continue }
+    for entry in proposal[stick] { @place(stick, entry) }
+  }
+}
+
+pub spec fn Loading.has_nothing_away(self) -> Bool {
+  every load in @loads { not load.stick.is_away or load.held.is_empty() }
+}
+
+// A file is on a stick at hand, or none of those has a place for it.
+pub spec fn is_kept_at_hand(loads: [Load], at: Size) -> Bool {
+  (any load in loads { not load.stick.is_away and load.holds(at) })
+    or every load in loads { load.stick.is_away or not load.has_place_for(at) }
+}
+
+pub fn Loading.keep_at_hand(edit self, job: Job, files: [Size]) {
+  proved require @is_for(job) and @has_nothing_away()
+  proved require every at in files { at < @outline.size() and @outline.is_chosen_file(at) }
+  claim @grew_from(old self) and every at in files { is_kept_at_hand(@loads, at) }
+
+  for done, file in files {
+    invariant @grew_from(old self) and @has_nothing_away()
+    invariant every at in files[..done] { is_kept_at_hand(@loads, at) }
+
+    spec before = self
+    @place_anywhere(job, file, may_wait: false)
+    prove every at in files[..done] { is_kept_at_hand(@loads, at) } by {
+      stays_settled(self, before, at)
+    }
+  }
+}
+
 pub fn Loading.carries(self, at: Size) -> Bool { @loads.any(load => load.holds(at)) }
 
 // Puts each chosen file that's on no stick on the first that has a place for it.
@@ -71,20 +110,29 @@ pub fn Loading.place_the_rest(edit self, job: Job) {
     invariant @grew_from(old self) and every at in 0..file { @is_settled(at) }
 
     spec before = self
-    if job.outline.is_chosen_file(file) { @place_anywhere(job, file) }
+    if job.outline.is_chosen_file(file) { @place_anywhere(job, file, may_wait: true) }
     prove every at in 0..file { @is_settled(at) } by { stays_settled(self, before, at) }
   }
 }
 
-fn Loading.place_anywhere(edit self, job: Job, file: Size) {
+fn Loading.place_anywhere(edit self, job: Job, file: Size, may_wait: Bool) {
   proved require @is_for(job) and @outline.goes_with(file, file)
-  claim @grew_from(old self) and @is_settled(file)
+  proved require may_wait or @has_nothing_away()
+  claim @grew_from(old self)
+  claim if may_wait {
+    @is_settled(file)
+  } else {
+    @has_nothing_away() and is_kept_at_hand(@loads, file)
+  }
 
   for stick in 0..@loads.size {
-    invariant @grew_from(old self)
-    invariant @carries(file) or every tried in 0..stick { not @loads[tried].has_place_for(file) }
+    invariant @grew_from(old self) and (may_wait or @has_nothing_away())
+    invariant @carries(file) or every tried in 0..stick {
+      (@loads[tried].stick.is_away and not may_wait) or not @loads[tried].has_place_for(file)
+    }
 
     if @carries(file) { return }
+    if @loads[stick].stick.is_away and not may_wait { continue }
     spec before = self
     if job.has_place_on(stick, @loads[stick], file) { @place(stick, file) }
     proof stays_settled(self, before, file)
@@ -98,7 +146,7 @@ pub spec fn Loading.is_settled(self, at: Size) -> Bool {
   }
 }
 
-proof fn stays_settled(later: Loading, earlier: Loading, at: Size) {
+pub proof fn stays_settled(later: Loading, earlier: Loading, at: Size) {
   require later.grew_from(earlier)
   claim every stick, load in later.loads {
     if load.has_place_for(at) { earlier.loads[stick].has_place_for(at) }
@@ -108,4 +156,5 @@ proof fn stays_settled(later: Loading, earlier: Loading, at: Size) {
 
   claim if earlier.carries(at) { later.carries(at) }
   claim if earlier.is_settled(at) { later.is_settled(at) }
+  claim if is_kept_at_hand(earlier.loads, at) { is_kept_at_hand(later.loads, at) }
 }

@@ -1,10 +1,12 @@
 // The finished division of the library, from which everything on the page is drawn.
-import ../listing/listing { Listing, folder_of, is_under, name_of }
+import ../listing/listing { Listing, folder_of, is_folder_in, is_under, name_of }
 import ./bundle { Obstacle, same_space, space_of }
 import ./job { Job }
 import ./library { Library, root }
-import ./load { Load, accepts, index_goes_with_every_piece, whole_folder_is_never_split }
-import ./loading { Loading, are_apart }
+import ./load {
+  Load, accepts, index_goes_with_every_piece, nothing_refused_is_held, whole_folder_is_never_split,
+}
+import ./loading { Loading, are_apart, is_kept_at_hand, stays_settled }
 import ./marks { Marks }
 import ./outline { Outline, anchor_has_same_company }
 import ./stick { Objection, Stick }
@@ -74,27 +76,20 @@ spec fn need(outline: Outline, stick: Stick, file: Size) -> Int {
 // proposal has a list of entries for each stick. The files in `to_keep` are offered to the sticks
 // at hand before any other is given anything.
 pub fn Plan.new(job: Job, proposal: [List<Size>], to_keep: [Size] = []) -> Plan {
+  require every at in to_keep { at < job.outline.size() and job.outline.is_chosen_file(at) }
+  claim every at in to_keep { is_kept_at_hand(result.loads, at) }
   claim identical(result.outline, job.outline) and result.loads.size == job.sticks.size
   claim every at in 0..job.sticks.size { result.loads[at].stick == job.sticks[at] }
 
   var loading = Loading(job)
-  for stick in job.sticks_at_hand() {
-    for entry in proposal[stick] { loading.place(stick, entry) }
-  }
-
-  for file in to_keep {
-    for stick in job.sticks_at_hand() {
-      if not loading.carries(file) and job.has_place_on(stick, loading.loads[stick], file) {
-        loading.place(stick, file)
-      }
-    }
-  }
-
-  for stick in job.sticks_away() {
-    for entry in proposal[stick] { loading.place(stick, entry) }
-  }
-
+  loading.follow(proposal, is_away: false)
+  loading.keep_at_hand(job, to_keep)
+  spec at_hand = loading
+  loading.follow(proposal, is_away: true)
   loading.place_the_rest(job)
+  prove every at in to_keep { is_kept_at_hand(loading.loads, at) } by {
+    stays_settled(loading, at_hand, at)
+  }
 
   // The files of a whole folder share one reason, which is worked out once.
   var left_out = Map<Size, Reason>(), by_anchor = Map<Size, Reason>()

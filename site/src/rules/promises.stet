@@ -80,6 +80,31 @@ pub proof fn indexes_go_along(files: Listing, load: Load, index: Str, part: Str,
   }
 }
 
+// No file that a stick is given is where a stranger is, or under one, or where one's folder is.
+pub proof fn strangers_are_left_alone(load: Load, path: Str, branch: Str) {
+  require load.version_of(path) is not none and is_in_branch(path, branch)
+
+  strangers = load.stick.strangers.value
+  claim not strangers.files.has(path)
+  claim every stranger, _ in strangers.files { not strangers.is_same(stranger, branch) }
+  claim every folder: Text {
+    not (is_folder_in(strangers.files, folder) and strangers.is_same(folder, path))
+  }
+
+  if load.outline.library.find(path) is some(at) {
+    branch_is_in_tree(load.outline.library.value, at, branch)
+    if load.outline.library.find(branch) is some(top) { nothing_refused_is_held(load, at, top) }
+  }
+}
+
+// A stick that's given anything at all has room for that and its strangers, and they don't fill it.
+pub proof fn strangers_keep_their_room(load: Load, at: Size) {
+  require load.holds(at)
+  claim load.used + load.stick.strangers.space <= load.stick.capacity
+    or load.stick.strangers.files.is_empty()
+  claim load.stick.strangers.space < load.stick.capacity or load.stick.strangers.files.is_empty()
+}
+
 proof fn branch_is_in_tree(library: Library, entry: Size, branch: Str) {
   require entry < library.entries.size and is_in_branch(library.entries[entry].path, branch)
   claim library.find(branch) is some(top) and library.is_within(entry, top)

@@ -60,8 +60,12 @@ fn first_in_each_folder(files: Listing) -> Map<Text, FilePath> {
   firsts
 }
 
-pub fn as_compared(path: Str, ignores_case: Bool) -> Text {
+fn as_compared(path: Str, ignores_case: Bool) -> Text {
   if ignores_case { unicode.lower(path) } else { path }
+}
+
+pub spec fn Strangers.is_same(self, one: Str, other: Str) -> Bool {
+  as_compared(one, @ignores_case) == as_compared(other, @ignores_case)
 }
 
 pub fn Strangers.at(self, path: Str) -> FilePath? {
@@ -70,6 +74,16 @@ pub fn Strangers.at(self, path: Str) -> FilePath? {
 
 // A stranger that a file or a folder would clash with. Two folders can share a path.
 pub fn Strangers.in_the_way_of(self, entry: Entry) -> FilePath? {
+  claim if result is none {
+    every stranger, _ in @files { not @is_same(stranger, entry.path) }
+  }
+
+  claim if result is none and entry.is_file() {
+    every folder: Text {
+      not (is_folder_in(@files, folder) and @is_same(folder, entry.path))
+    }
+  }
+
   if @files.is_empty() { return none }
   path = as_compared(entry.path, @ignores_case)
   if @by_path.get(path) is some(stranger) { return stranger }
