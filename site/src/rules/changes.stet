@@ -115,8 +115,6 @@ fn dated_copies(held: Listing, listed: Listing) -> Listing {
 
   var dated = copy held
   for path, version in held {
-    invariant every it: FilePath { dated.get(it)?.size == held.get(it)?.size }
-
     if version.modified == "" and listed.get(path) is some(current) and version.matches(current) {
       dated[path] = current
     }

@@ -165,7 +165,7 @@ pub proof fn nothing_refused_is_held(load: Load, entry: Size, branch: Size) {
     top.size <= if top.is_file() { 4_294_967_295 } else { 2_097_152 }
   }
 
-  holds_folders_above(load, entry, branch)
+  holds_folders_above(load, entry, branch)  // So the branch is held too, and is allowed.
 }
 
 // If any part of a whole folder is on a stick, then so is all that's chosen in that folder.
