@@ -37,44 +37,51 @@ The rules for marking, lending and checking a stick leave these open.
 The planner (site/src/planning) only proposes. The code in site/src/rules carries out as much of that as the rules allow, and then adds whatever else still fits. These are **proved** for every listing, set of marks, set of sticks and proposal:
 
 - Each file that was read from the listing is in the tree once, with its size and date, under its own folder. The tree has nothing else but those folders.
-- No stick is filled past the capacity that you gave, by the page's estimate of each file's room, counting each index file that's repeated on it.
+- No stick is given more than its strangers leave of the capacity that you gave, by the page's estimate of each file's room, counting each index file that's repeated on it. Each stranger counts for at least its blocks, and a stick that they fill is given nothing.
+- No stick is given a file that clashes with one of its strangers. No list copies to a stranger's path, or deletes one that isn't also recorded as a copy.
+- A chosen file that's recorded on a stick at hand is planned for one at hand, unless none of those has a place for it. This leaves out an index that an away stick is recorded with too.
 - No stick has anything that it refuses, or anything from under a folder that it refuses. So FAT32 has no file of 4 GiB, and nothing from under a folder whose table of names is estimated at over 2 MiB.
 - A folder marked whole is never split. A stick that has any of it has all that's chosen in it.
 - A stick that has any piece of a folder has all that's chosen of that folder's index.
 - No file is on two sticks, unless it's part of an index.
 - Every chosen file is either on a stick or left out with a reason, and never both. A file is chosen unless you skipped it or a folder above it, and nothing skipped is on a stick.
 - A file is left out only if no stick could store it, with all that has to go with it, in the room that's left there.
-- The reason is true: there are no sticks, or each is too small even when empty, or each that's large enough refuses the file or folder that's named, or one would take it if it were empty.
+- The reason is true: there are no sticks, or each is too small even when empty, or each that's large enough refuses the file or folder that's named, or one that's large enough refuses it for its strangers, or one would take it but for the room that's used.
 - A stick's lists delete just the recorded files that the plan doesn't give it, and copy just the planned files that are missing or changed. That leaves the planned paths, at their listed sizes. Those lists and *Left out* have one line for each of their files, with its path and size.
-- The record for *Mark all as copied* has just each stick's planned paths, sizes and dates.
-- Using a listing ends the example and any repack, and keeps your sticks. Outside the example, it also keeps your marks, and the paths and sizes that are recorded for each stick. Its reported lines replace the last listing's, and *Mark all as copied* leaves them alone.
+- The record for marking as copied has just each stick's planned paths, sizes and dates. Marking one stick, or all, leaves the record of any that's away, and every stranger. A stick that's away isn't checked or wiped.
+- Marking or checking one stick leaves every other's record. Marking it also leaves all that the plan is made from, unless every stick is then done.
+- A check sorts each file that it finds by the three rules below, into a copy or a stranger and never both, and records nothing that it didn't find.
+- Using a listing ends the example and any repack, and keeps your sticks. Outside the example, it also keeps your marks, and the paths and sizes that are recorded for each stick, and its strangers. Its reported lines replace the last listing's, and *Mark all as copied* leaves them alone.
 - The lost marks are just those whose path the listing lacks, and the whole and index marks whose path is a file. Forgetting one removes no other mark.
 
 site/src/rules/promises.stet states the rules about marks and chosen files in terms of paths alone.
 
 **Where the proofs stop:**
 
-- They take as given how much room a format needs for a file or a folder, which names it refuses, which names match an index, and when two dates differ. Of those, it's only proved that a file counts for at least its listed size, that the capacity doesn't change that count on a stick with a label, and that a new size is a change.
+- They take as given how much room a format needs for a file or a folder, which names it refuses, which names match an index, when two names differ only by case, and when two dates differ. Of those, it's only proved that a file counts for at least its listed size, that the capacity doesn't change that count on a stick with a label, and that a new size is a change.
 - They need a listing in which no path is both a file and a folder, and sticks whose ids differ. It's proved that the reader gives such a listing, and that saving or removing a stick keeps the ids apart. What the browser has stored is trusted to be what the page wrote.
 - They end at the functions that the page calls. That it passes each one the right values, and draws its answer, is only tested.
 - They don't say that a plan is the best one. Another arrangement might carry a file that's left out.
 - They don't rule out a panic, or a wait without end.
 
-These are **checked at run time**: a path from a listing, a backup or the browser's storage is refused if it would lead out of the library. A backup is also refused if it lists a folder as a file, gives two sticks one id, or has a label that's under its stick's capacity.
+These are **checked at run time**: a path from a listing, a backup or the browser's storage is refused if it would lead out of the library. A backup is also refused if it lists a folder as a file, gives two sticks one id, records a stranger as a copy, or has a label that's under its stick's capacity. When the last stick is marked by itself, the page compares a new plan with the one that's showing, and keeps the old if they differ.
 
 These are **only tested**:
 
 - Reading a listing, and reporting its bad lines and its folders' shortfalls. Generated libraries of many folders are written as `find` and `dir /s` would write them, and every file has to come back. The page's `find` command is also run on real names with every byte in them.
 - Rounding to blocks, NTFS's records, FAT32's tables of names, refused names, dates, and the figures for each branch. Generated plans, for any mix of formats and over several months, are compared with a slow model that goes by paths.
 - Matching an index's names.
+- That an away stick keeps what it holds, and that new material waits only to save a cut. Generated plans are compared with the slow model.
+- That marking a stick leaves the others' lists word for word, in any order and after a reload, and when a repack ends.
+- That no stranger is ever recorded as a copy as sticks are lent, changed, checked and marked over the months, which is what keeps it off the delete lists. Also the room for strangers' folders, which stranger a reason names, and a check's preview.
 - The wording of each reason and of the advice, and that a name is blamed before FAT32's limits.
 - That cuts are high and copying is low, and that a plan which was carried out leaves nothing more to do. This is bin packing. The planner tries six orders and a bounded search, so it can miss the best plan.
 - Saving, Undo, backups and what the page shows, including lost marks and unusable lines. A project and a backup from the first version are opened too.
-- The Linux script, which a test runs on real folders with awkward names, listed by the page's own `find` command. Another swaps the folders at every step of a run, and gives it the wrong stick.
+- The Linux script, which a test runs on real folders with awkward names, listed by the page's own `find` command. Another swaps the folders at every step of a run, and gives it the wrong stick. A third lists a stick with the check's command, and runs the script beside strangers.
 
-**The Windows script and the Windows listing command have never been run,** since there was no Windows to try them on. That includes the question that the script asks. Tests check the script's steps and quoting, and read hand-written and generated imitations of `dir /s`.
+**The Windows script and the two Windows listing commands have never been run,** since there was no Windows to try them on. That includes the question that the script asks. Tests check the script's steps and quoting, and read hand-written and generated imitations of `dir /s`.
 
-Opening offline and speed were checked by hand. With 50,000 files, a change took under a second, and a new listing or a reload took one to three. A plan took about four seconds when most of those files had no room and a tenth of them were an index.
+Opening offline and speed were checked by hand. With 50,000 files, a change took under a second, and a new listing or a reload took one to three. A plan took about four seconds when most of those files had no room and a tenth of them were an index. Planning takes about twice as long while a stick is away. A check of 50,000 files took about five seconds, from pasting it to the new plan.
 
 ## How a listing is read
 
@@ -115,7 +122,7 @@ All of this follows Undo, and is saved and backed up. In a project from before, 
 - The rest are **strangers**: other people's files. A stranger stays one, even if the library gains its path, until a check no longer finds it or the stick is wiped. Those that were found under the example go when your own listing replaces it.
 - **A check can't see a change that keeps the size, and it takes a colleague's file at a library path for a copy,** which a list may then delete or overwrite.
 
-Strangers and their folders count against the capacity, in the stick's blocks. If they fill the stick, it's given nothing, not even an empty file. A stick refuses a file that would clash with a stranger: the same path, a file against a folder, or, except with *Exact sizes*, a path that differs only by case. No list or script deletes or overwrites a stranger.
+Strangers and their folders count against the capacity, in the stick's blocks. If they fill the stick, it's given nothing, not even an empty file. A stick refuses a file that would clash with a stranger: the same path, a file against a folder, or, except with *Exact sizes*, a path that differs only by case. No list or script deletes or overwrites a stranger. *Exact sizes* can plan `notas.txt` beside a stranger `Notas.txt`, so a script stops before it changes anything if the real stick takes those for one file. By hand, you'd have to notice that yourself.
 
 ## Other things you'd notice
 
@@ -123,12 +130,12 @@ Strangers and their folders count against the capacity, in the stick's blocks. I
 - A capacity with no unit is in gigabytes if it's under 1,000, and otherwise in bytes. `7.450` could be either, and is refused. A label is read in the same way, and is refused if it's under the capacity.
 - FAT32 takes no file of 4 GiB or more, and nothing from under a folder whose table of names is over 2 MiB, which may be the library's own. The table is estimated at 64 bytes, and for each name 96 more, plus 32 for each full 13 bytes of its length. That counts every listed name in the folder, so skipping some doesn't help.
 - No stick takes a file or folder whose name has one of `" * : < > ? |`, ends in a dot or a space, or has CON, PRN, AUX, NUL, COM1 to COM9 or LPT1 to LPT9, in any case, as its part before the first dot. Nor does it take the second of two chosen names that differ only by case.
-- *Left out* suggests skipping or cutting a folder only when something is left out for lack of room. It suggests renaming for a name that a stick can't store, and another format for FAT32's limits. A file that's held back by both a name and such a limit is blamed on the name, since another format wouldn't help. A crowded folder is blamed before a file's size. With several reasons, it gives the advice for each, and with no sticks, it only suggests adding one.
+- *Left out* suggests skipping or cutting a folder only when something is left out for lack of room. It suggests renaming for a name that a stick can't store, another format for FAT32's limits, and moving strangers off for a clash or a stick that they fill. A clash is named whenever it's on a stick whose size and format would do, even if another stick only lacks room. A file that's held back by both a name and such a limit is blamed on the name, since another format wouldn't help. A crowded folder is blamed before a file's size. With several reasons, it gives the advice for each, and with no sticks, it only suggests adding one.
 - A file has changed if its size has, or if both listings give it a date and those are written differently. Any new date is a change, even one that only daylight saving time has shifted. A copy that was recorded without a date takes the next one that it's listed with. Going from `find` to `dir` recopies everything. A renamed file is deleted and copied again.
 - Marks go by path, so a rename loses them, and the page doesn't guess the new name. The preview names each mark that would be lost under the new listing, even one that's lost already. They're then shown above the tabs, each until its path returns or you forget it, which Undo takes back. The example's marks go silently when your own listing replaces it.
 - Absolute paths lose the folder that they all share. In a listing from `find`, `C:` is just a folder.
 - With *Leave things in place*, a file moves only if its stick overflows, a mark calls for it, or that makes room for something that would be left out.
-- Room is made in that way for at most twelve new files or whole folders. A thirteenth is left out for lack of room, and turns up in the lists once you've marked them as copied.
+- Room is made in that way for at most twelve new files or whole folders. A thirteenth is left out for lack of room, and turns up in the lists once you've pressed *Mark all as copied* with nothing waiting, or the page plans again.
 - Where the cuts come out the same, the free space is spread among the sticks, so that folders have room to grow.
 - The page knows what's on a stick only from marking it as copied, and from checking it. A script deletes only the paths in its lists, and the folders that this empties.
 
@@ -137,7 +144,7 @@ Strangers and their folders count against the capacity, in the stick's blocks. I
 A script changes nothing unless the folder that it's run in has all that it's to copy, and a listed file that the stick lacks, if there is one. It then asks before changing anything if it has either of these doubts:
 
 - **The files can't show which folder is the library.** They show it when the folder that it's run in has a listed file that the given one lacks. The script looks at the files that it adds or deletes, and at one that's never on this stick. So it asks on a second run too, if the first left the stick with all of those. It always asks if the stick is recorded with every listed path, since a folder that lacks one may be the stick after a run, or the library after you deleted an original. So a file that's being deleted can't show it by itself.
-- **It may be the wrong stick,** since the given folder lacks the largest file that this stick alone is keeping unchanged. A file is kept alone if no other stick is recorded with it, or is to be given it. A stick with no such file, such as a new one, can't be told from another.
+- **It may be the wrong stick,** since the given folder lacks the largest file that this stick alone is keeping unchanged. A file is kept alone if no other stick is recorded with it, or is to be given it. Here a stranger counts as recorded. A stick with no such file, such as a new one, can't be told from another.
 
 It gives the doubt, names the stick and both folders, and says which would change. Only `yes`, in lower case, goes on. Anything else, or no input, fails and changes nothing. These checks go by paths, and don't read the files.
 
