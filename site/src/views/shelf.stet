@@ -60,10 +60,12 @@ view Drive(stick: Stick, used: Int, contents: Str, changes: Changes, on.edit) {
       </header>
       <div class="gauge">
         <span style.width="{percent_of(stick, used)}%"></span>
-        <span
-          class="theirs"
-          style.width="{percent_of(stick, stick.capacity - stick.room())}%"
-        ></span>
+        if strangers.space > 0 {
+          <span
+            class="theirs"
+            style.width="{percent_of(stick, stick.capacity - stick.room())}%"
+          ></span>
+        }
       </div>
       <p class="figures">
         <b>"{sizes.show(used + strangers.space)} of {sizes.show(stick.capacity)}"</b>
