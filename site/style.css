@@ -41,7 +41,7 @@ html, body { background: var(--paper) }
 }
 
 /* At the bottom, a toast could cover a tall dialog's buttons. */
-:root:has(:modal) .toasts { --toasts-inset: 1rem 1rem auto auto }
+dialog .toasts { --toasts-inset: 1rem 1rem auto auto }
 
 /* A stick's name, in its color. */
 .place {
