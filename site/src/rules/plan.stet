@@ -144,7 +144,19 @@ fn reason_for(job: Job, anchor: Size) -> Reason {
       .map(stick => needs[stick])
       .min_by(need => (blame_order(need.obstacle?.objection), need.space))
     else return :too_large(needs[largest].space)
-  if best.obstacle is some(obstacle) { :refused(obstacle) } else { :no_room(best.space) }
+  obstacle = best.obstacle else return :no_room(best.space)
+
+  // If the best stick's format is in the way, then so is that of each stick that's large enough.
+  prove every stick in fitting {
+    blame_order(obstacle.objection) <= blame_order(needs[stick].obstacle?.objection)
+  }
+
+  prove every stick in fitting {
+    blame_order(obstacle.objection) < 3
+      or job.sticks[stick].objection_to(job.outline.value, obstacle.entry) == obstacle.objection
+  }
+
+  :refused(obstacle)
 }
 
 // Which stick's answer is given as the reason. A clash is always named, and a format is blamed only
