@@ -25,12 +25,11 @@ The brief is silent on these, so here's what was decided.
 - **What goes when there isn't room for everything?** The page carries as many bytes as it can find room for. It doesn't know what matters most, so skip what doesn't.
 - **Fewer cuts, or less copying?** Less copying. *Repack for fewer cuts* reverses that until every stick at hand is done, or you use a new listing.
 
-The rules for marking, lending and checking a stick leave these open.
+The rules for notes leave these open.
 
-- **Does a stranger's folder clash with a library folder that differs only by case?** No, since no file is in another's way. But the stick keeps the stranger's spelling, so the next check takes the copies in that folder for strangers.
-- **Is a folder that has both strangers and copies counted once?** It's counted for each, which errs on the safe side.
-- **Does marking the last stick plan again?** Only if that would give no stick anything to do, since marking one stick never changes another's lists. Otherwise *Mark all as copied* stays enabled, and does it.
-- **Which index is "repeated", and so needn't stay at hand?** One that an away stick is recorded with too, or that's on a stick at hand as well. The only copy of an index stays at hand like any other file.
+- **What if a note doesn't fit?** The capacity wins, and the note stays. Room is set aside for it, so a file may move or be left out.
+- **What if the library or a stranger has the note's name?** That file is left alone, and the note takes another name.
+- **Is a file with the note's name the note, if none was recorded?** Only if a check finds it at the planned note's size. Otherwise it may be someone's own, so it's a stranger.
 
 ## The rules
 
@@ -107,11 +106,11 @@ Open that command's file, and don't paste it, if a name may not be in UTF-8. An 
 
 All of this follows Undo, and is saved and backed up. In a project from before, every stick is at hand.
 
-*Mark as copied* records one stick alone. The plan and the other sticks' lists stay exactly as they were, until you change the listing, a mark, the choice of repacking, or anything about a stick but its name. The page then plans again from what's recorded.
+*Mark as copied* records one stick alone. The plan and the other sticks' lists stay exactly as they were, until you change the listing, a mark, the choice of repacking, or anything about a stick but its name. The page then plans again from what's recorded. Marking the last stick plans again only if that would give no stick anything to do. Otherwise *Mark all as copied* stays enabled, and does it.
 
 **A stick that's away** is still planned for, but its lists wait. It offers no script, and can't be marked as copied, checked or wiped. *Mark all as copied* passes over it, and the counts of what's to do leave it out.
 
-- A file that's recorded on a stick at hand is sent to wait only if no stick at hand has a place for it, with all that must go with it. Repeated indexes are exempt.
+- A file that's recorded on a stick at hand is sent to wait only if no stick at hand has a place for it, with all that must go with it. Repeated indexes are exempt, which are those that an away stick is recorded with too, or that are on a stick at hand as well. The only copy of an index stays at hand like any other file.
 - Otherwise, what an away stick holds stays there as with *Leave things in place*, even in a repack.
 - New material goes to a stick at hand with room, unless waiting cuts fewer folders, the library's own aside.
 
@@ -122,7 +121,28 @@ All of this follows Undo, and is saved and backed up. In a project from before, 
 - The rest are **strangers**: other people's files. A stranger stays one, even if the library gains its path, until a check no longer finds it or the stick is wiped. Those that were found under the example go when your own listing replaces it.
 - **A check can't see a change that keeps the size, and it takes a colleague's file at a library path for a copy,** which a list may then delete or overwrite.
 
-Strangers and their folders count against the capacity, in the stick's blocks. If they fill the stick, it's given nothing, not even an empty file. A stick refuses a file that would clash with a stranger: the same path, a file against a folder, or, except with *Exact sizes*, a path that differs only by case. No list or script deletes or overwrites a stranger. *Exact sizes* can plan `notas.txt` beside a stranger `Notas.txt`, so a script stops before it changes anything if the real stick takes those for one file. By hand, you'd have to notice that yourself.
+Strangers and their folders count against the capacity, in the stick's blocks. A folder that has both strangers and copies is counted for each. If strangers fill the stick, it's given nothing, not even an empty file. A stick refuses a file that would clash with a stranger: the same path, a file against a folder, or, except with *Exact sizes*, a path that differs only by case. A stranger's folder doesn't clash with a library folder that differs only by case, but the stick keeps the stranger's spelling, so the next check takes the copies in that folder for strangers. No list or script deletes or overwrites a stranger. *Exact sizes* can plan `notas.txt` beside a stranger `Notas.txt`, so a script stops before it changes anything if the real stick takes those for one file. By hand, you'd have to notice that yourself.
+
+## A note on each stick
+
+*Leave a note on each stick* is above the lists. It starts off, in a project from before too. It follows Undo, is saved and backed up, and stays when your own listing replaces the example.
+
+While it's on, each stick that's given a file gets a note at the top of the library's folder. That's UTF-8 text with no byte-order mark, whose lines end with CR LF:
+
+    This is A
+    Go: A
+    Py: A, B, left out
+    Py/Basics: A
+    Py/Web: B, left out
+
+There's a line for each folder at the top of the library, and each directly inside one, that has a chosen file. They're in the outline's order. A line names the sticks that the plan gives any of the folder's files, in the sticks' order, and ends with `left out` if any of them is.
+
+- **Its name** is WHERE.txt. If the library or the stick's strangers have a file or a folder of that name at the top, in any case, it's the first of WHERE-2.txt, WHERE-3.txt and so on that's free. Skipping that file doesn't free its name.
+- **It's in the stick's lists,** and not in the outline. It's to be copied when it's new or its text has changed, and deleted once the box is off, the stick is given nothing or the note has another name. The scripts do both, and *Download the note* gives the same bytes. An away stick's note waits with its lists.
+- **Marking** the stick as copied records the note with its text. Renaming a stick changes the notes that name it, even on a stick that's been marked.
+- **A check** treats a recorded note like a recorded copy. It also takes a file with the planned note's name and size for that note, so it can't see a change that keeps the size. A script replaces a file of the note's name that no check has found, as it does at a library path.
+- **It counts against the capacity,** in the stick's blocks. If the notes fit beside the plan, ticking the box moves nothing. If one doesn't, the page plans again from what's recorded, with room for the longest note set aside on each stick that's given anything, and again with a little more if the notes outgrow that. This room counts as used, and as part of what a left-out file needs, though it can be more than the note takes in the end.
+- Once a stick is marked, that room stays as it is until the page plans again. So ticking the box or renaming a stick keeps the plan unless a note then wouldn't fit, and unticking it does unless room was set aside.
 
 ## Other things you'd notice
 
