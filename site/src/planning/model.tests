@@ -157,3 +157,27 @@ pub fn Model.could_hold_if_wiped(self, stick: Stick, paths: [Text]) -> Bool {
   @space(stick, paths) <= stick.capacity
     and not with_folders(paths).any(it => @refuses_name(stick, it) or @refuses_size(stick, it))
 }
+
+// The text of each stick's note, if the sticks are given these files.
+pub fn Model.notes(self, given: [List<Text>]) -> List<Text?> {
+  folders = @paths
+    .filter(path => not @is_file(path) and lineage(path).size is 2 | 3)
+    .sorted_by(path => lineage(path).map(it => (unicode.lower(it), it)))
+  var lines = ""
+  for folder in folders {
+    inside = @chosen_files().filter(file => file.starts_with("{folder}/"))
+    var places = List<Text>()
+    for number, stick in @scene.sticks {
+      if inside.any(file => given[number].has(file)) { places.push(stick.name) }
+    }
+
+    if inside.any(file => not given.any(files => files.has(file))) { places.push("left out") }
+    if inside != [] { lines += "{folder}: {places.join(", ")}\r\n" }
+  }
+
+  List.filled_by(given.size, number => if given[number] == [] {
+    none
+  } else {
+    "This is {@scene.sticks[number].name}\r\n{lines}"
+  })
+}

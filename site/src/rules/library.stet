@@ -211,6 +211,16 @@ pub fn Library.totals(self, amount: fn(Size) -> Int) -> List<Int> {
   totals
 }
 
+// Says of each entry whether it's a file that counts, or has one anywhere inside it.
+pub fn Library.branches_with(self, counts: fn(Size) -> Bool) -> List<Bool> {
+  var has_any = List.filled_by(@entries.size, at => @entries[at].is_file() and counts(at))
+  for at in reverse 1..@entries.size {
+    if has_any[at] { has_any[@entries[at].parent] = true }
+  }
+
+  has_any
+}
+
 // Whether `entry` is `folder`, or is anywhere inside it.
 pub spec fn Library.is_within(self, entry: Int, folder: Int) -> Bool {
   claim if result { folder <= entry }

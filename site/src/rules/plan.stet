@@ -8,6 +8,7 @@ import ./load {
 }
 import ./loading { Loading, are_apart, is_kept_at_hand, stays_settled }
 import ./marks { Marks }
+import ./notes { Note, notes_for }
 import ./outline { Outline, anchor_has_same_company }
 import ./stick { Objection, Stick }
 
@@ -20,6 +21,8 @@ pub type Plan {
   pub readonly outline: Frozen<Outline>,
   pub readonly loads: List<Load>,
   pub readonly left_out: Map<Size, Reason>,
+  // Each load's note, if it has one.
+  pub readonly notes: List<Note?>,
 }
   claim every load in @loads { identical(load.outline, @outline) }
   claim are_apart(@outline.value, @loads)
@@ -110,7 +113,8 @@ pub fn Plan.new(job: Job, proposal: [List<Size>], to_keep: [Size] = []) -> Plan 
     }
   }
 
-  Plan { outline: job.outline, loads: loading.loads, left_out }
+  notes = notes_for(job.outline.value, loading.loads)
+  Plan { outline: job.outline, loads: loading.loads, left_out, notes }
 }
 
 // A file or a whole folder that's on two sticks is in some folder's index.

@@ -27,12 +27,22 @@ pub data Stick {
   is_away: Bool = false,
   // There may be many, so a project saves them apart, and only a plan's sticks have them here.
   strangers: Frozen<Strangers> = no_strangers,
+  // If the stick is to have a note, the bytes that a plan sets aside for it. This isn't saved
+  // either.
+  note_room: Size? = none,
 } where (label else capacity) >= capacity, "must have a label that's at least its capacity"
 
-pub Stick is Json { skip strangers }
+pub Stick is Json {
+  skip strangers
+  skip note_room
+}
 
 pub fn Stick.with_strangers(self, files: Listing) -> Stick {
   Stick { ..self, strangers: Frozen.of(Strangers(files, self)) }
+}
+
+pub fn with_note_room(sticks: [Stick], note_room: Size?) -> List<Stick> {
+  sticks.map(stick => Stick { ..stick, note_room })
 }
 
 // What the strangers leave of the capacity.
