@@ -1,7 +1,7 @@
 // The lists that someone works from: what to do to each stick, and what's left out.
 import fields { Fields }
 import ./listing/listing { FilePath, Listing, total_size }
-import ./rules/changes { Changes, Record }
+import ./rules/changes { Changes, Record, has_copy }
 import ./rules/plan { Plan }
 import ./sizes
 import ./wording
@@ -42,7 +42,10 @@ pub fn to_do(plan: Plan, record: Record, stick: Size, changes: Changes) -> List<
   claim are_lines_for(result[..changes.to_delete.size], :delete, changes.to_delete)
   claim are_lines_for(result[changes.to_delete.size..], :copy_over, changes.to_copy)
 
-  deletions = lines_for(:delete, changes.to_delete, path => why_deleted(plan, path))
+  deletions = lines_for(:delete, changes.to_delete, path => {
+    if changes.to_delete[path].note is none { why_deleted(plan, path) } else { "Old note" }
+  })
+
   deletions + lines_for(:copy_over, changes.to_copy, path => why_copied(plan, record, stick, path))
 }
 
@@ -74,11 +77,12 @@ fn why_deleted(plan: Plan, path: FilePath) -> Text {
 }
 
 fn why_copied(plan: Plan, record: Record, stick: Size, path: FilePath) -> Text {
-  if record.get(plan.loads[stick].stick.id)?.has(path) == true { return "Changed" }
+  if plan.notes[stick]?.path == path { return "Note of where the rest is" }
+  if has_copy(record, plan.loads[stick].stick.id, path) { return "Changed" }
   at = plan.outline.library.find(path) else panic("only listed files are copied")
   if plan.holders(at).size > 1 { return "Index, repeated" }
   source =
-    plan.loads.first_where(load => record.get(load.stick.id)?.has(path) == true) else return "New"
+    plan.loads.first_where(load => has_copy(record, load.stick.id, path)) else return "New"
   "Was on {source.stick.name}"
 }
 

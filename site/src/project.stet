@@ -65,7 +65,10 @@ pub fn Project.from_backup(text: Str) -> Project? {
   project = try json.try_decode<Project>(text)
   if not project.setup.has_distinct_ids() or not project.records_no_stranger() { return none }
   folders = folders_in(project.listing.value)
-  if project.listing.any((path, _) => folders.has(path)) { none } else { project }
+  if project.listing.any((path, _) => folders.has(path)) { return none }
+
+  // A script would write such a file from the backup, in place of copying it.
+  if project.listing.any((_, version) => version.note is not none) { none } else { project }
 }
 
 // Two sticks with one id would share a record, and be given each other's files to delete.

@@ -60,6 +60,12 @@ test "a backup that lists a folder as a file is refused" {
   expect Project.from_backup(backup.replace(`"b"`, `"a"`)) is none
 }
 
+test "a backup that passes a listed file off as a note is refused" {
+  backup = json.encode(Project { ..Project.empty(), listing: Frozen.of(files("1 a")) })
+  expect Project.from_backup(backup) is not none
+  expect Project.from_backup(backup.replace(`"size":1`, `"size":1,"note":"x"`)) is none
+}
+
 test "a backup in which two sticks share an id is refused" {
   var project = copied_example()
   project.setup.sticks[3].id = 0

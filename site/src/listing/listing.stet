@@ -5,8 +5,9 @@ import ../sizes { ByteCount }
 // Paths end up in scripts that delete files, so none may lead out of the library's folder.
 pub type FilePath = Text where stays_inside(it), "must be a path inside the library"
 
-// `modified` is the date just as the listing wrote it, and is empty if it gave none.
-pub data Version { size: ByteCount, modified: Text = "" }
+// `modified` is the date just as the listing wrote it, and is empty if it gave none. Only a stick's
+// note has `note`, which is its text.
+pub data Version { size: ByteCount, modified: Text = "", note: Text? = none }
 pub Version is Json
 
 pub type Listing = Map<FilePath, Version>
@@ -24,7 +25,7 @@ fn stays_inside(path: Str) -> Bool {
 
 // Whether a copy of one version will do for the other. Dates count only if both have one.
 pub fn Version.matches(self, other: Version) -> Bool {
-  @size == other.size and (@modified == other.modified or @modified == "" or other.modified == "")
+  @size == other.size and @note == other.note and (@modified == other.modified or @modified == "" or other.modified == "")
 }
 
 // The path of the folder that something is in, which is empty for the library's own folder.

@@ -20,6 +20,7 @@ pub fn Homes.new(job: Job, record: Record) -> Homes {
     files = record.get(job.sticks[stick].id) else continue
     edit peers = if job.sticks[stick].is_away { away } else { at_hand }
     for path, held in files {
+      if held.note is not none { continue }
       at = job.outline.library.find(path) else continue
       listed = job.outline.library.entries[at].version else continue
       anchor = job.outline.anchor(at)

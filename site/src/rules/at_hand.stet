@@ -1,5 +1,5 @@
 // Which files mustn't be sent to wait for a stick that's away, so long as there's a place at hand.
-import ./changes { Record }
+import ./changes { Record, has_copy }
 import ./job { Job }
 import ./outline { Outline }
 import ./stick { Stick }
@@ -8,9 +8,9 @@ import ./stick { Stick }
 pub fn belongs_at_hand(outline: Outline, sticks: [Stick], record: Record, at: Size) -> Bool {
   path = outline.library.entries[at].path
   outline.is_chosen_file(at)
-    and sticks.any(stick => not stick.is_away and record.get(stick.id)?.has(path) == true)
+    and sticks.any(stick => not stick.is_away and has_copy(record, stick.id, path))
     and (outline.is_indivisible(outline.anchor(at))
-      or not sticks.any(stick => stick.is_away and record.get(stick.id)?.has(path) == true))
+      or not sticks.any(stick => stick.is_away and has_copy(record, stick.id, path)))
 }
 
 pub fn files_to_keep_at_hand(job: Job, record: Record) -> List<Size> {

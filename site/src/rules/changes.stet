@@ -1,11 +1,16 @@
 // The copy and delete lists that take each stick from what it holds to what the plan gives it.
-import ../listing/listing { FilePath, Listing }
+import ../listing/listing { FilePath, Listing, Version }
 import ../sizes { ByteCount }
 import ./load { Load, listed_size, listed_sizes_fit }
 import ./plan { Plan }
 
-// What's really on the sticks, by each one's id.
+// What's really on the sticks, by each one's id. That includes their notes.
 pub type Record = Map<Size, Listing>
+
+// A note isn't a copy of anything, even if the library has gained its path.
+pub fn has_copy(record: Record, id: Size, path: Str) -> Bool {
+  record.get(id)?.get(path) is some(held) and held.note is none
+}
 
 pub data Changes { to_delete: Listing, to_copy: Listing }
 
@@ -72,6 +77,25 @@ spec fn is_listing_of(files: Listing, load: Load) -> Bool {
     and files.values().sum(version => version.size) <= load.stick.room()
 }
 
+fn given_to(plan: Plan, stick: Size) -> Listing {
+  claim is_given(result, plan, stick)
+
+  var files = contents_of(plan.loads[stick])
+  if plan.notes[stick] is some(note) { files[note.path] = note.version() }
+  files
+}
+
+// These are just the stick's planned files and its note.
+spec fn is_given(files: Listing, plan: Plan, stick: Size) -> Bool {
+  every path: Text { files.get(path) == version_for(plan, stick, path) }
+}
+
+// What a plan gives a stick at this path, which is a file of the library's or the stick's note.
+spec fn version_for(plan: Plan, stick: Size, path: Str) -> Version? {
+  if plan.notes[stick] is some(note) and note.path == path { return note.version() }
+  plan.loads[stick].version_of(path)
+}
+
 // What the sticks will hold once a plan has been carried out.
 pub fn record_of(plan: Plan) -> Record {
   claim every id, _ in result {
@@ -79,12 +103,12 @@ pub fn record_of(plan: Plan) -> Record {
   }
 
   claim if plan.loads.all_distinct(load => load.stick.id) {
-    every load in plan.loads {
-      result.get(load.stick.id) is some(files) and is_listing_of(files, load)
+    every at, load in plan.loads {
+      result.get(load.stick.id) is some(files) and is_given(files, plan, at)
     }
   }
 
-  Map.of(plan.loads, load => (load.stick.id, contents_of(load)))
+  Map.of(plan.all_sticks(), at => (plan.loads[at].stick.id, given_to(plan, at)))
 }
 
 // Gives each copy that has no date the date that it's listed with, so that a later one is noticed.
@@ -127,7 +151,7 @@ fn dated_copies(held: Listing, listed: Listing) -> Listing {
 pub fn changes_for(plan: Plan, record: Record) -> List<Changes> {
   claim result.size == plan.loads.size
   claim every at, load in plan.loads {
-    result[at].lead_to(load, record.get(load.stick.id) else Map())
+    result[at].lead_to(plan, at, record.get(load.stick.id) else Map())
   }
 
   // Nothing is copied over a stranger, and none is deleted unless the record has it as a copy.
@@ -138,19 +162,19 @@ pub fn changes_for(plan: Plan, record: Record) -> List<Changes> {
     }
   }
 
-  plan.loads.map(load => changes_to(load, record.get(load.stick.id) else Map()))
+  plan.all_sticks().map(at => changes_to(plan, at, record.get(plan.loads[at].stick.id) else Map()))
 }
 
-fn changes_to(load: Load, now: Listing) -> Changes {
-  claim result.lead_to(load, now)
+fn changes_to(plan: Plan, stick: Size, now: Listing) -> Changes {
+  claim result.lead_to(plan, stick, now)
 
-  Changes.between(now, contents_of(load))
+  Changes.between(now, given_to(plan, stick))
 }
 
-// Following these leaves just the load's files at their sizes, and nothing's done needlessly.
-spec fn Changes.lead_to(self, load: Load, now: Listing) -> Bool {
+// Following these leaves just what's planned, at its sizes, and nothing's done needlessly.
+spec fn Changes.lead_to(self, plan: Plan, stick: Size, now: Listing) -> Bool {
   every path: FilePath {
-    wanted = load.version_of(path)
+    wanted = version_for(plan, stick, path)
     is_current = wanted is some(version) and now.get(path) is some(held) and held.matches(version)
     @size_afterward(now, path) == wanted?.size
       and @to_delete.get(path) == (if wanted is none { now.get(path) } else { none })

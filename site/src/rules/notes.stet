@@ -1,10 +1,12 @@
 // The note on each stick, which tells whoever borrows it where the rest of the library is.
-import ../listing/listing { FilePath, Listing }
+import ../listing/listing { FilePath, Listing, Version }
 import ./library { Library, root }
 import ./load { Load }
 import ./outline { Outline }
 
 pub data Note { path: FilePath, text: Text }
+
+pub fn Note.version(self) -> Version { Version { size: @text.size, note: @text } }
 
 // The note for each of the loads, in their order.
 pub fn notes_for(outline: Outline, loads: [Load]) -> List<Note?> {

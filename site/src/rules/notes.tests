@@ -1,8 +1,9 @@
 import random
+import ../lists
 import ../planning/model { Model }
 import ../planning/planner { make_plan }
 import ../planning/real_scenes { RealScene }
-import ./changes { record_of }
+import ./changes { Record, changes_for, record_of }
 import ./fixtures { files, files_on, marked, position, sticks }
 import ./job { Job }
 import ./plan { Plan }
@@ -41,6 +42,43 @@ test "a note gives way to the library's names and to a stranger's, in any case" 
   plan =
     Plan(with_notes(outline, all), [[position(outline, "a/WHERE-3.txt")], [position(outline, "b")]])
   expect plan.notes.map(note => note?.path) == ["WHERE-2.txt", "WHERE-3.txt"]
+}
+
+// Gives each stick's lists, as in "Copy a: New; Copy b: New".
+fn lists_for(job: Job, record: Record) -> List<Text> {
+  plan = make_plan(job, record)
+  changes = changes_for(plan, record)
+  plan.all_sticks().map(
+    at => lists.to_do(plan, record, at, changes[at])
+      .map(line => "{line.action.label} {line.path}: {line.why}")
+      .join("; ")
+  )
+}
+
+test "a note is copied when it's new or its text has changed, and deleted when it isn't wanted" {
+  outline = marked("600 a/x, 500 b/x")
+  var all = sticks([1000, 900, 0])
+  copy_note = "Copy WHERE.txt: Note of where the rest is"
+  expect lists_for(with_notes(outline, all), record_of(make_plan(Job(outline, all))))
+    == [copy_note, copy_note, ""]
+
+  record = record_of(make_plan(with_notes(outline, all)))
+  expect lists_for(with_notes(outline, all), record) == ["", "", ""]
+  expect lists_for(Job(outline, all), record)
+    == ["Delete WHERE.txt: Old note", "Delete WHERE.txt: Old note", ""]
+  all[2].name = "Y"
+  expect lists_for(with_notes(outline, all), record) == ["", "", ""]
+  all[1].name = "Z"
+  expect lists_for(with_notes(outline, all), record) == [copy_note, copy_note, ""]
+}
+
+test "a recorded note doesn't pass for a file that the library gains at its path and size" {
+  var all = sticks([1000, 2000])
+  record = record_of(make_plan(with_notes(marked("1500 a, 900 b"), all)))
+  expect record[0]["WHERE.txt"].size == 11
+  all[0].is_away = each(false, true)
+  expect lists_for(Job(marked("1500 a, 900 b, 11 WHERE.txt"), all), record)
+    == ["Delete WHERE.txt: Old note", "Copy WHERE.txt: New"]
 }
 
 test "each note says what the model says of the plan" (seed: u64) {
