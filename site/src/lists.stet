@@ -81,8 +81,7 @@ fn why_copied(plan: Plan, record: Record, stick: Size, path: FilePath) -> Text {
   if has_copy(record, plan.loads[stick].stick.id, path) { return "Changed" }
   at = plan.outline.library.find(path) else panic("only listed files are copied")
   if plan.holders(at).size > 1 { return "Index, repeated" }
-  source =
-    plan.loads.first_where(load => has_copy(record, load.stick.id, path)) else return "New"
+  source = plan.loads.first_where(load => has_copy(record, load.stick.id, path)) else return "New"
   "Was on {source.stick.name}"
 }
 

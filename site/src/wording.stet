@@ -44,11 +44,12 @@ fn why_awkward(name: Str) -> Text {
 
 // Among mismatched sticks, the one with the most room may be one that can't use it for this file.
 fn shortage(plan: Plan, space: Int) -> Text {
-  most_room = plan.loads.map(load => load.room()).max() else 0
+  most_room = plan.all_sticks().map(stick => plan.room(stick)).max() else 0
   if most_room < space { return "no stick has more than {sizes.show(most_room)} free" }
 
   // NTFS may have the same blocks as another stick, and still need more for its records.
-  has_ntfs = plan.loads.any(load => load.stick.format == :ntfs and load.room() >= space)
+  has_ntfs =
+    plan.all_sticks().any(at => plan.loads[at].stick.format == :ntfs and plan.room(at) >= space)
   cause = if has_ntfs { "would need more room for it" } else { "has blocks that are too large" }
   "any stick with that much free either can't store it or {cause}"
 }
@@ -66,7 +67,14 @@ fn needs(plan: Plan, file: Size, space: Int) -> Text {
   }
 
   has_index = outline.library.folders_above(anchor).any(at => outline.has_index(at))
-  "{subject} needs {sizes.show(space)}{if has_index { " with index files" } else { "" }}"
+  "{subject} needs {sizes.show(space)}{company(has_index, plan.note_room() > 0)}"
+}
+
+table company(has_index: Bool, has_note: Bool) -> Str {
+  false | false => ""
+  true  | false => " with index files"
+  false | true  => " with the note"
+  true  | true  => " with index files and the note"
 }
 
 // What could be done about the files that are left out.

@@ -25,7 +25,9 @@ fn stays_inside(path: Str) -> Bool {
 
 // Whether a copy of one version will do for the other. Dates count only if both have one.
 pub fn Version.matches(self, other: Version) -> Bool {
-  @size == other.size and @note == other.note and (@modified == other.modified or @modified == "" or other.modified == "")
+  @size == other.size
+    and @note == other.note
+    and (@modified == other.modified or @modified == "" or other.modified == "")
 }
 
 // The path of the folder that something is in, which is empty for the library's own folder.

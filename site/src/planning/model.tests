@@ -72,6 +72,12 @@ fn block_size(stick: Stick) -> Int {
   }
 }
 
+// Whether a stick can hold these files and a note of this size.
+pub fn Model.fits_with_note(self, stick: Stick, files: [Text], size: Int) -> Bool {
+  note = size.round_up(block_size(stick)) + if stick.format == :ntfs { 1024 } else { 0 }
+  @can_hold(stick, files) and @space(stick, files) + note <= @room(stick)
+}
+
 fn Model.table_size(self, folder: Str) -> Int {
   inside = @paths.filter(it => it != "" and parent(it) == folder)
   64 + inside.sum(it => 96 + name(it).size / 13 * 32)

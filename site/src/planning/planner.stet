@@ -5,6 +5,7 @@ import ../rules/changes { Record }
 import ../rules/job { Job }
 import ../rules/loading { is_kept_at_hand }
 import ../rules/plan { Plan }
+import ../rules/stick { with_note_room }
 import ./draft { Draft }
 import ./homes { Homes }
 import ./lending { Lending, bytes_away, left_in_place, start }
@@ -28,6 +29,22 @@ pub fn make_plan(job: Job, record: Record = Map(), priority: Priority = :least_c
 
   to_keep = files_to_keep_at_hand(job, record)
   Plan(job, best_draft(job, record, to_keep, priority).proposal, to_keep: to_keep)
+}
+
+// A note's size depends on the plan, so this sets more aside and plans again until the notes fit.
+pub fn make_room_for_notes(take plan: Plan, record: Record, priority: Priority) -> Plan {
+  claim result.has_room_for_notes()
+
+  while not plan.has_room_for_notes() {
+    longest =
+      plan.notes.filter_map(note => note?.text.size).max() else panic("only a note overflows")
+
+    // Making room can lengthen the notes again. The extra eighth keeps those tries few.
+    sticks = with_note_room(plan.sticks(), longest + plan.note_room() / 8)
+    plan = make_plan(Job(plan.outline, sticks), record, priority)
+  }
+
+  plan
 }
 
 fn best_draft(job: Job, record: Record, to_keep: [Size], priority: Priority) -> Draft {

@@ -10,10 +10,9 @@ pub data Bundle { space: Int = 0, obstacle: Obstacle? = none }
 pub fn Bundle.new(outline: Outline, stick: Stick, at: Size) -> Bundle {
   claim result.sums_up(outline, stick, part => part == at)
 
-  entry = outline.library.entries[at]
   obstacle = stick.objection_to(outline, at).map(objection => Obstacle { entry: at, objection })
   proof space_of_one(outline, stick, at)
-  Bundle { space: stick.space_for(entry), obstacle }
+  Bundle { space: space_at(outline, stick, at), obstacle }
 }
 
 pub fn Bundle.add(edit self, other: Bundle) {

@@ -2,6 +2,7 @@
 // whatever the planner tries.
 import ../listing/listing { Version }
 import ./bundle { is_among, less_space, space_of, space_of_list }
+import ./library { root }
 import ./outline { Outline, folder_goes_too }
 import ./stick { Stick }
 
@@ -41,10 +42,13 @@ fn is_allowed(outline: Outline, stick: Stick, at: Size) -> Bool {
   at < outline.size() and outline.is_chosen(at) and stick.objection_to(outline, at) is none
 }
 
+// The note's room goes with the library's own folder, so it counts just if a stick is given
+// anything.
 pub fn space_at(outline: Outline, stick: Stick, at: Size) -> Int {
   claim result >= 0
 
-  stick.space_for(outline.library.entries.get(at) else return 0)
+  space = stick.space_for(outline.library.entries.get(at) else return 0)
+  if at == root { space + stick.note_space() } else { space }
 }
 
 // Whether a stick's format can store an entry and all that goes with it.

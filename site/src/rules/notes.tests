@@ -1,7 +1,7 @@
 import random
 import ../lists
 import ../planning/model { Model }
-import ../planning/planner { make_plan }
+import ../planning/planner { make_plan, make_room_for_notes }
 import ../planning/real_scenes { RealScene }
 import ./changes { Record, changes_for, record_of }
 import ./fixtures { files, files_on, marked, position, sticks }
@@ -81,7 +81,43 @@ test "a recorded note doesn't pass for a file that the library gains at its path
     == ["Delete WHERE.txt: Old note", "Copy WHERE.txt: New"]
 }
 
-test "each note says what the model says of the plan" (seed: u64) {
+fn fitted(outline: Frozen<Outline>, all: [Stick], record: Record = Map()) -> Plan {
+  make_room_for_notes(make_plan(with_notes(outline, all), record), record, :least_copying)
+}
+
+test "a file makes way for a note only if that's a byte short of room" {
+  outline = marked("600 a/x, 500 b/x")
+  record = record_of(make_plan(Job(outline, sticks([1100]))))
+  expect fitted(outline, sticks([1123, 1000]), record).loads.map(files_on) == ["a/x b/x", ""]
+  expect fitted(outline, sticks([1122, 1000]), record).loads.map(files_on) == ["a/x", "b/x"]
+
+  alone = fitted(outline, sticks([1122]), record)
+  expect alone.notes[0]?.text == "This is A\r\na: A\r\nb: left out\r\n" and alone.used(0) == 630
+  expect lists.left_out(alone).map(line => line.why)
+    == ["It needs 523 B with the note, and no stick has more than 492 B free."]
+}
+
+test "a stick with no room for a note is given nothing, not even an empty file" {
+  plan = fitted(marked("0 a"), sticks([10]))
+  expect plan.notes == [none] and plan.used(0) == 0
+  expect lists.left_out(plan).map(line => line.why)
+    == ["It needs 11 B with the note, which is more than any stick holds."]
+  expect fitted(marked("0 a"), sticks([11])).left_out.is_empty()
+}
+
+test "a note takes a whole block" {
+  stick = Stick { id: 0, name: "A", capacity: 3 * 4096, format: :fat32 }
+  expect fitted(marked("1 a"), [stick]).used(0) == 3 * 4096
+  expect fitted(marked("1 a, 1 b"), [stick]).left_out.size == 1
+}
+
+test "room is found for notes that lengthen with each file that makes way for them" {
+  outline = marked(List.filled_by(300, n => "7 f{n}/x").join(", "))
+  plan = fitted(outline, sticks([each(2100, 4000, 4700)]))
+  expect record_of(plan)[0].values().sum(version => version.size) <= plan.loads[0].stick.capacity
+}
+
+test "each note says what the model says of the plan, and fits on its stick" (seed: u64) {
   var rng = random.new(seed)
   var scene = RealScene.draw(edit rng)
   record = record_of(make_plan(scene.job()))
@@ -89,10 +125,30 @@ test "each note says what the model says of the plan" (seed: u64) {
   job = scene.job()
   expect make_plan(job, record).notes.all(note => note is none)
 
-  plan = make_plan(with_notes(job.outline, job.sticks), record)
+  (plan, model) = (fitted(job.outline, job.sticks, record), Model(scene))
   planned = record_of(plan)
-  given = scene.sticks.map(
+  given = files_given(scene, planned)
+  expect plan.notes.map(note => note?.text) == model.notes(given)
+  expect are_fitting(model, given)
+
+  // Nothing moves for the notes unless one wouldn't fit.
+  without = files_given(scene, record_of(make_plan(job, record)))
+  expect given == without or not are_fitting(model, without)
+}
+
+fn files_given(scene: RealScene, planned: Record) -> List<List<Text>> {
+  scene.sticks.map(
     stick => scene.files.keys().filter(path => planned[stick.id].has(path)).map(path => Text(path))
   )
-  expect plan.notes.map(note => note?.text) == Model(scene).notes(given)
+}
+
+fn are_fitting(model: Model, given: [List<Text>]) -> Bool {
+  for number, note in model.notes(given) {
+    text = note else continue
+    if not model.fits_with_note(model.scene.sticks[number], given[number], text.size) {
+      return false
+    }
+  }
+
+  true
 }

@@ -189,6 +189,22 @@ proof fn anchors_reason_holds(
 
 pub fn Plan.all_sticks(self) -> List<Size> { List.filled_by(@loads.size, stick => stick) }
 
+pub fn Plan.sticks(self) -> List<Stick> { @loads.map(load => load.stick) }
+
+// The bytes that are set aside for a note, which are the same on every stick.
+pub fn Plan.note_room(self) -> Size { @loads.first()?.stick.note_room else 0 }
+
+// The room that a stick's load takes, with as much of its note as wasn't set aside for.
+pub fn Plan.used(self, stick: Size) -> Int {
+  load = @loads[stick]
+  note = @notes[stick] else return load.used
+  load.used + max(0, load.stick.space_for_size(note.text.size) - load.stick.note_space())
+}
+
+pub fn Plan.room(self, stick: Size) -> Int { @loads[stick].stick.room() - @used(stick) }
+
+pub fn Plan.has_room_for_notes(self) -> Bool { @all_sticks().all(stick => @room(stick) >= 0) }
+
 // The sticks that have an entry, or any part of it.
 pub fn Plan.holders(self, at: Size) -> List<Size> {
   @all_sticks().filter(stick => @loads[stick].holds(at))

@@ -89,6 +89,13 @@ pub fn Stick.space_for_size(self, size: Size) -> Int {
   size.ceil_div(block) * block + if @format == :ntfs { ntfs_record } else { 0 }
 }
 
+// What's set aside for the note, in the stick's blocks.
+pub fn Stick.note_space(self) -> Int {
+  claim result >= (@note_room else 0)
+
+  if @note_room is some(size) and size > 0 { @space_for_size(size) } else { 0 }
+}
+
 // A file takes as much of a stick, however little of that stick is given to the library.
 pub proof fn room_ignores_capacity(stick: Stick, capacity: ByteCount, entry: Entry) {
   require stick.label is some(label) and capacity <= label

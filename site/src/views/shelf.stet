@@ -18,7 +18,7 @@ pub view Shelf() {
     for number, load in state.plan.loads key load.stick.id {
       <Drive
         stick={load.stick}
-        used={load.used}
+        used={state.plan.used(number)}
         contents={contents_of(number)}
         changes={state.to_do[number]}
         on.edit={@edited = load.stick.id}
