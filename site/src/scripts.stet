@@ -1,6 +1,7 @@
 // Scripts that carry out one stick's lists. Each is run in the library's folder, and is given the
 // stick's. Before it deletes anything, it checks that it's in the library, with all that it will
 // copy, and asks if either folder could be the wrong one.
+import codec
 import unicode
 import ./listing/listing { FilePath, Listing, folders_in }
 import ./rules/changes { Changes, Record }
@@ -13,6 +14,8 @@ pub table Shell | extension: Str {
 
 const posix_start: Str = embed "scripts/start.sh"
 const powershell_start: Str = embed "scripts/start.ps1"
+const posix_note: Str = embed "scripts/note.sh"
+const powershell_note: Str = embed "scripts/note.ps1"
 
 // `to_do` has the changes for each of the sticks, and `number` picks one of them.
 pub fn script(
@@ -25,8 +28,8 @@ pub fn script(
 ) -> Text {
   (stick, changes) = (sticks[number], to_do[number])
   held = record.get(stick.id) else Map()
-  copied = sorted_paths(changes.to_copy)
-  dropped = sorted_paths(changes.to_delete) + copied
+  copied = sorted_paths(changes.to_copy.filter((_, version) => version.note is none))
+  dropped = sorted_paths(changes.to_delete) + sorted_paths(changes.to_copy)
 
   // To a script, a stranger at a listed path looks like a copy.
   present = library.filter((path, _) => held.has(path) or stick.strangers.at(path) is not none)
@@ -51,7 +54,7 @@ pub fn script(
     calls(shell, "ask_if_in_doubt", [stick.name]),
     calls(shell, "drop", dropped),
     calls(shell, "prune", folders_in(changes.to_delete).keys().sorted().reversed()),
-    calls(shell, "put", copied),
+    calls(shell, "put", copied) + note_calls(shell, changes.to_copy),
     "echo 'The stick is up to date.'\n",
   ].join("\n")
 }
@@ -87,7 +90,7 @@ fn largest_own_file(
 ) -> FilePath? {
   own = held.keys().filter(path => {
     is_kept = not changes.to_delete.has(path) and not changes.to_copy.has(path)
-    is_kept and not is_elsewhere(path)
+    is_kept and held[path].note is none and not is_elsewhere(path)
   })
 
   own.max_by(path => held[path].size)
@@ -105,6 +108,18 @@ fn spare_calls(shell: Shell, dropped: [Text], strangers: Listing) -> Text {
       )
     )
     .join("")
+}
+
+// A note isn't in the library, so the script carries it, in a form that no shell or editor alters.
+fn note_calls(shell: Shell, to_copy: Listing) -> Text {
+  var steps = ""
+  for path, version in to_copy {
+    text = version.note else continue
+    steps += if shell == :posix { posix_note } else { powershell_note }
+    steps += "note {quoted(shell, path)} '{codec.base64(text)}'\n"
+  }
+
+  steps
 }
 
 fn sorted_paths(files: Listing) -> List<Text> { files.map((path, _) => Text(path)).sorted() }
