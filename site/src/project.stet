@@ -8,6 +8,7 @@ import ./rules/changes { Changes, Record, has_same_files, record_of, with_dates 
 import ./rules/check { Check }
 import ./rules/job { Job }
 import ./rules/marks { Mark, Marks }
+import ./rules/notes { Note }
 import ./rules/stick { Stick }
 
 pub data Setup {
@@ -156,22 +157,24 @@ pub fn Project.known_on(self, id: Size) -> Check {
   Check { copies: @record.get(id) else Map(), strangers: @strangers.get(id) else Map() }
 }
 
-// Replaces a stick's record with what a listing of it found.
-pub fn Project.use_check(edit self, id: Size, found: Listing, planned: Record) {
+// Replaces a stick's record with what a listing of it found. `note` is the one that's planned for
+// it.
+pub fn Project.use_check(edit self, id: Size, found: Listing, planned: Record, note: Note? = none) {
   claim every other: Size {
     other == id or @known_on(other) == (old self).known_on(other)
   }
 
   claim if old @setup.sticks.any(stick => stick.id == id and not stick.is_away) {
     every path: FilePath {
-      @known_on(id).sorts(path, found.get(path)?.size, (old self).known_on(id), @listing.value)
+      @known_on(id)
+        .sorts(path, found.get(path)?.size, (old self).known_on(id), @listing.value, note)
     }
   } else {
     identical(self, old self)
   }
 
   if not @setup.sticks.any(stick => stick.id == id and not stick.is_away) { return }
-  check = Check(found, @known_on(id), @listing.value)
+  check = Check(found, @known_on(id), @listing.value, note)
   if check == @known_on(id) { return }
   @record.edit_value(record => record[id] = check.copies)
   @strangers.edit_value(strangers => strangers[id] = check.strangers)

@@ -115,8 +115,8 @@ pub fn set_away(id: Size, is_away: Bool) {
 }
 
 pub fn use_check(id: Size, found: Listing) {
-  planned = record_of(@plan)
-  change(project => project.use_check(id, found, planned))
+  (planned, note) = (record_of(@plan), @plan.note_for(id))
+  change(project => project.use_check(id, found, planned, note))
 }
 
 // Puts another project in this one's place, which also writes over any part that was damaged.

@@ -23,3 +23,28 @@ test "a stranger stays one until it isn't found, and a file that's gone from the
   check = Check(files("2 gone, 2 theirs, 3 go"), before, files("2 theirs, 1 go/a"))
   expect check == Check { copies: files("2 gone"), strangers: files("2 theirs, 3 go") }
 }
+
+const old_note = Note { path: "WHERE.txt", text: "This is A\r\n" }
+
+fn holding(note: Note) -> Listing { Map.of([note], it => (it.path, it.version())) }
+
+test "a recorded note stays the note, and is current only at its own size and text" {
+  before = Check { copies: holding(old_note) }
+  planned: Note? = each(none, some(old_note), some(Note { ..old_note, text: "This is Z\r\n" }))
+  expect Check(files("11 WHERE.txt"), before, Map(), planned) == before
+
+  edited = Check(files("12 WHERE.txt"), before, Map(), planned)
+  expect edited.strangers.is_empty()
+  expect Changes.between(edited.copies, holding(old_note)).to_copy == holding(old_note)
+}
+
+test "a note that wasn't recorded is known by its name and size, and no other file passes for it" {
+  new_note = Note { ..old_note, text: "This is Ana\r\n" }
+  before = Check { copies: if each(false, true) { holding(old_note) } else { Map() } }
+  expect Check(files("13 WHERE.txt"), before, Map(), new_note)
+    == Check { copies: holding(new_note) }
+
+  theirs = files(each("12 WHERE.txt", "11 where.txt", "11 a/WHERE.txt"))
+  expect Check(theirs, Check {}, Map(), old_note) == Check { strangers: theirs }
+  expect Check(files("11 WHERE.txt"), Check {}, Map()).copies.is_empty()
+}

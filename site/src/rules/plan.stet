@@ -191,6 +191,10 @@ pub fn Plan.all_sticks(self) -> List<Size> { List.filled_by(@loads.size, stick =
 
 pub fn Plan.sticks(self) -> List<Stick> { @loads.map(load => load.stick) }
 
+pub fn Plan.note_for(self, id: Size) -> Note? {
+  @notes[try @loads.find_where(load => load.stick.id == id)]
+}
+
 // The bytes that are set aside for a note, which are the same on every stick.
 pub fn Plan.note_room(self) -> Size { @loads.first()?.stick.note_room else 0 }
 

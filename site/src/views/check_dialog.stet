@@ -57,7 +57,7 @@ pub view CheckDialog(stick: Stick, on.close) {
 
 view Preview(id: Size, found: Listing) {
   live before = state.current().known_on(id)
-  live after = Check(found, @before, state.files.value)
+  live after = Check(found, @before, state.files.value, state.plan.note_for(id))
   live rows = findings.findings(@before, @after, state.files.value)
 
   <p role="status">
