@@ -16,12 +16,14 @@ pub data Setup {
   marks: Marks = Marks {},
   priority: Priority = :least_copying,
   is_example: Bool = false,
+  leaves_notes: Bool = false,
 }
 
 pub Setup is Json
 
-// What a plan starts from, beside the listing, the marks and the sticks.
-pub data Basis { record: Frozen<Record>, priority: Priority }
+// What a plan starts from, beside the listing, the marks and the sticks. `note_room` is the
+// bytes to set aside for each note.
+pub data Basis { record: Frozen<Record>, priority: Priority, note_room: Size = 0 }
 pub Basis is Json
 
 // A plan that some sticks have been marked for. Planning from the new record could move things, so
@@ -30,12 +32,18 @@ pub data Round { basis: Basis, setup: Setup }
 pub Round is Json
 
 pub fn Setup.basis(self, record: Frozen<Record>, round: Round?) -> Basis {
-  if round is some(it) and it.setup == @without_names() { return it.basis }
+  claim @leaves_notes or result.note_room == 0
+
+  if round is some(it) and it.setup == @for_planning() {
+    if @leaves_notes or it.basis.note_room == 0 { return it.basis }
+  }
+
   Basis { record, priority: @priority }
 }
 
-fn Setup.without_names(self) -> Setup {
-  Setup { ..self, sticks: @sticks.map(stick => Stick { ..stick, name: "" }) }
+// Names and notes change a plan only by the room that's set aside, which its basis has.
+fn Setup.for_planning(self) -> Setup {
+  Setup { ..self, sticks: @sticks.map(stick => Stick { ..stick, name: "" }), leaves_notes: false }
 }
 
 // The large parts are frozen, so that the steps of Undo share them.
@@ -129,6 +137,17 @@ fn Project.forget_contents(edit self, id: Size) {
 
 pub fn Project.basis(self) -> Basis { @setup.basis(@record, @round) }
 
+// Has plans set this much aside for notes, starting from the record unless they do so already.
+// Working the room out afresh after marking could give another amount, and so move things.
+pub fn Project.keep_note_room(edit self, note_room: Size) {
+  claim identical(self, Project { ..old self, round: @round })
+  claim if @setup.leaves_notes { @basis().note_room == note_room }
+
+  if note_room == @basis().note_room { return }
+  basis = Basis { record: @record, priority: @setup.priority, note_room }
+  @round = Round { basis, setup: @setup.for_planning() }
+}
+
 pub fn Setup.is_at_hand(self, id: Size) -> Bool {
   not @sticks.any(it => it.id == id and it.is_away)
 }
@@ -199,7 +218,8 @@ pub fn Project.mark_as_copied(edit self, planned: Record) {
   @record = Frozen.of(record)
   @setup.priority = :least_copying
   is_waiting = @setup.sticks.any(stick => stick.is_away and not @is_done(stick, planned))
-  @round = if is_waiting { Round { basis, setup: @setup.without_names() } } else { none }
+  @round = if is_waiting { Round { basis, setup: @setup.for_planning() } } else { none }
+  @keep_note_room(basis.note_room)
 }
 
 // `job` is what the plan was made for.
@@ -224,7 +244,8 @@ pub fn Project.mark_one_as_copied(edit self, id: Size, planned: Record, job: Job
   @end_repack_if_done(planned)
   is_over = @setup.sticks.all(stick => @is_done(stick, planned))
     and record_of(make_plan(job, @record.value)) == planned
-  @round = if is_over { none } else { Round { basis, setup: @setup.without_names() } }
+  @round = if is_over { none } else { Round { basis, setup: @setup.for_planning() } }
+  @keep_note_room(basis.note_room)
 }
 
 // Repacking is chosen for one round only, so next month things are left where they are again.
@@ -255,6 +276,7 @@ pub fn Project.use_listing(edit self, listing: Listing, unusable: List<Problem>)
   claim identical(@listing.value, listing) and not @setup.is_example
   claim @unusable.value == unusable
   claim identical(@setup.sticks, old @setup.sticks)
+    and @setup.leaves_notes == old @setup.leaves_notes
   claim @setup.priority == :least_copying and @round is none
   claim old @setup.is_example
     or (identical(@setup.marks, old @setup.marks)
@@ -262,7 +284,8 @@ pub fn Project.use_listing(edit self, listing: Listing, unusable: List<Problem>)
       and identical(@strangers, old @strangers))
 
   if @is_the_example() {
-    self = Project { ..Project.empty(), setup: Setup { sticks: @setup.sticks } }
+    setup = Setup { sticks: @setup.sticks, leaves_notes: @setup.leaves_notes }
+    self = Project { ..Project.empty(), setup }
   }
 
   // The last round may have had nothing to do, and so was never marked as copied.

@@ -5,12 +5,13 @@ import extra/undo { History }
 import ./example
 import ./listing/faults { Problem }
 import ./listing/listing { Listing }
-import ./planning/planner { make_plan }
+import ./planning/planner { make_plan, make_room_for_notes }
 import ./project { Project, Round, Setup, with_strangers }
 import ./rules/changes { Record, changes_for, record_of }
 import ./rules/job { Job }
 import ./rules/library { Library }
 import ./rules/outline { Outline }
+import ./rules/stick { with_note_room }
 import ./rules/tally { Tally }
 
 // The project is saved in parts, so that ticking a box doesn't write out a huge listing again.
@@ -66,15 +67,29 @@ live strangers: Frozen<Record> = if @saved.all.get("strangers") is some(:strange
 
 live round: Round? = if @saved.all.get("round") is some(:round(it)) { it } else { none }
 
-pub live basis = @setup.basis(@record, @round)
+live basis = @setup.basis(@record, @round)
 pub live tree = Frozen.of(Library(@files.value))
 
 // These are apart from the rest of the setup, so that ticking a box doesn't go over the strangers.
 live saved_sticks = @setup.sticks
 live sticks = with_strangers(@saved_sticks, @strangers.value)
 
-live current_job = Job(Frozen.of(Outline(@tree, @setup.marks)), @sticks)
-pub live plan = make_plan(@current_job, @basis.record.value, @basis.priority)
+live note_room: Size? = if @setup.leaves_notes { @basis.note_room } else { none }
+live current_job = Job(Frozen.of(Outline(@tree, @setup.marks)), with_note_room(@sticks, @note_room))
+live first_plan = make_plan(@current_job, @basis.record.value, @basis.priority)
+
+// A note that doesn't fit ends the round, so that the sticks which were marked keep what they can.
+live do_notes_fit = @first_plan.has_room_for_notes()
+
+pub live plan = if @do_notes_fit {
+  @first_plan
+} else {
+  make_room_for_notes(@first_plan, @record.value, @setup.priority)
+}
+
+// The record that the plan started from.
+pub live first_record = if @do_notes_fit { @basis.record } else { @record }
+
 pub live totals = Tally(@plan)
 pub live to_do = changes_for(@plan, @record.value)
 pub live lost_marks = @setup.marks.lost_in(@files.value)
@@ -84,7 +99,7 @@ pub live to_do_now = @current_job.sticks_at_hand().map(stick => @to_do[stick])
 pub live is_up_to_date = @to_do_now.all(it => it.is_empty())
 
 // The last stick was marked by itself, and the plan was kept since a new one would differ.
-pub live can_plan_again = @to_do.all(it => it.is_empty()) and @basis.record != @record
+pub live can_plan_again = @to_do.all(it => it.is_empty()) and @first_record != @record
 
 pub fn current() -> Project {
   Project {
@@ -104,9 +119,21 @@ pub fn change(make_change: fn(edit Project)) {
   save(next)
 }
 
+pub fn mark_as_copied() {
+  (planned, room) = (record_of(@plan), @plan.note_room())
+  change(project => {
+    project.keep_note_room(room)
+    project.mark_as_copied(planned)
+  })
+}
+
 pub fn mark_one_as_copied(id: Size) {
-  (planned, job) = (record_of(@plan), @current_job)
-  change(project => project.mark_one_as_copied(id, planned, job))
+  (planned, room) = (record_of(@plan), @plan.note_room())
+  job = if @do_notes_fit { @current_job } else { Job(@plan.outline, @plan.sticks()) }
+  change(project => {
+    project.keep_note_room(room)
+    project.mark_one_as_copied(id, planned, job)
+  })
 }
 
 pub fn set_away(id: Size, is_away: Bool) {

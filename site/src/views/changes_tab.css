@@ -1,6 +1,7 @@
 .overview { display: flex; flex-wrap: wrap; align-items: center; gap: .75rem; padding: .9rem 1rem }
 .overview hgroup { flex: 1 1 18rem }
 .overview h2 { font-size: 1.15rem }
+.overview .notes { flex-basis: 100% }
 
 .by-stick { display: grid; grid-template-columns: 14rem minmax(0, 1fr); gap: 1rem; align-items: start }
 .lists { margin: 0; padding: 0 }

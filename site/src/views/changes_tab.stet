@@ -5,7 +5,7 @@ import widgets/tabs
 import widgets/toasts
 import ../lists
 import ../planning/planner { Priority }
-import ../rules/changes { record_of }
+import ../rules/notes { Note }
 import ../scripts { Shell, file_name, script }
 import ../state
 import ./line_table { LineTable }
@@ -79,12 +79,19 @@ view Overview() {
     <button disabled={state.is_up_to_date and not state.can_plan_again} on.click={mark_as_copied()}>
       <Icon name={icons.check}/>"Mark all as copied"
     </button>
+    <label class="notes">
+      <input
+        type="checkbox"
+        checked={state.setup.leaves_notes}
+        on.change={state.change(project => project.setup.leaves_notes = checked)}
+      />
+      "Leave a note on each stick"
+    </label>
   </div>
 }
 
 fn mark_as_copied() {
-  done = record_of(state.plan)
-  state.change(project => project.mark_as_copied(done))
+  state.mark_as_copied()
   toasts.show(
     "Noted what's on each stick at hand. Paste a new listing when the library changes.",
     kind: :success,
@@ -93,7 +100,7 @@ fn mark_as_copied() {
 
 view StickLists(number: Size) {
   live lines = state.to_do.get(number)
-      .map(it => lists.to_do(state.plan, state.basis.record.value, number, it))
+      .map(it => lists.to_do(state.plan, state.first_record.value, number, it))
     else []
 
   stick = state.plan.loads.get(number)?.stick else return
@@ -128,10 +135,22 @@ view StickLists(number: Size) {
       </code>
     </p>
   }
+  if state.plan.notes[number] is some(note) { <NoteButton note={note}/> }
+}
+
+view NoteButton(note: Note) {
+  <p class="how row">
+    <button on.click={Files.download(File([note.text], note.path))}>
+      <Icon name={icons.download}/>"Download the note"
+    </button>
+    <span class="muted">
+      "It says where the rest is. To copy it by hand, put it at the top of the library's folder on this stick, named {note.path}."
+    </span>
+  </p>
 }
 
 fn download_script(shell: Shell, number: Size) {
-  sticks = state.plan.loads.map(load => load.stick)
+  sticks = state.plan.sticks()
   text = script(shell, number, sticks, state.to_do, state.files.value, state.record.value)
   Files.download(File([text], file_name(shell, sticks[number])))
 }

@@ -1,0 +1,170 @@
+// The note on each stick. The first seven tests are the ticket's cases.
+import codec
+import test_tabs { BrowserTab, css }
+import ../project { Setup }
+import ../rules/fixtures { sticks }
+import ./visits { backup_of, lists_of, open_recorded, restore, row, show_lists }
+
+with test_tabs
+
+const box = "Leave a note on each stick"
+const copy_note = "Copy WHERE.txt: Note of where the rest is"
+const delete_note = "Delete WHERE.txt: Old note"
+
+const on_a = "1000\tMay\tGo/a, 1000\tMay\tPy/Basics/a, 1000\tMay\ttop.txt"
+const on_b = "1000\tMay\tPy/Web/Flask/a"
+const library = "{on_a}, {on_b}"
+const usual_lines = "Go: A\r\nPy: A, B\r\nPy/Basics: A\r\nPy/Web: B\r\n"
+
+fn open_three(capacities: [Int] = [1_000_000; 3]) -> BrowserTab {
+  open_recorded(Setup { sticks: sticks(capacities) }, [on_a, on_b, ""], library)
+}
+
+fn toggle(tab: BrowserTab) {
+  tab.click(css("#sections [role=tab]:nth-child(2)"))
+  tab.click(box)
+}
+
+fn all_lists(tab: BrowserTab, second: Str = "B") -> List<List<Text>> {
+  ["A", second, "C"].map(name => lists_of(tab, name))
+}
+
+fn download(tab: BrowserTab, stick: Str, button: Str) -> Text {
+  show_lists(tab, stick)
+  tab.click(button)
+  tab.downloads().last()?.text() else panic("nothing was saved")
+}
+
+fn note_of(tab: BrowserTab, stick: Str) -> Text { download(tab, stick, "Download the note") }
+
+// What a script does to the stick.
+fn steps_of(script: Str) -> List<Text> {
+  script.lines()
+    .filter(line => line.cut(' ').0 is "drop" | "prune" | "put" | "note")
+    .map(line => Text(line))
+}
+
+fn use_listing(tab: BrowserTab, listing: Str) {
+  tab.click("Paste a listing")
+  tab.paste("Listing", listing.replace(", ", "\n"))
+  tab.click("Use this listing")
+}
+
+fn rename(tab: BrowserTab, stick: Str, name: Str) {
+  tab.click("Edit {stick}")
+  tab.type("Name", name)
+  tab.click("Save")
+}
+
+fn mark(tab: BrowserTab, stick: Str) {
+  show_lists(tab, stick)
+  tab.click("Mark as copied")
+}
+
+fn skip(tab: BrowserTab, path: Str) {
+  tab.click("Outline")
+  tab.click(row(path))
+  tab.click("Carry it on the sticks")
+}
+
+test "the box gives each stick that has anything its note, and is saved" {
+  set_time_limit(120s)
+  tab = open_three()
+  expect all_lists(tab) == [[], [], []] and not tab.is_checked(box)
+  toggle(tab)
+  expect all_lists(tab) == [[copy_note], [copy_note], []]
+  expect not tab.is_visible("Download the note")
+  expect note_of(tab, "A") == "This is A\r\n{usual_lines}"
+  expect note_of(tab, "B") == "This is B\r\n{usual_lines}"
+  expect tab.downloads().map(file => file.name) == ["WHERE.txt", "WHERE.txt"]
+  expect tab.texts(css(".overview h2")) == ["Copy 2 (106 B), delete 0"]
+  expect tab.texts(css(".figures b")) == ["3.05 kB of 1 MB", "1.05 kB of 1 MB", "0 B of 1 MB"]
+
+  tab.reload()
+  expect tab.count(row("top.txt")) == 1 and tab.count(row("WHERE.txt")) == 0
+  backup = backup_of(tab)
+  toggle(tab)
+  expect not tab.is_checked(box)
+  restore(tab, backup)
+  expect tab.is_checked(box)
+}
+
+test "a note says what's left out, and has no line for what's skipped" {
+  set_time_limit(120s)
+  tab = open_three()
+  toggle(tab)
+  use_listing(tab, "{library}, 5 MB Iso/big, 5 MB Py/Web/big")
+  python = "Py: A, B, left out\r\nPy/Basics: A\r\nPy/Web: B, left out\r\n"
+  for stick in ["A", "B"] {
+    expect note_of(tab, stick) == "This is {stick}\r\nGo: A\r\nIso: left out\r\n{python}"
+  }
+
+  skip(tab, "Iso")
+  expect note_of(tab, "A") == "This is A\r\nGo: A\r\n{python}"
+}
+
+test "a check recognizes the note, and a new date doesn't change it" {
+  set_time_limit(120s)
+  tab = open_three()
+  toggle(tab)
+  mark(tab, "B")
+  if each(true, false) { mark(tab, "A") }
+  tab.click("Check A")
+  found = "{on_a}, 53\tMay\tWHERE.txt".replace("May", "1767225600.5000000000")
+  tab.paste("Listing", found.replace(", ", "\n"))
+  expect tab.has_text(css("dialog"), "0 missing, 0 of a different size, 0 strangers.")
+  tab.click("Use this check")
+  expect all_lists(tab) == [[], [], []]
+  use_listing(tab, library.replace("May\tGo/a", "June\tGo/a"))
+  expect all_lists(tab) == [["Copy Go/a: Changed"], [], []]
+}
+
+test "a new name changes the notes, and both scripts carry the bytes that are downloaded" {
+  set_time_limit(120s)
+  tab = open_three()
+  toggle(tab)
+  tab.click("Mark all as copied")
+  rename(tab, "B", "Z")
+  expect all_lists(tab, "Z") == [[copy_note], [copy_note], []]
+  rename(tab, "Z", "Iñigo's $1")
+  note = note_of(tab, "A")
+  expect note == "This is A\r\n{usual_lines.replace("B\r", "Iñigo's $1\r")}"
+  expect tab.downloads()[0].body == note.bytes
+  for button in ["Linux script", "Windows script"] {
+    expect steps_of(download(tab, "A", button))
+      == ["drop 'WHERE.txt'", "note 'WHERE.txt' '{codec.base64(note)}'"]
+  }
+}
+
+test "an away stick's note waits" {
+  set_time_limit(120s)
+  tab = open_three()
+  tab.click("Mark B away")
+  toggle(tab)
+  expect note_of(tab, "A") == "This is A\r\n{usual_lines}" and tab.is_visible("Copy and delete 1")
+  tab.click("Mark all as copied")
+  expect all_lists(tab) == [[], [copy_note], []]
+  expect tab.texts(css(".waiting")) == ["Away. Waiting: 1 file (53 B) to copy."]
+}
+
+test "unticking the box deletes the notes, and Undo takes that back" {
+  set_time_limit(120s)
+  tab = open_three()
+  toggle(tab)
+  tab.click("Mark all as copied")
+  toggle(tab)
+  expect all_lists(tab) == [[delete_note], [delete_note], []]
+  expect steps_of(download(tab, "A", "Linux script")) == ["drop 'WHERE.txt'"]
+  tab.click("Undo")
+  expect tab.is_checked(box) and all_lists(tab) == [[], [], []]
+}
+
+test "a stick that's given nothing loses its note" {
+  set_time_limit(120s)
+  tab = open_three()
+  toggle(tab)
+  tab.click("Mark all as copied")
+  skip(tab, "Py/Web")
+  expect all_lists(tab) == [[copy_note], ["Delete Py/Web/Flask/a: Skipped", delete_note], []]
+  expect note_of(tab, "A") == "This is A\r\nGo: A\r\nPy: A\r\nPy/Basics: A\r\n"
+}
