@@ -1,14 +1,16 @@
 import random
 import ./example
-import ./listing/listing { Version }
+import ./listing/listing { Version, total_size }
 import ./lists { Line }
 import ./planning/model { Model }
+import ./planning/planner { make_room_for_notes }
 import ./planning/real_scenes { RealScene }
 import ./rules/changes { Changes, changes_for }
 import ./rules/fixtures { files, sticks }
 import ./rules/library { Library }
 import ./rules/outline { Outline }
 import ./rules/plan { Plan }
+import ./rules/stick { with_note_room }
 
 fn copied_example() -> Project {
   var project = example.first_visit()
@@ -112,11 +114,20 @@ test "a file is copied if it changed since the last listing, and not if it's lis
 
 fn job_of(project: Project) -> Job {
   outline = Outline(Frozen.of(Library(project.listing.value)), project.setup.marks)
-  Job(Frozen.of(outline), with_strangers(project.setup.sticks, project.strangers.value))
+  all = with_strangers(project.setup.sticks, project.strangers.value)
+  note_room: Size? = if project.setup.leaves_notes { project.basis().note_room } else { none }
+  Job(Frozen.of(outline), with_note_room(all, note_room))
 }
 
 fn plan_of(project: Project) -> Plan {
-  make_plan(job_of(project), project.basis().record.value, project.basis().priority)
+  plan = make_plan(job_of(project), project.basis().record.value, project.basis().priority)
+  make_room_for_notes(plan, project.record.value, project.setup.priority)
+}
+
+fn mark_one(edit project: Project, id: Size) {
+  plan = plan_of(project)
+  project.keep_note_room(plan.note_room())
+  project.mark_one_as_copied(id, record_of(plan), job_of(project))
 }
 
 fn lists_in(project: Project) -> List<List<Line>> {
@@ -131,7 +142,7 @@ fn mark_in_order(edit project: Project, order: [Size]) {
   planned = record_of(plan_of(project))
   var expected = lists_in(project)
   for number in order {
-    project.mark_one_as_copied(project.setup.sticks[number].id, planned, job_of(project))
+    mark_one(edit project, project.setup.sticks[number].id)
     project = Project.from_backup(json.encode(project)) else panic("a backup was refused")
     expected[number] = []
     expect lists_in(project) == expected and record_of(plan_of(project)) == planned
@@ -156,13 +167,15 @@ test "in any order, marking the example's sticks after a repack is like marking 
 test "marking a stick changes no other's lists, in any plan and any order" (
   seed: u64,
   priority: Priority,
+  leaves_notes: Bool,
 ) {
+  set_time_limit(120s)
   var rng = random.new(seed)
   var scene = RealScene.draw(edit rng)
   record = record_of(make_plan(scene.job()))
   scene.pass_month(edit rng)
   var project = Project {
-    setup: Setup { sticks: scene.sticks, marks: scene.marks, priority },
+    setup: Setup { sticks: scene.sticks, marks: scene.marks, priority, leaves_notes },
     listing: Frozen.of(scene.files),
     record: Frozen.of(record),
   }
@@ -171,6 +184,75 @@ test "marking a stick changes no other's lists, in any plan and any order" (
   rng.shuffle(edit order)
   mark_in_order(edit project, order)
   expect order.is_empty() or project.setup.priority == :least_copying
+}
+
+// Small files fill these sticks to the last few bytes, so room often has to be made for the notes.
+fn brimming(seed: u64) -> Project {
+  var rng = random.new(seed)
+  listed = List.filled_by(
+    rng.below(40),
+    _ => "{rng.below(60)} f{rng.below(4)}/g{rng.below(3)}/x{rng.below(9)}",
+  )
+  all = sticks(List.filled_by(1 + rng.below(4), _ => 50 + rng.below(500)))
+  var project = Project { ..Project.empty(), setup: Setup { sticks: all, leaves_notes: true } }
+  project.use_listing(files(listed.join(", ")), [])
+  project
+}
+
+test "on full sticks, a plan with notes leaves nothing to do once it's marked" (
+  seed: u64,
+  is_singly: Bool,
+) {
+  var project = brimming(seed)
+  plan = plan_of(project)
+  planned = record_of(plan)
+  expect project.setup.sticks.all(stick => total_size(planned[stick.id]) <= stick.capacity)
+  if is_singly {
+    mark_in_order(edit project, plan.all_sticks())
+  } else {
+    project.keep_note_room(plan.note_room())
+    project.mark_as_copied(planned)
+    expect lists_in(project).all(lines => lines.is_empty())
+  }
+
+  // With the box off, no room is set aside any more.
+  project.setup.leaves_notes = false
+  job = Job(plan.outline, project.setup.sticks)
+  if plan.note_room() > 0 {
+    expect record_of(plan_of(project)) == record_of(make_plan(job, project.record.value))
+  }
+}
+
+fn without_notes(record: Record) -> List<Listing> {
+  record.values().map(held => held.filter((_, version) => version.note is none))
+}
+
+test "after a stick is marked, a new name moves nothing unless a note outgrows its stick" (
+  seed: u64,
+  length: u8,
+) {
+  var project = brimming(seed)
+  mark_one(edit project, 0)
+  before = record_of(plan_of(project))
+  name = "n".repeat(1 + length % 40)
+  project.setup.sticks[0].name = name
+  after = record_of(plan_of(project))
+  expect project.setup.sticks.all(stick => total_size(after[stick.id]) <= stick.capacity)
+
+  // The first stick's name is the only capital A in a note.
+  would_fit = project.setup.sticks.all(stick => {
+    longer = before[stick.id].get("WHERE.txt")?.note?.replace("A", name) else ""
+    total_size(without_notes(before)[stick.id]) + longer.size <= stick.capacity
+  })
+
+  if would_fit { expect without_notes(after) == without_notes(before) }
+}
+
+test "the box stays ticked when one's own listing replaces the example" {
+  var project = copied_example()
+  project.setup.leaves_notes = true
+  project.use_listing(files("5 index.html"), [])
+  expect project.setup.leaves_notes and project.record.is_empty()
 }
 
 test "a thirteenth newcomer doesn't turn up in a list until all the sticks are marked together" {
@@ -217,7 +299,9 @@ fn Real.meddle(edit self, project: Project, scene: RealScene, edit rng: random.R
     if rng.below(6) == 0 { @ours[path].size /= 2 }
   }
 
-  for path, version in scene.draw_strangers(edit rng) {
+  var left = scene.draw_strangers(edit rng)
+  if rng.below(4) == 0 { left["WHERE.txt"] = Version { size: 1 } }
+  for path, version in left {
     is_taken = (@ours.keys() + @theirs.keys()).any(
       it => "{it}/".starts_with("{path}/") or path.starts_with("{it}/")
     )
@@ -230,14 +314,17 @@ fn sizes_in(files: Listing) -> Listing {
   Map.of(files.keys(), path => (path, Version { size: files[path].size }))
 }
 
-test "as sticks go out and come back, no list touches a stranger or overfills a stick" (seed: u64) {
+test "as sticks go out and come back, no list touches a stranger or overfills a stick" (
+  seed: u64,
+  leaves_notes: Bool,
+) {
   set_time_limit(120s)
   var rng = random.new(seed)
   var scene = RealScene.draw(edit rng)
   if scene.sticks.is_empty() { return }
   var project = Project {
     ..Project.empty(),
-    setup: Setup { sticks: scene.sticks, marks: scene.marks },
+    setup: Setup { sticks: scene.sticks, marks: scene.marks, leaves_notes },
   }
 
   project.use_listing(scene.files, [])
@@ -258,14 +345,23 @@ test "as sticks go out and come back, no list touches a stranger or overfills a 
           if line.action == :delete {
             real.ours.swap_remove(line.path)
           } else {
-            real.ours[line.path] = scene.files[line.path]
+            real.ours[line.path] = if line.path.starts_with("WHERE") {
+              Version { size: line.size }
+            } else {
+              scene.files[line.path]
+            }
           }
         }
 
         strangers = Map.of([stick.id], id => (id, real.theirs))
         model = Model(RealScene { ..scene, strangers })
-        expect model.can_hold(stick, real.ours.map((path, _) => Text(path)))
-        project.mark_one_as_copied(stick.id, planned, job_of(project))
+        copies =
+          real.ours.map((path, _) => Text(path)).filter(path => not path.starts_with("WHERE"))
+        notes = real.ours.filter((path, _) => path.starts_with("WHERE")).values()
+        expect model.can_hold(stick, copies)
+        expect notes.size == if leaves_notes and copies != [] { 1 } else { 0 }
+        expect notes.all(note => model.fits_with_note(stick, copies, note.size))
+        mark_one(edit project, stick.id)
       }
       _ if not stick.is_away => project.set_away(stick.id, true, planned)
       else => {
@@ -273,7 +369,8 @@ test "as sticks go out and come back, no list touches a stranger or overfills a 
         project.set_away(stick.id, false, planned)
         var found = sizes_in(real.ours)
         for path, version in real.theirs { found[path] = version }
-        project.use_check(stick.id, found, record_of(plan_of(project)))
+        plan = plan_of(project)
+        project.use_check(stick.id, found, record_of(plan), plan.note_for(stick.id))
       }
     }
 

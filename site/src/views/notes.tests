@@ -1,6 +1,6 @@
 // The note on each stick. The first seven tests are the ticket's cases.
 import codec
-import test_tabs { BrowserTab, css }
+import test_tabs { BrowserTab, css, open_tab }
 import ../project { Setup }
 import ../rules/fixtures { sticks }
 import ./visits { backup_of, lists_of, open_recorded, restore, row, show_lists }
@@ -167,4 +167,78 @@ test "a stick that's given nothing loses its note" {
   skip(tab, "Py/Web")
   expect all_lists(tab) == [[copy_note], ["Delete Py/Web/Flask/a: Skipped", delete_note], []]
   expect note_of(tab, "A") == "This is A\r\nGo: A\r\nPy: A\r\nPy/Basics: A\r\n"
+}
+
+test "a note that doesn't fit moves a file, and then there's nothing more to do" {
+  set_time_limit(120s)
+  tab = open_three([3052, 1_000_000, 0])
+  toggle(tab)
+  expect all_lists(tab)
+    == [["Delete top.txt: Belongs on B", copy_note], [copy_note, "Copy top.txt: Was on A"], []]
+  if each(false, true) {
+    tab.click("Mark all as copied")
+  } else {
+    mark(tab, "A")
+    expect lists_of(tab, "B") == [copy_note, "Copy top.txt: Was on A"]
+    mark(tab, "B")
+  }
+
+  tab.reload()
+  expect all_lists(tab) == [[], [], []] and tab.is_disabled("Mark all as copied")
+}
+
+test "a longer name moves a file only once the note outgrows its stick" {
+  set_time_limit(120s)
+  tab = open_three([3055, 1_000_000, 0])
+  toggle(tab)
+  mark(tab, "A")
+  rename(tab, "B", "Bo")
+  expect all_lists(tab, "Bo") == [[copy_note], [copy_note], []]
+  expect tab.texts(css(".figures span"))[0] == "0 B free"
+  rename(tab, "Bo", "Bob")
+  expect lists_of(tab, "A") == ["Delete top.txt: Belongs on Bob", copy_note]
+}
+
+test "ticking the box in the middle of a repack keeps the plan" {
+  set_time_limit(120s)
+  setup = Setup { sticks: sticks([100, 60]), priority: :fewest_cuts }
+  tab = open_recorded(setup, ["30 go/a", "20 go/b"], "30 go/a, 20 go/b")
+  mark(tab, "B")
+  toggle(tab)
+  expect lists_of(tab, "A") == [copy_note, "Copy go/b: Was on B"] and lists_of(tab, "B") == []
+}
+
+test "a colleague's file with the note's name is left alone" {
+  set_time_limit(120s)
+  tab = open_three()
+  toggle(tab)
+  tab.click("Check B")
+  tab.paste("Listing", "{on_b}\n7\tMay\tWHERE.txt")
+  tab.click("Use this check")
+  expect tab.is_visible("1 stranger (7 B)")
+  expect all_lists(tab) == [[copy_note], ["Copy WHERE-2.txt: Note of where the rest is"], []]
+  expect steps_of(download(tab, "B", "Linux script"))[0] == "drop 'WHERE-2.txt'"
+  expect note_of(tab, "B") == "This is B\r\n{usual_lines}"
+  expect tab.downloads().last()?.name == "WHERE-2.txt"
+}
+
+test "a script doesn't take the note for the file that tells its stick from the others" {
+  set_time_limit(120s)
+  tab = open_recorded(Setup { sticks: sticks([100]) }, ["1 a"], "1 a")
+  toggle(tab)
+  tab.click("Mark all as copied")
+  use_listing(tab, "1 a, 1 b")
+  expect download(tab, "A", "Linux script").lines().filter(line => line.starts_with("own "))
+    == ["own 'a'"]
+}
+
+test "two tabs each mark a stick, and both notes are recorded" {
+  set_time_limit(120s)
+  (first, second) = (open_three(), open_tab("/"))
+  toggle(first)
+  show_lists(first, "A")
+  show_lists(second, "B")
+  first.click("Mark as copied")
+  second.click("Mark as copied")
+  expect second.is_checked(box) and all_lists(first) == [[], [], []]
 }
