@@ -142,7 +142,7 @@ There's a line for each folder at the top of the library, and each directly insi
 - **Marking** the stick as copied records the note with its text. Renaming a stick changes the notes that name it, even on a stick that's been marked.
 - **A check** treats a recorded note like a recorded copy. It also takes a file with the planned note's name and size for that note, so it can't see a change that keeps the size. A script replaces a file of the note's name that no check has found, as it does at a library path.
 - **It counts against the capacity,** in the stick's blocks. If the notes fit beside the plan, ticking the box moves nothing. If one doesn't, the page plans again from what's recorded, with room for the longest note set aside on each stick that's given anything, and again with a little more if the notes outgrow that. This room counts as used, and as part of what a left-out file needs, though it can be more than the note takes in the end.
-- Once a stick is marked, that room stays as it is until the page plans again. So ticking the box or renaming a stick keeps the plan unless a note then wouldn't fit, and unticking it does unless room was set aside.
+- Once a stick is marked, that room stays set aside from month to month, even if the notes get shorter. Unticking the box gives it back, and plans again if there was any. Otherwise the box or a stick's new name leaves the plan as it is, unless a note then wouldn't fit.
 
 ## Other things you'd notice
 

@@ -17,13 +17,15 @@ pub data Setup {
   priority: Priority = :least_copying,
   is_example: Bool = false,
   leaves_notes: Bool = false,
+  // The bytes that were set aside for each note when a stick was last marked. Working them out
+  // afresh for the next plan could give another amount, and so move things for nothing.
+  note_room: Size = 0,
 }
 
 pub Setup is Json
 
-// What a plan starts from, beside the listing, the marks and the sticks. `note_room` is the
-// bytes to set aside for each note.
-pub data Basis { record: Frozen<Record>, priority: Priority, note_room: Size = 0 }
+// What a plan starts from, beside the listing, the marks and the sticks.
+pub data Basis { record: Frozen<Record>, priority: Priority }
 pub Basis is Json
 
 // A plan that some sticks have been marked for. Planning from the new record could move things, so
@@ -32,18 +34,17 @@ pub data Round { basis: Basis, setup: Setup }
 pub Round is Json
 
 pub fn Setup.basis(self, record: Frozen<Record>, round: Round?) -> Basis {
-  claim @leaves_notes or result.note_room == 0
-
-  if round is some(it) and it.setup == @for_planning() {
-    if @leaves_notes or it.basis.note_room == 0 { return it.basis }
-  }
-
+  if round is some(it) and it.setup == @for_planning() { return it.basis }
   Basis { record, priority: @priority }
 }
 
-// Names and notes change a plan only by the room that's set aside, which its basis has.
+// Names and notes change a plan only by the room that's set aside.
 fn Setup.for_planning(self) -> Setup {
   Setup { ..self, sticks: @sticks.map(stick => Stick { ..stick, name: "" }), leaves_notes: false }
+}
+
+pub fn Setup.room_for_notes(self) -> Size? {
+  if @leaves_notes { @note_room } else { none }
 }
 
 // The large parts are frozen, so that the steps of Undo share them.
@@ -137,15 +138,17 @@ fn Project.forget_contents(edit self, id: Size) {
 
 pub fn Project.basis(self) -> Basis { @setup.basis(@record, @round) }
 
-// Has plans set this much aside for notes, starting from the record unless they do so already.
-// Working the room out afresh after marking could give another amount, and so move things.
-pub fn Project.keep_note_room(edit self, note_room: Size) {
-  claim identical(self, Project { ..old self, round: @round })
-  claim if @setup.leaves_notes { @basis().note_room == note_room }
+pub fn Project.set_notes(edit self, leaves_notes: Bool) {
+  @setup.leaves_notes = leaves_notes
+  @setup.note_room = 0
+}
 
-  if note_room == @basis().note_room { return }
-  basis = Basis { record: @record, priority: @setup.priority, note_room }
-  @round = Round { basis, setup: @setup.for_planning() }
+// This comes before marking, with the room of the plan that's showing. If that's more than before,
+// the plan was made from the record and not from the round.
+pub fn Project.keep_note_room(edit self, note_room: Size) {
+  if note_room == @setup.note_room { return }
+  @setup.note_room = note_room
+  @round = none
 }
 
 pub fn Setup.is_at_hand(self, id: Size) -> Bool {
@@ -219,7 +222,6 @@ pub fn Project.mark_as_copied(edit self, planned: Record) {
   @setup.priority = :least_copying
   is_waiting = @setup.sticks.any(stick => stick.is_away and not @is_done(stick, planned))
   @round = if is_waiting { Round { basis, setup: @setup.for_planning() } } else { none }
-  @keep_note_room(basis.note_room)
 }
 
 // `job` is what the plan was made for.
@@ -245,7 +247,6 @@ pub fn Project.mark_one_as_copied(edit self, id: Size, planned: Record, job: Job
   is_over = @setup.sticks.all(stick => @is_done(stick, planned))
     and record_of(make_plan(job, @record.value)) == planned
   @round = if is_over { none } else { Round { basis, setup: @setup.for_planning() } }
-  @keep_note_room(basis.note_room)
 }
 
 // Repacking is chosen for one round only, so next month things are left where they are again.
@@ -284,7 +285,7 @@ pub fn Project.use_listing(edit self, listing: Listing, unusable: List<Problem>)
       and identical(@strangers, old @strangers))
 
   if @is_the_example() {
-    setup = Setup { sticks: @setup.sticks, leaves_notes: @setup.leaves_notes }
+    setup = Setup { sticks: @setup.sticks, leaves_notes: @setup.leaves_notes, note_room: 0 }
     self = Project { ..Project.empty(), setup }
   }
 

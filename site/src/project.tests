@@ -115,8 +115,7 @@ test "a file is copied if it changed since the last listing, and not if it's lis
 fn job_of(project: Project) -> Job {
   outline = Outline(Frozen.of(Library(project.listing.value)), project.setup.marks)
   all = with_strangers(project.setup.sticks, project.strangers.value)
-  note_room: Size? = if project.setup.leaves_notes { project.basis().note_room } else { none }
-  Job(Frozen.of(outline), with_note_room(all, note_room))
+  Job(Frozen.of(outline), with_note_room(all, project.setup.room_for_notes()))
 }
 
 fn plan_of(project: Project) -> Plan {
@@ -215,12 +214,14 @@ test "on full sticks, a plan with notes leaves nothing to do once it's marked" (
     expect lists_in(project).all(lines => lines.is_empty())
   }
 
+  // Nor is there next month, if the listing is the same.
+  project.use_listing(copy project.listing.value, [])
+  expect lists_in(project).all(lines => lines.is_empty())
+
   // With the box off, no room is set aside any more.
-  project.setup.leaves_notes = false
+  project.set_notes(false)
   job = Job(plan.outline, project.setup.sticks)
-  if plan.note_room() > 0 {
-    expect record_of(plan_of(project)) == record_of(make_plan(job, project.record.value))
-  }
+  expect record_of(plan_of(project)) == record_of(make_plan(job, project.record.value))
 }
 
 fn without_notes(record: Record) -> List<Listing> {

@@ -74,8 +74,9 @@ pub live tree = Frozen.of(Library(@files.value))
 live saved_sticks = @setup.sticks
 live sticks = with_strangers(@saved_sticks, @strangers.value)
 
-live note_room: Size? = if @setup.leaves_notes { @basis.note_room } else { none }
-live current_job = Job(Frozen.of(Outline(@tree, @setup.marks)), with_note_room(@sticks, @note_room))
+live current_job =
+  Job(Frozen.of(Outline(@tree, @setup.marks)), with_note_room(@sticks, @setup.room_for_notes()))
+
 live first_plan = make_plan(@current_job, @basis.record.value, @basis.priority)
 
 // A note that doesn't fit ends the round, so that the sticks which were marked keep what they can.

@@ -83,7 +83,7 @@ view Overview() {
       <input
         type="checkbox"
         checked={state.setup.leaves_notes}
-        on.change={state.change(project => project.setup.leaves_notes = checked)}
+        on.change={state.change(project => project.set_notes(checked))}
       />
       "Leave a note on each stick"
     </label>
