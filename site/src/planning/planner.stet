@@ -5,7 +5,7 @@ import ../rules/changes { Record }
 import ../rules/job { Job }
 import ../rules/loading { is_kept_at_hand }
 import ../rules/plan { Plan }
-import ../rules/stick { with_note_room }
+import ../rules/stick { Stick, with_note_room }
 import ./draft { Draft }
 import ./homes { Homes }
 import ./lending { Lending, bytes_away, left_in_place, start }
@@ -17,8 +17,7 @@ pub type Priority = least_copying | fewest_cuts
 pub Priority is Json
 
 pub fn make_plan(job: Job, record: Record = Map(), priority: Priority = :least_copying) -> Plan {
-  claim identical(result.outline, job.outline)
-    and result.loads.map(load => load.stick) == job.sticks
+  claim identical(result.outline, job.outline) and identical(result.sticks(), job.sticks)
 
   // A file that's recorded at hand goes to an away stick instead only if there's no place at hand.
   claim every at in 0..job.outline.size() {
@@ -33,9 +32,15 @@ pub fn make_plan(job: Job, record: Record = Map(), priority: Priority = :least_c
 
 // A note's size depends on the plan, so this sets more aside and plans again until the notes fit.
 pub fn make_room_for_notes(take plan: Plan, record: Record, priority: Priority) -> Plan {
-  claim result.has_room_for_notes()
+  claim result.has_room_for_notes() and identical(result.outline, old plan.outline)
+  claim if old plan.has_room_for_notes() { identical(result, old plan) }
+  claim has_same_sticks(result, old plan)
+  claim old plan.has_room_for_notes() or keeps_files_at_hand(result, record)
 
   while not plan.has_room_for_notes() {
+    invariant has_same_sticks(plan, old plan)
+    invariant identical(plan, old plan) or keeps_files_at_hand(plan, record)
+
     longest =
       plan.notes.filter_map(note => note?.text.size).max() else panic("only a note overflows")
 
@@ -45,6 +50,25 @@ pub fn make_room_for_notes(take plan: Plan, record: Record, priority: Priority) 
   }
 
   plan
+}
+
+// Only the room that's set aside may differ, and a stick that was to have a note still is.
+spec fn has_same_sticks(plan: Plan, earlier: Plan) -> Bool {
+  plan.loads.size == earlier.loads.size and every at, load in plan.loads {
+    before = earlier.loads[at].stick
+    identical(load.stick, Stick { ..before, note_room: load.stick.note_room })
+      and (before.note_room is none or load.stick.note_room is not none)
+  }
+}
+
+spec fn keeps_files_at_hand(plan: Plan, record: Record) -> Bool {
+  sticks = plan.sticks()
+  every at in 0..plan.outline.size() {
+    if sticks.any(stick => stick.is_away)
+        and belongs_at_hand(plan.outline.value, sticks, record, at) {
+      is_kept_at_hand(plan.loads, at)
+    }
+  }
 }
 
 fn best_draft(job: Job, record: Record, to_keep: [Size], priority: Priority) -> Draft {

@@ -8,6 +8,7 @@ pub data Obstacle { entry: Size, objection: Objection }
 pub data Bundle { space: Int = 0, obstacle: Obstacle? = none }
 
 pub fn Bundle.new(outline: Outline, stick: Stick, at: Size) -> Bundle {
+  require at < outline.size()
   claim result.sums_up(outline, stick, part => part == at)
 
   obstacle = stick.objection_to(outline, at).map(objection => Obstacle { entry: at, objection })

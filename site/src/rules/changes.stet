@@ -1,7 +1,7 @@
 // The copy and delete lists that take each stick from what it holds to what the plan gives it.
 import ../listing/listing { FilePath, Listing, Version }
 import ../sizes { ByteCount }
-import ./load { Load, listed_size, listed_sizes_fit }
+import ./load { Load, listed_size, listed_sizes_fit, note_room_is_counted }
 import ./plan { Plan }
 
 // What's really on the sticks, by each one's id. That includes their notes.
@@ -49,6 +49,9 @@ pub fn Changes.is_empty(self) -> Bool { @to_delete.is_empty() and @to_copy.is_em
 
 fn contents_of(load: Load) -> Listing {
   claim is_listing_of(result, load)
+  claim if not load.held.is_empty() {
+    result.values().sum(version => version.size) + load.stick.note_space() <= load.used
+  }
 
   var contents: Listing = Map()
   held = load.held.keys()
@@ -68,6 +71,10 @@ fn contents_of(load: Load) -> Listing {
   }
 
   proof listed_sizes_fit(load)
+  if held.first() is some(at) {
+    proof note_room_is_counted(load, at)
+  }
+
   contents
 }
 
@@ -85,9 +92,12 @@ fn given_to(plan: Plan, stick: Size) -> Listing {
   files
 }
 
-// These are just the stick's planned files and its note.
+// These are just the stick's planned files and its note, and they fit on it if the note has room.
 spec fn is_given(files: Listing, plan: Plan, stick: Size) -> Bool {
-  every path: Text { files.get(path) == version_for(plan, stick, path) }
+  (every path: Text { files.get(path) == version_for(plan, stick, path) })
+    and if plan.notes[stick] is none or plan.room(stick) >= 0 {
+      files.values().sum(version => version.size) <= plan.loads[stick].stick.room()
+    }
 }
 
 // What a plan gives a stick at this path, which is a file of the library's or the stick's note.

@@ -23,7 +23,7 @@ pub type Job {
   claim every at, stick in @sticks { are_bundles(@bundles[at], stick, @outline.value) }
 
 pub fn Job.new(outline: Frozen<Outline>, sticks: [Stick]) -> Job {
-  claim identical(result.outline, outline) and result.sticks == sticks
+  claim identical(result.outline, outline) and identical(result.sticks[..], sticks)
 
   var bytes = List.filled(outline.size(), 0), has_files = List.filled(outline.size(), false)
   for at, entry in outline.library.entries {

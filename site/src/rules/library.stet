@@ -213,12 +213,37 @@ pub fn Library.totals(self, amount: fn(Size) -> Int) -> List<Int> {
 
 // Says of each entry whether it's a file that counts, or has one anywhere inside it.
 pub fn Library.branches_with(self, counts: fn(Size) -> Bool) -> List<Bool> {
+  claim result.size == @entries.size
+  claim every at in 0..@entries.size { result[at] == @has_file_in(at, counts) }
+
   var has_any = List.filled_by(@entries.size, at => @entries[at].is_file() and counts(at))
   for at in reverse 1..@entries.size {
+    invariant has_any.size == @entries.size
+    invariant every it in 0..@entries.size {
+      (if has_any[it] { @has_file_in(it, counts) })
+        and (if @entries[it].is_file() and counts(it) { has_any[it] })
+        and if it > at and has_any[it] { has_any[@entries[it].parent] }
+    }
+
+    proof within_its_folder(self, at)
     if has_any[at] { has_any[@entries[at].parent] = true }
   }
 
+  prove every file in 0..@entries.size {
+    every at in 0..@entries.size {
+      if has_any[file] and @is_within(file, at) { has_any[at] }
+    }
+  } by {
+    spreads_upward(self, has_any, file)
+  }
+
   has_any
+}
+
+pub spec fn Library.has_file_in(self, branch: Size, counts: fn(Size) -> Bool) -> Bool {
+  any file in 0..@entries.size {
+    @entries[file].is_file() and counts(file) and @is_within(file, branch)
+  }
 }
 
 // Whether `entry` is `folder`, or is anywhere inside it.

@@ -2,7 +2,7 @@
 // whatever the planner tries.
 import ../listing/listing { Version }
 import ./bundle { is_among, less_space, space_of, space_of_list }
-import ./library { root }
+import ./library { root, within_goes_by_path }
 import ./outline { Outline, folder_goes_too }
 import ./stick { Stick }
 
@@ -154,6 +154,26 @@ spec fn Load.is_known(self, at: Size, missing: Set<Size>, waiting: [Size]) -> Bo
 // However blocks and folders are reckoned, the files' own sizes never add up to too much.
 pub proof fn listed_sizes_fit(load: Load) {
   claim load.held.keys().sum(at => listed_size(load.outline.value, at)) <= load.stick.room()
+}
+
+// A stick that's given anything has its note's room set aside too.
+pub proof fn note_room_is_counted(load: Load, entry: Size) {
+  require load.holds(entry)
+
+  (outline, held) = (load.outline.value, load.held.keys())
+  claim held.sum(at => listed_size(outline, at)) + load.stick.note_space() <= load.used
+
+  within_goes_by_path(outline.library.value, entry, root)
+  holds_folders_above(load, entry, root)
+  if held.find(root) is some(first) {
+    sum_without(held, first, at => listed_size(outline, at))
+    sum_without(held, first, at => space_at(outline, load.stick, at))
+    sum_le(
+      held.without(first),
+      at => listed_size(outline, at),
+      at => space_at(outline, load.stick, at),
+    )
+  }
 }
 
 pub spec fn listed_size(outline: Outline, at: Size) -> Int {

@@ -8,7 +8,7 @@ import ./load {
 }
 import ./loading { Loading, are_apart, is_kept_at_hand, stays_settled }
 import ./marks { Marks }
-import ./notes { Note, notes_for }
+import ./notes { Note, is_note_for, notes_for }
 import ./outline { Outline, anchor_has_same_company }
 import ./stick { Objection, Stick }
 
@@ -38,6 +38,8 @@ pub type Plan {
   claim every at, reason in @left_out {
     is_true(reason, @outline.value, @loads.map(load => load.stick), at)
   }
+  claim @notes.size == @loads.size
+  claim every at, load in @loads { is_note_for(@notes[at], @outline.value, load) }
 
 spec fn is_true(reason: Reason, outline: Outline, sticks: [Stick], file: Size) -> Bool {
   match reason {
@@ -82,7 +84,7 @@ pub fn Plan.new(job: Job, proposal: [List<Size>], to_keep: [Size] = []) -> Plan 
   require every at in to_keep { at < job.outline.size() and job.outline.is_chosen_file(at) }
   claim every at in to_keep { is_kept_at_hand(result.loads, at) }
   claim identical(result.outline, job.outline) and result.loads.size == job.sticks.size
-  claim every at in 0..job.sticks.size { result.loads[at].stick == job.sticks[at] }
+  claim every at in 0..job.sticks.size { identical(result.loads[at].stick, job.sticks[at]) }
 
   var loading = Loading(job)
   loading.follow(proposal, is_away: false)

@@ -47,3 +47,28 @@ proof fn reaches(library: Library, files: Listing, path: Str) {
 
   if path != "" { reaches(library, files, folder_of(path)) }
 }
+
+proof fn within_its_folder(library: Library, branch: Size) {
+  require branch < library.entries.size
+  claim every entry in 0..library.entries.size {
+    if library.is_within(entry, branch) { library.is_within(entry, library.entries[branch].parent) }
+  }
+}
+
+// What passes from each entry to its folder reaches every folder above.
+proof fn spreads_upward(library: Library, has_any: [Bool], entry: Size) {
+  require entry < library.entries.size == has_any.size
+  require every it in 0..has_any.size {
+    if has_any[it] { has_any[library.entries[it].parent] }
+  }
+
+  claim every at in 0..has_any.size {
+    if has_any[entry] and library.is_within(entry, at) { has_any[at] }
+  }
+
+  decreases entry
+
+  if entry != root {
+    spreads_upward(library, has_any, library.entries[entry].parent)
+  }
+}
