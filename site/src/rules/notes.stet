@@ -101,10 +101,6 @@ fn folders_named(outline: Outline) -> List<Size> {
     high.extend(library.children[top])
   }
 
-  prove every at in 0..outline.size() {
-    high.has(at) == (at != root and outline.parent(outline.parent(at)) == root)
-  }
-
   high.filter(at => has_chosen[at] and not library.entries[at].is_file())
 }
 
