@@ -172,6 +172,11 @@ pub fn changes_for(plan: Plan, record: Record) -> List<Changes> {
     }
   }
 
+  // Neither a file nor a note is planned where a stranger is.
+  prove every at, load in plan.loads {
+    every path, _ in load.stick.strangers.files { version_for(plan, at, path) is none }
+  }
+
   plan.all_sticks().map(at => changes_to(plan, at, record.get(plan.loads[at].stick.id) else Map()))
 }
 
