@@ -79,14 +79,16 @@ view Overview() {
     <button disabled={state.is_up_to_date and not state.can_plan_again} on.click={mark_as_copied()}>
       <Icon name={icons.check}/>"Mark all as copied"
     </button>
-    <label class="notes">
-      <input
-        type="checkbox"
-        checked={state.setup.leaves_notes}
-        on.change={state.change(project => project.set_notes(checked))}
-      />
-      "Leave a note on each stick"
-    </label>
+    <div class="notes row">
+      <label>
+        <input
+          type="checkbox"
+          checked={state.setup.leaves_notes}
+          on.change={state.change(project => project.set_notes(checked))}
+        />
+        "Leave a note on each stick"
+      </label>
+    </div>
   </div>
 }
 
