@@ -10,6 +10,7 @@ import ./rules/job { Job }
 import ./rules/marks { Mark, Marks }
 import ./rules/notes { Note }
 import ./rules/stick { Stick }
+import ./sizes { ByteCount }
 
 pub data Setup {
   sticks: List<Stick> = [],
@@ -19,7 +20,7 @@ pub data Setup {
   leaves_notes: Bool = false,
   // The bytes that were set aside for each note when a stick was last marked. Working them out
   // afresh for the next plan could give another amount, and so move things for nothing.
-  note_room: Size = 0,
+  note_room: ByteCount = 0,
 }
 
 pub Setup is Json
@@ -145,7 +146,7 @@ pub fn Project.set_notes(edit self, leaves_notes: Bool) {
 
 // This comes before marking, with the room of the plan that's showing. If that's more than before,
 // the plan was made from the record and not from the round.
-pub fn Project.keep_note_room(edit self, note_room: Size) {
+pub fn Project.keep_note_room(edit self, note_room: ByteCount) {
   if note_room == @setup.note_room { return }
   @setup.note_room = note_room
   @round = none

@@ -68,6 +68,13 @@ test "a backup that passes a listed file off as a note is refused" {
   expect Project.from_backup(backup.replace(`"size":1`, `"size":1,"note":"x"`)) is none
 }
 
+test "a backup keeps the notes' room, and is refused if that's beyond any size" {
+  project = Project { ..Project.empty(), setup: Setup { leaves_notes: true, note_room: 77 } }
+  backup = json.encode(project)
+  expect Project.from_backup(backup) == project
+  expect Project.from_backup(backup.replace("77", "10000000000001")) is none
+}
+
 test "a backup in which two sticks share an id is refused" {
   var project = copied_example()
   project.setup.sticks[3].id = 0

@@ -64,5 +64,6 @@ test "what the first version saved still opens, from a backup or from the browse
   expect tab.texts(css(".mark")) == ["whole", "indexed"]
   expect tab.texts(css(".branch.skipped .name")) == ["old"]
   tab.click("Copy and delete")
+  expect not tab.is_checked("Leave a note on each stick")
   expect tab.texts(css(".overview h2")) == ["Nothing to do"]
 }
