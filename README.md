@@ -5,7 +5,7 @@ A page that divides an offline library among mismatched memory sticks. It cuts t
 1. **Add your sticks,** each with its capacity, the size on its label and its format.
 2. **Paste a listing,** or open one. The page gives you the command for Linux (`find`) and for Windows (`dir /s`, in English or Spanish). Lines such as `12 MB Manuals/go.pdf` work too.
 3. **Mark folders** in the outline: keep one whole, send its index with every piece, or skip it.
-4. **Follow the copy and delete lists,** by hand or with a stick's script, and then press its *Mark as copied*, or *Mark all as copied*.
+4. **Follow the copy and delete lists,** by hand or with a stick's script, and then press its *Mark as copied*, or *Mark all as copied*. Tick *Leave a note on each stick* to tell borrowers where the rest is.
 5. **Mark a stick away** when you lend it. When it returns, mark it back and *Check* it.
 6. **Next month,** paste the new listing.
 
@@ -36,7 +36,7 @@ The rules for notes leave these open.
 The planner (site/src/planning) only proposes. The code in site/src/rules carries out as much of that as the rules allow, and then adds whatever else still fits. These are **proved** for every listing, set of marks, set of sticks and proposal:
 
 - Each file that was read from the listing is in the tree once, with its size and date, under its own folder. The tree has nothing else but those folders.
-- No stick is given more than its strangers leave of the capacity that you gave, by the page's estimate of each file's room, counting each index file that's repeated on it. Each stranger counts for at least its blocks, and a stick that they fill is given nothing.
+- No stick is given more than its strangers leave of the capacity that you gave, by the page's estimate of each file's room, counting each index file that's repeated on it. Each stranger counts for at least its blocks, and a stick that they fill is given nothing. A stick's note fits too, in its blocks, and a plan whose notes fit isn't changed for them.
 - No stick is given a file that clashes with one of its strangers. No list copies to a stranger's path, or deletes one that isn't also recorded as a copy.
 - A chosen file that's recorded on a stick at hand is planned for one at hand, unless none of those has a place for it. This leaves out an index that an away stick is recorded with too.
 - No stick has anything that it refuses, or anything from under a folder that it refuses. So FAT32 has no file of 4 GiB, and nothing from under a folder whose table of names is estimated at over 2 MiB.
@@ -44,13 +44,14 @@ The planner (site/src/planning) only proposes. The code in site/src/rules carrie
 - A stick that has any piece of a folder has all that's chosen of that folder's index.
 - No file is on two sticks, unless it's part of an index.
 - Every chosen file is either on a stick or left out with a reason, and never both. A file is chosen unless you skipped it or a folder above it, and nothing skipped is on a stick.
-- A file is left out only if no stick could store it, with all that has to go with it, in the room that's left there.
+- A file is left out only if no stick could store it, with all that has to go with it, in the room that's left there. Any room that's set aside for a note counts as going with it, here and in the reason.
 - The reason is true: there are no sticks, or each is too small even when empty, or each that's large enough refuses the file or folder that's named, or one that's large enough refuses it for its strangers, or one would take it but for the room that's used.
-- A stick's lists delete just the recorded files that the plan doesn't give it, and copy just the planned files that are missing or changed. That leaves the planned paths, at their listed sizes. Those lists and *Left out* have one line for each of their files, with its path and size.
-- The record for marking as copied has just each stick's planned paths, sizes and dates. Marking one stick, or all, leaves the record of any that's away, and every stranger. A stick that's away isn't checked or wiped.
+- A stick's lists delete just the recorded files that the plan doesn't give it, and copy just the planned files that are missing or changed. The stick's note counts as a planned file, which has changed if its text has. That leaves the planned paths, at their listed sizes. Those lists and *Left out* have one line for each of their files, with its path and size.
+- The record for marking as copied has just each stick's planned paths, sizes and dates, and its note. Marking one stick, or all, leaves the record of any that's away, and every stranger. A stick that's away isn't checked or wiped.
+- With notes on, a stick has one just if it's given a file, and with them off it has none. Its name isn't one that the library or that stick's strangers have at the top. It has a line for just the folders that the rules below name, and each line is made from just the sticks that are given a file in that folder, and from whether any is left out. Putting those in order and into words is only tested.
 - Marking or checking one stick leaves every other's record. Marking it also leaves all that the plan is made from, unless every stick is then done.
-- A check sorts each file that it finds by the three rules below, into a copy or a stranger and never both, and records nothing that it didn't find.
-- Using a listing ends the example and any repack, and keeps your sticks. Outside the example, it also keeps your marks, and the paths and sizes that are recorded for each stick, and its strangers. Its reported lines replace the last listing's, and *Mark all as copied* leaves them alone.
+- A check sorts each file that it finds by the three rules below and the one for notes, into a copy or a stranger and never both, and records nothing that it didn't find.
+- Using a listing ends the example and any repack, and keeps your sticks and the box for notes. Outside the example, it also keeps your marks, and the paths and sizes that are recorded for each stick, and its strangers. Its reported lines replace the last listing's, and *Mark all as copied* leaves them alone.
 - The lost marks are just those whose path the listing lacks, and the whole and index marks whose path is a file. Forgetting one removes no other mark.
 
 site/src/rules/promises.stet states the rules about marks and chosen files in terms of paths alone.
@@ -63,7 +64,7 @@ site/src/rules/promises.stet states the rules about marks and chosen files in te
 - They don't say that a plan is the best one. Another arrangement might carry a file that's left out.
 - They don't rule out a panic, or a wait without end.
 
-These are **checked at run time**: a path from a listing, a backup or the browser's storage is refused if it would lead out of the library. A backup is also refused if it lists a folder as a file, gives two sticks one id, records a stranger as a copy, or has a label that's under its stick's capacity. When the last stick is marked by itself, the page compares a new plan with the one that's showing, and keeps the old if they differ.
+These are **checked at run time**: a path from a listing, a backup or the browser's storage is refused if it would lead out of the library. A backup is also refused if it lists a folder as a file, gives two sticks one id, records a stranger as a copy, lists a note as a library file, or has a label that's under its stick's capacity. When the last stick is marked by itself, the page compares a new plan with the one that's showing, and keeps the old if they differ. Notes are made to fit by measuring them after each plan, and trying again.
 
 These are **only tested**:
 
@@ -73,14 +74,15 @@ These are **only tested**:
 - That an away stick keeps what it holds, and that new material waits only to save a cut. Generated plans are compared with the slow model.
 - That marking a stick leaves the others' lists word for word, in any order and after a reload, and when a repack ends.
 - That no stranger is ever recorded as a copy as sticks are lent, changed, checked and marked over the months, which is what keeps it off the delete lists. Also the room for strangers' folders, which stranger a reason names, and a check's preview.
+- Each note's text, which is compared with the slow model's, and that the scripts carry the bytes that are downloaded. Also that the tries at making room end, that a full stick has nothing more to do once it's marked, and that a new name then moves nothing unless a note outgrows its stick.
 - The wording of each reason and of the advice, and that a name is blamed before FAT32's limits.
 - That cuts are high and copying is low, and that a plan which was carried out leaves nothing more to do. This is bin packing. The planner tries six orders and a bounded search, so it can miss the best plan.
 - Saving, Undo, backups and what the page shows, including lost marks and unusable lines. A project and a backup from the first version are opened too.
-- The Linux script, which a test runs on real folders with awkward names, listed by the page's own `find` command. Another swaps the folders at every step of a run, and gives it the wrong stick. A third lists a stick with the check's command, and runs the script beside strangers.
+- The Linux script, which a test runs on real folders with awkward names, listed by the page's own `find` command. Another swaps the folders at every step of a run, and gives it the wrong stick. A third lists a stick with the check's command, and runs the script beside strangers. A fourth has it write, replace and delete notes.
 
-**The Windows script and the two Windows listing commands have never been run,** since there was no Windows to try them on. That includes the question that the script asks. Tests check the script's steps and quoting, and read hand-written and generated imitations of `dir /s`.
+**The Windows script and the two Windows listing commands have never been run,** since there was no Windows to try them on. That includes the question that the script asks, and its writing of a note. Tests check the script's steps and quoting, and read hand-written and generated imitations of `dir /s`.
 
-Opening offline and speed were checked by hand. With 50,000 files, a change took under a second, and a new listing or a reload took one to three. A plan took about four seconds when most of those files had no room and a tenth of them were an index. Planning takes about twice as long while a stick is away. A check of 50,000 files took about five seconds, from pasting it to the new plan.
+Opening offline and speed were checked by hand. With 50,000 files, a change took under a second, and a new listing or a reload took one to three. A plan took about four seconds when most of those files had no room and a tenth of them were an index. Planning takes about twice as long while a stick is away. A check of 50,000 files took about five seconds, from pasting it to the new plan. Ticking the box for notes took 0.7 seconds with 50,000 files in 5,000 folders, and 1.5 when room had to be made.
 
 ## How a listing is read
 
@@ -106,7 +108,7 @@ Open that command's file, and don't paste it, if a name may not be in UTF-8. An 
 
 All of this follows Undo, and is saved and backed up. In a project from before, every stick is at hand.
 
-*Mark as copied* records one stick alone. The plan and the other sticks' lists stay exactly as they were, until you change the listing, a mark, the choice of repacking, or anything about a stick but its name. The page then plans again from what's recorded. Marking the last stick plans again only if that would give no stick anything to do. Otherwise *Mark all as copied* stays enabled, and does it.
+*Mark as copied* records one stick alone. The plan and the other sticks' lists stay exactly as they were, until you change the listing, a mark, the choice of repacking, or anything about a stick but its name. The page then plans again from what's recorded, as it may to make room for a note. Marking the last stick plans again only if that would give no stick anything to do. Otherwise *Mark all as copied* stays enabled, and does it.
 
 **A stick that's away** is still planned for, but its lists wait. It offers no script, and can't be marked as copied, checked or wiped. *Mark all as copied* passes over it, and the counts of what's to do leave it out.
 
@@ -138,11 +140,11 @@ While it's on, each stick that's given a file gets a note at the top of the libr
 There's a line for each folder at the top of the library, and each directly inside one, that has a chosen file. They're in the outline's order. A line names the sticks that the plan gives any of the folder's files, in the sticks' order, and ends with `left out` if any of them is.
 
 - **Its name** is WHERE.txt. If the library or the stick's strangers have a file or a folder of that name at the top, in any case, it's the first of WHERE-2.txt, WHERE-3.txt and so on that's free. Skipping that file doesn't free its name.
-- **It's in the stick's lists,** and not in the outline. It's to be copied when it's new or its text has changed, and deleted once the box is off, the stick is given nothing or the note has another name. The scripts do both, and *Download the note* gives the same bytes. An away stick's note waits with its lists.
+- **It's in the stick's lists,** and not in the outline. It's to be copied when it's new or its text has changed, and deleted once the box is off, the stick is given nothing or the note has another name. The scripts do both (the Linux one with `base64`), and *Download the note* gives the same bytes. An away stick's note waits with its lists.
 - **Marking** the stick as copied records the note with its text. Renaming a stick changes the notes that name it, even on a stick that's been marked.
 - **A check** treats a recorded note like a recorded copy. It also takes a file with the planned note's name and size for that note, so it can't see a change that keeps the size. A script replaces a file of the note's name that no check has found, as it does at a library path.
 - **It counts against the capacity,** in the stick's blocks. If the notes fit beside the plan, ticking the box moves nothing. If one doesn't, the page plans again from what's recorded, with room for the longest note set aside on each stick that's given anything, and again with a little more if the notes outgrow that. This room counts as used, and as part of what a left-out file needs, though it can be more than the note takes in the end.
-- Once a stick is marked, that room stays set aside from month to month, even if the notes get shorter. Unticking the box gives it back, and plans again if there was any. Otherwise the box or a stick's new name leaves the plan as it is, unless a note then wouldn't fit.
+- Once a stick is marked, that room stays set aside from month to month, even if the notes get shorter. Unticking the box gives it back, and plans again if there was any. Otherwise the box or a stick's new name leaves the plan as it is, unless a note then wouldn't fit. Until room that was newly set aside has been marked, it follows the notes' length, so a new name can change the plan for full sticks.
 
 ## Other things you'd notice
 
@@ -161,10 +163,10 @@ There's a line for each folder at the top of the library, and each directly insi
 
 ## When a script asks
 
-A script changes nothing unless the folder that it's run in has all that it's to copy, and a listed file that the stick lacks, if there is one. It then asks before changing anything if it has either of these doubts:
+A script changes nothing unless the folder that it's run in has all that it's to copy but the note, and a listed file that the stick lacks, if there is one. It then asks before changing anything if it has either of these doubts:
 
 - **The files can't show which folder is the library.** They show it when the folder that it's run in has a listed file that the given one lacks. The script looks at the files that it adds or deletes, and at one that's never on this stick. So it asks on a second run too, if the first left the stick with all of those. It always asks if the stick is recorded with every listed path, since a folder that lacks one may be the stick after a run, or the library after you deleted an original. So a file that's being deleted can't show it by itself.
-- **It may be the wrong stick,** since the given folder lacks the largest file that this stick alone is keeping unchanged. A file is kept alone if no other stick is recorded with it, or is to be given it. Here a stranger counts as recorded. A stick with no such file, such as a new one, can't be told from another.
+- **It may be the wrong stick,** since the given folder lacks the largest file that this stick alone is keeping unchanged, its note aside. A file is kept alone if no other stick is recorded with it, or is to be given it. Here a stranger counts as recorded. A stick with no such file, such as a new one, can't be told from another.
 
 It gives the doubt, names the stick and both folders, and says which would change. Only `yes`, in lower case, goes on. Anything else, or no input, fails and changes nothing. These checks go by paths, and don't read the files.
 
