@@ -74,7 +74,7 @@ These are **only tested**:
 - That an away stick keeps what it holds, and that new material waits only to save a cut. Generated plans are compared with the slow model.
 - That marking a stick leaves the others' lists word for word, in any order and after a reload, and when a repack ends.
 - That no stranger is ever recorded as a copy as sticks are lent, changed, checked and marked over the months, which is what keeps it off the delete lists. Also the room for strangers' folders, which stranger a reason names, and a check's preview.
-- Each note's text, which is compared with the slow model's, and that the scripts carry the bytes that are downloaded. Also that the tries at making room end, that a full stick has nothing more to do once it's marked, and that a new name then moves nothing unless a note outgrows its stick.
+- Each note's text, which is compared with the slow model's, and that the scripts carry the bytes that are downloaded. Also that the tries at making room end, that marking keeps the room and so the plan, that a full stick has nothing more to do once it's marked, and that a new name then moves nothing unless a note outgrows its stick.
 - The wording of each reason and of the advice, and that a name is blamed before FAT32's limits.
 - That cuts are high and copying is low, and that a plan which was carried out leaves nothing more to do. This is bin packing. The planner tries six orders and a bounded search, so it can miss the best plan.
 - Saving, Undo, backups and what the page shows, including lost marks and unusable lines. A project and a backup from the first version are opened too.

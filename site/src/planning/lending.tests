@@ -129,7 +129,8 @@ test "a file from a stick at hand waits only if none of those has a place for it
   seed: u64,
   priority: Priority,
 ) {
-  it = month(seed, priority)
+  // Few months send such a file away, so one that's known to is tried too.
+  it = month(each(seed, 23), priority)
   (at_hand, away) = (it.sticks(false), it.sticks(true))
   for file in away.flat_map(stick => it.after[stick]) {
     was_at_hand = at_hand.any(stick => it.before[stick].has(file))
