@@ -33,35 +33,59 @@ The rules for notes leave these open.
 
 ## The rules
 
-The planner (site/src/planning) only proposes. The code in site/src/rules carries out as much of that as the rules allow, and then adds whatever else still fits. These are **proved** for every listing, set of marks, set of sticks and proposal:
+The planner (site/src/planning) only proposes. The code in site/src/rules carries out as much of that as the rules allow, and then adds whatever else still fits. The rules below are **proved** for every listing, set of marks, set of sticks and proposal, except where they say otherwise.
+
+They use a few words in a set way. A file is *chosen* unless you skipped it or a folder above it. A stick's *record* is what the page believes it holds. A stick is *at hand* unless it's marked away. A *stranger* is someone else's file that a check found on a stick.
+
+**The plan**
 
 - Each file that was read from the listing is in the tree once, with its size and date, under its own folder. The tree has nothing else but those folders.
-- No stick is given more than its strangers leave of the capacity that you gave, by the page's estimate of each file's room, counting each index file that's repeated on it. Each stranger counts for at least its blocks, and a stick that they fill is given nothing. A stick's note fits too, in its blocks, and a plan whose notes fit isn't changed for them.
-- No stick is given a file that clashes with one of its strangers. No list copies to a stranger's path, or deletes one that isn't also recorded as a copy.
-- A chosen file that's recorded on a stick at hand is planned for one at hand, unless none of those has a place for it. This leaves out an index that an away stick is recorded with too.
-- No stick has anything that it refuses, or anything from under a folder that it refuses. So FAT32 has no file of 4 GiB, and nothing from under a folder whose table of names is estimated at over 2 MiB.
+- No stick is filled past the capacity that you gave, by the page's estimate of each file's room. That counts repeated index files, the stick's note and its strangers. Each stranger counts for at least its blocks, and a stick that they fill is given nothing.
 - A folder marked whole is never split. A stick that has any of it has all that's chosen in it.
 - A stick that has any piece of a folder has all that's chosen of that folder's index.
 - No file is on two sticks, unless it's part of an index.
-- Every chosen file is either on a stick or left out with a reason, and never both. A file is chosen unless you skipped it or a folder above it, and nothing skipped is on a stick.
-- A file is left out only if no stick could store it, with all that has to go with it, in the room that's left there. Any room that's set aside for a note counts as going with it, here and in the reason.
-- The reason is true: there are no sticks, or each is too small even when empty, or each that's large enough refuses the file or folder that's named, or one that's large enough refuses it for its strangers, or one would take it but for the room that's used.
-- A stick's lists delete just the recorded files that the plan doesn't give it, and copy just the planned files that are missing or changed. The stick's note counts as a planned file, which has changed if its text has. That leaves the planned paths, at their listed sizes. Those lists and *Left out* have one line for each of their files, with its path and size.
-- The record for marking as copied has just each stick's planned paths, sizes and dates, and its note. Marking one stick, or all, leaves the record of any that's away, and every stranger. A stick that's away isn't checked or wiped.
-- With notes on, a stick has one just if it's given a file, and with them off it has none. Its name isn't one that the library or that stick's strangers have at the top. It has a line for just the folders that the rules below name, and each line is made from just the sticks that are given a file in that folder, and from whether any is left out. Putting those in order and into words is only tested.
-- Marking or checking one stick leaves every other's record. Marking it also leaves all that the plan is made from, unless every stick is then done.
-- A check sorts each file that it finds by the three rules below and the one for notes, into a copy or a stranger and never both, and records nothing that it didn't find.
-- Using a listing ends the example and any repack, and keeps your sticks and the box for notes. Outside the example, it also keeps your marks, and the paths and sizes that are recorded for each stick, and its strangers. Its reported lines replace the last listing's, and *Mark all as copied* leaves them alone.
+- Every chosen file is either on a stick or left out with a reason, and never both. Nothing skipped is on a stick.
+- A file is left out only if no stick could store it, with all that has to go with it, in the room that the plan leaves there.
+- The reason is true. It's one of these: there are no sticks; each is too small even when empty; each that's large enough refuses the file or folder that's named; one that's large enough refuses it because of its strangers; or one would take it if it were empty.
+- No stick is given anything that it refuses, or anything from under a folder that it refuses. So FAT32 gets no file of 4 GiB or more, and nothing from under a folder whose table of names is estimated at over 2 MiB.
+- No stick is given a file that clashes with one of its strangers.
+- A chosen file that's recorded on a stick at hand stays on one at hand, unless none of those could store it in the room that the plan leaves there. An index that's also recorded on an away stick is exempt.
+
+**The lists**
+
+- A stick's lists delete just the recorded files that the plan doesn't give it, and copy just the planned files that are missing or changed. So following them turns its record into its plan. Its note counts as one of its files.
+- Those lists and *Left out* have one line for each of their files, with its path and size.
+- No list copies over a stranger. Nor does one delete a stranger, so long as that isn't also in the stick's record, which is only tested.
+
+**Marking, checking and new listings**
+
+- Marking a stick as copied records just its planned files, with their sizes and dates, and its note. It leaves every stranger alone.
+- A stick that's away isn't marked, checked or wiped, and *Mark all as copied* leaves its record as it was.
+- Marking or checking one stick leaves every other's record as it was.
+- Marking one stick keeps the listing, the marks and the sticks. Until every stick is done, it also keeps the old record for the plan to start from. That the plan then stays the same is only tested.
+- A check takes each file that it finds for a copy or a stranger, and never both, by the rules for checks and notes below. It records nothing that it didn't find.
+- Using a listing ends the example and any repack, and keeps your sticks and the box for notes. Outside the example, it also keeps your marks, each stick's strangers, and the paths and sizes in its record.
+- A listing's reported lines replace the last listing's, and *Mark all as copied* leaves them alone.
 - The lost marks are just those whose path the listing lacks, and the whole and index marks whose path is a file. Forgetting one removes no other mark.
+
+**Notes**
+
+- With notes on, a stick has one just if it's given a file. With them off it has none.
+- A note's name isn't one that the library or that stick's strangers have at the top.
+- A note says what the plan says. It's proved that the page picks the right folders, finds the right sticks for each, and knows whether any of each is left out. Writing that into the note is only tested.
+- A note is copied when it's new or its text has changed. That's proved for a new note, and for a change of size. A change that keeps the size is only tested.
+- If the notes fit beside a plan, the page doesn't plan again to make room. That ticking the box then moves nothing is only tested.
+- Room that's set aside for a note counts as used when a file is left out, and in its reason. Nothing proves that this room is no larger than it needs to be.
 
 site/src/rules/promises.stet states the rules about marks and chosen files in terms of paths alone.
 
 **Where the proofs stop:**
 
-- They take as given how much room a format needs for a file or a folder, which names it refuses, which names match an index, when two names differ only by case, and when two dates differ. Of those, it's only proved that a file counts for at least its listed size, that the capacity doesn't change that count on a stick with a label, and that a new size is a change.
+- They're about the page's records and lists, and not about real sticks. Marking is taken on trust, and what a script does is only tested.
+- They take as given how much room a format needs for a file, a folder or a note, which names it refuses, which names match an index, when two names differ only by case, and when two dates differ. It's only proved that a file counts for at least its listed size, that the capacity doesn't change that count on a stick with a label, and that a new size is a change.
 - They need a listing in which no path is both a file and a folder, and sticks whose ids differ. It's proved that the reader gives such a listing, and that saving or removing a stick keeps the ids apart. What the browser has stored is trusted to be what the page wrote.
-- They end at the functions that the page calls. That it passes each one the right values, and draws its answer, is only tested.
-- They don't say that a plan is the best one. Another arrangement might carry a file that's left out.
+- They end at the functions that the page calls. It's only tested that the page gives those the right values, such as each stick's strangers and the box for notes, and that it draws their answers.
+- They don't say that a plan is the best one. Another arrangement might carry a file that's left out, or move far less.
 - They don't rule out a panic, or a wait without end.
 
 These are **checked at run time**: a path from a listing, a backup or the browser's storage is refused if it would lead out of the library. A backup is also refused if it lists a folder as a file, gives two sticks one id, records a stranger as a copy, lists a note as a library file, or has a label that's under its stick's capacity. When the last stick is marked by itself, the page compares a new plan with the one that's showing, and keeps the old if they differ. Notes are made to fit by measuring them after each plan, and trying again.
