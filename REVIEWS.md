@@ -41,3 +41,52 @@ Each of these was seen, except the last. README.md allows for all but the links 
 9. **Should a stranger's folder in another case be a clash?** A FAT32 stick has the stranger fotos/mine.jpg, and is given Fotos/a.jpg. A check that lists it as fotos/a.jpg, as the stick would, makes the library's own copy a stranger. It's then left out for clashing with itself.
 10. **Should a note's room outlast the note?** A (10,000 bytes, *Exact sizes*) is marked with 100 folders of 100 bytes and a note. The next listing is one file of 9,000. It's left out as needing "10.3 kB with the note", though its note would have 11 bytes. Unticking and ticking the box carries it.
 11. **Can someone try the Windows script on a spare stick?** It deletes files, and has never been run.
+
+## 2027-01-08, second review, at ce3249e
+
+The code is the same as in the review above, so its two bugs and its questions still stand.
+
+**Tried,** on the built page in Chromium:
+
+- 48 random sessions of 14 steps, which mixed the three marks, all four formats, labels, editing, wiping and removing sticks, lending, repacks, backups, Undo and Redo. After each step, the lists on the page were compared with a separate model of the capacity, whole folders, indexes and left-out files. None broke a rule.
+- Listings from `du -ab` and `du -ah` of real folders, with their Linux scripts and checks. Also sizes typed in odd ways, a path 1,500 folders deep, editing an index's names, and a phone's width.
+- 50,000 files on twelve full sticks, two of them away, with a repack, notes and a backup of 14 MB. A step took up to 7 seconds.
+- Outside the browser, about 140,000 small projects and 4,000 libraries of a real size on FAT32. Each plan was compared with the one just before it, as a stick came back, was checked or was repacked.
+
+The Windows script and commands weren't run, since there was no Windows.
+
+### Bugs
+
+The sticks in bugs 1 and 2 have *Exact sizes*, and all their sizes are in MB.
+
+**1. When a lent stick comes back, the page can undo copying that's done, and leave out a file that it had room for.**
+
+- *Input:* A, B and C have 150, 40 and 100. Use the listing a (30), Go/b (50) and Py/c (50), and mark all as copied, which puts all three on A. Mark A away. Use a listing in which Py/c has 80 and Py/new (60) is added. C is to copy a and Py/new. Mark all as copied, and mark A back.
+- *Right answer:* A does what was waiting, which is to delete a and copy Py/c. B and C have nothing to do. README.md says that with *Leave things in place* a file moves only if its stick overflows, a mark calls for it, or that makes room for something left out. C has 90 of its 100, there are no marks, and nothing is left out.
+- *What happened:* C was to delete a, which it had just been given, and B was to copy it. The same happens with no lending: mark just C as copied, and use the same listing again.
+- *It can also cost a file.* A, B and C have 120, 40 and 40, and A is marked with Py/a (30), b (20) and Go/c (60). Mark A away, and use a listing in which b has 40 and Py/new (60) is added. Mark all as copied. B now has Py/a, C has b, Py/new waits for A, and nothing is left out. Mark A back. B is to delete Py/a, and Py/new is left out, with the advice to add a stick. It's still left out after marking all again. Only a repack brought it back.
+- In 473 of the real-sized libraries, a file moved off a stick while that was away. In 25 of those, its return added copying, by up to 2.9 GB. None of them lost a file.
+
+**2. *Repack for fewer cuts* can cut more folders, and copy more too.**
+
+- *Input:* A, B and C have 110, 70 and 150. Use the listing Py/a (80), Rust/a (40), Rust/b (40), Go/a (70) and x (30), and mark all as copied. Use it again with Go/new (60) added. The plan cuts 1 folder, copies 90 MB and carries everything. Press *Repack for fewer cuts*.
+- *Right answer:* The same plan, since Go has to be cut. README.md says that the planner can miss the best plan, but here the page was already showing it, and the button promises fewer cuts.
+- *What happened:* It cut 2 folders, Go and Rust, and was to copy 170 MB. It carried nothing more.
+- In 3,000 real-sized libraries on nearly full sticks, with half of the subfolders whole, a repack cut more folders in 7 and the same number in 28, while it copied more and carried no more. One went from 2.7 GB of copying to 21 GB, with three cuts either way.
+
+**3. With an empty folder in a `du -ab` listing, the script won't run, even once that's skipped as README.md says.**
+
+- *Input:* The library has Go/a.pdf and an empty folder, Drafts. The one stick is FAT32, with 1 GB. Use the output of `du -ab`, and untick *Carry it on the sticks* for Drafts. The list is just to copy Go/a.pdf. Run the Linux script in the library's folder.
+- *Right answer:* It copies Go/a.pdf. README.md says of such a folder that "you'll need to skip" it, and the library is just as it was listed.
+- *What happened:* It printed "Nothing was changed, since this folder has no file Drafts", and exited with 1. It doesn't ask, so there's no way to go on. With the page's own `find` command, skipping big.iso.part and then deleting it from the library stops the script in the same way.
+
+### For the owner to decide
+
+Each of these was seen. README.md allows for the first four, and doesn't mention the last two.
+
+1. **Should a check that finds nothing wrong change the lists?** A (150 kB) and B (120 kB) have *Exact sizes*, and the library is Go/a (30 kB), Go/b (70 kB) and Go/c (70 kB). Run both scripts, and check B before marking. It finds "0 missing, 0 of a different size, 0 strangers", and Go/b then moves from A's list to B's, with no warning. *Mark all as copied* records Go/b on B, though it's really on A. A clean check like that changed the first plan in 114 of 1,000 real-sized libraries. Marking one stick as copied and then away changed it in 133. Until this is settled, mark every stick that's done before you check or lend any.
+2. **Should one bad name empty every stick?** The library's own folder sends its index, with the usual names, and two FAT32 sticks are marked with 4 GB. A new listing adds `index.html?C=N;O=D` at the top, such as wget leaves. Every file is left out, and both sticks are to delete all that they have. Likewise, a new Go/aux.html takes all of a whole Go off its stick. *Left out* names the file, but the preview says only "1 new".
+3. **Should a newcomer push out its twin in another case?** A FAT32 stick is marked with docs/a.mp4 (2 GB), and a new listing adds Docs/x.txt (1 kB). The 2 GB is to be deleted and left out, and the 1 kB copied.
+4. **Should a check allow for rounded sizes?** List the library with `du -ah`, run the script, mark it, and check the stick with the page's command. Each good copy is "of a different size", and is to be copied again. The same happens at the next check.
+5. **Should a size that's written with a space or a word be reported?** `1 250 MB b.mp4` is read as a file of 1 byte named "250 MB b.mp4", and `700 megas c.mp4` as one of 700 bytes. Neither is reported, though `1,250 MB` is. A `find` line whose tabs became spaces is taken too, with its date as the start of its path.
+6. **Are ten colors enough?** The eleventh stick has the first one's color, and the twelfth has the second's, so their branches look alike on the map.
