@@ -3,7 +3,7 @@ import codec
 import test_tabs { BrowserTab, css, open_tab }
 import ../project { Setup }
 import ../rules/fixtures { sticks }
-import ./visits { backup_of, lists_of, open_recorded, restore, row, show_lists }
+import ./visits { backup_of, lists_of, open_recorded, restore, row, show_lists, use_listing }
 
 with test_tabs
 
@@ -42,12 +42,6 @@ fn steps_of(script: Str) -> List<Text> {
   script.lines()
     .filter(line => line.cut(' ').0 is "drop" | "prune" | "put" | "note")
     .map(line => Text(line))
-}
-
-fn use_listing(tab: BrowserTab, listing: Str) {
-  tab.click("Paste a listing")
-  tab.paste("Listing", listing.replace(", ", "\n"))
-  tab.click("Use this listing")
 }
 
 fn rename(tab: BrowserTab, stick: Str, name: Str) {

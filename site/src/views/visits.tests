@@ -62,6 +62,12 @@ pub fn type_listing(tab: BrowserTab, listing: Str) {
   tab.type("Listing", listing.replace(", ", "\n"))
 }
 
+pub fn use_listing(tab: BrowserTab, listing: Str) {
+  tab.click("Paste a listing")
+  tab.paste("Listing", listing.replace(", ", "\n"))
+  tab.click("Use this listing")
+}
+
 pub fn restore(tab: BrowserTab, text: Str) {
   tab.add_file("backup.json", "application/json", text.bytes)
   tab.click("Backup")
