@@ -33,3 +33,44 @@ test "next month's commands run next month's scripts" {
   note = "This is A\r\nGo: A\r\nGo/new: A\r\nPy: B\r\n"
   expect steps.has("put 'Go/new/b'") and steps.has("note 'WHERE.txt' '{codec.base64(note)}'")
 }
+
+// Each of these changes a script, and some leave its stick's lists as they are.
+type Change = new_file | other_file | new_name | notes | stranger | marking
+type SomeChanges = List<Change> where 1 <= it.size <= 4
+
+test "scripts that differ have different names, which need no quotes" (changes: SomeChanges) {
+  set_time_limit(120s)
+  var library: Text = "10 a, 900 z", name: Text = "A"
+  tab = open_with(Setup { sticks: sticks([500]) }, library)
+  download_both(tab, name)
+  for at, change in changes {
+    match change {
+      :new_file | :marking => {
+        if change == :marking { tab.click("Mark all as copied") }
+        library += ", 10 new{at}"
+        use_listing(tab, library)
+      }
+      :other_file => use_listing(tab, "{library}, 900 big{at}".replace("900 z, ", ""))
+      :new_name => {
+        tab.click("Edit {name}")
+        name += " ’ñ$"
+        tab.type("Name", name)
+        tab.click("Save")
+      }
+      :notes => tab.click("Leave a note on each stick")
+      :stranger => {
+        tab.click("Check {name}")
+        tab.paste("Listing", "1 NEW{at}\n1 A")
+        tab.click("Use this check")
+      }
+    }
+
+    download_both(tab, name)
+  }
+
+  // Windows ignores case, so a name has no capitals.
+  for file in tab.downloads() {
+    expect file.name.bytes.all(byte => byte is 'a'..='z' | '0'..='9' | '-' | '.')
+    expect tab.downloads().all(other => (other.name == file.name) == (other.body == file.body))
+  }
+}
