@@ -102,6 +102,7 @@ These are **only tested**:
 - The wording of each reason and of the advice, and that a name is blamed before FAT32's limits.
 - That cuts are high and copying is low, and that a plan which was carried out leaves nothing more to do. This is bin packing. The planner tries six orders and a bounded search, so it can miss the best plan.
 - Saving, Undo, backups and what the page shows, including lost marks and unusable lines. A project and a backup from the first version are opened too.
+- That scripts which differ have different names, and that the page's commands give those names.
 - The Linux script, which a test runs on real folders with awkward names, listed by the page's own `find` command. Another swaps the folders at every step of a run, and gives it the wrong stick. A third lists a stick with the check's command, and runs the script beside strangers. A fourth has it write, replace and delete notes.
 
 **The Windows script and the two Windows listing commands have never been run,** since there was no Windows to try them on. That includes the question that the script asks, and its writing of a note. Tests check the script's steps and quoting, and read hand-written and generated imitations of `dir /s`.
@@ -185,7 +186,9 @@ There's a line for each folder at the top of the library, and each directly insi
 - Where the cuts come out the same, the free space is spread among the sticks, so that folders have room to grow.
 - The page knows what's on a stick only from marking it as copied, and from checking it. A script deletes only the paths in its lists, and the folders that this empties.
 
-## When a script asks
+## A script's name, and when it asks
+
+A script's name ends in twelve digits of its text's SHA-256, as in `update1-kingston-3f9c2b1d07aa.sh`. So scripts that differ have different names, and the commands under the lists name the ones that the buttons download. **A script can't know that it's old.** One from an earlier month still runs, and says that the stick is up to date, so take the command from the page each time.
 
 A script changes nothing unless the folder that it's run in has all that it's to copy but the note, and a listed file that the stick lacks, if there is one. It then asks before changing anything if it has either of these doubts:
 

@@ -2,6 +2,7 @@
 // stick's. Before it deletes anything, it checks that it's in the library, with all that it will
 // copy, and asks if either folder could be the wrong one.
 import codec
+import sha256
 import unicode
 import ./listing/listing { FilePath, Listing, folders_in }
 import ./rules/changes { Changes, Record }
@@ -140,8 +141,13 @@ fn quoted(shell: Shell, path: Str) -> Text {
 expect quoted(:posix, "it's $(x)") == `'it'\''s $(x)'`
 expect quoted(:powershell, "it's Yoel’s $x") == "'it''s Yoel’’s $x'"
 
-// Gives a name that can be typed without quotes. The id keeps apart sticks whose names are alike.
-pub fn file_name(shell: Shell, stick: Stick) -> Text {
+pub type ScriptFile { pub readonly name: Text, pub readonly text: Text }
+
+// The name can be typed without quotes. It ends in a digest of the text, since a browser saves a
+// second download under another name, and a command would then run the first.
+pub fn ScriptFile.new(shell: Shell, stick: Stick, text: Text) -> ScriptFile {
   letters = stick.name.lower_ascii().bytes.filter(byte => byte is 'a'..='z' | '0'..='9')
-  "update{stick.id + 1}-{letters.utf8_lossy()}.{shell.extension}"
+  digest = codec.hex(sha256.sha256(text)[..6])
+  name = "update{stick.id + 1}-{letters.utf8_lossy()}-{digest}.{shell.extension}"
+  ScriptFile { name, text }
 }

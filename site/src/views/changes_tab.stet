@@ -6,7 +6,7 @@ import widgets/toasts
 import ../lists
 import ../planning/planner { Priority }
 import ../rules/notes { Note }
-import ../scripts { Shell, file_name, script }
+import ../scripts { ScriptFile, Shell, script }
 import ../state
 import ./line_table { LineTable }
 
@@ -104,6 +104,8 @@ view StickLists(number: Size) {
   live lines = state.to_do.get(number)
       .map(it => lists.to_do(state.plan, state.first_record.value, number, it))
     else []
+  live linux = script_file(:posix, number)
+  live windows = script_file(:powershell, number)
 
   stick = state.plan.loads.get(number)?.stick else return
 
@@ -117,10 +119,10 @@ view StickLists(number: Size) {
     </LineTable>
   } else {
     <LineTable lines={@lines} title={stick.name} has_actions>
-      <button on.click={download_script(:posix, number)}>
+      <button on.click={download(@linux)}>
         <Icon name={icons.terminal}/>"Linux script"
       </button>
-      <button on.click={download_script(:powershell, number)}>
+      <button on.click={download(@windows)}>
         <Icon name={icons.terminal}/>"Windows script"
       </button>
       <button on.click={state.mark_one_as_copied(stick.id)}>
@@ -130,11 +132,9 @@ view StickLists(number: Size) {
     <p class="how muted">
       "A script does all of this for you, and asks first if a folder could be the wrong one. Run it in the library's folder, and name the stick's:"
       <br/>
-      <code>"sh ~/Downloads/{file_name(:posix, stick)} /media/stick"</code>
+      <code>"sh ~/Downloads/{@linux.name} /media/stick"</code>
       <br/>
-      <code>
-        "powershell -ExecutionPolicy Bypass -File C:\\…\\{file_name(:powershell, stick)} E:\\"
-      </code>
+      <code>"powershell -ExecutionPolicy Bypass -File C:\\…\\{@windows.name} E:\\"</code>
     </p>
   }
   if state.plan.notes[number] is some(note) { <NoteButton note={note}/> }
@@ -151,8 +151,10 @@ view NoteButton(note: Note) {
   </p>
 }
 
-fn download_script(shell: Shell, number: Size) {
+fn script_file(shell: Shell, number: Size) -> ScriptFile {
   sticks = state.plan.sticks()
   text = script(shell, number, sticks, state.to_do, state.files.value, state.record.value)
-  Files.download(File([text], file_name(shell, sticks[number])))
+  ScriptFile(shell, sticks[number], text)
 }
+
+fn download(file: ScriptFile) { Files.download(File([file.text], file.name)) }

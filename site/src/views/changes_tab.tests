@@ -1,3 +1,5 @@
+import codec
+import sha256
 import test_tabs { BrowserTab, css }
 import ./visits { open_small, small_library, table_cells }
 
@@ -53,8 +55,9 @@ test "a script is for the stick whose lists are showing" {
   tab.click("B Copy 1 (50 B), delete 1")
   tab.click("Linux script")
   tab.click("Windows script")
-  expect tab.downloads().map(file => file.name) == ["update2-b.sh", "update2-b.ps1"]
+  expect tab.downloads().map(file => file.name.cut('.').1 else "") == ["sh", "ps1"]
   for file in tab.downloads() {
+    expect file.name.cut('.').0 == "update2-b-{codec.hex(sha256.sha256(file.body))[..12]}"
     expect file.text().lines().filter(line => line.contains(" 'go") or line.ends_with(" 'B'")) == [
       "need 'go/spec2.pdf'",
       "need 'go/tour/one'",

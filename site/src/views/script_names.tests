@@ -1,6 +1,6 @@
 // A browser doesn't write over an earlier download, so a name has to stand for just one script.
 import codec
-import test_tabs { BrowserTab, css }
+import test_tabs { BrowserTab, css, wait }
 import ../project { Setup }
 import ../rules/fixtures { sticks }
 import ./visits { open_with, show_lists, use_listing }
@@ -9,6 +9,8 @@ with test_tabs
 
 // Downloads both of a stick's scripts, and expects the page's commands to name them.
 fn download_both(tab: BrowserTab, stick: Str) {
+  // Chromium drops the eleventh download of a burst.
+  wait(2s)
   show_lists(tab, stick)
   tab.click("Linux script")
   tab.click("Windows script")
@@ -36,14 +38,13 @@ test "next month's commands run next month's scripts" {
 
 // Each of these changes a script, and some leave its stick's lists as they are.
 type Change = new_file | other_file | new_name | notes | stranger | marking
-type SomeChanges = List<Change> where 1 <= it.size <= 4
 
-test "scripts that differ have different names, which need no quotes" (changes: SomeChanges) {
+test "scripts that differ have different names, which need no quotes" {
   set_time_limit(120s)
   var library: Text = "10 a, 900 z", name: Text = "A"
   tab = open_with(Setup { sticks: sticks([500]) }, library)
   download_both(tab, name)
-  for at, change in changes {
+  for at, change in Change.all + Change.all.reversed() {
     match change {
       :new_file | :marking => {
         if change == :marking { tab.click("Mark all as copied") }
