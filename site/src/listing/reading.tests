@@ -194,3 +194,19 @@ test "a name that starts like one of dir's headings is a file" {
 test "a tab that's typed after a space doesn't put that space in the name" {
   expect files_in("01 Intro.mp4 \t700 MB") == ["01 Intro.mp4=700000000"]
 }
+
+test "a size that's in pieces is reported, and so is du's total" {
+  line = each("1 250 MB a.mp4", "1 250 000 a.mp4", "700\tMB\ta.mp4")
+  expect read_listing(line).files.keys() == [] and reported_in(line) == [1]
+
+  text = "5\t./a\n7\t./b\n12\t.\n12\ttotal"
+  expect read_listing(text).files.keys() == ["a", "b"] and reported_in(text) == [4]
+}
+
+test "lines that only resemble those are files" {
+  expect files_in("1\t250 MB a.mp4\n500 2024 report.pdf\n500 101.pdf\nLesson 1 250 MB\n12\t./total")
+    == ["250 MB a.mp4=1", "2024 report.pdf=500", "101.pdf=500", "Lesson 1=250000000", "total=12"]
+  expect files_in("12\t1767225600.5000000000\ttotal") == ["total=12"]
+  expect files_in(" Directory of D:\\\n01/05/2027  09:16 PM     12 total") == ["total=12"]
+  expect files_in("12\ttotal\n5\ta") == ["total=12", "a=5"]
+}
