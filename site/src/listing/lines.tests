@@ -91,3 +91,35 @@ test "any run of spaces and tabs can stand between a path and its size" (
   blanks = gap.map(is_tab => if is_tab { "\t" } else { " " }).join("")
   expect_file("{name}{each(" ", "\t")}{blanks}7 MB", name, 7_000_000)
 }
+
+test "a size in pieces is never taken for its first piece, and the advice mends it" (
+  amount: u32,
+  words: Words,
+) {
+  name = "a/{name_from(words)} x"
+  number = 1000 + Int(amount) % 9_000_000
+  spaced = number.with_commas().replace(",", each(" ", "  "))
+  for unit in ["", " B", " kB", " MB"] {
+    expect_report("{spaced}{unit} {name}")
+    expect_size_or_report("{number}{unit} {name}", name, "{number}{unit}")
+  }
+
+  for unit in ["B", "bytes", "kB", "MB", " MB ", "mb", "GiB", "K"] {
+    for gap in ["\t", "\t\t", "\t2027-01-08\t"] {
+      expect_report("{number}\t{unit}{gap}{name}")
+      expect_size_or_report("{number} {unit}{gap}{name}", name, "{number} {unit}")
+    }
+  }
+}
+
+test "a number that starts a name is only doubted if it could be a size's thousands" (size: u16) {
+  for start in ["7", "25", "250", "2024", "250.pdf", "25a"] {
+    name = "{start} x"
+    expect_file("{size}\t{name}", name, size)
+    if size < 1000 and start == "250" {
+      expect_report("{size} {name}")
+    } else {
+      expect_file("{size} {name}", name, size)
+    }
+  }
+}

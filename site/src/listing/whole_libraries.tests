@@ -65,6 +65,24 @@ test "every file comes back from find's listing" (seed: u64) {
   expect_every_file(text.bytes, folders)
 }
 
+test "du's listing gives the library's files and no other, with its total too" (seed: u64) {
+  folders = draw_library(seed, true)
+  var text = "", paths = List<Text>(), total = 0
+  for folder in folders {
+    for file in folder.files {
+      // The sizes are kept small enough for their total to be one.
+      text.add("{file.size % 1000}\t./{folder.path_of(file)}\n")
+      paths.push(folder.path_of(file))
+      total += file.size % 1000
+    }
+  }
+
+  last = each("#\ttotal", "# total", "1.5G\ttotal").replace("#", "{total}")
+  found = read_listing("{text}{total}\t.\n{last}{each("", "\n", "\r\n \r\n")}")
+  expect found.files.map((path, _) => Text(path)) == paths
+  expect found.problems.map(problem => problem.text) == [last]
+}
+
 table Locale | is_spanish: Bool | clock: Str {
   american   | false            | "01/05/2027  09:# PM"
   british    | false            | "05/01/2027  21:#"
