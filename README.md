@@ -117,6 +117,9 @@ The preview explains the first five lines that can't be used, and counts them al
 - `1,250 MB` is refused as unclear, since it means different things in English and Spanish. Write `1250 MB` or `1.25 GB`. A size over 10 TB is refused too. A refused size is reported, and is never read as a different size instead.
 - When a line without tabs has a number, a unit and then a path, the number and the unit are its size. There a lone K, M, G or T after a space is part of the name, as in `500 K and R.pdf`. A name such as `4K demo.mp4` needs its size in front, or a tab.
 - A line without tabs that starts with a bare number and ends with a size that has a unit, such as `01 Intro.mp4 700 MB`, could mean either, and is reported. A tab between the size and the path settles it. If both sides of a tab could be the size, as in `2024⇥700 MB`, the first is.
+- A line without tabs whose first two words could be one number, which is one to three digits and then exactly three, is reported. Write `1 250 MB a.mp4` as `1250 MB a.mp4`, or put a tab after the size.
+- A line with just a unit between two tabs, such as `700⇥MB⇥a.mp4`, is reported. Put a space before the unit.
+- A last line with no date whose path is just `total` is reported, since that's how `du -c` ends. Blank lines after it don't count. Write `./total` for a file of that name.
 - The size on a folder's line, the library's own too, is compared with the sum of what's listed directly inside it. A subfolder counts by its own line, or by its contents if it has none. If the folder is larger by more than a tenth of its own size, and also by more than 1 MB, its line is reported with how much is unaccounted for.
 - A name from the page's `find` command is reported if it has a backslash, a tab, a line break or another control character, or if it isn't in UTF-8. In other listings a backslash separates folders.
 - Otherwise a name from that command is taken just as it's written. A name from `dir /s` is all that follows the one space after its size, so it keeps any spaces at its start, and loses any at its end.
@@ -126,6 +129,12 @@ These rules have limits, so the page's two commands are the safest way to make a
 - A smaller shortfall isn't noticed.
 - A folder with nothing listed inside passes for a file, unless its path ends in a slash. That goes for the deepest folders from `du -h`, and for an empty one from `du -ab`, which you'll need to skip.
 - A bare number always means bytes, so plain `du -a`, which counts in blocks, won't do.
+- Some sizes are still misread without a word. `a.mp4 1 250 MB` is a file of 250 MB named "a.mp4 1", `1 250MB a.mp4` is one of 1 byte, and `700 megas a.mp4` is one of 700 bytes. A `total` that has a date, is in another language or isn't last passes for a file.
+
+These limits apply to the page's commands too:
+
+- Links aren't listed by the `find` command, whether to a file or to a folder, so they're neither carried nor reported.
+- A listing that's cut short isn't noticed. What it lacks counts as gone from the library, and is to be deleted from the sticks.
 
 Open that command's file, and don't paste it, if a name may not be in UTF-8. An editor changes such a name, and a script that has to copy it then stops before it changes anything.
 
@@ -183,6 +192,7 @@ There's a line for each folder at the top of the library, and each directly insi
 - Absolute paths lose the folder that they all share. In a listing from `find`, `C:` is just a folder.
 - With *Leave things in place*, a file moves only if its stick overflows, a mark calls for it, or that makes room for something that would be left out.
 - Room is made in that way for at most twelve new files or whole folders. A thirteenth is left out for lack of room, and turns up in the lists once you've pressed *Mark all as copied* with nothing waiting, or the page plans again.
+- Colors repeat after ten sticks, so the eleventh has the first one's.
 - Where the cuts come out the same, the free space is spread among the sticks, so that folders have room to grow.
 - The page knows what's on a stick only from marking it as copied, and from checking it. A script deletes only the paths in its lists, and the folders that this empties.
 
@@ -190,7 +200,9 @@ There's a line for each folder at the top of the library, and each directly insi
 
 A script's name ends in twelve digits of its text's SHA-256, as in `update1-kingston-3f9c2b1d07aa.sh`. So scripts that differ have different names, and the commands under the lists name the ones that the buttons download. **A script can't know that it's old.** One from an earlier month still runs, and says that the stick is up to date, so take the command from the page each time.
 
-A script changes nothing unless the folder that it's run in has all that it's to copy but the note, and a listed file that the stick lacks, if there is one. It then asks before changing anything if it has either of these doubts:
+A script changes nothing unless the folder that it's run in has all that it's to copy but the note, and a listed file that the stick lacks, if there is one. That file may be a skipped one. So a skipped file that isn't in the library, such as one that you've deleted since or an empty folder from `du -ab`, can stop a script until you make a new listing with the page's command.
+
+A script then asks before changing anything if it has either of these doubts:
 
 - **The files can't show which folder is the library.** They show it when the folder that it's run in has a listed file that the given one lacks. The script looks at the files that it adds or deletes, and at one that's never on this stick. So it asks on a second run too, if the first left the stick with all of those. It always asks if the stick is recorded with every listed path, since a folder that lacks one may be the stick after a run, or the library after you deleted an original. So a file that's being deleted can't show it by itself.
 - **It may be the wrong stick,** since the given folder lacks the largest file that this stick alone is keeping unchanged, its note aside. A file is kept alone if no other stick is recorded with it, or is to be given it. Here a stranger counts as recorded. A stick with no such file, such as a new one, can't be told from another.

@@ -17,6 +17,8 @@ table unit_bytes(unit: Str) -> Int? {
   else           => none
 }
 
+pub fn is_unit(text: Str) -> Bool { unit_bytes(text.trim().lower_ascii()) is not none }
+
 const number_characters = ascii_set("0123456789.,")
 
 // Reads a size such as "4096", "1.234.567", "7,5 GB" or "12K".

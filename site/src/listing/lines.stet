@@ -13,10 +13,15 @@ pub type Line =
 //
 // The form of the line settles which part is the size, and only then is that read. So a size that's
 // refused can't be tried again as part of a name.
-pub fn read_plain(line: Str) -> Line {
+pub fn read_plain(line: Str, is_last: Bool) -> Line {
   if line.is_blank() { return :filler }
   if has_unusable_name(line) { return :faulty(:unusable_name) }
-  if line.trim().has('\t') { read_columns(line) } else { read_words(line.trim()) }
+  found = if line.trim().has('\t') { read_columns(line) } else { read_words(line.trim()) }
+  if is_last and found is :file("total", Version { modified: "", .. }) {
+    return :faulty(:grand_total)
+  }
+
+  found
 }
 
 // `find` writes a date as seconds, with ten decimals.
@@ -34,6 +39,7 @@ pub fn has_unusable_name(line: Str) -> Bool {
 
 fn read_columns(line: Str) -> Line {
   columns = line.split('\t').list()
+  if columns[1..columns.size - 1].any(sizes.is_unit) { return :faulty(:lone_unit) }
 
   // Spaces between tabs are only padding, though `find` may list a name that has nothing else.
   is_from_find = columns is [_, date, _] and is_finds_date(date)
@@ -55,6 +61,7 @@ fn is_size_first(first: Str, second: Str) -> Bool {
 }
 
 fn read_words(line: Str) -> Line {
+  if starts_with_spaced_number(line) { return :faulty(:spaced_number) }
   (size, path) = cut_size_first(line)
   if form_of(size) == :with_unit { return sized(path, size) }
   (name, last_size) = cut_size_last(line) else return sized(path, size)
@@ -62,6 +69,13 @@ fn read_words(line: Str) -> Line {
 
   // A tab alone wouldn't mend an unclear size, so that's pointed out first.
   :faulty(if sizes.is_unclear(last_size) { :unclear_size } else { :two_sizes })
+}
+
+// "1 250" may be 1250, or the size 1 and the start of a name.
+fn starts_with_spaced_number(line: Str) -> Bool {
+  (first, rest) = next_word(line)
+  (second, _) = next_word(rest)
+  first.size <= 3 and second.size == 3 and "{first}{second}".bytes.all(byte => byte.is_digit())
 }
 
 // Cuts off a line's first word, together with the second if that's its unit.

@@ -13,6 +13,7 @@ pub fn read_listing(text: Str) -> Reading {
 
   all_lines = (text.strip_prefix("\u{feff}") else text).lines()
   is_dir = all_lines.any(line => lines.dir_heading(line) is not none)
+  last = all_lines.find_last_where(line => not line.is_blank())
   var reading = Reading {}, found = List<SizedLine>(), folders = List<Text>()
   var sized_folders = List<SizedLine>()
   for index, line in all_lines {
@@ -20,7 +21,7 @@ pub fn read_listing(text: Str) -> Reading {
     match if is_dir {
       lines.read_dir(line, folders.last() else "")
     } else {
-      lines.read_plain(line)
+      lines.read_plain(line, index == last)
     } {
       :file(path, version) => found.push(SizedLine { line_number, path: tidy(path), version })
       :folder(path, stated) => {

@@ -203,6 +203,11 @@ test "a size that's in pieces is reported, and so is du's total" {
   expect read_listing(text).files.keys() == ["a", "b"] and reported_in(text) == [4]
 }
 
+test "each of those says how to mend it" {
+  expect faults_in("1 250 MB a\n700\tMB\ta\n700\tMB\t\ntotal 5 MB")
+    == [:spaced_number, :lone_unit, :lone_unit, :grand_total]
+}
+
 test "lines that only resemble those are files" {
   expect files_in("1\t250 MB a.mp4\n500 2024 report.pdf\n500 101.pdf\nLesson 1 250 MB\n12\t./total")
     == ["250 MB a.mp4=1", "2024 report.pdf=500", "101.pdf=500", "Lesson 1=250000000", "total=12"]

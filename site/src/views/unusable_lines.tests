@@ -61,12 +61,15 @@ const mixed_lines: List<Text> = [
   "5\t1767225600.5000000000\tback\\slash",
   "6 MB a",
   "1.250 GB d",
+  "1 250 MB e",
+  "700\tMB\tf",
+  "12\ttotal",
 ]
 
 // The start of an explanation is enough to tell which it is.
 fn expect_every_fault(tab: BrowserTab) {
-  tab.click("Left out 9")
-  expect tab.is_visible("8 lines of the listing can't be used.")
+  tab.click("Left out 12")
+  expect tab.is_visible("11 lines of the listing can't be used.")
   expect tab.texts(css(".unusable tbody :is(th, td)"))
       .chunks(3)
       .map(cells => "{cells[0]}|{cells[1].replace("\t", " ")}|{cells[2].first_bytes(17)}")
@@ -79,8 +82,11 @@ fn expect_every_fault(tab: BrowserTab) {
       "9|5 1767225600.5000000000 back\\slash|It has a name tha",
       "10|6 MB a|It repeats a path",
       "11|1.250 GB d|It has a size who",
+      "12|1 250 MB e|It starts with tw",
+      "13|700 MB f|It has a unit in ",
+      "14|12 total|It looks like the",
     ]
-  expect tab.is_visible("5 MB is on no stick.") and table_cells(tab).size == 8 * 3 + 3
+  expect tab.is_visible("5 MB is on no stick.") and table_cells(tab).size == 11 * 3 + 3
 }
 
 test "every kind of unusable line is kept apart from the files, through every other change" {
