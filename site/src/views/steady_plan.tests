@@ -1,0 +1,80 @@
+// What leaves the plan as it is, so that the lists stay true to what's been copied.
+import test_tabs { BrowserTab, css }
+import ../project { Project, Setup }
+import ../rules/fixtures { sticks }
+import ./visits { backup_of, lists_of, open_with, restore, show_lists }
+
+with test_tabs
+
+// Gives a date to each of the files in "5 kB a, 3 kB b".
+fn dated(files: Str) -> Text {
+  files.split_text(", ")
+    .list()
+    .map(file => {
+      (size, path) = file.cut_last(' ')
+      "{size}\tMay\t{path else ""}"
+    })
+    .join(", ")
+}
+
+fn all_lists(tab: BrowserTab) -> List<List<Text>> { ["A", "B", "C"].map(it => lists_of(tab, it)) }
+
+fn check(tab: BrowserTab, stick: Str, files: Str) {
+  tab.click("Check {stick}")
+  tab.paste("Listing", dated(files).replace("May", "July").replace(", ", "\n"))
+  tab.click("Use this check")
+}
+
+test "a check that finds nothing wrong leaves the other stick's list" {
+  set_time_limit(120s)
+  setup = Setup { sticks: sticks([150_000, 120_000]) }
+  tab = open_with(setup, dated("30 kB Go/a, 70 kB Go/b, 70 kB Go/c"))
+  expect lists_of(tab, "B") == ["Copy Go/a: New"]
+  check(tab, "B", "30 kB Go/a")
+  for _ in 0..2 {
+    expect lists_of(tab, "A") == ["Copy Go/b: New", "Copy Go/c: New"] and lists_of(tab, "B") == []
+    tab.reload()
+  }
+
+  show_lists(tab, "A")
+  tab.click("Mark all as copied")
+  expect Project.from_backup(backup_of(tab))?.record.get(0)?.keys().sorted() == ["Go/b", "Go/c"]
+}
+
+fn open_three(leaves_notes: Bool) -> BrowserTab {
+  setup = Setup { sticks: sticks([81_000, 51_000, 71_000]), leaves_notes }
+  open_with(setup, dated("60000 x, 40000 Py/b, 20000 y"))
+}
+
+test "in any order, checking the sticks that were copied finds their notes, and ends the work" {
+  set_time_limit(120s)
+  tab = open_three(true)
+  var expected = all_lists(tab), waiting: List<Size> = [0, 1, 2]
+  for pick in [each(0..3), each(0..2), 0] {
+    number = waiting.remove(pick)
+    file = ["60000 x", "20000 y", "40000 Py/b"][number]
+    check(tab, "ABC"[number..number + 1], "{file}, 18 WHERE.txt")
+    expected[number] = []
+    expect all_lists(tab) == expected and tab.count(css(".gauge .theirs")) == 0
+  }
+
+  expect tab.is_disabled("Mark all as copied")
+}
+
+test "lending a stick that's done leaves the others' lists, and so does taking it back" {
+  set_time_limit(120s)
+  tab = open_three(false)
+  show_lists(tab, "A")
+  tab.click("Mark as copied")
+  tab.click("Mark A away")
+  expected: List<List<Text>> = [[], ["Copy y: New"], ["Copy Py/b: New"]]
+  expect all_lists(tab) == expected
+  tab.reload()
+  expect all_lists(tab) == expected
+  backup = backup_of(tab)
+  tab.click("Mark all as copied")
+  restore(tab, backup)
+  expect all_lists(tab) == expected and tab.texts(css(".waiting")) == ["Away. Nothing is waiting."]
+  tab.click("Mark A back")
+  expect all_lists(tab) == expected
+}
