@@ -339,7 +339,7 @@ test "as sticks go out and come back, no list touches a stranger or overfills a 
   var reals = scene.sticks.map(_ => Real {})
   for _ in 0..8 {
     number = rng.below(reals.size)
-    (stick, planned, before) = (project.setup.sticks[number], record_of(plan_of(project)), project)
+    (stick, before) = (project.setup.sticks[number], project)
     edit real = reals[number]
     match rng.below(4) {
       0 => {
@@ -371,14 +371,13 @@ test "as sticks go out and come back, no list touches a stranger or overfills a 
         expect notes.all(note => model.fits_with_note(stick, copies, note.size))
         mark_one(edit project, stick.id)
       }
-      _ if not stick.is_away => project.set_away(stick.id, true, planned)
+      _ if not stick.is_away => set_away(edit project, stick.id, true)
       else => {
         real.meddle(project, scene, edit rng)
-        project.set_away(stick.id, false, planned)
+        set_away(edit project, stick.id, false)
         var found = sizes_in(real.ours)
         for path, version in real.theirs { found[path] = version }
-        plan = plan_of(project)
-        project.use_check(stick.id, found, record_of(plan), plan.note_for(stick.id))
+        check(edit project, stick.id, found)
       }
     }
 
@@ -387,5 +386,74 @@ test "as sticks go out and come back, no list touches a stranger or overfills a 
       and known.strangers == sizes_in(real.theirs)
     others = project.setup.sticks.filter(other => other.id != stick.id)
     expect others.all(other => project.known_on(other.id) == before.known_on(other.id))
+  }
+}
+
+fn set_away(edit project: Project, id: Size, is_away: Bool) {
+  project.set_away(id, is_away, record_of(plan_of(project)))
+}
+
+fn check(edit project: Project, id: Size, found: Listing) {
+  plan = plan_of(project)
+  project.use_check(id, found, record_of(plan), plan.note_for(id))
+}
+
+fn mark_all(edit project: Project) {
+  plan = plan_of(project)
+  project.keep_note_room(plan.note_room())
+  project.mark_as_copied(record_of(plan))
+}
+
+fn changes_in(project: Project) -> List<Changes> {
+  changes_for(plan_of(project), project.record.value)
+}
+
+// A project in the middle of a month, with lists to carry out. Some have real formats and marks,
+// and the others have sticks so full that planning again would often move something.
+fn underway(edit rng: random.Rng) -> Project {
+  var scene = if rng.below(3) == 0 { RealScene.draw(edit rng) } else { RealScene.tight(edit rng) }
+  var project = Project {
+    ..Project.empty(),
+    setup: Setup { sticks: scene.sticks, marks: scene.marks, leaves_notes: rng.below(2) == 0 },
+    listing: Frozen.of(scene.files),
+    strangers: Frozen.of(scene.strangers),
+  }
+
+  if rng.below(4) > 0 {
+    mark_all(edit project)
+    scene.grow(edit rng)
+    project.use_listing(scene.files, [])
+  }
+
+  for edit stick in project.setup.sticks { stick.is_away = rng.below(4) == 0 }
+  if rng.below(3) == 0 { project.setup.priority = :fewest_cuts }
+  project
+}
+
+// What she does as the month's copying goes on. None of it is news about the library or a stick.
+type Errand = mark | clean_check | lend
+
+test "in any order, errands that bring no news leave every stick's plan" (seed: u64) {
+  set_time_limit(120s)
+  var rng = random.new(seed)
+  var project = underway(edit rng)
+  if project.setup.sticks.is_empty() { return }
+  planned = record_of(plan_of(project))
+  for _ in 0..8 {
+    number = rng.below(project.setup.sticks.size)
+    (id, before) = (project.setup.sticks[number].id, changes_in(project))
+    match Errand.all[rng.below(Errand.all.size)] {
+      :mark => mark_one(edit project, id)
+      :clean_check => {
+        var found = sizes_in(planned[id])
+        for path, version in project.known_on(id).strangers { found[path] = version }
+        check(edit project, id, found)
+      }
+      :lend => if before[number].is_empty() { set_away(edit project, id, true) }
+    }
+
+    project = Project.from_backup(json.encode(project)) else panic("a backup was refused")
+    expect record_of(plan_of(project)) == planned
+    for other, changes in changes_in(project) { expect other == number or changes == before[other] }
   }
 }

@@ -48,6 +48,28 @@ pub fn RealScene.draw(edit rng: random.Rng) -> RealScene {
   scene
 }
 
+// A few files on sticks that have just about the room for them.
+pub fn RealScene.tight(edit rng: random.Rng) -> RealScene {
+  var scene = RealScene { has_videos: false }
+  scene.grow(edit rng)
+  scene.grow(edit rng)
+  for id in 0..2 + rng.below(3) {
+    capacity = 100 * (4 + rng.below(14)) + rng.below(60)
+    scene.sticks.push(Stick { id, name: "Stick {id}", capacity, format: :exact })
+  }
+
+  if rng.below(3) == 0 { scene.change_mark(edit rng) }
+  scene
+}
+
+// Some files come, and some change their size.
+pub fn RealScene.grow(edit self, edit rng: random.Rng) {
+  for _ in 0..1 + rng.below(4) {
+    path = "{prefix(pick(edit rng, folders[..5]))}{pick(edit rng, names[..3])}"
+    @files[path] = Version { size: 100 * (1 + rng.below(8)), modified: "May" }
+  }
+}
+
 // Files come, go and are edited, and now and then a mark or a stick changes.
 pub fn RealScene.pass_month(edit self, edit rng: random.Rng) {
   for path in @files.keys() {
