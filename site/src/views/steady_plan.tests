@@ -2,7 +2,7 @@
 import test_tabs { BrowserTab, css }
 import ../project { Project, Setup }
 import ../rules/fixtures { sticks }
-import ./visits { backup_of, lists_of, open_with, restore, show_lists }
+import ./visits { backup_of, lists_of, open_recorded, open_with, restore, show_lists, use_listing }
 
 with test_tabs
 
@@ -77,4 +77,36 @@ test "lending a stick that's done leaves the others' lists, and so does taking i
   expect all_lists(tab) == expected and tab.texts(css(".waiting")) == ["Away. Nothing is waiting."]
   tab.click("Mark A back")
   expect all_lists(tab) == expected
+}
+
+// A is recorded with all of `before`. It's away while the new listing is used and marked.
+fn after_a_loan(megabytes: [Int], before: Str, after: Str) -> BrowserTab {
+  setup = Setup { sticks: sticks(megabytes.map(size => size * 1_000_000)) }
+  tab = open_recorded(setup, [dated(before), "", ""], dated(before))
+  tab.click("Mark A away")
+  use_listing(tab, dated(after))
+  show_lists(tab, "A")
+  tab.click("Mark all as copied")
+  tab.click("Mark A back")
+  tab
+}
+
+test "a stick's return doesn't undo copying, and nor does the same listing" {
+  set_time_limit(120s)
+  before = "30 MB a, 50 MB Go/b, 50 MB Py/c"
+  after = "30 MB a, 50 MB Go/b, 80 MB Py/c, 60 MB Py/new"
+  tab = after_a_loan([150, 40, 100], before, after)
+  expected: List<List<Text>> = [["Delete a: Belongs on C", "Copy Py/c: Changed"], [], []]
+  expect all_lists(tab) == expected
+  use_listing(tab, dated(after))
+  expect all_lists(tab) == expected
+}
+
+test "a file that was waiting for a stick isn't left out when that returns" {
+  set_time_limit(120s)
+  before = "30 MB Py/a, 20 MB b, 60 MB Go/c"
+  tab = after_a_loan([120, 40, 40], before, "30 MB Py/a, 40 MB b, 60 MB Go/c, 60 MB Py/new")
+  expect all_lists(tab)
+    == [["Delete Py/a: Belongs on B", "Delete b: Belongs on C", "Copy Py/new: New"], [], []]
+  expect tab.is_visible("Left out")
 }
