@@ -431,7 +431,7 @@ fn underway(edit rng: random.Rng) -> Project {
 }
 
 // What she does as the month's copying goes on. None of it is news about the library or a stick.
-type Errand = mark | clean_check | lend
+type Errand = mark | clean_check | lend | take_back | same_listing
 
 test "in any order, errands that bring no news leave every stick's plan" (seed: u64) {
   set_time_limit(120s)
@@ -439,17 +439,25 @@ test "in any order, errands that bring no news leave every stick's plan" (seed: 
   var project = underway(edit rng)
   if project.setup.sticks.is_empty() { return }
   planned = record_of(plan_of(project))
-  for _ in 0..8 {
+  var is_marked = false
+  for _ in 0..10 {
     number = rng.below(project.setup.sticks.size)
     (id, before) = (project.setup.sticks[number].id, changes_in(project))
     match Errand.all[rng.below(Errand.all.size)] {
-      :mark => mark_one(edit project, id)
+      :mark => if project.setup.is_at_hand(id) and not before[number].is_empty() {
+        mark_one(edit project, id)
+        is_marked = true
+      }
       :clean_check => {
         var found = sizes_in(planned[id])
         for path, version in project.known_on(id).strangers { found[path] = version }
         check(edit project, id, found)
       }
       :lend => if before[number].is_empty() { set_away(edit project, id, true) }
+      :take_back => set_away(edit project, id, false)
+      :same_listing => if is_marked and project.setup.priority == :least_copying {
+        project.use_listing(copy project.listing.value, [])
+      }
     }
 
     project = Project.from_backup(json.encode(project)) else panic("a backup was refused")

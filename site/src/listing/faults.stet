@@ -30,7 +30,8 @@ pub fn Fault.explanation(self, commands_are: Str = "above") -> Text {
     :two_sizes => "starts with a number and ends with a size, so either could be its size. A tab between the size and the path settles it"
     :spaced_number => "starts with two numbers that could be one. Write a size without spaces, as in 1250 MB, or put a tab between the size and the path"
     :lone_unit => "has a unit in a column of its own. Put a space between the number and its unit, as in 700 MB, and not a tab"
-    :grand_total => "looks like the total that ends du -c. Remove it, or write ./total if it's a file"
+    :grand_total =>
+      "looks like the total that ends du -c. Remove it, or write ./total if it's a file"
     :unsafe_path => "has a path with “..” or a control character"
     :unusable_name => "has a name that a stick can't store, with a backslash, a tab, a line break or an unreadable letter. Rename that file or folder"
     :repeated => "repeats a path with another size or date"
