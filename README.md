@@ -25,11 +25,9 @@ The brief is silent on these, so here's what was decided.
 - **What goes when there isn't room for everything?** The page carries as many bytes as it can find room for. It doesn't know what matters most, so skip what doesn't.
 - **Fewer cuts, or less copying?** Less copying. *Repack for fewer cuts* reverses that until every stick at hand is done, or you use a new listing.
 
-The rules for notes leave these open.
+The rules for lending leave this open.
 
-- **What if a note doesn't fit?** The capacity wins, and the note stays. Room is set aside for it, so a file may move or be left out.
-- **What if the library or a stranger has the note's name?** That file is left alone, and the note takes another name.
-- **Is a file with the note's name the note, if none was recorded?** Only if a check finds it at the planned note's size. Otherwise it may be someone's own, so it's a stranger.
+- **What if a stick returns with room for a file that's waiting for another?** The file goes on waiting, even if that takes it off every stick at hand, since a return leaves the plan as it is.
 
 ## The rules
 
@@ -49,7 +47,7 @@ They use a few words in a set way. A file is *chosen* unless you skipped it or a
 - The reason is true. It's one of these: there are no sticks; each is too small even when empty; each that's large enough refuses the file or folder that's named; one that's large enough refuses it because of its strangers; or one would take it if it were empty.
 - No stick is given anything that it refuses, or anything from under a folder that it refuses. So FAT32 gets no file of 4 GiB or more, and nothing from under a folder whose table of names is estimated at over 2 MiB.
 - No stick is given a file that clashes with one of its strangers.
-- A chosen file that's recorded on a stick at hand stays on one at hand, unless none of those could store it in the room that the plan leaves there. An index that's also recorded on an away stick is exempt.
+- When a plan is made, a chosen file that's recorded on a stick at hand stays on one at hand, unless none of those could store it in the room that the plan leaves there. An index that's also recorded on an away stick is exempt.
 
 **The lists**
 
@@ -62,7 +60,7 @@ They use a few words in a set way. A file is *chosen* unless you skipped it or a
 - Marking a stick as copied records just its planned files, with their sizes and dates, and its note. It leaves every stranger alone.
 - A stick that's away isn't marked, checked or wiped, and *Mark all as copied* leaves its record as it was.
 - Marking or checking one stick leaves every other's record as it was.
-- Marking one stick keeps the listing, the marks and the sticks. Until every stick is done, it also keeps the old record for the plan to start from. That the plan then stays the same is only tested.
+- Marking or checking one stick keeps the listing, the marks and the sticks. Until every stick is done, marking it or a clean check also keeps what the plan started from: the old record, the choice of repacking, which sticks were away, and the notes' room. So does a return, or lending a stick that has nothing to do. That the plan then stays the same is only tested.
 - A check takes each file that it finds for a copy or a stranger, and never both, by the rules for checks and notes below. It records nothing that it didn't find.
 - Using a listing ends the example and any repack, and keeps your sticks and the box for notes. Outside the example, it also keeps your marks, each stick's strangers, and the paths and sizes in its record.
 - A listing's reported lines replace the last listing's, and *Mark all as copied* leaves them alone.
@@ -88,7 +86,7 @@ site/src/rules/promises.stet states the rules about marks and chosen files in te
 - They don't say that a plan is the best one. Another arrangement might carry a file that's left out, or move far less.
 - They don't rule out a panic, or a wait without end.
 
-These are **checked at run time**: a path from a listing, a backup or the browser's storage is refused if it would lead out of the library. A backup is also refused if it lists a folder as a file, gives two sticks one id, records a stranger as a copy, lists a note as a library file, or has a label that's under its stick's capacity. When the last stick is marked by itself, the page compares a new plan with the one that's showing, and keeps the old if they differ. Notes are made to fit by measuring them after each plan, and trying again.
+These are **checked at run time**: a path from a listing, a backup or the browser's storage is refused if it would lead out of the library. A backup is also refused if it lists a folder as a file, gives two sticks one id, records a stranger as a copy, lists a note as a library file, or has a label that's under its stick's capacity. When the last stick is marked by itself or checked, the page compares a new plan with the one that's showing, and keeps the old if they differ. Notes are made to fit by measuring them after each plan, and trying again.
 
 These are **only tested**:
 
@@ -96,7 +94,7 @@ These are **only tested**:
 - Rounding to blocks, NTFS's records, FAT32's tables of names, refused names, dates, and the figures for each branch. Generated plans, for any mix of formats and over several months, are compared with a slow model that goes by paths.
 - Matching an index's names.
 - That an away stick keeps what it holds, and that new material waits only to save a cut. Generated plans are compared with the slow model.
-- That marking a stick leaves the others' lists word for word, in any order and after a reload, and when a repack ends.
+- That marking a stick leaves the others' lists word for word, in any order and after a reload, and when a repack ends. Also that no order of marks, clean checks, loans of finished sticks and returns changes the plan.
 - That no stranger is ever recorded as a copy as sticks are lent, changed, checked and marked over the months, which is what keeps it off the delete lists. Also the room for strangers' folders, which stranger a reason names, and a check's preview.
 - Each note's text, which is compared with the slow model's, and that the scripts carry the bytes that are downloaded. Also that the tries at making room end, that marking keeps the room and so the plan, that a full stick has nothing more to do once it's marked, and that a new name then moves nothing unless a note outgrows its stick.
 - The wording of each reason and of the advice, and that a name is blamed before FAT32's limits.
@@ -142,9 +140,16 @@ Open that command's file, and don't paste it, if a name may not be in UTF-8. An 
 
 All of this follows Undo, and is saved and backed up. In a project from before, every stick is at hand.
 
-*Mark as copied* records one stick alone. The plan and the other sticks' lists stay exactly as they were, until you change the listing, a mark, the choice of repacking, or anything about a stick but its name. The page then plans again from what's recorded, as it may to make room for a note. Marking the last stick plans again only if that would give no stick anything to do. Otherwise *Mark all as copied* stays enabled, and does it.
+**These leave the plan as it is,** in any order, so no file moves from one stick's list to another's:
 
-**A stick that's away** is still planned for, but its lists wait. It offers no script, and can't be marked as copied, checked or wiped. *Mark all as copied* passes over it, and the counts of what's to do leave it out.
+- *Mark as copied*, which records one stick alone.
+- A *clean* check, which finds just the stick's planned files and its note, at their planned sizes, and the strangers that were known, at the sizes that they had.
+- Marking away a stick that has nothing to do. What it already holds isn't waiting, so the others may still delete that.
+- Marking a stick back.
+
+The page plans again from what's recorded when you change the listing, a mark, the choice of repacking, or a stick's capacity, label or format. It does so too when you add, remove or wipe a stick, lend one that has something to do, or use any other check that changes a record, and it may to make room for a note. Marking or checking the last stick plans again only if that would give no stick anything to do. Otherwise *Mark all as copied* stays enabled, and does it.
+
+**A stick that's away** is still planned for, but its lists wait. It offers no script, and can't be marked as copied, checked or wiped. *Mark all as copied* passes over it, and the counts of what's to do leave it out. These rules go by which sticks are away when the plan is made:
 
 - A file that's recorded on a stick at hand is sent to wait only if no stick at hand has a place for it, with all that must go with it. Repeated indexes are exempt, which are those that an away stick is recorded with too, or that are on a stick at hand as well. The only copy of an index stays at hand like any other file.
 - Otherwise, what an away stick holds stays there as with *Leave things in place*, even in a repack.
@@ -173,12 +178,12 @@ While it's on, each stick that's given a file gets a note at the top of the libr
 
 There's a line for each folder at the top of the library, and each directly inside one, that has a chosen file. They're in the outline's order. A line names the sticks that the plan gives any of the folder's files, in the sticks' order, and ends with `left out` if any of them is.
 
-- **Its name** is WHERE.txt. If the library or the stick's strangers have a file or a folder of that name at the top, in any case, it's the first of WHERE-2.txt, WHERE-3.txt and so on that's free. Skipping that file doesn't free its name.
+- **Its name** is WHERE.txt. If the library or the stick's strangers have a file or a folder of that name at the top, in any case, it's the first of WHERE-2.txt, WHERE-3.txt and so on that's free. That file is left alone, and skipping it doesn't free its name.
 - **It's in the stick's lists,** and not in the outline. It's to be copied when it's new or its text has changed, and deleted once the box is off, the stick is given nothing or the note has another name. The scripts do both (the Linux one with `base64`), and *Download the note* gives the same bytes. An away stick's note waits with its lists.
 - **Marking** the stick as copied records the note with its text. Renaming a stick changes the notes that name it, even on a stick that's been marked.
-- **A check** treats a recorded note like a recorded copy. It also takes a file with the planned note's name and size for that note, so it can't see a change that keeps the size. A script replaces a file of the note's name that no check has found, as it does at a library path.
-- **It counts against the capacity,** in the stick's blocks. If the notes fit beside the plan, ticking the box moves nothing. If one doesn't, the page plans again from what's recorded, with room for the longest note set aside on each stick that's given anything, and again with a little more if the notes outgrow that. This room counts as used, and as part of what a left-out file needs, though it can be more than the note takes in the end.
-- Once a stick is marked, that room stays set aside from month to month, even if the notes get shorter. Unticking the box gives it back, and plans again if there was any. Otherwise the box or a stick's new name leaves the plan as it is, unless a note then wouldn't fit. Until room that was newly set aside has been marked, it follows the notes' length, so a new name can change the plan for full sticks.
+- **A check** treats a recorded note like a recorded copy. It also takes a file with the planned note's name and size for that note, so it can't see a change that keeps the size. If no note was recorded, a file of that name and another size may be someone's own, so it's a stranger. A script replaces a file of the note's name that no check has found, as it does at a library path.
+- **It counts against the capacity,** in the stick's blocks. No stick goes without its note or is overfilled for it, so a file may move or be left out. If the notes fit beside the plan, ticking the box moves nothing. If one doesn't, the page plans again from what's recorded, with room for the longest note set aside on each stick that's given anything, and again with a little more if the notes outgrow that. This room counts as used, and as part of what a left-out file needs, though it can be more than the note takes in the end.
+- Once a stick is marked, or recorded by a clean check, that room stays set aside from month to month, even if the notes get shorter. Unticking the box gives it back, and plans again if there was any. Otherwise the box or a stick's new name leaves the plan as it is, unless a note then wouldn't fit. Until room that was newly set aside has been marked, or kept with its plan through a loan or a return, it follows the notes' length, so a new name can change the plan for full sticks.
 
 ## Other things you'd notice
 

@@ -3,12 +3,13 @@ import json { Json }
 import ./example
 import ./listing/faults { Problem }
 import ./listing/listing { FilePath, Listing, folders_in, has_only_files }
-import ./planning/planner { Priority, make_plan }
+import ./planning/planner { Priority, make_plan, make_room_for_notes }
 import ./rules/changes { Changes, Record, has_same_files, record_of, with_dates }
-import ./rules/check { Check }
+import ./rules/check { Check, is_clean }
 import ./rules/job { Job }
 import ./rules/marks { Mark, Marks }
-import ./rules/notes { Note }
+import ./rules/outline { Outline }
+import ./rules/plan { Plan }
 import ./rules/stick { Stick }
 import ./sizes { ByteCount }
 
@@ -26,17 +27,53 @@ pub data Setup {
 pub Setup is Json
 
 // What a plan starts from, beside the listing, the marks and the sticks.
-pub data Basis { record: Frozen<Record>, priority: Priority }
+pub data Basis {
+  record: Frozen<Record>,
+  priority: Priority,
+  // The ids of the sticks that were away. In an older project, they're the ones that are now.
+  away: List<Size>? = none,
+  // This may be more than the setup's, if no stick has been marked since room was made.
+  note_room: ByteCount = 0,
+}
+
 pub Basis is Json
 
-// A plan that some sticks have been marked for. Planning from the new record could move things, so
-// the old basis stands for as long as the setup does.
+// The plan's sticks are away if they were when it was made, so ask the setup where they are now.
+// `note_room` is the setup's.
+pub fn Basis.plan(self, outline: Frozen<Outline>, sticks: [Stick], note_room: Size?) -> Plan {
+  as_they_were = sticks.map(stick => Stick {
+    ..stick,
+    is_away: @away?.has(stick.id) else stick.is_away,
+    note_room: note_room.map(room => max(room, @note_room)),
+  })
+
+  make_plan(Job(outline, as_they_were), @record.value, @priority)
+}
+
+// The plan that's on the page, with the basis that gives it again.
+pub type Showing { pub readonly plan: Plan, pub readonly basis: Basis }
+
+fn Showing.new(plan: Plan, basis: Basis) -> Showing {
+  Showing {
+    plan,
+    basis: Basis { ..basis, away: ids_away(plan.sticks()), note_room: plan.note_room() },
+  }
+}
+
+pub fn ids_away(sticks: [Stick]) -> List<Size> { sticks.filter(it => it.is_away).map(it => it.id) }
+
+// A plan that's being carried out. Planning from the new record, or for the sticks that are at hand
+// now, could move things, so the old basis stands for as long as the setup does.
 pub data Round { basis: Basis, setup: Setup }
 pub Round is Json
 
 pub fn Setup.basis(self, record: Frozen<Record>, round: Round?) -> Basis {
   if round is some(it) and it.setup == @for_planning() { return it.basis }
-  Basis { record, priority: @priority }
+  @new_basis(record)
+}
+
+fn Setup.new_basis(self, record: Frozen<Record>) -> Basis {
+  Basis { record, priority: @priority, away: ids_away(@sticks), note_room: @note_room }
 }
 
 // Names and notes change a plan only by the room that's set aside.
@@ -142,28 +179,57 @@ pub fn Project.basis(self) -> Basis { @setup.basis(@record, @round) }
 pub fn Project.set_notes(edit self, leaves_notes: Bool) {
   @setup.leaves_notes = leaves_notes
   @setup.note_room = 0
+  if @round is some(round) and round.basis.note_room > 0 { @round = none }
 }
 
-// This comes before marking, with the room of the plan that's showing. If that's more than before,
-// the plan was made from the record and not from the round.
-pub fn Project.keep_note_room(edit self, note_room: ByteCount) {
-  if note_room == @setup.note_room { return }
-  @setup.note_room = note_room
-  @round = none
+// Plans for the same outline and sticks as `other`.
+fn Project.plan_like(self, other: Plan, basis: Basis) -> Plan {
+  basis.plan(other.outline, other.sticks(), @setup.room_for_notes())
+}
+
+// `first` is the plan from the project's basis. A note that doesn't fit ends the round, so that the
+// sticks which were marked keep what they can.
+pub fn Project.showing(self, first: Plan) -> Showing {
+  claim result.plan.has_room_for_notes()
+  claim if first.has_room_for_notes() { identical(result.plan, first) }
+
+  if first.has_room_for_notes() { return Showing(first, @basis()) }
+  basis = @setup.new_basis(@record)
+  start = if basis.away == ids_away(first.sticks()) { first } else { @plan_like(first, basis) }
+  Showing(make_room_for_notes(start, @record.value, basis.priority), basis)
+}
+
+// Keeps the plan that's showing through a change that has just been made.
+fn Project.keep(edit self, showing: Showing) {
+  @round = Round { basis: showing.basis, setup: @setup.for_planning() }
+}
+
+// The plan is made from what it was made from before, unless no stick has anything left to do.
+spec fn Project.stands_by(self, showing: Showing) -> Bool {
+  @basis() == showing.basis
+    or every stick in @setup.sticks { @is_done(stick, record_of(showing.plan)) }
 }
 
 pub fn Setup.is_at_hand(self, id: Size) -> Bool {
   not @sticks.any(it => it.id == id and it.is_away)
 }
 
-// Here and below, `planned` is the record of the plan that's showing.
-pub fn Project.set_away(edit self, id: Size, is_away: Bool, planned: Record) {
+pub fn Project.set_away(edit self, id: Size, is_away: Bool, showing: Showing) {
   claim identical(@record, old @record)
   claim @setup.sticks.map(stick => stick.id) == old @setup.sticks.map(stick => stick.id)
 
+  // A return leaves the plan as it is, and so does lending a stick that has nothing to do.
+  claim every stick in old @setup.sticks {
+    if stick.id == id and (not is_away or @is_done(stick, record_of(showing.plan))) {
+      @basis() == showing.basis
+    }
+  }
+
   at = @setup.sticks.find_where(stick => stick.id == id) else return
+  planned = record_of(showing.plan)
   @setup.sticks[at].is_away = is_away
   if is_away { @end_repack_if_done(planned) }
+  if not is_away or @is_done(@setup.sticks[at], planned) { @keep(showing) }
 }
 
 pub fn Project.wipe(edit self, id: Size) {
@@ -180,15 +246,15 @@ pub fn Project.known_on(self, id: Size) -> Check {
   Check { copies: @record.get(id) else Map(), strangers: @strangers.get(id) else Map() }
 }
 
-// Replaces a stick's record with what a listing of it found. `note` is the one that's planned for
-// it.
-pub fn Project.use_check(edit self, id: Size, found: Listing, planned: Record, note: Note? = none) {
+// Replaces a stick's record with what a listing of it found.
+pub fn Project.use_check(edit self, id: Size, found: Listing, showing: Showing) {
   claim every other: Size {
     other == id or @known_on(other) == (old self).known_on(other)
   }
 
   claim if old @setup.sticks.any(stick => stick.id == id and not stick.is_away) {
     every path: FilePath {
+      note = showing.plan.note_for(id)
       @known_on(id)
         .sorts(path, found.get(path)?.size, (old self).known_on(id), @listing.value, note)
     }
@@ -196,24 +262,39 @@ pub fn Project.use_check(edit self, id: Size, found: Listing, planned: Record, n
     identical(self, old self)
   }
 
+  // A clean check leaves the plan as it is.
+  spec given = record_of(showing.plan).get(id) else Map()
+  claim if is_clean(found, given, (old self).known_on(id).strangers) {
+    identical(self, old self) or @stands_by(showing)
+  }
+
+  claim identical(@setup.sticks, old @setup.sticks) and identical(@setup.marks, old @setup.marks)
+  claim identical(@listing, old @listing)
+
   if not @setup.sticks.any(stick => stick.id == id and not stick.is_away) { return }
-  check = Check(found, @known_on(id), @listing.value, note)
-  if check == @known_on(id) { return }
+  (known, planned) = (@known_on(id), record_of(showing.plan))
+  check = Check(found, known, @listing.value, showing.plan.note_for(id))
+  if check == known { return }
   @record.edit_value(record => record[id] = check.copies)
   @strangers.edit_value(strangers => strangers[id] = check.strangers)
-  @round = none
-  @end_repack_if_done(planned)
+  if is_clean(found, planned.get(id) else Map(), known.strangers) {
+    @go_on_with(showing, planned)
+  } else {
+    @round = none
+    @end_repack_if_done(planned)
+  }
 }
 
 // Records every stick that's at hand.
-pub fn Project.mark_as_copied(edit self, planned: Record) {
+pub fn Project.mark_as_copied(edit self, showing: Showing) {
   claim every id: Size {
-    @record.get(id) == if @setup.is_at_hand(id) { planned.get(id) } else { (old @record).get(id) }
+    @record.get(id)
+      == if @setup.is_at_hand(id) { record_of(showing.plan).get(id) } else { (old @record).get(id) }
   }
 
   claim identical(@unusable, old @unusable) and identical(@strangers, old @strangers)
 
-  basis = @basis()
+  planned = record_of(showing.plan)
   var record = planned.filter((id, _) => @setup.is_at_hand(id))
   for id, files in @record.value {
     if not @setup.is_at_hand(id) { record[id] = files }
@@ -221,12 +302,12 @@ pub fn Project.mark_as_copied(edit self, planned: Record) {
 
   @record = Frozen.of(record)
   @setup.priority = :least_copying
+  @setup.note_room = showing.basis.note_room
   is_waiting = @setup.sticks.any(stick => stick.is_away and not @is_done(stick, planned))
-  @round = if is_waiting { Round { basis, setup: @setup.for_planning() } } else { none }
+  if is_waiting { @keep(showing) } else { @round = none }
 }
 
-// `job` is what the plan was made for.
-pub fn Project.mark_one_as_copied(edit self, id: Size, planned: Record, job: Job) {
+pub fn Project.mark_one_as_copied(edit self, id: Size, showing: Showing) {
   claim every other: Size {
     other == id or @record.get(other) == (old @record).get(other)
   }
@@ -234,20 +315,28 @@ pub fn Project.mark_one_as_copied(edit self, id: Size, planned: Record, job: Job
   claim identical(@strangers, old @strangers)
   claim if not old @setup.is_at_hand(id) { identical(self, old self) }
 
-  // What the plan is made from stays, unless no stick has anything left to do.
   claim identical(@setup.sticks, old @setup.sticks) and identical(@setup.marks, old @setup.marks)
   claim identical(@listing, old @listing)
-  claim @basis() == old @basis() or every stick in @setup.sticks { @is_done(stick, planned) }
-  claim if old @setup.is_at_hand(id) and planned.has(id) { @record.get(id) == planned.get(id) }
+  claim identical(self, old self) or @stands_by(showing)
+  claim if old @setup.is_at_hand(id) and record_of(showing.plan).get(id) is some(given) {
+    @record.get(id) == given
+  }
 
   if not @setup.is_at_hand(id) { return }
+  planned = record_of(showing.plan)
   files = planned.get(id) else return
-  basis = @basis()
   @record.edit_value(record => record[id] = files)
+  @go_on_with(showing, planned)
+}
+
+// This follows the recording of one stick with what the plan gives it. Here and below, `planned` is
+// the record of the plan that's showing.
+fn Project.go_on_with(edit self, showing: Showing, planned: Record) {
+  @setup.note_room = showing.basis.note_room
   @end_repack_if_done(planned)
   is_over = @setup.sticks.all(stick => @is_done(stick, planned))
-    and record_of(make_plan(job, @record.value)) == planned
-  @round = if is_over { none } else { Round { basis, setup: @setup.for_planning() } }
+    and record_of(@plan_like(showing.plan, @setup.new_basis(@record))) == planned
+  if is_over { @round = none } else { @keep(showing) }
 }
 
 // Repacking is chosen for one round only, so next month things are left where they are again.

@@ -3,18 +3,14 @@ import ./example
 import ./listing/listing { Version, total_size }
 import ./lists { Line }
 import ./planning/model { Model }
-import ./planning/planner { make_room_for_notes }
 import ./planning/real_scenes { RealScene }
 import ./rules/changes { Changes, changes_for }
 import ./rules/fixtures { files, sticks }
 import ./rules/library { Library }
-import ./rules/outline { Outline }
-import ./rules/plan { Plan }
-import ./rules/stick { with_note_room }
 
 fn copied_example() -> Project {
   var project = example.first_visit()
-  project.mark_as_copied(Map.of(project.setup.sticks, stick => (stick.id, files("1 a"))))
+  project.record = Frozen.of(Map.of(project.setup.sticks, stick => (stick.id, files("1 a"))))
   project
 }
 
@@ -102,6 +98,7 @@ fn changes_to_first_stick(project: Project) -> Changes {
 
 test "a file is copied if it changed since the last listing, and not if it's listed as before" {
   var project = Project.empty(), before = (0, Text(""))
+  project.setup.sticks = sticks([9])
   for _ in 0..4 {
     (size, date) = (each(1, 2), Text(each("", "May", "June")))
     project.use_listing(files("{size}\t{date}\ta"), [])
@@ -111,35 +108,37 @@ test "a file is copied if it changed since the last listing, and not if it's lis
     if (size, date) == before { expect not is_copied }
 
     // The button is disabled when there's nothing to do.
-    if is_copied {
-      project.mark_as_copied(Map.of([0], id => (id, project.listing.value)))
-    }
+    if is_copied { mark_all(edit project) }
 
     before = (size, date)
   }
 }
 
-fn job_of(project: Project) -> Job {
-  outline = Outline(Frozen.of(Library(project.listing.value)), project.setup.marks)
+fn showing_of(project: Project) -> Showing {
+  outline = Frozen.of(Outline(Frozen.of(Library(project.listing.value)), project.setup.marks))
   all = with_strangers(project.setup.sticks, project.strangers.value)
-  Job(Frozen.of(outline), with_note_room(all, project.setup.room_for_notes()))
+  project.showing(project.basis().plan(outline, all, project.setup.room_for_notes()))
 }
 
-fn plan_of(project: Project) -> Plan {
-  plan = make_plan(job_of(project), project.basis().record.value, project.basis().priority)
-  make_room_for_notes(plan, project.record.value, project.setup.priority)
+fn plan_of(project: Project) -> Plan { showing_of(project).plan }
+
+fn mark_one(edit project: Project, id: Size) { project.mark_one_as_copied(id, showing_of(project)) }
+
+fn mark_all(edit project: Project) { project.mark_as_copied(showing_of(project)) }
+
+fn set_away(edit project: Project, id: Size, is_away: Bool) {
+  project.set_away(id, is_away, showing_of(project))
 }
 
-fn mark_one(edit project: Project, id: Size) {
-  plan = plan_of(project)
-  project.keep_note_room(plan.note_room())
-  project.mark_one_as_copied(id, record_of(plan), job_of(project))
+fn check(edit project: Project, id: Size, found: Listing) {
+  project.use_check(id, found, showing_of(project))
 }
 
 fn lists_in(project: Project) -> List<List<Line>> {
-  plan = plan_of(project)
-  changes = changes_for(plan, project.record.value)
-  plan.all_sticks().map(at => lists.to_do(plan, project.basis().record.value, at, changes[at]))
+  (showing, away) = (showing_of(project), ids_away(project.setup.sticks))
+  changes = changes_for(showing.plan, project.record.value)
+  showing.plan.all_sticks()
+    .map(at => lists.to_do(showing.plan, showing.basis.record.value, away, at, changes[at]))
 }
 
 // Marks the sticks at these positions in turn, with a reload after each, and expects nothing else
@@ -158,11 +157,11 @@ fn mark_in_order(edit project: Project, order: [Size]) {
 test "in any order, marking the example's sticks after a repack is like marking them all" {
   set_time_limit(120s)
   var project = example.first_visit()
-  project.mark_as_copied(record_of(plan_of(project)))
+  mark_all(edit project)
   project.listing = Frozen.of(example.next_month())
   project.setup.priority = :fewest_cuts
   var together = copy project
-  together.mark_as_copied(record_of(plan_of(project)))
+  mark_all(edit together)
 
   var waiting: List<Size> = [0, 1, 2, 3]
   order = [each(0..4), each(0..3), each(0..2), 0].map(pick => waiting.remove(pick))
@@ -216,8 +215,7 @@ test "on full sticks, a plan with notes leaves nothing to do once it's marked" (
   if is_singly {
     mark_in_order(edit project, plan.all_sticks())
   } else {
-    project.keep_note_room(plan.note_room())
-    project.mark_as_copied(planned)
+    mark_all(edit project)
     expect lists_in(project).all(lines => lines.is_empty())
   }
 
@@ -274,16 +272,16 @@ test "a thirteenth newcomer doesn't turn up in a list until all the sticks are m
   project.record = Frozen.of(Map.of(project.setup.sticks, it => (it.id, files(held[it.id]))))
   expect plan_of(project).left_out.size == 1
 
-  (planned, job) = (record_of(plan_of(project)), job_of(project))
-  for id in 0..26 { project.mark_one_as_copied(id, planned, job) }
+  showing = showing_of(project)
+  for id in 0..26 { project.mark_one_as_copied(id, showing) }
   expect lists_in(project).all(lines => lines.is_empty())
-  project.mark_as_copied(planned)
+  mark_all(edit project)
   expect plan_of(project).left_out.is_empty()
 }
 
 test "strangers go with a wipe, a removal or the example, and a backup can't record one" {
   var project = copied_example()
-  project.use_check(1, files("1 a, 2 theirs"), Map())
+  check(edit project, 1, files("1 a, 2 theirs"))
   backup = json.encode(project)
   expect Project.from_backup(backup) == project and project.strangers.value[1] == files("2 theirs")
   expect Project.from_backup(backup.replace(`"theirs"`, `"a"`)) is none
@@ -387,21 +385,6 @@ test "as sticks go out and come back, no list touches a stranger or overfills a 
     others = project.setup.sticks.filter(other => other.id != stick.id)
     expect others.all(other => project.known_on(other.id) == before.known_on(other.id))
   }
-}
-
-fn set_away(edit project: Project, id: Size, is_away: Bool) {
-  project.set_away(id, is_away, record_of(plan_of(project)))
-}
-
-fn check(edit project: Project, id: Size, found: Listing) {
-  plan = plan_of(project)
-  project.use_check(id, found, record_of(plan), plan.note_for(id))
-}
-
-fn mark_all(edit project: Project) {
-  plan = plan_of(project)
-  project.keep_note_room(plan.note_room())
-  project.mark_as_copied(record_of(plan))
 }
 
 fn changes_in(project: Project) -> List<Changes> {

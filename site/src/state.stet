@@ -5,13 +5,10 @@ import extra/undo { History }
 import ./example
 import ./listing/faults { Problem }
 import ./listing/listing { Listing }
-import ./planning/planner { make_plan, make_room_for_notes }
-import ./project { Project, Round, Setup, with_strangers }
-import ./rules/changes { Record, changes_for, record_of }
-import ./rules/job { Job }
+import ./project { Project, Round, Setup, Showing, ids_away, with_strangers }
+import ./rules/changes { Record, changes_for }
 import ./rules/library { Library }
 import ./rules/outline { Outline }
-import ./rules/stick { with_note_room }
 import ./rules/tally { Tally }
 
 // The project is saved in parts, so that ticking a box doesn't write out a huge listing again.
@@ -74,29 +71,25 @@ pub live tree = Frozen.of(Library(@files.value))
 live saved_sticks = @setup.sticks
 live sticks = with_strangers(@saved_sticks, @strangers.value)
 
-live current_job =
-  Job(Frozen.of(Outline(@tree, @setup.marks)), with_note_room(@sticks, @setup.room_for_notes()))
-
-live first_plan = make_plan(@current_job, @basis.record.value, @basis.priority)
-
-// A note that doesn't fit ends the round, so that the sticks which were marked keep what they can.
-live do_notes_fit = @first_plan.has_room_for_notes()
-
-pub live plan = if @do_notes_fit {
-  @first_plan
-} else {
-  make_room_for_notes(@first_plan, @record.value, @setup.priority)
-}
+live outline = Frozen.of(Outline(@tree, @setup.marks))
+live first_plan = @basis.plan(@outline, @sticks, @setup.room_for_notes())
+live showing = current().showing(@first_plan)
+pub live plan = @showing.plan
 
 // The record that the plan started from.
-pub live first_record = if @do_notes_fit { @basis.record } else { @record }
+pub live first_record = @showing.basis.record
+
+// The ids of the sticks that are away now. The plan has them as they were when it was made.
+pub live away = ids_away(@saved_sticks)
 
 pub live totals = Tally(@plan)
 pub live to_do = changes_for(@plan, @record.value)
 pub live lost_marks = @setup.marks.lost_in(@files.value)
 
 // The lists of a stick that's away have to wait.
-pub live to_do_now = @current_job.sticks_at_hand().map(stick => @to_do[stick])
+pub live to_do_now =
+  @plan.all_sticks().filter(at => not @saved_sticks[at].is_away).map(at => @to_do[at])
+
 pub live is_up_to_date = @to_do_now.all(it => it.is_empty())
 
 // The last stick was marked by itself, and the plan was kept since a new one would differ.
@@ -120,31 +113,26 @@ pub fn change(make_change: fn(edit Project)) {
   save(next)
 }
 
+// Makes a change that goes by the plan that's showing.
+pub fn change_by_plan(make_change: fn(edit Project, Showing)) {
+  now = @showing
+  change(project => make_change(edit project, now))
+}
+
 pub fn mark_as_copied() {
-  (planned, room) = (record_of(@plan), @plan.note_room())
-  change(project => {
-    project.keep_note_room(room)
-    project.mark_as_copied(planned)
-  })
+  change_by_plan((project, now) => project.mark_as_copied(now))
 }
 
 pub fn mark_one_as_copied(id: Size) {
-  (planned, room) = (record_of(@plan), @plan.note_room())
-  job = if @do_notes_fit { @current_job } else { Job(@plan.outline, @plan.sticks()) }
-  change(project => {
-    project.keep_note_room(room)
-    project.mark_one_as_copied(id, planned, job)
-  })
+  change_by_plan((project, now) => project.mark_one_as_copied(id, now))
 }
 
 pub fn set_away(id: Size, is_away: Bool) {
-  planned = record_of(@plan)
-  change(project => project.set_away(id, is_away, planned))
+  change_by_plan((project, now) => project.set_away(id, is_away, now))
 }
 
 pub fn use_check(id: Size, found: Listing) {
-  (planned, note) = (record_of(@plan), @plan.note_for(id))
-  change(project => project.use_check(id, found, planned, note))
+  change_by_plan((project, now) => project.use_check(id, found, now))
 }
 
 // Puts another project in this one's place, which also writes over any part that was damaged.

@@ -35,6 +35,17 @@ pub fn Check.new(found: Listing, before: Check, library: Listing, note: Note? = 
   check
 }
 
+// Whether a check found just a stick's planned files and its known strangers, each at its size.
+pub fn is_clean(found: Listing, planned: Listing, strangers: Listing) -> Bool {
+  claim result == every path: FilePath {
+    found.get(path)?.size == (planned.get(path) else strangers.get(path))?.size
+  }
+
+  found.all((path, it) => it.size == (planned.get(path) else strangers.get(path))?.size)
+    and planned.all((path, _) => found.has(path))
+    and strangers.all((path, _) => found.has(path))
+}
+
 // A file of another size may be someone's own, though it has the note's name.
 fn as_note(note: Note?, path: Str, size: Int) -> Version? {
   if note is some(it) and it.path == path and it.text.size == size { it.version() } else { none }

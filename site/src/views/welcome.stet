@@ -2,7 +2,6 @@
 import icons { Icon }
 import ../example
 import ../project { Project }
-import ../rules/changes { record_of }
 import ../state
 import ./sections
 
@@ -28,9 +27,8 @@ pub view ExampleNote() {
 }
 
 fn skip_a_month() {
-  done = record_of(state.plan)
-  state.change(project => {
-    project.mark_as_copied(done)
+  state.change_by_plan((project, showing) => {
+    project.mark_as_copied(showing)
     project.round = none
     project.listing = Frozen.of(example.next_month())
   })
