@@ -63,6 +63,7 @@ They use a few words in a set way. A file is *chosen* unless you skipped it or a
 - Marking or checking one stick keeps the listing, the marks and the sticks. Until every stick is done, marking it or a clean check also keeps what the plan started from: the old record, the choice of repacking, which sticks were away, and the notes' room. So does a return, or lending a stick that has nothing to do. That the plan then stays the same is only tested.
 - A check takes each file that it finds for a copy or a stranger, and never both, by the rules for checks and notes below. It records nothing that it didn't find.
 - Using a listing ends the example and any repack, and keeps your sticks and the box for notes. Outside the example, it also keeps your marks, each stick's strangers, and the paths and sizes in its record.
+- An unchanged listing keeps what the plan started from, if the page has noted that a stick is marked for that plan and no repack ends. Noting that is only tested. Any other listing starts from the record.
 - A listing's reported lines replace the last listing's, and *Mark all as copied* leaves them alone.
 - The lost marks are just those whose path the listing lacks, and the whole and index marks whose path is a file. Forgetting one removes no other mark.
 
@@ -94,7 +95,7 @@ These are **only tested**:
 - Rounding to blocks, NTFS's records, FAT32's tables of names, refused names, dates, and the figures for each branch. Generated plans, for any mix of formats and over several months, are compared with a slow model that goes by paths.
 - Matching an index's names.
 - That an away stick keeps what it holds, and that new material waits only to save a cut. Generated plans are compared with the slow model.
-- That marking a stick leaves the others' lists word for word, in any order and after a reload, and when a repack ends. Also that no order of marks, clean checks, loans of finished sticks and returns changes the plan.
+- That marking a stick leaves the others' lists word for word, in any order and after a reload, and when a repack ends. Also that no order of marks, clean checks, loans of finished sticks, returns and unchanged listings changes the plan.
 - That no stranger is ever recorded as a copy as sticks are lent, changed, checked and marked over the months, which is what keeps it off the delete lists. Also the room for strangers' folders, which stranger a reason names, and a check's preview.
 - Each note's text, which is compared with the slow model's, and that the scripts carry the bytes that are downloaded. Also that the tries at making room end, that marking keeps the room and so the plan, that a full stick has nothing more to do once it's marked, and that a new name then moves nothing unless a note outgrows its stick.
 - The wording of each reason and of the advice, and that a name is blamed before FAT32's limits.
@@ -146,8 +147,9 @@ All of this follows Undo, and is saved and backed up. In a project from before, 
 - A *clean* check, which finds just the stick's planned files and its note, at their planned sizes, and the strangers that were known, at the sizes that they had.
 - Marking away a stick that has nothing to do. What it already holds isn't waiting, so the others may still delete that.
 - Marking a stick back.
+- Using an unchanged listing, once a stick is marked or cleanly checked for the plan, unless that ends a repack or the example.
 
-The page plans again from what's recorded when you change the listing, a mark, the choice of repacking, or a stick's capacity, label or format. It does so too when you add, remove or wipe a stick, lend one that has something to do, or use any other check that changes a record, and it may to make room for a note. Marking or checking the last stick plans again only if that would give no stick anything to do. Otherwise *Mark all as copied* stays enabled, and does it.
+The page plans again from what's recorded when you use any other listing, or change a mark, the choice of repacking, or a stick's capacity, label or format. It does so too when you add, remove or wipe a stick, lend one that has something to do, or use any other check that changes a record, and it may to make room for a note. Marking or checking the last stick plans again only if that would give no stick anything to do. Otherwise *Mark all as copied* stays enabled, and does it.
 
 **A stick that's away** is still planned for, but its lists wait. It offers no script, and can't be marked as copied, checked or wiped. *Mark all as copied* passes over it, and the counts of what's to do leave it out. These rules go by which sticks are away when the plan is made:
 

@@ -64,7 +64,13 @@ pub fn ids_away(sticks: [Stick]) -> List<Size> { sticks.filter(it => it.is_away)
 
 // A plan that's being carried out. Planning from the new record, or for the sticks that are at hand
 // now, could move things, so the old basis stands for as long as the setup does.
-pub data Round { basis: Basis, setup: Setup }
+pub data Round {
+  basis: Basis,
+  setup: Setup,
+  // Some stick has been recorded for the plan, or none needs to be.
+  is_marked: Bool = true,
+}
+
 pub Round is Json
 
 pub fn Setup.basis(self, record: Frozen<Record>, round: Round?) -> Basis {
@@ -199,9 +205,12 @@ pub fn Project.showing(self, first: Plan) -> Showing {
   Showing(make_room_for_notes(start, @record.value, basis.priority), basis)
 }
 
-// Keeps the plan that's showing through a change that has just been made.
-fn Project.keep(edit self, showing: Showing) {
-  @round = Round { basis: showing.basis, setup: @setup.for_planning() }
+// Keeps the plan that's showing through a change that has just been made. Here and below, `planned`
+// is that plan's record.
+fn Project.keep(edit self, showing: Showing, planned: Record) {
+  is_marked =
+    showing.basis.record != @record or @setup.sticks.all(stick => @is_done(stick, planned))
+  @round = Round { basis: showing.basis, setup: @setup.for_planning(), is_marked }
 }
 
 // The plan is made from what it was made from before, unless no stick has anything left to do.
@@ -229,7 +238,7 @@ pub fn Project.set_away(edit self, id: Size, is_away: Bool, showing: Showing) {
   planned = record_of(showing.plan)
   @setup.sticks[at].is_away = is_away
   if is_away { @end_repack_if_done(planned) }
-  if not is_away or @is_done(@setup.sticks[at], planned) { @keep(showing) }
+  if not is_away or @is_done(@setup.sticks[at], planned) { @keep(showing, planned) }
 }
 
 pub fn Project.wipe(edit self, id: Size) {
@@ -304,7 +313,7 @@ pub fn Project.mark_as_copied(edit self, showing: Showing) {
   @setup.priority = :least_copying
   @setup.note_room = showing.basis.note_room
   is_waiting = @setup.sticks.any(stick => stick.is_away and not @is_done(stick, planned))
-  if is_waiting { @keep(showing) } else { @round = none }
+  if is_waiting { @keep(showing, planned) } else { @round = none }
 }
 
 pub fn Project.mark_one_as_copied(edit self, id: Size, showing: Showing) {
@@ -329,14 +338,13 @@ pub fn Project.mark_one_as_copied(edit self, id: Size, showing: Showing) {
   @go_on_with(showing, planned)
 }
 
-// This follows the recording of one stick with what the plan gives it. Here and below, `planned` is
-// the record of the plan that's showing.
+// This follows the recording of one stick with what the plan gives it.
 fn Project.go_on_with(edit self, showing: Showing, planned: Record) {
   @setup.note_room = showing.basis.note_room
   @end_repack_if_done(planned)
   is_over = @setup.sticks.all(stick => @is_done(stick, planned))
     and record_of(@plan_like(showing.plan, @setup.new_basis(@record))) == planned
-  if is_over { @round = none } else { @keep(showing) }
+  if is_over { @round = none } else { @keep(showing, planned) }
 }
 
 // Repacking is chosen for one round only, so next month things are left where they are again.
@@ -360,6 +368,17 @@ pub fn Project.marks_lost_by(self, listing: Listing) -> List<Mark> {
   if @is_the_example() { [] } else { @setup.marks.lost_in(listing) }
 }
 
+// The same listing is no reason to give up a plan that a stick is marked for, unless it's the end
+// of a repack or of the example.
+fn Project.keeps_plan_for(self, listing: Listing) -> Bool {
+  round = @round else return false
+  round.is_marked
+    and round.setup == @setup.for_planning()
+    and @setup.priority == :least_copying
+    and listing == @listing.value
+    and not @is_the_example()
+}
+
 // Takes someone's own listing. If it replaces the example's, the example's marks go, and so does
 // its record, which would ask them to delete files that they never had. So do its strangers,
 // which were only strangers to the example.
@@ -368,12 +387,14 @@ pub fn Project.use_listing(edit self, listing: Listing, unusable: List<Problem>)
   claim @unusable.value == unusable
   claim identical(@setup.sticks, old @setup.sticks)
     and @setup.leaves_notes == old @setup.leaves_notes
-  claim @setup.priority == :least_copying and @round is none
+  claim @setup.priority == :least_copying
+  claim if old @keeps_plan_for(listing) { @basis() == old @basis() } else { @round is none }
   claim old @setup.is_example
     or (identical(@setup.marks, old @setup.marks)
       and has_same_files(@record.value, old @record.value)
       and identical(@strangers, old @strangers))
 
+  keeps_plan = @keeps_plan_for(listing)
   if @is_the_example() {
     setup = Setup { sticks: @setup.sticks, leaves_notes: @setup.leaves_notes, note_room: 0 }
     self = Project { ..Project.empty(), setup }
@@ -383,8 +404,13 @@ pub fn Project.use_listing(edit self, listing: Listing, unusable: List<Problem>)
   @setup.priority = :least_copying
   @record = Frozen.of(with_dates(@record.value, @listing.value))
 
-  @round = none
   @setup.is_example = false
+  @round = if keeps_plan and @round is some(it) {
+    Round { ..it, setup: @setup.for_planning() }
+  } else {
+    none
+  }
+
   @listing = Frozen.of(listing)
   @unusable = Frozen.of(unusable)
 }

@@ -5,7 +5,7 @@ import ./lists { Line }
 import ./planning/model { Model }
 import ./planning/real_scenes { RealScene }
 import ./rules/changes { Changes, changes_for }
-import ./rules/fixtures { files, sticks }
+import ./rules/fixtures { files, files_on, sticks }
 import ./rules/library { Library }
 
 fn copied_example() -> Project {
@@ -447,4 +447,63 @@ test "in any order, errands that bring no news leave every stick's plan" (seed: 
     expect record_of(plan_of(project)) == planned
     for other, changes in changes_in(project) { expect other == number or changes == before[other] }
   }
+}
+
+fn loads_in(project: Project) -> List<Text> { plan_of(project).loads.map(files_on) }
+
+fn listed_on(capacities: [Int], listing: Str) -> Project {
+  var project = Project { ..Project.empty(), setup: Setup { sticks: sticks(capacities) } }
+  project.use_listing(files(listing), [])
+  project
+}
+
+test "until a stick is marked, the same listing plans again for a stick that has come back" {
+  var project = listed_on([100, 30, 30], "30 a, 20 b")
+  set_away(edit project, 0, true)
+  set_away(edit project, 0, false)
+  expect loads_in(project) == ["", "a", "b"]
+
+  is_marked = each(false, true)
+  if is_marked { check(edit project, 1, files("30 a")) }
+  project.use_listing(files("20 b, 30 a"), [])
+  expect loads_in(project) == if is_marked { ["", "a", "b"] } else { ["a b", "", ""] }
+}
+
+test "a check that finds anything else plans again" {
+  var project = listed_on([150, 120], "30 Go/a, 70 Go/b, 70 Go/c")
+  check(edit project, 0, files("1 theirs"))
+  mark_one(edit project, 0)
+  expect loads_in(project) == ["Go/b Go/c", "Go/a"] and project.round is not none
+  found = each(
+    "70 Go/b, 70 Go/c",
+    "70 Go/b, 70 Go/c, 2 theirs",
+    "70 Go/b, 70 Go/c, 1 theirs, 0 more",
+    "70 Go/b, 70 Go/c, 1 theirs, 30 Go/a",
+    "70 Go/b, 69 Go/c, 1 theirs",
+    "70 Go/b, 1 theirs",
+  )
+  check(edit project, 0, files(found))
+  expect project.basis().record == project.record
+}
+
+test "a loan keeps the room that was made for notes, and unticking the box gives it back" {
+  var project = listed_on([1122, 1000, 0], "600 a/x, 500 b/x")
+  project.set_notes(true)
+  set_away(edit project, 2, true)
+  expect loads_in(project) == ["a/x", "b/x", ""] and project.setup.note_room == 0
+  project.set_notes(false)
+  expect loads_in(project) == ["a/x b/x", "", ""]
+}
+
+test "a round from before loans were kept opens with its plan, and keeps it through a return" {
+  var project = listed_on([100, 30, 30], "30 a, 20 b")
+  set_away(edit project, 0, true)
+  mark_one(edit project, 1)
+  backup = json.encode(project)
+  older = backup.replace(`,"away":[0],"note_room":0`, "").replace(`,"is_marked":true`, "")
+  project = Project.from_backup(older) else panic("a backup was refused")
+  expect project.basis().away is none and loads_in(project) == ["", "a", "b"]
+  set_away(edit project, 0, false)
+  project.use_listing(copy project.listing.value, [])
+  expect loads_in(project) == ["", "a", "b"]
 }
