@@ -86,3 +86,16 @@ test "repacking moves nothing unless fewer folders end up cut" {
   expect update(["1 a/x", "6 a/y", "6 a/z"], outline, [9, 9, 9], priority: :fewest_cuts)
     == ["", "", ""]
 }
+
+test "a file that two sticks are recorded with stays on the one that can keep it" {
+  outline = marked("30 a, 50 Go/b, 80 Py/c, 60 Py/new")
+  expect update(["30 a, 50 Go/b, 50 Py/c", "", "30 a, 60 Py/new"], outline, [150, 40, 100])
+    == ["-a +Py/c", "", ""]
+}
+
+test "a stick gives up what another has too, before it gives up its own" {
+  expect update(["50 a, 5 b", "50 a", ""], marked("50 a, 10 b"), [55, 50, 50]) == ["-a +b", "", ""]
+  outline = marked("30 Py/a, 40 b, 60 Go/c, 60 Py/new")
+  expect update(["30 Py/a, 20 b, 60 Go/c", "30 Py/a", "40 b"], outline, [120, 40, 40])
+    == ["-Py/a -b +Py/new", "", ""]
+}

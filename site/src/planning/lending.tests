@@ -202,3 +202,13 @@ test "no branch's new files wait if a stick at hand could take them without anot
     }
   }
 }
+
+test "a file that an away stick already has needn't be copied to stay at hand" {
+  outline = marked("30 a, 60 b")
+  expect divide(["30 a", "30 a, 40 b", ""], outline, [30, 60, 30]) == ["a", "b", ""]
+
+  // It does stay where there's room, and it moves at hand if the away stick's copy won't do.
+  expect divide(["30 a", "30 a, 40 b", ""], outline, [30, 90, 30]) == ["", "a b", ""]
+  expect divide(["20 a", "30 a, 40 b", ""], outline, [30, 60, 30]) == ["", "b", "a"]
+  expect divide(["30 a", "30 a, 40 b", ""], outline, [29, 60, 30]) == ["", "b", "a"]
+}

@@ -91,7 +91,7 @@ fn after_a_loan(megabytes: [Int], before: Str, after: Str) -> BrowserTab {
   tab
 }
 
-test "a stick's return doesn't undo copying, and nor does the same listing" {
+test "a stick's return doesn't undo copying, and nor does the same listing or a new plan" {
   set_time_limit(120s)
   before = "30 MB a, 50 MB Go/b, 50 MB Py/c"
   after = "30 MB a, 50 MB Go/b, 80 MB Py/c, 60 MB Py/new"
@@ -100,6 +100,8 @@ test "a stick's return doesn't undo copying, and nor does the same listing" {
   expect all_lists(tab) == expected
   use_listing(tab, dated(after))
   expect all_lists(tab) == expected
+  check(tab, "A", "{before}, 1 MB theirs")
+  expect all_lists(tab) == expected and tab.is_visible("1 stranger (1 MB)")
 }
 
 test "a file that was waiting for a stick isn't left out when that returns" {
