@@ -1,0 +1,61 @@
+// Plans that start from work that's half done, in which a file may be recorded on two sticks.
+import random
+import ../rules/changes { Record, record_of }
+import ../rules/stick { Stick }
+import ./model { Model }
+import ./planner { make_plan }
+import ./real_scenes { RealScene }
+
+// Each month's lists are carried out for only some of the sticks.
+fn half_done(seed: u64) -> (RealScene, Record) {
+  var rng = random.new(seed), record: Record = Map()
+  var scene = if rng.below(4) == 0 { RealScene.draw(edit rng) } else { RealScene.tight(edit rng) }
+  for _ in 0..4 {
+    from: Record = if rng.below(2) == 0 { Map() } else { copy record }
+    for id, files in record_of(make_plan(scene.job(), from)) {
+      if rng.below(2) == 0 { record[id] = files }
+    }
+
+    if rng.below(2) == 0 { scene.grow(edit rng) }
+  }
+
+  if rng.below(2) == 0 { scene.lend(edit rng) }
+  (scene, record)
+}
+
+fn paths_on(record: Record, stick: Stick) -> List<Text> {
+  (record.get(stick.id) else Map()).map((path, _) => Text(path))
+}
+
+// Keeping this file on an away stick would leave something from a stick at hand waiting.
+fn would_wait(model: Model, record: Record, stick: Stick, file: Str) -> Bool {
+  stick.is_away and model.company(file).filter(path => model.is_file(path)).any(path => {
+    is_at_hand = model.scene.sticks.any(it => not it.is_away and paths_on(record, it).has(path))
+    is_at_hand and record.get(stick.id)?.get(path) != model.scene.files[path]
+  })
+}
+
+test "a file that two sticks are recorded with moves only if neither can keep it" (
+  seed: u64,
+  has_spare: Bool,
+) {
+  var (scene, record) = half_done(seed)
+
+  // With a spare stick no room has to be made, so a newcomer can't excuse a move.
+  if has_spare {
+    scene.sticks.push(Stick { id: 99, name: "Spare", capacity: 1 << 40, format: :exact })
+  }
+
+  (model, planned) = (Model(scene), record_of(make_plan(scene.job(), record)))
+  for file in model.chosen_files().filter(file => not model.is_in_index(file)) {
+    holders = scene.sticks.filter(stick => paths_on(record, stick).has(file))
+    if holders.size < 2 or holders.any(stick => paths_on(planned, stick).has(file)) { continue }
+    for stick in holders.filter(stick => not would_wait(model, record, stick, file)) {
+      staying = paths_on(planned, stick).filter(path => {
+        not has_spare or (paths_on(record, stick).has(path) and not model.is_in_index(path))
+      })
+
+      expect not model.can_hold(stick, (staying + [file]).flat_map(path => model.company(path)))
+    }
+  }
+}
