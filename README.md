@@ -47,7 +47,7 @@ They use a few words in a set way. A file is *chosen* unless you skipped it or a
 - The reason is true. It's one of these: there are no sticks; each is too small even when empty; each that's large enough refuses the file or folder that's named; one that's large enough refuses it because of its strangers; or one would take it if it were empty.
 - No stick is given anything that it refuses, or anything from under a folder that it refuses. So FAT32 gets no file of 4 GiB or more, and nothing from under a folder whose table of names is estimated at over 2 MiB.
 - No stick is given a file that clashes with one of its strangers.
-- When a plan is made, a chosen file that's recorded on a stick at hand stays on one at hand, unless none of those could store it in the room that the plan leaves there. An index that's also recorded on an away stick is exempt.
+- When a plan is made, a chosen file that's recorded on a stick at hand stays on one at hand, unless none of those could store it in the room that the plan leaves there. It may be left on an away stick that already has it as it's listed, and an index that's also recorded on an away stick is exempt.
 
 **The lists**
 
@@ -95,6 +95,7 @@ These are **only tested**:
 - Rounding to blocks, NTFS's records, FAT32's tables of names, refused names, dates, and the figures for each branch. Generated plans, for any mix of formats and over several months, are compared with a slow model that goes by paths.
 - Matching an index's names.
 - That an away stick keeps what it holds, and that new material waits only to save a cut. Generated plans are compared with the slow model.
+- That a file which two sticks are recorded with moves only if neither can keep it. Plans from generated records of half-done work are compared with the slow model.
 - That marking a stick leaves the others' lists word for word, in any order and after a reload, and when a repack ends. Also that no order of marks, clean checks, loans of finished sticks, returns and unchanged listings changes the plan.
 - That no stranger is ever recorded as a copy as sticks are lent, changed, checked and marked over the months, which is what keeps it off the delete lists. Also the room for strangers' folders, which stranger a reason names, and a check's preview.
 - Each note's text, which is compared with the slow model's, and that the scripts carry the bytes that are downloaded. Also that the tries at making room end, that marking keeps the room and so the plan, that a full stick has nothing more to do once it's marked, and that a new name then moves nothing unless a note outgrows its stick.
@@ -153,7 +154,7 @@ The page plans again from what's recorded when you use any other listing, or cha
 
 **A stick that's away** is still planned for, but its lists wait. It offers no script, and can't be marked as copied, checked or wiped. *Mark all as copied* passes over it, and the counts of what's to do leave it out. These rules go by which sticks are away when the plan is made:
 
-- A file that's recorded on a stick at hand is sent to wait only if no stick at hand has a place for it, with all that must go with it. Repeated indexes are exempt, which are those that an away stick is recorded with too, or that are on a stick at hand as well. The only copy of an index stays at hand like any other file.
+- A file that's recorded on a stick at hand is sent to wait only if no stick at hand has a place for it, with all that must go with it. Repeated indexes are exempt, which are those that an away stick is recorded with too, or that are on a stick at hand as well. The only copy of an index stays at hand like any other file. A file doesn't wait for a stick that already has it, so with *Leave things in place* it's left there if its stick at hand can't keep it.
 - Otherwise, what an away stick holds stays there as with *Leave things in place*, even in a repack.
 - New material goes to a stick at hand with room, unless waiting cuts fewer folders, the library's own aside.
 
@@ -197,7 +198,7 @@ There's a line for each folder at the top of the library, and each directly insi
 - A file has changed if its size has, or if both listings give it a date and those are written differently. Any new date is a change, even one that only daylight saving time has shifted. A copy that was recorded without a date takes the next one that it's listed with. Going from `find` to `dir` recopies everything. A renamed file is deleted and copied again.
 - Marks go by path, so a rename loses them, and the page doesn't guess the new name. The preview names each mark that would be lost under the new listing, even one that's lost already. They're then shown above the tabs, each until its path returns or you forget it, which Undo takes back. The example's marks go silently when your own listing replaces it.
 - Absolute paths lose the folder that they all share. In a listing from `find`, `C:` is just a folder.
-- With *Leave things in place*, a file moves only if its stick overflows, a mark calls for it, or that makes room for something that would be left out.
+- With *Leave things in place*, a file moves only if its stick overflows, a mark calls for it, or that makes room for something that would be left out. One that two sticks are recorded with moves only if neither can keep it, and an away stick can't keep an outdated copy of a file that belongs at hand.
 - Room is made in that way for at most twelve new files or whole folders. A thirteenth is left out for lack of room, and turns up in the lists once you've pressed *Mark all as copied* with nothing waiting, or the page plans again.
 - Colors repeat after ten sticks, so the eleventh has the first one's.
 - Where the cuts come out the same, the free space is spread among the sticks, so that folders have room to grow.

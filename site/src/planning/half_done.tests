@@ -3,11 +3,11 @@ import random
 import ../rules/changes { Record, record_of }
 import ../rules/stick { Stick }
 import ./model { Model }
-import ./planner { make_plan }
+import ./planner { Priority, make_plan }
 import ./real_scenes { RealScene }
 
 // Each month's lists are carried out for only some of the sticks.
-fn half_done(seed: u64) -> (RealScene, Record) {
+pub fn half_done(seed: u64) -> (RealScene, Record) {
   var rng = random.new(seed), record: Record = Map()
   var scene = if rng.below(4) == 0 { RealScene.draw(edit rng) } else { RealScene.tight(edit rng) }
   for _ in 0..4 {
@@ -49,7 +49,14 @@ test "a file that two sticks are recorded with moves only if neither can keep it
   (model, planned) = (Model(scene), record_of(make_plan(scene.job(), record)))
   for file in model.chosen_files().filter(file => not model.is_in_index(file)) {
     holders = scene.sticks.filter(stick => paths_on(record, stick).has(file))
-    if holders.size < 2 or holders.any(stick => paths_on(planned, stick).has(file)) { continue }
+
+    // A whole folder may gather on any stick that has some of it.
+    unit = model.company(file).filter(path => not model.is_in_index(path))
+    is_kept = scene.sticks.any(stick => {
+      paths_on(planned, stick).has(file) and paths_on(record, stick).any(path => unit.has(path))
+    })
+
+    if holders.size < 2 or is_kept { continue }
     for stick in holders.filter(stick => not would_wait(model, record, stick, file)) {
       staying = paths_on(planned, stick).filter(path => {
         not has_spare or (paths_on(record, stick).has(path) and not model.is_in_index(path))
@@ -57,5 +64,23 @@ test "a file that two sticks are recorded with moves only if neither can keep it
 
       expect not model.can_hold(stick, (staying + [file]).flat_map(path => model.company(path)))
     }
+  }
+}
+
+test "a file from a stick at hand still waits only if none of those has a place for it" (
+  seed: u64,
+  priority: Priority,
+) {
+  (scene, record) = half_done(seed)
+  (model, planned) = (Model(scene), record_of(make_plan(scene.job(), record, priority)))
+  at_hand = scene.sticks.filter(stick => not stick.is_away)
+  for file in at_hand.flat_map(stick => paths_on(record, stick)) {
+    if model.is_in_index(file) or not model.is_chosen(file) { continue }
+    is_ready = scene.sticks.any(stick => {
+      paths_on(planned, stick).has(file) and not would_wait(model, record, stick, file)
+    })
+
+    expect is_ready
+      or not at_hand.any(stick => model.can_hold(stick, paths_on(planned, stick) + model.company(file)))
   }
 }

@@ -2,20 +2,29 @@
 import ../rules/changes { Record }
 import ../rules/job { Job }
 import ./draft { Draft }
+import ./pouring { Strategy, pour }
 
 pub type Homes {
   // For each bundle, the stick that has the most of it: of all, of those at hand and of those away.
   pub readonly sticks: List<Size?>,
   pub readonly at_hand: List<Size?>,
   pub readonly away: List<Size?>,
-  // The bytes of each bundle that are up to date. This goes by stick, and then by entry.
-  up_to_date: List<List<Int>>,
+  // The bytes of each bundle that are up to date, or none if a stick has no part of it. This goes
+  // by stick, and then by entry.
+  up_to_date: List<List<Int?>>,
+  // The units that have a file on two sticks, as they do while a move is half done.
+  shared: Set<Size>,
+  // The order in which the sticks are asked to keep those.
+  keepers: List<Size>,
 }
 
 pub fn Homes.new(job: Job, record: Record) -> Homes {
   var sticks: List<Size?> = List.filled(job.outline.size(), none)
   var at_hand = sticks, away = sticks
-  var up_to_date = job.sticks.map(_ => List.filled(job.outline.size(), 0))
+  nothing: List<Int?> = List.filled(job.outline.size(), none)
+  var up_to_date = job.sticks.map(_ => nothing)
+  var is_seen = List.filled(job.outline.size(), false), is_shared = copy is_seen
+  var spare = job.sticks.map(stick => stick.room())
   for stick in job.all_sticks() {
     files = record.get(job.sticks[stick].id) else continue
     edit peers = if job.sticks[stick].is_away { away } else { at_hand }
@@ -24,26 +33,81 @@ pub fn Homes.new(job: Job, record: Record) -> Homes {
       at = job.outline.library.find(path) else continue
       listed = job.outline.library.entries[at].version else continue
       anchor = job.outline.anchor(at)
-      if held.matches(listed) { up_to_date[stick][anchor] += held.size }
+      current = if held.matches(listed) { held.size } else { 0 }
+      up_to_date[stick][anchor] = (up_to_date[stick][anchor] else 0) + current
       if has_more(up_to_date, anchor, stick, sticks[anchor]) { sticks[anchor] = stick }
       if has_more(up_to_date, anchor, stick, peers[anchor]) { peers[anchor] = stick }
+      if replace(edit is_seen[at], true) { is_shared[anchor] = true }
+      spare[stick] -= listed.size
     }
   }
 
-  Homes { sticks, at_hand, away, up_to_date }
+  shared = Set.of(job.units.filter(unit => is_shared[unit]))
+  keepers = job.all_sticks().sorted_by(stick => -spare[stick])
+  Homes { sticks, at_hand, away, up_to_date, shared, keepers }
 }
 
-fn has_more(up_to_date: [List<Int>], anchor: Size, stick: Size, best: Size?) -> Bool {
-  up_to_date[stick][anchor] > up_to_date[best else return true][anchor]
+fn has_more(up_to_date: [List<Int?>], anchor: Size, stick: Size, best: Size?) -> Bool {
+  (up_to_date[stick][anchor] else 0) > (up_to_date[best else return true][anchor] else 0)
 }
 
 pub fn Homes.are_none(self) -> Bool { @sticks.all(home => home is none) }
+
+pub fn Homes.has_part(self, stick: Size, at: Size) -> Bool { @up_to_date[stick][at] is not none }
+
+pub fn Homes.shares(self, stick: Size, unit: Size) -> Bool {
+  @shared.has(unit) and @has_part(stick, unit)
+}
+
+// A stick may do better to give up a shared unit than one of its own. So these homes are tried
+// beside some in which the shared units have none, and are only kept in the room that's left.
+pub fn Homes.variants(self) -> List<Homes> {
+  if @shared.is_empty() { return [self] }
+  var own = copy self
+  for unit in @shared {
+    own.sticks[unit] = none
+    own.at_hand[unit] = none
+    own.away[unit] = none
+  }
+
+  [self, own, Homes { ..own, keepers: @keepers.reversed() }]
+}
+
+// Takes a draft's sticks for the homes. A shared unit that it has moved may yet go back.
+pub fn Homes.as_in(self, job: Job, draft: Draft) -> Homes {
+  sticks = List.filled_by(job.outline.size(), at => {
+    holder = try draft.first_holder(at)
+    if @shared.has(at) and not @has_part(holder, at) { none } else { holder }
+  })
+
+  Homes { ..self, sticks }
+}
+
+// Each stick keeps the shared units that are still unplaced, if it may and there's room. Those with
+// the best copy of one are asked first.
+pub fn Homes.keep_shared(self, edit draft: Draft, job: Job, strategy: Strategy, may_keep: fn(Size, Size) -> Bool) {
+  for is_any_copy in [false, true] {
+    for stick in @keepers {
+      units = draft.unplaced(@shared.keys()).filter(unit => {
+        bytes = @up_to_date[stick][unit] else return false
+        may_keep(stick, unit) and (is_any_copy or @up_to_date.all(it => (it[unit] else 0) <= bytes))
+      })
+
+      pour(edit draft, job, units, [stick], strategy)
+    }
+  }
+}
+
+// The number of shared units that a draft leaves on none of their sticks.
+pub fn Homes.shared_moved(self, draft: Draft) -> Int {
+  @shared.count(unit => not @keepers.any(stick => draft.holds(stick, unit) and @has_part(stick, unit)))
+}
 
 pub fn Homes.bytes_to_copy(self, job: Job, draft: Draft, bundles: [Size]) -> Int {
   var total = 0
   for stick, present in @up_to_date {
     for at in bundles {
-      if draft.holds(stick, at) { total += job.bytes[at] - present[at] }
+      if draft.holds(stick, at) { total += job.bytes[at] - (present[at] else 0) }
     }
   }
 

@@ -1,4 +1,6 @@
 // What changes in a plan when some sticks are away.
+import ../rules/at_hand { is_already_on }
+import ../rules/changes { Record }
 import ../rules/job { Job }
 import ../rules/library { root }
 import ./draft { Draft }
@@ -8,12 +10,42 @@ import ./pouring { Strategy, keep, pour }
 pub type Lending {
   // Whether each bundle is to stay at hand if it can.
   stays: List<Bool>,
+  // Whether it would have to wait for each stick, which is so unless that already has what's to
+  // stay. This goes by stick, and then by entry.
+  would_wait: List<List<Bool>>,
 }
 
-pub fn Lending.new(job: Job, files_to_keep: [Size]) -> Lending {
+pub fn Lending.new(job: Job, record: Record, files_to_keep: [Size]) -> Lending {
   var stays = List.filled(job.outline.size(), false)
-  for file in files_to_keep { stays[job.outline.anchor(file)] = true }
-  Lending { stays }
+  var would_wait = job.sticks.map(_ => stays)
+  away = job.sticks_away()
+  for file in files_to_keep {
+    anchor = job.outline.anchor(file)
+    stays[anchor] = true
+    for stick in away {
+      if not is_already_on(job.outline.value, record, job.sticks[stick].id, file) {
+        would_wait[stick][anchor] = true
+      }
+    }
+  }
+
+  Lending { stays, would_wait }
+}
+
+// A bundle that's to stay at hand is waiting for an away stick, or is left out.
+fn Lending.is_sent_off(self, draft: Draft, at: Size) -> Bool {
+  if not @stays[at] { return false }
+  for stick, waits in @would_wait {
+    if draft.holds(stick, at) and not waits[at] { return false }
+  }
+
+  true
+}
+
+// A file that's to stay at hand is left on an away stick instead, since that has it already.
+pub fn Lending.leaves_away(self, job: Job, draft: Draft, file: Size) -> Bool {
+  anchor = job.outline.anchor(file)
+  not draft.is_at_hand(job, anchor) and not @is_sent_off(draft, anchor)
 }
 
 pub fn Lending.staying(self, job: Job) -> List<Size> { job.units.filter(unit => @stays[unit]) }
@@ -46,10 +78,24 @@ pub fn start(
 }
 
 // A stick at hand keeps its own first, so that nothing is pushed off it by what's mostly away.
-pub fn left_in_place(job: Job, homes: Homes, strategy: Strategy) -> Draft {
+pub fn Lending.left_in_place(self, job: Job, homes: Homes, strategy: Strategy) -> Draft {
   var draft = Draft(job)
   keep(edit draft, job, homes.sticks, job.sticks_at_hand(), strategy)
   keep(edit draft, job, homes.at_hand, job.sticks_at_hand(), strategy)
+  homes.keep_shared(edit draft, job, strategy, (stick, _) => not job.sticks[stick].is_away)
+
+  // What has found no room needn't be copied if an away stick has it too, and can keep it.
+  away = job.sticks_away()
+  if draft.unplaced(@staying(job)).any(unit => away.any(stick => not @would_wait[stick][unit])) {
+    settled = List.filled_by(job.outline.size(), at => {
+      home = try homes.away[at]
+      if @would_wait[home][at] { none } else { home }
+    })
+
+    keep(edit draft, job, settled, away, strategy)
+    homes.keep_shared(edit draft, job, strategy, (stick, unit) => not @would_wait[stick][unit])
+  }
+
   draft
 }
 
@@ -68,7 +114,7 @@ fn bundles_at_hand(job: Job, draft: Draft) -> Int {
 fn Lending.recall_staying(self, edit draft: Draft, job: Job, homes: Homes) {
   var has_moved = false
   for at in job.units + job.indexed_folders {
-    if not @stays[at] or draft.is_at_hand(job, at) { continue }
+    if not @is_sent_off(draft, at) { continue }
     if homes.at_hand[at] is some(home) and draft.put(job, home, at) {
       has_moved = true
     } else if put_at_hand(edit draft, job, [at]) {
@@ -86,7 +132,7 @@ fn Lending.recall_staying(self, edit draft: Draft, job: Job, homes: Homes) {
 fn recall_new(edit draft: Draft, job: Job, homes: Homes, stick: Size) {
   library = job.outline.library
   old_within =
-    library.totals(at => if draft.holds(stick, at) and homes.away[at] == stick { 1 } else { 0 })
+    library.totals(at => if draft.holds(stick, at) and is_home(homes, stick, at) { 1 } else { 0 })
   bytes = library.totals(at => if draft.holds(stick, at) { job.bytes[at] } else { 0 })
   pieces = job.outline.positions_where(at => {
     parent = job.outline.parent(at)
@@ -103,6 +149,10 @@ fn recall_new(edit draft: Draft, job: Job, homes: Homes, stick: Size) {
   }
 
   if has_moved { draft.give_up_repeats(job, stick) }
+}
+
+fn is_home(homes: Homes, stick: Size, at: Size) -> Bool {
+  homes.away[at] == stick or homes.shares(stick, at)
 }
 
 // Puts a branch, which is listed from its top down, on the closest stick at hand that has room.
@@ -123,10 +173,14 @@ fn put_at_hand(edit draft: Draft, job: Job, branch: [Size]) -> Bool {
 // others without having to stay at hand.
 pub fn Lending.displaced(self, job: Job, homes: Homes, draft: Draft) -> (Int, Int, Int) {
   if not job.has_away() { return (0, 0, 0) }
-  sent = job.units.filter(unit => @stays[unit] and not draft.is_at_hand(job, unit))
-  taken = job.units.filter(
-    unit => not @stays[unit] and homes.away[unit] is some(home) and not draft.holds(home, unit)
-  )
+  sent = job.units.filter(unit => @is_sent_off(draft, unit))
+  away = job.sticks_away()
+  taken = job.units.filter(unit => {
+    not @stays[unit]
+      and homes.away[unit] is not none
+      and not away.any(stick => draft.holds(stick, unit) and is_home(homes, stick, unit))
+  })
+
   (sent.sum(unit => job.bytes[unit]), sent.size, taken.sum(unit => job.bytes[unit]))
 }
 

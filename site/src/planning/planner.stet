@@ -1,6 +1,6 @@
 // Tries several ways of dividing the library, and keeps the best.
 import json { Json }
-import ../rules/at_hand { belongs_at_hand, files_to_keep_at_hand }
+import ../rules/at_hand { belongs_at_hand, files_to_keep_at_hand, is_left_in_place }
 import ../rules/changes { Record }
 import ../rules/job { Job }
 import ../rules/loading { is_kept_at_hand }
@@ -8,7 +8,7 @@ import ../rules/plan { Plan }
 import ../rules/stick { Stick, with_note_room }
 import ./draft { Draft }
 import ./homes { Homes }
-import ./lending { Lending, bytes_away, left_in_place, start }
+import ./lending { Lending, bytes_away, start }
 import ./pouring { Strategy, keep, pour, strategies }
 import ./search { perfect_draft }
 
@@ -19,15 +19,23 @@ pub Priority is Json
 pub fn make_plan(job: Job, record: Record = Map(), priority: Priority = :least_copying) -> Plan {
   claim identical(result.outline, job.outline) and identical(result.sticks(), job.sticks)
 
-  // A file that's recorded at hand goes to an away stick instead only if there's no place at hand.
+  // A file that's recorded at hand waits for an away stick only if there's no place at hand.
   claim every at in 0..job.outline.size() {
     if job.has_away() and belongs_at_hand(job.outline.value, job.sticks, record, at) {
       is_kept_at_hand(result.loads, at)
+        or is_left_in_place(job.outline.value, result.loads, record, at)
     }
   }
 
   to_keep = files_to_keep_at_hand(job, record)
-  Plan(job, best_draft(job, record, to_keep, priority).proposal, to_keep: to_keep)
+  lending = Lending(job, record, to_keep)
+  draft = best_draft(job, Homes(job, record), lending, priority)
+
+  // The planner isn't trusted to say which files an away stick already has.
+  left_away = Set.of(to_keep.filter(at => lending.leaves_away(job, draft, at)))
+  plan = Plan(job, draft.proposal, to_keep: to_keep.filter(at => not left_away.has(at)))
+  is_sound = left_away.all(at => is_left_in_place(job.outline.value, plan.loads, record, at))
+  if is_sound { plan } else { Plan(job, draft.proposal, to_keep: to_keep) }
 }
 
 // A note's size depends on the plan, so this sets more aside and plans again until the notes fit.
@@ -67,12 +75,12 @@ spec fn keeps_files_at_hand(plan: Plan, record: Record) -> Bool {
     if sticks.any(stick => stick.is_away)
         and belongs_at_hand(plan.outline.value, sticks, record, at) {
       is_kept_at_hand(plan.loads, at)
+        or is_left_in_place(plan.outline.value, plan.loads, record, at)
     }
   }
 }
 
-fn best_draft(job: Job, record: Record, to_keep: [Size], priority: Priority) -> Draft {
-  (homes, lending) = (Homes(job, record), Lending(job, to_keep))
+fn best_draft(job: Job, homes: Homes, lending: Lending, priority: Priority) -> Draft {
   drafts = if job.has_away() {
     drafts_with_some_away(job, homes, lending, priority)
   } else {
@@ -81,7 +89,7 @@ fn best_draft(job: Job, record: Record, to_keep: [Size], priority: Priority) -> 
 
   var best = best_of(drafts, job, homes, lending, priority) else panic("there are no strategies")
   for _ in 0..max_rescues {
-    best = best_of(rescues(best, job), job, homes, lending, priority) else break
+    best = best_of(rescues(best, job, homes), job, homes, lending, priority) else break
   }
 
   best
@@ -90,7 +98,9 @@ fn best_draft(job: Job, record: Record, to_keep: [Size], priority: Priority) -> 
 fn drafts_with_all_at_hand(job: Job, homes: Homes, priority: Priority) -> List<Draft> {
   var drafts = List<Draft>()
   if not homes.are_none() {
-    drafts.append(strategies.map(strategy => pack(Draft(job), job, homes.sticks, strategy)))
+    for variant in homes.variants() {
+      drafts.append(strategies.map(strategy => pack(Draft(job), job, variant, strategy)))
+    }
   }
 
   if homes.are_none() or priority == :fewest_cuts { drafts.append(fresh_drafts(job)) }
@@ -107,21 +117,21 @@ fn drafts_with_some_away(
   var drafts = if homes.are_none() { fresh_drafts(job) } else { List<Draft>() }
   (staying, with_new) = (lending.staying(job), lending.staying_and_new(job, homes))
   offers: List<List<Size>> = if with_new == staying { [staying] } else { [staying, with_new] }
-  for strategy in strategies {
-    var beginnings: List<Draft> = [left_in_place(job, homes, strategy)]
-    if priority == :fewest_cuts and not homes.are_none() { beginnings.push(Draft(job)) }
-    for draft in beginnings {
-      for offer in offers {
-        drafts.push(pack(start(draft, job, homes, offer, strategy), job, homes.sticks, strategy))
+  for variant in homes.variants() {
+    for strategy in strategies {
+      var beginnings: List<Draft> = [lending.left_in_place(job, variant, strategy)]
+      if priority == :fewest_cuts and not homes.are_none() { beginnings.push(Draft(job)) }
+      for draft in beginnings {
+        for offer in offers {
+          drafts.push(pack(start(draft, job, variant, offer, strategy), job, variant, strategy))
+        }
       }
     }
   }
 
   if homes.are_none() or priority == :fewest_cuts {
     if perfect_draft(job, with_new, job.sticks_at_hand()) is some(draft) {
-      drafts.push(
-        pack(start(draft, job, homes, [], strategies[0]), job, homes.sticks, strategies[0])
-      )
+      drafts.push(pack(start(draft, job, homes, [], strategies[0]), job, homes, strategies[0]))
     }
   }
 
@@ -141,7 +151,7 @@ fn best_of(
     for edit draft in drafts {
       // What's recalled may leave room for something that had none.
       while lending.recall(edit draft, job, homes) and draft.left_out(job).1 > 0 {
-        draft = pack(draft, job, homes.sticks, strategies[0])
+        draft = pack(draft, job, homes, strategies[0])
       }
     }
   }
@@ -164,12 +174,14 @@ fn best_of(
     (major, minor) = if job.has_away() { (copying, indexes) } else { (copying + indexes, 0) }
     (displaced, away) = (lending.displaced(job, homes, draft), bytes_away(job, draft))
     if not is_update {
-      return (carries_less, displaced, cuts, away, parts, major, minor)
+      return (carries_less, displaced, cuts, away, parts, major, minor, 0)
     }
 
+    // A changed file is copied either way, so the bytes don't show that it has moved.
+    moved = homes.shared_moved(draft)
     match priority {
-      :least_copying => (carries_less, displaced, major, cuts, away, minor, parts)
-      :fewest_cuts => (carries_less, displaced, cuts, major, away, minor, parts)
+      :least_copying => (carries_less, displaced, major, moved, cuts, away, minor, parts)
+      :fewest_cuts => (carries_less, displaced, cuts, major, moved, away, minor, parts)
     }
   })
 }
@@ -180,24 +192,27 @@ fn sliver(job: Job) -> Int { job.sticks.sum(stick => stick.room()) / 200 }
 fn is_nearly_full(draft: Draft, job: Job) -> Bool { draft.rooms.sum() < sliver(job) }
 
 fn fresh_drafts(job: Job) -> List<Draft> {
-  no_homes: List<Size?> = List.filled(job.outline.size(), none)
+  no_homes = Homes(job, Map())
   var drafts = strategies.map(strategy => pack(Draft(job), job, no_homes, strategy))
   if perfect_draft(job, job.units, job.all_sticks()) is some(draft) { drafts.push(draft) }
   drafts
 }
 
 // Each stick first keeps all that it can of what it has, and then the rest is poured in.
-fn pack(take draft: Draft, job: Job, homes: [Size?], strategy: Strategy) -> Draft {
-  keep(edit draft, job, homes, job.all_sticks(), strategy)
+fn pack(take draft: Draft, job: Job, homes: Homes, strategy: Strategy) -> Draft {
+  keep(edit draft, job, homes.sticks, job.all_sticks(), strategy)
+  homes.keep_shared(edit draft, job, strategy, (_, _) => true)
   pour(edit draft, job, draft.unplaced(job.units), job.all_sticks(), strategy)
 
   // An index is still worth carrying when nothing else in its folder found room.
   for folder in job.indexed_folders {
-    if homes[folder] is some(home) and not draft.is_placed(folder) { draft.put(job, home, folder) }
+    if homes.sticks[folder] is some(home) and not draft.is_placed(folder) {
+      draft.put(job, home, folder)
+    }
   }
 
-  for folder in job.indexed_folders {
-    for stick in job.all_sticks() {
+  for folder in draft.unplaced(job.indexed_folders) {
+    for stick in job.all_sticks().sorted_by(stick => not homes.has_part(stick, folder)) {
       if not draft.is_placed(folder) { draft.put(job, stick, folder) }
     }
   }
@@ -210,25 +225,24 @@ const max_rescues = 12
 const units_tried_per_rescue = 3
 
 // Finds ways to carry one more unit by moving others out of its way, without dropping any of them.
-fn rescues(draft: Draft, job: Job) -> List<Draft> {
+fn rescues(draft: Draft, job: Job, homes: Homes) -> List<Draft> {
   if is_nearly_full(draft, job) { return [] }
 
   room = draft.rooms.sum()
   hopeful = job.units.filter(unit => not draft.is_placed(unit) and job.bytes[unit] <= room)
   for rank, unit in hopeful.sorted_by(unit => -job.bytes[unit]) {
     if rank == units_tried_per_rescue { break }
-    found = job.all_sticks().filter_map(stick => rescue(draft, job, unit, stick))
+    found = job.all_sticks().filter_map(stick => rescue(draft, job, homes, unit, stick))
     if not found.is_empty() { return found }
   }
 
   []
 }
 
-fn rescue(draft: Draft, job: Job, unit: Size, stick: Size) -> Draft? {
+fn rescue(draft: Draft, job: Job, homes: Homes, unit: Size, stick: Size) -> Draft? {
   var start = Draft(job)
   if not start.put(job, stick, unit) { return none }
-  homes = List.filled_by(job.outline.size(), at => draft.first_holder(at))
-  rescued = pack(start, job, homes, Strategy { order: :lumpiest, fit: :tightest })
+  rescued = pack(start, job, homes.as_in(job, draft), Strategy { order: :lumpiest, fit: :tightest })
   keeps_all =
     (job.units + job.indexed_folders).all(at => rescued.is_placed(at) or not draft.is_placed(at))
   if keeps_all { rescued } else { none }

@@ -3,6 +3,7 @@ import ../listing/listing { Version }
 import ../rules/changes { record_of }
 import ../rules/fixtures { files_on, marked, position, sticks }
 import ../rules/outline { Outline }
+import ./half_done { half_done }
 import ./real_scenes { RealScene }
 import ./scenes { Scene, folders, prefix }
 
@@ -91,14 +92,20 @@ test "no stick has room for anything that's left out" (scene: Scene) {
 test "the rules add nothing to the planner's proposal, and take nothing from it" (
   seed: u64,
   priority: Priority,
+  is_half_done: Bool,
 ) {
   var rng = random.new(seed)
-  var scene = RealScene.draw(edit rng), record: Record = Map()
+  var (scene, record) = if is_half_done {
+    half_done(seed)
+  } else {
+    (RealScene.draw(edit rng), Map())
+  }
+
   for _ in 0..2 {
     job = scene.job()
-    to_keep = files_to_keep_at_hand(job, record)
-    draft = best_draft(job, record, to_keep, priority)
-    plan = Plan(job, draft.proposal, to_keep: to_keep)
+    lending = Lending(job, record, files_to_keep_at_hand(job, record))
+    draft = best_draft(job, Homes(job, record), lending, priority)
+    plan = make_plan(job, record, priority)
     free = job.outline.positions_where(at => job.outline.roles[at] == :free)
     for stick, load in plan.loads {
       expect free.filter(at => load.holds(at)) == free.filter(at => draft.holds(stick, at))

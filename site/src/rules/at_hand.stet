@@ -1,6 +1,7 @@
 // Which files mustn't be sent to wait for a stick that's away, so long as there's a place at hand.
 import ./changes { Record, has_copy }
 import ./job { Job }
+import ./load { Load }
 import ./outline { Outline }
 import ./stick { Stick }
 
@@ -11,6 +12,16 @@ pub fn belongs_at_hand(outline: Outline, sticks: [Stick], record: Record, at: Si
     and sticks.any(stick => not stick.is_away and has_copy(record, stick.id, path))
     and (outline.is_indivisible(outline.anchor(at))
       or not sticks.any(stick => stick.is_away and has_copy(record, stick.id, path)))
+}
+
+// A stick is recorded with a file as it's listed, so the file doesn't wait for that stick.
+pub fn is_already_on(outline: Outline, record: Record, id: Size, at: Size) -> Bool {
+  entry = outline.library.entries[at]
+  entry.version is some(listed) and record.get(id)?.get(entry.path) is some(held) and held.matches(listed)
+}
+
+pub fn is_left_in_place(outline: Outline, loads: [Load], record: Record, at: Size) -> Bool {
+  loads.any(load => load.holds(at) and is_already_on(outline, record, load.stick.id, at))
 }
 
 pub fn files_to_keep_at_hand(job: Job, record: Record) -> List<Size> {
