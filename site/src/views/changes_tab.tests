@@ -1,7 +1,9 @@
 import codec
 import sha256
 import test_tabs { BrowserTab, css }
-import ./visits { open_small, small_library, table_cells }
+import ../project { Setup }
+import ../rules/fixtures { sticks }
+import ./visits { open_recorded, open_small, show_lists, small_library, table_cells }
 
 with test_tabs
 
@@ -138,4 +140,17 @@ test "a file whose date changes is copied, though its first listing had no dates
   expect tab.has_text(css("dialog"), "0 new, 1 changed, 0 gone")
   tab.click("Use this listing")
   expect table_cells(tab) == ["Copy", "go/tour/one", "35 B", "Changed"]
+}
+
+test "a repack that would cut more and copy more leaves the plan" {
+  held: List<Text> = ["40 MB Rust/a, 40 MB Rust/b", "70 MB Go/a", "80 MB Py/a, 30 MB x"]
+  setup = Setup { sticks: sticks([110_000_000, 70_000_000, 150_000_000]) }
+  tab = open_recorded(setup, held, "{held.join(", ")}, 60 MB Go/new")
+  show_lists(tab, "A")
+  for choice in ["Leave things in place", "Repack for fewer cuts"] {
+    tab.click(choice)
+    expect tab.attribute(choice, "aria-pressed") == "true"
+    expect tab.texts(css(".verdict")) == ["320 MB on 3 sticks · 1 folder cut"]
+    expect tab.texts(css(".overview h2")) == ["Copy 2 (90 MB), delete 1"]
+  }
 }
