@@ -507,3 +507,44 @@ test "a round from before loans were kept opens with its plan, and keeps it thro
   project.use_listing(copy project.listing.value, [])
   expect loads_in(project) == ["", "a", "b"]
 }
+
+// The bytes that are carried, the folders that are cut and the bytes to copy, going by paths alone.
+fn figures(project: Project) -> (Int, Int, Int) {
+  (listed, marks) = (project.listing.value, project.setup.marks)
+  model = Model(RealScene { has_videos: false, files: listed, marks })
+  given = without_notes(record_of(plan_of(project)))
+  cuts = model.paths.count(path => {
+    holders = given.count(files => files.any((file, _) => file.starts_with("{path}/")))
+    holders > 1 and not model.is_in_index(path)
+  })
+
+  carried = listed.filter((path, _) => given.any(files => files.has(path)))
+  (total_size(carried), cuts, changes_in(project).sum(changes => total_size(changes.to_copy)))
+}
+
+fn choose(edit project: Project, priority: Priority) { project.setup.priority = priority }
+
+test "unless it carries more, a repack cuts fewer folders, or as many for no more copying" (
+  seed: u64,
+) {
+  set_time_limit(120s)
+  var rng = random.new(seed)
+  var project = underway(edit rng)
+  if project.setup.sticks.is_empty() { return }
+  for _ in 0..4 {
+    choose(edit project, :least_copying)
+    (carried, cuts, copying) = figures(project)
+    choose(edit project, :fewest_cuts)
+    repacked = figures(project)
+    expect repacked.0 > carried or (repacked.1, repacked.2) <= (cuts, copying)
+
+    // Either plan may be half carried out when she looks at the other.
+    choose(edit project, Priority.all[rng.below(2)])
+    stick = project.setup.sticks[rng.below(project.setup.sticks.size)]
+    if stick.is_away {
+      set_away(edit project, stick.id, false)
+    } else {
+      mark_one(edit project, stick.id)
+    }
+  }
+}
