@@ -87,7 +87,7 @@ site/src/rules/promises.stet states the rules about marks and chosen files in te
 - They don't say that a plan is the best one. Another arrangement might carry a file that's left out, or move far less.
 - They don't rule out a panic, or a wait without end.
 
-These are **checked at run time**: a path from a listing, a backup or the browser's storage is refused if it would lead out of the library. A backup is also refused if it lists a folder as a file, gives two sticks one id, records a stranger as a copy, lists a note as a library file, or has a label that's under its stick's capacity. When the last stick is marked by itself or checked, the page compares a new plan with the one that's showing, and keeps the old if they differ. Notes are made to fit by measuring them after each plan, and trying again.
+These are **checked at run time**: a path from a listing, a backup or the browser's storage is refused if it would lead out of the library. A backup is also refused if it lists a folder as a file, gives two sticks one id, records a stranger as a copy, lists a note as a library file, or has a label that's under its stick's capacity. When the last stick is marked by itself or checked, the page compares a new plan with the one that's showing, and keeps the old if they differ. A repack is compared with the plan that leaves things in place before it's shown. Notes are made to fit by measuring them after each plan, and trying again.
 
 These are **only tested**:
 
@@ -100,6 +100,7 @@ These are **only tested**:
 - That no stranger is ever recorded as a copy as sticks are lent, changed, checked and marked over the months, which is what keeps it off the delete lists. Also the room for strangers' folders, which stranger a reason names, and a check's preview.
 - Each note's text, which is compared with the slow model's, and that the scripts carry the bytes that are downloaded. Also that the tries at making room end, that marking keeps the room and so the plan, that a full stick has nothing more to do once it's marked, and that a new name then moves nothing unless a note outgrows its stick.
 - The wording of each reason and of the advice, and that a name is blamed before FAT32's limits.
+- The figures by which a repack is compared, which generated projects work out again from paths.
 - That cuts are high and copying is low, and that a plan which was carried out leaves nothing more to do. This is bin packing. The planner tries six orders and a bounded search, so it can miss the best plan.
 - Saving, Undo, backups and what the page shows, including lost marks and unusable lines. A project and a backup from the first version are opened too.
 - That scripts which differ have different names, and that the page's commands give those names.
@@ -200,6 +201,7 @@ There's a line for each folder at the top of the library, and each directly insi
 - Absolute paths lose the folder that they all share. In a listing from `find`, `C:` is just a folder.
 - With *Leave things in place*, a file moves only if its stick overflows, a mark calls for it, or that makes room for something that would be left out. One that two sticks are recorded with moves only if neither can keep it, and an away stick can't keep an outdated copy of a file that belongs at hand.
 - Room is made in that way for at most twelve new files or whole folders. A thirteenth is left out for lack of room, and turns up in the lists once you've pressed *Mark all as copied* with nothing waiting, or the page plans again.
+- Unless it carries more bytes, a repack never cuts more folders than *Leave things in place* would, nor copies more for the same number of cuts. If the planner's would, the page shows that plan instead. Cuts are counted as the page shows them, without the library's own folder, and copying includes notes and what's waiting. A repack that's under way isn't judged again, unless you leave it and choose it anew.
 - Colors repeat after ten sticks, so the eleventh has the first one's.
 - Where the cuts come out the same, the free space is spread among the sticks, so that folders have room to grow.
 - The page knows what's on a stick only from marking it as copied, and from checking it. A script deletes only the paths in its lists, and the folders that this empties.

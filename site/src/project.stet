@@ -4,6 +4,7 @@ import ./example
 import ./listing/faults { Problem }
 import ./listing/listing { FilePath, Listing, folders_in, has_only_files }
 import ./planning/planner { Priority, make_plan, make_room_for_notes }
+import ./planning/repack { is_worth_repacking }
 import ./rules/changes { Changes, Record, has_same_files, record_of, with_dates }
 import ./rules/check { Check, is_clean }
 import ./rules/job { Job }
@@ -193,9 +194,34 @@ fn Project.plan_like(self, other: Plan, basis: Basis) -> Plan {
   basis.plan(other.outline, other.sticks(), @setup.room_for_notes())
 }
 
-// `first` is the plan from the project's basis. A note that doesn't fit ends the round, so that the
-// sticks which were marked keep what they can.
+fn Project.is_in_round(self) -> Bool { @round?.setup == @setup.for_planning() }
+
+// `first` is the plan from the project's basis. A new repack is only shown if it's worth it.
 pub fn Project.showing(self, first: Plan) -> Showing {
+  claim result.plan.has_room_for_notes()
+  claim if first.has_room_for_notes() and (@setup.priority == :least_copying or @is_in_round()) {
+    identical(result.plan, first)
+  }
+
+  chosen = @fit_notes(first)
+  is_kept = @is_in_round() and first.has_room_for_notes()
+  if @setup.priority == :least_copying or is_kept { return chosen }
+
+  unpacked = Project { ..self, setup: Setup { ..@setup, priority: :least_copying } }
+  in_place = unpacked.fit_notes(unpacked.plan_like(first, unpacked.basis()))
+  if is_worth_repacking(chosen.plan, in_place.plan, @record.value) { chosen } else { in_place }
+}
+
+// Going back to a half-done repack takes it up again, but only if what's left of it is worth it.
+pub fn Project.set_priority(edit self, priority: Priority, showing: Showing) {
+  @setup.priority = priority
+  if priority == :least_copying or not @is_in_round() { return }
+  resumed = @showing(@plan_like(showing.plan, @basis()))
+  if not is_worth_repacking(resumed.plan, showing.plan, @record.value) { @round = none }
+}
+
+// A note that doesn't fit ends the round, so that the sticks which were marked keep what they can.
+fn Project.fit_notes(self, first: Plan) -> Showing {
   claim result.plan.has_room_for_notes()
   claim if first.has_room_for_notes() { identical(result.plan, first) }
 
@@ -371,9 +397,8 @@ pub fn Project.marks_lost_by(self, listing: Listing) -> List<Mark> {
 // The same listing is no reason to give up a plan that a stick is marked for, unless it's the end
 // of a repack or of the example.
 fn Project.keeps_plan_for(self, listing: Listing) -> Bool {
-  round = @round else return false
-  round.is_marked
-    and round.setup == @setup.for_planning()
+  @is_in_round()
+    and @round?.is_marked == true
     and @setup.priority == :least_copying
     and listing == @listing.value
     and not @is_the_example()

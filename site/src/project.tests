@@ -522,7 +522,9 @@ fn figures(project: Project) -> (Int, Int, Int) {
   (total_size(carried), cuts, changes_in(project).sum(changes => total_size(changes.to_copy)))
 }
 
-fn choose(edit project: Project, priority: Priority) { project.setup.priority = priority }
+fn choose(edit project: Project, priority: Priority) {
+  project.set_priority(priority, showing_of(project))
+}
 
 test "unless it carries more, a repack cuts fewer folders, or as many for no more copying" (
   seed: u64,
@@ -547,4 +549,22 @@ test "unless it carries more, a repack cuts fewer folders, or as many for no mor
       mark_one(edit project, stick.id)
     }
   }
+}
+
+test "a repack doesn't copy just to put the library on one stick" {
+  var project = listed_on([100, 100], "30 a/x, 20 b/x")
+  project.record = Frozen.of(Map.of([0, 1], id => (id, files(["30 a/x", "20 b/x"][id]))))
+  choose(edit project, :fewest_cuts)
+  expect loads_in(project) == ["a/x", "b/x"]
+}
+
+test "a look at the other choice doesn't lose a plan that's half done" {
+  var project = listed_on([100, 60], "30 go/a, 20 go/b")
+  project.record = Frozen.of(Map.of([0, 1], id => (id, files(["30 go/a", "20 go/b"][id]))))
+  choose(edit project, :fewest_cuts)
+  mark_one(edit project, 1)
+  before = lists_in(project)
+  choose(edit project, :least_copying)
+  choose(edit project, :fewest_cuts)
+  expect lists_in(project) == before and before[0].map(line => line.why) == ["Was on B"]
 }

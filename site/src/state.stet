@@ -5,6 +5,7 @@ import extra/undo { History }
 import ./example
 import ./listing/faults { Problem }
 import ./listing/listing { Listing }
+import ./planning/planner { Priority }
 import ./project { Project, Round, Setup, Showing, ids_away, with_strangers }
 import ./rules/changes { Record, changes_for }
 import ./rules/library { Library }
@@ -129,6 +130,10 @@ pub fn mark_one_as_copied(id: Size) {
 
 pub fn set_away(id: Size, is_away: Bool) {
   change_by_plan((project, now) => project.set_away(id, is_away, now))
+}
+
+pub fn set_priority(priority: Priority) {
+  change_by_plan((project, now) => project.set_priority(priority, now))
 }
 
 pub fn use_check(id: Size, found: Listing) {

@@ -56,14 +56,17 @@ test "a file that two sticks are recorded with moves only if neither can keep it
       paths_on(planned, stick).has(file) and paths_on(record, stick).any(path => unit.has(path))
     })
 
-    if holders.size < 2 or is_kept { continue }
-    for stick in holders.filter(stick => not would_wait(model, record, stick, file)) {
+    if holders.size < 2 { continue }
+    able = holders.filter(stick => {
       staying = paths_on(planned, stick).filter(path => {
         not has_spare or (paths_on(record, stick).has(path) and not model.is_in_index(path))
       })
 
-      expect not model.can_hold(stick, (staying + [file]).flat_map(path => model.company(path)))
-    }
+      not would_wait(model, record, stick, file)
+        and model.can_hold(stick, (staying + [file]).flat_map(path => model.company(path)))
+    })
+
+    expect is_kept or able == []
   }
 }
 
@@ -81,6 +84,8 @@ test "a file from a stick at hand still waits only if none of those has a place 
     })
 
     expect is_ready
-      or not at_hand.any(stick => model.can_hold(stick, paths_on(planned, stick) + model.company(file)))
+      or not at_hand.any(
+        stick => model.can_hold(stick, paths_on(planned, stick) + model.company(file))
+      )
   }
 }

@@ -65,7 +65,7 @@ view Overview() {
         for priority in Priority.all {
           <button
             aria-pressed={state.setup.priority == priority}
-            on.click={state.change(project => project.setup.priority = priority)}
+            on.click={state.set_priority(priority)}
           >
             if priority == :least_copying {
               "Leave things in place"
