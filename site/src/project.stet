@@ -240,9 +240,8 @@ fn Project.keep(edit self, showing: Showing, planned: Record) {
 }
 
 // The plan is made from what it was made from before, unless no stick has anything left to do.
-spec fn Project.stands_by(self, showing: Showing) -> Bool {
-  @basis() == showing.basis
-    or every stick in @setup.sticks { @is_done(stick, record_of(showing.plan)) }
+spec fn Project.stands_by(self, basis: Basis, planned: Record) -> Bool {
+  @basis() == basis or every stick in @setup.sticks { @is_done(stick, planned) }
 }
 
 pub fn Setup.is_at_hand(self, id: Size) -> Bool {
@@ -300,7 +299,7 @@ pub fn Project.use_check(edit self, id: Size, found: Listing, showing: Showing) 
   // A clean check leaves the plan as it is.
   spec given = record_of(showing.plan).get(id) else Map()
   claim if is_clean(found, given, (old self).known_on(id).strangers) {
-    identical(self, old self) or @stands_by(showing)
+    identical(self, old self) or @stands_by(showing.basis, record_of(showing.plan))
   }
 
   claim identical(@setup.sticks, old @setup.sticks) and identical(@setup.marks, old @setup.marks)
@@ -352,7 +351,7 @@ pub fn Project.mark_one_as_copied(edit self, id: Size, showing: Showing) {
 
   claim identical(@setup.sticks, old @setup.sticks) and identical(@setup.marks, old @setup.marks)
   claim identical(@listing, old @listing)
-  claim identical(self, old self) or @stands_by(showing)
+  claim identical(self, old self) or @stands_by(showing.basis, record_of(showing.plan))
   claim if old @setup.is_at_hand(id) and record_of(showing.plan).get(id) is some(given) {
     @record.get(id) == given
   }
@@ -366,6 +365,8 @@ pub fn Project.mark_one_as_copied(edit self, id: Size, showing: Showing) {
 
 // This follows the recording of one stick with what the plan gives it.
 fn Project.go_on_with(edit self, showing: Showing, planned: Record) {
+  claim @stands_by(showing.basis, planned)
+
   @setup.note_room = showing.basis.note_room
   @end_repack_if_done(planned)
   is_over = @setup.sticks.all(stick => @is_done(stick, planned))

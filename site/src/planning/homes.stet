@@ -85,7 +85,13 @@ pub fn Homes.as_in(self, job: Job, draft: Draft) -> Homes {
 
 // Each stick keeps the shared units that are still unplaced, if it may and there's room. Those with
 // the best copy of one are asked first.
-pub fn Homes.keep_shared(self, edit draft: Draft, job: Job, strategy: Strategy, may_keep: fn(Size, Size) -> Bool) {
+pub fn Homes.keep_shared(
+  self,
+  edit draft: Draft,
+  job: Job,
+  strategy: Strategy,
+  may_keep: fn(Size, Size) -> Bool,
+) {
   for is_any_copy in [false, true] {
     for stick in @keepers {
       units = draft.unplaced(@shared.keys()).filter(unit => {
@@ -100,7 +106,9 @@ pub fn Homes.keep_shared(self, edit draft: Draft, job: Job, strategy: Strategy, 
 
 // The number of shared units that a draft leaves on none of their sticks.
 pub fn Homes.shared_moved(self, draft: Draft) -> Int {
-  @shared.count(unit => not @keepers.any(stick => draft.holds(stick, unit) and @has_part(stick, unit)))
+  @shared.count(
+    unit => not @keepers.any(stick => draft.holds(stick, unit) and @has_part(stick, unit))
+  )
 }
 
 pub fn Homes.bytes_to_copy(self, job: Job, draft: Draft, bundles: [Size]) -> Int {

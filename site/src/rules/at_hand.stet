@@ -17,7 +17,9 @@ pub fn belongs_at_hand(outline: Outline, sticks: [Stick], record: Record, at: Si
 // A stick is recorded with a file as it's listed, so the file doesn't wait for that stick.
 pub fn is_already_on(outline: Outline, record: Record, id: Size, at: Size) -> Bool {
   entry = outline.library.entries[at]
-  entry.version is some(listed) and record.get(id)?.get(entry.path) is some(held) and held.matches(listed)
+  entry.version is some(listed)
+    and record.get(id)?.get(entry.path) is some(held)
+    and held.matches(listed)
 }
 
 pub fn is_left_in_place(outline: Outline, loads: [Load], record: Record, at: Size) -> Bool {
