@@ -117,10 +117,12 @@ fn drafts_with_some_away(
   var drafts = if homes.are_none() { fresh_drafts(job) } else { List<Draft>() }
   (staying, with_new) = (lending.staying(job), lending.staying_and_new(job, homes))
   offers: List<List<Size>> = if with_new == staying { [staying] } else { [staying, with_new] }
-  for variant in homes.variants() {
+  for number, variant in homes.variants() {
+    // What's at hand is packed afresh in the same way for every variant, so once is enough.
+    repacks = priority == :fewest_cuts and not homes.are_none() and number == 0
     for strategy in strategies {
       var beginnings: List<Draft> = [lending.left_in_place(job, variant, strategy)]
-      if priority == :fewest_cuts and not homes.are_none() { beginnings.push(Draft(job)) }
+      if repacks { beginnings.push(Draft(job)) }
       for draft in beginnings {
         for offer in offers {
           drafts.push(pack(start(draft, job, variant, offer, strategy), job, variant, strategy))
