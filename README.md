@@ -108,7 +108,7 @@ These are **only tested**:
 
 **The Windows script and the two Windows listing commands have never been run,** since there was no Windows to try them on. That includes the question that the script asks, and its writing of a note. Tests check the script's steps and quoting, and read hand-written and generated imitations of `dir /s`.
 
-Opening offline and speed were checked by hand. With 50,000 files, a change took under a second, and a new listing or a reload took one to three. A plan took about four seconds when most of those files had no room and a tenth of them were an index. Planning takes about twice as long while a stick is away. A check of 50,000 files took about five seconds, from pasting it to the new plan. Ticking the box for notes took 0.7 seconds with 50,000 files in 5,000 folders, and 1.5 when room had to be made.
+Opening offline and speed were checked by hand. With 50,000 files, a change took under a second, and a new listing or a reload took one to three. A plan took about four seconds when most of those files had no room and a tenth of them were an index. Planning takes about twice as long while a stick is away, twice as long for a repack, and two or three times as long while a file is recorded on two sticks. With all three, it took eight seconds. Naming a stick's scripts adds up to half a second when its lists are shown. A check of 50,000 files took about five seconds, from pasting it to the new plan. Ticking the box for notes took 0.7 seconds with 50,000 files in 5,000 folders, and 1.5 when room had to be made.
 
 ## How a listing is read
 
@@ -201,7 +201,7 @@ There's a line for each folder at the top of the library, and each directly insi
 - Absolute paths lose the folder that they all share. In a listing from `find`, `C:` is just a folder.
 - With *Leave things in place*, a file moves only if its stick overflows, a mark calls for it, or that makes room for something that would be left out. One that two sticks are recorded with moves only if neither can keep it, and an away stick can't keep an outdated copy of a file that belongs at hand.
 - Room is made in that way for at most twelve new files or whole folders. A thirteenth is left out for lack of room, and turns up in the lists once you've pressed *Mark all as copied* with nothing waiting, or the page plans again.
-- Unless it carries more bytes, a repack never cuts more folders than *Leave things in place* would, nor copies more for the same number of cuts. If the planner's would, the page shows that plan instead. Cuts are counted as the page shows them, without the library's own folder, and copying includes notes and what's waiting. A repack that's under way isn't judged again, unless you leave it and choose it anew.
+- Unless it carries more bytes, a repack never cuts more folders than *Leave things in place* would, nor copies more for the same number of cuts. If the planner's would, the page shows that plan instead. Cuts are counted as the page shows them, without the library's own folder, and copying includes notes, both with what's waiting and without. A repack that's under way isn't judged again, unless you leave it and choose it anew.
 - Colors repeat after ten sticks, so the eleventh has the first one's.
 - Where the cuts come out the same, the free space is spread among the sticks, so that folders have room to grow.
 - The page knows what's on a stick only from marking it as copied, and from checking it. A script deletes only the paths in its lists, and the folders that this empties.

@@ -209,7 +209,11 @@ pub fn Project.showing(self, first: Plan) -> Showing {
 
   unpacked = Project { ..self, setup: Setup { ..@setup, priority: :least_copying } }
   in_place = unpacked.fit_notes(unpacked.plan_like(first, unpacked.basis()))
-  if is_worth_repacking(chosen.plan, in_place.plan, @record.value) { chosen } else { in_place }
+  if @is_worth_it(chosen, in_place) { chosen } else { in_place }
+}
+
+fn Project.is_worth_it(self, repacked: Showing, in_place: Showing) -> Bool {
+  is_worth_repacking(repacked.plan, in_place.plan, @record.value, ids_away(@setup.sticks))
 }
 
 // Going back to a half-done repack takes it up again, but only if what's left of it is worth it.
@@ -217,7 +221,7 @@ pub fn Project.set_priority(edit self, priority: Priority, showing: Showing) {
   @setup.priority = priority
   if priority == :least_copying or not @is_in_round() { return }
   resumed = @showing(@plan_like(showing.plan, @basis()))
-  if not is_worth_repacking(resumed.plan, showing.plan, @record.value) { @round = none }
+  if not @is_worth_it(resumed, showing) { @round = none }
 }
 
 // A note that doesn't fit ends the round, so that the sticks which were marked keep what they can.

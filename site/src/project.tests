@@ -508,8 +508,10 @@ test "a round from before loans were kept opens with its plan, and keeps it thro
   expect loads_in(project) == ["", "a", "b"]
 }
 
-// The bytes that are carried, the folders that are cut and the bytes to copy, going by paths alone.
-fn figures(project: Project) -> (Int, Int, Int) {
+data Figures { carried: Int, cuts: Int, copying: Int, copying_at_hand: Int }
+
+// This goes by paths alone.
+fn figures(project: Project) -> Figures {
   (listed, marks) = (project.listing.value, project.setup.marks)
   model = Model(RealScene { has_videos: false, files: listed, marks })
   given = without_notes(record_of(plan_of(project)))
@@ -519,7 +521,15 @@ fn figures(project: Project) -> (Int, Int, Int) {
   })
 
   carried = listed.filter((path, _) => given.any(files => files.has(path)))
-  (total_size(carried), cuts, changes_in(project).sum(changes => total_size(changes.to_copy)))
+  var found = Figures { carried: total_size(carried), cuts, copying: 0, copying_at_hand: 0 }
+  for number, changes in changes_in(project) {
+    found.copying += total_size(changes.to_copy)
+    if not project.setup.sticks[number].is_away {
+      found.copying_at_hand += total_size(changes.to_copy)
+    }
+  }
+
+  found
 }
 
 fn choose(edit project: Project, priority: Priority) {
@@ -535,10 +545,13 @@ test "unless it carries more, a repack cuts fewer folders, or as many for no mor
   if project.setup.sticks.is_empty() { return }
   for _ in 0..4 {
     choose(edit project, :least_copying)
-    (carried, cuts, copying) = figures(project)
+    usual = figures(project)
     choose(edit project, :fewest_cuts)
     repacked = figures(project)
-    expect repacked.0 > carried or (repacked.1, repacked.2) <= (cuts, copying)
+    if repacked.carried <= usual.carried {
+      expect (repacked.cuts, repacked.copying) <= (usual.cuts, usual.copying)
+      expect (repacked.cuts, repacked.copying_at_hand) <= (usual.cuts, usual.copying_at_hand)
+    }
 
     // Either plan may be half carried out when she looks at the other.
     choose(edit project, Priority.all[rng.below(2)])
