@@ -104,11 +104,16 @@ pub fn Homes.keep_shared(
   }
 }
 
-// The number of shared units that a draft leaves on none of their sticks.
-pub fn Homes.shared_moved(self, draft: Draft) -> Int {
-  @shared.count(
-    unit => not @keepers.any(stick => draft.holds(stick, unit) and @has_part(stick, unit))
-  )
+// The number of units that a draft leaves on none of their sticks: those that are shared, and then
+// all. This chooses among the variants, so it's only counted if there are any.
+pub fn Homes.moves(self, job: Job, draft: Draft) -> (Int, Int) {
+  if @shared.is_empty() { return (0, 0) }
+  moved = job.units.filter(unit => {
+    @sticks[unit] is not none
+      and not @keepers.any(stick => draft.holds(stick, unit) and @has_part(stick, unit))
+  })
+
+  (moved.count(unit => @shared.has(unit)), moved.size)
 }
 
 pub fn Homes.bytes_to_copy(self, job: Job, draft: Draft, bundles: [Size]) -> Int {

@@ -176,14 +176,14 @@ fn best_of(
     (major, minor) = if job.has_away() { (copying, indexes) } else { (copying + indexes, 0) }
     (displaced, away) = (lending.displaced(job, homes, draft), bytes_away(job, draft))
     if not is_update {
-      return (carries_less, displaced, cuts, away, parts, major, minor, 0)
+      return (carries_less, displaced, cuts, away, parts, major, minor, 0, 0)
     }
 
     // A changed file is copied either way, so the bytes don't show that it has moved.
-    moved = homes.shared_moved(draft)
+    (shared, moved) = homes.moves(job, draft)
     match priority {
-      :least_copying => (carries_less, displaced, major, moved, cuts, away, minor, parts)
-      :fewest_cuts => (carries_less, displaced, cuts, major, moved, away, minor, parts)
+      :least_copying => (carries_less, displaced, major, shared, moved, cuts, away, minor, parts)
+      :fewest_cuts => (carries_less, displaced, cuts, major, shared, moved, away, minor, parts)
     }
   })
 }
