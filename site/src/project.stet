@@ -338,6 +338,10 @@ pub fn Project.mark_as_copied(edit self, showing: Showing) {
     if not @setup.is_at_hand(id) { record[id] = files }
   }
 
+  prove every id: Size {
+    record.get(id) == if @setup.is_at_hand(id) { planned.get(id) } else { @record.get(id) }
+  }
+
   @record = Frozen.of(record)
   @setup.priority = :least_copying
   @setup.note_room = showing.basis.note_room
