@@ -202,6 +202,8 @@ There's a line for each folder at the top of the library, and each directly insi
 - With *Leave things in place*, a file moves only if its stick overflows, a mark calls for it, or that makes room for something that would be left out. One that two sticks are recorded with moves only if neither can keep it, and an away stick can't keep an outdated copy of a file that belongs at hand.
 - Room is made in that way for at most twelve new files or whole folders. A thirteenth is left out for lack of room, and turns up in the lists once you've pressed *Mark all as copied* with nothing waiting, or the page plans again.
 - Unless it carries more bytes, a repack never cuts more folders than *Leave things in place* would, nor copies more for the same number of cuts. If the planner's would, the page shows that plan instead. Cuts are counted as the page shows them, without the library's own folder, and copying includes notes, both with what's waiting and without. A repack that's under way isn't judged again, unless you leave it and choose it anew.
+- When the library overflows the sticks anyway, a plan may give up as much as half a percent of their room to save cuts or copying.
+- A browser may save a second note under another name, such as `WHERE (1).txt`, so check its name when you copy it by hand.
 - Colors repeat after ten sticks, so the eleventh has the first one's.
 - Where the cuts come out the same, the free space is spread among the sticks, so that folders have room to grow.
 - The page knows what's on a stick only from marking it as copied, and from checking it. A script deletes only the paths in its lists, and the folders that this empties.
