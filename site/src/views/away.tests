@@ -2,7 +2,9 @@
 import test_tabs { BrowserTab, css, open_tab }
 import ../project { Project, Setup }
 import ../rules/fixtures { files, sticks }
-import ./visits { backup_of, lists_of, open_recorded, restore, row, show_lists, type_listing }
+import ./visits {
+  backup_of, lists_of, mark, open_recorded, open_repack, restore, row, type_listing,
+}
 
 with test_tabs
 
@@ -60,10 +62,8 @@ test "a stick isn't wiped if another tab has just marked it away" {
 }
 
 test "a repack ends when the last stick that isn't done goes away" {
-  setup = Setup { sticks: sticks([100, 60]), priority: :fewest_cuts }
-  tab = open_recorded(setup, ["30 go/a", "20 go/b"], "30 go/a, 20 go/b")
-  show_lists(tab, "A")
-  tab.click("Mark as copied")
+  tab = open_repack()
+  mark(tab, "A")
   tab.click("Mark B away")
   expect tab.attribute("Leave things in place", "aria-pressed") == "true"
   expect tab.texts(css(".waiting")) == ["Away. Waiting: 0 files (0 B) to copy, 1 to delete."]

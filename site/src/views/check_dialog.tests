@@ -3,27 +3,13 @@ import ../project { Setup }
 import ../rules/fixtures { sticks }
 import ../rules/stick { Stick }
 import ./visits {
-  backup_of, lists_of, open_recorded, open_with, restore, show_lists, table_cells, type_listing,
+  backup_of, check, left_out, lists_of, open_recorded, open_with, preview_check, restore,
+  show_lists, type_listing,
 }
 
 with test_tabs
 
-fn preview(tab: BrowserTab, stick: Str, listing: Str) {
-  tab.click("Check {stick}")
-  tab.paste("Listing", listing.replace(", ", "\n"))
-}
-
-fn check(tab: BrowserTab, stick: Str, listing: Str) {
-  preview(tab, stick, listing)
-  tab.click("Use this check")
-}
-
 fn dialog_cells(tab: BrowserTab) -> List<Text> { tab.texts(css("dialog tbody :is(th, td)")) }
-
-fn reasons(tab: BrowserTab) -> List<Text> {
-  tab.click(css("#sections [role=tab]:nth-child(3)"))
-  table_cells(tab).chunks(3).map(cells => "{cells[0]}: {cells[2]}")
-}
 
 fn whole_library() -> BrowserTab {
   library = "10\tMay\ta, 20\tMay\tb, 30\tMay\tc"
@@ -33,7 +19,7 @@ fn whole_library() -> BrowserTab {
 test "a check is previewed, and then the stick is mended around its stranger" {
   set_time_limit(120s)
   tab = whole_library()
-  preview(tab, "A", "10\tJune\ta, 5 b, 25 fotos/x.jpg")
+  preview_check(tab, "A", "10\tJune\ta, 5 b, 25 fotos/x.jpg")
   expect tab.is_visible("Found 3 files, 40 B in all: 1 missing, 1 of a different size, 1 stranger.")
   expect dialog_cells(tab) == [
     "c", "30 B", "Missing",
@@ -60,10 +46,10 @@ test "a check is previewed, and then the stick is mended around its stranger" {
 test "strangers crowd files out, and the page says when they fill a stick" {
   tab = whole_library()
   check(tab, "A", "10 a, 5 b, 45 fotos/x.jpg")
-  expect reasons(tab) == ["c: It needs 30 B, and no stick has more than 25 B free."]
+  expect left_out(tab) == ["c: It needs 30 B, and no stick has more than 25 B free."]
   expect tab.count(css(".filled")) == 0
   check(tab, "A", "10 a, 5 b, 120 fotos/x.jpg")
-  expect reasons(tab) == ["a", "b", "c"].map(path => "{path}: Strangers fill A.")
+  expect left_out(tab) == ["a", "b", "c"].map(path => "{path}: Strangers fill A.")
   expect tab.texts(css(".filled")) == ["Strangers fill A, so it's given nothing."]
   expect tab.texts(css(".figures > *")) == ["120 B of 100 B", "0 B free"]
 }
@@ -90,7 +76,7 @@ test "what clashes with a stranger is left out, until there's another stick or a
   type_listing(tab, "5 x.pdf, 1 notas.txt, 1 fotos/a.jpg, 1 plan.txt")
   tab.click("Use this listing")
   for _ in 0..2 {
-    expect reasons(tab) == [
+    expect left_out(tab) == [
       "notas.txt: On A, “notas.txt” would clash with the stranger “Notas.txt”.",
       "plan.txt: On A, “plan.txt” would clash with the stranger “plan.txt”.",
       "fotos/a.jpg: On A, “fotos” would clash with the stranger “fotos”.",
@@ -114,7 +100,7 @@ test "tiny strangers take a block each, and a listing with an unusable line is r
   set_time_limit(120s)
   stick = Stick { id: 0, name: "A", capacity: 10_000_000, format: :fat32, label: 32_000_000_000 }
   tab = open_with(Setup { sticks: [stick] }, "9 MB v.mp4")
-  preview(tab, "A", "9 MB v.mp4, 1,250 MB z.avi")
+  preview_check(tab, "A", "9 MB v.mp4, 1,250 MB z.avi")
   expect tab.is_disabled("Use this check") and tab.count(css(".problems li")) == 1
   tab.click("Cancel")
   expect tab.is_disabled("Undo")
@@ -138,7 +124,7 @@ test "an empty file says that everything is missing, but an empty field says not
 test "a listing of the wrong folder gets a warning, and its buttons stay in view" {
   tab = whole_library()
   tab.resize(1280, 800)
-  preview(tab, "A", "10 docs/a, 20 docs/b, 30 docs/c")
+  preview_check(tab, "A", "10 docs/a, 20 docs/b, 30 docs/c")
   expect tab.has_text(css("dialog .alert"), "None of these is the library's")
   box = tab.bounding_box("Use this check")
   expect box.y + box.height <= 800.0
@@ -146,7 +132,7 @@ test "a listing of the wrong folder gets a warning, and its buttons stay in view
 
 test "a stick can't be checked once another tab has marked it away" {
   (first, second) = (whole_library(), open_tab("/"))
-  preview(first, "A", "10 a")
+  preview_check(first, "A", "10 a")
   second.click("Mark A away")
   expect first.count(css("dialog")) == 0 and first.is_disabled("Check A")
 }

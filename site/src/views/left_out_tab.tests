@@ -1,5 +1,5 @@
 import test_tabs { BrowserTab, css, open_tab }
-import ./visits { open_small, row, table_cells }
+import ./visits { open_small, row, table_cells, use_listing }
 
 with test_tabs
 
@@ -30,17 +30,11 @@ test "a file that's skipped isn't left out" {
     == ["120 B on 2 sticks · 1 folder cut · 10 B of repeated indexes"]
 }
 
-fn use_listing(tab: BrowserTab, lines: [Text]) {
-  tab.click("Paste a listing")
-  tab.type("Listing", lines.join("\n"))
-  tab.click("Use this listing")
-}
-
 fn advice_in(tab: BrowserTab) -> Text { tab.texts(css(".stack:has(table) > p")).join("") }
 
 test "skipping isn't suggested for a name, or for FAT32's limit" {
   tab = open_tab("/")
-  use_listing(tab, ["5 GB iso/debian.iso", "12 kB Man/File::Spec.html", "9 kB index.html"])
+  use_listing(tab, "5 GB iso/debian.iso, 12 kB Man/File::Spec.html, 9 kB index.html")
   tab.click("Left out 2")
   expect table_cells(tab) == [
     "iso/debian.iso",
@@ -62,7 +56,7 @@ test "each remedy is suggested just when something is left out that it could hel
   over_limit: List<Text> = each([], ["9 GB disc.iso"])
   tab = open_tab("/")
   tab.click("Left out 1")
-  use_listing(tab, room + names + over_limit + ["1 kB index.html"])
+  use_listing(tab, (room + names + over_limit + ["1 kB index.html"]).join(", "))
   advice = advice_in(tab)
   expect advice.contains("skip a folder") == not room.is_empty()
   expect advice.contains("be cut") == not room.is_empty()

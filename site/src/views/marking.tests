@@ -2,49 +2,36 @@
 import test_tabs { BrowserTab, css, open_tab }
 import ../project { Project, Setup }
 import ../rules/fixtures { sticks }
-import ./visits { backup_of, lists_of, open_recorded, open_with, restore, show_lists, type_listing }
+import ./visits {
+  all_lists, backup_of, lists_of, mark, open_repack, open_with, rename, restore, show_lists,
+  type_listing,
+}
 
 with test_tabs
 
-fn mark(tab: BrowserTab, stick: Str) {
-  show_lists(tab, stick)
-  tab.click("Mark as copied")
-}
-
-fn all_lists(tab: BrowserTab, names: [Text]) -> List<List<Text>> {
-  names.map(name => lists_of(tab, name))
-}
-
 test "marking a stick leaves the others' lists, after a reload or a backup too" {
   tab = open_with(Setup { sticks: sticks([80, 50, 70]) }, "60 x, 40 Py/b, 20 y")
-  before = all_lists(tab, ["A", "B", "C"])
+  before = all_lists(tab)
   expect before.all(lines => lines.size == 1)
   mark(tab, "A")
   after: List<List<Text>> = [[], before[1], before[2]]
-  expect all_lists(tab, ["A", "B", "C"]) == after
+  expect all_lists(tab) == after
 
   tab.click("Undo")
-  expect all_lists(tab, ["A", "B", "C"]) == before
+  expect all_lists(tab) == before
   tab.click("Redo")
   tab.reload()
-  expect all_lists(tab, ["A", "B", "C"]) == after
+  expect all_lists(tab) == after
 
   backup = backup_of(tab)
   tab.click("Mark all as copied")
   restore(tab, backup)
-  tab.click("Edit A")
-  tab.type("Name", "Red")
-  tab.click("Save")
+  rename(tab, "A", "Red")
   expect all_lists(tab, ["Red", "B", "C"]) == after
 }
 
-fn repacking() -> BrowserTab {
-  setup = Setup { sticks: sticks([100, 60]), priority: :fewest_cuts }
-  open_recorded(setup, ["30 go/a", "20 go/b"], "30 go/a, 20 go/b")
-}
-
 test "a repack lasts until every stick is done, and a line keeps its reason until then" {
-  tab = repacking()
+  tab = open_repack()
   mark(tab, "B")
   expect lists_of(tab, "A") == ["Copy go/b: Was on B"]
   expect tab.attribute("Repack for fewer cuts", "aria-pressed") == "true"
@@ -54,7 +41,7 @@ test "a repack lasts until every stick is done, and a line keeps its reason unti
 }
 
 test "a new listing ends a repack that's half done, and starts from what was marked" {
-  tab = repacking()
+  tab = open_repack()
   mark(tab, "B")
   type_listing(tab, "30 go/a, 20 go/b")
   tab.click("Use this listing")
@@ -89,5 +76,5 @@ test "two tabs each mark a stick, and the third stick's list stays" {
   show_lists(second, "B")
   first.click("Mark as copied")
   second.click("Mark as copied")
-  expect all_lists(first, ["A", "B", "C"]) == [[], [], third]
+  expect all_lists(first) == [[], [], third]
 }

@@ -1,9 +1,12 @@
-// The note on each stick. The first seven tests are the ticket's cases.
+// The note on each stick.
 import codec
 import test_tabs { BrowserTab, css, open_tab }
 import ../project { Setup }
 import ../rules/fixtures { sticks }
-import ./visits { backup_of, lists_of, open_recorded, restore, row, show_lists, use_listing }
+import ./visits {
+  all_lists, backup_of, check, download, lists_of, mark, open_recorded, open_repack, preview_check,
+  rename, restore, row, show_lists, toggle_notes, use_listing,
+}
 
 with test_tabs
 
@@ -20,21 +23,6 @@ fn open_three(capacities: [Int] = [1_000_000; 3]) -> BrowserTab {
   open_recorded(Setup { sticks: sticks(capacities) }, [on_a, on_b, ""], library)
 }
 
-fn toggle(tab: BrowserTab) {
-  tab.click(css("#sections [role=tab]:nth-child(2)"))
-  tab.click(box)
-}
-
-fn all_lists(tab: BrowserTab, second: Str = "B") -> List<List<Text>> {
-  ["A", second, "C"].map(name => lists_of(tab, name))
-}
-
-fn download(tab: BrowserTab, stick: Str, button: Str) -> Text {
-  show_lists(tab, stick)
-  tab.click(button)
-  tab.downloads().last()?.text() else panic("nothing was saved")
-}
-
 fn note_of(tab: BrowserTab, stick: Str) -> Text { download(tab, stick, "Download the note") }
 
 // What a script does to the stick.
@@ -42,17 +30,6 @@ fn steps_of(script: Str) -> List<Text> {
   script.lines()
     .filter(line => line.cut(' ').0 is "drop" | "prune" | "put" | "note")
     .map(line => Text(line))
-}
-
-fn rename(tab: BrowserTab, stick: Str, name: Str) {
-  tab.click("Edit {stick}")
-  tab.type("Name", name)
-  tab.click("Save")
-}
-
-fn mark(tab: BrowserTab, stick: Str) {
-  show_lists(tab, stick)
-  tab.click("Mark as copied")
 }
 
 fn skip(tab: BrowserTab, path: Str) {
@@ -65,7 +42,7 @@ test "the box gives each stick that has anything its note, and is saved" {
   set_time_limit(120s)
   tab = open_three()
   expect all_lists(tab) == [[], [], []] and not tab.is_checked(box)
-  toggle(tab)
+  toggle_notes(tab)
   expect all_lists(tab) == [[copy_note], [copy_note], []]
   expect not tab.is_visible("Download the note")
   expect note_of(tab, "A") == "This is A\r\n{usual_lines}"
@@ -77,7 +54,7 @@ test "the box gives each stick that has anything its note, and is saved" {
   tab.reload()
   expect tab.count(row("top.txt")) == 1 and tab.count(row("WHERE.txt")) == 0
   backup = backup_of(tab)
-  toggle(tab)
+  toggle_notes(tab)
   expect not tab.is_checked(box)
   restore(tab, backup)
   expect tab.is_checked(box)
@@ -86,7 +63,7 @@ test "the box gives each stick that has anything its note, and is saved" {
 test "a note says what's left out, and has no line for what's skipped" {
   set_time_limit(120s)
   tab = open_three()
-  toggle(tab)
+  toggle_notes(tab)
   use_listing(tab, "{library}, 5 MB Iso/big, 5 MB Py/Web/big")
   python = "Py: A, B, left out\r\nPy/Basics: A\r\nPy/Web: B, left out\r\n"
   for stick in ["A", "B"] {
@@ -100,12 +77,10 @@ test "a note says what's left out, and has no line for what's skipped" {
 test "a check recognizes the note, and a new date doesn't change it" {
   set_time_limit(120s)
   tab = open_three()
-  toggle(tab)
+  toggle_notes(tab)
   mark(tab, "B")
   if each(true, false) { mark(tab, "A") }
-  tab.click("Check A")
-  found = "{on_a}, 53\tMay\tWHERE.txt".replace("May", "1767225600.5000000000")
-  tab.paste("Listing", found.replace(", ", "\n"))
+  preview_check(tab, "A", "{on_a}, 53\tMay\tWHERE.txt".replace("May", "1767225600.5000000000"))
   expect tab.has_text(css("dialog"), "0 missing, 0 of a different size, 0 strangers.")
   tab.click("Use this check")
   expect all_lists(tab) == [[], [], []]
@@ -116,10 +91,10 @@ test "a check recognizes the note, and a new date doesn't change it" {
 test "a new name changes the notes, and both scripts carry the bytes that are downloaded" {
   set_time_limit(120s)
   tab = open_three()
-  toggle(tab)
+  toggle_notes(tab)
   tab.click("Mark all as copied")
   rename(tab, "B", "Z")
-  expect all_lists(tab, "Z") == [[copy_note], [copy_note], []]
+  expect all_lists(tab, ["A", "Z", "C"]) == [[copy_note], [copy_note], []]
   rename(tab, "Z", "Iñigo's $1")
   note = note_of(tab, "A")
   expect note == "This is A\r\n{usual_lines.replace("B\r", "Iñigo's $1\r")}"
@@ -134,7 +109,7 @@ test "an away stick's note waits" {
   set_time_limit(120s)
   tab = open_three()
   tab.click("Mark B away")
-  toggle(tab)
+  toggle_notes(tab)
   expect note_of(tab, "A") == "This is A\r\n{usual_lines}" and tab.is_visible("Copy and delete 1")
   tab.click("Mark all as copied")
   expect all_lists(tab) == [[], [copy_note], []]
@@ -144,9 +119,9 @@ test "an away stick's note waits" {
 test "unticking the box deletes the notes, and Undo takes that back" {
   set_time_limit(120s)
   tab = open_three()
-  toggle(tab)
+  toggle_notes(tab)
   tab.click("Mark all as copied")
-  toggle(tab)
+  toggle_notes(tab)
   expect all_lists(tab) == [[delete_note], [delete_note], []]
   expect steps_of(download(tab, "A", "Linux script")) == ["drop 'WHERE.txt'"]
   tab.click("Undo")
@@ -156,7 +131,7 @@ test "unticking the box deletes the notes, and Undo takes that back" {
 test "a stick that's given nothing loses its note" {
   set_time_limit(120s)
   tab = open_three()
-  toggle(tab)
+  toggle_notes(tab)
   tab.click("Mark all as copied")
   skip(tab, "Py/Web")
   expect all_lists(tab) == [[copy_note], ["Delete Py/Web/Flask/a: Skipped", delete_note], []]
@@ -166,7 +141,7 @@ test "a stick that's given nothing loses its note" {
 test "a note that doesn't fit moves a file, and then there's nothing more to do" {
   set_time_limit(120s)
   tab = open_three([3052, 1_000_000, 0])
-  toggle(tab)
+  toggle_notes(tab)
   expect all_lists(tab)
     == [["Delete top.txt: Belongs on B", copy_note], [copy_note, "Copy top.txt: Was on A"], []]
   if each(false, true) {
@@ -184,10 +159,10 @@ test "a note that doesn't fit moves a file, and then there's nothing more to do"
 test "a longer name moves a file only once the note outgrows its stick" {
   set_time_limit(120s)
   tab = open_three([3055, 1_000_000, 0])
-  toggle(tab)
+  toggle_notes(tab)
   mark(tab, "A")
   rename(tab, "B", "Bo")
-  expect all_lists(tab, "Bo") == [[copy_note], [copy_note], []]
+  expect all_lists(tab, ["A", "Bo", "C"]) == [[copy_note], [copy_note], []]
   expect tab.texts(css(".figures span"))[0] == "0 B free"
   rename(tab, "Bo", "Bob")
   expect lists_of(tab, "A") == ["Delete top.txt: Belongs on Bob", copy_note]
@@ -195,20 +170,17 @@ test "a longer name moves a file only once the note outgrows its stick" {
 
 test "ticking the box in the middle of a repack keeps the plan" {
   set_time_limit(120s)
-  setup = Setup { sticks: sticks([100, 60]), priority: :fewest_cuts }
-  tab = open_recorded(setup, ["30 go/a", "20 go/b"], "30 go/a, 20 go/b")
+  tab = open_repack()
   mark(tab, "B")
-  toggle(tab)
+  toggle_notes(tab)
   expect lists_of(tab, "A") == [copy_note, "Copy go/b: Was on B"] and lists_of(tab, "B") == []
 }
 
 test "a colleague's file with the note's name is left alone" {
   set_time_limit(120s)
   tab = open_three()
-  toggle(tab)
-  tab.click("Check B")
-  tab.paste("Listing", "{on_b}\n7\tMay\tWHERE.txt")
-  tab.click("Use this check")
+  toggle_notes(tab)
+  check(tab, "B", "{on_b}, 7\tMay\tWHERE.txt")
   expect tab.is_visible("1 stranger (7 B)")
   expect all_lists(tab) == [[copy_note], ["Copy WHERE-2.txt: Note of where the rest is"], []]
   expect steps_of(download(tab, "B", "Linux script"))[0] == "drop 'WHERE-2.txt'"
@@ -219,7 +191,7 @@ test "a colleague's file with the note's name is left alone" {
 test "a script doesn't take the note for the file that tells its stick from the others" {
   set_time_limit(120s)
   tab = open_recorded(Setup { sticks: sticks([100]) }, ["1 a"], "1 a")
-  toggle(tab)
+  toggle_notes(tab)
   tab.click("Mark all as copied")
   use_listing(tab, "1 a, 1 b")
   expect download(tab, "A", "Linux script").lines().filter(line => line.starts_with("own "))
@@ -229,7 +201,7 @@ test "a script doesn't take the note for the file that tells its stick from the 
 test "two tabs each mark a stick, and both notes are recorded" {
   set_time_limit(120s)
   (first, second) = (open_three(), open_tab("/"))
-  toggle(first)
+  toggle_notes(first)
   show_lists(first, "A")
   show_lists(second, "B")
   first.click("Mark as copied")

@@ -3,7 +3,7 @@ import codec
 import test_tabs { BrowserTab, css, wait }
 import ../project { Setup }
 import ../rules/fixtures { sticks }
-import ./visits { open_with, show_lists, use_listing }
+import ./visits { check, open_with, rename, show_lists, use_listing }
 
 with test_tabs
 
@@ -53,17 +53,11 @@ test "scripts that differ have different names, which need no quotes" {
       }
       :other_file => use_listing(tab, "{library}, 900 big{at}".replace("900 z, ", ""))
       :new_name => {
-        tab.click("Edit {name}")
+        rename(tab, name, "{name} ’ñ$")
         name += " ’ñ$"
-        tab.type("Name", name)
-        tab.click("Save")
       }
       :notes => tab.click("Leave a note on each stick")
-      :stranger => {
-        tab.click("Check {name}")
-        tab.paste("Listing", "1 NEW{at}\n1 A")
-        tab.click("Use this check")
-      }
+      :stranger => check(tab, name, "1 NEW{at}, 1 A")
     }
 
     download_both(tab, name)

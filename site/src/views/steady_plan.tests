@@ -2,27 +2,22 @@
 import test_tabs { BrowserTab, css }
 import ../project { Project, Setup }
 import ../rules/fixtures { sticks }
-import ./visits { backup_of, lists_of, open_recorded, open_with, restore, show_lists, use_listing }
+import ./visits {
+  all_lists, backup_of, check, lists_of, mark, open_recorded, open_with, restore, show_lists,
+  use_listing,
+}
 
 with test_tabs
 
 // Gives a date to each of the files in "5 kB a, 3 kB b".
-fn dated(files: Str) -> Text {
+fn dated(files: Str, date: Str = "May") -> Text {
   files.split_text(", ")
     .list()
     .map(file => {
       (size, path) = file.cut_last(' ')
-      "{size}\tMay\t{path else ""}"
+      "{size}\t{date}\t{path else ""}"
     })
     .join(", ")
-}
-
-fn all_lists(tab: BrowserTab) -> List<List<Text>> { ["A", "B", "C"].map(it => lists_of(tab, it)) }
-
-fn check(tab: BrowserTab, stick: Str, files: Str) {
-  tab.click("Check {stick}")
-  tab.paste("Listing", dated(files).replace("May", "July").replace(", ", "\n"))
-  tab.click("Use this check")
 }
 
 test "a check that finds nothing wrong leaves the other stick's list" {
@@ -30,7 +25,7 @@ test "a check that finds nothing wrong leaves the other stick's list" {
   setup = Setup { sticks: sticks([150_000, 120_000]) }
   tab = open_with(setup, dated("30 kB Go/a, 70 kB Go/b, 70 kB Go/c"))
   expect lists_of(tab, "B") == ["Copy Go/a: New"]
-  check(tab, "B", "30 kB Go/a")
+  check(tab, "B", dated("30 kB Go/a", "July"))
   for _ in 0..2 {
     expect lists_of(tab, "A") == ["Copy Go/b: New", "Copy Go/c: New"] and lists_of(tab, "B") == []
     tab.reload()
@@ -53,7 +48,7 @@ test "in any order, checking the sticks that were copied finds their notes, and 
   for pick in [each(0..3), each(0..2), 0] {
     number = waiting.remove(pick)
     file = ["60000 x", "20000 y", "40000 Py/b"][number]
-    check(tab, "ABC"[number..number + 1], "{file}, 18 WHERE.txt")
+    check(tab, "ABC"[number..number + 1], dated("{file}, 18 WHERE.txt", "July"))
     expected[number] = []
     expect all_lists(tab) == expected and tab.count(css(".gauge .theirs")) == 0
   }
@@ -64,8 +59,7 @@ test "in any order, checking the sticks that were copied finds their notes, and 
 test "lending a stick that's done leaves the others' lists, and so does taking it back" {
   set_time_limit(120s)
   tab = open_three(false)
-  show_lists(tab, "A")
-  tab.click("Mark as copied")
+  mark(tab, "A")
   tab.click("Mark A away")
   expected: List<List<Text>> = [[], ["Copy y: New"], ["Copy Py/b: New"]]
   expect all_lists(tab) == expected
@@ -100,7 +94,7 @@ test "a stick's return doesn't undo copying, and nor does the same listing or a 
   expect all_lists(tab) == expected
   use_listing(tab, dated(after))
   expect all_lists(tab) == expected
-  check(tab, "A", "{before}, 1 MB theirs")
+  check(tab, "A", dated("{before}, 1 MB theirs", "July"))
   expect all_lists(tab) == expected and tab.is_visible("1 stranger (1 MB)")
 }
 

@@ -32,6 +32,12 @@ pub fn open_recorded(setup: Setup, held: [Text], listing: Str) -> BrowserTab {
   tab
 }
 
+// The repack is to move go/b from B to A.
+pub fn open_repack() -> BrowserTab {
+  setup = Setup { sticks: sticks([100, 60]), priority: :fewest_cuts }
+  open_recorded(setup, ["30 go/a", "20 go/b"], "30 go/a, 20 go/b")
+}
+
 pub fn show_lists(tab: BrowserTab, stick: Str) {
   tab.click(css("#sections [role=tab]:nth-child(2)"))
   tab.click(css(".sticks .place", text: stick))
@@ -41,6 +47,49 @@ pub fn show_lists(tab: BrowserTab, stick: Str) {
 pub fn lists_of(tab: BrowserTab, stick: Str) -> List<Text> {
   show_lists(tab, stick)
   table_cells(tab).chunks(4).map(cells => "{cells[0]} {cells[1]}: {cells[3]}")
+}
+
+pub fn all_lists(tab: BrowserTab, names: [Text] = ["A", "B", "C"]) -> List<List<Text>> {
+  names.map(name => lists_of(tab, name))
+}
+
+// Gives the files that are left out, as in "a: There are no sticks yet."
+pub fn left_out(tab: BrowserTab) -> List<Text> {
+  tab.click(css("#sections [role=tab]:nth-child(3)"))
+  table_cells(tab).chunks(3).map(cells => "{cells[0]}: {cells[2]}")
+}
+
+pub fn mark(tab: BrowserTab, stick: Str) {
+  show_lists(tab, stick)
+  tab.click("Mark as copied")
+}
+
+pub fn preview_check(tab: BrowserTab, stick: Str, listing: Str) {
+  tab.click("Check {stick}")
+  tab.paste("Listing", listing.replace(", ", "\n"))
+}
+
+pub fn check(tab: BrowserTab, stick: Str, listing: Str) {
+  preview_check(tab, stick, listing)
+  tab.click("Use this check")
+}
+
+pub fn rename(tab: BrowserTab, stick: Str, name: Str) {
+  tab.click("Edit {stick}")
+  tab.type("Name", name)
+  tab.click("Save")
+}
+
+pub fn toggle_notes(tab: BrowserTab) {
+  tab.click(css("#sections [role=tab]:nth-child(2)"))
+  tab.click("Leave a note on each stick")
+}
+
+// Presses one of the buttons under a stick's lists, and gives the text of the file that it saves.
+pub fn download(tab: BrowserTab, stick: Str, button: Str) -> Text {
+  show_lists(tab, stick)
+  tab.click(button)
+  tab.downloads().last()?.text() else panic("nothing was saved")
 }
 
 pub fn backup_of(tab: BrowserTab) -> Text {
