@@ -98,3 +98,15 @@ for unknown in a a/b {.,a,a/b,a/b/c,a/b/c/c}/x; do
   [ "$succeeded" = "$in_place" ] || { echo "With $unknown, succeeded: $succeeded." && exit 1; }
   test "$(cat "$stick/$unknown")" = theirs
 done
+
+# A skipped file that's listed, but isn't in the library, stops a script until there's a new listing.
+rm -rf "$library" "$stick" && mkdir "$stick"
+write "$library/Go/a.pdf" "ten bytes."
+printf '\n\n10 Go/a.pdf\n\n10 Go/a.pdf\n4096 Drafts\n' |
+  stet run test/helpers/write_script.stet > "$work/update.sh"
+if (cd "$library" && sh "$work/update.sh" "$stick" 2> "$work/said"); then exit 1; fi
+test "$(cat "$work/said")" = "Nothing was changed, since this folder has no file Drafts"
+test -z "$(ls -A "$stick")"
+write_script "" "$(listing "$library")"
+(cd "$library" && sh "$work/update.sh" "$stick")
+diff -r "$library" "$stick"

@@ -215,3 +215,10 @@ test "lines that only resemble those are files" {
   expect files_in(" Directory of D:\\\n01/05/2027  09:16 PM     12 total") == ["total=12"]
   expect files_in("12\ttotal\n5\ta") == ["total=12", "a=5"]
 }
+
+test "some sizes are misread without a word, as README.md warns" {
+  expect files_in("a.mp4 1 250 MB") == ["a.mp4 1=250000000"]
+  expect files_in("1 250MB a.mp4") == ["250MB a.mp4=1"]
+  expect files_in("700 megas a.mp4") == ["megas a.mp4=700"]
+  expect files_in("12\t2027-01-08\ttotal") == ["total=12"]
+}

@@ -3,7 +3,8 @@ import test_tabs { BrowserTab, css, open_tab }
 import ../project { Project, Setup }
 import ../rules/fixtures { files, sticks }
 import ./visits {
-  backup_of, lists_of, mark, open_recorded, open_repack, restore, row, type_listing,
+  all_lists, backup_of, lists_of, mark, open_recorded, open_repack, restore, row, type_listing,
+  use_listing,
 }
 
 with test_tabs
@@ -84,4 +85,25 @@ test "a folder that's marked whole gathers at hand, or else waits" {
   expect lists_of(tab, "B") == ["Delete Go/b: Belongs on A, which is away"]
   tab.click(each("Mark as copied", "Mark all as copied"))
   expect lists_of(tab, "A") == ["Copy Go/b: Was on B"] and tab.is_visible("Left out")
+}
+
+test "a file goes on waiting when another stick returns, until the listing is used again" {
+  set_time_limit(120s)
+  tab = open_recorded(Setup { sticks: sticks([80, 50, 50]) }, ["40 a, 40 b", "", ""], "40 a, 40 b")
+  tab.click("Mark B away")
+  tab.click("Mark C away")
+  use_listing(tab, "60 a, 40 b")
+  waiting: List<List<Text>> = [
+    ["Delete b: Belongs on B, which is away", "Copy a: Changed"],
+    ["Copy b: Was on A"],
+    [],
+  ]
+  expect all_lists(tab) == waiting
+  tab.click("Mark C back")
+  expect all_lists(tab) == waiting
+  expect tab.texts(css(".waiting")) == ["Away. Waiting: 1 file (40 B) to copy."]
+
+  use_listing(tab, "60 a, 40 b")
+  expect all_lists(tab) == [["Delete b: Belongs on C", "Copy a: Changed"], [], ["Copy b: Was on A"]]
+  expect tab.texts(css(".waiting")) == ["Away. Nothing is waiting."]
 }

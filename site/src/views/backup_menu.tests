@@ -1,5 +1,5 @@
-import test_tabs { css }
-import ./visits { open_small, places, restore }
+import test_tabs { BrowserTab, css }
+import ./visits { all_lists, open_small, places, restore }
 
 with test_tabs
 
@@ -38,6 +38,20 @@ test "damage to what was saved is pointed out until a fresh start" {
   expect tab.count(css("main > .alert")) == 0
 }
 
+// Opens a project from its saved parts, each of which has its name and its JSON.
+fn open_saved(parts: [(Text, Text)], is_backup: Bool) -> BrowserTab {
+  tab = open_small()
+  fields = parts.map(((name, value)) => "\"{name}\":{value}")
+  if is_backup {
+    restore(tab, "\{{fields.join(",")}}")
+  } else {
+    for at, (name, _) in parts { tab.store_file("project/{name}", "\{{fields[at]}}".bytes) }
+    tab.reload()
+  }
+
+  tab
+}
+
 // These are the parts of a project just as the first version of the page wrote them.
 const first_parts: List<(Text, Text)> = [
   (
@@ -49,15 +63,7 @@ const first_parts: List<(Text, Text)> = [
 ]
 
 test "what the first version saved still opens, from a backup or from the browser" {
-  tab = open_small()
-  fields = first_parts.map(((name, value)) => "\"{name}\":{value}")
-  if each(false, true) {
-    restore(tab, "\{{fields.join(",")}}")
-  } else {
-    for at, (name, _) in first_parts { tab.store_file("project/{name}", "\{{fields[at]}}".bytes) }
-    tab.reload()
-  }
-
+  tab = open_saved(first_parts, is_backup: each(false, true))
   expect tab.count(css("main > .alert")) == 0
   expect tab.texts(css(".drive :is(h2, b)")) == ["Red", "12.3 kB of 7 GB"]
   expect tab.is_visible("Mark Red away")
@@ -66,4 +72,38 @@ test "what the first version saved still opens, from a backup or from the browse
   tab.click("Copy and delete")
   expect not tab.is_checked("Leave a note on each stick")
   expect tab.texts(css(".overview h2")) == ["Nothing to do"]
+}
+
+// This was planned while A was away, with 25 bytes set aside for each note. B has been marked
+// since, and A is back. A new plan would differ.
+const half_done_parts: List<(Text, Text)> = [
+  ("setup", half_done_setup(["A", "B", "C"], true)),
+  ("listing", `{"a":{"size":30,"modified":""},"b":{"size":20,"modified":""}}`),
+  (
+    "record",
+    `[[1,{"a":{"size":30,"modified":""},"WHERE.txt":{"size":11,"modified":"","note":"This is B\r\n"}}]]`,
+  ),
+  (
+    "round",
+    `{"basis":{"record":[],"priority":"least_copying","away":[0],"note_room":25},"setup":#,"is_marked":true}`.replace(
+      "#",
+      half_done_setup(["", "", ""], false),
+    ),
+  ),
+]
+
+fn half_done_setup(names: [Text], leaves_notes: Bool) -> Text {
+  sticks = [(0, 100), (1, 70), (2, 50)].map(((id, capacity)) => {
+    "\{\"id\":{id},\"name\":\"{names[id]}\",\"capacity\":{capacity},\"format\":\"exact\",\"is_away\":false}"
+  })
+
+  `{"sticks":[#1],"marks":{"skipped":[],"whole":[],"indexes":{}},"priority":"least_copying","is_example":false,"leaves_notes":#2,"note_room":25}`
+    .replace("#1", sticks.join(","))
+    .replace("#2", "{leaves_notes}")
+}
+
+test "a saved plan that's half done opens with the same lists" {
+  tab = open_saved(half_done_parts, is_backup: each(false, true))
+  expect all_lists(tab) == [[], [], ["Copy WHERE.txt: Note of where the rest is", "Copy b: New"]]
+  expect tab.texts(css(".figures b")) == ["0 B of 100 B", "55 B of 70 B", "45 B of 50 B"]
 }

@@ -3,7 +3,10 @@ import sha256
 import test_tabs { BrowserTab, css }
 import ../project { Setup }
 import ../rules/fixtures { sticks }
-import ./visits { open_recorded, open_small, show_lists, small_library, table_cells }
+import ./visits {
+  all_lists, downloaded, left_out, lists_of, open_recorded, open_small, open_with, show_lists,
+  small_library, table_cells, use_listing,
+}
 
 with test_tabs
 
@@ -153,4 +156,49 @@ test "a repack that would cut more and copy more leaves the plan" {
     expect tab.texts(css(".verdict")) == ["320 MB on 3 sticks · 1 folder cut"]
     expect tab.texts(css(".overview h2")) == ["Copy 2 (90 MB), delete 1"]
   }
+}
+
+test "a repack gives up a sliver to save cuts, but only if the library overflows anyway" {
+  set_time_limit(120s)
+  held: List<Text> = ["600 Go/a, 400 Py/a", "599 Py/b, 398 Go/b, 3 z"]
+  overflows = each(true, false)
+  listing = "{held.join(", ")}{if overflows { ", 300 big" } else { "" }}"
+  tab = open_recorded(Setup { sticks: sticks([1000, 1000]) }, held, listing)
+  expect_nothing_to_do(tab, if overflows { ["big"] } else { [] })
+  show_lists(tab, "A")
+  tab.click("Repack for fewer cuts")
+  if overflows {
+    expect tab.texts(css(".drive .contents")) == ["Go", "Py"]
+    expect tab.texts(css(".verdict")) == ["2 kB on 2 sticks · 0 folders cut"]
+    expect paths_left_out(tab) == ["big", "z"]
+  } else {
+    expect_nothing_to_do(tab, [])
+  }
+}
+
+fn paths_left_out(tab: BrowserTab) -> List<Text> {
+  left_out(tab).map(line => Text(line.cut(':').0))
+}
+
+fn expect_nothing_to_do(tab: BrowserTab, lacking: [Text]) {
+  expect all_lists(tab, ["A", "B"]) == [[], []] and paths_left_out(tab) == lacking
+  expect tab.texts(css(".verdict")) == ["2 kB on 2 sticks · 2 folders cut"]
+}
+
+test "a file that has become a folder is deleted, and the list says so" {
+  tab = open_recorded(Setup { sticks: sticks([100]) }, ["10 guide, 5 x"], "10 guide, 5 x")
+  use_listing(tab, "20 guide/a, 5 x")
+  expect lists_of(tab, "A") == ["Delete guide: Replaced by a folder", "Copy guide/a: New"]
+}
+
+// test/update_script.sh runs these two scripts.
+test "a script needs a skipped file for as long as that's listed" {
+  set_time_limit(120s)
+  var setup = Setup { sticks: sticks([1_000_000]) }
+  setup.marks.set_chosen("Drafts", false)
+  tab = open_with(setup, "10 Go/a.pdf, 4096 Drafts")
+  expect downloaded(tab, "A", "Linux script").lines().has("need 'Drafts'")
+  use_listing(tab, "10 Go/a.pdf")
+  script = downloaded(tab, "A", "Linux script")
+  expect script.lines().has("put 'Go/a.pdf'") and not script.contains("Drafts")
 }

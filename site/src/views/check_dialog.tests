@@ -149,3 +149,18 @@ test "a script names a stranger only to spare it, before it changes anything" {
     expect steps == ["spare 'c' 'C'", "drop 'b'", "drop 'c'", "put 'b'", "put 'c'"]
   }
 }
+
+test "a copy in a stranger's folder of another case is a stranger at the next check" {
+  set_time_limit(120s)
+  stick = Stick { id: 0, name: "A", capacity: 1_000_000_000, format: :fat32 }
+  tab = open_with(Setup { sticks: [stick] }, "5 Fotos/a.jpg")
+  check(tab, "A", "5 fotos/mine.jpg")
+  expect lists_of(tab, "A") == ["Copy Fotos/a.jpg: New"]
+  tab.click("Mark all as copied")
+
+  check(tab, "A", "5 fotos/mine.jpg, 5 fotos/a.jpg")
+  expect left_out(tab)
+    == ["Fotos/a.jpg: On A, “Fotos/a.jpg” would clash with the stranger “fotos/a.jpg”."]
+  tab.click(css(".drive .link"))
+  expect dialog_cells(tab).chunks(3).map(cells => cells[0]) == ["fotos/a.jpg", "fotos/mine.jpg"]
+}

@@ -4,8 +4,8 @@ import test_tabs { BrowserTab, css, open_tab }
 import ../project { Setup }
 import ../rules/fixtures { sticks }
 import ./visits {
-  all_lists, backup_of, check, download, lists_of, mark, open_recorded, open_repack, preview_check,
-  rename, restore, row, show_lists, toggle_notes, use_listing,
+  all_lists, backup_of, check, downloaded, left_out, lists_of, mark, open_recorded, open_repack,
+  open_with, preview_check, rename, restore, row, show_lists, toggle_notes, use_listing,
 }
 
 with test_tabs
@@ -23,7 +23,7 @@ fn open_three(capacities: [Int] = [1_000_000; 3]) -> BrowserTab {
   open_recorded(Setup { sticks: sticks(capacities) }, [on_a, on_b, ""], library)
 }
 
-fn note_of(tab: BrowserTab, stick: Str) -> Text { download(tab, stick, "Download the note") }
+fn note_of(tab: BrowserTab, stick: Str) -> Text { downloaded(tab, stick, "Download the note") }
 
 // What a script does to the stick.
 fn steps_of(script: Str) -> List<Text> {
@@ -100,7 +100,7 @@ test "a new name changes the notes, and both scripts carry the bytes that are do
   expect note == "This is A\r\n{usual_lines.replace("B\r", "Iñigo's $1\r")}"
   expect tab.downloads()[0].body == note.bytes
   for button in ["Linux script", "Windows script"] {
-    expect steps_of(download(tab, "A", button))
+    expect steps_of(downloaded(tab, "A", button))
       == ["drop 'WHERE.txt'", "note 'WHERE.txt' '{codec.base64(note)}'"]
   }
 }
@@ -123,7 +123,7 @@ test "unticking the box deletes the notes, and Undo takes that back" {
   tab.click("Mark all as copied")
   toggle_notes(tab)
   expect all_lists(tab) == [[delete_note], [delete_note], []]
-  expect steps_of(download(tab, "A", "Linux script")) == ["drop 'WHERE.txt'"]
+  expect steps_of(downloaded(tab, "A", "Linux script")) == ["drop 'WHERE.txt'"]
   tab.click("Undo")
   expect tab.is_checked(box) and all_lists(tab) == [[], [], []]
 }
@@ -183,7 +183,7 @@ test "a colleague's file with the note's name is left alone" {
   check(tab, "B", "{on_b}, 7\tMay\tWHERE.txt")
   expect tab.is_visible("1 stranger (7 B)")
   expect all_lists(tab) == [[copy_note], ["Copy WHERE-2.txt: Note of where the rest is"], []]
-  expect steps_of(download(tab, "B", "Linux script"))[0] == "drop 'WHERE-2.txt'"
+  expect steps_of(downloaded(tab, "B", "Linux script"))[0] == "drop 'WHERE-2.txt'"
   expect note_of(tab, "B") == "This is B\r\n{usual_lines}"
   expect tab.downloads().last()?.name == "WHERE-2.txt"
 }
@@ -194,7 +194,7 @@ test "a script doesn't take the note for the file that tells its stick from the 
   toggle_notes(tab)
   tab.click("Mark all as copied")
   use_listing(tab, "1 a, 1 b")
-  expect download(tab, "A", "Linux script").lines().filter(line => line.starts_with("own "))
+  expect downloaded(tab, "A", "Linux script").lines().filter(line => line.starts_with("own "))
     == ["own 'a'"]
 }
 
@@ -207,4 +207,21 @@ test "two tabs each mark a stick, and both notes are recorded" {
   first.click("Mark as copied")
   second.click("Mark as copied")
   expect second.is_checked(box) and all_lists(first) == [[], [], []]
+}
+
+test "the notes' room outlasts the long note that it was made for, until the box is unticked" {
+  set_time_limit(120s)
+  setup = Setup { sticks: sticks([110]), leaves_notes: true }
+  tab = open_with(setup, "50 Algorithms/a, 30 Databases/a")
+  expect left_out(tab).map(line => line.cut(':').0) == ["Databases/a"]
+  show_lists(tab, "A")
+  tab.click("Mark all as copied")
+  use_listing(tab, "90 x")
+  expect left_out(tab) == ["x: It needs 130 B with the note, which is more than any stick holds."]
+
+  toggle_notes(tab)
+  toggle_notes(tab)
+  expect lists_of(tab, "A")
+    == ["Delete Algorithms/a: Gone from the library", copy_note, "Copy x: New"]
+  expect note_of(tab, "A").size == 11
 }

@@ -1,4 +1,7 @@
 import test_tabs { BrowserTab, css, open_tab, role }
+import ../project { Setup }
+import ../rules/fixtures { sticks }
+import ./visits { check, open_recorded, show_lists }
 
 with test_tabs
 
@@ -65,9 +68,9 @@ test "two tabs that add a stick at once keep both" {
   expect first.texts(css(".drive h2"))[4..] == ["Red", "Blue"]
 }
 
-fn save_as(tab: BrowserTab, name: Str) {
+fn save_as(tab: BrowserTab, name: Str, capacity: Str = "4") {
   tab.type("Name", name)
-  tab.type("Capacity", "4")
+  tab.type("Capacity", capacity)
   tab.click("Save")
 }
 
@@ -129,4 +132,22 @@ test "a label may be left blank, with a warning, but can't be unclear or under t
   expect not tab.has_text(css("dialog"), "can undercount")
   tab.click("Save")
   expect tab.count(css(".drive")) == 5
+}
+
+test "a stick may have only strangers, and the eleventh has the first one's color" {
+  set_time_limit(120s)
+  tab = open_recorded(Setup { sticks: sticks([100]) }, ["10 guide, 5 x"], "20 guide/a, 5 x")
+  show_lists(tab, "A")
+  tab.click("Mark all as copied")
+  tab.click("Add a stick")
+  save_as(tab, "B", capacity: "100 B")
+  check(tab, "B", "7 mine.jpg")
+  expect tab.texts(css(".drive .contents")) == ["Library", "Only strangers"]
+
+  for number in 3..=11 {
+    tab.click("Add a stick")
+    save_as(tab, "Stick {number}")
+  }
+
+  expect tab.texts(css(".drive.color-0 h2")) == ["A", "Stick 11"]
 }

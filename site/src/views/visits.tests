@@ -86,7 +86,7 @@ pub fn toggle_notes(tab: BrowserTab) {
 }
 
 // Presses one of the buttons under a stick's lists, and gives the text of the file that it saves.
-pub fn download(tab: BrowserTab, stick: Str, button: Str) -> Text {
+pub fn downloaded(tab: BrowserTab, stick: Str, button: Str) -> Text {
   show_lists(tab, stick)
   tab.click(button)
   tab.downloads().last()?.text() else panic("nothing was saved")
