@@ -5,7 +5,7 @@ import ./lists { Line }
 import ./planning/model { Model }
 import ./planning/real_scenes { RealScene }
 import ./rules/changes { Changes, changes_for }
-import ./rules/fixtures { files, files_on, sticks }
+import ./rules/fixtures { files, files_on, recorded, sticks }
 import ./rules/library { Library }
 
 fn copied_example() -> Project {
@@ -269,7 +269,7 @@ test "a thirteenth newcomer doesn't turn up in a list until all the sticks are m
 
   held = List.filled_by(26, id => "3 old{id}")
   project.use_listing(files((held + List.filled_by(13, n => "9 new{n}")).join(", ")), [])
-  project.record = Frozen.of(Map.of(project.setup.sticks, it => (it.id, files(held[it.id]))))
+  project.record = Frozen.of(recorded(held))
   expect plan_of(project).left_out.size == 1
 
   showing = showing_of(project)
@@ -566,14 +566,14 @@ test "unless it carries more, a repack cuts fewer folders, or as many for no mor
 
 test "a repack doesn't copy just to put the library on one stick" {
   var project = listed_on([100, 100], "30 a/x, 20 b/x")
-  project.record = Frozen.of(Map.of([0, 1], id => (id, files(["30 a/x", "20 b/x"][id]))))
+  project.record = Frozen.of(recorded(["30 a/x", "20 b/x"]))
   choose(edit project, :fewest_cuts)
   expect loads_in(project) == ["a/x", "b/x"]
 }
 
 test "a look at the other choice doesn't lose a plan that's half done" {
   var project = listed_on([100, 60], "30 go/a, 20 go/b")
-  project.record = Frozen.of(Map.of([0, 1], id => (id, files(["30 go/a", "20 go/b"][id]))))
+  project.record = Frozen.of(recorded(["30 go/a", "20 go/b"]))
   choose(edit project, :fewest_cuts)
   mark_one(edit project, 1)
   before = lists_in(project)

@@ -1,6 +1,7 @@
 // Plans that start from work that's half done, in which a file may be recorded on two sticks.
 import random
 import ../rules/changes { Record, record_of }
+import ../rules/fixtures { paths_on }
 import ../rules/stick { Stick }
 import ./model { Model }
 import ./planner { Priority, make_plan }
@@ -21,10 +22,6 @@ pub fn half_done(seed: u64) -> (RealScene, Record) {
 
   if rng.below(2) == 0 { scene.lend(edit rng) }
   (scene, record)
-}
-
-fn paths_on(record: Record, stick: Stick) -> List<Text> {
-  (record.get(stick.id) else Map()).map((path, _) => Text(path))
 }
 
 // Keeping this file on an away stick would leave something from a stick at hand waiting.

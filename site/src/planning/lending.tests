@@ -1,91 +1,77 @@
 import random
-import ../listing/listing { Listing }
-import ../rules/changes { Record, changes_for, record_of }
-import ../rules/fixtures { files, files_on, marked, position, sticks }
-import ../rules/outline { Outline }
+import ../rules/changes { Record, record_of }
+import ../rules/fixtures { files_on, marked, paths_on, position, sticks }
 import ../rules/plan { Plan }
 import ./model { Model }
 import ./planner { Priority, make_plan }
 import ./real_scenes { RealScene }
-
-fn first_away(outline: Frozen<Outline>, capacities: [Int]) -> Job {
-  var all = sticks(capacities)
-  all[0].is_away = true
-  Job(outline, all)
-}
-
-// Gives the files that each stick is to have, when the first is away.
-fn divide(
-  held: [Text],
-  outline: Frozen<Outline>,
-  capacities: [Int],
-  priority: Priority = :least_copying,
-) -> List<Text> {
-  var record: Record = Map()
-  for id, text in held { record[id] = files(text) }
-  make_plan(first_away(outline, capacities), record, priority).loads.map(files_on)
-}
+import ./small_plans { divide }
 
 test "a folder that's newly whole gathers at hand, unless there's no place for it" {
   (outline, priority) = (marked("50 Go/a, 20 Go/b", whole: ["Go"]), each(Priority.all))
-  expect divide(["50 Go/a", "20 Go/b"], outline, [100, 100], priority) == ["", "Go/a Go/b"]
-  expect divide(["50 Go/a", "20 Go/b"], outline, [100, 60], priority) == ["Go/a Go/b", ""]
+  expect divide(outline, [100, 100], ["50 Go/a", "20 Go/b"], priority, away: [0])
+    == ["", "Go/a Go/b"]
+  expect divide(outline, [100, 60], ["50 Go/a", "20 Go/b"], priority, away: [0])
+    == ["Go/a Go/b", ""]
 }
 
 test "what's mostly away doesn't push another file off a stick at hand" {
   outline = marked("50 Go/a, 20 Go/b, 40 x", whole: ["Go"])
-  expect divide(["50 Go/a", "20 Go/b, 40 x"], outline, [100, 100]) == ["Go/a Go/b", "x"]
+  expect divide(outline, [100, 100], ["50 Go/a", "20 Go/b, 40 x"], away: [0]) == ["Go/a Go/b", "x"]
 }
 
 test "a repack gathers what's at hand, and leaves the away stick alone" {
   outline = marked("30 Go/a, 30 Go/b, 30 Py/a, 30 Py/b")
   held: List<Text> = ["30 Go/a", "30 Go/b, 30 Py/a", "30 Py/b"]
-  loads = divide(held, outline, [100, 100, 100], :fewest_cuts)
+  loads = divide(outline, [100, 100, 100], held, :fewest_cuts, away: [0])
   expect loads[0] == "Go/a" and loads.any(load => load.contains("Py/a Py/b"))
   expect loads.count(load => load.contains("Go/b")) == 1
 }
 
 test "what overflows stays at hand, though that cuts more and a newcomer has to wait" {
   outline = marked("10 Go/a, 30 Go/b, 45 Go/c, 40 new")
-  expect divide(["10 Go/a", "30 Go/b, 20 Go/c", ""], outline, [100, 50, 50], each(Priority.all))
-      .map(load => load.contains("Go/b") or load.contains("Go/c"))
-    == [false, true, true]
+  held: List<Text> = ["10 Go/a", "30 Go/b, 20 Go/c", ""]
+  loads = divide(outline, [100, 50, 50], held, each(Priority.all), away: [0])
+  expect loads.map(load => load.contains("Go/b") or load.contains("Go/c")) == [false, true, true]
 }
 
 test "an index stays at hand, unless the away stick has it too" {
   outline = marked("1 Go/index, 9 Go/a", indexed: ["Go"])
-  expect divide(["9 Go/a", "1 Go/index"], outline, [10, 10]) == ["Go/a Go/index", "Go/index"]
-  expect divide(["9 Go/a, 1 Go/index", "1 Go/index"], outline, [10, 10]) == ["Go/a Go/index", ""]
+  expect divide(outline, [10, 10], ["9 Go/a", "1 Go/index"], away: [0])
+    == ["Go/a Go/index", "Go/index"]
+  expect divide(outline, [10, 10], ["9 Go/a, 1 Go/index", "1 Go/index"], away: [0])
+    == ["Go/a Go/index", ""]
 }
 
 test "the rules keep a file at hand, even if the planner proposes to send it away" {
-  job = first_away(marked("5 a, 6 b"), [20, 10])
+  job = Job(marked("5 a, 6 b"), sticks([20, 10], away: [0]))
   both = ["a", "b"].map(path => position(job.outline, path))
   expect Plan(job, [both, []], to_keep: both).loads.map(files_on) == ["b", "a"]
 }
 
 test "new material goes to a stick at hand, though that cuts the library's own folder" {
   outline = marked("45 Go/a, 20 Go/b, 30 Rust/a, 5 loose")
-  expect divide(["40 Go/a", ""], outline, [200, 100], each(Priority.all))
+  expect divide(outline, [200, 100], ["40 Go/a", ""], each(Priority.all), away: [0])
     == ["Go/a Go/b", "Rust/a loose"]
-  expect divide([], outline, [200, 70, 30]) == ["", "Go/a Go/b loose", "Rust/a"]
+  expect divide(outline, [200, 70, 30], away: [0]) == ["", "Go/a Go/b loose", "Rust/a"]
 }
 
 test "a new folder waits if it would be cut at hand, but not for a folder that's cut already" {
-  expect divide([], marked("60 new/a, 60 new/b"), [200, 70, 70]) == ["new/a new/b", "", ""]
+  expect divide(marked("60 new/a, 60 new/b"), [200, 70, 70], away: [0]) == ["new/a new/b", "", ""]
   outline = marked("10 Go/a, 10 Go/b, 5 Go/new")
-  expect divide(["10 Go/a", "10 Go/b", ""], outline, [200, 10, 5]) == ["Go/a", "Go/b", "Go/new"]
+  expect divide(outline, [200, 10, 5], ["10 Go/a", "10 Go/b", ""], away: [0])
+    == ["Go/a", "Go/b", "Go/new"]
 }
 
 test "a new folder isn't cut at hand just to save copying an index" {
   outline = marked("1 index, 5 b, 5 c, 60 new/a, 60 new/b", indexed: [""])
-  expect divide(["", "1 index, 5 b", "1 index, 5 c"], outline, [200, 70, 70])
+  expect divide(outline, [200, 70, 70], ["", "1 index, 5 b", "1 index, 5 c"], away: [0])
     == ["index new/a new/b", "b index", "c index"]
 }
 
 test "a tight fit at hand is found, so that nothing waits" {
   outline = marked("25 a/x, 20 a/y, 24 b/x, 20 b/y, 35 c/x, 30 d/x, 26 e/x, 10 f/x, 10 f/y")
-  expect divide([], outline, [500, 100, 100])[0] == ""
+  expect divide(outline, [500, 100, 100], away: [0])[0] == ""
 }
 
 // A month with some sticks away. Each list has a stick's files, before and in the plan.
@@ -108,12 +94,10 @@ fn month(seed: u64, priority: Priority) -> Month {
   planned = record_of(make_plan(scene.job(), record, priority))
   Month {
     model: Model(scene),
-    before: scene.sticks.map(stick => paths_in(record.get(stick.id) else Map())),
-    after: scene.sticks.map(stick => paths_in(planned[stick.id])),
+    before: scene.sticks.map(stick => paths_on(record, stick)),
+    after: scene.sticks.map(stick => paths_on(planned, stick)),
   }
 }
-
-fn paths_in(listing: Listing) -> List<Text> { listing.map((path, _) => Text(path)) }
 
 fn Month.sticks(self, is_away: Bool) -> List<Size> {
   all = @model.scene.sticks
@@ -205,10 +189,10 @@ test "no branch's new files wait if a stick at hand could take them without anot
 
 test "a file that an away stick already has needn't be copied to stay at hand" {
   outline = marked("30 a, 60 b")
-  expect divide(["30 a", "30 a, 40 b", ""], outline, [30, 60, 30]) == ["a", "b", ""]
+  expect divide(outline, [30, 60, 30], ["30 a", "30 a, 40 b", ""], away: [0]) == ["a", "b", ""]
 
   // It does stay where there's room, and it moves at hand if the away stick's copy won't do.
-  expect divide(["30 a", "30 a, 40 b", ""], outline, [30, 90, 30]) == ["", "a b", ""]
-  expect divide(["20 a", "30 a, 40 b", ""], outline, [30, 60, 30]) == ["", "b", "a"]
-  expect divide(["30 a", "30 a, 40 b", ""], outline, [29, 60, 30]) == ["", "b", "a"]
+  expect divide(outline, [30, 90, 30], ["30 a", "30 a, 40 b", ""], away: [0]) == ["", "a b", ""]
+  expect divide(outline, [30, 60, 30], ["20 a", "30 a, 40 b", ""], away: [0]) == ["", "b", "a"]
+  expect divide(outline, [29, 60, 30], ["30 a", "30 a, 40 b", ""], away: [0]) == ["", "b", "a"]
 }

@@ -2,14 +2,10 @@ import random
 import ../listing/listing { Version }
 import ../rules/changes { record_of }
 import ../rules/fixtures { files_on, marked, position, sticks }
-import ../rules/outline { Outline }
 import ./half_done { half_done }
 import ./real_scenes { RealScene }
 import ./scenes { Scene, folders, prefix }
-
-fn divide(outline: Frozen<Outline>, capacities: [Int]) -> List<Text> {
-  make_plan(Job(outline, sticks(capacities))).loads.map(files_on)
-}
+import ./small_plans { divide }
 
 test "a library that fits one stick isn't cut" {
   expect divide(marked("3 a/x, 4 b/y"), [5, 7]) == ["", "a/x b/y"]

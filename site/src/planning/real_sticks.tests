@@ -4,9 +4,8 @@ import ../listing/listing { Listing }
 import ../lists { Line }
 import ../rules/bundle { Obstacle }
 import ../rules/changes { Record, changes_for, record_of }
-import ../rules/fixtures { marked }
+import ../rules/fixtures { entries_on, marked }
 import ../rules/job { Job }
-import ../rules/load { Load }
 import ../rules/plan { Plan, Reason }
 import ../rules/stick { Format, Stick }
 import ../rules/tally { Tally }
@@ -29,14 +28,10 @@ fn planned(seed: u64) -> (Model, Plan) {
   (Model(scene), plan)
 }
 
-fn paths_on(load: Load) -> List<Text> {
-  load.held.keys().map(at => load.outline.library.entries[at].path)
-}
-
 test "each stick can hold its load, which has all that goes with its files" (seed: u64) {
   (model, plan) = planned(seed)
   for load in plan.loads {
-    paths = paths_on(load)
+    paths = entries_on(load)
     expect model.can_hold(load.stick, paths)
     expect load.used == model.space(load.stick, paths)
     needed = paths.filter(path => model.is_file(path)).flat_map(file => model.company(file))
@@ -46,7 +41,7 @@ test "each stick can hold its load, which has all that goes with its files" (see
 
 test "each chosen file is left out or on one stick, or on several if it's an index" (seed: u64) {
   (model, plan) = planned(seed)
-  carried = plan.loads.flat_map(paths_on).filter(path => model.is_file(path))
+  carried = plan.loads.flat_map(entries_on).filter(path => model.is_file(path))
   left_out = lists.left_out(plan).map(line => line.path)
   expect (Set.of(carried).keys() + left_out).sorted() == model.chosen_files().sorted()
   expect carried.all(path => carried.count(it => it == path) == 1 or model.is_in_index(path))
@@ -57,7 +52,7 @@ test "no stick could take a file that's left out, and the reason is true" (seed:
   (sticks, entries) = (model.scene.sticks, plan.outline.library.entries)
   for at, reason in plan.left_out {
     company = model.company(entries[at].path)
-    expect not plan.loads.any(load => model.can_hold(load.stick, paths_on(load) + company))
+    expect not plan.loads.any(load => model.can_hold(load.stick, entries_on(load) + company))
 
     large_enough = sticks.filter(stick => model.space(stick, company) <= stick.capacity)
     able = sticks.filter(stick => model.could_hold_if_wiped(stick, company))
@@ -99,7 +94,7 @@ test "no stick could take a file that's left out, and the reason is true" (seed:
 
 test "a lack of room is never explained by a free space that would be enough" (seed: u64) {
   (model, plan) = planned(seed)
-  rooms = plan.loads.map(load => model.room(load.stick) - model.space(load.stick, paths_on(load)))
+  rooms = plan.loads.map(load => model.room(load.stick) - model.space(load.stick, entries_on(load)))
   most_room = rooms.max() else return
   for at, reason in plan.left_out {
     :no_room(space) = reason else continue
@@ -114,7 +109,7 @@ test "the figures for each branch are the sums of its files" (seed: u64) {
   (model, plan) = planned(seed)
   tally = Tally(plan)
   chosen = model.chosen_files()
-  carried = plan.loads.map(load => paths_on(load).filter(path => model.is_file(path)))
+  carried = plan.loads.map(load => entries_on(load).filter(path => model.is_file(path)))
   left_out = chosen.filter(path => not carried.any(paths => paths.has(path)))
   copies = carried.flat_map(paths => paths)
   expect tally.carried_bytes() == model.totals(Set.of(copies).keys(), "").1
@@ -164,7 +159,7 @@ test "month after month, the lists leave on each stick just what's planned and r
       var stick: Listing = copy (record.get(id) else Map())
       follow(lists.to_do(plan, record, [], number, changes), scene.files, edit stick)
 
-      loaded = paths_on(plan.loads[number])
+      loaded = entries_on(plan.loads[number])
       wanted = scene.files.filter((path, _) => loaded.has(path))
       expect Set.of(stick.keys()) == Set.of(wanted.keys()) and done[id] == wanted
       expect stick.all((path, held) => is_current(held, wanted[path]))

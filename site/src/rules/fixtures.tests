@@ -1,6 +1,7 @@
-// Short ways for tests to write a library.
+// Short ways for tests to write a library and its sticks, and to read them back.
 import ../listing/listing { Listing }
 import ../listing/reading { read_listing }
+import ./changes { Record }
 import ./library { Library }
 import ./load { Load }
 import ./marks { Marks }
@@ -30,13 +31,30 @@ pub fn position(outline: Frozen<Outline>, path: Str) -> Size {
 }
 
 // Sticks named A, B, C and so on, on which sizes count just as they're listed.
-pub fn sticks(capacities: [Int]) -> List<Stick> {
+pub fn sticks(capacities: [Int], away: [Size] = []) -> List<Stick> {
   List.filled_by(capacities.size, id => Stick {
     id,
     name: "ABCDEFGH"[id..id + 1],
     capacity: capacities[id],
     format: :exact,
+    is_away: away.has(id),
   })
+}
+
+// The record of those sticks, from the files that each has.
+pub fn recorded(held: [Text]) -> Record {
+  var record: Record = Map()
+  for id, text in held { record[id] = files(text) }
+  record
+}
+
+pub fn paths_on(record: Record, stick: Stick) -> List<Text> {
+  (record.get(stick.id) else Map()).map((path, _) => Text(path))
+}
+
+// The paths of a load's files, and of its folders too.
+pub fn entries_on(load: Load) -> List<Text> {
+  load.held.keys().map(at => load.outline.library.entries[at].path)
 }
 
 pub fn files_on(load: Load) -> Text {

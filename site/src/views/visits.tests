@@ -2,7 +2,7 @@
 import json
 import test_tabs { BrowserTab, css, open_tab }
 import ../project { Project, Setup }
-import ../rules/fixtures { files, sticks }
+import ../rules/fixtures { files, recorded, sticks }
 import ../state { Part }
 
 pub const small_library =
@@ -26,8 +26,7 @@ pub fn open_with(setup: Setup, listing: Str) -> BrowserTab {
 // Opens a project in which each stick is recorded with the files that `held` has for it.
 pub fn open_recorded(setup: Setup, held: [Text], listing: Str) -> BrowserTab {
   tab = open_with(setup, listing)
-  record = Map.of(setup.sticks, stick => (stick.id, files(held[stick.id])))
-  tab.store_file("project/record", json.encode(Part.record(Frozen.of(record))).bytes)
+  tab.store_file("project/record", json.encode(Part.record(Frozen.of(recorded(held)))).bytes)
   tab.reload()
   tab
 }
