@@ -1,9 +1,7 @@
 #!/bin/bash
 # Lists real files that have odd names with the page's `find` command, and opens that listing.
-set -euo pipefail
+source test/helpers/scratch.sh || exit
 export LC_ALL=C
-work=$(mktemp -d)
-trap 'rm -rf "$work"' EXIT
 library="$work/library"
 find_command=$(cat site/src/scripts/list.sh)
 

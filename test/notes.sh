@@ -1,17 +1,14 @@
 #!/bin/bash
 # Has the Linux scripts write, replace and delete the notes on real sticks.
-set -euo pipefail
-exec < /dev/null  # A script that asks gets no answer.
-work=$(mktemp -d)
-trap 'rm -rf "$work"' EXIT
+source test/helpers/scratch.sh || exit
 library="$work/library" a="$work/stick a" b="$work/stick b"
 
-write() { mkdir -p "$(dirname "$1")" && printf '%1000s' '' > "$1"; }
 listing() { (cd "$1" && find . -type f -printf '%s\t%P\n'); }
 sums() { (cd "$work" && find library "stick a" "stick b" -type f -exec cksum {} + | sort); }
 
-for path in Go/a Py/Basics/a top.txt; do write "$library/$path" && write "$a/$path"; done
-write "$library/Py/Web/Flask/a" && write "$b/Py/Web/Flask/a"
+text=$(printf '%1000s' '')
+for path in Go/a Py/Basics/a top.txt; do write "$library/$path" "$text" && write "$a/$path" "$text"; done
+write "$library/Py/Web/Flask/a" "$text" && write "$b/Py/Web/Flask/a" "$text"
 printf '%s\n\n%s\n\n%s\n' "$(listing "$library")" "$(listing "$a")" "$(listing "$b")" > "$work/input"
 at_first=$(sums)
 
@@ -48,6 +45,6 @@ run_script 1 B ""
 test "$(sums)" = "$at_first"
 
 # A folder that the page never knew of isn't written over.
-write "$a/WHERE.txt/theirs"
+write "$a/WHERE.txt/theirs" "$text"
 if run_script 0 "" B; then exit 1; fi
 test "$(ls "$a/WHERE.txt")" = theirs

@@ -1,12 +1,8 @@
 #!/bin/bash
 # Lists a real stick as the page suggests, and runs the Linux script beside its strangers.
-set -euo pipefail
-exec < /dev/null  # A script that asks gets no answer.
-work=$(mktemp -d)
-trap 'rm -rf "$work"' EXIT
+source test/helpers/scratch.sh || exit
 library="$work/library" drive="$work/drive" stick="$work/drive/docs"
 
-write() { mkdir -p "$(dirname "$1")" && printf '%s' "$2" > "$1"; }
 contents() { (cd "$drive" && grep -r '' . | sort); }
 
 # Takes what the stick holds, what it's to hold, the library and the strangers, each as "1 a, 2 b".

@@ -1,12 +1,7 @@
 #!/bin/bash
 # Lists real folders as the page suggests, and runs the Linux script that it writes for them.
-set -euo pipefail
-exec < /dev/null  # A script that asks gets no answer, unless it's given one.
-work=$(mktemp -d)
-trap 'rm -rf "$work"' EXIT
+source test/helpers/scratch.sh || exit
 library="$work/my library" stick="$work/the stick"
-
-write() { mkdir -p "$(dirname "$1")" && printf '%s' "$2" > "$1"; }
 
 # The command is taken from the page, so that a change to it is tried here too.
 find_command=$(cat site/src/scripts/list.sh)

@@ -1,12 +1,9 @@
 #!/bin/bash
 # Gives the Linux script the two folders swapped, or another stick's, and sees when it asks.
-set -euo pipefail
-work=$(mktemp -d)
-trap 'rm -rf "$work"' EXIT
+source test/helpers/scratch.sh || exit
 library="$work/my library" stick="$work/the stick" other="$work/another stick"
 name="Yoel's \$(x)"
 
-write() { mkdir -p "$(dirname "$1")" && printf '%s' "$2" > "$1"; }
 start_over() { rm -rf "$library" "$stick" "$other" && mkdir "$library" "$stick" "$other"; }
 contents() { (cd "$work" && grep -r '' "my library" "the stick" "another stick" | sort || true); }
 
