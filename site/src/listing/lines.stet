@@ -1,5 +1,6 @@
 // Makes sense of a single line of a pasted listing.
 import ../sizes { form_of }
+import ./dates { is_from_find }
 import ./faults { Fault }
 import ./listing { Version }
 
@@ -13,20 +14,16 @@ pub type Line =
 //
 // The form of the line settles which part is the size, and only then is that read. So a size that's
 // refused can't be tried again as part of a name.
-pub fn read_plain(line: Str, is_last: Bool) -> Line {
+pub fn read_plain(line: Str) -> Line {
   if line.is_blank() { return :filler }
   if has_unusable_name(line) { return :faulty(:unusable_name) }
-  found = if line.trim().has('\t') { read_columns(line) } else { read_words(line.trim()) }
-  if is_last and found is :file("total", Version { modified: "", .. }) {
-    return :faulty(:grand_total)
-  }
-
-  found
+  if line.trim().has('\t') { read_columns(line) } else { read_words(line.trim()) }
 }
 
-// `find` writes a date as seconds, with ten decimals.
-pub fn is_finds_date(date: Str) -> Bool {
-  date.cut('.').1?.size == 10 and date.to_float() is not none
+// `du -c` ends with the total of all its lines, which would pass for a file.
+pub fn read_last_plain(line: Str) -> Line {
+  found = read_plain(line)
+  if found is :file("total", Version { modified: "", .. }) { :faulty(:grand_total) } else { found }
 }
 
 // From `find`, a backslash or a tab is part of a name. Taken for a separator, it could turn one
@@ -34,7 +31,7 @@ pub fn is_finds_date(date: Str) -> Bool {
 pub fn has_unusable_name(line: Str) -> Bool {
   (_, some(after_size)) = line.cut('\t') else return false
   (date, some(path)) = after_size.cut('\t') else return false
-  path.bytes.any(byte => byte < ' ' or byte == '\\') and is_finds_date(date)
+  path.bytes.any(byte => byte < ' ' or byte == '\\') and is_from_find(date)
 }
 
 fn read_columns(line: Str) -> Line {
@@ -42,8 +39,8 @@ fn read_columns(line: Str) -> Line {
   if columns[1..columns.size - 1].any(sizes.is_unit) { return :faulty(:lone_unit) }
 
   // Spaces between tabs are only padding, though `find` may list a name that has nothing else.
-  is_from_find = columns is [_, date, _] and is_finds_date(date)
-  match columns.filter(column => is_from_find or not column.is_blank()) {
+  keeps_blanks = columns is [_, date, _] and is_from_find(date)
+  match columns.filter(column => keeps_blanks or not column.is_blank()) {
     [size, modified, path] => sized(path, size, modified: modified)
     [size, path] if is_size_first(size, path) => sized(path, size)
     [path, size] => sized(path.trim(), size)

@@ -1,55 +1,96 @@
 // Turns pasted text into a listing, and says which lines it couldn't use.
+import ./dates { is_from_find, is_in_seconds }
 import ./faults { Fault, Problem }
 import ./folder_sizes { FolderLine, shortfalls }
-import ./lines
+import ./lines { Line }
 import ./listing { FilePath, Listing, Version, add_folders_above, folder_of, folders_in }
 
 pub data Reading { files: Listing = Map(), problems: List<Problem> = [] }
-
-data SizedLine { line_number: Size, path: Text, version: Version }
 
 pub fn read_listing(text: Str) -> Reading {
   claim listing.has_only_files(result.files)
 
   all_lines = (text.strip_prefix("\u{feff}") else text).lines()
   is_dir = all_lines.any(line => lines.dir_heading(line) is not none)
-  last = all_lines.find_last_where(line => not line.is_blank())
-  var reading = Reading {}, found = List<SizedLine>(), folders = List<Text>()
-  var sized_folders = List<SizedLine>()
-  for index, line in all_lines {
-    line_number = index + 1
-    match if is_dir {
-      lines.read_dir(line, folders.last() else "")
-    } else {
-      lines.read_plain(line, index == last)
-    } {
-      :file(path, version) => found.push(SizedLine { line_number, path: tidy(path), version })
-      :folder(path, stated) => {
-        folders.push(tidy(path))
-        if stated is some(version) and not is_dated_in_seconds(version) {
-          sized_folders.push(SizedLine { line_number, path: tidy(path), version })
-        }
-      }
-      :faulty(fault) => reading.problems.push(Problem { line_number, fault })
-      :filler => {}
-    }
-  }
+  sorted = if is_dir { sort_dir_lines(all_lines) } else { sort_plain_lines(all_lines) }
+  top = shared_top(sorted.folders, sorted.files)
 
-  top = shared_top(folders, found)
-  var possible_totals = List<SizedLine>()
-  for file in take found {
-    if file.path != top and reading.add(below(top, file.path), file.version) is some(fault) {
-      reading.problems.push(Problem { line_number: file.line_number, fault })
-    } else if not is_dir and not is_dated_in_seconds(file.version) {
-      possible_totals.push(file)
-    }
-  }
-
-  totals = take_folder_totals(edit reading.files, top, possible_totals, sized_folders)
+  var reading = Reading { problems: sorted.problems }
+  suspects = reading.add_files(top, take sorted.files)
+  totals = take_folder_totals(edit reading.files, top, suspects, sorted.folder_totals)
   reading.problems.append(shortfalls(totals, reading.files))
+
   reading.problems.sort_by(problem => problem.line_number)
   for edit problem in reading.problems { problem.text = all_lines[problem.line_number - 1] }
   reading
+}
+
+// `may_be_total` says whether the tool that wrote the line could have meant a folder's total by it.
+data SizedLine { line_number: Size, path: Text, version: Version, may_be_total: Bool }
+
+// A listing's lines, by what each is written as. The paths are tidy, but may still be absolute.
+data SortedLines {
+  // `dir /s` gives no size for a folder.
+  can_have_totals: Bool,
+  files: List<SizedLine> = [],
+  folders: List<Text> = [],
+  // Those of the folders' lines that give a total.
+  folder_totals: List<SizedLine> = [],
+  problems: List<Problem> = [],
+}
+
+fn sort_dir_lines(all_lines: [Str]) -> SortedLines {
+  var sorted = SortedLines { can_have_totals: false }
+  for index, line in all_lines {
+    found = lines.read_dir(line, sorted.folders.last() else "")
+    sorted.add(index + 1, found)
+  }
+
+  sorted
+}
+
+fn sort_plain_lines(all_lines: [Str]) -> SortedLines {
+  last = all_lines.find_last_where(line => not line.is_blank())
+  var sorted = SortedLines { can_have_totals: true }
+  for index, line in all_lines {
+    found = if index == last { lines.read_last_plain(line) } else { lines.read_plain(line) }
+    sorted.add(index + 1, found)
+  }
+
+  sorted
+}
+
+fn SortedLines.add(edit self, line_number: Size, take line: Line) {
+  match take line {
+    :file(path, version) => @files.push(@sized(line_number, path, version))
+    :folder(path, stated) => {
+      @folders.push(tidy(path))
+      sized = @sized(line_number, path, stated else return)
+      if sized.may_be_total { @folder_totals.push(sized) }
+    }
+    :faulty(fault) => @problems.push(Problem { line_number, fault })
+    :filler => {}
+  }
+}
+
+fn SortedLines.sized(self, line_number: Size, path: Str, take version: Version) -> SizedLine {
+  may_be_total = @can_have_totals and not is_in_seconds(version.modified)
+  SizedLine { line_number, path: tidy(path), version, may_be_total }
+}
+
+// Adds or reports each file, and returns the lines that may yet turn out to be a folder's total. A
+// line for `top`, which is the library's own folder, gives no file.
+fn Reading.add_files(edit self, top: Str, take found: List<SizedLine>) -> List<SizedLine> {
+  var suspects = List<SizedLine>()
+  for file in take found {
+    if file.path != top and @add(below(top, file.path), file.version) is some(fault) {
+      @problems.push(Problem { line_number: file.line_number, fault })
+    } else if file.may_be_total {
+      suspects.push(file)
+    }
+  }
+
+  suspects
 }
 
 fn Reading.add(edit self, path: Str, version: Version) -> Fault? {
@@ -80,12 +121,6 @@ fn take_folder_totals(
     path: below(top, line.path),
     size: line.version.size,
   })
-}
-
-// The page's `find` command dates its lines in seconds. It lists no folders, though a backslash in
-// a name can make a file look like one.
-fn is_dated_in_seconds(version: Version) -> Bool {
-  version.modified.has('.') and version.modified.to_float() is not none
 }
 
 // Writes a path as it goes from the library's own folder.
@@ -119,8 +154,7 @@ fn shared_top(folders: [Text], files: [SizedLine]) -> Text {
 // Where `find` runs, "C:" is a folder like any other.
 fn is_absolute(path: Str, date: Str = "") -> Bool {
   first = path.cut('/').0
-  path.starts_with("/")
-    or (first.size == 2 and first.ends_with(":") and not lines.is_finds_date(date))
+  path.starts_with("/") or (first.size == 2 and first.ends_with(":") and not is_from_find(date))
 }
 
 // Decodes a saved listing. Windows writes UTF-16, with or without a byte-order mark.

@@ -137,13 +137,13 @@ test "a repeated line counts once, and is reported at most once" {
   expect faults_in("5 MB a/x\n5 MB a\n9 MB a") == [:repeated]
 }
 
-test "du's dated lines are checked, but find's are never a folder's total" {
+test "du's dated lines are checked, but a line that's dated in seconds is never a folder's total" {
   expect faults_in("1 MB\t2027-01-08 09:15\t./a/b\n5 MB\t2027-01-08 09:15\t./a")
     == [:unaccounted("a", 4_000_000)]
   expect faults_in("1\t1767225600.5\ta\\b\n5000000\t1767225600.5\ta") == []
 }
 
-test "a file that only looks like a folder is read as ever from the page's commands" {
+test "a file that looks like a folder isn't reported if it's dated in seconds, or is from dir" {
   expect files_in("5000000\t1767225600.5\ta\n1\t1767225600.5\ta\\b\\") == ["a=5000000"]
 
   // The first file's name starts with a space.
@@ -203,9 +203,12 @@ test "a size that's in pieces is reported, and so is du's total" {
   expect read_listing(text).files.keys() == ["a", "b"] and reported_in(text) == [4]
 }
 
-test "each of those says how to mend it" {
-  expect faults_in("1 250 MB a\n700\tMB\ta\n700\tMB\t\ntotal 5 MB")
-    == [:spaced_number, :lone_unit, :lone_unit, :grand_total]
+test "a size in pieces, a unit in its own column and du's total each say how to mend them" {
+  faults = faults_in("1 250 MB a\n700\tMB\ta\n700\tMB\t\ntotal 5 MB")
+  expect faults == [:spaced_number, :lone_unit, :lone_unit, :grand_total]
+  expect faults[0].explanation().contains("Write a size without spaces, as in 1250 MB")
+  expect faults[1].explanation().contains("Put a space between the number and its unit")
+  expect faults[3].explanation().contains("Remove it, or write ./total if it's a file")
 }
 
 test "lines that only resemble those are files" {
