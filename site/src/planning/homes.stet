@@ -1,26 +1,31 @@
-// Where things are already, so that they can be left there.
+// Where things are already, so that they can be left there. A bundle's *home* is the stick that's
+// recorded with the most of it up to date.
+//
+// A unit is *shared* if a file of its is recorded on two sticks. That happens halfway through a
+// move, when the new stick has been marked as copied and the old one hasn't. Either may keep it for
+// nothing, so it shouldn't be copied to a third just because its home is full.
 import ../rules/changes { Record }
 import ../rules/job { Job }
 import ./draft { Draft }
 import ./pouring { Strategy, pour }
 
 pub type Homes {
-  // For each bundle, the stick that has the most of it: of all, of those at hand and of those away.
-  pub readonly sticks: List<Size?>,
+  // Each bundle's home among all the sticks, among those at hand, and among those away.
+  pub readonly anywhere: List<Size?>,
   pub readonly at_hand: List<Size?>,
   pub readonly away: List<Size?>,
   // The bytes of each bundle that are up to date, or none if a stick has no part of it. This goes
   // by stick, and then by entry.
   up_to_date: List<List<Int?>>,
-  // The units that have a file on two sticks, as they do while a move is half done.
   shared: Set<Size>,
-  // The order in which the sticks are asked to keep those.
-  keepers: List<Size>,
+  // The sticks, in the order that they're asked to keep shared units. At first that's from the one
+  // with the most room beside what it has.
+  asking_order: List<Size>,
 }
 
 pub fn Homes.new(job: Job, record: Record) -> Homes {
-  var sticks: List<Size?> = List.filled(job.outline.size(), none)
-  var at_hand = sticks, away = sticks
+  var anywhere: List<Size?> = List.filled(job.outline.size(), none)
+  var at_hand = anywhere, away = anywhere
   nothing: List<Int?> = List.filled(job.outline.size(), none)
   var up_to_date = job.sticks.map(_ => nothing)
   var is_seen = List.filled(job.outline.size(), false), is_shared = copy is_seen
@@ -35,7 +40,7 @@ pub fn Homes.new(job: Job, record: Record) -> Homes {
       anchor = job.outline.anchor(at)
       current = if held.matches(listed) { held.size } else { 0 }
       up_to_date[stick][anchor] = (up_to_date[stick][anchor] else 0) + current
-      if has_more(up_to_date, anchor, stick, sticks[anchor]) { sticks[anchor] = stick }
+      if has_more(up_to_date, anchor, stick, anywhere[anchor]) { anywhere[anchor] = stick }
       if has_more(up_to_date, anchor, stick, peers[anchor]) { peers[anchor] = stick }
       if replace(edit is_seen[at], true) { is_shared[anchor] = true }
       spare[stick] -= listed.size
@@ -43,15 +48,15 @@ pub fn Homes.new(job: Job, record: Record) -> Homes {
   }
 
   shared = Set.of(job.units.filter(unit => is_shared[unit]))
-  keepers = job.all_sticks().sorted_by(stick => -spare[stick])
-  Homes { sticks, at_hand, away, up_to_date, shared, keepers }
+  asking_order = job.all_sticks().sorted_by(stick => -spare[stick])
+  Homes { anywhere, at_hand, away, up_to_date, shared, asking_order }
 }
 
 fn has_more(up_to_date: [List<Int?>], anchor: Size, stick: Size, best: Size?) -> Bool {
   (up_to_date[stick][anchor] else 0) > (up_to_date[best else return true][anchor] else 0)
 }
 
-pub fn Homes.are_none(self) -> Bool { @sticks.all(home => home is none) }
+pub fn Homes.are_none(self) -> Bool { @anywhere.all(home => home is none) }
 
 pub fn Homes.has_part(self, stick: Size, at: Size) -> Bool { @up_to_date[stick][at] is not none }
 
@@ -59,28 +64,30 @@ pub fn Homes.shares(self, stick: Size, unit: Size) -> Bool {
   @shared.has(unit) and @has_part(stick, unit)
 }
 
-// A stick may do better to give up a shared unit than one of its own. So these homes are tried
-// beside some in which the shared units have none, and are only kept in the room that's left.
-pub fn Homes.variants(self) -> List<Homes> {
+// The planner tries each of these. In the first, a shared unit has its home like any other. But a
+// stick may do better to give that up than a unit of its own, since another stick has it already.
+// So in the other two, it's only kept in the room that's left, with the sticks asked in either
+// order.
+pub fn Homes.ways_to_keep_shared(self) -> List<Homes> {
   if @shared.is_empty() { return [self] }
-  var own = copy self
+  var own_first = copy self
   for unit in @shared {
-    own.sticks[unit] = none
-    own.at_hand[unit] = none
-    own.away[unit] = none
+    own_first.anywhere[unit] = none
+    own_first.at_hand[unit] = none
+    own_first.away[unit] = none
   }
 
-  [self, own, Homes { ..own, keepers: @keepers.reversed() }]
+  [self, own_first, Homes { ..own_first, asking_order: @asking_order.reversed() }]
 }
 
 // Takes a draft's sticks for the homes. A shared unit that it has moved may yet go back.
 pub fn Homes.as_in(self, job: Job, draft: Draft) -> Homes {
-  sticks = List.filled_by(job.outline.size(), at => {
+  anywhere = List.filled_by(job.outline.size(), at => {
     holder = try draft.first_holder(at)
     if @shared.has(at) and not @has_part(holder, at) { none } else { holder }
   })
 
-  Homes { ..self, sticks }
+  Homes { ..self, anywhere }
 }
 
 // Each stick keeps the shared units that are still unplaced, if it may and there's room. Those with
@@ -93,7 +100,7 @@ pub fn Homes.keep_shared(
   may_keep: fn(Size, Size) -> Bool,
 ) {
   for is_any_copy in [false, true] {
-    for stick in @keepers {
+    for stick in @asking_order {
       units = draft.unplaced(@shared.keys()).filter(unit => {
         bytes = @up_to_date[stick][unit] else return false
         may_keep(stick, unit) and (is_any_copy or @up_to_date.all(it => (it[unit] else 0) <= bytes))
@@ -105,12 +112,12 @@ pub fn Homes.keep_shared(
 }
 
 // The number of units that a draft leaves on none of their sticks: those that are shared, and then
-// all. This chooses among the variants, so it's only counted if there are any.
+// all. This chooses among the ways to keep shared units, so without any it isn't counted.
 pub fn Homes.moves(self, job: Job, draft: Draft) -> (Int, Int) {
   if @shared.is_empty() { return (0, 0) }
   moved = job.units.filter(unit => {
-    @sticks[unit] is not none
-      and not @keepers.any(stick => draft.holds(stick, unit) and @has_part(stick, unit))
+    @anywhere[unit] is not none
+      and not @asking_order.any(stick => draft.holds(stick, unit) and @has_part(stick, unit))
   })
 
   (moved.count(unit => @shared.has(unit)), moved.size)

@@ -72,7 +72,7 @@ pub fn start(
   strategy: Strategy,
 ) -> Draft {
   pour(edit draft, job, draft.unplaced(offer), job.sticks_at_hand(), strategy)
-  keep(edit draft, job, homes.sticks, job.sticks_away(), strategy)
+  keep(edit draft, job, homes.anywhere, job.sticks_away(), strategy)
   keep(edit draft, job, homes.away, job.sticks_away(), strategy)
   draft
 }
@@ -80,7 +80,7 @@ pub fn start(
 // A stick at hand keeps its own first, so that nothing is pushed off it by what's mostly away.
 pub fn Lending.left_in_place(self, job: Job, homes: Homes, strategy: Strategy) -> Draft {
   var draft = Draft(job)
-  keep(edit draft, job, homes.sticks, job.sticks_at_hand(), strategy)
+  keep(edit draft, job, homes.anywhere, job.sticks_at_hand(), strategy)
   keep(edit draft, job, homes.at_hand, job.sticks_at_hand(), strategy)
   homes.keep_shared(edit draft, job, strategy, (stick, _) => not job.sticks[stick].is_away)
 

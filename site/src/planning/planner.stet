@@ -8,8 +8,9 @@ import ../rules/plan { Plan }
 import ../rules/stick { Stick, with_note_room }
 import ./draft { Draft }
 import ./homes { Homes }
-import ./lending { Lending, bytes_away, start }
+import ./lending { Lending, start }
 import ./pouring { Strategy, keep, pour, strategies }
+import ./ranking { best_of, is_nearly_full }
 import ./search { perfect_draft }
 
 // What matters more when the sticks already hold something.
@@ -18,14 +19,7 @@ pub Priority is Json
 
 pub fn make_plan(job: Job, record: Record = Map(), priority: Priority = :least_copying) -> Plan {
   claim identical(result.outline, job.outline) and identical(result.sticks(), job.sticks)
-
-  // A file that's recorded at hand waits for an away stick only if there's no place at hand.
-  claim every at in 0..job.outline.size() {
-    if job.has_away() and belongs_at_hand(job.outline.value, job.sticks, record, at) {
-      is_kept_at_hand(result.loads, at)
-        or is_left_in_place(job.outline.value, result.loads, record, at)
-    }
-  }
+  claim keeps_files_at_hand(result, record)
 
   to_keep = files_to_keep_at_hand(job, record)
   lending = Lending(job, record, to_keep)
@@ -69,6 +63,7 @@ spec fn has_same_sticks(plan: Plan, earlier: Plan) -> Bool {
   }
 }
 
+// A file that's recorded at hand waits for an away stick only if there's no place at hand.
 spec fn keeps_files_at_hand(plan: Plan, record: Record) -> Bool {
   sticks = plan.sticks()
   every at in 0..plan.outline.size() {
@@ -87,9 +82,11 @@ fn best_draft(job: Job, homes: Homes, lending: Lending, priority: Priority) -> D
     drafts_with_all_at_hand(job, homes, priority)
   }
 
-  var best = best_of(drafts, job, homes, lending, priority) else panic("there are no strategies")
+  var best = best_of(recalled(drafts, job, homes, lending), job, homes, lending, priority)
+    else panic("there are no strategies")
   for _ in 0..max_rescues {
-    best = best_of(rescues(best, job, homes), job, homes, lending, priority) else break
+    rescued = recalled(rescues(best, job, homes), job, homes, lending)
+    best = best_of(rescued, job, homes, lending, priority) else break
   }
 
   best
@@ -98,8 +95,8 @@ fn best_draft(job: Job, homes: Homes, lending: Lending, priority: Priority) -> D
 fn drafts_with_all_at_hand(job: Job, homes: Homes, priority: Priority) -> List<Draft> {
   var drafts = List<Draft>()
   if not homes.are_none() {
-    for variant in homes.variants() {
-      drafts.append(strategies.map(strategy => pack(Draft(job), job, variant, strategy)))
+    for way in homes.ways_to_keep_shared() {
+      drafts.append(strategies.map(strategy => pack(Draft(job), job, way, strategy)))
     }
   }
 
@@ -117,16 +114,14 @@ fn drafts_with_some_away(
   var drafts = if homes.are_none() { fresh_drafts(job) } else { List<Draft>() }
   (staying, with_new) = (lending.staying(job), lending.staying_and_new(job, homes))
   offers: List<List<Size>> = if with_new == staying { [staying] } else { [staying, with_new] }
-  for number, variant in homes.variants() {
-    // What's at hand is packed afresh in the same way for every variant, so once is enough.
-    repacks = priority == :fewest_cuts and not homes.are_none() and number == 0
+  for tried, way in homes.ways_to_keep_shared() {
+    // What's at hand is packed afresh in the same way wherever its homes are, so once is enough.
+    repacks = priority == :fewest_cuts and not homes.are_none() and tried == 0
     for strategy in strategies {
-      var beginnings: List<Draft> = [lending.left_in_place(job, variant, strategy)]
-      if repacks { beginnings.push(Draft(job)) }
-      for draft in beginnings {
-        for offer in offers {
-          drafts.push(pack(start(draft, job, variant, offer, strategy), job, variant, strategy))
-        }
+      in_place = lending.left_in_place(job, way, strategy)
+      drafts.append(pack_for_each_offer(in_place, job, way, offers, strategy))
+      if repacks {
+        drafts.append(pack_for_each_offer(Draft(job), job, way, offers, strategy))
       }
     }
   }
@@ -140,58 +135,29 @@ fn drafts_with_some_away(
   drafts
 }
 
-// Carrying the most comes first, then leaving things at hand or away as they are, and then the
-// priority.
-fn best_of(
-  take drafts: List<Draft>,
+// An offer has the units that the sticks at hand may take before the away sticks keep their own.
+fn pack_for_each_offer(
+  beginning: Draft,
   job: Job,
   homes: Homes,
-  lending: Lending,
-  priority: Priority,
-) -> Draft? {
-  if job.has_away() {
-    for edit draft in drafts {
-      // What's recalled may leave room for something that had none.
-      while lending.recall(edit draft, job, homes) and draft.left_out(job).1 > 0 {
-        draft = pack(draft, job, homes, strategies[0])
-      }
+  offers: [List<Size>],
+  strategy: Strategy,
+) -> List<Draft> {
+  offers.map(offer => pack(start(beginning, job, homes, offer, strategy), job, homes, strategy))
+}
+
+// In each draft, moves to the sticks at hand whatever has no need to wait.
+fn recalled(take drafts: List<Draft>, job: Job, homes: Homes, lending: Lending) -> List<Draft> {
+  if not job.has_away() { return drafts }
+  for edit draft in drafts {
+    // What's recalled may leave room for something that had none.
+    while lending.recall(edit draft, job, homes) and draft.left_out(job).1 > 0 {
+      draft = pack(draft, job, homes, strategies[0])
     }
   }
 
-  fullest = try drafts.min_by(draft => draft.left_out(job))
-  least = fullest.left_out(job)
-
-  // When the library overflows anyway, a few more bytes aren't worth any cuts or copying.
-  overflows = is_nearly_full(fullest, job) and least.0 > sliver(job)
-  allowed = if overflows { (least.0 + sliver(job), least.1) } else { least }
-  is_update = not homes.are_none()
-
-  drafts.min_by(draft => {
-    carries_less = draft.left_out(job) > allowed
-    (cuts, parts) = draft.cuts(job)
-    copying = homes.bytes_to_copy(job, draft, job.units)
-    indexes = homes.bytes_to_copy(job, draft, job.indexed_folders)
-
-    // Whether something waits goes by the cuts, and not by the indexes that it would bring along.
-    (major, minor) = if job.has_away() { (copying, indexes) } else { (copying + indexes, 0) }
-    (displaced, away) = (lending.displaced(job, homes, draft), bytes_away(job, draft))
-    if not is_update {
-      return (carries_less, displaced, cuts, away, parts, major, minor, 0, 0)
-    }
-
-    // A changed file is copied either way, so the bytes don't show that it has moved.
-    (shared, moved) = homes.moves(job, draft)
-    match priority {
-      :least_copying => (carries_less, displaced, major, shared, moved, cuts, away, minor, parts)
-      :fewest_cuts => (carries_less, displaced, cuts, major, shared, moved, away, minor, parts)
-    }
-  })
+  drafts
 }
-
-// Half a percent of what the sticks hold.
-fn sliver(job: Job) -> Int { job.sticks.sum(stick => stick.room()) / 200 }
-
-fn is_nearly_full(draft: Draft, job: Job) -> Bool { draft.rooms.sum() < sliver(job) }
 
 fn fresh_drafts(job: Job) -> List<Draft> {
   no_homes = Homes(job, Map())
@@ -202,13 +168,13 @@ fn fresh_drafts(job: Job) -> List<Draft> {
 
 // Each stick first keeps all that it can of what it has, and then the rest is poured in.
 fn pack(take draft: Draft, job: Job, homes: Homes, strategy: Strategy) -> Draft {
-  keep(edit draft, job, homes.sticks, job.all_sticks(), strategy)
+  keep(edit draft, job, homes.anywhere, job.all_sticks(), strategy)
   homes.keep_shared(edit draft, job, strategy, (_, _) => true)
   pour(edit draft, job, draft.unplaced(job.units), job.all_sticks(), strategy)
 
   // An index is still worth carrying when nothing else in its folder found room.
   for folder in job.indexed_folders {
-    if homes.sticks[folder] is some(home) and not draft.is_placed(folder) {
+    if homes.anywhere[folder] is some(home) and not draft.is_placed(folder) {
       draft.put(job, home, folder)
     }
   }
