@@ -36,21 +36,14 @@ pub fn left_out(plan: Plan) -> List<Line> {
   })
 }
 
-// Deleting comes first, since that makes the room. `record` is the one that the plan started from,
-// and `away` has the ids of the sticks that are away now.
-pub fn to_do(
-  plan: Plan,
-  record: Record,
-  away: [Size],
-  stick: Size,
-  changes: Changes,
-) -> List<Line> {
+// Deleting comes first, since that makes the room. `record` is the one that the plan started from.
+pub fn to_do(plan: Plan, record: Record, stick: Size, changes: Changes) -> List<Line> {
   claim result.size == changes.to_delete.size + changes.to_copy.size
   claim are_lines_for(result[..changes.to_delete.size], :delete, changes.to_delete)
   claim are_lines_for(result[changes.to_delete.size..], :copy_over, changes.to_copy)
 
   deletions = lines_for(:delete, changes.to_delete, path => {
-    if changes.to_delete[path].note is none { why_deleted(plan, away, path) } else { "Old note" }
+    if changes.to_delete[path].note is none { why_deleted(plan, path) } else { "Old note" }
   })
 
   deletions + lines_for(:copy_over, changes.to_copy, path => why_copied(plan, record, stick, path))
@@ -74,13 +67,13 @@ fn lines_for(action: Action, files: Listing, why: fn(FilePath) -> Text) -> List<
   lines.sorted_by(line => line.path[..])
 }
 
-fn why_deleted(plan: Plan, away: [Size], path: FilePath) -> Text {
+fn why_deleted(plan: Plan, path: FilePath) -> Text {
   at = plan.outline.library.find(path) else return "Gone from the library"
   if not plan.outline.library.entries[at].is_file() { return "Replaced by a folder" }
   if not plan.outline.is_chosen(at) { return "Skipped" }
   holder = plan.holders(at).first() else return "Left out"
   stick = plan.loads[holder].stick
-  "Belongs on {stick.name}{if away.has(stick.id) { ", which is away" } else { "" }}"
+  "Belongs on {stick.name}{if stick.is_away { ", which is away" } else { "" }}"
 }
 
 fn why_copied(plan: Plan, record: Record, stick: Size, path: FilePath) -> Text {

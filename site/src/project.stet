@@ -11,7 +11,7 @@ import ./rules/job { Job }
 import ./rules/marks { Mark, Marks }
 import ./rules/outline { Outline }
 import ./rules/plan { Plan }
-import ./rules/stick { Stick }
+import ./rules/stick { Stick, ids_away, with_note_room }
 import ./sizes { ByteCount }
 
 pub data Setup {
@@ -32,36 +32,25 @@ pub data Basis {
   record: Frozen<Record>,
   priority: Priority,
   // The ids of the sticks that were away. In an older project, they're the ones that are now.
-  away: List<Size>? = none,
+  were_away: List<Size>? = none,
   // This may be more than the setup's, if no stick has been marked since room was made.
   note_room: ByteCount = 0,
 }
 
-pub Basis is Json
+pub Basis is Json { were_away as "away" }
 
-// The plan's sticks are away if they were when it was made, so ask the setup where they are now.
 // `note_room` is the setup's.
 pub fn Basis.plan(self, outline: Frozen<Outline>, sticks: [Stick], note_room: Size?) -> Plan {
-  as_they_were = sticks.map(stick => Stick {
-    ..stick,
-    is_away: @away?.has(stick.id) else stick.is_away,
-    note_room: note_room.map(room => max(room, @note_room)),
-  })
-
-  make_plan(Job(outline, as_they_were), @record.value, @priority)
+  with_notes = with_note_room(sticks, note_room.map(room => max(room, @note_room)))
+  make_plan(Job(outline, with_notes, @were_away), @record.value, @priority)
 }
 
 // The plan that's on the page, with the basis that gives it again.
 pub type Showing { pub readonly plan: Plan, pub readonly basis: Basis }
 
 fn Showing.new(plan: Plan, basis: Basis) -> Showing {
-  Showing {
-    plan,
-    basis: Basis { ..basis, away: ids_away(plan.sticks()), note_room: plan.note_room() },
-  }
+  Showing { plan, basis: Basis { ..basis, were_away: plan.were_away, note_room: plan.note_room() } }
 }
-
-pub fn ids_away(sticks: [Stick]) -> List<Size> { sticks.filter(it => it.is_away).map(it => it.id) }
 
 // A plan that's being carried out. Planning from the new record, or for the sticks that are at hand
 // now, could move things, so the old basis stands for as long as the setup does.
@@ -80,7 +69,7 @@ pub fn Setup.basis(self, record: Frozen<Record>, round: Round?) -> Basis {
 }
 
 fn Setup.new_basis(self, record: Frozen<Record>) -> Basis {
-  Basis { record, priority: @priority, away: ids_away(@sticks), note_room: @note_room }
+  Basis { record, priority: @priority, were_away: ids_away(@sticks), note_room: @note_room }
 }
 
 // Names and notes change a plan only by the room that's set aside.
@@ -213,7 +202,7 @@ pub fn Project.showing(self, first: Plan) -> Showing {
 }
 
 fn Project.is_worth_it(self, repacked: Showing, in_place: Showing) -> Bool {
-  is_worth_repacking(repacked.plan, in_place.plan, @record.value, ids_away(@setup.sticks))
+  is_worth_repacking(repacked.plan, in_place.plan, @record.value)
 }
 
 // Going back to a half-done repack takes it up again, but only if what's left of it is worth it.
@@ -231,7 +220,7 @@ fn Project.fit_notes(self, first: Plan) -> Showing {
 
   if first.has_room_for_notes() { return Showing(first, @basis()) }
   basis = @setup.new_basis(@record)
-  start = if basis.away == ids_away(first.sticks()) { first } else { @plan_like(first, basis) }
+  start = if basis.were_away == first.were_away { first } else { @plan_like(first, basis) }
   Showing(make_room_for_notes(start, @record.value, basis.priority), basis)
 }
 

@@ -135,10 +135,10 @@ fn check(edit project: Project, id: Size, found: Listing) {
 }
 
 fn lists_in(project: Project) -> List<List<Line>> {
-  (showing, away) = (showing_of(project), ids_away(project.setup.sticks))
+  showing = showing_of(project)
   changes = changes_for(showing.plan, project.record.value)
   showing.plan.all_sticks()
-    .map(at => lists.to_do(showing.plan, showing.basis.record.value, away, at, changes[at]))
+    .map(at => lists.to_do(showing.plan, showing.basis.record.value, at, changes[at]))
 }
 
 // Marks the sticks at these positions in turn, with a reload after each, and expects nothing else
@@ -502,7 +502,7 @@ test "a round from before loans were kept opens with its plan, and keeps it thro
   backup = json.encode(project)
   older = backup.replace(`,"away":[0],"note_room":0`, "").replace(`,"is_marked":true`, "")
   project = Project.from_backup(older) else panic("a backup was refused")
-  expect project.basis().away is none and loads_in(project) == ["", "a", "b"]
+  expect project.basis().were_away is none and loads_in(project) == ["", "a", "b"]
   set_away(edit project, 0, false)
   project.use_listing(copy project.listing.value, [])
   expect loads_in(project) == ["", "a", "b"]

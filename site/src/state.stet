@@ -6,7 +6,7 @@ import ./example
 import ./listing/faults { Problem }
 import ./listing/listing { Listing }
 import ./planning/planner { Priority }
-import ./project { Project, Round, Setup, Showing, ids_away, with_strangers }
+import ./project { Project, Round, Setup, Showing, with_strangers }
 import ./rules/changes { Record, changes_for }
 import ./rules/library { Library }
 import ./rules/outline { Outline }
@@ -80,16 +80,12 @@ pub live plan = @showing.plan
 // The record that the plan started from.
 pub live first_record = @showing.basis.record
 
-// The ids of the sticks that are away now. The plan has them as they were when it was made.
-pub live away = ids_away(@saved_sticks)
-
 pub live totals = Tally(@plan)
 pub live to_do = changes_for(@plan, @record.value)
 pub live lost_marks = @setup.marks.lost_in(@files.value)
 
 // The lists of a stick that's away have to wait.
-pub live to_do_now =
-  @plan.all_sticks().filter(at => not @saved_sticks[at].is_away).map(at => @to_do[at])
+pub live to_do_now = @plan.all_sticks().filter(at => not @sticks[at].is_away).map(at => @to_do[at])
 
 pub live is_up_to_date = @to_do_now.all(it => it.is_empty())
 

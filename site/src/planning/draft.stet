@@ -28,7 +28,7 @@ pub fn Draft.is_placed(self, at: Size) -> Bool { @holder_count(at) > 0 }
 
 pub fn Draft.is_at_hand(self, job: Job, at: Size) -> Bool {
   for stick, entries in @held {
-    if entries[at] and not job.sticks[stick].is_away { return true }
+    if entries[at] and not job.was_away(stick) { return true }
   }
 
   false

@@ -32,7 +32,7 @@ pub fn Homes.new(job: Job, record: Record) -> Homes {
   var spare = job.sticks.map(stick => stick.room())
   for stick in job.all_sticks() {
     files = record.get(job.sticks[stick].id) else continue
-    edit peers = if job.sticks[stick].is_away { away } else { at_hand }
+    edit peers = if job.was_away(stick) { away } else { at_hand }
     for path, held in files {
       if held.note is not none { continue }
       at = job.outline.library.find(path) else continue

@@ -82,7 +82,7 @@ pub fn Lending.left_in_place(self, job: Job, homes: Homes, strategy: Strategy) -
   var draft = Draft(job)
   keep(edit draft, job, homes.anywhere, job.sticks_at_hand(), strategy)
   keep(edit draft, job, homes.at_hand, job.sticks_at_hand(), strategy)
-  homes.keep_shared(edit draft, job, strategy, (stick, _) => not job.sticks[stick].is_away)
+  homes.keep_shared(edit draft, job, strategy, (stick, _) => not job.was_away(stick))
 
   // What has found no room needn't be copied if an away stick has it too, and can keep it.
   away = job.sticks_away()

@@ -19,7 +19,7 @@ pub Priority is Json
 
 pub fn make_plan(job: Job, record: Record = Map(), priority: Priority = :least_copying) -> Plan {
   claim identical(result.outline, job.outline) and identical(result.sticks(), job.sticks)
-  claim keeps_files_at_hand(result, record)
+  claim identical(result.were_away, job.were_away) and keeps_files_at_hand(result, record)
 
   to_keep = files_to_keep_at_hand(job, record)
   lending = Lending(job, record, to_keep)
@@ -48,7 +48,7 @@ pub fn make_room_for_notes(take plan: Plan, record: Record, priority: Priority) 
 
     // Making room can lengthen the notes again. The extra eighth keeps those tries few.
     sticks = with_note_room(plan.sticks(), longest + plan.note_room() / 8)
-    plan = make_plan(Job(plan.outline, sticks), record, priority)
+    plan = make_plan(Job(plan.outline, sticks, plan.were_away), record, priority)
   }
 
   plan
@@ -56,20 +56,22 @@ pub fn make_room_for_notes(take plan: Plan, record: Record, priority: Priority) 
 
 // Only the room that's set aside may differ, and a stick that was to have a note still is.
 spec fn has_same_sticks(plan: Plan, earlier: Plan) -> Bool {
-  plan.loads.size == earlier.loads.size and every at, load in plan.loads {
-    before = earlier.loads[at].stick
-    identical(load.stick, Stick { ..before, note_room: load.stick.note_room })
-      and (before.note_room is none or load.stick.note_room is not none)
-  }
+  plan.were_away == earlier.were_away
+    and plan.loads.size == earlier.loads.size
+    and every at, load in plan.loads {
+      before = earlier.loads[at].stick
+      identical(load.stick, Stick { ..before, note_room: load.stick.note_room })
+        and (before.note_room is none or load.stick.note_room is not none)
+    }
 }
 
 // A file that's recorded at hand waits for an away stick only if there's no place at hand.
 spec fn keeps_files_at_hand(plan: Plan, record: Record) -> Bool {
-  sticks = plan.sticks()
+  (sticks, were_away) = (plan.sticks(), plan.were_away)
   every at in 0..plan.outline.size() {
-    if sticks.any(stick => stick.is_away)
-        and belongs_at_hand(plan.outline.value, sticks, record, at) {
-      is_kept_at_hand(plan.loads, at)
+    if sticks.any(stick => were_away.has(stick.id))
+        and belongs_at_hand(plan.outline.value, sticks, were_away, record, at) {
+      is_kept_at_hand(plan.loads, were_away, at)
         or is_left_in_place(plan.outline.value, plan.loads, record, at)
     }
   }

@@ -157,7 +157,7 @@ test "month after month, the lists leave on each stick just what's planned and r
     for number, changes in changes_for(plan, record) {
       id = scene.sticks[number].id
       var stick: Listing = copy (record.get(id) else Map())
-      follow(lists.to_do(plan, record, [], number, changes), scene.files, edit stick)
+      follow(lists.to_do(plan, record, number, changes), scene.files, edit stick)
 
       loaded = entries_on(plan.loads[number])
       wanted = scene.files.filter((path, _) => loaded.has(path))

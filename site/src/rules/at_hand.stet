@@ -6,12 +6,18 @@ import ./outline { Outline }
 import ./stick { Stick }
 
 // An index that an away stick has too is only a repeat, and goes where its folder's pieces do.
-pub fn belongs_at_hand(outline: Outline, sticks: [Stick], record: Record, at: Size) -> Bool {
+pub fn belongs_at_hand(
+  outline: Outline,
+  sticks: [Stick],
+  were_away: [Size],
+  record: Record,
+  at: Size,
+) -> Bool {
   path = outline.library.entries[at].path
   outline.is_chosen_file(at)
-    and sticks.any(stick => not stick.is_away and has_copy(record, stick.id, path))
+    and sticks.any(stick => not were_away.has(stick.id) and has_copy(record, stick.id, path))
     and (outline.is_indivisible(outline.anchor(at))
-      or not sticks.any(stick => stick.is_away and has_copy(record, stick.id, path)))
+      or not sticks.any(stick => were_away.has(stick.id) and has_copy(record, stick.id, path)))
 }
 
 // A stick is recorded with a file as it's listed, so the file doesn't wait for that stick.
@@ -30,9 +36,12 @@ pub fn files_to_keep_at_hand(job: Job, record: Record) -> List<Size> {
   claim every at in result { at < job.outline.size() and job.outline.is_chosen_file(at) }
   claim every at in 0..job.outline.size() {
     result.has(at)
-      == (job.has_away() and belongs_at_hand(job.outline.value, job.sticks, record, at))
+      == (job.has_away()
+        and belongs_at_hand(job.outline.value, job.sticks, job.were_away, record, at))
   }
 
   if not job.has_away() { return [] }
-  job.outline.positions_where(at => belongs_at_hand(job.outline.value, job.sticks, record, at))
+  job.outline.positions_where(
+    at => belongs_at_hand(job.outline.value, job.sticks, job.were_away, record, at)
+  )
 }

@@ -3,13 +3,16 @@ import ./bundle { Bundle, is_among, same_space, space_of, space_of_list, spaces_
 import ./library { root }
 import ./load { Load, held_with_anchor }
 import ./outline { Outline }
-import ./stick { Stick }
+import ./stick { Stick, ids_away }
 
 part proofs/job
 
 pub type Job {
   pub readonly outline: Frozen<Outline>,
   pub readonly sticks: List<Stick>,
+  // The ids of the sticks that were away when this plan was first made. A plan that's kept is made
+  // again as it was then, so the planner and the rules never ask where a stick is now.
+  pub readonly were_away: List<Size>,
   // Each free entry with all that's bound to it. These go by stick, and then by entry.
   bundles: List<List<Bundle>>,
   // The listed size of the files in each free entry's bundle.
@@ -22,8 +25,10 @@ pub type Job {
   claim @bundles.size == @sticks.size
   claim every at, stick in @sticks { are_bundles(@bundles[at], stick, @outline.value) }
 
-pub fn Job.new(outline: Frozen<Outline>, sticks: [Stick]) -> Job {
+// Without `were_away`, this is a new plan, for the sticks as they are now.
+pub fn Job.new(outline: Frozen<Outline>, sticks: [Stick], were_away: List<Size>? = none) -> Job {
   claim identical(result.outline, outline) and identical(result.sticks[..], sticks)
+  claim result.were_away == (were_away else ids_away(sticks))
 
   var bytes = List.filled(outline.size(), 0), has_files = List.filled(outline.size(), false)
   for at, entry in outline.library.entries {
@@ -34,7 +39,15 @@ pub fn Job.new(outline: Frozen<Outline>, sticks: [Stick]) -> Job {
   }
 
   bundles = sticks.map(stick => bundles_on(stick, outline.value))
-  var job = Job { outline, sticks, bundles, bytes, units: [], indexed_folders: [] }
+  var job = Job {
+    outline,
+    sticks,
+    were_away: were_away else ids_away(sticks),
+    bundles,
+    bytes,
+    units: [],
+    indexed_folders: [],
+  }
 
   // What fits no stick is set aside, or no folder above it would seem to fit either.
   can_go = List.filled_by(outline.size(), at => has_files[at] and job.fits_some_stick(at))
@@ -134,13 +147,16 @@ spec fn Job.is_lacking(self, part: Int, entry: Size, held: Set<Size>, from: Int)
 
 pub fn Job.all_sticks(self) -> List<Size> { List.filled_by(@sticks.size, stick => stick) }
 
+// This and the three below go by where the sticks were when the plan was first made.
+pub fn Job.was_away(self, stick: Size) -> Bool { @were_away.has(@sticks[stick].id) }
+
 pub fn Job.sticks_at_hand(self) -> List<Size> {
-  @all_sticks().filter(stick => not @sticks[stick].is_away)
+  @all_sticks().filter(stick => not @was_away(stick))
 }
 
-pub fn Job.sticks_away(self) -> List<Size> { @all_sticks().filter(stick => @sticks[stick].is_away) }
+pub fn Job.sticks_away(self) -> List<Size> { @all_sticks().filter(stick => @was_away(stick)) }
 
-pub fn Job.has_away(self) -> Bool { @sticks.any(stick => stick.is_away) }
+pub fn Job.has_away(self) -> Bool { @sticks.any(stick => @were_away.has(stick.id)) }
 
 fn Job.fits_some_stick(self, at: Size) -> Bool {
   @all_sticks().any(stick => {

@@ -4,7 +4,11 @@ import ./job { Job }
 import ./load { Load, held_with_anchor, no_new_places }
 import ./outline { Outline, brings_one_indivisible }
 
-pub type Loading { pub readonly outline: Frozen<Outline>, pub readonly loads: List<Load> }
+pub type Loading {
+  pub readonly outline: Frozen<Outline>,
+  pub readonly were_away: List<Size>,
+  pub readonly loads: List<Load>,
+}
   claim every load in @loads { identical(load.outline, @outline) }
   claim are_apart(@outline.value, @loads)
 
@@ -24,11 +28,16 @@ pub spec fn are_apart(outline: Outline, loads: [Load]) -> Bool {
 pub fn Loading.new(job: Job) -> Loading {
   claim result.is_for(job)
 
-  Loading { outline: job.outline, loads: job.sticks.map(stick => Load(job.outline, stick)) }
+  Loading {
+    outline: job.outline,
+    were_away: job.were_away,
+    loads: job.sticks.map(stick => Load(job.outline, stick)),
+  }
 }
 
 pub spec fn Loading.is_for(self, job: Job) -> Bool {
   identical(@outline, job.outline)
+    and identical(@were_away, job.were_away)
     and @loads.size == job.sticks.size
     and every at, load in @loads { identical(load.stick, job.sticks[at]) }
 }
@@ -36,6 +45,7 @@ pub spec fn Loading.is_for(self, job: Job) -> Bool {
 pub spec fn Loading.grew_from(self, earlier: Loading) -> Bool {
   @loads.size == earlier.loads.size
     and identical(@outline, earlier.outline)
+    and identical(@were_away, earlier.were_away)
     and every at, load in @loads { load.grew_from(earlier.loads[at]) }
 }
 
@@ -61,39 +71,41 @@ pub fn Loading.place(edit self, stick: Size, entry: Size) {
   _ = @loads[stick].add(entry)
 }
 
-// Places what's proposed for the sticks that are away, or for those that aren't.
-pub fn Loading.follow(edit self, proposal: [List<Size>], is_away: Bool) {
+fn Loading.was_away(self, stick: Size) -> Bool { @were_away.has(@loads[stick].stick.id) }
+
+// Places what's proposed for the sticks that were away, or for those that weren't.
+pub fn Loading.follow(edit self, proposal: [List<Size>], was_away: Bool) {
   claim @grew_from(old self)
-  claim if not is_away and old @has_nothing_away() { @has_nothing_away() }
+  claim if not was_away and old @has_nothing_away() { @has_nothing_away() }
 
   for stick in 0..@loads.size {
-    if @loads[stick].stick.is_away != is_away { continue }
+    if @was_away(stick) != was_away { continue }
     for entry in proposal[stick] { @place(stick, entry) }
   }
 }
 
 pub spec fn Loading.has_nothing_away(self) -> Bool {
-  every load in @loads { not load.stick.is_away or load.held.is_empty() }
+  every load in @loads { not @were_away.has(load.stick.id) or load.held.is_empty() }
 }
 
 // A file is on a stick at hand, or none of those has a place for it.
-pub spec fn is_kept_at_hand(loads: [Load], at: Size) -> Bool {
-  (any load in loads { not load.stick.is_away and load.holds(at) })
-    or every load in loads { load.stick.is_away or not load.has_place_for(at) }
+pub spec fn is_kept_at_hand(loads: [Load], were_away: [Size], at: Size) -> Bool {
+  (any load in loads { not were_away.has(load.stick.id) and load.holds(at) })
+    or every load in loads { were_away.has(load.stick.id) or not load.has_place_for(at) }
 }
 
 pub fn Loading.keep_at_hand(edit self, job: Job, files: [Size]) {
   proved require @is_for(job) and @has_nothing_away()
   proved require every at in files { at < @outline.size() and @outline.is_chosen_file(at) }
-  claim @grew_from(old self) and every at in files { is_kept_at_hand(@loads, at) }
+  claim @grew_from(old self) and every at in files { is_kept_at_hand(@loads, @were_away, at) }
 
   for done, file in files {
     invariant @grew_from(old self) and @has_nothing_away()
-    invariant every at in files[..done] { is_kept_at_hand(@loads, at) }
+    invariant every at in files[..done] { is_kept_at_hand(@loads, @were_away, at) }
 
     spec before = self
     @place_anywhere(job, file, may_wait: false)
-    prove every at in files[..done] { is_kept_at_hand(@loads, at) } by {
+    prove every at in files[..done] { is_kept_at_hand(@loads, @were_away, at) } by {
       stays_settled(self, before, at)
     }
   }
@@ -122,17 +134,17 @@ fn Loading.place_anywhere(edit self, job: Job, file: Size, may_wait: Bool) {
   claim if may_wait {
     @is_settled(file)
   } else {
-    @has_nothing_away() and is_kept_at_hand(@loads, file)
+    @has_nothing_away() and is_kept_at_hand(@loads, @were_away, file)
   }
 
   for stick in 0..@loads.size {
     invariant @grew_from(old self) and (may_wait or @has_nothing_away())
     invariant @carries(file) or every tried in 0..stick {
-      (@loads[tried].stick.is_away and not may_wait) or not @loads[tried].has_place_for(file)
+      (@was_away(tried) and not may_wait) or not @loads[tried].has_place_for(file)
     }
 
     if @carries(file) { return }
-    if @loads[stick].stick.is_away and not may_wait { continue }
+    if @was_away(stick) and not may_wait { continue }
     spec before = self
     if job.has_place_on(stick, @loads[stick], file) { @place(stick, file) }
     proof stays_settled(self, before, file)
@@ -156,5 +168,7 @@ pub proof fn stays_settled(later: Loading, earlier: Loading, at: Size) {
 
   claim if earlier.carries(at) { later.carries(at) }
   claim if earlier.is_settled(at) { later.is_settled(at) }
-  claim if is_kept_at_hand(earlier.loads, at) { is_kept_at_hand(later.loads, at) }
+  claim if is_kept_at_hand(earlier.loads, earlier.were_away, at) {
+    is_kept_at_hand(later.loads, later.were_away, at)
+  }
 }

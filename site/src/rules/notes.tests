@@ -49,7 +49,7 @@ fn lists_for(job: Job, record: Record) -> List<Text> {
   plan = make_plan(job, record)
   changes = changes_for(plan, record)
   plan.all_sticks().map(
-    at => lists.to_do(plan, record, [], at, changes[at])
+    at => lists.to_do(plan, record, at, changes[at])
       .map(line => "{line.action.label} {line.path}: {line.why}")
       .join("; ")
   )

@@ -19,6 +19,8 @@ pub type Reason = no_sticks | too_large(space: Int) | refused(Obstacle) | no_roo
 
 pub type Plan {
   pub readonly outline: Frozen<Outline>,
+  // This is the Job's. To know where a stick is now, ask the stick.
+  pub readonly were_away: List<Size>,
   pub readonly loads: List<Load>,
   pub readonly left_out: Map<Size, Reason>,
   // Each load's note, if it has one.
@@ -82,17 +84,18 @@ spec fn need(outline: Outline, stick: Stick, file: Size) -> Int {
 // at hand before any other is given anything.
 pub fn Plan.new(job: Job, proposal: [List<Size>], to_keep: [Size] = []) -> Plan {
   require every at in to_keep { at < job.outline.size() and job.outline.is_chosen_file(at) }
-  claim every at in to_keep { is_kept_at_hand(result.loads, at) }
+  claim every at in to_keep { is_kept_at_hand(result.loads, job.were_away, at) }
   claim identical(result.outline, job.outline) and result.loads.size == job.sticks.size
+  claim identical(result.were_away, job.were_away)
   claim every at in 0..job.sticks.size { identical(result.loads[at].stick, job.sticks[at]) }
 
   var loading = Loading(job)
-  loading.follow(proposal, is_away: false)
+  loading.follow(proposal, was_away: false)
   loading.keep_at_hand(job, to_keep)
   spec at_hand = loading
-  loading.follow(proposal, is_away: true)
+  loading.follow(proposal, was_away: true)
   loading.place_the_rest(job)
-  prove every at in to_keep { is_kept_at_hand(loading.loads, at) } by {
+  prove every at in to_keep { is_kept_at_hand(loading.loads, job.were_away, at) } by {
     stays_settled(loading, at_hand, at)
   }
 
@@ -116,7 +119,7 @@ pub fn Plan.new(job: Job, proposal: [List<Size>], to_keep: [Size] = []) -> Plan 
   }
 
   notes = notes_for(job.outline.value, loading.loads)
-  Plan { outline: job.outline, loads: loading.loads, left_out, notes }
+  Plan { outline: job.outline, were_away: job.were_away, loads: loading.loads, left_out, notes }
 }
 
 // A file or a whole folder that's on two sticks is in some folder's index.

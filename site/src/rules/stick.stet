@@ -23,7 +23,7 @@ pub data Stick {
   format: Format,
   // The size of the whole stick, as it's printed on it.
   label: ByteCount? = none,
-  // It's lent out, so its lists have to wait.
+  // It's lent out now, so its lists have to wait. Planning goes by a Job's `were_away` instead.
   is_away: Bool = false,
   // There may be many, so a project saves them apart, and only a plan's sticks have them here.
   strangers: Frozen<Strangers> = no_strangers,
@@ -40,6 +40,8 @@ pub Stick is Json {
 pub fn Stick.with_strangers(self, files: Listing) -> Stick {
   Stick { ..self, strangers: Frozen.of(Strangers(files, self)) }
 }
+
+pub fn ids_away(sticks: [Stick]) -> List<Size> { sticks.filter(it => it.is_away).map(it => it.id) }
 
 pub fn with_note_room(sticks: [Stick], note_room: Size?) -> List<Stick> {
   sticks.map(stick => Stick { ..stick, note_room })

@@ -34,7 +34,7 @@ pub view ChangesTab() {
         view label(number) {
           load = state.plan.loads.get(number) else return
           <span class="place color-{load.stick.color()}">{load.stick.name}</span>
-          if state.away.has(load.stick.id) {
+          if load.stick.is_away {
             <small>" Away. {lists.waiting(state.to_do[number])}"</small>
           } else {
             <small>" {lists.summary(state.to_do[number..=number])}"</small>
@@ -102,7 +102,7 @@ fn mark_as_copied() {
 
 view StickLists(number: Size) {
   live lines = state.to_do.get(number)
-      .map(it => lists.to_do(state.plan, state.first_record.value, state.away, number, it))
+      .map(it => lists.to_do(state.plan, state.first_record.value, number, it))
     else []
   live linux = script_file(:posix, number)
   live windows = script_file(:powershell, number)
@@ -113,7 +113,7 @@ view StickLists(number: Size) {
     <div class="empty">
       <Icon name={icons.circle_check}/><p>"{stick.name} can stay just as it is."</p>
     </div>
-  } else if state.away.has(stick.id) {
+  } else if stick.is_away {
     <LineTable lines={@lines} title={stick.name} has_actions>
       <span class="badge warning">"These wait until {stick.name} is back"</span>
     </LineTable>

@@ -17,7 +17,7 @@ pub view Shelf() {
   <section class="shelf" aria-label="Sticks">
     for number, load in state.plan.loads key load.stick.id {
       <Drive
-        stick={Stick { ..load.stick, is_away: state.away.has(load.stick.id) }}
+        stick={load.stick}
         used={state.plan.used(number)}
         contents={contents_of(number)}
         changes={state.to_do[number]}
