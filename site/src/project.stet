@@ -9,9 +9,9 @@ import ./rules/changes { Changes, Record, has_same_files, record_of, with_dates 
 import ./rules/check { Check, is_clean }
 import ./rules/job { Job }
 import ./rules/marks { Mark, Marks }
-import ./rules/outline { Outline }
+import ./rules/outline { Notes, Outline, with_notes }
 import ./rules/plan { Plan }
-import ./rules/stick { Stick, ids_away, with_note_room }
+import ./rules/stick { Stick, ids_away }
 import ./sizes { ByteCount }
 
 pub data Setup {
@@ -22,10 +22,10 @@ pub data Setup {
   leaves_notes: Bool = false,
   // The bytes that were set aside for each note when a stick was last marked. Working them out
   // afresh for the next plan could give another amount, and so move things for nothing.
-  note_room: ByteCount = 0,
+  kept_note_room: ByteCount = 0,
 }
 
-pub Setup is Json
+pub Setup is Json { kept_note_room as "note_room" }
 
 // What a plan starts from, beside the listing, the marks and the sticks.
 pub data Basis {
@@ -33,16 +33,18 @@ pub data Basis {
   priority: Priority,
   // The ids of the sticks that were away. In an older project, they're the ones that are now.
   were_away: List<Size>? = none,
-  // This may be more than the setup's, if no stick has been marked since room was made.
+  // The bytes that are set aside for each note. That's more than the setup has kept if no stick has
+  // been marked since room was made.
   note_room: ByteCount = 0,
 }
 
 pub Basis is Json { were_away as "away" }
 
-// `note_room` is the setup's.
-pub fn Basis.plan(self, outline: Frozen<Outline>, sticks: [Stick], note_room: Size?) -> Plan {
-  with_notes = with_note_room(sticks, note_room.map(room => max(room, @note_room)))
-  make_plan(Job(outline, with_notes, @were_away), @record.value, @priority)
+// `sticks` are the setup's, with their strangers.
+pub fn Basis.plan(self, outline: Frozen<Outline>, sticks: [Stick], setup: Setup) -> Plan {
+  // In an older project, only the setup has the room.
+  notes: Notes = if setup.leaves_notes { :on(max(@note_room, setup.kept_note_room)) } else { :off }
+  make_plan(Job(with_notes(outline, notes), sticks, @were_away), @record.value, @priority)
 }
 
 // The plan that's on the page, with the basis that gives it again.
@@ -69,16 +71,12 @@ pub fn Setup.basis(self, record: Frozen<Record>, round: Round?) -> Basis {
 }
 
 fn Setup.new_basis(self, record: Frozen<Record>) -> Basis {
-  Basis { record, priority: @priority, were_away: ids_away(@sticks), note_room: @note_room }
+  Basis { record, priority: @priority, were_away: ids_away(@sticks), note_room: @kept_note_room }
 }
 
 // Names and notes change a plan only by the room that's set aside.
 fn Setup.for_planning(self) -> Setup {
   Setup { ..self, sticks: @sticks.map(stick => Stick { ..stick, name: "" }), leaves_notes: false }
-}
-
-pub fn Setup.room_for_notes(self) -> Size? {
-  if @leaves_notes { @note_room } else { none }
 }
 
 // The large parts are frozen, so that the steps of Undo share them.
@@ -174,13 +172,13 @@ pub fn Project.basis(self) -> Basis { @setup.basis(@record, @round) }
 
 pub fn Project.set_notes(edit self, leaves_notes: Bool) {
   @setup.leaves_notes = leaves_notes
-  @setup.note_room = 0
+  @setup.kept_note_room = 0
   if @round is some(round) and round.basis.note_room > 0 { @round = none }
 }
 
 // Plans for the same outline and sticks as `other`.
 fn Project.plan_like(self, other: Plan, basis: Basis) -> Plan {
-  basis.plan(other.outline, other.sticks(), @setup.room_for_notes())
+  basis.plan(other.outline, other.sticks(), @setup)
 }
 
 fn Project.is_in_round(self) -> Bool { @round?.setup == @setup.for_planning() }
@@ -333,7 +331,7 @@ pub fn Project.mark_as_copied(edit self, showing: Showing) {
 
   @record = Frozen.of(record)
   @setup.priority = :least_copying
-  @setup.note_room = showing.basis.note_room
+  @setup.kept_note_room = showing.basis.note_room
   is_waiting = @setup.sticks.any(stick => stick.is_away and not @is_done(stick, planned))
   if is_waiting { @keep(showing, planned) } else { @round = none }
 }
@@ -364,7 +362,7 @@ pub fn Project.mark_one_as_copied(edit self, id: Size, showing: Showing) {
 fn Project.go_on_with(edit self, showing: Showing, planned: Record) {
   claim @stands_by(showing.basis, planned)
 
-  @setup.note_room = showing.basis.note_room
+  @setup.kept_note_room = showing.basis.note_room
   @end_repack_if_done(planned)
   is_over = @setup.sticks.all(stick => @is_done(stick, planned))
     and record_of(@plan_like(showing.plan, @setup.new_basis(@record))) == planned
@@ -419,7 +417,7 @@ pub fn Project.use_listing(edit self, listing: Listing, unusable: List<Problem>)
 
   keeps_plan = @keeps_plan_for(listing)
   if @is_the_example() {
-    setup = Setup { sticks: @setup.sticks, leaves_notes: @setup.leaves_notes, note_room: 0 }
+    setup = Setup { sticks: @setup.sticks, leaves_notes: @setup.leaves_notes, kept_note_room: 0 }
     self = Project { ..Project.empty(), setup }
   }
 

@@ -65,7 +65,7 @@ test "a backup that passes a listed file off as a note is refused" {
 }
 
 test "a backup keeps the notes' room, and is refused if that's beyond any size" {
-  project = Project { ..Project.empty(), setup: Setup { leaves_notes: true, note_room: 77 } }
+  project = Project { ..Project.empty(), setup: Setup { leaves_notes: true, kept_note_room: 77 } }
   backup = json.encode(project)
   expect Project.from_backup(backup) == project
   expect Project.from_backup(backup.replace("77", "10000000000001")) is none
@@ -117,7 +117,7 @@ test "a file is copied if it changed since the last listing, and not if it's lis
 fn showing_of(project: Project) -> Showing {
   outline = Frozen.of(Outline(Frozen.of(Library(project.listing.value)), project.setup.marks))
   all = with_strangers(project.setup.sticks, project.strangers.value)
-  project.showing(project.basis().plan(outline, all, project.setup.room_for_notes()))
+  project.showing(project.basis().plan(outline, all, project.setup))
 }
 
 fn plan_of(project: Project) -> Plan { showing_of(project).plan }
@@ -225,7 +225,7 @@ test "on full sticks, a plan with notes leaves nothing to do once it's marked" (
 
   // With the box off, no room is set aside any more.
   project.set_notes(false)
-  job = Job(plan.outline, project.setup.sticks)
+  job = Job(with_notes(plan.outline, :off), project.setup.sticks)
   expect record_of(plan_of(project)) == record_of(make_plan(job, project.record.value))
 }
 
@@ -490,7 +490,7 @@ test "a loan keeps the room that was made for notes, and unticking the box gives
   var project = listed_on([1122, 1000, 0], "600 a/x, 500 b/x")
   project.set_notes(true)
   set_away(edit project, 2, true)
-  expect loads_in(project) == ["a/x", "b/x", ""] and project.setup.note_room == 0
+  expect loads_in(project) == ["a/x", "b/x", ""] and project.setup.kept_note_room == 0
   project.set_notes(false)
   expect loads_in(project) == ["a/x b/x", "", ""]
 }

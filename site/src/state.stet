@@ -73,7 +73,7 @@ live saved_sticks = @setup.sticks
 live sticks = with_strangers(@saved_sticks, @strangers.value)
 
 live outline = Frozen.of(Outline(@tree, @setup.marks))
-live first_plan = @basis.plan(@outline, @sticks, @setup.room_for_notes())
+live first_plan = @basis.plan(@outline, @sticks, @setup)
 live showing = current().showing(@first_plan)
 pub live plan = @showing.plan
 

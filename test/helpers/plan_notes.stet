@@ -8,14 +8,14 @@ import ../../site/src/rules/changes { Record, changes_for, record_of }
 import ../../site/src/rules/job { Job }
 import ../../site/src/rules/library { Library }
 import ../../site/src/rules/marks { Marks }
-import ../../site/src/rules/outline { Outline }
-import ../../site/src/rules/stick { Stick, with_note_room }
+import ../../site/src/rules/outline { Outline, with_notes }
+import ../../site/src/rules/stick { Stick }
 import ../../site/src/scripts { script }
 
 fn job_for(outline: Frozen<Outline>, name: Str) -> Job {
   first = Stick { id: 0, name: "A", capacity: 1_000_000, format: :exact }
   sticks: List<Stick> = [first, Stick { ..first, id: 1, name }]
-  Job(outline, with_note_room(sticks, if name == "" { none } else { 0 }))
+  Job(with_notes(outline, if name == "" { :off } else { :on(0) }), sticks)
 }
 
 fn main() {

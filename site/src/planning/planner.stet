@@ -4,8 +4,8 @@ import ../rules/at_hand { belongs_at_hand, files_to_keep_at_hand, is_left_in_pla
 import ../rules/changes { Record }
 import ../rules/job { Job }
 import ../rules/loading { is_kept_at_hand }
+import ../rules/outline { with_notes }
 import ../rules/plan { Plan }
-import ../rules/stick { Stick, with_note_room }
 import ./draft { Draft }
 import ./homes { Homes }
 import ./lending { Lending, start }
@@ -34,35 +34,32 @@ pub fn make_plan(job: Job, record: Record = Map(), priority: Priority = :least_c
 
 // A note's size depends on the plan, so this sets more aside and plans again until the notes fit.
 pub fn make_room_for_notes(take plan: Plan, record: Record, priority: Priority) -> Plan {
-  claim result.has_room_for_notes() and identical(result.outline, old plan.outline)
+  claim result.has_room_for_notes()
   claim if old plan.has_room_for_notes() { identical(result, old plan) }
-  claim has_same_sticks(result, old plan)
+  claim is_for_same_job(result, old plan)
   claim old plan.has_room_for_notes() or keeps_files_at_hand(result, record)
 
   while not plan.has_room_for_notes() {
-    invariant has_same_sticks(plan, old plan)
+    invariant is_for_same_job(plan, old plan)
     invariant identical(plan, old plan) or keeps_files_at_hand(plan, record)
 
     longest =
       plan.notes.filter_map(note => note?.text.size).max() else panic("only a note overflows")
 
     // Making room can lengthen the notes again. The extra eighth keeps those tries few.
-    sticks = with_note_room(plan.sticks(), longest + plan.note_room() / 8)
-    plan = make_plan(Job(plan.outline, sticks, plan.were_away), record, priority)
+    outline = with_notes(plan.outline, :on(longest + plan.note_room() / 8))
+    plan = make_plan(Job(outline, plan.sticks(), plan.were_away), record, priority)
   }
 
   plan
 }
 
-// Only the room that's set aside may differ, and a stick that was to have a note still is.
-spec fn has_same_sticks(plan: Plan, earlier: Plan) -> Bool {
-  plan.were_away == earlier.were_away
-    and plan.loads.size == earlier.loads.size
-    and every at, load in plan.loads {
-      before = earlier.loads[at].stick
-      identical(load.stick, Stick { ..before, note_room: load.stick.note_room })
-        and (before.note_room is none or load.stick.note_room is not none)
-    }
+// Only the room that's set aside may differ, and notes that were on still are.
+spec fn is_for_same_job(plan: Plan, earlier: Plan) -> Bool {
+  plan.outline.has_same_entries(earlier.outline.value)
+    and (earlier.outline.notes == :off or plan.outline.notes != :off)
+    and identical(plan.sticks(), earlier.sticks())
+    and plan.were_away == earlier.were_away
 }
 
 // A file that's recorded at hand waits for an away stick only if there's no place at hand.

@@ -50,7 +50,7 @@ pub fn Changes.is_empty(self) -> Bool { @to_delete.is_empty() and @to_copy.is_em
 fn contents_of(load: Load) -> Listing {
   claim is_listing_of(result, load)
   claim if not load.held.is_empty() {
-    result.values().sum(version => version.size) + load.stick.note_space() <= load.used
+    result.values().sum(version => version.size) + load.note_space() <= load.used
   }
 
   var contents: Listing = Map()

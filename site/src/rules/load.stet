@@ -38,6 +38,8 @@ pub spec fn Load.version_of(self, path: Str) -> Version? {
 
 pub fn Load.room(self) -> Int { @stick.room() - @used }
 
+pub fn Load.note_space(self) -> Int { @stick.space_for_notes(@outline.notes) }
+
 fn is_allowed(outline: Outline, stick: Stick, at: Size) -> Bool {
   at < outline.size() and outline.is_chosen(at) and stick.objection_to(outline, at) is none
 }
@@ -48,7 +50,7 @@ pub fn space_at(outline: Outline, stick: Stick, at: Size) -> Int {
   claim result >= 0
 
   space = stick.space_for(outline.library.entries.get(at) else return 0)
-  if at == root { space + stick.note_space() } else { space }
+  if at == root { space + stick.space_for_notes(outline.notes) } else { space }
 }
 
 // Whether a stick's format can store an entry and all that goes with it.
@@ -161,7 +163,7 @@ pub proof fn note_room_is_counted(load: Load, entry: Size) {
   require load.holds(entry)
 
   (outline, held) = (load.outline.value, load.held.keys())
-  claim held.sum(at => listed_size(outline, at)) + load.stick.note_space() <= load.used
+  claim held.sum(at => listed_size(outline, at)) + load.note_space() <= load.used
 
   within_goes_by_path(outline.library.value, entry, root)
   holds_folders_above(load, entry, root)

@@ -13,7 +13,7 @@ pub fn notes_for(outline: Outline, loads: [Load]) -> List<Note?> {
   claim result.size == loads.size
   claim every at, load in loads { is_note_for(result[at], outline, load) }
 
-  if loads.all(load => load.stick.note_room is none) { return loads.map(_ => none) }
+  if outline.notes == :off or loads.is_empty() { return loads.map(_ => none) }
 
   library = outline.library.value
   given = loads.map(load => library.branches_with(at => load.holds(at)))
@@ -22,15 +22,14 @@ pub fn notes_for(outline: Outline, loads: [Load]) -> List<Note?> {
 
   List.filled_by(loads.size, number => {
     stick = loads[number].stick
-    if stick.note_room is none or not given[number][root] { return none }
+    if not given[number][root] { return none }
     Note { path: free_path(taken, stick.strangers.files), text: "This is {stick.name}\r\n{lines}" }
   })
 }
 
-// A stick that's to have a note has one just if it's given a file, at a path that's no one else's.
+// With notes on, a stick has one just if it's given a file, at a path that's no one else's.
 pub spec fn is_note_for(note: Note?, outline: Outline, load: Load) -> Bool {
-  is_wanted =
-    load.stick.note_room is not none and outline.library.has_file_in(root, at => load.holds(at))
+  is_wanted = outline.notes != :off and outline.library.has_file_in(root, at => load.holds(at))
   it = note else return not is_wanted
   is_wanted
     and (every entry in outline.library.entries { top_name(entry.path) != top_name(it.path) })

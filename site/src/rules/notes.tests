@@ -6,12 +6,11 @@ import ../planning/real_scenes { RealScene }
 import ./changes { Record, changes_for, record_of }
 import ./fixtures { files, files_on, marked, position, sticks }
 import ./job { Job }
+import ./outline { with_notes }
 import ./plan { Plan }
-import ./stick { Stick, with_note_room }
+import ./stick { Stick }
 
-fn with_notes(outline: Frozen<Outline>, all: [Stick]) -> Job {
-  Job(outline, with_note_room(all, 0))
-}
+fn noted(outline: Frozen<Outline>, all: [Stick]) -> Job { Job(with_notes(outline, :on(0)), all) }
 
 test "a note has two levels of folders in the outline's order, and none that's without a chosen file" {
   outline = marked(
@@ -19,7 +18,7 @@ test "a note has two levels of folders in the outline's order, and none that's w
     skipped: ["old", "a/none/x"],
   )
   proposal: List<List<Size>> = [[position(outline, "a/y/x")], [position(outline, "a/Z/deep/x")], []]
-  plan = Plan(with_notes(outline, sticks([4, 1, 0])), proposal)
+  plan = Plan(noted(outline, sticks([4, 1, 0])), proposal)
   lines = "a: A, B, left out\r\na/y: A, left out\r\na/Z: B\r\na b: A\r\nBig: left out\r\n"
   expect plan.notes.map(note => note?.text)
     == ["This is A\r\n{lines}", "This is B\r\n{lines}", none]
@@ -28,7 +27,7 @@ test "a note has two levels of folders in the outline's order, and none that's w
 test "a stick that's given a folder but none of its files isn't named, and has no note" {
   outline = marked("1 a/x")
   proposal: List<List<Size>> = [[position(outline, "a/x")], [position(outline, "a")]]
-  plan = Plan(with_notes(outline, sticks([9, 9])), proposal)
+  plan = Plan(noted(outline, sticks([9, 9])), proposal)
   expect plan.notes == [Note { path: "WHERE.txt", text: "This is A\r\na: A\r\n" }, none]
 }
 
@@ -39,8 +38,7 @@ test "a note gives way to the library's names and to a stranger's, in any case" 
   )
   var all = sticks([99, 99])
   all[1] = all[1].with_strangers(files(each("1 WHERE-2.txt", "1 where-2.txt/x")))
-  plan =
-    Plan(with_notes(outline, all), [[position(outline, "a/WHERE-3.txt")], [position(outline, "b")]])
+  plan = Plan(noted(outline, all), [[position(outline, "a/WHERE-3.txt")], [position(outline, "b")]])
   expect plan.notes.map(note => note?.path) == ["WHERE-2.txt", "WHERE-3.txt"]
 }
 
@@ -59,22 +57,22 @@ test "a note is copied when it's new or its text has changed, and deleted when i
   outline = marked("600 a/x, 500 b/x")
   var all = sticks([1000, 900, 0])
   copy_note = "Copy WHERE.txt: Note of where the rest is"
-  expect lists_for(with_notes(outline, all), record_of(make_plan(Job(outline, all))))
+  expect lists_for(noted(outline, all), record_of(make_plan(Job(outline, all))))
     == [copy_note, copy_note, ""]
 
-  record = record_of(make_plan(with_notes(outline, all)))
-  expect lists_for(with_notes(outline, all), record) == ["", "", ""]
+  record = record_of(make_plan(noted(outline, all)))
+  expect lists_for(noted(outline, all), record) == ["", "", ""]
   expect lists_for(Job(outline, all), record)
     == ["Delete WHERE.txt: Old note", "Delete WHERE.txt: Old note", ""]
   all[2].name = "Y"
-  expect lists_for(with_notes(outline, all), record) == ["", "", ""]
+  expect lists_for(noted(outline, all), record) == ["", "", ""]
   all[1].name = "Z"
-  expect lists_for(with_notes(outline, all), record) == [copy_note, copy_note, ""]
+  expect lists_for(noted(outline, all), record) == [copy_note, copy_note, ""]
 }
 
 test "a recorded note doesn't pass for a file that the library gains at its path and size" {
   var all = sticks([1000, 2000])
-  record = record_of(make_plan(with_notes(marked("1500 a, 900 b"), all)))
+  record = record_of(make_plan(noted(marked("1500 a, 900 b"), all)))
   expect record[0]["WHERE.txt"].size == 11
   all[0].is_away = each(false, true)
   expect lists_for(Job(marked("1500 a, 900 b, 11 WHERE.txt"), all), record)
@@ -82,7 +80,7 @@ test "a recorded note doesn't pass for a file that the library gains at its path
 }
 
 fn fitted(outline: Frozen<Outline>, all: [Stick], record: Record = Map()) -> Plan {
-  make_room_for_notes(make_plan(with_notes(outline, all), record), record, :least_copying)
+  make_room_for_notes(make_plan(noted(outline, all), record), record, :least_copying)
 }
 
 test "a file makes way for a note only if that's a byte short of room" {

@@ -2,6 +2,7 @@
 //
 // Both kinds of mark come down to one idea: a *bound* entry goes on every stick that its folder is
 // on. A folder's index is bound to it, and so is everything inside an index or a whole folder.
+// A stick's note goes with the library's own folder in much the same way, so its room is here too.
 import unicode
 import ./library { Library, root }
 import ./marks { Marks }
@@ -9,12 +10,21 @@ import ./names { flaw_in }
 
 pub type Role = free | bound | skipped
 
+// Whether each stick that's given anything gets a note, and the bytes that are set aside for it.
+// With no room set aside, a note takes what the files happen to leave.
+pub type Notes = off | on(room: Size)
+
+pub fn Notes.room(self) -> Size {
+  if self is :on(room) { room } else { 0 }
+}
+
 pub type Outline {
   pub readonly library: Frozen<Library>,
   pub readonly marks: Marks,
   pub readonly roles: List<Role>,
   // The chosen entries whose names Windows' file systems can't store beside their neighbors'.
   pub readonly awkward_names: Set<Size>,
+  pub readonly notes: Notes = :off,
 }
   claim @roles.size == @library.entries.size and @roles[root] == :free
   claim every at in 1..@roles.size {
@@ -30,6 +40,20 @@ pub fn Outline.new(library: Frozen<Library>, marks: Marks) -> Outline {
   }
 
   Outline { library, marks, roles, awkward_names: find_awkward_names(library.value, roles) }
+}
+
+pub fn with_notes(outline: Frozen<Outline>, notes: Notes) -> Frozen<Outline> {
+  claim result.notes == notes and result.has_same_entries(outline.value)
+
+  if outline.notes == notes { outline } else { Frozen.of(Outline { ..outline.value, notes }) }
+}
+
+// Nothing differs but the notes.
+pub spec fn Outline.has_same_entries(self, other: Outline) -> Bool {
+  identical(@library, other.library)
+    and identical(@marks, other.marks)
+    and identical(@roles, other.roles)
+    and identical(@awkward_names, other.awkward_names)
 }
 
 fn find_awkward_names(library: Library, roles: [Role]) -> Set<Size> {

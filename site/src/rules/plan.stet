@@ -200,14 +200,16 @@ pub fn Plan.note_for(self, id: Size) -> Note? {
   @notes[try @loads.find_where(load => load.stick.id == id)]
 }
 
-// The bytes that are set aside for a note, which are the same on every stick.
-pub fn Plan.note_room(self) -> Size { @loads.first()?.stick.note_room else 0 }
+// The bytes that are set aside for a note on each stick. With no sticks, none are.
+pub fn Plan.note_room(self) -> Size {
+  if @loads.is_empty() { 0 } else { @outline.notes.room() }
+}
 
 // The room that a stick's load takes, with as much of its note as wasn't set aside for.
 pub fn Plan.used(self, stick: Size) -> Int {
   load = @loads[stick]
   note = @notes[stick] else return load.used
-  load.used + max(0, load.stick.space_for_size(note.text.size) - load.stick.note_space())
+  load.used + max(0, load.stick.space_for_size(note.text.size) - load.note_space())
 }
 
 pub fn Plan.room(self, stick: Size) -> Int { @loads[stick].stick.room() - @used(stick) }

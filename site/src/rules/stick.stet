@@ -3,7 +3,7 @@ import json { Json }
 import ../listing/listing { FilePath, Listing }
 import ../sizes { ByteCount }
 import ./library { Entry }
-import ./outline { Outline }
+import ./outline { Notes, Outline }
 import ./strangers { Strangers, no_strangers }
 
 pub table Format | label: Str    | summary: Str {
@@ -27,25 +27,15 @@ pub data Stick {
   is_away: Bool = false,
   // There may be many, so a project saves them apart, and only a plan's sticks have them here.
   strangers: Frozen<Strangers> = no_strangers,
-  // If the stick is to have a note, the bytes that a plan sets aside for it. This isn't saved
-  // either.
-  note_room: Size? = none,
 } where (label else capacity) >= capacity, "must have a label that's at least its capacity"
 
-pub Stick is Json {
-  skip strangers
-  skip note_room
-}
+pub Stick is Json { skip strangers }
 
 pub fn Stick.with_strangers(self, files: Listing) -> Stick {
   Stick { ..self, strangers: Frozen.of(Strangers(files, self)) }
 }
 
 pub fn ids_away(sticks: [Stick]) -> List<Size> { sticks.filter(it => it.is_away).map(it => it.id) }
-
-pub fn with_note_room(sticks: [Stick], note_room: Size?) -> List<Stick> {
-  sticks.map(stick => Stick { ..stick, note_room })
-}
 
 // What the strangers leave of the capacity.
 pub fn Stick.room(self) -> Int { max(0, @capacity - @strangers.space) }
@@ -91,11 +81,11 @@ pub fn Stick.space_for_size(self, size: Size) -> Int {
   size.ceil_div(block) * block + if @format == :ntfs { ntfs_record } else { 0 }
 }
 
-// What's set aside for the note, in the stick's blocks.
-pub fn Stick.note_space(self) -> Int {
-  claim result >= (@note_room else 0)
+// The blocks that are set aside for a note, which are none until room has had to be made.
+pub fn Stick.space_for_notes(self, notes: Notes) -> Int {
+  claim result >= notes.room()
 
-  if @note_room is some(size) and size > 0 { @space_for_size(size) } else { 0 }
+  if notes.room() > 0 { @space_for_size(notes.room()) } else { 0 }
 }
 
 // A file takes as much of a stick, however little of that stick is given to the library.
