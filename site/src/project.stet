@@ -1,11 +1,12 @@
-// Everything that the page remembers. What's done with it is in this module's parts, in project/.
+// Everything that the page remembers. What's done with it is in this module's parts, in project/,
+// where rounds.stet says when a plan is kept.
 import json { Json }
 import ./example
 import ./listing/faults { Problem }
 import ./listing/listing { FilePath, Listing, folders_in, has_only_files }
 import ./planning/planner { Priority, make_plan, make_room_for_notes }
 import ./planning/repack { is_worth_repacking }
-import ./rules/changes { Changes, Record, has_same_files, record_of, with_dates }
+import ./rules/changes { Changes, Record, has_same_files, planned_for, record_of, with_dates }
 import ./rules/check { Check, is_clean }
 import ./rules/job { Job }
 import ./rules/marks { Mark, Marks }

@@ -111,7 +111,7 @@ pub fn change(make_change: fn(edit Project)) {
 }
 
 // Makes a change that goes by the plan that's showing.
-pub fn change_by_plan(make_change: fn(edit Project, Showing)) {
+fn change_by_plan(make_change: fn(edit Project, Showing)) {
   now = @showing
   change(project => make_change(edit project, now))
 }
@@ -135,6 +135,8 @@ pub fn set_priority(priority: Priority) {
 pub fn use_check(id: Size, found: Listing) {
   change_by_plan((project, now) => project.use_check(id, found, now))
 }
+
+pub fn skip_a_month() { change_by_plan((project, now) => project.skip_a_month(now)) }
 
 // Puts another project in this one's place, which also writes over any part that was damaged.
 pub fn switch_to(other: Project) {

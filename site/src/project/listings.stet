@@ -27,14 +27,16 @@ pub fn Project.use_listing(edit self, listing: Listing, unusable: List<Problem>)
   @record = Frozen.of(with_dates(@record.value, @listing.value))
 
   @setup.is_example = false
-  @round = if keeps_plan and @round is some(it) {
-    Round { ..it, setup: @setup.for_planning() }
-  } else {
-    none
-  }
-
   @listing = Frozen.of(listing)
   @unusable = Frozen.of(unusable)
+  @update_round(if keeps_plan { :same_listing } else { :news })
+}
+
+// Takes the example's lists as carried out, and goes on to its second listing.
+pub fn Project.skip_a_month(edit self, showing: Showing) {
+  @mark_as_copied(showing)
+  @listing = Frozen.of(example.next_month())
+  @update_round(:news)
 }
 
 // The marks that would be lost once this listing was used. The example's aren't anyone's to lose.

@@ -23,8 +23,7 @@ pub fn Project.mark_as_copied(edit self, showing: Showing) {
   @record = Frozen.of(record)
   @setup.priority = :least_copying
   @setup.kept_note_room = showing.basis.note_room
-  is_waiting = @setup.sticks.any(stick => stick.is_away and not @is_done(stick, planned))
-  if is_waiting { @keep(showing, planned) } else { @round = none }
+  @update_round(:all_marked(showing))
 }
 
 pub fn Project.mark_one_as_copied(edit self, id: Size, showing: Showing) {
@@ -37,16 +36,24 @@ pub fn Project.mark_one_as_copied(edit self, id: Size, showing: Showing) {
 
   claim identical(@setup.sticks, old @setup.sticks) and identical(@setup.marks, old @setup.marks)
   claim identical(@listing, old @listing)
-  claim identical(self, old self) or @stands_by(showing.basis, record_of(showing.plan))
+  claim identical(self, old self) or @has_same_basis_until_done(showing)
   claim if old @setup.is_at_hand(id) and record_of(showing.plan).get(id) is some(given) {
     @record.get(id) == given
   }
 
   if not @setup.is_at_hand(id) { return }
-  planned = record_of(showing.plan)
-  files = planned.get(id) else return
+  files = planned_for(showing.plan, id) else return
   @record.edit_value(record => record[id] = files)
-  @go_on_with(showing, planned)
+  @finish_stick(showing)
+}
+
+// What follows once a stick is recorded with what the plan gives it.
+fn Project.finish_stick(edit self, showing: Showing) {
+  claim @has_same_basis_until_done(showing)
+
+  @setup.kept_note_room = showing.basis.note_room
+  @end_repack_if_done(showing)
+  @update_round(:stick_done(showing))
 }
 
 pub fn Project.known_on(self, id: Size) -> Check {
@@ -72,22 +79,22 @@ pub fn Project.use_check(edit self, id: Size, found: Listing, showing: Showing) 
   // A clean check leaves the plan as it is.
   spec given = record_of(showing.plan).get(id) else Map()
   claim if is_clean(found, given, (old self).known_on(id).strangers) {
-    identical(self, old self) or @stands_by(showing.basis, record_of(showing.plan))
+    identical(self, old self) or @has_same_basis_until_done(showing)
   }
 
   claim identical(@setup.sticks, old @setup.sticks) and identical(@setup.marks, old @setup.marks)
   claim identical(@listing, old @listing)
 
   if not @setup.sticks.any(stick => stick.id == id and not stick.is_away) { return }
-  (known, planned) = (@known_on(id), record_of(showing.plan))
+  known = @known_on(id)
   check = Check(found, known, @listing.value, showing.plan.note_for(id))
   if check == known { return }
   @record.edit_value(record => record[id] = check.copies)
   @strangers.edit_value(strangers => strangers[id] = check.strangers)
-  if is_clean(found, planned.get(id) else Map(), known.strangers) {
-    @go_on_with(showing, planned)
+  if is_clean(found, planned_for(showing.plan, id) else Map(), known.strangers) {
+    @finish_stick(showing)
   } else {
-    @round = none
-    @end_repack_if_done(planned)
+    @end_repack_if_done(showing)
+    @update_round(:news)
   }
 }

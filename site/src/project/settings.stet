@@ -47,7 +47,7 @@ pub fn Project.wipe(edit self, id: Size) {
 fn Project.forget_contents(edit self, id: Size) {
   @record = Frozen.of(@record.filter((other, _) => other != id))
   @strangers = Frozen.of(@strangers.filter((other, _) => other != id))
-  @round = none
+  @update_round(:news)
 }
 
 pub fn Project.set_away(edit self, id: Size, is_away: Bool, showing: Showing) {
@@ -56,28 +56,34 @@ pub fn Project.set_away(edit self, id: Size, is_away: Bool, showing: Showing) {
 
   // A return leaves the plan as it is, and so does lending a stick that has nothing to do.
   claim every stick in old @setup.sticks {
-    if stick.id == id and (not is_away or @is_done(stick, record_of(showing.plan))) {
-      @basis() == showing.basis
-    }
+    if stick.id == id and (not is_away or @is_done(stick.id, showing)) { @basis() == showing.basis }
   }
 
   at = @setup.sticks.find_where(stick => stick.id == id) else return
-  planned = record_of(showing.plan)
   @setup.sticks[at].is_away = is_away
-  if is_away { @end_repack_if_done(planned) }
-  if not is_away or @is_done(@setup.sticks[at], planned) { @keep(showing, planned) }
+  if is_away {
+    @end_repack_if_done(showing)
+    @update_round(:lent(id, showing))
+  } else {
+    @update_round(:returned(showing))
+  }
 }
 
 pub fn Project.set_notes(edit self, leaves_notes: Bool) {
   @setup.leaves_notes = leaves_notes
   @setup.kept_note_room = 0
-  if @round is some(round) and round.basis.note_room > 0 { @round = none }
+  @update_round(:notes_switched)
 }
 
-// Going back to a half-done repack takes it up again, but only if what's left of it is worth it.
 pub fn Project.set_priority(edit self, priority: Priority, showing: Showing) {
   @setup.priority = priority
-  if priority == :least_copying or not @is_in_round() { return }
-  resumed = @showing(@plan_like(showing.plan, @basis()))
-  if not @is_worth_it(resumed, showing) { @round = none }
+  @update_round(:priority_chosen(showing))
+}
+
+// Repacking is chosen for one round only, so next month things are left where they are again.
+fn Project.end_repack_if_done(edit self, showing: Showing) {
+  if @setup.priority == :fewest_cuts
+      and @setup.sticks.all(stick => stick.is_away or @is_done(stick.id, showing)) {
+    @setup.priority = :least_copying
+  }
 }

@@ -15,9 +15,9 @@ pub fn Basis.plan(self, outline: Frozen<Outline>, sticks: [Stick], setup: Setup)
   make_plan(Job(with_notes(outline, notes), sticks, @were_away), @record.value, @priority)
 }
 
-// Plans for the same outline and sticks as `other`.
-fn Project.plan_like(self, other: Plan, basis: Basis) -> Plan {
-  basis.plan(other.outline, other.sticks(), @setup)
+// Plans from another basis. The outline and the sticks are slow to work out, so they're `plan`'s.
+fn Project.replan(self, plan: Plan, basis: Basis) -> Plan {
+  basis.plan(plan.outline, plan.sticks(), @setup)
 }
 
 // `first` is the plan from the project's basis. A new repack is only shown if it's worth it.
@@ -32,21 +32,18 @@ pub fn Project.showing(self, first: Plan) -> Showing {
   if @setup.priority == :least_copying or is_kept { return chosen }
 
   unpacked = Project { ..self, setup: Setup { ..@setup, priority: :least_copying } }
-  in_place = unpacked.fit_notes(unpacked.plan_like(first, unpacked.basis()))
-  if @is_worth_it(chosen, in_place) { chosen } else { in_place }
+  in_place = unpacked.fit_notes(unpacked.replan(first, unpacked.basis()))
+  if is_worth_repacking(chosen.plan, in_place.plan, @record.value) { chosen } else { in_place }
 }
 
-// A note that doesn't fit ends the round, so that the sticks which were marked keep what they can.
+// If a note doesn't fit, this plans from what's recorded even during a round, so that the sticks
+// which were marked keep what they can.
 fn Project.fit_notes(self, first: Plan) -> Showing {
   claim result.plan.has_room_for_notes()
   claim if first.has_room_for_notes() { identical(result.plan, first) }
 
   if first.has_room_for_notes() { return Showing(first, @basis()) }
   basis = @setup.new_basis(@record)
-  start = if basis.were_away == first.were_away { first } else { @plan_like(first, basis) }
+  start = if basis.were_away == first.were_away { first } else { @replan(first, basis) }
   Showing(make_room_for_notes(start, @record.value, basis.priority), basis)
-}
-
-fn Project.is_worth_it(self, repacked: Showing, in_place: Showing) -> Bool {
-  is_worth_repacking(repacked.plan, in_place.plan, @record.value)
 }

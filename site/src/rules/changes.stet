@@ -121,6 +121,13 @@ pub fn record_of(plan: Plan) -> Record {
   Map.of(plan.all_sticks(), at => (plan.loads[at].stick.id, given_to(plan, at)))
 }
 
+// One stick's part of that, without the work of listing the others.
+pub fn planned_for(plan: Plan, id: Size) -> Listing? {
+  claim result == record_of(plan).get(id)
+
+  given_to(plan, try plan.loads.find_last_where(load => load.stick.id == id))
+}
+
 // Gives each copy that has no date the date that it's listed with, so that a later one is noticed.
 pub fn with_dates(record: Record, listed: Listing) -> Record {
   claim has_same_files(result, record)

@@ -27,12 +27,7 @@ pub view ExampleNote() {
 }
 
 fn skip_a_month() {
-  state.change_by_plan((project, showing) => {
-    project.mark_as_copied(showing)
-    project.round = none
-    project.listing = Frozen.of(example.next_month())
-  })
-
+  state.skip_a_month()
   sections.show(:changes)
 }
 
