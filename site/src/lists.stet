@@ -37,7 +37,7 @@ pub fn left_out(plan: Plan) -> List<Line> {
 }
 
 // Deleting comes first, since that makes the room. `record` is the one that the plan started from.
-pub fn to_do(plan: Plan, record: Record, stick: Size, changes: Changes) -> List<Line> {
+pub fn to_do(plan: Plan, record: Record, number: Size, changes: Changes) -> List<Line> {
   claim result.size == changes.to_delete.size + changes.to_copy.size
   claim are_lines_for(result[..changes.to_delete.size], :delete, changes.to_delete)
   claim are_lines_for(result[changes.to_delete.size..], :copy_over, changes.to_copy)
@@ -46,7 +46,7 @@ pub fn to_do(plan: Plan, record: Record, stick: Size, changes: Changes) -> List<
     if changes.to_delete[path].note is none { why_deleted(plan, path) } else { "Old note" }
   })
 
-  deletions + lines_for(:copy_over, changes.to_copy, path => why_copied(plan, record, stick, path))
+  deletions + lines_for(:copy_over, changes.to_copy, path => why_copied(plan, record, number, path))
 }
 
 // There's a line for each of these files, with its path and its size, and there are no others.
@@ -76,9 +76,9 @@ fn why_deleted(plan: Plan, path: FilePath) -> Text {
   "Belongs on {stick.name}{if stick.is_away { ", which is away" } else { "" }}"
 }
 
-fn why_copied(plan: Plan, record: Record, stick: Size, path: FilePath) -> Text {
-  if plan.notes[stick]?.path == path { return "Note of where the rest is" }
-  if has_copy(record, plan.loads[stick].stick.id, path) { return "Changed" }
+fn why_copied(plan: Plan, record: Record, number: Size, path: FilePath) -> Text {
+  if plan.notes[number]?.path == path { return "Note of where the rest is" }
+  if has_copy(record, plan.loads[number].stick.id, path) { return "Changed" }
   at = plan.outline.library.find(path) else panic("only listed files are copied")
   if plan.holders(at).size > 1 { return "Index, repeated" }
   source = plan.loads.first_where(load => has_copy(record, load.stick.id, path)) else return "New"

@@ -85,7 +85,8 @@ pub live to_do = changes_for(@plan, @record.value)
 pub live lost_marks = @setup.marks.lost_in(@files.value)
 
 // The lists of a stick that's away have to wait.
-pub live to_do_now = @plan.all_sticks().filter(at => not @sticks[at].is_away).map(at => @to_do[at])
+pub live to_do_now =
+  @plan.all_sticks().filter(number => not @sticks[number].is_away).map(number => @to_do[number])
 
 pub live is_up_to_date = @to_do_now.all(it => it.is_empty())
 

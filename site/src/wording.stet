@@ -44,12 +44,12 @@ fn why_awkward(name: Str) -> Text {
 
 // Among mismatched sticks, the one with the most room may be one that can't use it for this file.
 fn shortage(plan: Plan, space: Int) -> Text {
-  most_room = plan.all_sticks().map(stick => plan.room(stick)).max() else 0
+  most_room = plan.all_sticks().map(number => plan.room(number)).max() else 0
   if most_room < space { return "no stick has more than {sizes.show(most_room)} free" }
 
   // NTFS may have the same blocks as another stick, and still need more for its records.
-  has_ntfs =
-    plan.all_sticks().any(at => plan.loads[at].stick.format == :ntfs and plan.room(at) >= space)
+  has_ntfs = plan.all_sticks()
+    .any(number => plan.loads[number].stick.format == :ntfs and plan.room(number) >= space)
   cause = if has_ntfs { "would need more room for it" } else { "has blocks that are too large" }
   "any stick with that much free either can't store it or {cause}"
 }

@@ -18,7 +18,7 @@ pub fn Draft.new(job: Job) -> Draft {
   }
 }
 
-pub fn Draft.holds(self, stick: Size, at: Size) -> Bool { @held[stick][at] }
+pub fn Draft.holds(self, number: Size, at: Size) -> Bool { @held[number][at] }
 
 pub fn Draft.holder_count(self, at: Size) -> Int { @held.count(entries => entries[at]) }
 
@@ -27,8 +27,8 @@ pub fn Draft.first_holder(self, at: Size) -> Size? { @held.find_where(entries =>
 pub fn Draft.is_placed(self, at: Size) -> Bool { @holder_count(at) > 0 }
 
 pub fn Draft.is_at_hand(self, job: Job, at: Size) -> Bool {
-  for stick, entries in @held {
-    if entries[at] and not job.was_away(stick) { return true }
+  for number, entries in @held {
+    if entries[at] and not job.was_away(number) { return true }
   }
 
   false
@@ -39,34 +39,34 @@ pub fn Draft.unplaced(self, units: [Size]) -> List<Size> {
 }
 
 // The room that a stick needs for the folders above an entry, with their indexes.
-pub fn Draft.cost_above(self, job: Job, stick: Size, entry: Size) -> Int {
+pub fn Draft.cost_above(self, job: Job, number: Size, entry: Size) -> Int {
   var cost = 0, at = entry
-  while at != root and not @holds(stick, job.outline.parent(at)) {
+  while at != root and not @holds(number, job.outline.parent(at)) {
     at = job.outline.parent(at)
-    cost += job.cost(stick, at)
+    cost += job.cost(number, at)
   }
 
   cost
 }
 
 // How deep the nearest folder is that a stick shares with an entry.
-pub fn Draft.closeness(self, job: Job, stick: Size, entry: Size) -> Int {
+pub fn Draft.closeness(self, job: Job, number: Size, entry: Size) -> Int {
   var at = entry
-  while at != root and not @holds(stick, at) { at = job.outline.parent(at) }
+  while at != root and not @holds(number, at) { at = job.outline.parent(at) }
   job.outline.library.entries[at].depth
 }
 
 // Puts an entry's bundle on a stick, with those of the folders above it, if there's room.
-pub fn Draft.put(edit self, job: Job, stick: Size, entry: Size) -> ignorable Bool {
-  if @holds(stick, entry) { return true }
-  cost = job.cost(stick, entry) + @cost_above(job, stick, entry)
-  if cost > @rooms[stick] { return false }
+pub fn Draft.put(edit self, job: Job, number: Size, entry: Size) -> ignorable Bool {
+  if @holds(number, entry) { return true }
+  cost = job.cost(number, entry) + @cost_above(job, number, entry)
+  if cost > @rooms[number] { return false }
 
-  @rooms[stick] -= cost
-  @proposal[stick].push(entry)
+  @rooms[number] -= cost
+  @proposal[number].push(entry)
   var at = entry
-  while not @holds(stick, at) {
-    @held[stick][at] = true
+  while not @holds(number, at) {
+    @held[number][at] = true
     at = job.outline.parent(at)
   }
 
@@ -74,12 +74,12 @@ pub fn Draft.put(edit self, job: Job, stick: Size, entry: Size) -> ignorable Boo
 }
 
 // Takes off a stick what another has been given since, and the folders that this empties.
-pub fn Draft.give_up_repeats(edit self, job: Job, stick: Size) {
-  had = replace(edit @held[stick], List.filled(job.outline.size(), false))
-  @rooms[stick] = job.sticks[stick].room()
-  @proposal[stick].clear()
+pub fn Draft.give_up_repeats(edit self, job: Job, number: Size) {
+  had = replace(edit @held[number], List.filled(job.outline.size(), false))
+  @rooms[number] = job.sticks[number].room()
+  @proposal[number].clear()
   for at in job.units + job.indexed_folders {
-    if had[at] and not @is_placed(at) { @put(job, stick, at) }
+    if had[at] and not @is_placed(at) { @put(job, number, at) }
   }
 }
 

@@ -30,38 +30,38 @@ pub fn Homes.new(job: Job, record: Record) -> Homes {
   var up_to_date = job.sticks.map(_ => nothing)
   var is_seen = List.filled(job.outline.size(), false), is_shared = copy is_seen
   var spare = job.sticks.map(stick => stick.room())
-  for stick in job.all_sticks() {
-    files = record.get(job.sticks[stick].id) else continue
-    edit peers = if job.was_away(stick) { away } else { at_hand }
+  for number in job.all_sticks() {
+    files = record.get(job.sticks[number].id) else continue
+    edit peers = if job.was_away(number) { away } else { at_hand }
     for path, held in files {
       if held.note is not none { continue }
       at = job.outline.library.find(path) else continue
       listed = job.outline.library.entries[at].version else continue
       anchor = job.outline.anchor(at)
       current = if held.matches(listed) { held.size } else { 0 }
-      up_to_date[stick][anchor] = (up_to_date[stick][anchor] else 0) + current
-      if has_more(up_to_date, anchor, stick, anywhere[anchor]) { anywhere[anchor] = stick }
-      if has_more(up_to_date, anchor, stick, peers[anchor]) { peers[anchor] = stick }
+      up_to_date[number][anchor] = (up_to_date[number][anchor] else 0) + current
+      if has_more(up_to_date, anchor, number, anywhere[anchor]) { anywhere[anchor] = number }
+      if has_more(up_to_date, anchor, number, peers[anchor]) { peers[anchor] = number }
       if replace(edit is_seen[at], true) { is_shared[anchor] = true }
-      spare[stick] -= listed.size
+      spare[number] -= listed.size
     }
   }
 
   shared = Set.of(job.units.filter(unit => is_shared[unit]))
-  asking_order = job.all_sticks().sorted_by(stick => -spare[stick])
+  asking_order = job.all_sticks().sorted_by(number => -spare[number])
   Homes { anywhere, at_hand, away, up_to_date, shared, asking_order }
 }
 
-fn has_more(up_to_date: [List<Int?>], anchor: Size, stick: Size, best: Size?) -> Bool {
-  (up_to_date[stick][anchor] else 0) > (up_to_date[best else return true][anchor] else 0)
+fn has_more(up_to_date: [List<Int?>], anchor: Size, number: Size, best: Size?) -> Bool {
+  (up_to_date[number][anchor] else 0) > (up_to_date[best else return true][anchor] else 0)
 }
 
 pub fn Homes.are_none(self) -> Bool { @anywhere.all(home => home is none) }
 
-pub fn Homes.has_part(self, stick: Size, at: Size) -> Bool { @up_to_date[stick][at] is not none }
+pub fn Homes.has_part(self, number: Size, at: Size) -> Bool { @up_to_date[number][at] is not none }
 
-pub fn Homes.shares(self, stick: Size, unit: Size) -> Bool {
-  @shared.has(unit) and @has_part(stick, unit)
+pub fn Homes.shares(self, number: Size, unit: Size) -> Bool {
+  @shared.has(unit) and @has_part(number, unit)
 }
 
 // The planner tries each of these. In the first, a shared unit has its home like any other. But a
@@ -100,13 +100,14 @@ pub fn Homes.keep_shared(
   may_keep: fn(Size, Size) -> Bool,
 ) {
   for is_any_copy in [false, true] {
-    for stick in @asking_order {
+    for number in @asking_order {
       units = draft.unplaced(@shared.keys()).filter(unit => {
-        bytes = @up_to_date[stick][unit] else return false
-        may_keep(stick, unit) and (is_any_copy or @up_to_date.all(it => (it[unit] else 0) <= bytes))
+        bytes = @up_to_date[number][unit] else return false
+        may_keep(number, unit)
+          and (is_any_copy or @up_to_date.all(it => (it[unit] else 0) <= bytes))
       })
 
-      pour(edit draft, job, units, [stick], strategy)
+      pour(edit draft, job, units, [number], strategy)
     }
   }
 }
@@ -117,7 +118,7 @@ pub fn Homes.moves(self, job: Job, draft: Draft) -> (Int, Int) {
   if @shared.is_empty() { return (0, 0) }
   moved = job.units.filter(unit => {
     @anywhere[unit] is not none
-      and not @asking_order.any(stick => draft.holds(stick, unit) and @has_part(stick, unit))
+      and not @asking_order.any(number => draft.holds(number, unit) and @has_part(number, unit))
   })
 
   (moved.count(unit => @shared.has(unit)), moved.size)
@@ -125,9 +126,9 @@ pub fn Homes.moves(self, job: Job, draft: Draft) -> (Int, Int) {
 
 pub fn Homes.bytes_to_copy(self, job: Job, draft: Draft, bundles: [Size]) -> Int {
   var total = 0
-  for stick, present in @up_to_date {
+  for number, present in @up_to_date {
     for at in bundles {
-      if draft.holds(stick, at) { total += job.bytes[at] - (present[at] else 0) }
+      if draft.holds(number, at) { total += job.bytes[at] - (present[at] else 0) }
     }
   }
 

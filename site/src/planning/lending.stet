@@ -22,9 +22,9 @@ pub fn Lending.new(job: Job, record: Record, files_to_keep: [Size]) -> Lending {
   for file in files_to_keep {
     anchor = job.outline.anchor(file)
     stays[anchor] = true
-    for stick in away {
-      if not is_already_on(job.outline.value, record, job.sticks[stick].id, file) {
-        would_wait[stick][anchor] = true
+    for number in away {
+      if not is_already_on(job.outline.value, record, job.sticks[number].id, file) {
+        would_wait[number][anchor] = true
       }
     }
   }
@@ -35,8 +35,8 @@ pub fn Lending.new(job: Job, record: Record, files_to_keep: [Size]) -> Lending {
 // A bundle that's to stay at hand is waiting for an away stick, or is left out.
 fn Lending.is_sent_off(self, draft: Draft, at: Size) -> Bool {
   if not @stays[at] { return false }
-  for stick, waits in @would_wait {
-    if draft.holds(stick, at) and not waits[at] { return false }
+  for number, waits in @would_wait {
+    if draft.holds(number, at) and not waits[at] { return false }
   }
 
   true
@@ -82,18 +82,18 @@ pub fn Lending.left_in_place(self, job: Job, homes: Homes, strategy: Strategy) -
   var draft = Draft(job)
   keep(edit draft, job, homes.anywhere, job.sticks_at_hand(), strategy)
   keep(edit draft, job, homes.at_hand, job.sticks_at_hand(), strategy)
-  homes.keep_shared(edit draft, job, strategy, (stick, _) => not job.was_away(stick))
+  homes.keep_shared(edit draft, job, strategy, (number, _) => not job.was_away(number))
 
   // What has found no room needn't be copied if an away stick has it too, and can keep it.
   away = job.sticks_away()
-  if draft.unplaced(@staying(job)).any(unit => away.any(stick => not @would_wait[stick][unit])) {
+  if draft.unplaced(@staying(job)).any(unit => away.any(number => not @would_wait[number][unit])) {
     settled = List.filled_by(job.outline.size(), at => {
       home = try homes.away[at]
       if @would_wait[home][at] { none } else { home }
     })
 
     keep(edit draft, job, settled, away, strategy)
-    homes.keep_shared(edit draft, job, strategy, (stick, unit) => not @would_wait[stick][unit])
+    homes.keep_shared(edit draft, job, strategy, (number, unit) => not @would_wait[number][unit])
   }
 
   draft
@@ -103,12 +103,12 @@ pub fn Lending.left_in_place(self, job: Job, homes: Homes, strategy: Strategy) -
 pub fn Lending.recall(self, edit draft: Draft, job: Job, homes: Homes) -> Bool {
   before = bundles_at_hand(job, draft)
   @recall_staying(edit draft, job, homes)
-  for stick in job.sticks_away() { recall_new(edit draft, job, homes, stick) }
+  for number in job.sticks_away() { recall_new(edit draft, job, homes, number) }
   bundles_at_hand(job, draft) > before
 }
 
 fn bundles_at_hand(job: Job, draft: Draft) -> Int {
-  job.sticks_at_hand().sum(stick => draft.proposal[stick].size)
+  job.sticks_at_hand().sum(number => draft.proposal[number].size)
 }
 
 fn Lending.recall_staying(self, edit draft: Draft, job: Job, homes: Homes) {
@@ -123,20 +123,20 @@ fn Lending.recall_staying(self, edit draft: Draft, job: Job, homes: Homes) {
   }
 
   if has_moved {
-    for stick in job.sticks_away() { draft.give_up_repeats(job, stick) }
+    for number in job.sticks_away() { draft.give_up_repeats(job, number) }
   }
 }
 
 // A new branch can move without another cut if it's all on this stick, and its folder is cut
 // already or is the library's own.
-fn recall_new(edit draft: Draft, job: Job, homes: Homes, stick: Size) {
+fn recall_new(edit draft: Draft, job: Job, homes: Homes, number: Size) {
   library = job.outline.library
   old_within =
-    library.totals(at => if draft.holds(stick, at) and is_home(homes, stick, at) { 1 } else { 0 })
-  bytes = library.totals(at => if draft.holds(stick, at) { job.bytes[at] } else { 0 })
+    library.totals(at => if draft.holds(number, at) and is_home(homes, number, at) { 1 } else { 0 })
+  bytes = library.totals(at => if draft.holds(number, at) { job.bytes[at] } else { 0 })
   pieces = job.outline.positions_where(at => {
     parent = job.outline.parent(at)
-    draft.holds(stick, at)
+    draft.holds(number, at)
       and old_within[at] == 0
       and (parent == root or draft.holder_count(parent) > 1)
   })
@@ -144,28 +144,28 @@ fn recall_new(edit draft: Draft, job: Job, homes: Homes, stick: Size) {
   var has_moved = false
   for piece in pieces.sorted_by(piece => -bytes[piece]) {
     if draft.holder_count(piece) > 1 { continue }
-    branch = library.branch(piece, at => draft.holds(stick, at))
+    branch = library.branch(piece, at => draft.holds(number, at))
     if put_at_hand(edit draft, job, branch) { has_moved = true }
   }
 
-  if has_moved { draft.give_up_repeats(job, stick) }
+  if has_moved { draft.give_up_repeats(job, number) }
 }
 
-fn is_home(homes: Homes, stick: Size, at: Size) -> Bool {
-  homes.away[at] == stick or homes.shares(stick, at)
+fn is_home(homes: Homes, number: Size, at: Size) -> Bool {
+  homes.away[at] == number or homes.shares(number, at)
 }
 
 // Puts a branch, which is listed from its top down, on the closest stick at hand that has room.
 fn put_at_hand(edit draft: Draft, job: Job, branch: [Size]) -> Bool {
   top = branch[0]
-  choices = job.sticks_at_hand().filter_map(stick => {
-    cost = branch.sum(at => job.cost(stick, at)) + draft.cost_above(job, stick, top)
-    spare = draft.rooms[stick] - cost
-    if spare < 0 { none } else { (-draft.closeness(job, stick, top), -spare, stick) }
+  choices = job.sticks_at_hand().filter_map(number => {
+    cost = branch.sum(at => job.cost(number, at)) + draft.cost_above(job, number, top)
+    spare = draft.rooms[number] - cost
+    if spare < 0 { none } else { (-draft.closeness(job, number, top), -spare, number) }
   })
 
-  (_, _, stick) = choices.min() else return false
-  for at in branch { draft.put(job, stick, at) }
+  (_, _, number) = choices.min() else return false
+  for at in branch { draft.put(job, number, at) }
   true
 }
 
@@ -178,13 +178,16 @@ pub fn Lending.displaced(self, job: Job, homes: Homes, draft: Draft) -> (Int, In
   taken = job.units.filter(unit => {
     not @stays[unit]
       and homes.away[unit] is not none
-      and not away.any(stick => draft.holds(stick, unit) and is_home(homes, stick, unit))
+      and not away.any(number => draft.holds(number, unit) and is_home(homes, number, unit))
   })
 
   (sent.sum(unit => job.bytes[unit]), sent.size, taken.sum(unit => job.bytes[unit]))
 }
 
 pub fn bytes_away(job: Job, draft: Draft) -> Int {
-  job.sticks_away()
-    .sum(stick => job.units.sum(unit => if draft.holds(stick, unit) { job.bytes[unit] } else { 0 }))
+  job.sticks_away().sum(number => job.units.sum(unit => if draft.holds(number, unit) {
+    job.bytes[unit]
+  } else {
+    0
+  }))
 }

@@ -104,9 +104,9 @@ fn Month.sticks(self, is_away: Bool) -> List<Size> {
   List.filled_by(all.size, at => Size(at)).filter(at => all[at].is_away == is_away)
 }
 
-fn Month.has_place(self, stick: Size, files: [Text]) -> Bool {
+fn Month.has_place(self, number: Size, files: [Text]) -> Bool {
   company = files.flat_map(file => @model.company(file))
-  @model.can_hold(@model.scene.sticks[stick], @after[stick] + company)
+  @model.can_hold(@model.scene.sticks[number], @after[number] + company)
 }
 
 test "a file from a stick at hand waits only if none of those has a place for it" (
@@ -116,13 +116,13 @@ test "a file from a stick at hand waits only if none of those has a place for it
   // Few months send such a file away, so one that's known to is tried too.
   it = month(each(seed, 23), priority)
   (at_hand, away) = (it.sticks(false), it.sticks(true))
-  for file in away.flat_map(stick => it.after[stick]) {
-    was_at_hand = at_hand.any(stick => it.before[stick].has(file))
+  for file in away.flat_map(number => it.after[number]) {
+    was_at_hand = at_hand.any(number => it.before[number].has(file))
     is_repeated = it.model.is_in_index(file)
-      and (at_hand.any(stick => it.after[stick].has(file))
-        or away.any(stick => it.before[stick].has(file)))
+      and (at_hand.any(number => it.after[number].has(file))
+        or away.any(number => it.before[number].has(file)))
     if was_at_hand and not is_repeated {
-      expect not at_hand.any(stick => it.has_place(stick, [file]))
+      expect not at_hand.any(number => it.has_place(number, [file]))
     }
   }
 }
@@ -133,10 +133,10 @@ test "an away stick keeps what it alone holds, if that fits and no room had to b
 ) {
   it = month(seed, priority)
   chosen = it.model.chosen_files()
-  for stick in it.sticks(true) {
-    held = it.before[stick].filter(file => chosen.has(file))
+  for number in it.sticks(true) {
+    held = it.before[number].filter(file => chosen.has(file))
     company = held.flat_map(file => it.model.company(file))
-    fits = it.model.can_hold(it.model.scene.sticks[stick], company)
+    fits = it.model.can_hold(it.model.scene.sticks[number], company)
     own = held
       .filter(file => not it.model.is_in_index(file))
       .filter(
@@ -147,8 +147,8 @@ test "an away stick keeps what it alone holds, if that fits and no room had to b
       )
 
     // Room is only ever made for something that the stick didn't have.
-    has_newcomer = it.after[stick].any(file => not company.has(file))
-    if fits and not has_newcomer { expect own.all(file => it.after[stick].has(file)) }
+    has_newcomer = it.after[number].any(file => not company.has(file))
+    if fits and not has_newcomer { expect own.all(file => it.after[number].has(file)) }
   }
 }
 
@@ -177,10 +177,10 @@ test "no branch's new files wait if a stick at hand could take them without anot
       is_whole = company.all(file => waiting.has(file) or it.model.is_in_index(file))
       if waiting.is_empty() or not is_new or not is_whole { continue }
 
-      for stick in it.sticks(false).filter(stick => it.has_place(stick, waiting)) {
+      for number in it.sticks(false).filter(number => it.has_place(number, waiting)) {
         var moved = copy it.after
         moved[away].retain(file => not is_inside(file, branch))
-        moved[stick].extend(company)
+        moved[number].extend(company)
         expect it.cuts(moved) > it.cuts(it.after)
       }
     }

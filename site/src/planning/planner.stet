@@ -179,8 +179,8 @@ fn pack(take draft: Draft, job: Job, homes: Homes, strategy: Strategy) -> Draft 
   }
 
   for folder in draft.unplaced(job.indexed_folders) {
-    for stick in job.all_sticks().sorted_by(stick => not homes.has_part(stick, folder)) {
-      if not draft.is_placed(folder) { draft.put(job, stick, folder) }
+    for number in job.all_sticks().sorted_by(number => not homes.has_part(number, folder)) {
+      if not draft.is_placed(folder) { draft.put(job, number, folder) }
     }
   }
 
@@ -199,16 +199,16 @@ fn rescues(draft: Draft, job: Job, homes: Homes) -> List<Draft> {
   hopeful = job.units.filter(unit => not draft.is_placed(unit) and job.bytes[unit] <= room)
   for rank, unit in hopeful.sorted_by(unit => -job.bytes[unit]) {
     if rank == units_tried_per_rescue { break }
-    found = job.all_sticks().filter_map(stick => rescue(draft, job, homes, unit, stick))
+    found = job.all_sticks().filter_map(number => rescue(draft, job, homes, unit, number))
     if not found.is_empty() { return found }
   }
 
   []
 }
 
-fn rescue(draft: Draft, job: Job, homes: Homes, unit: Size, stick: Size) -> Draft? {
+fn rescue(draft: Draft, job: Job, homes: Homes, unit: Size, number: Size) -> Draft? {
   var start = Draft(job)
-  if not start.put(job, stick, unit) { return none }
+  if not start.put(job, number, unit) { return none }
   rescued = pack(start, job, homes.as_in(job, draft), Strategy { order: :lumpiest, fit: :tightest })
   keeps_all =
     (job.units + job.indexed_folders).all(at => rescued.is_placed(at) or not draft.is_placed(at))

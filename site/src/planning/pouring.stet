@@ -27,9 +27,9 @@ type Waiting {
 
 // Each of these sticks keeps all that it can of the units whose home it is.
 pub fn keep(edit draft: Draft, job: Job, homes: [Size?], sticks: [Size], strategy: Strategy) {
-  for stick in sticks {
-    residents = job.units.filter(unit => homes[unit] == stick and not draft.is_placed(unit))
-    pour(edit draft, job, residents, [stick], strategy)
+  for number in sticks {
+    residents = job.units.filter(unit => homes[unit] == number and not draft.is_placed(unit))
+    pour(edit draft, job, residents, [number], strategy)
   }
 }
 
@@ -38,9 +38,9 @@ pub fn pour(edit draft: Draft, job: Job, units: [Size], sticks: [Size], strategy
   waiting = Waiting(job, draft, units, sticks)
   var queue = Heap.of([Turn { rank: 0, weight: 0, branch: root }], comes_first)
   while queue.pop(comes_first) is some(Turn { branch, .. }) {
-    if waiting.best_stick(job, draft, branch, strategy.fit) is some(stick) {
+    if waiting.best_stick(job, draft, branch, strategy.fit) is some(number) {
       for at in job.outline.library.branch(branch, at => waiting.has_any[at]) {
-        draft.put(job, stick, at)
+        draft.put(job, number, at)
       }
 
       continue
@@ -67,10 +67,10 @@ fn Waiting.new(job: Job, draft: Draft, units: [Size], sticks: [Size]) -> Waiting
 
   bytes = library.totals(at => if has_any[at] { job.bytes[at] } else { 0 })
   costs = sticks.map(
-    stick => (
-      stick,
-      library.totals(at => if has_any[at] and not draft.holds(stick, at) {
-        job.cost(stick, at)
+    number => (
+      number,
+      library.totals(at => if has_any[at] and not draft.holds(number, at) {
+        job.cost(number, at)
       } else {
         0
       }),
@@ -90,11 +90,11 @@ fn Waiting.best_stick(self, job: Job, draft: Draft, branch: Size, fit: Fit) -> S
   if holders > 1 { return none }
 
   var choices = List<(Int, Int, Size)>()
-  for (stick, costs) in @costs {
-    spare = draft.rooms[stick] - costs[branch] - draft.cost_above(job, stick, branch)
-    if spare < 0 or (holders == 1 and not draft.holds(stick, branch)) { continue }
+  for (number, costs) in @costs {
+    spare = draft.rooms[number] - costs[branch] - draft.cost_above(job, number, branch)
+    if spare < 0 or (holders == 1 and not draft.holds(number, branch)) { continue }
     choices.push(
-      (-draft.closeness(job, stick, branch), if fit == :tightest { spare } else { -spare }, stick)
+      (-draft.closeness(job, number, branch), if fit == :tightest { spare } else { -spare }, number)
     )
   }
 

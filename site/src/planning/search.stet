@@ -32,8 +32,8 @@ pub fn perfect_draft(job: Job, units: [Size], sticks: [Size]) -> Draft? {
   var draft = Draft(job)
   var search = Search { sticks, rooms: draft.rooms, folders: job.sticks.map(_ => Set<Size>()) }
   if not search.place(job, pieces) { return none }
-  for number, piece in pieces {
-    for at in piece.contents { draft.put(job, search.choices[number], at) }
+  for index, piece in pieces {
+    for at in piece.contents { draft.put(job, search.choices[index], at) }
   }
 
   draft
@@ -44,13 +44,14 @@ fn largest_pieces(job: Job, units: Set<Size>, sticks: [Size]) -> List<Piece>? {
   library = job.outline.library
   is_used = library.totals(at => if units.has(at) { 1 } else { 0 }).map(count => count > 0)
   costs = job.all_sticks()
-    .map(stick => library.totals(at => if is_used[at] { job.cost(stick, at) } else { 0 }))
+    .map(number => library.totals(at => if is_used[at] { job.cost(number, at) } else { 0 }))
   empty = Draft(job)
 
   var pieces = List<Piece>(), branches: List<Size> = if is_used[root] { [root] } else { [] }
   while branches.pop() is some(at) {
-    fits =
-      sticks.any(stick => costs[stick][at] + empty.cost_above(job, stick, at) <= empty.rooms[stick])
+    fits = sticks.any(
+      number => costs[number][at] + empty.cost_above(job, number, at) <= empty.rooms[number]
+    )
     if not fits {
       branches.extend(library.children[at].filter(child => is_used[child]))
       continue
@@ -69,20 +70,20 @@ fn largest_pieces(job: Job, units: Set<Size>, sticks: [Size]) -> List<Piece>? {
 
 fn Search.place(edit self, job: Job, pieces: [Piece]) -> Bool {
   piece = pieces.first() else return true
-  for stick in @sticks.sorted_by(stick => -@rooms[stick]) {
+  for number in @sticks.sorted_by(number => -@rooms[number]) {
     @tries += 1
     if @tries > max_tries { return false }
-    new_folders = piece.above.filter(folder => not @folders[stick].has(folder))
-    cost = piece.costs[stick] + new_folders.sum(folder => job.cost(stick, folder))
-    if cost > @rooms[stick] { continue }
+    new_folders = piece.above.filter(folder => not @folders[number].has(folder))
+    cost = piece.costs[number] + new_folders.sum(folder => job.cost(number, folder))
+    if cost > @rooms[number] { continue }
 
-    @rooms[stick] -= cost
-    @folders[stick].extend(new_folders)
-    @choices.push(stick)
+    @rooms[number] -= cost
+    @folders[number].extend(new_folders)
+    @choices.push(number)
     if @place(job, pieces[1..]) { return true }
 
-    @rooms[stick] += cost
-    for folder in new_folders { @folders[stick].swap_remove(folder) }
+    @rooms[number] += cost
+    for folder in new_folders { @folders[number].swap_remove(folder) }
     _ = @choices.pop()
   }
 

@@ -16,7 +16,7 @@ pub fn Project.save_stick(edit self, stick: Stick) {
   claim if old @setup.has_distinct_ids() { @setup.has_distinct_ids() }
 
   match @setup.sticks.find_where(other => other.id == stick.id) {
-    some(at) => @setup.sticks[at] = stick
+    some(number) => @setup.sticks[number] = stick
     none => @setup.sticks.push(stick)
   }
 }
@@ -59,8 +59,8 @@ pub fn Project.set_away(edit self, id: Size, is_away: Bool, showing: Showing) {
     if stick.id == id and (not is_away or @is_done(stick.id, showing)) { @basis() == showing.basis }
   }
 
-  at = @setup.sticks.find_where(stick => stick.id == id) else return
-  @setup.sticks[at].is_away = is_away
+  number = @setup.sticks.find_where(stick => stick.id == id) else return
+  @setup.sticks[number].is_away = is_away
   if is_away {
     @end_repack_if_done(showing)
     @update_round(:lent(id, showing))

@@ -84,26 +84,26 @@ spec fn is_listing_of(files: Listing, load: Load) -> Bool {
     and files.values().sum(version => version.size) <= load.stick.room()
 }
 
-fn given_to(plan: Plan, stick: Size) -> Listing {
-  claim is_given(result, plan, stick)
+fn given_to(plan: Plan, number: Size) -> Listing {
+  claim is_given(result, plan, number)
 
-  var files = contents_of(plan.loads[stick])
-  if plan.notes[stick] is some(note) { files[note.path] = note.version() }
+  var files = contents_of(plan.loads[number])
+  if plan.notes[number] is some(note) { files[note.path] = note.version() }
   files
 }
 
 // These are just the stick's planned files and its note, and they fit on it if the note has room.
-spec fn is_given(files: Listing, plan: Plan, stick: Size) -> Bool {
-  (every path: Text { files.get(path) == version_for(plan, stick, path) })
-    and if plan.notes[stick] is none or plan.room(stick) >= 0 {
-      files.values().sum(version => version.size) <= plan.loads[stick].stick.room()
+spec fn is_given(files: Listing, plan: Plan, number: Size) -> Bool {
+  (every path: Text { files.get(path) == version_for(plan, number, path) })
+    and if plan.notes[number] is none or plan.room(number) >= 0 {
+      files.values().sum(version => version.size) <= plan.loads[number].stick.room()
     }
 }
 
 // What a plan gives a stick at this path, which is a file of the library's or the stick's note.
-spec fn version_for(plan: Plan, stick: Size, path: Str) -> Version? {
-  if plan.notes[stick] is some(note) and note.path == path { return note.version() }
-  plan.loads[stick].version_of(path)
+spec fn version_for(plan: Plan, number: Size, path: Str) -> Version? {
+  if plan.notes[number] is some(note) and note.path == path { return note.version() }
+  plan.loads[number].version_of(path)
 }
 
 // What the sticks will hold once a plan has been carried out.
@@ -113,12 +113,12 @@ pub fn record_of(plan: Plan) -> Record {
   }
 
   claim if plan.loads.all_distinct(load => load.stick.id) {
-    every at, load in plan.loads {
-      result.get(load.stick.id) is some(files) and is_given(files, plan, at)
+    every number, load in plan.loads {
+      result.get(load.stick.id) is some(files) and is_given(files, plan, number)
     }
   }
 
-  Map.of(plan.all_sticks(), at => (plan.loads[at].stick.id, given_to(plan, at)))
+  Map.of(plan.all_sticks(), number => (plan.loads[number].stick.id, given_to(plan, number)))
 }
 
 // One stick's part of that, without the work of listing the others.
@@ -167,36 +167,37 @@ fn dated_copies(held: Listing, listed: Listing) -> Listing {
 // The changes for each of a plan's sticks, in their order.
 pub fn changes_for(plan: Plan, record: Record) -> List<Changes> {
   claim result.size == plan.loads.size
-  claim every at, load in plan.loads {
-    result[at].lead_to(plan, at, record.get(load.stick.id) else Map())
+  claim every number, load in plan.loads {
+    result[number].lead_to(plan, number, record.get(load.stick.id) else Map())
   }
 
   // Nothing is copied over a stranger, and none is deleted unless the record has it as a copy.
-  claim every at, load in plan.loads {
+  claim every number, load in plan.loads {
     every path, _ in load.stick.strangers.files {
-      not result[at].to_copy.has(path)
-        and (not result[at].to_delete.has(path) or record.get(load.stick.id)?.has(path) == true)
+      not result[number].to_copy.has(path)
+        and (not result[number].to_delete.has(path) or record.get(load.stick.id)?.has(path) == true)
     }
   }
 
   // Neither a file nor a note is planned where a stranger is.
-  prove every at, load in plan.loads {
-    every path, _ in load.stick.strangers.files { version_for(plan, at, path) is none }
+  prove every number, load in plan.loads {
+    every path, _ in load.stick.strangers.files { version_for(plan, number, path) is none }
   }
 
-  plan.all_sticks().map(at => changes_to(plan, at, record.get(plan.loads[at].stick.id) else Map()))
+  plan.all_sticks()
+    .map(number => changes_to(plan, number, record.get(plan.loads[number].stick.id) else Map()))
 }
 
-fn changes_to(plan: Plan, stick: Size, now: Listing) -> Changes {
-  claim result.lead_to(plan, stick, now)
+fn changes_to(plan: Plan, number: Size, now: Listing) -> Changes {
+  claim result.lead_to(plan, number, now)
 
-  Changes.between(now, given_to(plan, stick))
+  Changes.between(now, given_to(plan, number))
 }
 
 // Following these leaves just what's planned, at its sizes, and nothing's done needlessly.
-spec fn Changes.lead_to(self, plan: Plan, stick: Size, now: Listing) -> Bool {
+spec fn Changes.lead_to(self, plan: Plan, number: Size, now: Listing) -> Bool {
   every path: FilePath {
-    wanted = version_for(plan, stick, path)
+    wanted = version_for(plan, number, path)
     is_current = wanted is some(version) and now.get(path) is some(held) and held.matches(version)
     @size_afterward(now, path) == wanted?.size
       and @to_delete.get(path) == (if wanted is none { now.get(path) } else { none })

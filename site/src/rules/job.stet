@@ -23,7 +23,7 @@ pub type Job {
   pub readonly indexed_folders: List<Size>,
 }
   claim @bundles.size == @sticks.size
-  claim every at, stick in @sticks { are_bundles(@bundles[at], stick, @outline.value) }
+  claim every number, stick in @sticks { are_bundles(@bundles[number], stick, @outline.value) }
 
 // Without `were_away`, this is a new plan, for the sticks as they are now.
 pub fn Job.new(outline: Frozen<Outline>, sticks: [Stick], were_away: List<Size>? = none) -> Job {
@@ -90,36 +90,36 @@ fn bundles_on(stick: Stick, outline: Outline) -> List<Bundle> {
 }
 
 // The room that an entry's bundle needs on a stick. One that's refused needs more than there is.
-pub fn Job.cost(self, stick: Size, at: Size) -> Int {
-  bundle = @bundles[stick][at]
-  if bundle.obstacle is none { bundle.space } else { @sticks[stick].capacity + 1 }
+pub fn Job.cost(self, number: Size, at: Size) -> Int {
+  bundle = @bundles[number][at]
+  if bundle.obstacle is none { bundle.space } else { @sticks[number].capacity + 1 }
 }
 
 const nothing_held = Set<Size>()
 
 // An entry's bundle together with those of the folders above it, as an empty stick would take it.
-pub fn Job.alone_on(self, stick: Size, entry: Size) -> Bundle {
-  claim result.sums_up(@outline.value, @sticks[stick], part => @outline.goes_with(part, entry))
+pub fn Job.alone_on(self, number: Size, entry: Size) -> Bundle {
+  claim result.sums_up(@outline.value, @sticks[number], part => @outline.goes_with(part, entry))
 
-  @lacking_on(stick, entry, nothing_held)
+  @lacking_on(number, entry, nothing_held)
 }
 
 // This takes a step for each folder above the entry, however large their indexes are.
-pub fn Job.has_place_on(self, stick: Size, load: Load, entry: Size) -> Bool {
-  proved require stick < @sticks.size
-    and identical(load.stick, @sticks[stick])
+pub fn Job.has_place_on(self, number: Size, load: Load, entry: Size) -> Bool {
+  proved require number < @sticks.size
+    and identical(load.stick, @sticks[number])
     and identical(load.outline, @outline)
   claim if load.has_place_for(entry) { result }
 
-  lacking = @lacking_on(stick, entry, load.held)
+  lacking = @lacking_on(number, entry, load.held)
   proof lacking_is_the_rest(self, load, entry)
   lacking.obstacle is none and lacking.space <= load.room()
 }
 
 // The bundles of an entry and of the folders above it, apart from those that are held already.
-fn Job.lacking_on(self, stick: Size, entry: Size, held: Set<Size>) -> Bundle {
-  require stick < @sticks.size and entry < @outline.size()
-  claim result.sums_up(@outline.value, @sticks[stick], part => @is_lacking(part, entry, held, 0))
+fn Job.lacking_on(self, number: Size, entry: Size, held: Set<Size>) -> Bundle {
+  require number < @sticks.size and entry < @outline.size()
+  claim result.sums_up(@outline.value, @sticks[number], part => @is_lacking(part, entry, held, 0))
 
   var total = Bundle {}, at = entry
   loop {
@@ -127,13 +127,13 @@ fn Job.lacking_on(self, stick: Size, entry: Size, held: Set<Size>) -> Bundle {
     invariant has_climbed(@outline.value, entry, at)
     invariant total.sums_up(
       @outline.value,
-      @sticks[stick],
+      @sticks[number],
       part => @is_lacking(part, entry, held, at + 1),
     )
 
     spec next = if at == root { 0 } else { @outline.parent(at) + 1 }
-    proof lacking_grows(self, @sticks[stick], entry, held, at, next)
-    if not held.has(at) { total.add(@bundles[stick][at]) }
+    proof lacking_grows(self, @sticks[number], entry, held, at, next)
+    if not held.has(at) { total.add(@bundles[number][at]) }
     if at == root { return total }
     at = @outline.parent(at)
   }
@@ -145,22 +145,22 @@ spec fn Job.is_lacking(self, part: Int, entry: Size, held: Set<Size>, from: Int)
   @outline.anchor_of(part) >= from and not held.has(@outline.anchor_of(part))
 }
 
-pub fn Job.all_sticks(self) -> List<Size> { List.filled_by(@sticks.size, stick => stick) }
+pub fn Job.all_sticks(self) -> List<Size> { List.filled_by(@sticks.size, number => number) }
 
 // This and the three below go by where the sticks were when the plan was first made.
-pub fn Job.was_away(self, stick: Size) -> Bool { @were_away.has(@sticks[stick].id) }
+pub fn Job.was_away(self, number: Size) -> Bool { @were_away.has(@sticks[number].id) }
 
 pub fn Job.sticks_at_hand(self) -> List<Size> {
-  @all_sticks().filter(stick => not @was_away(stick))
+  @all_sticks().filter(number => not @was_away(number))
 }
 
-pub fn Job.sticks_away(self) -> List<Size> { @all_sticks().filter(stick => @was_away(stick)) }
+pub fn Job.sticks_away(self) -> List<Size> { @all_sticks().filter(number => @was_away(number)) }
 
 pub fn Job.has_away(self) -> Bool { @sticks.any(stick => @were_away.has(stick.id)) }
 
 fn Job.fits_some_stick(self, at: Size) -> Bool {
-  @all_sticks().any(stick => {
-    need = @alone_on(stick, at)
-    need.obstacle is none and need.space <= @sticks[stick].room()
+  @all_sticks().any(number => {
+    need = @alone_on(number, at)
+    need.obstacle is none and need.space <= @sticks[number].room()
   })
 }

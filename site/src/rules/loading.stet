@@ -39,22 +39,22 @@ pub spec fn Loading.is_for(self, job: Job) -> Bool {
   identical(@outline, job.outline)
     and identical(@were_away, job.were_away)
     and @loads.size == job.sticks.size
-    and every at, load in @loads { identical(load.stick, job.sticks[at]) }
+    and every number, load in @loads { identical(load.stick, job.sticks[number]) }
 }
 
 pub spec fn Loading.grew_from(self, earlier: Loading) -> Bool {
   @loads.size == earlier.loads.size
     and identical(@outline, earlier.outline)
     and identical(@were_away, earlier.were_away)
-    and every at, load in @loads { load.grew_from(earlier.loads[at]) }
+    and every number, load in @loads { load.grew_from(earlier.loads[number]) }
 }
 
 // Puts an entry on a stick with all that goes with it, if the rules allow that.
-pub fn Loading.place(edit self, stick: Size, entry: Size) {
-  require stick < @loads.size
+pub fn Loading.place(edit self, number: Size, entry: Size) {
+  require number < @loads.size
   claim @grew_from(old self)
-  claim every other, load in @loads { other == stick or identical(load, (old @loads)[other]) }
-  claim if @outline.goes_with(entry, entry) and old @loads[stick].has_place_for(entry) {
+  claim every other, load in @loads { other == number or identical(load, (old @loads)[other]) }
+  claim if @outline.goes_with(entry, entry) and old @loads[number].has_place_for(entry) {
     @carries(entry)
   }
 
@@ -68,19 +68,19 @@ pub fn Loading.place(edit self, stick: Size, entry: Size) {
 
   if @outline.is_indivisible(anchor) and @carries(anchor) { return }
   proof brings_one_indivisible(@outline.value, entry)
-  _ = @loads[stick].add(entry)
+  _ = @loads[number].add(entry)
 }
 
-fn Loading.was_away(self, stick: Size) -> Bool { @were_away.has(@loads[stick].stick.id) }
+fn Loading.was_away(self, number: Size) -> Bool { @were_away.has(@loads[number].stick.id) }
 
 // Places what's proposed for the sticks that were away, or for those that weren't.
 pub fn Loading.follow(edit self, proposal: [List<Size>], was_away: Bool) {
   claim @grew_from(old self)
   claim if not was_away and old @has_nothing_away() { @has_nothing_away() }
 
-  for stick in 0..@loads.size {
-    if @was_away(stick) != was_away { continue }
-    for entry in proposal[stick] { @place(stick, entry) }
+  for number in 0..@loads.size {
+    if @was_away(number) != was_away { continue }
+    for entry in proposal[number] { @place(number, entry) }
   }
 }
 
@@ -137,16 +137,16 @@ fn Loading.place_anywhere(edit self, job: Job, file: Size, may_wait: Bool) {
     @has_nothing_away() and is_kept_at_hand(@loads, @were_away, file)
   }
 
-  for stick in 0..@loads.size {
+  for number in 0..@loads.size {
     invariant @grew_from(old self) and (may_wait or @has_nothing_away())
-    invariant @carries(file) or every tried in 0..stick {
+    invariant @carries(file) or every tried in 0..number {
       (@was_away(tried) and not may_wait) or not @loads[tried].has_place_for(file)
     }
 
     if @carries(file) { return }
-    if @was_away(stick) and not may_wait { continue }
+    if @was_away(number) and not may_wait { continue }
     spec before = self
-    if job.has_place_on(stick, @loads[stick], file) { @place(stick, file) }
+    if job.has_place_on(number, @loads[number], file) { @place(number, file) }
     proof stays_settled(self, before, file)
   }
 }
@@ -160,10 +160,10 @@ pub spec fn Loading.is_settled(self, at: Size) -> Bool {
 
 pub proof fn stays_settled(later: Loading, earlier: Loading, at: Size) {
   require later.grew_from(earlier)
-  claim every stick, load in later.loads {
-    if load.has_place_for(at) { earlier.loads[stick].has_place_for(at) }
+  claim every number, load in later.loads {
+    if load.has_place_for(at) { earlier.loads[number].has_place_for(at) }
   } by {
-    no_new_places(load, earlier.loads[stick], at)
+    no_new_places(load, earlier.loads[number], at)
   }
 
   claim if earlier.carries(at) { later.carries(at) }

@@ -11,7 +11,7 @@ pub fn Note.version(self) -> Version { Version { size: @text.size, note: @text }
 // The note for each of the loads, in their order.
 pub fn notes_for(outline: Outline, loads: [Load]) -> List<Note?> {
   claim result.size == loads.size
-  claim every at, load in loads { is_note_for(result[at], outline, load) }
+  claim every number, load in loads { is_note_for(result[number], outline, load) }
 
   if outline.notes == :off or loads.is_empty() { return loads.map(_ => none) }
 
@@ -41,9 +41,9 @@ data Row { folder: Size, sticks: List<Size>, has_left_out: Bool }
 
 // `given` says of each load and each entry whether the load has a file there.
 fn rows_for(outline: Outline, loads: [Load], given: [List<Bool>]) -> List<Row> {
-  proved require given.size == loads.size and every stick, load in loads {
-    given[stick].size == outline.size() and every at in 0..outline.size() {
-      given[stick][at] == outline.library.has_file_in(at, file => load.holds(file))
+  proved require given.size == loads.size and every number, load in loads {
+    given[number].size == outline.size() and every at in 0..outline.size() {
+      given[number][at] == outline.library.has_file_in(at, file => load.holds(file))
     }
   }
 
@@ -56,18 +56,18 @@ fn rows_for(outline: Outline, loads: [Load], given: [List<Bool>]) -> List<Row> {
   library = outline.library
   left_out =
     library.branches_with(at => outline.is_chosen(at) and not loads.any(load => load.holds(at)))
-  all_sticks = List.filled_by(loads.size, stick => Size(stick))
+  all_sticks = List.filled_by(loads.size, number => Size(number))
   folders_named(outline).map(folder => Row {
     folder,
-    sticks: all_sticks.filter(stick => given[stick][folder]),
+    sticks: all_sticks.filter(number => given[number][folder]),
     has_left_out: left_out[folder],
   })
 }
 
 spec fn Row.is_true(self, outline: Outline, loads: [Load]) -> Bool {
   library = outline.library
-  (every stick, load in loads {
-    @sticks.has(stick) == library.has_file_in(@folder, file => load.holds(file))
+  (every number, load in loads {
+    @sticks.has(number) == library.has_file_in(@folder, file => load.holds(file))
   })
     and @has_left_out == library.has_file_in(
       @folder,
@@ -104,7 +104,7 @@ fn folders_named(outline: Outline) -> List<Size> {
 }
 
 fn Row.line(self, library: Library, loads: [Load]) -> Text {
-  var places = @sticks.map(stick => loads[stick].stick.name)
+  var places = @sticks.map(number => loads[number].stick.name)
   if @has_left_out { places.push("left out") }
   "{library.entries[@folder].path}: {places.join(", ")}\r\n"
 }

@@ -41,7 +41,7 @@ pub type Plan {
     is_true(reason, @outline.value, @loads.map(load => load.stick), at)
   }
   claim @notes.size == @loads.size
-  claim every at, load in @loads { is_note_for(@notes[at], @outline.value, load) }
+  claim every number, load in @loads { is_note_for(@notes[number], @outline.value, load) }
 
 spec fn is_true(reason: Reason, outline: Outline, sticks: [Stick], file: Size) -> Bool {
   match reason {
@@ -87,7 +87,9 @@ pub fn Plan.new(job: Job, proposal: [List<Size>], to_keep: [Size] = []) -> Plan 
   claim every at in to_keep { is_kept_at_hand(result.loads, job.were_away, at) }
   claim identical(result.outline, job.outline) and result.loads.size == job.sticks.size
   claim identical(result.were_away, job.were_away)
-  claim every at in 0..job.sticks.size { identical(result.loads[at].stick, job.sticks[at]) }
+  claim every number in 0..job.sticks.size {
+    identical(result.loads[number].stick, job.sticks[number])
+  }
 
   var loading = Loading(job)
   loading.follow(proposal, was_away: false)
@@ -146,23 +148,23 @@ fn reason_for(job: Job, anchor: Size) -> Reason {
   claim is_true(result, job.outline.value, job.sticks, anchor)
 
   sticks = job.all_sticks()
-  needs = sticks.map(stick => job.alone_on(stick, anchor))
-  largest = sticks.max_by(stick => job.sticks[stick].capacity) else return :no_sticks
-  fitting = sticks.filter(stick => needs[stick].space <= job.sticks[stick].capacity)
+  needs = sticks.map(number => job.alone_on(number, anchor))
+  largest = sticks.max_by(number => job.sticks[number].capacity) else return :no_sticks
+  fitting = sticks.filter(number => needs[number].space <= job.sticks[number].capacity)
   best = fitting
-      .map(stick => needs[stick])
+      .map(number => needs[number])
       .min_by(need => (blame_order(need.obstacle?.objection), need.space))
     else return :too_large(needs[largest].space)
   obstacle = best.obstacle else return :no_room(best.space)
 
   // If the best stick's format is in the way, then so is that of each stick that's large enough.
-  prove every stick in fitting {
-    blame_order(obstacle.objection) <= blame_order(needs[stick].obstacle?.objection)
+  prove every number in fitting {
+    blame_order(obstacle.objection) <= blame_order(needs[number].obstacle?.objection)
   }
 
-  prove every stick in fitting {
+  prove every number in fitting {
     blame_order(obstacle.objection) < 3
-      or job.sticks[stick].objection_to(job.outline.value, obstacle.entry) == obstacle.objection
+      or job.sticks[number].objection_to(job.outline.value, obstacle.entry) == obstacle.objection
   }
 
   :refused(obstacle)
@@ -192,7 +194,7 @@ proof fn anchors_reason_holds(
   prove every stick in sticks { need(outline, stick, file) == need(outline, stick, anchor) }
 }
 
-pub fn Plan.all_sticks(self) -> List<Size> { List.filled_by(@loads.size, stick => stick) }
+pub fn Plan.all_sticks(self) -> List<Size> { List.filled_by(@loads.size, number => number) }
 
 pub fn Plan.sticks(self) -> List<Stick> { @loads.map(load => load.stick) }
 
@@ -206,19 +208,19 @@ pub fn Plan.note_room(self) -> Size {
 }
 
 // The room that a stick's load takes, with as much of its note as wasn't set aside for.
-pub fn Plan.used(self, stick: Size) -> Int {
-  load = @loads[stick]
-  note = @notes[stick] else return load.used
+pub fn Plan.used(self, number: Size) -> Int {
+  load = @loads[number]
+  note = @notes[number] else return load.used
   load.used + max(0, load.stick.space_for_size(note.text.size) - load.note_space())
 }
 
-pub fn Plan.room(self, stick: Size) -> Int { @loads[stick].stick.room() - @used(stick) }
+pub fn Plan.room(self, number: Size) -> Int { @loads[number].stick.room() - @used(number) }
 
-pub fn Plan.has_room_for_notes(self) -> Bool { @all_sticks().all(stick => @room(stick) >= 0) }
+pub fn Plan.has_room_for_notes(self) -> Bool { @all_sticks().all(number => @room(number) >= 0) }
 
 // The sticks that have an entry, or any part of it.
 pub fn Plan.holders(self, at: Size) -> List<Size> {
-  @all_sticks().filter(stick => @loads[stick].holds(at))
+  @all_sticks().filter(number => @loads[number].holds(at))
 }
 
 // Whether a folder is divided among sticks. An index folder is only repeated on them.

@@ -1,4 +1,8 @@
 // A memory stick, and the room that things take up on it.
+//
+// A record knows a stick by its `id`, which never changes. A job or a plan knows it by its
+// `number`, which is its position in their lists. An entry's position in the library is called
+// `at`.
 import json { Json }
 import ../listing/listing { FilePath, Listing }
 import ../sizes { ByteCount }
@@ -99,8 +103,8 @@ pub type Objection =
   | over_fat32_limit
   | crowded_folder
   | awkward_name
-  | clash(stick: Size, stranger: FilePath)
-  | filled_by_strangers(stick: Size)
+  | clash(id: Size, stranger: FilePath)
+  | filled_by_strangers(id: Size)
 
 // Why this stick couldn't take an entry, however much room it had.
 pub fn Stick.objection_to(self, outline: Outline, at: Size) -> Objection? {

@@ -37,9 +37,9 @@ fn count_bytes(plan: Plan, counts: fn(Size) -> Bool) -> List<Int> {
 }
 
 // The uncut branches that a stick carries, largest first.
-pub fn Tally.pieces_on(self, plan: Plan, stick: Size) -> List<Size> {
-  pieces = plan.loads[stick].held.keys().filter(at => is_piece(plan, at))
-  pieces.sorted_by(at => -@bytes_by_stick[stick][at])
+pub fn Tally.pieces_on(self, plan: Plan, number: Size) -> List<Size> {
+  pieces = plan.loads[number].held.keys().filter(at => is_piece(plan, at))
+  pieces.sorted_by(at => -@bytes_by_stick[number][at])
 }
 
 fn is_piece(plan: Plan, at: Size) -> Bool {
@@ -64,7 +64,7 @@ pub data Share { stick: Stick?, bytes: Int }
 
 pub fn Tally.shares(self, plan: Plan, at: Size) -> List<Share> {
   var shares = plan.holders(at)
-    .map(it => Share { stick: plan.loads[it].stick, bytes: @bytes_by_stick[it][at] })
+    .map(number => Share { stick: plan.loads[number].stick, bytes: @bytes_by_stick[number][at] })
   if @left_out_files[at] > 0 {
     shares.push(Share { stick: none, bytes: @left_out_bytes[at] })
   }
