@@ -6,7 +6,9 @@ import ./listing/faults { Problem }
 import ./listing/listing { FilePath, Listing, folders_in, has_only_files }
 import ./planning/planner { Priority, make_plan, make_room_for_notes }
 import ./planning/repack { is_worth_repacking }
-import ./rules/changes { Changes, Record, has_same_files, planned_for, record_of, with_dates }
+import ./rules/changes {
+  Changes, FilesByStick, Record, has_same_files, planned_for, record_of, with_dates,
+}
 import ./rules/check { Check, is_clean }
 import ./rules/job { Job }
 import ./rules/marks { Mark, Marks }
@@ -72,7 +74,7 @@ pub data Project {
   unusable: Frozen<List<Problem>> = Frozen.of([]),
   round: Round? = none,
   // Other people's files on each stick. None of them is in that stick's record.
-  strangers: Frozen<Record> = Frozen.of(Map()),
+  strangers: Frozen<FilesByStick> = Frozen.of(Map()),
 }
 
 pub Project is Json { is_saved = true }
@@ -81,6 +83,6 @@ pub fn Project.empty() -> Project {
   Project { setup: Setup {}, listing: Frozen.of(Map()), record: Frozen.of(Map()) }
 }
 
-pub fn with_strangers(sticks: [Stick], strangers: Record) -> List<Stick> {
+pub fn with_strangers(sticks: [Stick], strangers: FilesByStick) -> List<Stick> {
   sticks.map(stick => stick.with_strangers(strangers.get(stick.id) else Map()))
 }

@@ -32,7 +32,7 @@ pub fn script(
   copied = sorted_paths(changes.to_copy.filter((_, version) => version.note is none))
   dropped = sorted_paths(changes.to_delete) + sorted_paths(changes.to_copy)
 
-  // To a script, a stranger at a listed path looks like a copy.
+  // The listed files that a script will seem to find, since to it a stranger looks like a copy.
   present = library.filter((path, _) => held.has(path) or stick.strangers.at(path) is not none)
   var needed = Set.of(copied)
   if landmark(changes, library, present) is some(path) { needed.add(path) }
@@ -62,23 +62,23 @@ pub fn script(
 
 // A file that tells the library's folder from any other, or a script could delete the originals.
 // The best is one that the stick has neither before the script is run nor after.
-fn landmark(changes: Changes, library: Listing, held: Listing) -> FilePath? {
-  library.keys().min_by(path => (held.has(path), changes.to_copy.has(path)))
+fn landmark(changes: Changes, library: Listing, present: Listing) -> FilePath? {
+  library.keys().min_by(path => (present.has(path), changes.to_copy.has(path)))
 }
 
 // Listed files that the stick lacks before the script is run, or after. If the folder that it's run
 // in has one that the other lacks, that shows which is the library.
-fn clues(changes: Changes, library: Listing, held: Listing) -> Listing {
+fn clues(changes: Changes, library: Listing, present: Listing) -> Listing {
   // The library has them all, so a script that's aimed at it is always in doubt.
   claim every path, _ in result { library.has(path) }
 
   // A stick with every listed path looks just like the library. If the other folder then lacks
   // one, that may only be because the original has been deleted since.
-  mark = landmark(changes, library, held) else return Map()
-  if held.has(mark) { return Map() }
+  mark = landmark(changes, library, present) else return Map()
+  if present.has(mark) { return Map() }
 
   library.filter((path, _) => {
-    is_new = changes.to_copy.has(path) and not held.has(path)
+    is_new = changes.to_copy.has(path) and not present.has(path)
     path == mark or is_new or changes.to_delete.has(path)
   })
 }

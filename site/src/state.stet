@@ -7,7 +7,7 @@ import ./listing/faults { Problem }
 import ./listing/listing { Listing }
 import ./planning/planner { Priority }
 import ./project { Project, Round, Setup, Showing, with_strangers }
-import ./rules/changes { Record, changes_for }
+import ./rules/changes { FilesByStick, Record, changes_for }
 import ./rules/library { Library }
 import ./rules/outline { Outline }
 import ./rules/tally { Tally }
@@ -19,7 +19,7 @@ pub type Part =
   | record(Frozen<Record>)
   | unusable(Frozen<List<Problem>>)
   | round(Round?)
-  | strangers(Frozen<Record>)
+  | strangers(Frozen<FilesByStick>)
 
 pub Part is Json
 
@@ -57,7 +57,7 @@ pub live unusable: Frozen<List<Problem>> = if @saved.all.get("unusable") is some
   @first_visit.unusable
 }
 
-live strangers: Frozen<Record> = if @saved.all.get("strangers") is some(:strangers(it)) {
+live strangers: Frozen<FilesByStick> = if @saved.all.get("strangers") is some(:strangers(it)) {
   it
 } else {
   @first_visit.strangers

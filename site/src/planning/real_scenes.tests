@@ -2,7 +2,7 @@
 // and around the formats' limits, dates, and names and folders that a stick refuses.
 import random
 import ../listing/listing { Listing, Version }
-import ../rules/changes { Record }
+import ../rules/changes { FilesByStick }
 import ../rules/job { Job }
 import ../rules/library { Library }
 import ../rules/marks { Marks }
@@ -35,7 +35,7 @@ pub data RealScene {
   files: Listing = Map(),
   marks: Marks = Marks {},
   sticks: List<Stick> = [],
-  strangers: Record = Map(),
+  strangers: FilesByStick = Map(),
 }
 
 pub fn RealScene.draw(edit rng: random.Rng) -> RealScene {

@@ -4,8 +4,12 @@ import ../sizes { ByteCount }
 import ./load { Load, listed_size, listed_sizes_fit, note_room_is_counted }
 import ./plan { Plan }
 
-// What's really on the sticks, by each one's id. That includes their notes.
-pub type Record = Map<Size, Listing>
+// Some files for each stick, by its id.
+pub type FilesByStick = Map<Size, Listing>
+
+// The library's copies and the notes that the page believes each stick holds. It learns that only
+// from marking and checking, so a real stick may differ. The strangers are kept apart from it.
+pub type Record = FilesByStick
 
 // A note isn't a copy of anything, even if the library has gained its path.
 pub fn has_copy(record: Record, id: Size, path: Str) -> Bool {

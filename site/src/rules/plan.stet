@@ -153,30 +153,32 @@ fn reason_for(job: Job, anchor: Size) -> Reason {
   fitting = sticks.filter(number => needs[number].space <= job.sticks[number].capacity)
   best = fitting
       .map(number => needs[number])
-      .min_by(need => (blame_order(need.obstacle?.objection), need.space))
+      .min_by(need => (Int(blame_for(need.obstacle?.objection)), need.space))
     else return :too_large(needs[largest].space)
   obstacle = best.obstacle else return :no_room(best.space)
 
   // If the best stick's format is in the way, then so is that of each stick that's large enough.
   prove every number in fitting {
-    blame_order(obstacle.objection) <= blame_order(needs[number].obstacle?.objection)
+    Int(blame_for(obstacle.objection)) <= Int(blame_for(needs[number].obstacle?.objection))
   }
 
   prove every number in fitting {
-    blame_order(obstacle.objection) < 3
+    blame_for(obstacle.objection) != :format
       or job.sticks[number].objection_to(job.outline.value, obstacle.entry) == obstacle.objection
   }
 
   :refused(obstacle)
 }
 
-// Which stick's answer is given as the reason. A clash is always named, and a format is blamed only
-// if nothing else is in the way on any stick.
-table blame_order(objection: Objection?) -> Int {
-  some(:clash(_, _))            => 0
-  none                          => 1
-  some(:filled_by_strangers(_)) => 2
-  else                          => 3
+// Of the sticks' answers, the first in this order is given as the reason. So a clash is always
+// named, and a format is blamed only if nothing else is in the way on any stick.
+type Blame = clash | lack_of_room | filled_by_strangers | format
+
+table blame_for(objection: Objection?) -> Blame {
+  some(:clash(_, _))            => :clash
+  none                          => :lack_of_room
+  some(:filled_by_strangers(_)) => :filled_by_strangers
+  else                          => :format
 }
 
 proof fn anchors_reason_holds(

@@ -1,10 +1,10 @@
 // A picture of the plan. The colors start where the cutting stops.
 import icons { Icon }
-import ../rules/blocks { Block, lay_out }
 import ../sizes
 import ../state
+import ./map_layout { Tile, lay_out }
 
-// A block that's narrower than this percentage has no room for its name.
+// A tile that's narrower than this percentage has no room for its name.
 const min_named_width = 3.5
 
 pub view SizeMap(selected: Size, on.select: Text) {
@@ -13,8 +13,8 @@ pub view SizeMap(selected: Size, on.select: Text) {
 
   <figure>
     <div class="map" style.height="{F64(@row_count) * 1.75}rem">
-      for block in @layout key block.entry {
-        <Tile block={block} is_selected={block.entry == selected} on.select={on.select(value)}/>
+      for tile in @layout key tile.entry {
+        <TileButton tile={tile} is_selected={tile.entry == selected} on.select={on.select(value)}/>
       }
     </div>
     <figcaption>
@@ -24,13 +24,13 @@ pub view SizeMap(selected: Size, on.select: Text) {
 }
 
 // The keys reach everything through the outline, so they don't stop at each tile.
-view Tile(block: Block, is_selected: Bool, on.select: Text) {
-  entry = state.tree.entries.get(block.entry) else return
-  shares = state.totals.shares(state.plan, block.entry)
-  what = if block.count > 1 {
-    "{block.count} small items"
+view TileButton(tile: Tile, is_selected: Bool, on.select: Text) {
+  entry = state.tree.entries.get(tile.entry) else return
+  shares = state.totals.shares(state.plan, tile.entry)
+  what = if tile.count > 1 {
+    "{tile.count} small items"
   } else {
-    "{entry.name()}, {sizes.show(state.totals.chosen_bytes[block.entry])}"
+    "{entry.name()}, {sizes.show(state.totals.chosen_bytes[tile.entry])}"
   }
 
   description = "{what}: {shares.map(share => share.name()).join(", ")}"
@@ -42,9 +42,9 @@ view Tile(block: Block, is_selected: Bool, on.select: Text) {
     tabindex="-1"
     aria-label={description}
     data-tip={description}
-    style.left="{block.left}%"
-    style.width="{block.width}%"
-    style.top="{F64(block.depth) * 1.75}rem"
+    style.left="{tile.left}%"
+    style.width="{tile.width}%"
+    style.top="{F64(tile.depth) * 1.75}rem"
     on.click={on.select(entry.path)}
   >
     <span class="paint">
@@ -52,10 +52,10 @@ view Tile(block: Block, is_selected: Bool, on.select: Text) {
         <span class="color-{share.color()}" style.flex-grow="{share.bytes}"></span>
       }
     </span>
-    if block.width >= min_named_width {
+    if tile.width >= min_named_width {
       <span class="words">
-        if block.count == 1 and state.plan.is_cut(block.entry) { <Icon name={icons.scissors}/> " " }
-        if block.count > 1 { {what} } else { {entry.name()} }
+        if tile.count == 1 and state.plan.is_cut(tile.entry) { <Icon name={icons.scissors}/> " " }
+        if tile.count > 1 { {what} } else { {entry.name()} }
       </span>
     }
   </button>
