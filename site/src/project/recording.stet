@@ -13,11 +13,12 @@ pub fn Project.mark_as_copied(edit self, showing: Showing) {
   planned = record_of(showing.plan)
   var record = planned.filter((id, _) => @setup.is_at_hand(id))
   for id, files in @record.value {
-    if not @setup.is_at_hand(id) { record[id] = files }
-  }
+    invariant every it: Size {
+      kept = if _rest.has(it) { none } else { @record.get(it) }
+      record.get(it) == if @setup.is_at_hand(it) { planned.get(it) } else { kept }
+    }
 
-  prove every id: Size {
-    record.get(id) == if @setup.is_at_hand(id) { planned.get(id) } else { @record.get(id) }
+    if not @setup.is_at_hand(id) { record[id] = files }
   }
 
   @record = Frozen.of(record)
@@ -77,9 +78,10 @@ pub fn Project.use_check(edit self, id: Size, found: Listing, showing: Showing) 
   }
 
   // A clean check leaves the plan as it is.
-  spec given = record_of(showing.plan).get(id) else Map()
-  claim if is_clean(found, given, (old self).known_on(id).strangers) {
-    identical(self, old self) or @has_same_basis_until_done(showing)
+  claim if record_of(showing.plan) returns planned {
+    if is_clean(found, planned.get(id) else Map(), (old self).known_on(id).strangers) {
+      identical(self, old self) or @has_same_basis_until_done(showing)
+    }
   }
 
   claim identical(@setup.sticks, old @setup.sticks) and identical(@setup.marks, old @setup.marks)

@@ -22,7 +22,7 @@ type Event =
 fn Project.update_round(edit self, event: Event) { @round = @round_after(event) }
 
 // With none, the page plans again from what's recorded. A new round keeps the plan that was
-// showing, and `@round` leaves it to the setup.
+// showing. The old one, `@round`, keeps its plan only if the event left the setup as it was.
 fn Project.round_after(self, event: Event) -> Round? {
   match event {
     :stick_done(showing) => if @is_carried_out(showing) { none } else { @new_round(showing) }
@@ -80,7 +80,7 @@ fn Project.are_all_done(self, showing: Showing) -> Bool {
 
 // The plan is made from what it was made from before, unless no stick has anything left to do.
 spec fn Project.has_same_basis_until_done(self, showing: Showing) -> Bool {
-  @basis() == showing.basis or @are_all_done(showing)
+  @basis() == showing.basis or every stick in @setup.sticks { @is_done(stick.id, showing) }
 }
 
 pub fn Project.basis(self) -> Basis { @setup.basis(@record, @round) }

@@ -110,6 +110,11 @@ spec fn version_for(plan: Plan, number: Size, path: Str) -> Version? {
   plan.loads[number].version_of(path)
 }
 
+// What the stick with this id will hold once a plan has been carried out, if the plan has it.
+pub fn planned_for(plan: Plan, id: Size) -> Listing? {
+  given_to(plan, try plan.loads.find_last_where(load => load.stick.id == id))
+}
+
 // What the sticks will hold once a plan has been carried out.
 pub fn record_of(plan: Plan) -> Record {
   claim every id, _ in result {
@@ -122,14 +127,11 @@ pub fn record_of(plan: Plan) -> Record {
     }
   }
 
-  Map.of(plan.all_sticks(), number => (plan.loads[number].stick.id, given_to(plan, number)))
-}
+  claim every id: Size { identical(result.get(id), planned_for(plan, id)) }
 
-// One stick's part of that, without the work of listing the others.
-pub fn planned_for(plan: Plan, id: Size) -> Listing? {
-  claim result == record_of(plan).get(id)
-
-  given_to(plan, try plan.loads.find_last_where(load => load.stick.id == id))
+  Map.of(plan.loads, load => {
+    (load.stick.id, planned_for(plan, load.stick.id) else panic("the plan has its own sticks"))
+  })
 }
 
 // Gives each copy that has no date the date that it's listed with, so that a later one is noticed.
